@@ -1,0 +1,60 @@
+# Notes
+
+## Open questions
+
+- **May the planner hand out uncovered trips in the app?** Not today. Which trips are left depends on
+  junior pilots' bids, so giving one to a senior pilot would let those bids change what the senior
+  gets. The planner is shown who has room for each, and arranges cover outside the app. The next
+  month's award doesn't know of such cover.
+- **Where does the flying of a trip that runs into the next month count?** All of it counts in the
+  month in which the trip reports, since the app has no hours for single days.
+- **Is rest needed only between trips?** The app takes it so. The planner answers for the rest
+  inside a trip, and for any weekly or yearly limit.
+- **May the planner read bids?** The brief only hides them from other pilots, but calls them
+  private, so the planner can't.
+- **May a planner also bid?** No, since planners set the seniority order. Someone who does both jobs
+  needs two accounts.
+
+## Rules that always hold
+
+Who may see and do what:
+
+- A **visitor** can only sign in or reset a password. Nobody joins without an invitation.
+- A **pilot** sees the seniority list, each month that has been opened, and their own bid, schedule
+  and refusals. They change only their own bid.
+- A **planner** sets up months, posts trips, opens and closes bidding, orders the seniority list,
+  and invites and disables pilots. They see who has bid, every schedule and the uncovered trips.
+- An **admin** is a planner who also gives out roles.
+
+Bids:
+
+- Nobody else sees how I ranked the trips, or which of my wishes were refused.
+- Nobody else changes my bid, and it can't change once bidding has closed.
+- A trip that I bid for is the trip that I get. Once bidding opens, the limits and the posted trips
+  are fixed, though the planner may add a trip or withdraw one.
+
+Schedules:
+
+- A junior pilot's bid never changes what I get.
+- I get each wish that still fits, in the order that I ranked them, and nothing that I didn't ask for.
+- I'm given a true reason for every wish that was refused.
+- No trip goes to two pilots.
+- None of my trips overlap, and I have the minimum rest between them, across the end of a month too.
+- I never have more than the month's maximum of flying.
+- A month is awarded once, and its schedules never change afterward.
+- Nobody is on the seniority list twice.
+
+## Other rules that a user would notice
+
+- Every time is the local time at base. Rest is the time that really passes from one trip's release
+  to the next one's report, even when the clocks change.
+- Exactly the minimum rest is enough, and exactly the maximum of flying is allowed.
+- Between trips of two months, the minimum rest is that of the month that's awarded second.
+- A refusal never says who got a trip. It says that a senior pilot did only if the trip would
+  otherwise have fitted. The second pilot on the list can still tell that this means the first.
+- Bidding closes by itself at the deadline, which is no later than the start of the month. Until
+  then, the planner may move the deadline, or close at once.
+- A bid is saved as it's made, with nothing to submit. A pilot who ranks nothing gets nothing.
+- The seniority order that counts is the one at the moment of the award.
+- A new pilot starts at the bottom of the seniority list. One who is disabled or made a planner
+  leaves it, is awarded nothing more, and starts at the bottom if they come back.
