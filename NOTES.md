@@ -52,7 +52,7 @@ Schedules:
 - Between trips of two months, the minimum rest is that of the month that's awarded second.
 - A refusal never says who got a trip. It says that a senior pilot did only if the trip would
   otherwise have fitted. The second pilot on the list can still tell that this means the first.
-- Bidding closes by itself at the deadline, which is no later than the start of the month. Until
+- Bidding closes by itself at the deadline, which is before the month begins. Until
   then, the planner may move the deadline, or close at once.
 - A bid is saved as it's made, with nothing to submit. A pilot who ranks nothing gets nothing.
 - The seniority order that counts is the one at the moment of the award.

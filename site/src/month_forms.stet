@@ -1,0 +1,94 @@
+// The form in which a planner sets up a month.
+import locale
+import text_search
+import time { YearMonth }
+import widgets/combobox
+import widgets/dialog
+import ../../share/base_time { month_title }
+import ../../src/months { Summary }
+import ./layout { Field }
+
+// The base and the limits start as they were in the latest month, since they seldom change.
+pub view NewMonthDialog(existing: [Summary], on.close) {
+  var this_month = time.date(Clock.now()).year_month()
+  live latest = existing.first()
+  live choices = year_after(@this_month).filter(id => not existing.any(month => month.id == id))
+
+  <dialog.Dialog aria-label="New month" on.close={on.close()}>
+    <form
+      on.submit={
+        _ = await Server.months.create(form)
+        await on.close()
+      }
+    >
+      <h2>"New month"</h2>
+      <div class="pair">
+        <div>
+          <label>
+            "Month"
+            <select name="id">
+              for id in @choices key id { <option value="{id}">{month_title(id)}</option> }
+            </select>
+          </label>
+        </div>
+        <Field
+          label="Base airport"
+          name="airport"
+          value={@latest?.base.airport else ""}
+          placeholder="DEN"
+          required
+        />
+      </div>
+      <ZoneField initial={@latest?.base.zone_name else locale.zone_name() else "UTC"}/>
+      <Field label="Bidding closes" name="deadline" type="datetime-local" required/>
+      <div class="pair">
+        <Field
+          label="Minimum rest (hours)"
+          name="min_rest_hours"
+          type="number"
+          value="{@latest?.limits.min_rest_hours else 12}"
+          required
+        />
+        <Field
+          label="Maximum flying (hours)"
+          name="max_flying_hours"
+          type="number"
+          value="{@latest?.limits.max_flying_hours else 85}"
+          required
+        />
+      </div>
+      <footer>
+        <button type="button" on.click={on.close()}>"Cancel"</button>
+        <button class="primary">"Create month"</button>
+      </footer>
+    </form>
+  </dialog.Dialog>
+}
+
+fn year_after(month: YearMonth) -> List<YearMonth> {
+  List.filled_by(12, i => month.plus_months(i + 1)).filter_map(later => later)
+}
+
+view ZoneField(initial: Str) {
+  var typed = ""
+  live names = Server.months.zone_names()
+  live options = @names.map(all => {
+    all.map(zone_option).filter(option => text_search.contains(option.label, @typed))
+  })
+
+  <div>
+    <label>
+      "Time zone at base"
+      <combobox.SearchableSelect
+        name="zone_name"
+        options={@options}
+        initial={zone_option(initial)}
+        on.search={@typed = value}
+      />
+    </label>
+  </div>
+}
+
+fn zone_option(name: Str) -> combobox.Option {
+  combobox.Option { value: name, label: name.replace("_", " ") }
+}

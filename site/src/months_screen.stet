@@ -1,0 +1,24 @@
+// The first screen, which lists the months.
+import ../../share/base_time { month_title }
+import ../../src/months
+import ./layout { Layout }
+import ./month_forms { NewMonthDialog }
+
+view MonthsScreen() at "/" in Layout {
+  live summaries = await Server.months.list()
+  var is_adding = false
+
+  <header>
+    <h1>"Months"</h1>
+    <button class="primary" on.click={@is_adding = true}>"Set up a month"</button>
+    <button on.click={Server.sign_out("/")}>"Sign out"</button>
+  </header>
+  <ul class="list">
+    for month in @summaries {
+      <li>{month_title(month.id)}<small>{month.deadline.label()}</small></li>
+    }
+  </ul>
+  if @is_adding {
+    <NewMonthDialog existing={@summaries} on.close={@is_adding = false}/>
+  }
+}

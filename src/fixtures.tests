@@ -1,0 +1,26 @@
+// What the tests share. A scene starts on 2027-03-01, so next month is April.
+import time { YearMonth }
+import zone
+import server/scenarios { TestClient }
+import ./account { signed_in }
+import ./months { Terms }
+
+pub const april = YearMonth { year: 2027, month: 4 }
+pub const may = YearMonth { year: 2027, month: 5 }
+
+// Reads a time in 2027, such as "04-01 06:00".
+pub fn local(text: Str) -> zone.LocalTime {
+  zone.LocalTime.read("2027-{text.replace(" ", "T")}") else panic("that isn't a time")
+}
+
+// With these, a pilot needs 12 hours of rest and may fly for 30.
+pub fn terms(deadline: Str = "03-02 17:00") -> Terms {
+  Terms { deadline: local(deadline), min_rest_hours: 12, max_flying_hours: 30 }
+}
+
+// Sets up April at a base in Denver, and returns its planner.
+pub fn plan_april() -> TestClient {
+  planner = signed_in("admin")
+  _ = planner.send(Server.months.create(april, "DEN", "America/Denver", terms()))
+  planner
+}
