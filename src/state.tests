@@ -12,7 +12,7 @@ fn draft() -> Month {
 // Returns whether the rules let `user_id` make this edit. Only "pat" is a planner.
 fn is_allowed(user_id: Str, make_edit: fn(edit State)) -> Bool {
   before = State {}
-  role = if user_id == "pat" { Role.staff } else { Role.member }
+  role = if user_id == "pat" { Role.planner } else { Role.pilot }
   var after = copy before, tx = saved_state.fake_tx(user_id, Moment.epoch(), role.rank())
   make_edit(edit after)
   saved_state.run_rules(before, after, edit tx)

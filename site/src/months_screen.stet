@@ -1,17 +1,16 @@
 // The first screen, which lists the months.
 import ../../share/base_time { month_title }
 import ../../src/months
-import ./layout { Layout }
+import ./layout { Shell }
 import ./month_forms { NewMonthDialog }
 
-view MonthsScreen() at "/" in Layout {
+view MonthsScreen() at "/" in Shell {
   live summaries = await Server.months.list()
   var is_adding = false
 
   <header>
     <h1>"Months"</h1>
     <button class="primary" on.click={@is_adding = true}>"Set up a month"</button>
-    <button on.click={Server.sign_out("/")}>"Sign out"</button>
   </header>
   <ul class="list">
     for month in @summaries {
