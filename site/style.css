@@ -15,3 +15,17 @@
 .pair { display: grid; grid-template-columns: repeat(auto-fit, minmax(12rem, 1fr)); gap: 1rem }
 .short-form { max-width: 28rem }
 .signed-out { visibility: hidden }
+.seniority { max-width: 36rem }
+
+.rank {
+  flex: none;
+  display: inline-grid;
+  place-items: center;
+  min-width: 1.75rem;
+  height: 1.75rem;
+  border-radius: .4rem;
+  background: var(--muted);
+  font-size: .85rem;
+  font-weight: 650;
+  font-variant-numeric: tabular-nums;
+}

@@ -1,4 +1,5 @@
 // What the tests share. A scene starts on 2027-03-01, so next month is April.
+import test_tabs { BrowserTab }
 import time { YearMonth }
 import zone
 import server/scenarios { TestClient }
@@ -23,4 +24,11 @@ pub fn plan_april() -> TestClient {
   planner = signed_in("admin")
   _ = planner.send(Server.months.create(april, "DEN", "America/Denver", terms()))
   planner
+}
+
+// Moves a row of a sortable list up by one place, with the keyboard.
+pub fn move_up(tab: BrowserTab, name: Str) {
+  tab.press_in("Move {name}", "space")
+  tab.press("arrowup")
+  tab.press("space")
 }

@@ -18,8 +18,7 @@ pub fn new_pilot(name: Str) -> TestClient { invited(name).0 }
 
 pub fn id_of(staff: TestClient, name: Str) -> Text {
   everyone = staff.send(Server.people.list())
-  copy (everyone.first_where(it => it.email.equals_no_case_ascii("{name}@example.com"))
-    else panic("not listed")).id
+  copy (everyone.first_where(it => it.email == "{name}@example.com") else panic("not listed")).id
 }
 
 test "an admin invites a planner, demotes them, and disables them" with scenarios, test_tabs {

@@ -6,6 +6,7 @@ import server/saved_state
 import server/store
 import ../share/base_time { BaseTime }
 import ../share/limits { Limits }
+import ../share/ordering { has_no_repeats }
 import ./base { Base }
 import ./roles { Role }
 
@@ -18,6 +19,7 @@ pub data Month { base: Base, limits: Limits, deadline: BaseTime }
 pub type State {
   // By user id. Show these to others, and not email addresses.
   pub names: store.Table<Text, UserName> = store.Table(),
+  pub seniority: List<Text> = [],  // The pilots' user ids, with the most senior first.
   pub months: store.Table<YearMonth, Month> = store.Table(),
 }
 
@@ -44,14 +46,25 @@ pub State is saved_state.Stored {
   // This runs after every change, whichever mutation or job made it. If a rule is broken, nothing
   // is saved. Each `proved require` has `stet prove` show that no change can break that rule.
   fn rules(before: State, after: State, edit tx: saved_state.Tx) {
-    State { names, months } = after
+    State { names, seniority, months } = after
     is_planner = tx.role >= Role.planner.rank()
 
     only_own_name = names.all_changes(before.names, (member_id, _, _) => member_id == tx.user_id)
     tx.guard_rule("only a planner can set someone else's name", only_own_name or is_planner)
 
+    kept_seniority = tx.keeps_rule(
+      "only a planner can change the seniority list",
+      is_planner or seniority == before.seniority,
+    )
+    proved require kept_seniority
+
     same_months = months.all_changes(before.months, (_, _, _) => false)
     kept_planning = tx.keeps_rule("only a planner can change a month", is_planner or same_months)
     proved require kept_planning
+  }
+
+  // These run after every change too, and a new release tests them on the rows that it starts with.
+  fn invariants(_before: State, after: State, edit checks: saved_state.Checks) {
+    checks.guard_rule("nobody is on the seniority list twice", has_no_repeats(after.seniority))
   }
 }

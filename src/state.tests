@@ -28,3 +28,9 @@ test "only a planner can change a month" {
   expect is_allowed("pat", db => db.months.put(april, draft()))
   expect not is_allowed(each("ann", ""), db => db.months.put(april, draft()))
 }
+
+test "only a planner can change the seniority list, and nobody is on it twice" {
+  expect is_allowed("pat", db => { db.seniority = ["bo", "ann"] })
+  expect not is_allowed("bo", db => { db.seniority = ["bo", "ann"] })
+  expect not is_allowed("pat", db => { db.seniority = ["bo", "ann", "bo"] })
+}

@@ -37,6 +37,9 @@ pub view Shell(children: view()) in Layout {
         <a href="/" aria-current={if @section is "months" | "planning" { "page" }}>
           <Icon name={icons.calendar_days}/>"Months"
         </a>
+        <a href="/seniority" aria-current={if @section == "seniority" { "page" }}>
+          <Icon name={icons.list_ordered}/>"Seniority"
+        </a>
         if @me.is_planner {
           <a href="/people" aria-current={if @section == "people" { "page" }}>
             <Icon name={icons.users}/>"People"

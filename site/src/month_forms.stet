@@ -15,6 +15,7 @@ pub view NewMonthDialog(existing: [Summary], on.close) {
   live choices = year_after(@this_month).filter(id => not existing.any(month => month.id == id))
 
   <dialog.Dialog aria-label="New month" on.close={on.close()}>
+    // allow(unchecked-edit): This adds a month, and only suggests the values of the latest one.
     <form
       on.submit={
         _ = await Server.months.create(form)
