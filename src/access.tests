@@ -50,8 +50,8 @@ fn set_up_users(name: Str) -> Customer {
     people: [user],
     staff: [copy admin, copy clerk],  // They may see every user's data.
     staff_only: [
-      "/_calls/seniority/move", "/_calls/people/*", "/_calls/months/create",
-      "/_calls/months/zone_names",
+      "/_calls/seniority/move", "/_calls/trips/*", "/_calls/months/get", "/_calls/people/*",
+      "/_calls/months/create", "/_calls/months/zone_names",
     ],
     refused: [(signed_out, "/_calls/account/me"), (clerk, only_for_admins)],
     leavers: [(leaver, admin.new_call(Server.people.set_disabled(leaver_id, true)))],

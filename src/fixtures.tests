@@ -4,14 +4,21 @@ import time { YearMonth }
 import zone
 import server/scenarios { TestClient }
 import ./account { signed_in }
+import ./base { Base }
 import ./months { Terms }
+import ./trip_details { TripDetails }
 
+pub const denver = Base { airport: "DEN", zone_name: "America/Denver" }
 pub const april = YearMonth { year: 2027, month: 4 }
 pub const may = YearMonth { year: 2027, month: 5 }
 
 // Reads a time in 2027, such as "04-01 06:00".
 pub fn local(text: Str) -> zone.LocalTime {
   zone.LocalTime.read("2027-{text.replace(" ", "T")}") else panic("that isn't a time")
+}
+
+pub fn details(code: Str, report: Str, release: Str, flying: Str) -> TripDetails {
+  TripDetails { code, report: local(report), release: local(release), flying, stops: "ORD BOS" }
 }
 
 // With these, a pilot needs 12 hours of rest and may fly for 30.

@@ -6,6 +6,8 @@ import zone
 import server/backend { Now, Staff, User }
 import ../share/base_time { BaseTime, month_title }
 import ../share/limits { FlyingHours, Limits, RestHours }
+import ../share/trip { Trip }
+import ./access
 import ./base { Base }
 import ./state { Month, State }
 
@@ -25,9 +27,23 @@ pub data Summary { key id: YearMonth, base: Base, limits: Limits, deadline: Base
 // The latest month comes first.
 export query list(_: User, db: State) -> List<Summary> {
   db.months.all().reversed().map(row => {
-    Month { base: home, limits, deadline } = row.value()
+    Month { base: home, limits, deadline, .. } = row.value()
     Summary { id: row.key(), base: home, limits, deadline }
   })
+}
+
+// A month as it's posted.
+pub data Posting {
+  id: YearMonth,
+  base: Base,
+  limits: Limits,
+  deadline: BaseTime,
+  trips: List<Trip>,
+}
+
+export query get(staff: Staff, db: State, id: YearMonth) -> Posting {
+  Month { base: home, limits, deadline, trips } = access.month_to_plan(db, staff, id)
+  Posting { id, base: home, limits, deadline, trips }
 }
 
 export query zone_names(_: Staff) -> List<Text> { tzdata.names() }

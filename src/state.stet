@@ -7,6 +7,7 @@ import server/store
 import ../share/base_time { BaseTime }
 import ../share/limits { Limits }
 import ../share/ordering { has_no_repeats }
+import ../share/trip { Trip }
 import ./base { Base }
 import ./roles { Role }
 
@@ -14,7 +15,7 @@ import ./roles { Role }
 pub type UserName = Text
   where not it.is_blank() and it.char_count() <= 100, "Enter a name of up to 100 characters."
 
-pub data Month { base: Base, limits: Limits, deadline: BaseTime }
+pub data Month { base: Base, limits: Limits, deadline: BaseTime, trips: List<Trip> = [] }
 
 pub type State {
   // By user id. Show these to others, and not email addresses.

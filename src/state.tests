@@ -1,8 +1,6 @@
 // These tests break each rule in `State.rules` on purpose. The mutations never do, so nothing else
 // would notice if a rule were weakened or removed.
-import ./fixtures { april, local }
-
-const denver = Base { airport: "DEN", zone_name: "America/Denver" }
+import ./fixtures { april, denver, local }
 
 fn draft() -> Month {
   limits = Limits { min_rest_hours: 12, max_flying_hours: 30 }

@@ -1,0 +1,39 @@
+// A trip is a few days of flying that begins and ends at base.
+import time
+import ./base_time { BaseTime }
+
+pub const max_trip_days = 14
+
+pub type FlyingMinutes = Int where 1 <= it <= max_trip_days * 24 * 60
+
+// The pilot is away from `report` until `release`. `stops` are the airports between leaving base
+// and coming back for the last time. No two of a month's trips have the same `code`.
+pub data Trip {
+  key code: Text,
+  report: BaseTime,
+  release: BaseTime,
+  flying_minutes: FlyingMinutes,
+  stops: List<Text>,
+} where report.at < release.at
+
+// Each date on which the pilot is away, even for a minute.
+pub fn Trip.dates(self) -> List<time.Date> { @report.date().through(@release.date()) }
+
+pub fn Trip.route(self, base: Str) -> Text { "{base}–{@stops.join("–")}–{base}" }
+
+pub fn total_flying(trips: [Trip]) -> Int { trips.sum(trip => trip.flying_minutes) }
+
+// Crews write a length of time as hours and minutes, as in 14:05.
+pub fn hours_label(minutes: Int) -> Text { "{minutes / 60}:{(minutes % 60).zero_pad(2)}" }
+
+// Reads that form, or whole hours. A decimal is refused, since 14.30 could be meant in two ways.
+pub fn parse_hours(typed: Str) -> FlyingMinutes? {
+  (hours, rest) = typed.trim().cut(':')
+  minutes = rest else "00"
+  if hours.size > 3 or minutes.size != 2 or minutes >= "60" { return none }
+  FlyingMinutes.of((try hours.parse_digits(10)) * 60 + (try minutes.parse_digits(10)))
+}
+
+expect hours_label(845) == "14:05"
+expect parse_hours(" 14:05 ") == 845 and parse_hours("9") == 540
+expect parse_hours(each("", "0:00", "14.30", "14:5", "14:60", "-1", "999")) is none

@@ -1,0 +1,55 @@
+// How a planner posts a month's trips.
+import calls { Edit, Seen }
+import time { YearMonth }
+import server/backend { Staff }
+import ../share/trip { Trip }
+import ./access
+import ./state { Month, State }
+import ./trip_details { TripDetails }
+
+const max_trips = 1_000
+
+export mutation add(staff: Staff, edit db: State, id: YearMonth, details: TripDetails) {
+  var month = access.month_to_plan(db, staff, id)
+  post(edit month, id, details)
+  db.months.put(id, month)
+}
+
+export mutation update(
+  staff: Staff,
+  edit db: State,
+  id: YearMonth,
+  code: Text,
+  change: Edit<TripDetails>,
+) -> TripDetails {
+  var month = access.month_to_plan(db, staff, id)
+  earlier = month.trips.remove(position(month, code))
+  trip = post(edit month, id, change.over(TripDetails(earlier)))
+  db.months.put(id, month)
+  TripDetails(trip)
+}
+
+export mutation remove(staff: Staff, edit db: State, id: YearMonth, seen: Seen<Trip>) {
+  var month = access.month_to_plan(db, staff, id)
+  seen.check_unchanged(month.trips.remove(position(month, seen.value.code)))
+  db.months.put(id, month)
+}
+
+fn position(month: Month, code: Str) -> Int {
+  month.trips.find_where(trip => trip.code == code)
+    else fail calls.not_found("That trip has been removed.")
+}
+
+fn post(edit month: Month, id: YearMonth, details: TripDetails) -> ignorable Trip {
+  trip = details.to_trip(id, month.base)
+  if month.trips.any(other => other.code == trip.code) {
+    fail calls.invalid("This month already has a trip {trip.code}.", field: "code")
+  }
+
+  if month.trips.size >= max_trips {
+    fail calls.invalid("A month can have up to {max_trips.with_commas()} trips.")
+  }
+
+  month.trips.push(trip)
+  trip
+}
