@@ -1,5 +1,6 @@
 // A trip is a few days of flying that begins and ends at base.
 import time
+import zone
 import ./base_time { BaseTime }
 
 pub const max_trip_days = 14
@@ -22,6 +23,25 @@ pub fn Trip.dates(self) -> List<time.Date> { @report.date().through(@release.dat
 pub fn Trip.route(self, base: Str) -> Text { "{base}–{@stops.join("–")}–{base}" }
 
 pub fn total_flying(trips: [Trip]) -> Int { trips.sum(trip => trip.flying_minutes) }
+
+// A trip as a planner types it.
+pub data TripDetails {
+  code: Text,
+  report: zone.LocalTime,
+  release: zone.LocalTime,
+  flying: Text,
+  stops: Text,
+}
+
+pub fn TripDetails.new(trip: Trip) -> TripDetails {
+  TripDetails {
+    code: trip.code,
+    report: trip.report.local(),
+    release: trip.release.local(),
+    flying: hours_label(trip.flying_minutes),
+    stops: trip.stops.join(" "),
+  }
+}
 
 // Crews write a length of time as hours and minutes, as in 14:05.
 pub fn hours_label(minutes: Int) -> Text { "{minutes / 60}:{(minutes % 60).zero_pad(2)}" }

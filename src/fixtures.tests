@@ -3,10 +3,10 @@ import test_tabs { BrowserTab }
 import time { YearMonth }
 import zone
 import server/scenarios { TestClient }
+import ../share/trip { TripDetails }
 import ./account { signed_in }
 import ./base { Base }
 import ./months { Terms }
-import ./trip_details { TripDetails }
 
 pub const denver = Base { airport: "DEN", zone_name: "America/Denver" }
 pub const april = YearMonth { year: 2027, month: 4 }

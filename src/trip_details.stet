@@ -1,34 +1,15 @@
-// A trip as a planner types it, and the checks that make it a Trip.
+// Checks what a planner typed for a trip.
 import calls
 import time { YearMonth }
-import zone
 import ../share/base_time { month_title }
-import ../share/trip { Trip, hours_label, max_trip_days, parse_hours }
+import ../share/trip { Trip, TripDetails, max_trip_days, parse_hours }
 import ./base { Base, airport_code }
 
 const max_stops = 40
 
-pub data TripDetails {
-  code: Text,
-  report: zone.LocalTime,
-  release: zone.LocalTime,
-  flying: Text,
-  stops: Text,
-}
-
-pub fn TripDetails.new(trip: Trip) -> TripDetails {
-  TripDetails {
-    code: trip.code,
-    report: trip.report.local(),
-    release: trip.release.local(),
-    flying: hours_label(trip.flying_minutes),
-    stops: trip.stops.join(" "),
-  }
-}
-
-pub fn TripDetails.to_trip(self, month: YearMonth, home: Base) -> Trip {
-  code = read_code(@code)
-  (report, release) = (home.time_at(@report), home.time_at(@release))
+pub fn read_trip(typed: TripDetails, month: YearMonth, home: Base) -> Trip {
+  code = read_code(typed.code)
+  (report, release) = (home.time_at(typed.report), home.time_at(typed.release))
   away = release.at - report.at
   if report.date().year_month() != month {
     fail calls.invalid("The trip has to report in {month_title(month)}.", field: "report")
@@ -42,7 +23,7 @@ pub fn TripDetails.to_trip(self, month: YearMonth, home: Base) -> Trip {
     fail calls.invalid("A trip can last up to {max_trip_days} days.", field: "release")
   }
 
-  flying_minutes = parse_hours(@flying) else fail calls.invalid(
+  flying_minutes = parse_hours(typed.flying) else fail calls.invalid(
     "Enter the flying in hours and minutes, such as 14:30.",
     field: "flying",
   )
@@ -50,7 +31,7 @@ pub fn TripDetails.to_trip(self, month: YearMonth, home: Base) -> Trip {
     fail calls.invalid("That's more flying than the trip has time for.", field: "flying")
   }
 
-  Trip { code, report, release, flying_minutes, stops: read_stops(@stops, home.airport) }
+  Trip { code, report, release, flying_minutes, stops: read_stops(typed.stops, home.airport) }
 }
 
 fn read_code(typed: Str) -> Text {

@@ -3,21 +3,21 @@ import ./fixtures { april, denver, details, local }
 test "a trip is read however its code and route are spelled" {
   stops = each("ord bos", "DEN-ORD-BOS-DEN", "ORD, BOS", "DEN–ORD–BOS–DEN")
   typed = TripDetails { ..details(" a1 ", "04-30 06:00", "05-02 18:30", "14:05"), stops }
-  trip = typed.to_trip(april, denver)
+  trip = read_trip(typed, april, denver)
   expect trip.code == "A1" and trip.route("DEN") == "DEN–ORD–BOS–DEN"
   expect trip.flying_minutes == 845 and trip.dates().size == 3
-  expect TripDetails(trip).to_trip(april, denver) == trip
+  expect read_trip(TripDetails(trip), april, denver) == trip
 }
 
 test "time away is the time that passes, even when the clocks go forward" {
   march = YearMonth { year: 2027, month: 3 }
-  trip = details("1", "03-13 22:00", "03-14 10:00", "5").to_trip(march, denver)
+  trip = read_trip(details("1", "03-13 22:00", "03-14 10:00", "5"), march, denver)
   expect trip.release.at - trip.report.at == 11h
 }
 
 test "a mistake is shown at its field" {
   good = details("1", "04-01 06:00", "04-01 18:00", "12")
-  _ = good.to_trip(april, denver)
+  _ = read_trip(good, april, denver)
   for (typed, field) in [
     (TripDetails { ..good, code: " " }, "code"),
     (TripDetails { ..good, report: local("03-31 23:59") }, "report"),
@@ -28,6 +28,6 @@ test "a mistake is shown at its field" {
     (TripDetails { ..good, stops: "DEN" }, "stops"),
     (TripDetails { ..good, stops: "Chicago" }, "stops"),
   ] {
-    expect typed.to_trip(april, denver) fails e and e.field == field
+    expect read_trip(typed, april, denver) fails e and e.field == field
   }
 }

@@ -2,10 +2,10 @@
 import calls { Edit, Seen }
 import time { YearMonth }
 import server/backend { Staff }
-import ../share/trip { Trip }
+import ../share/trip { Trip, TripDetails }
 import ./access
 import ./state { Month, State }
-import ./trip_details { TripDetails }
+import ./trip_details { read_trip }
 
 const max_trips = 1_000
 
@@ -41,7 +41,7 @@ fn position(month: Month, code: Str) -> Int {
 }
 
 fn post(edit month: Month, id: YearMonth, details: TripDetails) -> ignorable Trip {
-  trip = details.to_trip(id, month.base)
+  trip = read_trip(details, id, month.base)
   if month.trips.any(other => other.code == trip.code) {
     fail calls.invalid("This month already has a trip {trip.code}.", field: "code")
   }

@@ -1,3 +1,4 @@
+import test_tabs { css }
 import server/scenarios { TestClient }
 import ./fixtures { april, details, plan_april }
 import ./main { play }
@@ -33,5 +34,33 @@ test "a screen that's out of date can't overwrite or remove a trip" with scenari
       and e.code == "changed_elsewhere"
     expect planner.send(Server.trips.remove(april, Seen.of(seen))) fails e
       and e.code == "changed_elsewhere"
+  })
+}
+
+test "a planner adds a trip after a mistake, edits it and removes it" with scenarios, test_tabs {
+  play(() => {
+    tab = plan_april().open_tab("/planning/2027-04")
+    tab.click("Add a trip")
+    tab.type("Trip number", "d101")
+    tab.type("Flying time", "14.5")
+    tab.type("Report, base time", "2027-04-02T06:15")
+    tab.type("Release, base time", "2027-04-04T18:00")
+    tab.type("Stops away from base", "ord bos")
+    tab.click("Save trip")
+    expect tab.is_visible("Enter the flying in hours and minutes, such as 14:30.")
+    tab.type("Flying time", "14:30")
+    tab.click("Save trip")
+    expect tab.texts(css("tbody :is(td, th)")).filter(text => not text.is_empty())
+      == ["D101 DEN–ORD–BOS–DEN", "Fri 2 Apr, 06:15", "Sun 4 Apr, 18:00", "3 days", "14:30"]
+    expect tab.count(css(".strip .away")) == 3 and tab.count(css(".strip .away.weekend")) == 2
+
+    tab.click("Edit D101")
+    tab.type("Trip number", "D102")
+    tab.type("Flying time", "9:05")
+    tab.click("Save trip")
+    expect tab.texts(css(".figure"))[..2] == ["1", "9:05"]
+    tab.click("Remove D102")
+    tab.click("Remove trip")
+    expect tab.is_visible("No trips have been posted yet.")
   })
 }

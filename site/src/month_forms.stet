@@ -1,5 +1,6 @@
 // The form in which a planner sets up a month.
 import locale
+import router
 import text_search
 import time { YearMonth }
 import widgets/combobox
@@ -18,8 +19,8 @@ pub view NewMonthDialog(existing: [Summary], on.close) {
     // allow(unchecked-edit): This adds a month, and only suggests the values of the latest one.
     <form
       on.submit={
-        _ = await Server.months.create(form)
-        await on.close()
+        created = await Server.months.create(form)
+        router.push("/planning/{created}")
       }
     >
       <h2>"New month"</h2>

@@ -14,7 +14,10 @@ view MonthsScreen() at "/" in Shell {
   </header>
   <ul class="list">
     for month in @summaries {
-      <li>{month_title(month.id)}<small>{month.deadline.label()}</small></li>
+      <li>
+        <a href="/planning/{month.id}">{month_title(month.id)}</a>
+        <small>{month.deadline.label()}</small>
+      </li>
     }
   </ul>
   if @is_adding {

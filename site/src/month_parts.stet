@@ -1,0 +1,26 @@
+// What the screens about one month share.
+import ../../share/base_time { month_title }
+import ../../src/months { Posting }
+
+// `children` are the screen's buttons.
+pub view MonthHeader(month: Posting, children: view()) {
+  <title>{month_title(month.id)}</title>
+  <header>
+    <hgroup>
+      <h1>{month_title(month.id)}</h1>
+      <p>
+        "At least {month.limits.min_rest_hours} h of rest between trips · "
+        "At most {month.limits.max_flying_hours} h of flying · Times are local to {month.base.airport}"
+      </p>
+    </hgroup>
+    <div class="row">children()</div>
+  </header>
+}
+
+pub view Stat(label: Str, figure: Str, children: view()) {
+  <div>
+    <dt>{label}</dt>
+    <dd class="figure">{figure}</dd>
+    <dd>children()</dd>
+  </div>
+}

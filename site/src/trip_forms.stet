@@ -1,0 +1,57 @@
+// The dialogs in which a planner adds and edits a trip.
+import editing { Draft }
+import time { YearMonth }
+import widgets/dialog
+import ../../share/trip { Trip, TripDetails }
+import ../../src/trips
+import ./layout { Field }
+
+pub view NewTripDialog(month: YearMonth, on.close) {
+  var draft = Draft<TripDetails>.blank()
+
+  <dialog.Dialog aria-label="New trip" on.close={on.close()}>
+    <form
+      edits={edit @draft}
+      key={month}
+      on.submit={
+        await Server.trips.add(month, form)
+        await on.close()
+      }
+    >
+      <h2>"New trip"</h2>
+      <TripFields details={edit @draft} on.cancel={on.close()}/>
+    </form>
+  </dialog.Dialog>
+}
+
+pub view EditTripDialog(month: YearMonth, trip: Trip, on.close) {
+  var draft = Draft.of(TripDetails(trip))
+
+  <dialog.Dialog aria-label="Trip {trip.code}" on.close={on.close()}>
+    <form
+      edits={edit @draft}
+      key={trip.code}
+      on.submit={
+        await Server.trips.update(month, trip.code, form)
+        await on.close()
+      }
+    >
+      <h2>"Trip {trip.code}"</h2>
+      <TripFields details={edit @draft} on.cancel={on.close()}/>
+    </form>
+  </dialog.Dialog>
+}
+
+view TripFields(edit details: Draft<TripDetails>, on.cancel) {
+  <div class="pair">
+    <Field label="Trip number" value={edit @details.code} placeholder="D101" required/>
+    <Field label="Flying time" value={edit @details.flying} placeholder="14:30" required/>
+    <Field label="Report, base time" type="datetime-local" value={edit @details.report} required/>
+    <Field label="Release, base time" type="datetime-local" value={edit @details.release} required/>
+  </div>
+  <Field label="Stops away from base" value={edit @details.stops} placeholder="ORD BOS" required/>
+  <footer>
+    <button type="button" on.click={on.cancel()}>"Cancel"</button>
+    <button class="primary">"Save trip"</button>
+  </footer>
+}

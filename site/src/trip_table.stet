@@ -1,0 +1,72 @@
+// The table of trips that planners and pilots both use.
+import fields
+import time { YearMonth }
+import extra/data_table { DataTable }
+import ../../share/trip { Trip, hours_label }
+import ../../src/months { Posting }
+
+// The values that the table searches, sorts and filters by.
+data TripRow { trip: Trip, route: Text, days: Text }
+TripRow is fields.Fields
+
+fn TripRow.new(trip: Trip, base: Str) -> TripRow {
+  TripRow { trip, route: trip.route(base), days: trip.dates().size.with_noun("day", "days") }
+}
+
+// `extra` draws the last column. A compact table leaves out the picture of the month.
+pub view TripTable(
+  month: Posting,
+  trips: [Trip],
+  label: Str,
+  empty: Str,
+  last_column: data_table.Column,
+  extra: view(Trip),
+  is_compact: Bool = false,
+  tools: view(),
+) {
+  live rows = trips.map(trip => TripRow(trip, month.base.airport))
+  live columns = [
+    data_table.column("trip.code", "Trip", cell_class: "wrap", also_shows: ["route"]),
+    data_table.column("trip.report.at", "Report", searchable: false),
+    data_table.column("trip.release.at", "Release", searchable: false),
+    data_table.column(
+      "strip",
+      "In the month",
+      hidden: is_compact,
+      cell_class: "wide-only",
+      has_data: false,
+    ),
+    data_table.column("days", "Length", filter: true),
+    data_table.column("trip.flying_minutes", "Flying", searchable: false),
+    last_column,
+  ]
+  live table =
+    data_table.table(@rows, row => row.trip.code, @columns, default_sort: "trip.report.at")
+
+  <DataTable table={@table} label={label} empty={empty}>
+    view buttons() { tools() }
+    view cell(row, field) {
+      match field {
+        "trip.code" => <div class="trip-name">
+          <b>{row.trip.code}</b>" "<small>{row.route}</small>
+        </div>
+        "trip.report.at" => "{row.trip.report.label()}"
+        "trip.release.at" => "{row.trip.release.label()}"
+        "strip" => <MonthStrip month={month.id} trip={row.trip}/>
+        "days" => "{row.days}"
+        "trip.flying_minutes" => "{hours_label(row.trip.flying_minutes)}"
+        else => extra(row.trip)
+      }
+    }
+  </DataTable>
+}
+
+view MonthStrip(month: YearMonth, trip: Trip) {
+  live away = trip.dates()
+
+  <span class="strip" aria-hidden="true">
+    for date in month.first_day().through(month.last_day()) key date {
+      <i class.weekend={date.weekday() > 5} class.away={@away.has(date)}></i>
+    }
+  </span>
+}
