@@ -30,8 +30,8 @@ Bids:
 
 - Nobody else sees how I ranked the trips, or which of my wishes were refused.
 - Nobody else changes my bid, and it can't change once bidding has closed.
-- A trip that I bid for is the trip that I get. Once bidding opens, the limits and the posted trips
-  are fixed, though the planner may add a trip or withdraw one.
+- A trip that I bid for is the trip that I get. Once bidding opens, a posted trip can't be edited,
+  though the planner may add a trip or withdraw one.
 
 Schedules:
 
@@ -53,8 +53,9 @@ Schedules:
 - A refusal never says who got a trip. It says that a senior pilot did only if the trip would
   otherwise have fitted. The second pilot on the list can still tell that this means the first.
 - Bidding closes by itself at the deadline, which is before the month begins. Until
-  then, the planner may move the deadline, or close at once.
+  then, the planner may move the deadline, correct the limits, or close at once.
 - A bid is saved as it's made, with nothing to submit. A pilot who ranks nothing gets nothing.
 - The seniority order that counts is the one at the moment of the award.
 - A new pilot starts at the bottom of the seniority list. One who is disabled or made a planner
   leaves it, is awarded nothing more, and starts at the bottom if they come back.
+- A withdrawn trip keeps its number, so one that replaces it needs another.

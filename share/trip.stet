@@ -15,12 +15,15 @@ pub data Trip {
   release: BaseTime,
   flying_minutes: FlyingMinutes,
   stops: List<Text>,
+  is_withdrawn: Bool = false,
 } where report.at < release.at
 
 // Each date on which the pilot is away, even for a minute.
 pub fn Trip.dates(self) -> List<time.Date> { @report.date().through(@release.date()) }
 
 pub fn Trip.route(self, base: Str) -> Text { "{base}–{@stops.join("–")}–{base}" }
+
+pub fn to_be_flown(trips: [Trip]) -> List<Trip> { trips.filter(trip => not trip.is_withdrawn) }
 
 pub fn total_flying(trips: [Trip]) -> Int { trips.sum(trip => trip.flying_minutes) }
 

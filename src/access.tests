@@ -13,6 +13,7 @@ test "each route keeps users apart" with scenarios {
   access_test.run(play, set_up_users, [
     :shared("/_calls/reset/*"),
     :shared("/_calls/months/list"),
+    :shared("/_calls/months/get"),
     :shared("/_calls/seniority/list"),
   ])
 }
@@ -50,8 +51,9 @@ fn set_up_users(name: Str) -> Customer {
     people: [user],
     staff: [copy admin, copy clerk],  // They may see every user's data.
     staff_only: [
-      "/_calls/seniority/move", "/_calls/trips/*", "/_calls/months/get", "/_calls/people/*",
-      "/_calls/months/create", "/_calls/months/zone_names",
+      "/_calls/people/*", "/_calls/seniority/move", "/_calls/trips/*", "/_calls/months/create",
+      "/_calls/months/zone_names", "/_calls/months/set_terms", "/_calls/months/open",
+      "/_calls/months/delete",
     ],
     refused: [(signed_out, "/_calls/account/me"), (clerk, only_for_admins)],
     leavers: [(leaver, admin.new_call(Server.people.set_disabled(leaver_id, true)))],

@@ -1,4 +1,5 @@
 // What the tests share. A scene starts on 2027-03-01, so next month is April.
+import calls { Seen }
 import test_tabs { BrowserTab }
 import time { YearMonth }
 import zone
@@ -7,6 +8,7 @@ import ../share/trip { TripDetails }
 import ./account { signed_in }
 import ./base { Base }
 import ./months { Terms }
+import ./trips
 
 pub const denver = Base { airport: "DEN", zone_name: "America/Denver" }
 pub const april = YearMonth { year: 2027, month: 4 }
@@ -21,8 +23,8 @@ pub fn details(code: Str, report: Str, release: Str, flying: Str) -> TripDetails
   TripDetails { code, report: local(report), release: local(release), flying, stops: "ORD BOS" }
 }
 
-// With these, a pilot needs 12 hours of rest and may fly for 30.
-pub fn terms(deadline: Str = "03-02 17:00") -> Terms {
+// In Denver, the usual deadline is just under an hour after a scene starts.
+pub fn terms(deadline: Str = "03-01 03:00") -> Terms {
   Terms { deadline: local(deadline), min_rest_hours: 12, max_flying_hours: 30 }
 }
 
@@ -30,6 +32,24 @@ pub fn terms(deadline: Str = "03-02 17:00") -> Terms {
 pub fn plan_april() -> TestClient {
   planner = signed_in("admin")
   _ = planner.send(Server.months.create(april, "DEN", "America/Denver", terms()))
+  planner
+}
+
+// Opens April with these trips, and returns its planner.
+pub fn open_april() -> TestClient {
+  planner = plan_april()
+  for trip in [
+    details("A1", "04-01 06:00", "04-03 18:00", "14:00"),
+    details("B2", "04-03 08:00", "04-04 18:00", "9:00"),   // It overlaps A1.
+    details("C3", "04-04 05:30", "04-05 12:00", "8:15"),   // It's 11:30 after A1.
+    details("D4", "04-10 06:00", "04-13 18:00", "16:00"),  // With A1, it makes exactly 30 hours.
+    details("E5", "04-20 06:00", "04-20 18:00", "5:45"),
+    details("F6", "04-29 06:00", "05-02 20:00", "12:00"),
+  ] {
+    planner.send(Server.trips.add(april, trip))
+  }
+
+  planner.send(Server.months.open(april, Seen.of(terms())))
   planner
 }
 

@@ -1,15 +1,15 @@
-// How a planner sets up a month.
-import calls
+// The months that people can see, and how a planner sets one up and opens it.
+import calls { Edit, Seen }
 import time { YearMonth }
 import tzdata
 import zone
 import server/backend { Now, Staff, User }
 import ../share/base_time { BaseTime, month_title }
 import ../share/limits { FlyingHours, Limits, RestHours }
-import ../share/trip { Trip }
+import ../share/trip { Trip, to_be_flown }
 import ./access
 import ./base { Base }
-import ./state { Month, State }
+import ./state { Month, Stage, State }
 
 // What the planner chooses for each month. The deadline is by the base's clocks.
 pub data Terms {
@@ -22,28 +22,51 @@ fn Terms.limits(self) -> Limits {
   Limits { min_rest_hours: @min_rest_hours, max_flying_hours: @max_flying_hours }
 }
 
-pub data Summary { key id: YearMonth, base: Base, limits: Limits, deadline: BaseTime }
+fn Terms.new(month: Month) -> Terms {
+  Limits { min_rest_hours, max_flying_hours } = month.limits
+  Terms { deadline: month.deadline.local(), min_rest_hours, max_flying_hours }
+}
 
-// The latest month comes first.
-export query list(_: User, db: State) -> List<Summary> {
-  db.months.all().reversed().map(row => {
-    Month { base: home, limits, deadline, .. } = row.value()
-    Summary { id: row.key(), base: home, limits, deadline }
+pub type Status = draft | open
+
+table status_of(stage: Stage) -> Status {
+  :draft => :draft
+  :open  => :open
+}
+
+pub data Summary {
+  key id: YearMonth,
+  status: Status,
+  base: Base,
+  limits: Limits,
+  deadline: BaseTime,
+  trip_count: Int,
+}
+
+export query list(user: User, db: State) -> List<Summary> {
+  access.visible_months(db, user).map(((id, month)) => Summary {
+    id,
+    status: status_of(month.stage),
+    base: month.base,
+    limits: month.limits,
+    deadline: month.deadline,
+    trip_count: to_be_flown(month.trips).size,
   })
 }
 
-// A month as it's posted.
+// A month as it's posted, with nothing that depends on anyone's bid.
 pub data Posting {
   id: YearMonth,
+  status: Status,
   base: Base,
   limits: Limits,
   deadline: BaseTime,
   trips: List<Trip>,
 }
 
-export query get(staff: Staff, db: State, id: YearMonth) -> Posting {
-  Month { base: home, limits, deadline, trips } = access.month_to_plan(db, staff, id)
-  Posting { id, base: home, limits, deadline, trips }
+export query get(user: User, db: State, id: YearMonth) -> Posting {
+  Month { base: home, limits, deadline, trips, stage } = access.visible_month(db, user, id)
+  Posting { id, status: status_of(stage), base: home, limits, deadline, trips }
 }
 
 export query zone_names(_: Staff) -> List<Text> { tzdata.names() }
@@ -65,6 +88,44 @@ export mutation create(
   deadline = read_deadline(id, home, terms.deadline, now)
   db.months.insert(id, Month { base: home, limits: terms.limits(), deadline })
   id
+}
+
+export mutation set_terms(
+  staff: Staff,
+  now: Now,
+  edit db: State,
+  id: YearMonth,
+  change: Edit<Terms>,
+) -> Terms {
+  var month = access.month_to_plan(db, staff, id, now)
+  terms = change.over(Terms(month))
+  month.deadline = read_deadline(id, month.base, terms.deadline, now)
+  month.limits = terms.limits()
+  db.months.put(id, month)
+  Terms(month)
+}
+
+export mutation open(staff: Staff, now: Now, edit db: State, id: YearMonth, seen: Seen<Terms>) {
+  var month = access.draft_month(db, staff, id, now)
+  seen.check_unchanged(Terms(month))
+  if month.trips.is_empty() { fail calls.invalid("Post a trip before you open bidding.") }
+  if month.deadline.at <= now {
+    fail calls.invalid("The deadline has passed. Set a new one first.")
+  }
+
+  month.stage = :open
+  db.months.put(id, month)
+}
+
+export mutation delete(
+  staff: Staff,
+  now: Now,
+  edit db: State,
+  id: YearMonth,
+  trip_count: Seen<Int>,
+) {
+  trip_count.check_unchanged(access.draft_month(db, staff, id, now).trips.size)
+  db.months.remove(id)
 }
 
 fn read_deadline(id: YearMonth, home: Base, typed: zone.LocalTime, now: Moment) -> BaseTime {

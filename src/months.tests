@@ -1,8 +1,10 @@
 import test_tabs { css }
 import server/scenarios
 import ./account { signed_in }
-import ./fixtures { april, may, plan_april, terms }
+import ./fixtures { april, details, may, open_april, plan_april, terms }
 import ./main { play }
+import ./people { new_pilot }
+import ./trips
 
 test "a planner sets up a month, whose deadline is by the base's clocks" with scenarios, test_tabs {
   play(() => {
@@ -43,5 +45,45 @@ test "a mistake in a new month is explained" with scenarios {
     ] {
       expect planner.send(call) fails e and e.message == message
     }
+  })
+}
+
+test "pilots see a month only once its planner opens it" with scenarios, test_tabs {
+  play(() => {
+    (planner, ann) = (plan_april(), new_pilot("Ann"))
+    expect ann.send(Server.months.list()).is_empty()
+    expect ann.send(Server.months.get(april)) fails e and e.kind is :not_found
+
+    planner.send(Server.trips.add(april, details("A1", "04-01 06:00", "04-02 18:00", "9")))
+    tab = planner.open_tab("/planning/2027-04")
+    tab.click("Deadline and limits")
+    tab.type("Minimum rest (hours)", "10")
+    tab.click("Save")
+    tab.click("Open bidding")
+    tab.click("Open now")
+    expect tab.is_visible("Open for bids")
+    expect ann.send(Server.months.get(april)).limits
+      == Limits { min_rest_hours: 10, max_flying_hours: 30 }
+  })
+}
+
+test "a month can't open with no trips or after its deadline" with scenarios {
+  play(() => {
+    (planner, opening) = (plan_april(), Server.months.open(april, Seen.of(terms())))
+    expect planner.send(opening) fails e and e.message == "Post a trip before you open bidding."
+    planner.send(Server.trips.add(april, details("A1", "04-01 06:00", "04-02 18:00", "9")))
+    scenarios.wait(1h)
+    expect planner.send(opening) fails e and e.message.starts_with("The deadline has passed.")
+  })
+}
+
+test "a draft can be deleted, and an open month can't" with scenarios, test_tabs {
+  play(() => {
+    tab = plan_april().open_tab("/planning/2027-04")
+    tab.click("Delete draft")
+    tab.click("Delete")
+    expect tab.address() == "/" and not tab.is_visible("April 2027")
+    expect open_april().send(Server.months.delete(april, Seen.of(6))) fails e
+      and e.message == "Bidding for April 2027 has already opened."
   })
 }

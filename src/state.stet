@@ -15,7 +15,17 @@ import ./roles { Role }
 pub type UserName = Text
   where not it.is_blank() and it.char_count() <= 100, "Enter a name of up to 100 characters."
 
-pub data Month { base: Base, limits: Limits, deadline: BaseTime, trips: List<Trip> = [] }
+pub type Stage = draft | open
+
+pub data Month {
+  base: Base,
+  limits: Limits,
+  deadline: BaseTime,
+  trips: List<Trip> = [],
+  stage: Stage = :draft,
+}
+
+pub fn Month.takes_bids(self, now: Moment) -> Bool { @stage is :open and now < @deadline.at }
 
 pub type State {
   // By user id. Show these to others, and not email addresses.
@@ -62,10 +72,25 @@ pub State is saved_state.Stored {
     same_months = months.all_changes(before.months, (_, _, _) => false)
     kept_planning = tx.keeps_rule("only a planner can change a month", is_planner or same_months)
     proved require kept_planning
+
+    tx.guard_rule(
+      "a trip that's open to bids can only be withdrawn",
+      months.all_changes(before.months, (_, earlier, later) => keeps_posted_trips(earlier, later)),
+    )
   }
 
   // These run after every change too, and a new release tests them on the rows that it starts with.
   fn invariants(_before: State, after: State, edit checks: saved_state.Checks) {
     checks.guard_rule("nobody is on the seniority list twice", has_no_repeats(after.seniority))
   }
+}
+
+fn keeps_posted_trips(before: Month?, after: Month?) -> Bool {
+  earlier = before else return true
+  if earlier.stage is :draft { return true }
+  later = after else return false
+  later.stage is not :draft
+    and earlier.trips.all(
+      trip => later.trips.has(trip) or later.trips.has(Trip { ..trip, is_withdrawn: true })
+    )
 }

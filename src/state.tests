@@ -1,15 +1,30 @@
 // These tests break each rule in `State.rules` on purpose. The mutations never do, so nothing else
 // would notice if a rule were weakened or removed.
-import ./fixtures { april, denver, local }
+import ./fixtures { april, denver, details, local }
+import ./trip_details { read_trip }
 
 fn draft() -> Month {
   limits = Limits { min_rest_hours: 12, max_flying_hours: 30 }
   Month { base: denver, limits, deadline: denver.time_at(local("03-20 17:00")) }
 }
 
+fn sample_trip(code: Str, report: Str, release: Str, flying: Str = "10") -> Trip {
+  read_trip(details(code, report, release, flying), local(report).date.year_month(), denver)
+}
+
+fn with_open_april() -> State {
+  var db = State {}
+  trips: List<Trip> = [sample_trip("A1", "04-01 06:00", "04-02 18:00")]
+  db.months.put(april, Month { ..draft(), trips, stage: :open })
+  db
+}
+
+fn may_edit_april(user_id: Str, before: State, make_edit: fn(edit Month)) -> Bool {
+  is_allowed(user_id, before, db => { _ = db.months.update(april, month => make_edit(edit month)) })
+}
+
 // Returns whether the rules let `user_id` make this edit. Only "pat" is a planner.
-fn is_allowed(user_id: Str, make_edit: fn(edit State)) -> Bool {
-  before = State {}
+fn is_allowed(user_id: Str, before: State = State {}, make_edit: fn(edit State)) -> Bool {
   role = if user_id == "pat" { Role.planner } else { Role.pilot }
   var after = copy before, tx = saved_state.fake_tx(user_id, Moment.epoch(), role.rank())
   make_edit(edit after)
@@ -31,4 +46,14 @@ test "only a planner can change the seniority list, and nobody is on it twice" {
   expect is_allowed("pat", db => { db.seniority = ["bo", "ann"] })
   expect not is_allowed("bo", db => { db.seniority = ["bo", "ann"] })
   expect not is_allowed("pat", db => { db.seniority = ["bo", "ann", "bo"] })
+}
+
+test "a trip that's open to bids can only be withdrawn" {
+  (db, another) = (with_open_april(), sample_trip("B2", "04-08 06:00", "04-09 18:00"))
+  expect may_edit_april("pat", db, month => { month.trips[0].is_withdrawn = true })
+  expect may_edit_april("pat", db, month => month.trips.push(another))
+  expect not may_edit_april("pat", db, month => { month.trips[0].flying_minutes = 1 })
+  expect not may_edit_april("pat", db, month => month.trips.clear())
+  expect not may_edit_april("pat", db, month => { month.stage = :draft })
+  expect not is_allowed("pat", db, after => after.months.remove(april))
 }

@@ -1,7 +1,7 @@
 // How a planner posts a month's trips.
 import calls { Edit, Seen }
 import time { YearMonth }
-import server/backend { Staff }
+import server/backend { Now, Staff }
 import ../share/trip { Trip, TripDetails }
 import ./access
 import ./state { Month, State }
@@ -9,29 +9,42 @@ import ./trip_details { read_trip }
 
 const max_trips = 1_000
 
-export mutation add(staff: Staff, edit db: State, id: YearMonth, details: TripDetails) {
-  var month = access.month_to_plan(db, staff, id)
+export mutation add(staff: Staff, now: Now, edit db: State, id: YearMonth, details: TripDetails) {
+  var month = access.month_to_plan(db, staff, id, now)
   post(edit month, id, details)
   db.months.put(id, month)
 }
 
 export mutation update(
   staff: Staff,
+  now: Now,
   edit db: State,
   id: YearMonth,
   code: Text,
   change: Edit<TripDetails>,
 ) -> TripDetails {
-  var month = access.month_to_plan(db, staff, id)
+  var month = access.draft_month(db, staff, id, now)
   earlier = month.trips.remove(position(month, code))
   trip = post(edit month, id, change.over(TripDetails(earlier)))
   db.months.put(id, month)
   TripDetails(trip)
 }
 
-export mutation remove(staff: Staff, edit db: State, id: YearMonth, seen: Seen<Trip>) {
-  var month = access.month_to_plan(db, staff, id)
+export mutation remove(staff: Staff, now: Now, edit db: State, id: YearMonth, seen: Seen<Trip>) {
+  var month = access.draft_month(db, staff, id, now)
   seen.check_unchanged(month.trips.remove(position(month, seen.value.code)))
+  db.months.put(id, month)
+}
+
+// The trip stays in the month, so that those who ranked it are told what became of it.
+export mutation withdraw(staff: Staff, now: Now, edit db: State, id: YearMonth, code: Text) {
+  var month = access.month_to_plan(db, staff, id, now)
+  if month.stage is :draft {
+    fail calls.invalid("Bidding hasn't opened, so remove the trip instead.")
+  }
+
+  index = position(month, code)
+  month.trips[index].is_withdrawn = true
   db.months.put(id, month)
 }
 

@@ -1,6 +1,6 @@
 import test_tabs { css }
 import server/scenarios { TestClient }
-import ./fixtures { april, details, plan_april }
+import ./fixtures { april, details, open_april, plan_april }
 import ./main { play }
 import ./months
 
@@ -62,5 +62,23 @@ test "a planner adds a trip after a mistake, edits it and removes it" with scena
     tab.click("Remove D102")
     tab.click("Remove trip")
     expect tab.is_visible("No trips have been posted yet.")
+  })
+}
+
+test "once bidding opens, a trip can be withdrawn but not edited or removed"
+    with scenarios, test_tabs {
+  play(() => {
+    planner = open_april()
+    first = copy posted(planner)[0]
+    change = Edit.of(TripDetails(first), TripDetails { ..TripDetails(first), flying: "10" })
+    too_late = "Bidding for April 2027 has already opened."
+    expect planner.send(Server.trips.update(april, "A1", change)) fails e and e.message == too_late
+    expect planner.send(Server.trips.remove(april, Seen.of(first))) fails e
+      and e.message == too_late
+
+    tab = planner.open_tab("/planning/2027-04")
+    tab.click("Withdraw B2")
+    tab.click("Withdraw trip")
+    expect tab.is_visible("Withdrawn") and tab.texts(css(".figure"))[..2] == ["5", "56:00"]
   })
 }

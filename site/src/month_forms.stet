@@ -1,4 +1,5 @@
-// The form in which a planner sets up a month.
+// The forms in which a planner sets up a month, and changes its terms.
+import editing { Draft }
 import locale
 import router
 import text_search
@@ -6,7 +7,7 @@ import time { YearMonth }
 import widgets/combobox
 import widgets/dialog
 import ../../share/base_time { month_title }
-import ../../src/months { Summary }
+import ../../src/months { Posting, Summary, Terms }
 import ./layout { Field }
 
 // The base and the limits start as they were in the latest month, since they seldom change.
@@ -93,4 +94,48 @@ view ZoneField(initial: Str) {
 
 fn zone_option(name: Str) -> combobox.Option {
   combobox.Option { value: name, label: name.replace("_", " ") }
+}
+
+pub fn terms_of(month: Posting) -> Terms {
+  Terms {
+    deadline: month.deadline.local(),
+    min_rest_hours: month.limits.min_rest_hours,
+    max_flying_hours: month.limits.max_flying_hours,
+  }
+}
+
+pub view TermsDialog(month: Posting, on.close) {
+  var draft = Draft.of(terms_of(month))
+
+  <dialog.Dialog aria-label="Terms" on.close={on.close()}>
+    <form
+      edits={edit @draft}
+      key={month.id}
+      on.submit={
+        await Server.months.set_terms(month.id, form)
+        await on.close()
+      }
+    >
+      <h2>"Terms for {month_title(month.id)}"</h2>
+      <Field label="Bidding closes" type="datetime-local" value={edit @draft.deadline} required/>
+      <div class="pair">
+        <Field
+          label="Minimum rest (hours)"
+          type="number"
+          value={edit @draft.min_rest_hours}
+          required
+        />
+        <Field
+          label="Maximum flying (hours)"
+          type="number"
+          value={edit @draft.max_flying_hours}
+          required
+        />
+      </div>
+      <footer>
+        <button type="button" on.click={on.close()}>"Cancel"</button>
+        <button class="primary">"Save"</button>
+      </footer>
+    </form>
+  </dialog.Dialog>
 }

@@ -1,13 +1,14 @@
 // What the screens about one month share.
+import widgets/relative_time { RelativeTime }
 import ../../share/base_time { month_title }
-import ../../src/months { Posting }
+import ../../src/months { Posting, Status }
 
 // `children` are the screen's buttons.
 pub view MonthHeader(month: Posting, children: view()) {
   <title>{month_title(month.id)}</title>
   <header>
     <hgroup>
-      <h1>{month_title(month.id)}</h1>
+      <h1 class="row">{month_title(month.id)}<StatusBadge status={month.status}/></h1>
       <p>
         "At least {month.limits.min_rest_hours} h of rest between trips · "
         "At most {month.limits.max_flying_hours} h of flying · Times are local to {month.base.airport}"
@@ -23,4 +24,17 @@ pub view Stat(label: Str, figure: Str, children: view()) {
     <dd class="figure">{figure}</dd>
     <dd>children()</dd>
   </div>
+}
+
+pub view DeadlineStat(month: Posting) {
+  <Stat label="Deadline" figure={month.deadline.label()}>
+    <RelativeTime at={month.deadline.at}/>
+  </Stat>
+}
+
+pub view StatusBadge(status: Status) {
+  match status {
+    :draft => <span class="badge">"Draft"</span>
+    :open => <span class="badge warning">"Open for bids"</span>
+  }
 }

@@ -4,27 +4,34 @@ import icons { Icon }
 import time { YearMonth }
 import extra/data_table
 import widgets/dialog
-import ../../share/trip { Trip, hours_label, total_flying }
+import ../../share/trip { Trip, hours_label, to_be_flown, total_flying }
 import ../../src/months { Posting }
 import ../../src/trips
 import ./layout { Shell }
-import ./month_parts { MonthHeader, Stat }
+import ./month_buttons { DeleteButton, OpenButton, TermsButton }
+import ./month_parts { DeadlineStat, MonthHeader, Stat }
 import ./trip_forms { EditTripDialog, NewTripDialog }
 import ./trip_table { TripTable }
 
 view PlanningScreen(id: YearMonth) at "/planning/{id}" in Shell {
   live month = await Server.months.get(id)
 
-  <MonthHeader month={@month}/>
+  <MonthHeader month={@month}>
+    if @month.status is :draft { <DeleteButton month={@month}/> }
+    <TermsButton month={@month}/>
+    if @month.status is :draft { <OpenButton month={@month}/> }
+  </MonthHeader>
   <Figures month={@month}/>
   <PostedTrips month={@month}/>
 }
 
 view Figures(month: Posting) {
+  live flown = to_be_flown(month.trips)
+
   <dl class="stats">
-    <Stat label="Trips" figure="{month.trips.size}"/>
-    <Stat label="Flying to cover" figure={hours_label(total_flying(month.trips))}/>
-    <Stat label="Deadline" figure={month.deadline.label()}/>
+    <Stat label="Trips" figure="{@flown.size}"/>
+    <Stat label="Flying to cover" figure={hours_label(total_flying(@flown))}/>
+    <DeadlineStat month={month}/>
   </dl>
 }
 
@@ -43,7 +50,13 @@ view PostedTrips(month: Posting) {
       <button on.click={@is_adding = true}><Icon name={icons.plus}/>"Add a trip"</button>
     }
     view extra(trip) {
-      <DraftButtons month={month.id} trip={trip} on.edit={@edited_code = trip.code}/>
+      if month.status is :draft {
+        <DraftButtons month={month.id} trip={trip} on.edit={@edited_code = trip.code}/>
+      } else if trip.is_withdrawn {
+        <span class="badge danger">"Withdrawn"</span>
+      } else {
+        <WithdrawButton month={month.id} code={trip.code}/>
+      }
     }
   </TripTable>
   if @is_adding {
@@ -80,5 +93,25 @@ view DraftButtons(month: YearMonth, trip: Trip, on.edit) {
     }
   >
     <Icon name={icons.trash}/>
+  </button>
+}
+
+view WithdrawButton(month: YearMonth, code: Str) {
+  <button
+    class="ghost small"
+    aria-label="Withdraw {code}"
+    on.click={
+      detail = "Nobody will be awarded it. This can't be undone."
+      if await dialog.confirm(
+        "Withdraw trip {code}?",
+        detail: detail,
+        accept: "Withdraw trip",
+        is_destructive: true,
+      ) {
+        await Server.trips.withdraw(month, code)
+      }
+    }
+  >
+    "Withdraw"
   </button>
 }
