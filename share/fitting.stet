@@ -1,0 +1,117 @@
+// Which of one pilot's wishes fit, and why the others don't. The server awards trips with this, and
+// the page previews a bid with it.
+import ./limits { Limits }
+import ./trip { Trip, total_flying }
+
+pub type Verdict =
+  | granted
+  | withdrawn
+  | overlaps(Trip)
+  | too_little_rest(Trip)
+  | over_maximum(minutes: Int)
+  | taken_by_senior
+
+pub data Decision { trip: Trip, verdict: Verdict }
+
+// What's settled before a pilot's turn. `nearby` are their trips in the months on either side, and
+// `taken` are the codes of the trips that senior pilots got.
+pub data Turn { limits: Limits, nearby: List<Trip>, taken: List<Text> = [] }
+
+// This is negative if the trips overlap.
+pub fn rest_between(a: Trip, b: Trip) -> Duration {
+  max(b.report.at - a.release.at, a.report.at - b.release.at)
+}
+
+// `held` are the trips that the pilot has been granted so far this month.
+pub fn Turn.judge(self, wish: Trip, held: [Trip]) -> Verdict {
+  claim @is_true(result, wish, held)
+
+  if wish.is_withdrawn { return :withdrawn }
+  own = @nearby + held
+  if own.first_where(other => rest_between(wish, other) < 0s) is some(other) {
+    return :overlaps(other)
+  }
+
+  min_rest = 1h * @limits.min_rest_hours
+  if own.first_where(other => rest_between(wish, other) < min_rest) is some(other) {
+    return :too_little_rest(other)
+  }
+
+  minutes = total_flying(held) + wish.flying_minutes
+  if minutes > @limits.max_flying_hours * 60 { return :over_maximum(minutes) }
+
+  // This comes last, so that a pilot learns as little as possible of what their seniors asked for.
+  if @taken.has(wish.code) { :taken_by_senior } else { :granted }
+}
+
+// Goes down a pilot's ranking, and grants each wish that fits with those granted above it.
+pub fn Turn.decide(self, wishes: [Trip]) -> List<Decision> {
+  claim @answers(result, wishes)
+  claim is_legal(granted(result), @nearby, @limits)
+  claim every won in granted(result) { wishes.has(won) and not @taken.has(won.code) }
+
+  var decisions = List<Decision>(), held = List<Trip>()
+  for done, wish in wishes {
+    invariant held == granted(decisions) and is_legal(held, @nearby, @limits)
+    invariant @answers(decisions, wishes[..done])
+
+    verdict = @judge(wish, held)
+    if verdict is :granted { held.push(wish) }
+    decisions.push(Decision { trip: wish, verdict })
+  }
+
+  decisions
+}
+
+pub fn granted(decisions: [Decision]) -> List<Trip> {
+  decisions.filter(decision => decision.verdict is :granted).map(decision => decision.trip)
+}
+
+// ## What the claims mean
+// These do their own arithmetic, so that a slip in the code above can't change both.
+
+spec fn are_apart(a: Trip, b: Trip, hours: Int) -> Bool {
+  gap = hours * 3_600_000_000
+  a.release.at.micros() + gap <= b.report.at.micros()
+    or b.release.at.micros() + gap <= a.report.at.micros()
+}
+
+// No two trips overlap or are too close, and the month's flying is within its maximum.
+pub spec fn is_legal(trips: [Trip], nearby: [Trip], limits: Limits) -> Bool {
+  rest = limits.min_rest_hours
+  (every i in 0..trips.size {
+    every j in 0..i { are_apart(trips[i], trips[j], rest) }
+  })
+    and (every own in trips {
+      every other in nearby { are_apart(own, other, rest) }
+    })
+    and trips.sum(own => own.flying_minutes) <= limits.max_flying_hours * 60
+}
+
+// Each refusal names a fact that rules out a grant, so a wish that fits can only be granted.
+spec fn Turn.is_true(self, verdict: Verdict, wish: Trip, held: [Trip]) -> Bool {
+  rest = @limits.min_rest_hours
+  total = held.sum(own => own.flying_minutes) + wish.flying_minutes
+  match verdict {
+    :granted => not wish.is_withdrawn
+      and (every other in held { are_apart(wish, other, rest) })
+      and (every other in @nearby { are_apart(wish, other, rest) })
+      and total <= @limits.max_flying_hours * 60
+      and not @taken.has(wish.code)
+    :withdrawn => wish.is_withdrawn
+    :overlaps(other) => (held.has(other) or @nearby.has(other)) and not are_apart(wish, other, 0)
+    :too_little_rest(other) => (held.has(other) or @nearby.has(other))
+      and are_apart(wish, other, 0)
+      and not are_apart(wish, other, rest)
+    :over_maximum(minutes) => minutes == total and total > @limits.max_flying_hours * 60
+    :taken_by_senior => @taken.has(wish.code)
+  }
+}
+
+// Every wish has a verdict, which is true of the trips that were granted above it.
+pub spec fn Turn.answers(self, decisions: [Decision], wishes: [Trip]) -> Bool {
+  decisions.size == wishes.size and every i in 0..wishes.size {
+    decisions[i].trip == wishes[i]
+      and @is_true(decisions[i].verdict, wishes[i], granted(decisions[..i]))
+  }
+}
