@@ -8,6 +8,18 @@ pub data Bidder { wishes: List<Trip>, nearby: List<Trip> }
 
 // `bidders` has the most senior first. The result has each one's decisions, in the same order.
 pub fn award(bidders: [Bidder], limits: Limits) -> List<List<Decision>> {
+  // Each pilot's result comes from their own bid, and from what their seniors got.
+  claim result.size == bidders.size
+  claim every i in 0..result.size {
+    result[i] == turn_after(result[..i], bidders[i], limits).decide(bidders[i].wishes)
+  }
+
+  // Nobody is overworked, and no trip goes to two pilots.
+  claim every i in 0..result.size { is_legal(granted(result[i]), bidders[i].nearby, limits) }
+  claim every i in 0..result.size {
+    every j in 0..i { share_no_trip(result[i], result[j]) }
+  }
+
   var results = List<List<Decision>>()
   for bidder in bidders {
     results.push(turn_after(results, bidder, limits).decide(bidder.wishes))
@@ -17,6 +29,32 @@ pub fn award(bidders: [Bidder], limits: Limits) -> List<List<Decision>> {
 }
 
 fn turn_after(seniors: [List<Decision>], bidder: Bidder, limits: Limits) -> Turn {
+  claim every code: Text {
+    result.taken.has(code) == any decisions in seniors {
+      any won in granted(decisions) { won.code == code }
+    }
+  }
+
   taken = seniors.flat_map(decisions => granted(decisions).map(won => won.code))
   Turn { limits, nearby: bidder.nearby, taken }
+}
+
+spec fn share_no_trip(first: [Decision], second: [Decision]) -> Bool {
+  every a in granted(first) {
+    every b in granted(second) { a.code != b.code }
+  }
+}
+
+// If the top `count` pilots bid the same in two awards, they get the same trips and the same
+// reasons, whoever is below them and whatever those pilots bid.
+pub proof fn juniors_change_nothing(
+  first: [Bidder],
+  second: [Bidder],
+  count: Size,
+  limits: Limits,
+) {
+  require count <= first.size and count <= second.size and first[..count] == second[..count]
+  claim award(first, limits)[..count] == award(second, limits)[..count]
+
+  if count > 0 { juniors_change_nothing(first, second, count - 1, limits) }
 }
