@@ -25,6 +25,23 @@ pub fn placed(ids: [Text], id: Str, before: Text?) -> List<Text> {
   order
 }
 
+pub type RankChange = add | remove | move_before(Text) | move_last
+
+// A change may be made twice, or from a screen that's out of date. So adding doesn't move what's
+// there, and moving doesn't bring back what has gone.
+pub fn RankChange.applied_to(self, ids: [Text], id: Str) -> List<Text> {
+  match self {
+    :add if not ids.has(id) => placed(ids, id, none)
+    :remove => without(ids, id)
+    :move_before(next) if ids.has(id) => placed(ids, id, next)
+    :move_last if ids.has(id) => placed(ids, id, none)
+    else => ids
+  }
+}
+
+expect RankChange.add.applied_to(["a", "b"], "a") == ["a", "b"]
+expect RankChange.move_last.applied_to(["a", "b"], "a") == ["b", "a"]
+expect RankChange.move_before("a").applied_to(["a"], "gone") == ["a"]
 expect placed(["a", "b", "c"], "c", "a") == ["c", "a", "b"]
 expect placed(["a", "b", "c"], "a", "c") == ["b", "a", "c"]
 expect placed(["a", "b"], "a", none) == ["b", "a"]

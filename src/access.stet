@@ -2,6 +2,7 @@
 import calls
 import time { YearMonth }
 import server/backend { Staff, User }
+import server/private_rows { Private }
 import ../share/base_time { month_title }
 import ./roles { Role }
 import ./state { Month, State }
@@ -38,6 +39,30 @@ pub fn draft_month(db: State, staff: Staff, id: YearMonth, now: Moment) -> Month
   month
 }
 
+pub fn month_to_bid_on(db: State, user: User, id: YearMonth, now: Moment) -> Month {
+  month = visible_month(db, user, id)
+  if not db.seniority.has(user.id) {
+    fail calls.forbidden("Only pilots on the seniority list can bid.")
+  }
+
+  if not month.takes_bids(now) { fail closed(id) }
+  month
+}
+
 fn closed(id: YearMonth) -> calls.CallError {
   calls.invalid("Bidding for {month_title(id)} has closed.")
+}
+
+pub fn own_ranking(db: State, user: User, id: YearMonth) -> List<Text> {
+  stored = db.bids.get((id, user.id)) else return []
+  own(user, stored)?.ranking else panic("a bid is kept under its owner's id")
+}
+
+// Returns none if the row is someone else's.
+pub fn own<T>(user: User, stored: Private<T>) -> read T? {
+  from stored
+
+  claim if result is not none { stored.owner == user.id }
+
+  stored.read(private_rows.read_as(user.id))
 }

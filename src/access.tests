@@ -2,6 +2,8 @@ import server/access_test { Customer }
 import server/scenarios { anonymous }
 import server/two_worlds
 import ./account { signed_in }
+import ./bids
+import ./fixtures { april, open_april, rank }
 import ./main { play }
 import ./people { invited, new_pilot }
 
@@ -34,6 +36,20 @@ test "only staff can tell what a member's email address is" with scenarios {
   })
 }
 
+test "neither another pilot nor the planner can tell what a pilot has bid" with scenarios {
+  set_time_limit(5m)
+  two_worlds.run(play, worlds => {
+    (planner, ann, bo, cy) = (open_april(), new_pilot("Ann"), new_pilot("Bo"), new_pilot("Cy"))
+    _ = worlds.secretly_either(
+      owner: bo,
+      outsiders: [ann, cy, planner],
+      () => bo.post_call(Server.bids.change(april, "A1", :add)),
+      () => bo.post_call(Server.bids.change(april, "D4", :add)),
+    )
+    for pilot in [ann, cy] { rank(pilot, ["A1"]) }
+  })
+}
+
 // List what a lower role may use after `except`, so that a route that's added later is refused too.
 const only_for_admins = """
   /_calls/people/* except /_calls/people/list /_calls/people/invite /_calls/people/withdraw
@@ -53,7 +69,7 @@ fn set_up_users(name: Str) -> Customer {
     staff_only: [
       "/_calls/people/*", "/_calls/seniority/move", "/_calls/trips/*", "/_calls/months/create",
       "/_calls/months/zone_names", "/_calls/months/set_terms", "/_calls/months/open",
-      "/_calls/months/delete",
+      "/_calls/months/delete", "/_calls/bids/turnout",
     ],
     refused: [(signed_out, "/_calls/account/me"), (clerk, only_for_admins)],
     leavers: [(leaver, admin.new_call(Server.people.set_disabled(leaver_id, true)))],

@@ -7,6 +7,7 @@ import server/scenarios { TestClient }
 import ../share/trip { TripDetails }
 import ./account { signed_in }
 import ./base { Base }
+import ./bids
 import ./months { Terms }
 import ./trips
 
@@ -51,6 +52,10 @@ pub fn open_april() -> TestClient {
 
   planner.send(Server.months.open(april, Seen.of(terms())))
   planner
+}
+
+pub fn rank(pilot: TestClient, codes: [Str], month: YearMonth = april) {
+  for code in codes { pilot.send(Server.bids.change(month, code, :add)) }
 }
 
 // Moves a row of a sortable list up by one place, with the keyboard.

@@ -2,6 +2,7 @@
 // synced to a log on disk before the reply is sent.
 import time { YearMonth }
 import server/members
+import server/private_rows { Private }
 import server/saved_state
 import server/store
 import ../share/base_time { BaseTime }
@@ -27,11 +28,17 @@ pub data Month {
 
 pub fn Month.takes_bids(self, now: Moment) -> Bool { @stage is :open and now < @deadline.at }
 
+// The codes of the trips that a pilot wants, with their favorite first.
+pub data Bid { ranking: List<Text> }
+
 pub type State {
   // By user id. Show these to others, and not email addresses.
   pub names: store.Table<Text, UserName> = store.Table(),
   pub seniority: List<Text> = [],  // The pilots' user ids, with the most senior first.
   pub months: store.Table<YearMonth, Month> = store.Table(),
+
+  // By month and pilot.
+  pub bids: store.Table<(YearMonth, Text), Private<Bid>> = store.Table(),
 }
 
 pub State is store.Tables
@@ -57,7 +64,7 @@ pub State is saved_state.Stored {
   // This runs after every change, whichever mutation or job made it. If a rule is broken, nothing
   // is saved. Each `proved require` has `stet prove` show that no change can break that rule.
   fn rules(before: State, after: State, edit tx: saved_state.Tx) {
-    State { names, seniority, months } = after
+    State { names, seniority, months, bids } = after
     is_planner = tx.role >= Role.planner.rank()
 
     only_own_name = names.all_changes(before.names, (member_id, _, _) => member_id == tx.user_id)
@@ -77,6 +84,22 @@ pub State is saved_state.Stored {
       "a trip that's open to bids can only be withdrawn",
       months.all_changes(before.months, (_, earlier, later) => keeps_posted_trips(earlier, later)),
     )
+
+    only_own_bid = bids.all_changes(
+      before.bids,
+      (key, _, bid) => key.1 == tx.user_id and (bid is none or bid?.owner == tx.user_id),
+    )
+    kept_own_bid = tx.keeps_rule("nobody else changes a pilot's bid", only_own_bid)
+    proved require kept_own_bid
+
+    is_in_time = bids.all_changes(
+      before.bids,
+      (key, _, _) => before.months.get(key.0) is some(month)
+        and month.stage is :open
+        and tx.now < month.deadline.at,
+    )
+    kept_deadline = tx.keeps_rule("a bid only changes while bidding is open", is_in_time)
+    proved require kept_deadline
   }
 
   // These run after every change too, and a new release tests them on the rows that it starts with.

@@ -1,0 +1,53 @@
+// A pilot's private ranking of a month's trips.
+import calls
+import time { YearMonth }
+import server/backend { Staff, Tx, User }
+import server/private_rows { Private }
+import ../share/ordering { RankChange }
+import ./access
+import ./account
+import ./state { Bid, State }
+
+// `seniority` is 1 for the most senior pilot, and none for someone who doesn't bid.
+pub data MyBid { ranking: List<Text>, seniority: Int?, pilot_count: Int }
+
+export query mine(user: User, db: State, id: YearMonth) -> MyBid {
+  MyBid {
+    ranking: access.own_ranking(db, user, id),
+    seniority: db.seniority.find(user.id).map(index => index + 1),
+    pilot_count: db.seniority.size,
+  }
+}
+
+// Each change names one trip, so two devices don't undo each other's work.
+export mutation change(
+  user: User,
+  edit db: State,
+  edit tx: Tx,
+  id: YearMonth,
+  code: Text,
+  step: RankChange,
+) {
+  month = access.month_to_bid_on(db, user, id, tx.now)
+  wish = month.trips.first_where(trip => trip.code == code)
+    else fail calls.not_found("There's no such trip.")
+  if step is :add and wish.is_withdrawn { fail calls.invalid("Trip {code} has been withdrawn.") }
+
+  ranking = step.applied_to(access.own_ranking(db, user, id), code)
+  if ranking.is_empty() {
+    db.bids.remove((id, tx.user_id))
+  } else {
+    db.bids.put((id, tx.user_id), Private(tx.user_id, Bid { ranking }))
+  }
+}
+
+// A planner is told who has yet to bid, so that they can be reminded.
+pub data Turnout { pilot_count: Int, yet_to_bid: List<Text> }
+
+export query turnout(_: Staff, db: State, id: YearMonth) -> Turnout {
+  waiting = db.seniority.filter(pilot => not db.bids.has((id, pilot)))
+  Turnout {
+    pilot_count: db.seniority.size,
+    yet_to_bid: waiting.map(pilot => account.name_of(db, pilot)),
+  }
+}
