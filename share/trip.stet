@@ -25,6 +25,11 @@ pub fn Trip.route(self, base: Str) -> Text { "{base}–{@stops.join("–")}–{b
 
 pub fn to_be_flown(trips: [Trip]) -> List<Trip> { trips.filter(trip => not trip.is_withdrawn) }
 
+// The trips that have these codes, in the codes' order.
+pub fn with_codes(trips: [Trip], codes: [Text]) -> List<Trip> {
+  codes.filter_map(code => trips.first_where(trip => trip.code == code))
+}
+
 pub fn total_flying(trips: [Trip]) -> Int { trips.sum(trip => trip.flying_minutes) }
 
 // A trip as a planner types it.

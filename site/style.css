@@ -29,3 +29,8 @@
   font-weight: 650;
   font-variant-numeric: tabular-nums;
 }
+
+.two-panes { display: grid; grid-template-columns: minmax(0, 1fr); align-items: start; gap: 2rem }
+@media (min-width: 68rem) {
+  .two-panes { grid-template-columns: minmax(0, 1fr) 26rem }
+}

@@ -12,11 +12,12 @@ import ./people { invited, new_pilot }
 // something, list that here.
 test "each route keeps users apart" with scenarios {
   set_time_limit(5m)
-  access_test.run(play, set_up_users, [
+  access_test.run(play_with_open_month, set_up_users, [
     :shared("/_calls/reset/*"),
     :shared("/_calls/months/list"),
     :shared("/_calls/months/get"),
     :shared("/_calls/seniority/list"),
+    :shared("/_calls/seniority/my_standing"),
   ])
 }
 
@@ -50,6 +51,13 @@ test "neither another pilot nor the planner can tell what a pilot has bid" with 
   })
 }
 
+fn play_with_open_month(scene: fn()) {
+  play(() => {
+    _ = open_april()
+    scene()
+  })
+}
+
 // List what a lower role may use after `except`, so that a route that's added later is refused too.
 const only_for_admins = """
   /_calls/people/* except /_calls/people/list /_calls/people/invite /_calls/people/withdraw
@@ -63,6 +71,8 @@ fn set_up_users(name: Str) -> Customer {
   expect signed_out.post("/_calls/sign_out", "").status() == 204
   ((clerk, _), (leaver, leaver_id)) =
     (invited("clerk-{name}", :planner), invited("left-{name}", :planner))
+  rank(user, ["A1", "B2"])
+  _ = user.send(Server.bids.mine(april))
   Customer {
     people: [user],
     staff: [copy admin, copy clerk],  // They may see every user's data.

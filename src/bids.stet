@@ -8,15 +8,8 @@ import ./access
 import ./account
 import ./state { Bid, State }
 
-// `seniority` is 1 for the most senior pilot, and none for someone who doesn't bid.
-pub data MyBid { ranking: List<Text>, seniority: Int?, pilot_count: Int }
-
-export query mine(user: User, db: State, id: YearMonth) -> MyBid {
-  MyBid {
-    ranking: access.own_ranking(db, user, id),
-    seniority: db.seniority.find(user.id).map(index => index + 1),
-    pilot_count: db.seniority.size,
-  }
+export query mine(user: User, db: State, id: YearMonth) -> List<Text> {
+  access.own_ranking(db, user, id)
 }
 
 // Each change names one trip, so two devices don't undo each other's work.

@@ -1,11 +1,12 @@
 import tasks
+import test_tabs { css }
 import server/scenarios { TestClient, anonymous, kill, start, wait }
-import ./fixtures { april, open_april, plan_april, rank }
+import ./fixtures { april, move_up, open_april, plan_april, rank }
 import ./main { play }
 import ./people { new_pilot }
 import ./trips
 
-fn ranking_of(pilot: TestClient) -> List<Text> { pilot.send(Server.bids.mine(april)).ranking }
+fn ranking_of(pilot: TestClient) -> List<Text> { pilot.send(Server.bids.mine(april)) }
 
 test "a bid is kept through a crash, and the planner sees who has none" with scenarios {
   play(() => {
@@ -57,5 +58,46 @@ test "a draft takes no bids" with scenarios {
   play(() => {
     _ = plan_april()
     expect rank(new_pilot("Ann"), ["A1"]) fails e and e.message == "There's no such month."
+  })
+}
+
+// ## Through the page
+
+test "a pilot ranks trips, and sees which would fit" with scenarios, test_tabs {
+  play(() => {
+    (_, _, bo) = (open_april(), new_pilot("Ann"), new_pilot("Bo"))
+    tab = bo.open_tab("/months/2027-04")
+    for code in ["A1", "B2", "C3", "D4", "E5"] { tab.click("Add {code}") }
+    expect tab.texts(css(".figure")) == ["Mon 1 Mar, 03:00", "2 of 2", "5", "30:00 of 30:00"]
+    expect tab.is_visible("2 would fit together") and tab.is_visible("No. 5")
+    expect tab.texts(css(".reason")) == [
+      "Overlaps A1, which you ranked higher.",
+      "Leaves only 11:30 of rest after A1, which you ranked higher. You need 12:00.",
+      "Would bring your flying to 35:45, over the maximum of 30:00.",
+    ]
+
+    tab.click("Remove B2")
+    move_up(tab, "C3")
+    expect tab.texts(css(".wish-title"))
+      == ["C3 8:15 Fits", "A1 14:00 Backup", "D4 16:00 Fits", "E5 5:45 Fits"]
+    expect tab.has_text(css(".reason"), "11:30 of rest before C3")
+    expect ranking_of(bo) == ["C3", "A1", "D4", "E5"]
+  })
+}
+
+test "a wish is saved once if its reply is lost, and taken back if it can't be saved"
+    with scenarios, test_tabs {
+  play(() => {
+    (_, ann) = (open_april(), new_pilot("Ann"))
+    tab = ann.open_tab("/months/2027-04")
+    tab.set_network(each(:lost_request(1), :lost_reply(1)))
+    tab.click("Add A1")
+    wait(45s)
+    tab.set_network(:offline)
+    tab.click("Add D4")
+    expect tab.count(css(".wish")) == 2 and tab.is_visible("Saving…")
+    wait(1m)
+    expect tab.count(css(".wish")) == 1 and ranking_of(ann) == ["A1"]
+    expect tab.has_text(css("body"), "The server can't be reached")
   })
 }

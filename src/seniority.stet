@@ -12,6 +12,13 @@ export query list(_: User, db: State) -> List<Pilot> {
   db.seniority.map(id => Pilot { id, name: account.name_of(db, id) })
 }
 
+// `place` is 1 for the most senior pilot.
+pub data Standing { place: Int, pilot_count: Int }
+
+export query my_standing(user: User, db: State) -> Standing? {
+  Standing { place: (try db.seniority.find(user.id)) + 1, pilot_count: db.seniority.size }
+}
+
 // A move names a neighbor and not a position, so it still means the same on a list that another
 // planner has just changed.
 export mutation move(_: Staff, edit db: State, id: Text, before: Text?) {

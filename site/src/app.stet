@@ -6,6 +6,7 @@ import ./layout { Layout }
 import ./account_screen
 import ./months_screen
 import ./people_screen
+import ./pilot_screen
 import ./planning_screen
 import ./reset_screens
 import ./seniority_screen

@@ -1,6 +1,8 @@
 // What the screens about one month share.
 import widgets/relative_time { RelativeTime }
 import ../../share/base_time { month_title }
+import ../../share/limits { Limits }
+import ../../share/trip { Trip, hours_label, total_flying }
 import ../../src/months { Posting, Status }
 
 // `children` are the screen's buttons.
@@ -29,6 +31,14 @@ pub view Stat(label: Str, figure: Str, children: view()) {
 pub view DeadlineStat(month: Posting) {
   <Stat label="Deadline" figure={month.deadline.label()}>
     <RelativeTime at={month.deadline.at}/>
+  </Stat>
+}
+
+pub view FlyingStat(label: Str, trips: [Trip], limits: Limits) {
+  live minutes = total_flying(trips)
+
+  <Stat label={label} figure="{hours_label(@minutes)} of {limits.max_flying_hours}:00">
+    <progress aria-label={label} value={@minutes} max={limits.max_flying_hours * 60}></progress>
   </Stat>
 }
 

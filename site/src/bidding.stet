@@ -1,0 +1,118 @@
+// Where a pilot picks trips and ranks them. Each change is saved as it's made.
+import icons { Icon }
+import extra/data_table
+import extra/sortable { Sortable }
+import ../../share/fitting { Decision, Turn, granted }
+import ../../share/trip { Trip, to_be_flown, with_codes }
+import ../../src/bids
+import ../../src/months { Posting }
+import ../../src/seniority { Standing }
+import ./month_parts { DeadlineStat, FlyingStat, Stat }
+import ./trip_table { TripTable }
+import ./wish_line { WishLine }
+
+pub view Bidding(month: Posting, saved_ranking: List<Text>, standing: Standing) {
+  live unsaved = Server.bids.change.pending.filter(call => call.args.id == month.id)
+  live ranking = {
+    var codes = saved_ranking
+    for call in @unsaved { codes = call.args.step.applied_to(codes, call.args.code) }
+    codes
+  }
+
+  // What the pilot would get if no senior wanted the same trips. It uses nobody else's bid.
+  live preview = Turn { limits: month.limits, nearby: [] }.decide(with_codes(month.trips, @ranking))
+  live that_fit = granted(@preview)
+
+  <dl class="stats">
+    <DeadlineStat month={month}/>
+    <Stat label="Your seniority" figure="{standing.place} of {standing.pilot_count}"/>
+    <Stat label="Trips ranked" figure="{@ranking.size}">"{@that_fit.size} would fit together"</Stat>
+    <FlyingStat label="Flying if you get those" trips={@that_fit} limits={month.limits}/>
+  </dl>
+  <div class="two-panes">
+    <div class="stack">
+      <h2>"Trips"</h2>
+      <TripChooser month={month} ranking={@ranking}/>
+    </div>
+    <aside class="card stack">
+      <div class="row">
+        <h2>"Your ranking"</h2>
+        <small class="muted end" role="status">
+          if @unsaved.is_empty() { "Saved, and private to you" } else { "Saving…" }
+        </small>
+      </div>
+      <Ranking month={month} preview={@preview}/>
+    </aside>
+  </div>
+}
+
+view TripChooser(month: Posting, ranking: [Text]) {
+  <TripTable
+    month={month}
+    trips={to_be_flown(month.trips)}
+    label="Trips"
+    empty="There are no trips to choose from."
+    last_column={data_table.actions_column("Your ranking", width: 92)}
+    is_compact
+  >
+    view extra(trip) {
+      if ranking.find(trip.code) is some(index) {
+        <span class="badge primary">"No. {index + 1}"</span>
+      } else {
+        <button
+          class="small"
+          aria-label="Add {trip.code}"
+          on.click={Server.bids.change(month.id, trip.code, :add)}
+        >
+          <Icon name={icons.plus}/>"Add"
+        </button>
+      }
+    }
+  </TripTable>
+}
+
+view Ranking(month: Posting, preview: [Decision]) {
+  if preview.is_empty() {
+    <p class="empty">
+      "Add the trips you want, best first. You'll only be awarded trips that you rank."
+    </p>
+    return
+  }
+
+  <p class="muted">
+    "Drag to reorder. A backup gets its chance if a senior pilot takes a trip above it, so rank plenty."
+  </p>
+  <Sortable
+    items={preview}
+    id={decision => decision.trip.code}
+    name={decision => decision.trip.code}
+    label="Your ranking"
+    on.move={Server.bids.change(
+      month.id,
+      value.id,
+      if value.before is some(next) { :move_before(next) } else { :move_last },
+    )}
+  >
+    view row(decision) {
+      code = decision.trip.code
+      <WishLine
+        rank={(preview.find(decision) else 0) + 1}
+        decision={decision}
+        limits={month.limits}
+      >
+        match decision.verdict {
+          :granted => <span class="badge success">"Fits"</span>
+          :withdrawn => <span class="badge danger">"Ruled out"</span>
+          else => <span class="badge">"Backup"</span>
+        }
+      </WishLine>
+      <button
+        class="ghost icon small"
+        aria-label="Remove {code}"
+        on.click={Server.bids.change(month.id, code, :remove)}
+      >
+        <Icon name={icons.x}/>
+      </button>
+    }
+  </Sortable>
+}

@@ -1,0 +1,28 @@
+// Puts a verdict into words, for the pilot who made the wish.
+import time
+import ../../share/fitting { Decision, rest_between }
+import ../../share/limits { Limits }
+import ../../share/trip { Trip, hours_label }
+
+// A wish that was granted has no reason.
+pub fn reason(decision: Decision, limits: Limits) -> Text? {
+  wish = decision.trip
+  match decision.verdict {
+    :granted => none
+    :withdrawn => "The planner withdrew this trip."
+    :overlaps(other) => "Overlaps {mention(other, wish)}."
+    :too_little_rest(other) => {
+      rest = hours_label(rest_between(wish, other).seconds() / 60)
+      side = if other.report.at < wish.report.at { "after" } else { "before" }
+      "Leaves only {rest} of rest {side} {mention(other, wish)}. You need {limits.min_rest_hours}:00."
+    }
+    :over_maximum(minutes) => "Would bring your flying to {hours_label(minutes)}, over the maximum of {limits.max_flying_hours}:00."
+    :taken_by_senior => "A more senior pilot got it."
+  }
+}
+
+fn mention(other: Trip, wish: Trip) -> Text {
+  month = other.report.date().month
+  if month == wish.report.date().month { return "{other.code}, which you ranked higher" }
+  "your {time.month_names[month - 1]} trip {other.code}"
+}
