@@ -4,6 +4,7 @@ import time { YearMonth }
 import server/backend { Staff, User }
 import server/private_rows { Private }
 import ../share/base_time { month_title }
+import ../share/fitting { Decision }
 import ./roles { Role }
 import ./state { Month, State }
 
@@ -56,6 +57,11 @@ fn closed(id: YearMonth) -> calls.CallError {
 pub fn own_ranking(db: State, user: User, id: YearMonth) -> List<Text> {
   stored = db.bids.get((id, user.id)) else return []
   own(user, stored)?.ranking else panic("a bid is kept under its owner's id")
+}
+
+pub fn own_decisions(db: State, user: User, id: YearMonth) -> List<Decision> {
+  stored = db.outcomes.get((id, user.id)) else return []
+  own(user, stored)?.decisions else panic("an outcome is kept under its owner's id")
 }
 
 // Returns none if the row is someone else's.

@@ -6,6 +6,7 @@ import ./bids
 import ./fixtures { april, open_april, rank }
 import ./main { play }
 import ./people { invited, new_pilot }
+import ./schedules
 
 // This fails if a user can see or change what's another's, or use what's only for staff. It finds
 // each export by itself, so keep it when you replace the example. If the app is meant to share
@@ -73,13 +74,15 @@ fn set_up_users(name: Str) -> Customer {
     (invited("clerk-{name}", :planner), invited("left-{name}", :planner))
   rank(user, ["A1", "B2"])
   _ = user.send(Server.bids.mine(april))
+  _ = user.send(Server.schedules.mine(april))
+  _ = user.send(Server.schedules.my_nearby_trips(april))
   Customer {
     people: [user],
     staff: [copy admin, copy clerk],  // They may see every user's data.
     staff_only: [
       "/_calls/people/*", "/_calls/seniority/move", "/_calls/trips/*", "/_calls/months/create",
       "/_calls/months/zone_names", "/_calls/months/set_terms", "/_calls/months/open",
-      "/_calls/months/delete", "/_calls/bids/turnout",
+      "/_calls/months/delete", "/_calls/bids/turnout", "/_calls/closing/*",
     ],
     refused: [(signed_out, "/_calls/account/me"), (clerk, only_for_admins)],
     leavers: [(leaver, admin.new_call(Server.people.set_disabled(leaver_id, true)))],

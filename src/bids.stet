@@ -37,10 +37,12 @@ export mutation change(
 // A planner is told who has yet to bid, so that they can be reminded.
 pub data Turnout { pilot_count: Int, yet_to_bid: List<Text> }
 
-export query turnout(_: Staff, db: State, id: YearMonth) -> Turnout {
+pub fn Turnout.new(db: State, id: YearMonth) -> Turnout {
   waiting = db.seniority.filter(pilot => not db.bids.has((id, pilot)))
   Turnout {
     pilot_count: db.seniority.size,
     yet_to_bid: waiting.map(pilot => account.name_of(db, pilot)),
   }
 }
+
+export query turnout(_: Staff, db: State, id: YearMonth) -> Turnout { Turnout(db, id) }

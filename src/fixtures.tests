@@ -8,6 +8,7 @@ import ../share/trip { TripDetails }
 import ./account { signed_in }
 import ./base { Base }
 import ./bids
+import ./closing
 import ./months { Terms }
 import ./trips
 
@@ -52,6 +53,24 @@ pub fn open_april() -> TestClient {
 
   planner.send(Server.months.open(april, Seen.of(terms())))
   planner
+}
+
+// M1 overlaps April's F6, and M2 is ten hours after it.
+pub fn open_may(planner: TestClient) {
+  _ = planner.send(Server.months.create(may, "DEN", "America/Denver", terms()))
+  for trip in [
+    details("M1", "05-01 06:00", "05-01 18:00", "6:00"),
+    details("M2", "05-03 06:00", "05-03 18:00", "6:00"),
+    details("M3", "05-10 06:00", "05-14 18:00", "30:00"),
+  ] {
+    planner.send(Server.trips.add(may, trip))
+  }
+
+  planner.send(Server.months.open(may, Seen.of(terms())))
+}
+
+pub fn close_bidding(planner: TestClient, month: YearMonth = april) {
+  planner.send(Server.closing.close_now(month, Seen.of(planner.send(Server.bids.turnout(month)))))
 }
 
 pub fn rank(pilot: TestClient, codes: [Str], month: YearMonth = april) {

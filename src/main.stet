@@ -13,12 +13,13 @@ import server/http
 import server/private_rows
 import server/saved_state
 import ./access
+import ./closing
 import ./people
 import ./routes
 import ./state { database }
 
-// Only its own pilot can look inside a bid.
-claim never uses private_rows.read_as except [access.own]
+// A bid and its outcome are only read for their own pilot, and to award the month.
+claim never uses private_rows.read_as except [access.own, closing.sealed_ranking]
 
 fn main() {
   system.private_file_modes()  // so that this machine's other users can't read what it saves

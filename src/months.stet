@@ -27,11 +27,12 @@ fn Terms.new(month: Month) -> Terms {
   Terms { deadline: month.deadline.local(), min_rest_hours, max_flying_hours }
 }
 
-pub type Status = draft | open
+pub type Status = draft | open | awarded
 
 table status_of(stage: Stage) -> Status {
-  :draft => :draft
-  :open  => :open
+  :draft      => :draft
+  :open       => :open
+  :awarded(_) => :awarded
 }
 
 pub data Summary {

@@ -1,12 +1,15 @@
 // The server's routes.
 import server/backend
 import server/http
+import server/jobs
 import ./account
 import ./account_mail
 import ./bids
+import ./closing
 import ./months
 import ./people
 import ./reset
+import ./schedules
 import ./seniority
 import ./state { database }
 import ./trips
@@ -22,14 +25,19 @@ pub fn config() -> http.Config {
 pub fn add(edit router: backend.Router) {
   account.add_routes(edit router)
   bids.add_routes(edit router)
+  closing.add_routes(edit router)
   months.add_routes(edit router)
   people.add_routes(edit router)
   reset.add_routes(edit router)
+  schedules.add_routes(edit router)
   seniority.add_routes(edit router)
   trips.add_routes(edit router)
   backend.add_sign_out(edit router, database)
   router.background(() => account_mail.send_codes(database))
   router.background(() => account_mail.send_links(database))
+  router.background(
+    () => jobs.when_due(database, db => db.months.times(it => it.closes), closing.close_when_due)
+  )
 }
 
 // Says who sent each request.

@@ -6,17 +6,24 @@ import server/private_rows { Private }
 import server/saved_state
 import server/store
 import ../share/base_time { BaseTime }
+import ../share/fitting { Decision }
 import ../share/limits { Limits }
 import ../share/ordering { has_no_repeats }
 import ../share/trip { Trip }
 import ./base { Base }
+import ./month_rules {
+  gives_each_trip_once, has_legal_schedules, is_award_at_deadline, keeps_posted_trips,
+}
 import ./roles { Role }
 
 // A form shows the message that follows each `where`.
 pub type UserName = Text
   where not it.is_blank() and it.char_count() <= 100, "Enter a name of up to 100 characters."
 
-pub type Stage = draft | open
+pub data Schedule { pilot: Text, trips: List<Trip> }
+
+// An award has a schedule for each pilot, in the order of their seniority at the time.
+pub type Stage = draft | open | awarded(List<Schedule>)
 
 pub data Month {
   base: Base,
@@ -28,20 +35,48 @@ pub data Month {
 
 pub fn Month.takes_bids(self, now: Moment) -> Bool { @stage is :open and now < @deadline.at }
 
+pub fn Month.schedules(self) -> List<Schedule> {
+  if @stage is :awarded(schedules) { schedules } else { [] }
+}
+
+pub fn Month.trips_of(self, pilot: Str) -> List<Trip> {
+  :awarded(schedules) = @stage else return []
+  schedules.first_where(schedule => schedule.pilot == pilot)?.trips else []
+}
+
+pub data MonthIndexes { closes: store.Due }
+
+pub MonthIndexes is store.Indexes<YearMonth, Month> {
+  fn add_keys(edit self, _id: YearMonth, month: Month) {
+    if month.stage is :open { @closes.add(month.deadline.at) }
+  }
+}
+
 // The codes of the trips that a pilot wants, with their favorite first.
 pub data Bid { ranking: List<Text> }
+
+// What became of each wish in a bid. It's as private as the bid is.
+pub data Outcome { decisions: List<Decision> }
 
 pub type State {
   // By user id. Show these to others, and not email addresses.
   pub names: store.Table<Text, UserName> = store.Table(),
   pub seniority: List<Text> = [],  // The pilots' user ids, with the most senior first.
-  pub months: store.Table<YearMonth, Month> = store.Table(),
+  pub months: store.Table<YearMonth, Month, store.InMemory, MonthIndexes> = store.Table(),
 
   // By month and pilot.
   pub bids: store.Table<(YearMonth, Text), Private<Bid>> = store.Table(),
+  pub outcomes: store.Table<(YearMonth, Text), Private<Outcome>> = store.Table(),
 }
 
 pub State is store.Tables
+
+// A pilot's trips in the months before and after this one. The longest trip and the longest rest
+// come to three weeks, so no other month can clash with it.
+pub fn State.trips_around(self, id: YearMonth, pilot: Str) -> List<Trip> {
+  neighbors = [-1, 1].filter_map(step => id.plus_months(step))
+  neighbors.flat_map(other => @months.read(other, month => month.trips_of(pilot)) else [])
+}
 
 pub const database = saved_state.Database<State>.new()
 
@@ -64,7 +99,7 @@ pub State is saved_state.Stored {
   // This runs after every change, whichever mutation or job made it. If a rule is broken, nothing
   // is saved. Each `proved require` has `stet prove` show that no change can break that rule.
   fn rules(before: State, after: State, edit tx: saved_state.Tx) {
-    State { names, seniority, months, bids } = after
+    State { names, seniority, months, bids, outcomes } = after
     is_planner = tx.role >= Role.planner.rank()
 
     only_own_name = names.all_changes(before.names, (member_id, _, _) => member_id == tx.user_id)
@@ -76,14 +111,30 @@ pub State is saved_state.Stored {
     )
     proved require kept_seniority
 
-    same_months = months.all_changes(before.months, (_, _, _) => false)
-    kept_planning = tx.keeps_rule("only a planner can change a month", is_planner or same_months)
+    only_awards = months.all_changes(
+      before.months,
+      (_, earlier, later) => is_award_at_deadline(earlier, later, tx.now),
+    )
+    kept_planning =
+      tx.keeps_rule("only a planner or its deadline can change a month", is_planner or only_awards)
     proved require kept_planning
 
     tx.guard_rule(
       "a trip that's open to bids can only be withdrawn",
       months.all_changes(before.months, (_, earlier, later) => keeps_posted_trips(earlier, later)),
     )
+
+    awards_are_final = months.all_old_rows(before.months, month => month.stage is not :awarded(_))
+      and outcomes.all_old_rows(before.outcomes, _ => false)
+    kept_awards = tx.keeps_rule("an award never changes", awards_are_final)
+    proved require kept_awards
+
+    is_safe_to_fly = months.all_new_values(
+      before.months,
+      month => month,
+      month => gives_each_trip_once(month) and has_legal_schedules(month, before),
+    )
+    tx.guard_rule("no trip goes to two pilots, and every schedule is legal", is_safe_to_fly)
 
     only_own_bid = bids.all_changes(
       before.bids,
@@ -106,14 +157,4 @@ pub State is saved_state.Stored {
   fn invariants(_before: State, after: State, edit checks: saved_state.Checks) {
     checks.guard_rule("nobody is on the seniority list twice", has_no_repeats(after.seniority))
   }
-}
-
-fn keeps_posted_trips(before: Month?, after: Month?) -> Bool {
-  earlier = before else return true
-  if earlier.stage is :draft { return true }
-  later = after else return false
-  later.stage is not :draft
-    and earlier.trips.all(
-      trip => later.trips.has(trip) or later.trips.has(Trip { ..trip, is_withdrawn: true })
-    )
 }

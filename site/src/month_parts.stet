@@ -46,5 +46,6 @@ pub view StatusBadge(status: Status) {
   match status {
     :draft => <span class="badge">"Draft"</span>
     :open => <span class="badge warning">"Open for bids"</span>
+    :awarded => <span class="badge success">"Awarded"</span>
   }
 }

@@ -1,0 +1,54 @@
+// Closes a month's bidding, and saves the schedules that come of it.
+import calls { Seen }
+import time { YearMonth }
+import server/backend { Now, Staff }
+import server/private_rows { Private }
+import server/saved_state { Tx }
+import ../share/fitting { granted }
+import ../share/trip { with_codes }
+import ./access
+import ./awarding { Bidder, award }
+import ./bids { Turnout }
+import ./state { Month, Outcome, Schedule, State }
+
+export mutation close_now(
+  staff: Staff,
+  now: Now,
+  edit db: State,
+  id: YearMonth,
+  seen: Seen<Turnout>,
+) {
+  month = access.month_to_plan(db, staff, id, now)
+  if month.stage is :draft { fail calls.invalid("Bidding hasn't opened yet.") }
+  seen.check_unchanged(Turnout(db, id))
+  close(edit db, id, month)
+}
+
+// If the server was down at the deadline, this runs when it's back.
+pub fn close_when_due(edit db: State, edit tx: Tx, id: YearMonth) {
+  if db.months.get(id) is some(month) and month.stage is :open and month.deadline.at <= tx.now {
+    close(edit db, id, month)
+  }
+}
+
+fn close(edit db: State, id: YearMonth, month: Month) {
+  pilots = copy db.seniority
+  bidders = pilots.map(pilot => Bidder {
+    wishes: with_codes(month.trips, sealed_ranking(db, id, pilot)),
+    nearby: db.trips_around(id, pilot),
+  })
+
+  var schedules = List<Schedule>()
+  for i, decisions in award(bidders, month.limits) {
+    schedules.push(Schedule { pilot: pilots[i], trips: granted(decisions) })
+    db.outcomes.insert((id, pilots[i]), Private(pilots[i], Outcome { decisions }))
+  }
+
+  db.months.put(id, Month { ..month, stage: :awarded(schedules) })
+}
+
+// This is the only place where a bid is read for anyone but its own pilot.
+fn sealed_ranking(db: State, id: YearMonth, pilot: Str) -> List<Text> {
+  stored = db.bids.get((id, pilot)) else return []
+  stored.read(private_rows.read_as(pilot))?.ranking else panic("a bid is kept under its owner's id")
+}

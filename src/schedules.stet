@@ -1,0 +1,25 @@
+// What a pilot was awarded, and why.
+import time { YearMonth }
+import server/backend { User }
+import ../share/fitting { Decision }
+import ../share/trip { Trip }
+import ./access
+import ./seniority { Standing }
+import ./state { State }
+
+// `standing` is as it was when the month was awarded.
+pub data MyAward { standing: Standing, decisions: List<Decision> }
+
+// This is none until the month is awarded, and for someone who wasn't on the seniority list then.
+export query mine(user: User, db: State, id: YearMonth) -> MyAward? {
+  schedules = access.visible_month(db, user, id).schedules()
+  index = try schedules.find_where(schedule => schedule.pilot == user.id)
+  MyAward {
+    standing: Standing { place: index + 1, pilot_count: schedules.size },
+    decisions: access.own_decisions(db, user, id),
+  }
+}
+
+export query my_nearby_trips(user: User, db: State, id: YearMonth) -> List<Trip> {
+  db.trips_around(id, user.id)
+}
