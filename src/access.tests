@@ -3,7 +3,7 @@ import server/scenarios { anonymous }
 import server/two_worlds
 import ./account { signed_in }
 import ./bids
-import ./fixtures { april, open_april, rank }
+import ./fixtures { april, close_bidding, open_april, rank }
 import ./main { play }
 import ./people { invited, new_pilot }
 import ./schedules
@@ -49,6 +49,38 @@ test "neither another pilot nor the planner can tell what a pilot has bid" with 
       () => bo.post_call(Server.bids.change(april, "D4", :add)),
     )
     for pilot in [ann, cy] { rank(pilot, ["A1"]) }
+  })
+}
+
+test "after the award, nothing that a senior pilot sees depends on a junior's bid" with scenarios {
+  set_time_limit(5m)
+  two_worlds.run(play, worlds => {
+    (planner, senior, junior) = (open_april(), new_pilot("Ann"), new_pilot("Bo"))
+    rank(senior, ["A1", "B2", "D4"])
+    _ = worlds.secretly(owner: junior, outsiders: [senior], () => {
+      rank(junior, ["D4"])
+      junior.post_call(Server.bids.change(april, "B2", :add))
+    })
+
+    close_bidding(planner)
+    expect senior.send(Server.schedules.mine(april)) is not none
+  })
+}
+
+test "after the award, nobody else can tell which wish was refused" with scenarios {
+  set_time_limit(5m)
+  two_worlds.run(play, worlds => {
+    (planner, ann, bo) = (open_april(), new_pilot("Ann"), new_pilot("Bo"))
+    rank(ann, ["A1"])
+    rank(bo, ["A1", "B2"])
+    _ = worlds.secretly_either(
+      owner: ann,
+      outsiders: [planner, bo],
+      () => ann.post_call(Server.bids.change(april, "B2", :add)),
+      () => ann.post_call(Server.bids.change(april, "C3", :add)),
+    )
+    close_bidding(planner)
+    expect bo.send(Server.schedules.mine(april)) is not none
   })
 }
 

@@ -57,3 +57,72 @@ test "a trip that's open to bids can only be withdrawn" {
   expect not may_edit_april("pat", db, month => { month.stage = :draft })
   expect not is_allowed("pat", db, after => after.months.remove(april))
 }
+
+fn overdue() -> State {
+  var db = with_open_april()
+  _ = db.months.update(april, month => { month.deadline.at = Moment.epoch() })
+  db
+}
+
+fn awarded_to(lines: [(Text, List<Trip>)]) -> Stage {
+  :awarded(lines.map(((pilot, trips)) => Schedule { pilot, trips }))
+}
+
+fn may_award(lines: [(Text, List<Trip>)], before: State) -> Bool {
+  may_edit_april("pat", before, month => { month.stage = awarded_to(lines) })
+}
+
+test "a job may award a month at its deadline, and change nothing else" {
+  expect may_edit_april("", overdue(), month => { month.stage = :awarded([]) })
+  expect not may_edit_april("", with_open_april(), month => { month.stage = :awarded([]) })
+  expect not may_edit_april("", overdue(), month => {
+    month.stage = :awarded([])
+    month.limits.min_rest_hours = 1
+  })
+}
+
+test "an award never changes" {
+  var db = State {}
+  db.months.put(april, Month { ..draft(), stage: :awarded([]) })
+  db.outcomes.put((april, "ann"), Private("ann", Outcome { decisions: [] }))
+  expect not may_award([("ann", [])], db)
+  expect not is_allowed("pat", db, after => after.outcomes.remove((april, "ann")))
+}
+
+test "no trip goes to two pilots, and every schedule is legal" {
+  db = with_open_april()
+  first = sample_trip("A1", "04-01 06:00", "04-02 18:00")
+  rested = sample_trip("B2", "04-03 06:00", "04-05 18:00", flying: "20")
+  expect may_award([("ann", [first, rested])], db)
+  expect not may_award([("ann", [first]), ("bo", [first])], db)
+  expect not may_award([("ann", [first, Trip { ..rested, flying_minutes: 1_201 }])], db)
+  too_soon = sample_trip("B2", each("04-02 06:00", "04-03 05:59"), "04-05 18:00")
+  expect not may_award([("ann", [too_soon, first])], db)
+}
+
+test "a schedule has to be legal beside the pilot's other months" {
+  var db = with_open_april()
+  in_may = sample_trip("M1", "05-01 06:00", "05-02 18:00")
+  db.months.put(fixtures.may, Month { ..draft(), stage: awarded_to([("ann", [in_may])]) })
+  late = sample_trip("F6", "04-29 06:00", "04-30 18:01")
+  expect may_award([("bo", [late])], db) and not may_award([("ann", [late])], db)
+}
+
+fn may_bid(user_id: Str, before: State, owner: Str = "ann") -> Bool {
+  is_allowed(user_id, before, db => db.bids.put((april, "ann"), Private(owner, Bid {
+    ranking: ["A1"],
+  })))
+}
+
+test "nobody else changes a pilot's bid" {
+  expect may_bid("ann", with_open_april())
+  expect not may_bid(each("bo", "pat", ""), with_open_april())
+  expect not may_bid("ann", with_open_april(), owner: "bo")
+}
+
+test "a bid only changes while bidding is open" {
+  expect not may_bid("ann", overdue())
+  var db = State {}
+  db.months.put(april, Month { ..draft(), stage: each(:draft, :awarded([])) })
+  expect not may_bid("ann", db)
+}
