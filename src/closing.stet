@@ -40,6 +40,12 @@ fn close(edit db: State, id: YearMonth, month: Month) {
 
   var schedules = List<Schedule>()
   for i, decisions in award(bidders, month.limits) {
+    invariant every key: (YearMonth, Text) {
+      if (old db).outcomes.row(key) is not none {
+        identical(db.outcomes.row(key), (old db).outcomes.row(key))
+      }
+    }
+
     schedules.push(Schedule { pilot: pilots[i], trips: granted(decisions) })
     db.outcomes.insert((id, pilots[i]), Private(pilots[i], Outcome { decisions }))
   }
