@@ -18,6 +18,9 @@ pub data Trip {
   is_withdrawn: Bool = false,
 } where report.at < release.at
 
+// A trip belongs to the month in which it reports.
+pub fn Trip.month(self) -> time.YearMonth { @report.date().year_month() }
+
 // Each date on which the pilot is away, even for a minute.
 pub fn Trip.dates(self) -> List<time.Date> { @report.date().through(@release.date()) }
 
@@ -31,6 +34,11 @@ pub fn with_codes(trips: [Trip], codes: [Text]) -> List<Trip> {
 }
 
 pub fn total_flying(trips: [Trip]) -> Int { trips.sum(trip => trip.flying_minutes) }
+
+pub fn days_off(month: time.YearMonth, trips: [Trip]) -> Int {
+  away = trips.flat_map(trip => trip.dates())
+  month.first_day().through(month.last_day()).count(date => not away.has(date))
+}
 
 // A trip as a planner types it.
 pub data TripDetails {

@@ -5,6 +5,7 @@
 
 :root {
   --navy: #0f2342;
+  --weekend: color-mix(in srgb, var(--muted) 60%, transparent);
   --gold: #f2c14e;
 }
 

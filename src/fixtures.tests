@@ -1,6 +1,6 @@
 // What the tests share. A scene starts on 2027-03-01, so next month is April.
 import calls { Seen }
-import test_tabs { BrowserTab }
+import test_tabs { BrowserTab, css }
 import time { YearMonth }
 import zone
 import server/scenarios { TestClient }
@@ -82,4 +82,11 @@ pub fn move_up(tab: BrowserTab, name: Str) {
   tab.press_in("Move {name}", "space")
   tab.press("arrowup")
   tab.press("space")
+}
+
+// The first and last columns that a trip's bar covers, counting from 1.
+pub fn bar_columns(tab: BrowserTab, code: Str) -> (Int, Int) {
+  style = tab.attribute(css(".bar[aria-label^='{code}:']"), "style") else ""
+  edges = style.replace(";", " ").words().list().filter_map(word => word.to_int()).sorted()
+  (edges[0], edges[1] - 1)
 }

@@ -3,15 +3,22 @@ import icons { Icon }
 import extra/data_table
 import extra/sortable { Sortable }
 import ../../share/fitting { Decision, Turn, granted }
+import ../../share/limits { Limits }
 import ../../share/trip { Trip, to_be_flown, with_codes }
 import ../../src/bids
 import ../../src/months { Posting }
 import ../../src/seniority { Standing }
+import ./calendar { Calendar }
 import ./month_parts { DeadlineStat, FlyingStat, Stat }
 import ./trip_table { TripTable }
 import ./wish_line { WishLine }
 
-pub view Bidding(month: Posting, saved_ranking: List<Text>, standing: Standing) {
+pub view Bidding(
+  month: Posting,
+  saved_ranking: List<Text>,
+  standing: Standing,
+  nearby: List<Trip>,
+) {
   live unsaved = Server.bids.change.pending.filter(call => call.args.id == month.id)
   live ranking = {
     var codes = saved_ranking
@@ -20,7 +27,7 @@ pub view Bidding(month: Posting, saved_ranking: List<Text>, standing: Standing) 
   }
 
   // What the pilot would get if no senior wanted the same trips. It uses nobody else's bid.
-  live preview = Turn { limits: month.limits, nearby: [] }.decide(with_codes(month.trips, @ranking))
+  live preview = Turn { limits: month.limits, nearby }.decide(with_codes(month.trips, @ranking))
   live that_fit = granted(@preview)
 
   <dl class="stats">
@@ -41,6 +48,7 @@ pub view Bidding(month: Posting, saved_ranking: List<Text>, standing: Standing) 
           if @unsaved.is_empty() { "Saved, and private to you" } else { "Saving…" }
         </small>
       </div>
+      <Calendar class="compact" month={month.id} trips={@that_fit} nearby={nearby}/>
       <Ranking month={month} preview={@preview}/>
     </aside>
   </div>
@@ -100,11 +108,7 @@ view Ranking(month: Posting, preview: [Decision]) {
         decision={decision}
         limits={month.limits}
       >
-        match decision.verdict {
-          :granted => <span class="badge success">"Fits"</span>
-          :withdrawn => <span class="badge danger">"Ruled out"</span>
-          else => <span class="badge">"Backup"</span>
-        }
+        <Prospect decision={decision} limits={month.limits}/>
       </WishLine>
       <button
         class="ghost icon small"
@@ -115,4 +119,21 @@ view Ranking(month: Posting, preview: [Decision]) {
       </button>
     }
   </Sortable>
+}
+
+view Prospect(decision: Decision, limits: Limits) {
+  live is_ruled_out = match decision.verdict {
+    :withdrawn => true
+    :overlaps(other) | :too_little_rest(other) => other.month() != decision.trip.month()
+    :over_maximum(_) => decision.trip.flying_minutes > limits.max_flying_hours * 60
+    :granted | :taken_by_senior => false
+  }
+
+  if decision.verdict is :granted {
+    <span class="badge success">"Fits"</span>
+  } else if @is_ruled_out {
+    <span class="badge danger">"Ruled out"</span>
+  } else {
+    <span class="badge">"Backup"</span>
+  }
 }

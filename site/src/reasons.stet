@@ -22,7 +22,6 @@ pub fn reason(decision: Decision, limits: Limits) -> Text? {
 }
 
 fn mention(other: Trip, wish: Trip) -> Text {
-  month = other.report.date().month
-  if month == wish.report.date().month { return "{other.code}, which you ranked higher" }
-  "your {time.month_names[month - 1]} trip {other.code}"
+  if other.month() == wish.month() { return "{other.code}, which you ranked higher" }
+  "your {time.month_names[other.month().month - 1]} trip {other.code}"
 }

@@ -1,0 +1,67 @@
+import test_tabs { css }
+import server/scenarios { becomes_true }
+import ./fixtures { april, bar_columns, close_bidding, may, open_april, open_may, rank }
+import ./main { play }
+import ./people { new_pilot }
+import ./trips
+
+test "at closing, a pilot's screen turns into their schedule, with each kind of reason"
+    with scenarios, test_tabs {
+  play(() => {
+    (planner, ann, bo) = (open_april(), new_pilot("Ann"), new_pilot("Bo"))
+    planner.send(Server.trips.add(april, fixtures.details("G7", "04-15 06:00", "04-15 12:00", "2")))
+    rank(ann, ["D4"])
+    rank(bo, ["D4", "G7", "A1", "B2", "C3", "F6", "E5"])
+    planner.send(Server.trips.withdraw(april, "G7"))
+    tab = bo.open_tab("/months/2027-04")
+    close_bidding(planner)
+
+    expect becomes_true(5s, () => tab.is_visible("Your schedule"))
+    expect tab.texts(css(".figure")) == ["2 of 7", "2 of 2", "25", "26:00 of 30:00"]
+    expect tab.texts(css(".trip-name b")) == ["A1", "F6"]
+    expect tab.texts(css("tbody .badge")) == ["No. 3", "No. 6"]
+    expect tab.texts(css(".reason")) == [
+      "A more senior pilot got it.",
+      "The planner withdrew this trip.",
+      "Overlaps A1, which you ranked higher.",
+      "Leaves only 11:30 of rest after A1, which you ranked higher. You need 12:00.",
+      "Would bring your flying to 31:45, over the maximum of 30:00.",
+    ]
+
+    // A1 is from Thursday to Saturday, and F6 from Thursday to Sunday.
+    expect bar_columns(tab, "A1") == (4, 6) and bar_columns(tab, "F6") == (4, 7)
+  })
+}
+
+test "a trip from last month is named in a refusal, and takes days off" with scenarios, test_tabs {
+  play(() => {
+    (planner, ann) = (open_april(), new_pilot("Ann"))
+    open_may(planner)
+    rank(ann, ["F6"])
+    rank(ann, ["M1", "M2", "M3"], may)
+    close_bidding(planner)
+    reasons: List<Text> = [
+      "Overlaps your April trip F6.",
+      "Leaves only 10:00 of rest after your April trip F6. You need 12:00.",
+    ]
+
+    tab = ann.open_tab("/months/2027-05")
+    expect tab.texts(css(".reason")) == reasons
+    expect tab.texts(css(".wish .badge")) == ["Ruled out", "Ruled out", "Fits"]
+    close_bidding(planner, may)
+    tab.reload()
+    expect tab.texts(css(".reason")) == reasons
+    expect tab.texts(css(".figure")) == ["1 of 3", "1 of 1", "24", "30:00 of 30:00"]
+  })
+}
+
+test "a pilot who didn't bid, or came too late to, is told so" with scenarios, test_tabs {
+  play(() => {
+    (planner, ann) = (open_april(), new_pilot("Ann"))
+    close_bidding(planner)
+    expect ann.open_tab("/months/2027-04").is_visible("You didn't rank any trips.")
+    expect new_pilot("Bo")
+      .open_tab("/months/2027-04")
+      .is_visible("You weren't on the seniority list when this month was awarded.")
+  })
+}
