@@ -9,6 +9,7 @@ import ./closing
 import ./months
 import ./people
 import ./reset
+import ./roster
 import ./schedules
 import ./seniority
 import ./state { database }
@@ -29,6 +30,7 @@ pub fn add(edit router: backend.Router) {
   months.add_routes(edit router)
   people.add_routes(edit router)
   reset.add_routes(edit router)
+  roster.add_routes(edit router)
   schedules.add_routes(edit router)
   seniority.add_routes(edit router)
   trips.add_routes(edit router)

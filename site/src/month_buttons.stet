@@ -3,6 +3,8 @@ import calls
 import router
 import widgets/dialog
 import ../../share/base_time { month_title }
+import ../../src/bids { Turnout }
+import ../../src/closing
 import ../../src/months { Posting }
 import ./month_forms { TermsDialog, terms_of }
 
@@ -28,6 +30,26 @@ pub view OpenButton(month: Posting) {
     }
   >
     "Open bidding"
+  </button>
+}
+
+pub view CloseButton(month: Posting, turnout: Turnout) {
+  live decision = calls.deciding_on(turnout)
+  live waiting = match turnout.yet_to_bid.size {
+    0 => "Every pilot has bid."
+    else => "{turnout.yet_to_bid.size.with_noun("pilot hasn't", "pilots haven't")} bid, and will get no trips."
+  }
+
+  <button
+    class="primary"
+    on.click={
+      detail = "{@waiting} The schedules are built at once, and are final. If you wait, bidding closes by itself on {month.deadline.label()}."
+      if await dialog.confirm("Close bidding early?", detail: detail, accept: "Close and award") {
+        await Server.closing.close_now(month.id, @decision.seen)
+      }
+    }
+  >
+    "Close bidding"
   </button>
 }
 

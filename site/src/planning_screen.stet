@@ -1,38 +1,62 @@
 // A month as its planner sees it.
 import calls
 import icons { Icon }
+import locale
 import time { YearMonth }
 import extra/data_table
 import widgets/dialog
 import ../../share/trip { Trip, hours_label, to_be_flown, total_flying }
+import ../../src/bids { Turnout }
 import ../../src/months { Posting }
+import ../../src/roster
 import ../../src/trips
 import ./layout { Shell }
-import ./month_buttons { DeleteButton, OpenButton, TermsButton }
+import ./month_buttons { CloseButton, DeleteButton, OpenButton, TermsButton }
 import ./month_parts { DeadlineStat, MonthHeader, Stat }
+import ./results { Results }
 import ./trip_forms { EditTripDialog, NewTripDialog }
 import ./trip_table { TripTable }
 
 view PlanningScreen(id: YearMonth) at "/planning/{id}" in Shell {
   live month = await Server.months.get(id)
+  live turnout = await Server.bids.turnout(id)
+  live results = await Server.roster.get(id)
 
   <MonthHeader month={@month}>
     if @month.status is :draft { <DeleteButton month={@month}/> }
-    <TermsButton month={@month}/>
+    if @month.status is not :awarded { <TermsButton month={@month}/> }
     if @month.status is :draft { <OpenButton month={@month}/> }
+    if @month.status is :open { <CloseButton month={@month} turnout={@turnout}/> }
   </MonthHeader>
-  <Figures month={@month}/>
-  <PostedTrips month={@month}/>
+  if @results is some(results) {
+    <Results month={@month} roster={results}/>
+  } else {
+    <Figures month={@month} turnout={@turnout}/>
+    <PostedTrips month={@month}/>
+  }
 }
 
-view Figures(month: Posting) {
+view Figures(month: Posting, turnout: Turnout) {
   live flown = to_be_flown(month.trips)
 
   <dl class="stats">
     <Stat label="Trips" figure="{@flown.size}"/>
     <Stat label="Flying to cover" figure={hours_label(total_flying(@flown))}/>
+    if month.status is :open {
+      <Stat
+        label="Pilots who have bid"
+        figure="{turnout.pilot_count - turnout.yet_to_bid.size} of {turnout.pilot_count}"
+      />
+    } else {
+      <Stat label="Pilots" figure="{turnout.pilot_count}">
+        "Together they may fly {turnout.pilot_count * month.limits.max_flying_hours}:00"
+      </Stat>
+    }
     <DeadlineStat month={month}/>
   </dl>
+  if month.status is :open and not turnout.yet_to_bid.is_empty() {
+    <p class="alert">"Still to bid: {locale.list(turnout.yet_to_bid)}."</p>
+  }
 }
 
 view PostedTrips(month: Posting) {

@@ -47,9 +47,7 @@ pub view TripTable(
     view buttons() { tools() }
     view cell(row, field) {
       match field {
-        "trip.code" => <div class="trip-name">
-          <b>{row.trip.code}</b>" "<small>{row.route}</small>
-        </div>
+        "trip.code" => <TripName trip={row.trip} base={month.base.airport}/>
         "trip.report.at" => "{row.trip.report.label()}"
         "trip.release.at" => "{row.trip.release.label()}"
         "strip" => <MonthStrip month={month.id} trip={row.trip}/>
@@ -59,6 +57,10 @@ pub view TripTable(
       }
     }
   </DataTable>
+}
+
+pub view TripName(trip: Trip, base: Str) {
+  <div class="trip-name"><b>{trip.code}</b>" "<small>{trip.route(base)}</small></div>
 }
 
 view MonthStrip(month: YearMonth, trip: Trip) {
