@@ -59,6 +59,9 @@ pub fn TripDetails.new(trip: Trip) -> TripDetails {
   }
 }
 
+// The headings of those details in a spreadsheet.
+pub const sheet_columns: List<Text> = ["trip", "report", "release", "flying", "stops"]
+
 // Crews write a length of time as hours and minutes, as in 14:05.
 pub fn hours_label(minutes: Int) -> Text { "{minutes / 60}:{(minutes % 60).zero_pad(2)}" }
 

@@ -13,6 +13,7 @@ import ./roster
 import ./schedules
 import ./seniority
 import ./state { database }
+import ./trip_import
 import ./trips
 
 // To keep one user from filling the server, add `calls_per_tenant` (`stet doc OVERLOAD`).
@@ -33,6 +34,7 @@ pub fn add(edit router: backend.Router) {
   roster.add_routes(edit router)
   schedules.add_routes(edit router)
   seniority.add_routes(edit router)
+  trip_import.add_routes(edit router)
   trips.add_routes(edit router)
   backend.add_sign_out(edit router, database)
   router.background(() => account_mail.send_codes(database))

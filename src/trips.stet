@@ -53,7 +53,7 @@ fn position(month: Month, code: Str) -> Int {
     else fail calls.not_found("That trip has been removed.")
 }
 
-fn post(edit month: Month, id: YearMonth, details: TripDetails) -> ignorable Trip {
+pub fn post(edit month: Month, id: YearMonth, details: TripDetails) -> ignorable Trip {
   trip = read_trip(details, id, month.base)
   if month.trips.any(other => other.code == trip.code) {
     fail calls.invalid("This month already has a trip {trip.code}.", field: "code")

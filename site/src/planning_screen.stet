@@ -10,6 +10,7 @@ import ../../src/bids { Turnout }
 import ../../src/months { Posting }
 import ../../src/roster
 import ../../src/trips
+import ./import_dialog { ImportDialog }
 import ./layout { Shell }
 import ./month_buttons { CloseButton, DeleteButton, OpenButton, TermsButton }
 import ./month_parts { DeadlineStat, MonthHeader, Stat }
@@ -61,6 +62,7 @@ view Figures(month: Posting, turnout: Turnout) {
 
 view PostedTrips(month: Posting) {
   var is_adding = false
+  var is_importing = false
   var edited_code: Text? = none
 
   <TripTable
@@ -71,6 +73,7 @@ view PostedTrips(month: Posting) {
     last_column={data_table.actions_column("Change", width: 120)}
   >
     view tools() {
+      <button on.click={@is_importing = true}><Icon name={icons.upload}/>"Import"</button>
       <button on.click={@is_adding = true}><Icon name={icons.plus}/>"Add a trip"</button>
     }
     view extra(trip) {
@@ -83,6 +86,9 @@ view PostedTrips(month: Posting) {
       }
     }
   </TripTable>
+  if @is_importing {
+    <ImportDialog month={month.id} on.close={@is_importing = false}/>
+  }
   if @is_adding {
     <NewTripDialog month={month.id} on.close={@is_adding = false}/>
   }

@@ -1,0 +1,67 @@
+// Posts many trips at once, from a spreadsheet that was saved as CSV.
+import calls
+import csv
+import time { YearMonth }
+import zone
+import server/backend { Now, Staff }
+import ../share/trip { TripDetails, sheet_columns }
+import ./access
+import ./state { State }
+import ./trips
+
+// If any line has a mistake, nothing is posted. Returns how many trips there were.
+export mutation add_all(staff: Staff, now: Now, edit db: State, id: YearMonth, sheet: Text) -> Int {
+  var month = access.month_to_plan(db, staff, id, now)
+  rows = read_rows(sheet) catch csv.ParseError(problem) {
+    fail mistake(problem.line, "Its cells don't match the headings.")
+  }
+
+  if rows.is_empty() { fail calls.invalid("That file has no trips in it.") }
+  for (line, details) in rows {
+    _ = trips.post(edit month, id, details) catch refusal { fail mistake(line, refusal.message) }
+  }
+
+  db.months.put(id, month)
+  rows.size
+}
+
+// Each row comes with the number of its line.
+fn read_rows(sheet: Str) -> List<(Int, TripDetails)> {
+  var reader = csv.named_reader(sheet, csv.guess_separator(sheet))
+  reader.rename_columns(name => name.trim().lower_ascii())
+  if not sheet_columns.all(column => reader.names.has(column)) {
+    fail calls.invalid("The first line needs these headings: {sheet_columns.join(", ")}.")
+  }
+
+  var rows = List<(Int, TripDetails)>()
+  while reader.next() {
+    if reader.row.all(text => text.is_blank()) { continue }
+    rows.push(
+      (
+        reader.line,
+        TripDetails {
+          code: cell(reader, "trip"),
+          report: time_cell(reader, "report"),
+          release: time_cell(reader, "release"),
+          flying: cell(reader, "flying"),
+          stops: cell(reader, "stops"),
+        },
+      )
+    )
+  }
+
+  rows
+}
+
+fn cell(reader: csv.Reader, column: Str) -> Text {
+  (reader.get(column) else panic("the headings have been checked")).trim()
+}
+
+fn time_cell(reader: csv.Reader, column: Str) -> zone.LocalTime {
+  zone.LocalTime.read(cell(reader, column).replace(" ", "T"))
+    else fail mistake(reader.line, "Write the {column} in the form 2027-04-01 06:00.")
+}
+
+fn mistake(line: Int, message: Str) -> calls.CallError {
+  calls.invalid("Line {line}: {message} No trips were added.")
+}

@@ -1,0 +1,49 @@
+import test_tabs { css }
+import server/scenarios
+import ./fixtures { april, plan_april }
+import ./main { play }
+import ./months
+
+const headings = "trip,report,release,flying,stops\n"
+const good_line = "A1,2027-04-01 06:00,2027-04-02 18:00,9:30,ORD\n"
+
+test "a mistake names its line, and keeps the whole file out" with scenarios {
+  play(() => {
+    planner = plan_april()
+    for (line, message) in [
+      (good_line, "This month already has a trip A1."),
+      ("B2,4/1/27 6:00,2027-04-02 18:00,9,ORD", "Write the report in the form 2027-04-01 06:00."),
+      ("B2,2027-04-01 06:00", "Its cells don't match the headings."),
+    ] {
+      expect planner.send(Server.trip_import.add_all(april, "{headings}{good_line}{line}")) fails e
+        and e.message == "Line 3: {message} No trips were added."
+    }
+
+    for sheet in ["", headings, good_line] {
+      expect planner.send(Server.trip_import.add_all(april, sheet)) fails e and e.kind is :invalid
+    }
+
+    expect planner.send(Server.months.get(april)).trips.is_empty()
+  })
+}
+
+test "columns may come in any order, with any usual separator" {
+  sheet = "\u{feff}Stops,Trip,Note,Report,Release,Flying\r\n,,,,,\r\nORD, A1 ,x,2027-04-01 06:00,2027-04-02 18:00,9:30\r\n"
+  rows = read_rows(sheet.replace(",", each(",", ";", "\t")))
+  expect rows == [(3, read_rows("{headings}{good_line}")[0].1)]
+}
+
+test "a planner is told of a bad file, and can import the template" with scenarios, test_tabs {
+  play(() => {
+    tab = plan_april().open_tab("/planning/2027-04")
+    tab.click("Import")
+    tab.add_file("bad.csv", "text/csv", good_line)
+    tab.drop_files(css(".drop-zone"), ["bad.csv"])
+    expect tab.has_text(css("dialog"), "The first line needs these headings")
+
+    tab.click("Download a template")
+    tab.add_file("trips.csv", "text/csv", tab.downloads()[0].body)
+    tab.drop_files(css(".drop-zone"), ["trips.csv"])
+    expect tab.is_visible("Added 1 trip.") and tab.is_visible("DEN–ORD–BOS–DEN")
+  })
+}
