@@ -10,9 +10,9 @@ import ./state { Month, State }
 
 const no_such_month = "There's no such month."
 
-fn may_see(user: User, month: Month) -> Bool {
-  month.stage is not :draft or user.role >= Role.planner.rank()
-}
+pub fn is_planner(user: User) -> Bool { user.role >= Role.planner.rank() }
+
+fn may_see(user: User, month: Month) -> Bool { month.stage is not :draft or is_planner(user) }
 
 // The latest comes first.
 pub fn visible_months(db: State, user: User) -> List<(YearMonth, Month)> {

@@ -7,6 +7,7 @@ import ./fixtures { april, close_bidding, open_april, rank }
 import ./main { play }
 import ./people { invited, new_pilot }
 import ./schedules
+import ./roster
 
 // This fails if a user can see or change what's another's, or use what's only for staff. It finds
 // each export by itself, so keep it when you replace the example. If the app is meant to share
@@ -15,7 +16,7 @@ test "each route keeps users apart" with scenarios {
   set_time_limit(5m)
   access_test.run(play_with_open_month, set_up_users, [
     :shared("/_calls/reset/*"),
-    :shared("/_calls/months/list"),
+    :shared("/_calls/overview/list"),
     :shared("/_calls/months/get"),
     :shared("/_calls/seniority/list"),
     :shared("/_calls/seniority/my_standing"),
@@ -38,18 +39,24 @@ test "only staff can tell what a member's email address is" with scenarios {
   })
 }
 
+// Closing is meant to show the planner the schedules. The next two tests go on from there.
 test "neither another pilot nor the planner can tell what a pilot has bid" with scenarios {
   set_time_limit(5m)
-  two_worlds.run(play, worlds => {
-    (planner, ann, bo, cy) = (open_april(), new_pilot("Ann"), new_pilot("Bo"), new_pilot("Cy"))
-    _ = worlds.secretly_either(
-      owner: bo,
-      outsiders: [ann, cy, planner],
-      () => bo.post_call(Server.bids.change(april, "A1", :add)),
-      () => bo.post_call(Server.bids.change(april, "D4", :add)),
-    )
-    for pilot in [ann, cy] { rank(pilot, ["A1"]) }
-  })
+  two_worlds.run(
+    play,
+    worlds => {
+      (planner, ann, bo, cy) = (open_april(), new_pilot("Ann"), new_pilot("Bo"), new_pilot("Cy"))
+      _ = worlds.secretly_either(
+        owner: bo,
+        outsiders: [ann, cy, planner],
+        () => bo.post_call(Server.bids.change(april, "A1", :add)),
+        () => bo.post_call(Server.bids.change(april, "D4", :add)),
+      )
+      for pilot in [ann, cy] { rank(pilot, ["A1"]) }
+      _ = planner.send(Server.bids.turnout(april))
+    },
+    except: ["POST /_calls/closing/close_now"],
+  )
 }
 
 test "after the award, nothing that a senior pilot sees depends on a junior's bid" with scenarios {
@@ -81,6 +88,7 @@ test "after the award, nobody else can tell which wish was refused" with scenari
     )
     close_bidding(planner)
     expect bo.send(Server.schedules.mine(april)) is not none
+    expect planner.send(Server.roster.get(april)) is not none
   })
 }
 

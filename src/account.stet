@@ -1,5 +1,6 @@
 // Signing in, and a user's own account. Nobody joins by themselves: people.stet invites them.
 import server/backend { Password, Session, User }
+import ./access
 import ./roles { Role }
 import ./state { database, State }
 
@@ -12,7 +13,7 @@ pub data Me { name: Text, is_planner: Bool, is_admin: Bool }
 export query me(user: User, db: State) -> Me {
   Me {
     name: name_of(db, user.id),
-    is_planner: user.role >= Role.planner.rank(),
+    is_planner: access.is_planner(user),
     is_admin: user.role >= Role.admin.rank(),
   }
 }

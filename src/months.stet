@@ -1,4 +1,4 @@
-// The months that people can see, and how a planner sets one up and opens it.
+// A month as people see it, and how a planner sets one up and opens it.
 import calls { Edit, Seen }
 import time { YearMonth }
 import tzdata
@@ -29,30 +29,10 @@ fn Terms.new(month: Month) -> Terms {
 
 pub type Status = draft | open | awarded
 
-table status_of(stage: Stage) -> Status {
+pub table status_of(stage: Stage) -> Status {
   :draft      => :draft
   :open       => :open
   :awarded(_) => :awarded
-}
-
-pub data Summary {
-  key id: YearMonth,
-  status: Status,
-  base: Base,
-  limits: Limits,
-  deadline: BaseTime,
-  trip_count: Int,
-}
-
-export query list(user: User, db: State) -> List<Summary> {
-  access.visible_months(db, user).map(((id, month)) => Summary {
-    id,
-    status: status_of(month.stage),
-    base: month.base,
-    limits: month.limits,
-    deadline: month.deadline,
-    trip_count: to_be_flown(month.trips).size,
-  })
 }
 
 // A month as it's posted, with nothing that depends on anyone's bid.

@@ -5,6 +5,7 @@ import ./fixtures { april, details, may, open_april, plan_april, terms }
 import ./main { play }
 import ./people { new_pilot }
 import ./trips
+import ./overview
 
 test "a planner sets up a month, whose deadline is by the base's clocks" with scenarios, test_tabs {
   play(() => {
@@ -17,7 +18,7 @@ test "a planner sets up a month, whose deadline is by the base's clocks" with sc
     tab.type("Bidding closes", "2027-03-20T17:00")
     tab.click("Create month")
 
-    created = copy planner.send(Server.months.list())[0]
+    created = copy planner.send(Server.overview.list())[0]
     expect created.id == april and created.base.airport == "DEN"
     expect "{created.deadline.at}" == "2027-03-20T23:00:00.000Z"
     expect tab.has_text(css("main"), "Sat 20 Mar, 17:00")
@@ -51,7 +52,7 @@ test "a mistake in a new month is explained" with scenarios {
 test "pilots see a month only once its planner opens it" with scenarios, test_tabs {
   play(() => {
     (planner, ann) = (plan_april(), new_pilot("Ann"))
-    expect ann.send(Server.months.list()).is_empty()
+    expect ann.send(Server.overview.list()).is_empty()
     expect ann.send(Server.months.get(april)) fails e and e.kind is :not_found
 
     planner.send(Server.trips.add(april, details("A1", "04-01 06:00", "04-02 18:00", "9")))

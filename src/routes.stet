@@ -7,6 +7,7 @@ import ./account_mail
 import ./bids
 import ./closing
 import ./months
+import ./overview
 import ./people
 import ./reset
 import ./roster
@@ -29,6 +30,7 @@ pub fn add(edit router: backend.Router) {
   bids.add_routes(edit router)
   closing.add_routes(edit router)
   months.add_routes(edit router)
+  overview.add_routes(edit router)
   people.add_routes(edit router)
   reset.add_routes(edit router)
   roster.add_routes(edit router)

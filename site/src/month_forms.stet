@@ -7,7 +7,8 @@ import time { YearMonth }
 import widgets/combobox
 import widgets/dialog
 import ../../share/base_time { month_title }
-import ../../src/months { Posting, Summary, Terms }
+import ../../src/months { Posting, Terms }
+import ../../src/overview { Summary }
 import ./layout { Field }
 
 // The base and the limits start as they were in the latest month, since they seldom change.
