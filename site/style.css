@@ -10,7 +10,19 @@
 }
 
 .shell > header, .shell > header > nav { background: var(--navy) }
-.brand svg { color: var(--gold) }
+.shell > header nav [aria-current] { color: white; background: rgb(255 255 255 / 12%) }
+.shell > header nav [aria-current] svg, .brand svg { color: var(--gold) }
+
+@media print {
+  .shell > header { display: none }
+}
+
+h1 .badge, h2 .badge { letter-spacing: normal }
+main > .alert { max-width: none }
+dialog:not(.confirm, .sign-in-again) { width: 34rem }
+dialog [role=combobox] { width: 100% }
+.stats { margin-bottom: 2rem }
+.stats .figure { font-size: clamp(1.1rem, 2vw, 1.5rem) }
 
 .person { display: inline-flex; align-items: center; gap: .6rem; color: inherit; text-decoration: none }
 .pair { display: grid; grid-template-columns: repeat(auto-fit, minmax(12rem, 1fr)); gap: 1rem }
@@ -33,5 +45,5 @@
 
 .two-panes { display: grid; grid-template-columns: minmax(0, 1fr); align-items: start; gap: 2rem }
 @media (min-width: 68rem) {
-  .two-panes { grid-template-columns: minmax(0, 1fr) 26rem }
+  .two-panes { grid-template-columns: minmax(0, 1fr) 24rem }
 }

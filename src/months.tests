@@ -15,7 +15,7 @@ test "a planner sets up a month, whose deadline is by the base's clocks" with sc
     tab.type("Base airport", "den")
     tab.type("Time zone at base", "denver")
     tab.click("America/Denver")
-    tab.type("Bidding closes", "2027-03-20T17:00")
+    tab.type("Bidding closes, base time", "2027-03-20T17:00")
     tab.click("Create month")
 
     created = copy planner.send(Server.overview.list())[0]

@@ -2,6 +2,7 @@
 import icons { Icon }
 import extra/data_table
 import extra/sortable { Sortable }
+import widgets/tabs
 import ../../share/fitting { Decision, Turn, granted }
 import ../../share/limits { Limits }
 import ../../share/trip { Trip, to_be_flown, with_codes }
@@ -12,6 +13,9 @@ import ./calendar { Calendar }
 import ./month_parts { DeadlineStat, FlyingStat, Stat }
 import ./trip_table { TripTable }
 import ./wish_line { WishLine }
+
+// A narrow screen shows one of these at a time.
+type Pane = trips | ranking
 
 pub view Bidding(
   month: Posting,
@@ -29,6 +33,7 @@ pub view Bidding(
   // What the pilot would get if no senior wanted the same trips. It uses nobody else's bid.
   live preview = Turn { limits: month.limits, nearby }.decide(with_codes(month.trips, @ranking))
   live that_fit = granted(@preview)
+  var pane = Pane.trips
 
   <dl class="stats">
     <DeadlineStat month={month}/>
@@ -36,22 +41,37 @@ pub view Bidding(
     <Stat label="Trips ranked" figure="{@ranking.size}">"{@that_fit.size} would fit together"</Stat>
     <FlyingStat label="Flying if you get those" trips={@that_fit} limits={month.limits}/>
   </dl>
-  <div class="two-panes">
-    <div class="stack">
-      <h2>"Trips"</h2>
+  <div class="pane-tabs">
+    <tabs.Tabs
+      id="panes"
+      aria-label="Show"
+      items={Pane.all}
+      selected={@pane}
+      on.select={@pane = value}
+    >
+      view label(choice) {
+        if choice is :trips { "Choose trips" } else { "Rank them ({@ranking.size})" }
+      }
+    </tabs.Tabs>
+  </div>
+  <tabs.Panel id="panes" class="two-panes">
+    <div class="stack" class.put-away={@pane != :trips}>
       <TripChooser month={month} ranking={@ranking}/>
     </div>
-    <aside class="card stack">
+    <aside class="card stack ranking" class.put-away={@pane != :ranking}>
       <div class="row">
         <h2>"Your ranking"</h2>
         <small class="muted end" role="status">
           if @unsaved.is_empty() { "Saved, and private to you" } else { "Saving…" }
         </small>
       </div>
-      <Calendar class="compact" month={month.id} trips={@that_fit} nearby={nearby}/>
+      <div>
+        <Calendar class="compact" month={month.id} trips={@that_fit} nearby={nearby}/>
+        <small class="muted">"Your month, if no senior pilot takes these trips."</small>
+      </div>
       <Ranking month={month} preview={@preview}/>
     </aside>
-  </div>
+  </tabs.Panel>
 }
 
 view TripChooser(month: Posting, ranking: [Text]) {

@@ -44,7 +44,7 @@ pub view NewMonthDialog(existing: [Summary], on.close) {
         />
       </div>
       <ZoneField initial={@latest?.base.zone_name else locale.zone_name() else "UTC"}/>
-      <Field label="Bidding closes" name="deadline" type="datetime-local" required/>
+      <Field label="Bidding closes, base time" name="deadline" type="datetime-local" required/>
       <div class="pair">
         <Field
           label="Minimum rest (hours)"
@@ -118,7 +118,12 @@ pub view TermsDialog(month: Posting, on.close) {
       }
     >
       <h2>"Terms for {month_title(month.id)}"</h2>
-      <Field label="Bidding closes" type="datetime-local" value={edit @draft.deadline} required/>
+      <Field
+        label="Bidding closes, base time"
+        type="datetime-local"
+        value={edit @draft.deadline}
+        required
+      />
       <div class="pair">
         <Field
           label="Minimum rest (hours)"

@@ -29,6 +29,7 @@ pub view MySchedule(month: Posting, award: MyAward, nearby: List<Trip>) {
         empty="You have no trips this month."
         last_column={data_table.actions_column("Your ranking", width: 92)}
         is_compact
+        has_toolbar={false}
       >
         view extra(trip) {
           if award.decisions.find_where(decision => decision.trip == trip) is some(index) {

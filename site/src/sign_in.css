@@ -8,7 +8,7 @@
   color: #c9d6ea;
   background: linear-gradient(160deg, var(--navy) 40%, #1d4f91);
 }
-.welcome h2 { color: white; font-size: clamp(1.4rem, 3vw, 2.4rem); line-height: 1.15 }
+.welcome h2 { margin: 0; color: white; font-size: clamp(1.4rem, 3vw, 2.4rem); line-height: 1.15 }
 .welcome .brand { display: flex; align-items: center; gap: .6rem; color: white; font-weight: 600 }
 
 .sign-in { width: min(24rem, 100% - 2rem); margin-inline: auto }

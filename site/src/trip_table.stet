@@ -1,7 +1,7 @@
 // The table of trips that planners and pilots both use.
 import fields
 import time { YearMonth }
-import extra/data_table { DataTable }
+import extra/data_table
 import ../../share/trip { Trip, hours_label }
 import ../../src/months { Posting }
 
@@ -22,6 +22,7 @@ pub view TripTable(
   last_column: data_table.Column,
   extra: view(Trip),
   is_compact: Bool = false,
+  has_toolbar: Bool = true,
   tools: view(),
 ) {
   live rows = trips.map(trip => TripRow(trip, month.base.airport))
@@ -43,8 +44,14 @@ pub view TripTable(
   live table =
     data_table.table(@rows, row => row.trip.code, @columns, default_sort: "trip.report.at")
 
-  <DataTable table={@table} label={label} empty={empty}>
-    view buttons() { tools() }
+  if has_toolbar {
+    <div class="row">
+      <div class="search"><data_table.Search table={@table}/></div>
+      <data_table.Filter table={@table} field="days"/>
+      tools()
+    </div>
+  }
+  <data_table.Table table={@table} label={label} empty={empty}>
     view cell(row, field) {
       match field {
         "trip.code" => <TripName trip={row.trip} base={month.base.airport}/>
@@ -56,7 +63,8 @@ pub view TripTable(
         else => extra(row.trip)
       }
     }
-  </DataTable>
+  </data_table.Table>
+  if has_toolbar or @table.page_count > 1 { <data_table.Footer table={@table}/> }
 }
 
 pub view TripName(trip: Trip, base: Str) {
