@@ -101,3 +101,17 @@ test "a wish is saved once if its reply is lost, and taken back if it can't be s
     expect tab.has_text(css("body"), "The server can't be reached")
   })
 }
+
+test "a pilot narrows the trips to those that fit, or that miss some days"
+    with scenarios, test_tabs {
+  play(() => {
+    (_, ann) = (open_april(), new_pilot("Ann"))
+    rank(ann, ["A1"])
+    tab = ann.open_tab("/months/2027-04")
+    tab.click("Only what fits")
+    expect tab.texts(css(".trip-name b")) == ["A1", "D4", "E5", "F6"]
+    tab.click("Avoid days")
+    for day in ["Apr 13", "Apr 21", "Apr 29"] { tab.click(day) }
+    expect tab.texts(css(".trip-name b")) == ["A1", "E5"]
+  })
+}

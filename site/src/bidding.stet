@@ -1,6 +1,5 @@
 // Where a pilot picks trips and ranks them. Each change is saved as it's made.
 import icons { Icon }
-import extra/data_table
 import extra/sortable { Sortable }
 import widgets/tabs
 import ../../share/fitting { Decision, Turn, granted }
@@ -11,7 +10,7 @@ import ../../src/months { Posting }
 import ../../src/seniority { Standing }
 import ./calendar { Calendar }
 import ./month_parts { DeadlineStat, FlyingStat, Stat }
-import ./trip_table { TripTable }
+import ./trip_chooser { TripChooser }
 import ./wish_line { WishLine }
 
 // A narrow screen shows one of these at a time.
@@ -31,7 +30,8 @@ pub view Bidding(
   }
 
   // What the pilot would get if no senior wanted the same trips. It uses nobody else's bid.
-  live preview = Turn { limits: month.limits, nearby }.decide(with_codes(month.trips, @ranking))
+  live turn = Turn { limits: month.limits, nearby }
+  live preview = @turn.decide(with_codes(month.trips, @ranking))
   live that_fit = granted(@preview)
   var pane = Pane.trips
 
@@ -56,7 +56,7 @@ pub view Bidding(
   </div>
   <tabs.Panel id="panes" class="two-panes">
     <div class="stack" class.put-away={@pane != :trips}>
-      <TripChooser month={month} ranking={@ranking}/>
+      <TripChooser month={month} ranking={@ranking} turn={@turn} held={@that_fit}/>
     </div>
     <aside class="card stack ranking" class.put-away={@pane != :ranking}>
       <div class="row">
@@ -72,31 +72,6 @@ pub view Bidding(
       <Ranking month={month} preview={@preview}/>
     </aside>
   </tabs.Panel>
-}
-
-view TripChooser(month: Posting, ranking: [Text]) {
-  <TripTable
-    month={month}
-    trips={to_be_flown(month.trips)}
-    label="Trips"
-    empty="There are no trips to choose from."
-    last_column={data_table.actions_column("Your ranking", width: 92)}
-    is_compact
-  >
-    view extra(trip) {
-      if ranking.find(trip.code) is some(index) {
-        <span class="badge primary">"No. {index + 1}"</span>
-      } else {
-        <button
-          class="small"
-          aria-label="Add {trip.code}"
-          on.click={Server.bids.change(month.id, trip.code, :add)}
-        >
-          <Icon name={icons.plus}/>"Add"
-        </button>
-      }
-    }
-  </TripTable>
 }
 
 view Ranking(month: Posting, preview: [Decision]) {
