@@ -59,3 +59,5 @@ Schedules:
 - A new pilot starts at the bottom of the seniority list. One who is disabled or made a planner
   leaves it, is awarded nothing more, and starts at the bottom if they come back.
 - A withdrawn trip keeps its number, so one that replaces it needs another.
+- Pilots are mailed when bidding opens, when its deadline or limits change, and at the award, but not
+  when a trip is added or withdrawn. Planners are mailed at the award.

@@ -1,12 +1,12 @@
 // Closes a month's bidding, and saves the schedules that come of it.
 import calls { Seen }
 import time { YearMonth }
-import server/backend { Now, Staff }
+import server/backend { Now, Staff, Tx }
 import server/private_rows { Private }
-import server/saved_state { Tx }
 import ../share/fitting { granted }
 import ../share/trip { with_codes }
 import ./access
+import ./announcements { announce }
 import ./awarding { Bidder, award }
 import ./bids { Turnout }
 import ./state { Month, Outcome, Schedule, State }
@@ -15,6 +15,7 @@ export mutation close_now(
   staff: Staff,
   now: Now,
   edit db: State,
+  edit tx: Tx,
   id: YearMonth,
   seen: Seen<Turnout>,
 ) {
@@ -22,12 +23,14 @@ export mutation close_now(
   if month.stage is :draft { fail calls.invalid("Bidding hasn't opened yet.") }
   seen.check_unchanged(Turnout(db, id))
   close(edit db, id, month)
+  announce(edit tx, id, :awarded)
 }
 
 // If the server was down at the deadline, this runs when it's back.
 pub fn close_when_due(edit db: State, edit tx: Tx, id: YearMonth) {
   if db.months.get(id) is some(month) and month.stage is :open and month.deadline.at <= tx.now {
     close(edit db, id, month)
+    announce(edit tx, id, :awarded)
   }
 }
 

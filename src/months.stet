@@ -3,11 +3,12 @@ import calls { Edit, Seen }
 import time { YearMonth }
 import tzdata
 import zone
-import server/backend { Now, Staff, User }
+import server/backend { Now, Staff, Tx, User }
 import ../share/base_time { BaseTime, month_title }
 import ../share/limits { FlyingHours, Limits, RestHours }
 import ../share/trip { Trip, to_be_flown }
 import ./access
+import ./announcements { announce }
 import ./base { Base }
 import ./state { Month, Stage, State }
 
@@ -75,18 +76,27 @@ export mutation set_terms(
   staff: Staff,
   now: Now,
   edit db: State,
+  edit tx: Tx,
   id: YearMonth,
   change: Edit<Terms>,
 ) -> Terms {
   var month = access.month_to_plan(db, staff, id, now)
   terms = change.over(Terms(month))
+  if month.stage is :open and terms != Terms(month) { announce(edit tx, id, :terms_changed) }
   month.deadline = read_deadline(id, month.base, terms.deadline, now)
   month.limits = terms.limits()
   db.months.put(id, month)
   Terms(month)
 }
 
-export mutation open(staff: Staff, now: Now, edit db: State, id: YearMonth, seen: Seen<Terms>) {
+export mutation open(
+  staff: Staff,
+  now: Now,
+  edit db: State,
+  edit tx: Tx,
+  id: YearMonth,
+  seen: Seen<Terms>,
+) {
   var month = access.draft_month(db, staff, id, now)
   seen.check_unchanged(Terms(month))
   if month.trips.is_empty() { fail calls.invalid("Post a trip before you open bidding.") }
@@ -96,6 +106,7 @@ export mutation open(staff: Staff, now: Now, edit db: State, id: YearMonth, seen
 
   month.stage = :open
   db.months.put(id, month)
+  announce(edit tx, id, :opened)
 }
 
 export mutation delete(

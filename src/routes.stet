@@ -4,6 +4,7 @@ import server/http
 import server/jobs
 import ./account
 import ./account_mail
+import ./announcements
 import ./bids
 import ./closing
 import ./months
@@ -41,6 +42,7 @@ pub fn add(edit router: backend.Router) {
   backend.add_sign_out(edit router, database)
   router.background(() => account_mail.send_codes(database))
   router.background(() => account_mail.send_links(database))
+  router.background(() => announcements.send_until_stopped())
   router.background(
     () => jobs.when_due(database, db => db.months.times(it => it.closes), closing.close_when_due)
   )

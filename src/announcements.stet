@@ -1,0 +1,72 @@
+// Mails people when a month opens, when its terms change and when it's awarded. A mail only has a
+// link, so that nothing about a bid leaves the app.
+import error
+import json { Json }
+import smtp
+import time { YearMonth }
+import server/jobs
+import server/mail
+import server/saved_state { Tx }
+import ../share/base_time { month_title }
+import ./mail_settings
+import ./roles { Role }
+import ./state { Month, database }
+
+pub type News = opened | terms_changed | awarded
+
+data Announcement { member_id: Text, month: YearMonth, news: News }
+Announcement is Json { is_saved = true }
+
+data Outbox {}
+
+Outbox is jobs.Queue {
+  name = "announcements"
+  Value = Announcement
+}
+
+// Planners are only told of an award, since that can happen without them.
+pub fn announce(edit tx: Tx, month: YearMonth, news: News) {
+  everyone = tx.members.list().items
+  for member in everyone {
+    if member.role == Role.pilot.rank() or news is :awarded {
+      Outbox {}.add(edit tx, "{month}", Announcement { member_id: member.id, month, news })
+    }
+  }
+}
+
+pub fn send_until_stopped() {
+  Outbox {}.run_calls(database, :one_peer, job => send(job.value))
+}
+
+fn send(announcement: Announcement) {
+  // A server that has no mail settings still takes bids, and has logged that it can't send.
+  (mailer, site_url) = (mail_settings.mailer(), mail_settings.site_url()) catch _ { return }
+  member = database.members().get(announcement.member_id) else return
+  if member.disabled { return }
+
+  id = announcement.month
+  month = database.state().months.get(id) else panic("a month that has opened is never removed")
+  section = if member.role == Role.pilot.rank() { "months" } else { "planning" }
+  link: Href = "{site_url}/{section}/{id}"
+  (subject, body) = wording(announcement, month)
+  address = smtp.Address.parse_international(member.name)
+    else fail jobs.give_up(error.other("that isn't an address"))
+  message = smtp.Mail {
+    sender: smtp.Mailbox { name: "", address: mailer.sender },
+    to: [smtp.Mailbox { name: "", address }],
+    subject,
+    text: "{body}\n\n{link}\n",
+  }
+
+  with mail.Transport = mailer.relay { jobs.require_sent(mail.try_send("", message)) }
+}
+
+fn wording(announcement: Announcement, month: Month) -> (Text, Text) {
+  title = month_title(announcement.month)
+  reminder = "Rank your trips by {month.deadline.label()}, {month.base.airport} time."
+  match announcement.news {
+    :opened => ("Bidding is open for {title}", reminder)
+    :terms_changed => ("The deadline or the limits for {title} have changed", reminder)
+    :awarded => ("The schedules for {title} are ready", "Bidding has closed.")
+  }
+}
