@@ -24,6 +24,12 @@ test "a planner closes bidding early, and sees what's left and who has room"
     expect tab.texts(css(".trip-name b")) == ["C3", "F6"]
     expect tab.texts(css(".room")) == ["Cy", "Bo, Cy"]
     expect bar_columns(tab, "D4") == (10, 13) and bar_columns(tab, "F6") == (29, 30)
+
+    tab.click("Download the roster")
+    sheet = tab.downloads()[0].text()
+    expect sheet.lines().size == 6
+    expect sheet.lines()[3] == "B2,2027-04-03 08:00,2027-04-04 18:00,9:00,ORD BOS,Bo"
+    expect sheet.lines()[4] == "C3,2027-04-04 05:30,2027-04-05 12:00,8:15,ORD BOS,"
     expect ann.send(Server.roster.get(april)) fails e and e.kind is :forbidden
   })
 }

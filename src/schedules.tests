@@ -30,6 +30,11 @@ test "at closing, a pilot's screen turns into their schedule, with each kind of 
 
     // A1 is from Thursday to Saturday, and F6 from Thursday to Sunday.
     expect bar_columns(tab, "A1") == (4, 6) and bar_columns(tab, "F6") == (4, 7)
+
+    tab.click("Add to my calendar")
+    file = tab.downloads()[0].text()
+    expect file.lines().count(line => line == "BEGIN:VEVENT") == 2
+    expect file.contains("DTSTART:20270401T120000Z\r\nDTEND:20270404T000000Z\r\nSUMMARY:A1 DEN–ORD")
   })
 }
 

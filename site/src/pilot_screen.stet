@@ -1,10 +1,12 @@
 // A month as a pilot sees it.
 import time { YearMonth }
+import ../../share/fitting { granted }
 import ../../src/bids
 import ../../src/months
 import ../../src/schedules
 import ../../src/seniority
 import ./bidding { Bidding }
+import ./downloads { CalendarButton }
 import ./layout { Shell }
 import ./month_parts { MonthHeader }
 import ./my_schedule { MySchedule }
@@ -15,8 +17,11 @@ view PilotScreen(id: YearMonth) at "/months/{id}" in Shell {
   live standing = await Server.seniority.my_standing()
   live award = await Server.schedules.mine(id)
   live nearby = await Server.schedules.my_nearby_trips(id)
+  live won = granted(@award?.decisions else [])
 
-  <MonthHeader month={@month}/>
+  <MonthHeader month={@month}>
+    if not @won.is_empty() { <CalendarButton month={@month} trips={@won}/> }
+  </MonthHeader>
   if @award is some(award) {
     <MySchedule month={@month} award={award} nearby={@nearby}/>
   } else if @month.status is :awarded {

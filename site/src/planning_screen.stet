@@ -10,6 +10,7 @@ import ../../src/bids { Turnout }
 import ../../src/months { Posting }
 import ../../src/roster
 import ../../src/trips
+import ./downloads { SheetButton }
 import ./import_dialog { ImportDialog }
 import ./layout { Shell }
 import ./month_buttons { CloseButton, DeleteButton, OpenButton, TermsButton }
@@ -28,6 +29,7 @@ view PlanningScreen(id: YearMonth) at "/planning/{id}" in Shell {
     if @month.status is not :awarded { <TermsButton month={@month}/> }
     if @month.status is :draft { <OpenButton month={@month}/> }
     if @month.status is :open { <CloseButton month={@month} turnout={@turnout}/> }
+    if @results is some(results) { <SheetButton month={@month} roster={results}/> }
   </MonthHeader>
   if @results is some(results) {
     <Results month={@month} roster={results}/>
