@@ -15,7 +15,7 @@ pub view MySchedule(month: Posting, award: MyAward, nearby: List<Trip>) {
   <dl class="stats">
     <Stat label="Wishes granted" figure="{@won.size} of {award.decisions.size}"/>
     <Stat label="Your seniority" figure="{award.standing.place} of {award.standing.pilot_count}"/>
-    <Stat label="Days off" figure="{days_off(month.id, @won + nearby)}"/>
+    <Stat label="Days off" figure="{days_off(month.id, @won + copy nearby)}"/>
     <FlyingStat label="Flying" trips={@won} limits={month.limits}/>
   </dl>
   <div class="two-panes">

@@ -52,19 +52,36 @@ pub view TripTable(
     </div>
   }
   <data_table.Table table={@table} label={label} empty={empty}>
-    view cell(row, field) {
-      match field {
-        "trip.code" => <TripName trip={row.trip} base={month.base.airport}/>
-        "trip.report.at" => "{row.trip.report.label()}"
-        "trip.release.at" => "{row.trip.release.label()}"
-        "strip" => <MonthStrip month={month.id} trip={row.trip}/>
-        "days" => "{row.days}"
-        "trip.flying_minutes" => "{hours_label(row.trip.flying_minutes)}"
-        else => extra(row.trip)
-      }
+    // A `cell` here would be shared by the table's default slots, and a build refuses to share
+    // `extra`.
+    view body() {
+      <data_table.Rows table={@table}>
+        view row(index, row) {
+          <data_table.TableRow table={@table} index={index} row={row}>
+            view cell(record, field) {
+              if field == "actions" {
+                extra(record.trip)
+              } else {
+                <TripCell month={month} row={record} field={field}/>
+              }
+            }
+          </data_table.TableRow>
+        }
+      </data_table.Rows>
     }
   </data_table.Table>
   if has_toolbar or @table.page_count > 1 { <data_table.Footer table={@table}/> }
+}
+
+view TripCell(month: Posting, row: TripRow, field: Str) {
+  match field {
+    "trip.code" => <TripName trip={row.trip} base={month.base.airport}/>
+    "trip.report.at" => "{row.trip.report.label()}"
+    "trip.release.at" => "{row.trip.release.label()}"
+    "strip" => <MonthStrip month={month.id} trip={row.trip}/>
+    "days" => "{row.days}"
+    else => "{hours_label(row.trip.flying_minutes)}"
+  }
 }
 
 pub view TripName(trip: Trip, base: Str) {
