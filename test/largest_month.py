@@ -1,0 +1,122 @@
+#!/usr/bin/env python3
+"""Runs the largest month through the built server, and checks the roster that comes of it."""
+import json
+import os
+import random
+import re
+import subprocess
+import time
+import urllib.request
+from concurrent.futures import ThreadPoolExecutor
+from datetime import date, datetime, timedelta
+from pathlib import Path
+
+URL = os.environ["URL"]
+PASSWORD = "a-long-password"
+YEAR = date.today().year + 1
+MONTH = f"{YEAR}-07"
+TRIP_COUNT, PILOT_COUNT = 1000, 30
+TERMS = {"deadline": f"{YEAR}-06-20T17:00:00", "min_rest_hours": 12, "max_flying_hours": 85}
+
+
+def post(cookie, path, arguments):
+    headers = {"content-type": "application/json", "origin": URL, "cookie": cookie}
+    request = urllib.request.Request(f"{URL}/_calls/{path}", json.dumps(arguments).encode(), headers)
+    try:
+        return urllib.request.urlopen(request, timeout=60)
+    except urllib.error.HTTPError as refusal:
+        raise SystemExit(f"{path}: {refusal.code} {refusal.read().decode()}")
+
+
+def call(cookie, path, **arguments):
+    return json.load(post(cookie, path, arguments))
+
+
+def sign_in(email):
+    reply = post("", "account/sign_in", {"email": email, "password": PASSWORD})
+    return "; ".join(cookie.split(";")[0] for cookie in reply.headers.get_all("set-cookie"))
+
+
+def wait_for_log(pattern, count):
+    for _ in range(600):
+        found = re.findall(pattern, Path("log").read_text())
+        if len(found) >= count:
+            return found
+        time.sleep(0.1)
+    raise SystemExit(f"The log never had {pattern}:\n{Path('log').read_text()[-2000:]}")
+
+
+def invite_pilots(planner):
+    emails = [f"pilot{n}@example.com" for n in range(PILOT_COUNT)]
+    for email in emails:
+        call(planner, "people/invite", name=email, email=email, role="pilot")
+    for code in wait_for_log(r"/reset#(\w+)", PILOT_COUNT):
+        call("", "reset/set_password", code=code, password=PASSWORD)
+    return [sign_in(email) for email in emails]
+
+
+def make_trips():
+    """Returns each trip's report, release and hours of flying, by its code."""
+    trips = {}
+    for n in range(TRIP_COUNT):
+        report = datetime(YEAR, 7, 1) + timedelta(hours=random.randrange(31 * 24))
+        hours = random.randint(2, 24)
+        trips[f"TRIP{n:04}"] = (report, report + timedelta(hours=hours * 4), hours)
+    return trips
+
+
+def as_sheet(trips):
+    stops = " ".join(["KORD", "KBOS"] * 20)
+    lines = [f"{code},{start},{end},{hours},{stops}" for code, (start, end, hours) in trips.items()]
+    return "\n".join(["trip,report,release,flying,stops"] + lines)
+
+
+def expected_schedules(trips, bids):
+    rest, free = timedelta(hours=TERMS["min_rest_hours"]), set(trips)
+    for bid in bids:
+        held = []
+        for code in bid:
+            start, end, hours = trips[code]
+            is_rested = all(end + rest <= trips[h][0] or trips[h][1] + rest <= start for h in held)
+            flying = hours + sum(trips[h][2] for h in held)
+            if code in free and is_rested and flying <= TERMS["max_flying_hours"]:
+                free.remove(code)
+                held.append(code)
+        yield held
+
+
+def place_bid(pilot, bid):
+    for code in bid:
+        call(pilot, "bids/change", id=MONTH, code=code, step="add")
+
+
+def run_month():
+    planner, trips = sign_in("admin@example.com"), make_trips()
+    pilots = invite_pilots(planner)
+    call(planner, "months/create", id=MONTH, airport="KDEN", zone_name="America/Denver", terms=TERMS)
+    assert call(planner, "trip_import/add_all", id=MONTH, sheet=as_sheet(trips)) == TRIP_COUNT
+    call(planner, "months/open", id=MONTH, seen=TERMS)
+
+    # Everyone bids at once, and the most junior pilot ranks every trip.
+    bids = [random.sample(list(trips), size) for size in [50] * (PILOT_COUNT - 1) + [TRIP_COUNT]]
+    with ThreadPoolExecutor(PILOT_COUNT) as pool:
+        list(pool.map(place_bid, pilots, bids))
+
+    started = time.monotonic()
+    call(planner, "closing/close_now", id=MONTH, seen=call(planner, "bids/turnout", id=MONTH))
+    lines = call(planner, "roster/get", id=MONTH)["lines"]
+    print(f"Closing and reading the roster took {time.monotonic() - started:.2f} s.")
+    awarded = [[trip["code"] for trip in line["trips"]] for line in lines]
+    assert awarded == list(expected_schedules(trips, bids))
+
+
+random.seed(1)
+settings = {"ADMIN_EMAIL": "admin@example.com", "ADMIN_PASSWORD": PASSWORD, "SMTP": "log"}
+with open("log", "w") as log:
+    server = subprocess.Popen(os.environ["PROGRAM"], env=os.environ | settings, stdout=log, stderr=log)
+try:
+    wait_for_log("listening", 1)
+    run_month()
+finally:
+    server.terminate()
+    server.wait()
