@@ -64,6 +64,11 @@ pub fn Turn.decide(self, wishes: [Trip]) -> List<Decision> {
 }
 
 pub fn granted(decisions: [Decision]) -> List<Trip> {
+  // The claims and the code both call this, so only this claim would notice a mistake in it.
+  claim every wish: Trip {
+    result.has(wish) == decisions.has(Decision { trip: wish, verdict: :granted })
+  }
+
   decisions.filter(decision => decision.verdict is :granted).map(decision => decision.trip)
 }
 

@@ -29,6 +29,7 @@ pub fn award(bidders: [Bidder], limits: Limits) -> List<List<Decision>> {
 }
 
 fn turn_after(seniors: [List<Decision>], bidder: Bidder, limits: Limits) -> Turn {
+  claim result.limits == limits and result.nearby == bidder.nearby
   claim every code: Text {
     result.taken.has(code) == any decisions in seniors {
       any won in granted(decisions) { won.code == code }

@@ -102,6 +102,17 @@ test "nothing about a month can change once it has closed" with scenarios {
   })
 }
 
+test "a planner who thinks that everyone has bid can't close on a pilot who hasn't" with scenarios {
+  play(() => {
+    (planner, ann) = (open_april(), new_pilot("Ann"))
+    rank(ann, ["A1"])
+    closing = Server.closing.close_now(april, Seen.of(planner.send(Server.bids.turnout(april))))
+    expect ann.send(closing) fails e and e.kind is :forbidden
+    ann.send(Server.bids.change(april, "A1", :remove))
+    expect planner.send(closing) fails e and e.code == "changed_elsewhere"
+  })
+}
+
 test "a draft isn't awarded, even when its deadline passes" with scenarios {
   play(() => {
     planner = plan_april()

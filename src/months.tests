@@ -51,7 +51,7 @@ test "a mistake in a new month is explained" with scenarios {
 
 test "pilots see a month only once its planner opens it" with scenarios, test_tabs {
   play(() => {
-    (planner, ann) = (plan_april(), new_pilot("Ann"))
+    (planner, ann, _) = (plan_april(), new_pilot("Ann"), new_pilot("Bo"))
     expect ann.send(Server.overview.list()).is_empty()
     expect ann.send(Server.months.get(april)) fails e and e.kind is :not_found
 
@@ -60,6 +60,11 @@ test "pilots see a month only once its planner opens it" with scenarios, test_ta
     tab.click("Deadline and limits")
     tab.type("Minimum rest (hours)", "10")
     tab.click("Save")
+    expect tab.has_text(
+      css("hgroup"),
+      "At least 10 h of rest between trips · At most 30 h of flying",
+    )
+    expect tab.is_visible("Together they may fly 60:00")
     tab.click("Open bidding")
     tab.click("Open now")
     expect tab.is_visible("Open for bids")
@@ -68,11 +73,13 @@ test "pilots see a month only once its planner opens it" with scenarios, test_ta
   })
 }
 
-test "a month can't open with no trips or after its deadline" with scenarios {
+test "a month can't open with no trips, on unseen terms or after its deadline" with scenarios {
   play(() => {
     (planner, opening) = (plan_april(), Server.months.open(april, Seen.of(terms())))
     expect planner.send(opening) fails e and e.message == "Post a trip before you open bidding."
     planner.send(Server.trips.add(april, details("A1", "04-01 06:00", "04-02 18:00", "9")))
+    out_of_date = Server.months.open(april, Seen.of(terms("03-09 12:00")))
+    expect planner.send(out_of_date) fails e and e.code == "changed_elsewhere"
     scenarios.wait(1h)
     expect planner.send(opening) fails e and e.message.starts_with("The deadline has passed.")
   })

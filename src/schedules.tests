@@ -30,6 +30,8 @@ test "at closing, a pilot's screen turns into their schedule, with each kind of 
 
     // A1 is from Thursday to Saturday, and F6 from Thursday to Sunday.
     expect bar_columns(tab, "A1") == (4, 6) and bar_columns(tab, "F6") == (4, 7)
+    expect tab.count(css(".week")) == 5 and tab.texts(css(".week:last-child .bar b")) == ["F6"]
+    expect tab.texts(css(".week:last-child .date")) == ["26", "27", "28", "29", "30", "1", "2"]
 
     tab.click("Add to my calendar")
     file = tab.downloads()[0].text()
