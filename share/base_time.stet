@@ -17,6 +17,8 @@ pub fn BaseTime.local(self) -> zone.LocalTime {
 
 pub fn BaseTime.label(self) -> Text { zone.format("%a %-d %b, %H:%M", @as_utc()) }
 
+pub fn BaseTime.short_label(self) -> Text { zone.format("%a %-d, %H:%M", @as_utc()) }
+
 pub fn BaseTime.for_sheet(self) -> Text { zone.format("%F %H:%M", @as_utc()) }
 
 pub fn month_title(month: time.YearMonth) -> Text {

@@ -44,6 +44,6 @@ dialog [role=combobox] { width: 100% }
 }
 
 .two-panes { display: grid; grid-template-columns: minmax(0, 1fr); align-items: start; gap: 2rem }
-@media (min-width: 68rem) {
+@media (min-width: 76rem) {
   .two-panes { grid-template-columns: minmax(0, 1fr) 24rem }
 }

@@ -16,7 +16,7 @@ pub view WishLine(rank: Int, decision: Decision, limits: Limits, children: view(
         <span class="muted">{hours_label(@wish.flying_minutes)}</span>" "
         children()
       </p>
-      <small class="muted">"{@wish.report.label()} – {@wish.release.label()}"</small>
+      <small class="muted">"{@wish.report.short_label()} – {@wish.release.short_label()}"</small>
       if reason(decision, limits) is some(why) { <small class="reason">{why}</small> }
     </div>
   </div>
