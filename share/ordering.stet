@@ -33,7 +33,7 @@ pub fn RankChange.applied_to(self, ids: [Text], id: Str) -> List<Text> {
   match self {
     :add if not ids.has(id) => placed(ids, id, none)
     :remove => without(ids, id)
-    :move_before(next) if ids.has(id) => placed(ids, id, next)
+    :move_before(next) if ids.has(id) and next != id => placed(ids, id, next)
     :move_last if ids.has(id) => placed(ids, id, none)
     else => ids
   }
@@ -42,6 +42,7 @@ pub fn RankChange.applied_to(self, ids: [Text], id: Str) -> List<Text> {
 expect RankChange.add.applied_to(["a", "b"], "a") == ["a", "b"]
 expect RankChange.move_last.applied_to(["a", "b"], "a") == ["b", "a"]
 expect RankChange.move_before("a").applied_to(["a"], "gone") == ["a"]
+expect RankChange.move_before("a").applied_to(["a", "b"], "a") == ["a", "b"]
 expect placed(["a", "b", "c"], "c", "a") == ["c", "a", "b"]
 expect placed(["a", "b", "c"], "a", "c") == ["b", "a", "c"]
 expect placed(["a", "b"], "a", none) == ["b", "a"]

@@ -26,7 +26,7 @@ export mutation move(_: Staff, edit db: State, id: Text, before: Text?) {
     fail calls.invalid("That pilot is no longer on the seniority list.")
   }
 
-  db.seniority = ordering.placed(db.seniority, id, before)
+  if before != id { db.seniority = ordering.placed(db.seniority, id, before) }
 }
 
 // Call this after changing an account, to keep just the pilots who aren't disabled on the list.

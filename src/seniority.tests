@@ -16,6 +16,7 @@ test "the list has just the pilots, and one who comes back starts at the bottom"
     ids = ["Ann", "Bo", "Cy"].map(name => invited(name).1)
     _ = invited("Pat", :planner)
     admin.send(Server.people.set_role(ids[0], :pilot))
+    admin.send(Server.seniority.move(ids[0], ids[0]))
     expect order(admin) == ["Ann", "Bo", "Cy"]
 
     admin.send(Server.people.set_disabled(ids[0], true))
