@@ -61,3 +61,5 @@ Schedules:
 - A withdrawn trip keeps its number, so one that replaces it needs another.
 - Pilots are mailed when bidding opens, when its deadline or limits change, and at the award, but not
   when a trip is added or withdrawn. Planners are mailed at the award.
+- A month has up to 1,000 trips, and a trip lasts up to 14 days. An import with one mistake adds none.
+- When the clocks change, a time that they repeat means the first, and one that they skip moves on.

@@ -6,12 +6,11 @@ import ./bids
 import ./fixtures { april, close_bidding, open_april, rank }
 import ./main { play }
 import ./people { invited, new_pilot }
-import ./schedules
 import ./roster
+import ./schedules
 
 // This fails if a user can see or change what's another's, or use what's only for staff. It finds
-// each export by itself, so keep it when you replace the example. If the app is meant to share
-// something, list that here.
+// each export by itself, and these are the ones that are meant to show the same things to everyone.
 test "each route keeps users apart" with scenarios {
   set_time_limit(5m)
   access_test.run(play_with_open_month, set_up_users, [
@@ -24,9 +23,8 @@ test "each route keeps users apart" with scenarios {
 }
 
 // The test above lets a `:shared` route send anything. This one plays a scene twice, changing only
-// a secret, and fails if any route then sends an outsider something different. Copy it for each
-// thing that your app hides, such as a private title or a bid.
-test "only staff can tell what a member's email address is" with scenarios {
+// a secret, and fails if any route then sends an outsider something different.
+test "only a planner can tell what a member's email address is" with scenarios {
   set_time_limit(5m)
   two_worlds.run(play, worlds => {
     (admin, (bo, _)) = (signed_in("admin"), invited("bo"))
@@ -118,7 +116,7 @@ fn set_up_users(name: Str) -> Customer {
   _ = user.send(Server.schedules.my_nearby_trips(april))
   Customer {
     people: [user],
-    staff: [copy admin, copy clerk],  // They may see every user's data.
+    staff: [copy admin, copy clerk],
     staff_only: [
       "/_calls/people/*", "/_calls/seniority/move", "/_calls/trips/*", "/_calls/trip_import/*",
       "/_calls/months/create", "/_calls/months/zone_names", "/_calls/months/set_terms",
