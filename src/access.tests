@@ -3,7 +3,7 @@ import server/scenarios { anonymous }
 import server/two_worlds
 import ./account { signed_in }
 import ./bids
-import ./fixtures { april, close_bidding, open_april, rank }
+import ./fixtures { april, close_bidding, may, open_april, rank }
 import ./main { play }
 import ./people { invited, new_pilot }
 import ./roster
@@ -87,6 +87,22 @@ test "after the award, nobody else can tell which wish was refused" with scenari
     close_bidding(planner)
     expect bo.send(Server.schedules.mine(april)) is not none
     expect planner.send(Server.roster.get(april)) is not none
+  })
+}
+
+test "a junior who didn't ask for them can't tell which trips a senior got" with scenarios {
+  set_time_limit(5m)
+  two_worlds.run(play, worlds => {
+    (planner, senior, junior) = (open_april(), new_pilot("Ann"), new_pilot("Bo"))
+    _ = worlds.secretly_either(
+      owner: senior,
+      outsiders: [junior],
+      () => senior.post_call(Server.bids.change(april, "A1", :add)),
+      () => senior.post_call(Server.bids.change(april, "F6", :add)),
+    )
+    rank(junior, ["E5"])
+    close_bidding(planner)
+    expect junior.send(Server.schedules.my_nearby_trips(may)).map(trip => trip.code) == ["E5"]
   })
 }
 

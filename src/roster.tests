@@ -48,10 +48,11 @@ test "a pilot has no room for a trip that clashes with last month's" with scenar
 test "the planner is warned of trips whose pilot has left" with scenarios, test_tabs {
   play(() => {
     (planner, (ann, ann_id)) = (open_april(), invited("Ann"))
-    rank(ann, ["A1", "E5"])
+    rank(ann, ["B2", "E5"])
     close_bidding(planner)
     planner.send(Server.people.set_disabled(ann_id, true))
     tab = planner.open_tab("/planning/2027-04")
-    expect tab.is_visible("Ann is no longer on the seniority list, but was awarded A1 and E5.")
+    expect tab.is_visible("Ann is no longer on the seniority list, but was awarded B2 and E5.")
+    expect tab.texts(css(".room")).all(names => names == "Nobody")
   })
 }

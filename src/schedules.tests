@@ -59,6 +59,7 @@ test "a trip from last month is named in a refusal, and takes days off" with sce
     tab.reload()
     expect tab.texts(css(".reason")) == reasons
     expect tab.texts(css(".figure")) == ["1 of 3", "1 of 1", "24", "30:00 of 30:00"]
+    expect tab.texts(css(".bar-nearby b")) == ["F6"]
   })
 }
 
