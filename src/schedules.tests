@@ -1,6 +1,6 @@
-import test_tabs { css }
+import test_tabs { BrowserTab, css }
 import server/scenarios { becomes_true }
-import ./fixtures { april, bar_columns, close_bidding, may, open_april, open_may, rank }
+import ./fixtures { april, bar_columns, close_bidding, details, may, open_april, open_may, rank }
 import ./main { play }
 import ./people { new_pilot }
 import ./trips
@@ -9,7 +9,7 @@ test "at closing, a pilot's screen turns into their schedule, with each kind of 
     with scenarios, test_tabs {
   play(() => {
     (planner, ann, bo) = (open_april(), new_pilot("Ann"), new_pilot("Bo"))
-    planner.send(Server.trips.add(april, fixtures.details("G7", "04-15 06:00", "04-15 12:00", "2")))
+    planner.send(Server.trips.add(april, details("G7", "04-15 06:00", "04-15 12:00", "2")))
     rank(ann, ["D4"])
     rank(bo, ["D4", "G7", "A1", "B2", "C3", "F6", "E5"])
     planner.send(Server.trips.withdraw(april, "G7"))
@@ -72,4 +72,32 @@ test "a pilot who didn't bid, or came too late to, is told so" with scenarios, t
       .open_tab("/months/2027-04")
       .is_visible("You weren't on the seniority list when this month was awarded.")
   })
+}
+
+// `texts` gives all of a reason even if the screen cuts it off, so this measures the layout.
+test "every reason can be read whole, before and after the award" with scenarios, test_tabs {
+  play(() => {
+    (planner, ann) = (open_april(), new_pilot("Ann"))
+    longest_code = "WWWWWWWW"
+    planner.send(Server.trips.add(april, details(longest_code, "04-19 06:00", "04-19 18:01", "1")))
+    rank(ann, ["A1", "B2", "C3", longest_code, "E5", "D4"])
+    tab = ann.open_tab("/months/2027-04")
+    tab.resize(390, 800)
+    tab.click("Rank them (6)")
+    expect_whole_reasons(tab, 4)
+
+    close_bidding(planner)
+    expect becomes_true(5s, () => tab.is_visible("Your schedule"))
+    expect_whole_reasons(tab, 4)
+  })
+}
+
+fn expect_whole_reasons(tab: BrowserTab, count: Int) {
+  for width in [320, 390, 800, 1280] {
+    tab.resize(width, 800)
+    boxes = tab.bounding_boxes(css(".reason"))
+    expect boxes.size == count
+    expect boxes.all(box => box.x >= 0.0 and box.x + box.width <= F64(width))
+    expect not tab.overflows_horizontally(css(".wish, .wish *"))
+  }
 }
