@@ -55,6 +55,7 @@ Schedules:
 - Bidding closes by itself at the deadline, which is before the month begins. Until
   then, the planner may move the deadline, correct the limits, or close at once.
 - A bid is saved as it's made, with nothing to submit. A pilot who ranks nothing gets nothing.
+- Moving a wish ahead of one that has just been removed, as on another device, leaves it where it is.
 - The seniority order that counts is the one at the moment of the award.
 - A new pilot starts at the bottom of the seniority list. One who is disabled or made a planner
   leaves it, is awarded nothing more, and starts at the bottom if they come back.
