@@ -75,7 +75,7 @@ pub fn granted(decisions: [Decision]) -> List<Trip> {
 // ## What the claims mean
 // These do their own arithmetic, so that a slip in the code above can't change both.
 
-spec fn are_apart(a: Trip, b: Trip, hours: Int) -> Bool {
+pub spec fn are_apart(a: Trip, b: Trip, hours: Int) -> Bool {
   gap = hours * 3_600_000_000
   a.release.at.micros() + gap <= b.report.at.micros()
     or b.release.at.micros() + gap <= a.report.at.micros()

@@ -21,6 +21,11 @@ pub data Trip {
 // A trip belongs to the month in which it reports.
 pub fn Trip.month(self) -> time.YearMonth { @report.date().year_month() }
 
+// What a trip has to be like to be posted in a month.
+pub fn Trip.belongs_in(self, id: time.YearMonth) -> Bool {
+  @month() == id and @release.at - @report.at <= 24h * max_trip_days
+}
+
 // Each date on which the pilot is away, even for a minute.
 pub fn Trip.dates(self) -> List<time.Date> { @report.date().through(@release.date()) }
 
@@ -30,6 +35,8 @@ pub fn to_be_flown(trips: [Trip]) -> List<Trip> { trips.filter(trip => not trip.
 
 // The trips that have these codes, in the codes' order.
 pub fn with_codes(trips: [Trip], codes: [Text]) -> List<Trip> {
+  claim every trip in result { trips.has(trip) and codes.has(trip.code) }
+
   codes.filter_map(code => trips.first_where(trip => trip.code == code))
 }
 

@@ -20,6 +20,11 @@ pub fn award(bidders: [Bidder], limits: Limits) -> List<List<Decision>> {
     every j in 0..i { share_no_trip(result[i], result[j]) }
   }
 
+  // Nobody gets a trip that they didn't ask for.
+  claim every i in 0..result.size {
+    every won in granted(result[i]) { bidders[i].wishes.has(won) }
+  }
+
   var results = List<List<Decision>>()
   for bidder in bidders {
     results.push(turn_after(results, bidder, limits).decide(bidder.wishes))

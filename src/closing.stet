@@ -49,6 +49,10 @@ fn close(edit db: State, id: YearMonth, month: Month) {
       }
     }
 
+    invariant every schedule in schedules {
+      every trip in schedule.trips { month.trips.has(trip) }
+    }
+
     schedules.push(Schedule { pilot: pilots[i], trips: granted(decisions) })
     db.outcomes.insert((id, pilots[i]), Private(pilots[i], Outcome { decisions }))
   }

@@ -1,5 +1,6 @@
 // The tests that `State.rules` makes of each change to a month. A month is none before it's added,
 // and after it's removed.
+import time { YearMonth }
 import ../share/ordering { has_no_repeats }
 import ../share/trip { Trip }
 import ./state { Month, Schedule, State }
@@ -19,6 +20,14 @@ pub fn keeps_posted_trips(before: Month?, after: Month?) -> Bool {
   later.stage is not :draft and earlier.trips.all(trip => {
     later.trips.has(trip) or later.trips.has(Trip { ..trip, is_withdrawn: true })
   })
+}
+
+pub fn has_proper_trips(id: YearMonth, month: Month) -> Bool {
+  claim result == month.is_valid(id)
+
+  month.trips.all(trip => trip.belongs_in(id))
+    and has_no_repeats(month.trips.map(trip => trip.code))
+    and month.schedules().all(schedule => schedule.trips.all(trip => month.trips.has(trip)))
 }
 
 pub fn gives_each_trip_once(month: Month) -> Bool {

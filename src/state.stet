@@ -1,5 +1,7 @@
 // What the server saves, and the rules that it follows. Rows are held in memory, and each change is
 // synced to a log on disk before the reply is sent.
+part validity
+
 import time { YearMonth }
 import server/members
 import server/private_rows { Private }
@@ -12,7 +14,8 @@ import ../share/ordering { has_no_repeats }
 import ../share/trip { Trip }
 import ./base { Base }
 import ./month_rules {
-  gives_each_trip_once, has_legal_schedules, is_award_at_deadline, keeps_posted_trips,
+  gives_each_trip_once, has_legal_schedules, has_proper_trips, is_award_at_deadline,
+  keeps_posted_trips,
 }
 import ./roles { Role }
 
@@ -40,8 +43,15 @@ pub fn Month.schedules(self) -> List<Schedule> {
 }
 
 pub fn Month.trips_of(self, pilot: Str) -> List<Trip> {
+  claim every trip: Trip { result.has(trip) == @gives(trip, pilot) }
+
   :awarded(schedules) = @stage else return []
-  schedules.first_where(schedule => schedule.pilot == pilot)?.trips else []
+  schedules.filter(schedule => schedule.pilot == pilot).flat_map(schedule => schedule.trips)
+}
+
+pub spec fn Month.gives(self, trip: Trip, pilot: Str) -> Bool {
+  @stage is :awarded(schedules)
+    and any schedule in schedules { schedule.pilot == pilot and schedule.trips.has(trip) }
 }
 
 pub data MonthIndexes { closes: store.Due }
@@ -71,11 +81,19 @@ pub type State {
 
 pub State is store.Tables
 
-// A pilot's trips in the months before and after this one. The longest trip and the longest rest
-// come to three weeks, so no other month can clash with it.
+// A pilot's trips in the months before and after this one. neighbors.stet proves that no other
+// month can clash with it.
 pub fn State.trips_around(self, id: YearMonth, pilot: Str) -> List<Trip> {
-  neighbors = [-1, 1].filter_map(step => id.plus_months(step))
-  neighbors.flat_map(other => @months.read(other, month => month.trips_of(pilot)) else [])
+  claim every trip: Trip {
+    result.has(trip) == any other: YearMonth {
+      id.months_until(other).abs() == 1
+        and @months.row(other) is some(month)
+        and month.gives(trip, pilot)
+    }
+  }
+
+  beside = [-1, 1].filter_map(step => id.plus_months(step))
+  beside.flat_map(other => @months.read(other, month => month.trips_of(pilot)) else [])
 }
 
 pub const database = saved_state.Database<State>.new()
@@ -150,10 +168,31 @@ pub State is saved_state.Stored {
     )
     kept_deadline = tx.keeps_rule("a bid only changes while bidding is open", is_in_time)
     proved require kept_deadline
+
+    // package.stet lets only the tests, which break rules on purpose, skip a proof.
+    if not tx.skips_proof {
+      proved require if before.is_valid() { after.is_valid() }
+    }
   }
 
   // These run after every change too, and a new release tests them on the rows that it starts with.
-  fn invariants(_before: State, after: State, edit checks: saved_state.Checks) {
+  fn invariants(before: State, after: State, edit checks: saved_state.Checks) {
     checks.guard_rule("nobody is on the seniority list twice", has_no_repeats(after.seniority))
+    checks.guard_rule(
+      "a month's trips belong in it, and have different numbers",
+      after.months.all_changes(before.months, (id, _, later) => if later is some(month) {
+        has_proper_trips(id, month)
+      } else {
+        true
+      }),
+    )
+    proved require if before.is_valid() and checks.have_passed() {
+      every id: YearMonth {
+        if after.months.row(id) is some(month) { month.is_valid(id) }
+      }
+    }
+
+    // Whatever is added to `is_valid` needs a guard above.
+    proved require if before.is_valid() and checks.have_passed() { after.is_valid() }
   }
 }

@@ -12,11 +12,14 @@ fn sample_trip(code: Str, report: Str, release: Str, flying: Str = "10") -> Trip
   read_trip(details(code, report, release, flying), local(report).date.year_month(), denver)
 }
 
-fn with_open_april() -> State {
+fn with_posted(trips: [Trip]) -> State {
   var db = State {}
-  trips: List<Trip> = [sample_trip("A1", "04-01 06:00", "04-02 18:00")]
   db.months.put(april, Month { ..draft(), trips, stage: :open })
   db
+}
+
+fn with_open_april() -> State {
+  with_posted([sample_trip("A1", "04-01 06:00", "04-02 18:00")])
 }
 
 fn may_edit_april(user_id: Str, before: State, make_edit: fn(edit Month)) -> Bool {
@@ -58,6 +61,19 @@ test "a trip that's open to bids can only be withdrawn" {
   expect not is_allowed("pat", db, after => after.months.remove(april))
 }
 
+test "a month's trips belong in it, and have different numbers" {
+  db = with_open_april()
+  longest = sample_trip("B2", "04-30 23:59", "05-14 23:59")
+  expect may_edit_april("pat", db, month => month.trips.push(longest))
+
+  var too_long = longest
+  too_long.release.at += 1m
+  in_may = sample_trip("M1", "05-01 00:00", "05-02 18:00")
+  wrong = each(too_long, in_may, Trip { ..longest, code: "A1" })
+  expect not may_edit_april("pat", db, month => month.trips.push(wrong))
+  expect not may_award([("ann", [longest])], db)
+}
+
 fn overdue() -> State {
   var db = with_open_april()
   _ = db.months.update(april, month => { month.deadline.at = Moment.epoch() })
@@ -90,21 +106,27 @@ test "an award never changes" {
 }
 
 test "no trip goes to two pilots, and every schedule is legal" {
-  db = with_open_april()
   first = sample_trip("A1", "04-01 06:00", "04-02 18:00")
   rested = sample_trip("B2", "04-03 06:00", "04-05 18:00", flying: "20")
+  too_much = Trip { ..rested, code: "C3", flying_minutes: 1_201 }
+  too_soon = sample_trip("D4", each("04-02 06:00", "04-03 05:59"), "04-05 18:00")
+  db = with_posted([first, rested, too_much, too_soon])
   expect may_award([("ann", [first, rested])], db)
   expect not may_award([("ann", [first]), ("bo", [first])], db)
-  expect not may_award([("ann", [first, Trip { ..rested, flying_minutes: 1_201 }])], db)
-  too_soon = sample_trip("B2", each("04-02 06:00", "04-03 05:59"), "04-05 18:00")
+  expect not may_award([("ann", [first, too_much])], db)
   expect not may_award([("ann", [too_soon, first])], db)
 }
 
 test "a schedule has to be legal beside the pilot's other months" {
-  var db = with_open_april()
-  in_may = sample_trip("M1", "05-01 06:00", "05-02 18:00")
-  db.months.put(fixtures.may, Month { ..draft(), stage: awarded_to([("ann", [in_may])]) })
   late = sample_trip("F6", "04-29 06:00", "04-30 18:01")
+  in_may: List<Trip> = [sample_trip("M1", "05-01 06:00", "05-02 18:00")]
+  var db = with_posted([late])
+  db.months.put(fixtures.may, Month {
+    ..draft(),
+    trips: in_may,
+    stage: awarded_to([("ann", in_may)]),
+  })
+
   expect may_award([("bo", [late])], db) and not may_award([("ann", [late])], db)
 }
 

@@ -8,6 +8,8 @@ import ./base { Base, airport_code }
 const max_stops = 40
 
 pub fn read_trip(typed: TripDetails, month: YearMonth, home: Base) -> Trip {
+  claim if succeeds { result.belongs_in(month) }
+
   code = read_code(typed.code)
   (report, release) = (home.time_at(typed.report), home.time_at(typed.release))
   away = release.at - report.at

@@ -17,7 +17,11 @@ export mutation add_all(staff: Staff, now: Now, edit db: State, id: YearMonth, s
   }
 
   if rows.is_empty() { fail calls.invalid("That file has no trips in it.") }
+  spec earlier = month
   for (line, details) in rows {
+    invariant month.stage == earlier.stage and earlier.trips.is_prefix_of(month.trips)
+    invariant if earlier.is_valid(id) { month.is_valid(id) }
+
     _ = trips.post(edit month, id, details) catch refusal { fail mistake(line, refusal.message) }
   }
 

@@ -54,6 +54,11 @@ fn position(month: Month, code: Str) -> Int {
 }
 
 pub fn post(edit month: Month, id: YearMonth, details: TripDetails) -> ignorable Trip {
+  claim if succeeds and (old month).is_valid(id) { month.is_valid(id) }
+  claim if succeeds {
+    month == Month { ..old month, trips: old month.trips + [result] }
+  }
+
   trip = read_trip(details, id, month.base)
   if month.trips.any(other => other.code == trip.code) {
     fail calls.invalid("This month already has a trip {trip.code}.", field: "code")
