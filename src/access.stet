@@ -55,6 +55,8 @@ fn closed(id: YearMonth) -> calls.CallError {
 }
 
 pub fn own_ranking(db: State, user: User, id: YearMonth) -> List<Text> {
+  claim result == db.ranking(id, user.id)
+
   stored = db.bids.get((id, user.id)) else return []
   own(user, stored)?.ranking else panic("a bid is kept under its owner's id")
 }

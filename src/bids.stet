@@ -21,6 +21,26 @@ export mutation change(
   code: Text,
   step: RankChange,
 ) {
+  // It's accepted from a pilot, in time, for a posted trip, unless that adds a withdrawn one.
+  claim if (old db).is_valid() {
+    succeeds
+      == ((old db).seniority.has(user.id)
+        and (old db).months.row(id) is some(posted)
+        and posted.stage is :open
+        and tx.now < posted.deadline.at
+        and any trip in posted.trips {
+          trip.code == code and not (step is :add and trip.is_withdrawn)
+        })
+  }
+
+  // That one wish changes as it was asked to, and no other does. The server gives `user` and `tx`
+  // the same id.
+  claim if succeeds {
+    step.turns((old db).ranking(id, user.id), code, db.ranking(id, tx.user_id))
+  }
+
+  claim db.bids.differs_only_at(old db.bids, (id, tx.user_id))
+
   month = access.month_to_bid_on(db, user, id, tx.now)
   wish = month.trips.first_where(trip => trip.code == code)
     else fail calls.not_found("There's no such trip.")

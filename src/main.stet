@@ -19,8 +19,13 @@ import ./people
 import ./routes
 import ./state { database }
 
-// A bid and its outcome are only read for their own pilot, and to award the month.
-claim never uses private_rows.read_as except [access.own, closing.sealed_ranking]
+// A bid and its outcome are only read for their own pilot, to award the month, and by
+// the store's checks, which only say whether a change may be saved.
+claim never uses private_rows.read_as except [
+  access.own,
+  closing.sealed_ranking,
+  state.State.invariants,
+]
 
 fn main() {
   system.private_file_modes()  // so that this machine's other users can't read what it saves

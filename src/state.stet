@@ -13,6 +13,7 @@ import ../share/limits { Limits }
 import ../share/ordering { has_no_repeats }
 import ../share/trip { Trip }
 import ./base { Base }
+import ./bid_rules { is_proper_bid }
 import ./month_rules {
   gives_each_trip_once, has_legal_schedules, has_proper_trips, is_award_at_deadline,
   keeps_posted_trips,
@@ -189,6 +190,20 @@ pub State is saved_state.Stored {
     proved require if before.is_valid() and checks.have_passed() {
       every id: YearMonth {
         if after.months.row(id) is some(month) { month.is_valid(id) }
+      }
+    }
+
+    checks.guard_rule(
+      "a bid ranks posted trips, each just once",
+      after.bids.all_changes(before.bids, (key, _, later) => if later is some(stored) {
+        is_proper_bid(after, key.0, key.1, stored)
+      } else {
+        true
+      }),
+    )
+    proved require if before.is_valid() and checks.have_passed() {
+      every key: (YearMonth, Text) {
+        if after.bids.row(key) is some(stored) { after.is_valid_bid(key.0, key.1, stored) }
       }
     }
 

@@ -130,10 +130,8 @@ test "a schedule has to be legal beside the pilot's other months" {
   expect may_award([("bo", [late])], db) and not may_award([("ann", [late])], db)
 }
 
-fn may_bid(user_id: Str, before: State, owner: Str = "ann") -> Bool {
-  is_allowed(user_id, before, db => db.bids.put((april, "ann"), Private(owner, Bid {
-    ranking: ["A1"],
-  })))
+fn may_bid(user_id: Str, before: State, owner: Str = "ann", ranking: List<Text> = ["A1"]) -> Bool {
+  is_allowed(user_id, before, db => db.bids.put((april, "ann"), Private(owner, Bid { ranking })))
 }
 
 test "nobody else changes a pilot's bid" {
@@ -147,4 +145,20 @@ test "a bid only changes while bidding is open" {
   var db = State {}
   db.months.put(april, Month { ..draft(), stage: each(:draft, :awarded([])) })
   expect not may_bid("ann", db)
+}
+
+test "a bid ranks posted trips, each just once" {
+  var db = with_open_april()
+  _ = db.months.update(
+    april,
+    month => month.trips.push(sample_trip("B2", "04-08 06:00", "04-09 18:00")),
+  )
+  db.months.put(fixtures.may, Month {
+    ..draft(),
+    trips: [sample_trip("M1", "05-01 06:00", "05-02 18:00")],
+    stage: :open,
+  })
+
+  expect may_bid("ann", db, ranking: ["B2", "A1"])
+  expect not may_bid("ann", db, ranking: each(["A1", "B2", "A1"], ["A1", "Z9"], ["a1"], ["M1"]))
 }
