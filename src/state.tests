@@ -1,5 +1,6 @@
 // These tests break each rule in `State.rules` on purpose. The mutations never do, so nothing else
-// would notice if a rule were weakened or removed.
+// would notice if a rule were weakened or removed. Each names the rule that has to refuse, or else
+// another rule could hide that it no longer does.
 import ./fixtures { april, denver, details, local }
 import ./trip_details { read_trip }
 
@@ -22,56 +23,62 @@ fn with_open_april() -> State {
   with_posted([sample_trip("A1", "04-01 06:00", "04-02 18:00")])
 }
 
-fn may_edit_april(user_id: Str, before: State, make_edit: fn(edit Month)) -> Bool {
-  is_allowed(user_id, before, db => { _ = db.months.update(april, month => make_edit(edit month)) })
+fn try_on_april(user_id: Str, before: State, make_edit: fn(edit Month)) -> Text {
+  try_edit(user_id, before, db => { _ = db.months.update(april, month => make_edit(edit month)) })
 }
 
-// Returns whether the rules let `user_id` make this edit. Only "pat" is a planner.
-fn is_allowed(user_id: Str, before: State = State {}, make_edit: fn(edit State)) -> Bool {
+// Returns the name of the first rule that this edit breaks, or "saved". Only "pat" is a planner.
+fn try_edit(user_id: Str, before: State = State {}, make_edit: fn(edit State)) -> Text {
   role = if user_id == "pat" { Role.planner } else { Role.pilot }
   var after = copy before, tx = saved_state.fake_tx(user_id, Moment.epoch(), role.rank())
   make_edit(edit after)
   saved_state.run_rules(before, after, edit tx)
-  tx.broken_rule is none
+  if tx.broken_rule is some(rule) { "{rule.text()}" } else { "saved" }
 }
 
 test "only a planner can set someone else's name" {
-  expect is_allowed(each("ann", "pat"), db => db.names.put("ann", "Ann"))
-  expect not is_allowed("bo", db => db.names.put("ann", "Ann"))
+  rule = "only a planner can set someone else's name"
+  expect try_edit(each("ann", "pat"), db => db.names.put("ann", "Ann")) == "saved"
+  expect try_edit("bo", db => db.names.put("ann", "Ann")) == rule
 }
 
 test "only a planner can change a month" {
-  expect is_allowed("pat", db => db.months.put(april, draft()))
-  expect not is_allowed(each("ann", ""), db => db.months.put(april, draft()))
+  rule = "only a planner or its deadline can change a month"
+  expect try_edit("pat", db => db.months.put(april, draft())) == "saved"
+  expect try_edit(each("ann", ""), db => db.months.put(april, draft())) == rule
 }
 
 test "only a planner can change the seniority list, and nobody is on it twice" {
-  expect is_allowed("pat", db => { db.seniority = ["bo", "ann"] })
-  expect not is_allowed("bo", db => { db.seniority = ["bo", "ann"] })
-  expect not is_allowed("pat", db => { db.seniority = ["bo", "ann", "bo"] })
+  rule = "only a planner can change the seniority list"
+  expect try_edit("pat", db => { db.seniority = ["bo", "ann"] }) == "saved"
+  expect try_edit("bo", db => { db.seniority = ["bo", "ann"] }) == rule
+  expect try_edit("pat", db => { db.seniority = ["bo", "ann", "bo"] })
+    == "nobody is on the seniority list twice"
 }
 
 test "a trip that's open to bids can only be withdrawn" {
+  rule = "a trip that's open to bids can only be withdrawn"
   (db, another) = (with_open_april(), sample_trip("B2", "04-08 06:00", "04-09 18:00"))
-  expect may_edit_april("pat", db, month => { month.trips[0].is_withdrawn = true })
-  expect may_edit_april("pat", db, month => month.trips.push(another))
-  expect not may_edit_april("pat", db, month => { month.trips[0].flying_minutes = 1 })
-  expect not may_edit_april("pat", db, month => month.trips.clear())
-  expect not may_edit_april("pat", db, month => { month.stage = :draft })
-  expect not is_allowed("pat", db, after => after.months.remove(april))
+  expect try_on_april("pat", db, month => { month.trips[0].is_withdrawn = true }) == "saved"
+  expect try_on_april("pat", db, month => month.trips.push(another)) == "saved"
+  expect try_on_april("pat", db, month => { month.trips[0].flying_minutes = 1 }) == rule
+  expect try_on_april("pat", db, month => month.trips.clear()) == rule
+  expect try_on_april("pat", db, month => { month.stage = :draft }) == rule
+  expect try_edit("pat", db, after => after.months.remove(april)) == rule
 }
 
 test "a month's trips belong in it, and have different numbers" {
+  rule = "a month's trips belong in it, and have different numbers"
   db = with_open_april()
   longest = sample_trip("B2", "04-30 23:59", "05-14 23:59")
-  expect may_edit_april("pat", db, month => month.trips.push(longest))
+  expect try_on_april("pat", db, month => month.trips.push(longest)) == "saved"
 
   var too_long = longest
   too_long.release.at += 1m
   in_may = sample_trip("M1", "05-01 00:00", "05-02 18:00")
   wrong = each(too_long, in_may, Trip { ..longest, code: "A1" })
-  expect not may_edit_april("pat", db, month => month.trips.push(wrong))
-  expect not may_award([("ann", [longest])], db)
+  expect try_on_april("pat", db, month => month.trips.push(wrong)) == rule
+  expect try_award([("ann", [longest])], db) == rule
 }
 
 fn overdue() -> State {
@@ -84,40 +91,44 @@ fn awarded_to(lines: [(Text, List<Trip>)]) -> Stage {
   :awarded(lines.map(((pilot, trips)) => Schedule { pilot, trips }))
 }
 
-fn may_award(lines: [(Text, List<Trip>)], before: State) -> Bool {
-  may_edit_april("pat", before, month => { month.stage = awarded_to(lines) })
+fn try_award(lines: [(Text, List<Trip>)], before: State) -> Text {
+  try_on_april("pat", before, month => { month.stage = awarded_to(lines) })
 }
 
 test "a job may award a month at its deadline, and change nothing else" {
-  expect may_edit_april("", overdue(), month => { month.stage = :awarded([]) })
-  expect not may_edit_april("", with_open_april(), month => { month.stage = :awarded([]) })
-  expect not may_edit_april("", overdue(), month => {
+  rule = "only a planner or its deadline can change a month"
+  expect try_on_april("", overdue(), month => { month.stage = :awarded([]) }) == "saved"
+  expect try_on_april("", with_open_april(), month => { month.stage = :awarded([]) }) == rule
+  expect try_on_april("", overdue(), month => {
     month.stage = :awarded([])
     month.limits.min_rest_hours = 1
-  })
+  }) == rule
 }
 
 test "an award never changes" {
+  rule = "an award never changes"
   var db = State {}
   db.months.put(april, Month { ..draft(), stage: :awarded([]) })
   db.outcomes.put((april, "ann"), Private("ann", Outcome { decisions: [] }))
-  expect not may_award([("ann", [])], db)
-  expect not is_allowed("pat", db, after => after.outcomes.remove((april, "ann")))
+  expect try_award([("ann", [])], db) == rule
+  expect try_edit("pat", db, after => after.outcomes.remove((april, "ann"))) == rule
 }
 
 test "no trip goes to two pilots, and every schedule is legal" {
+  rule = "no trip goes to two pilots, and every schedule is legal"
   first = sample_trip("A1", "04-01 06:00", "04-02 18:00")
   rested = sample_trip("B2", "04-03 06:00", "04-05 18:00", flying: "20")
   too_much = Trip { ..rested, code: "C3", flying_minutes: 1_201 }
   too_soon = sample_trip("D4", each("04-02 06:00", "04-03 05:59"), "04-05 18:00")
   db = with_posted([first, rested, too_much, too_soon])
-  expect may_award([("ann", [first, rested])], db)
-  expect not may_award([("ann", [first]), ("bo", [first])], db)
-  expect not may_award([("ann", [first, too_much])], db)
-  expect not may_award([("ann", [too_soon, first])], db)
+  expect try_award([("ann", [first, rested])], db) == "saved"
+  expect try_award([("ann", [first]), ("bo", [first])], db) == rule
+  expect try_award([("ann", [first, too_much])], db) == rule
+  expect try_award([("ann", [too_soon, first])], db) == rule
 }
 
 test "a schedule has to be legal beside the pilot's other months" {
+  rule = "no trip goes to two pilots, and every schedule is legal"
   late = sample_trip("F6", "04-29 06:00", "04-30 18:01")
   in_may: List<Trip> = [sample_trip("M1", "05-01 06:00", "05-02 18:00")]
   var db = with_posted([late])
@@ -127,27 +138,31 @@ test "a schedule has to be legal beside the pilot's other months" {
     stage: awarded_to([("ann", in_may)]),
   })
 
-  expect may_award([("bo", [late])], db) and not may_award([("ann", [late])], db)
+  expect try_award([("bo", [late])], db) == "saved"
+  expect try_award([("ann", [late])], db) == rule
 }
 
-fn may_bid(user_id: Str, before: State, owner: Str = "ann", ranking: List<Text> = ["A1"]) -> Bool {
-  is_allowed(user_id, before, db => db.bids.put((april, "ann"), Private(owner, Bid { ranking })))
+fn try_bid(user_id: Str, before: State, owner: Str = "ann", ranking: List<Text> = ["A1"]) -> Text {
+  try_edit(user_id, before, db => db.bids.put((april, "ann"), Private(owner, Bid { ranking })))
 }
 
 test "nobody else changes a pilot's bid" {
-  expect may_bid("ann", with_open_april())
-  expect not may_bid(each("bo", "pat", ""), with_open_april())
-  expect not may_bid("ann", with_open_april(), owner: "bo")
+  rule = "nobody else changes a pilot's bid"
+  expect try_bid("ann", with_open_april()) == "saved"
+  expect try_bid(each("bo", "pat", ""), with_open_april()) == rule
+  expect try_bid("ann", with_open_april(), owner: "bo") == rule
 }
 
 test "a bid only changes while bidding is open" {
-  expect not may_bid("ann", overdue())
+  rule = "a bid only changes while bidding is open"
+  expect try_bid("ann", overdue()) == rule
   var db = State {}
   db.months.put(april, Month { ..draft(), stage: each(:draft, :awarded([])) })
-  expect not may_bid("ann", db)
+  expect try_bid("ann", db) == rule
 }
 
 test "a bid ranks posted trips, each just once" {
+  rule = "a bid ranks posted trips, each just once"
   var db = with_open_april()
   _ = db.months.update(
     april,
@@ -159,6 +174,6 @@ test "a bid ranks posted trips, each just once" {
     stage: :open,
   })
 
-  expect may_bid("ann", db, ranking: ["B2", "A1"])
-  expect not may_bid("ann", db, ranking: each(["A1", "B2", "A1"], ["A1", "Z9"], ["a1"], ["M1"]))
+  expect try_bid("ann", db, ranking: ["B2", "A1"]) == "saved"
+  expect try_bid("ann", db, ranking: each(["A1", "B2", "A1"], ["A1", "Z9"], ["a1"], ["M1"])) == rule
 }
