@@ -36,6 +36,11 @@ pub fn to_be_flown(trips: [Trip]) -> List<Trip> { trips.filter(trip => not trip.
 // The trips that have these codes, in the codes' order.
 pub fn with_codes(trips: [Trip], codes: [Text]) -> List<Trip> {
   claim every trip in result { trips.has(trip) and codes.has(trip.code) }
+  claim if every code in codes {
+    any trip in trips { trip.code == code }
+  } {
+    result.map(trip => trip.code) == codes
+  }
 
   codes.filter_map(code => trips.first_where(trip => trip.code == code))
 }

@@ -1,9 +1,12 @@
-// The tests that the store makes of bids. They open everyone's, so main.stet lets only the store's
-// rules call them.
+// The tests that the store makes of bids, and of what comes of them. They open everyone's, so
+// main.stet lets only the store's rules call them.
 import time { YearMonth }
 import server/private_rows { Private }
+import ../share/fitting { granted }
 import ../share/ordering { has_no_repeats }
-import ./state { Bid, State }
+import ../share/trip { with_codes }
+import ./awarding { Bidder, award }
+import ./state { Bid, Month, Outcome, Schedule, State }
 
 pub fn is_proper_bid(db: State, id: YearMonth, pilot: Str, stored: Private<Bid>) -> Bool {
   claim result == db.is_valid_bid(id, pilot, stored)
@@ -15,4 +18,39 @@ pub fn is_proper_bid(db: State, id: YearMonth, pilot: Str, stored: Private<Bid>)
   })
 
   is_posted == true and has_no_repeats(bid.ranking)
+}
+
+// The award is proved to be fair for what it's given. This checks that it was given the saved bids
+// in the saved order, and that each result was saved for its own pilot.
+pub fn is_award_of_bids(before: State, after: State, id: YearMonth, month: Month) -> Bool {
+  claim result == (month.stage is not :awarded(_) or after.has_award_of(before, id, month))
+
+  :awarded(schedules) = month.stage else return true
+  if schedules.size != before.seniority.size { return false }
+  bidders = before.seniority.map(pilot => Bidder {
+    wishes: with_codes(month.trips, ranking_of(before, id, pilot)),
+    nearby: before.trips_around(id, pilot),
+  })
+
+  for i, decisions in award(bidders, month.limits) {
+    pilot = before.seniority[i]
+    if schedules[i] != Schedule { pilot, trips: granted(decisions) } { return false }
+    if after.outcomes.get((id, pilot)) != Private(pilot, Outcome { decisions }) { return false }
+  }
+
+  true
+}
+
+// Each outcome is saved with its month's award, for a pilot who is in that award.
+pub fn comes_with_award(before: State, after: State, id: YearMonth, pilot: Str) -> Bool {
+  before.seniority.has(pilot)
+    and before.months.read(id, month => month.stage is :open) == true
+    and after.months.read(id, month => month.stage is :awarded(_)) == true
+}
+
+fn ranking_of(db: State, id: YearMonth, pilot: Str) -> List<Text> {
+  claim result == db.ranking(id, pilot)
+
+  stored = db.bids.get((id, pilot)) else return []
+  stored.read(private_rows.read_as(pilot))?.ranking else []
 }

@@ -35,14 +35,35 @@ pub fn close_when_due(edit db: State, edit tx: Tx, id: YearMonth) {
 }
 
 fn close(edit db: State, id: YearMonth, month: Month) {
+  claim db.months.row(id) is some(saved)
+    and saved == Month { ..month, stage: saved.stage }
+    and db.has_award_of(old db, id, saved)
+  claim every key: (YearMonth, Text) {
+    identical(db.outcomes.row(key), (old db).outcomes.row(key))
+      or ((old db).outcomes.row(key) is none and key.0 == id and db.seniority.has(key.1))
+  }
+
+  claim db.months.differs_only_at(old db.months, id)
+
   pilots = copy db.seniority
   bidders = pilots.map(pilot => Bidder {
     wishes: with_codes(month.trips, sealed_ranking(db, id, pilot)),
     nearby: db.trips_around(id, pilot),
   })
 
+  prove bidders == db.bidders(id, month)
+  results = award(bidders, month.limits)
+
   var schedules = List<Schedule>()
-  for i, decisions in award(bidders, month.limits) {
+  for i, decisions in results {
+    invariant schedules.size == i and every j in 0..i {
+      schedules[j].pilot == pilots[j] and schedules[j].trips == granted(results[j])
+    }
+
+    invariant every j in 0..i {
+      db.outcomes.row((id, pilots[j])) == Private(pilots[j], Outcome { decisions: results[j] })
+    }
+
     invariant every key: (YearMonth, Text) {
       if (old db).outcomes.row(key) is not none {
         identical(db.outcomes.row(key), (old db).outcomes.row(key))
@@ -62,6 +83,8 @@ fn close(edit db: State, id: YearMonth, month: Month) {
 
 // This is the only place where a bid is read for anyone but its own pilot.
 fn sealed_ranking(db: State, id: YearMonth, pilot: Str) -> List<Text> {
+  claim result == db.ranking(id, pilot)
+
   stored = db.bids.get((id, pilot)) else return []
   stored.read(private_rows.read_as(pilot))?.ranking else panic("a bid is kept under its owner's id")
 }

@@ -24,6 +24,7 @@ import ./state { database }
 claim never uses private_rows.read_as except [
   access.own,
   closing.sealed_ranking,
+  state.State.rules,
   state.State.invariants,
 ]
 

@@ -1,5 +1,6 @@
 // What the server saves, and the rules that it follows. Rows are held in memory, and each change is
 // synced to a log on disk before the reply is sent.
+part promises
 part validity
 
 import time { YearMonth }
@@ -8,12 +9,13 @@ import server/private_rows { Private }
 import server/saved_state
 import server/store
 import ../share/base_time { BaseTime }
-import ../share/fitting { Decision }
+import ../share/fitting { Decision, granted }
 import ../share/limits { Limits }
 import ../share/ordering { has_no_repeats }
-import ../share/trip { Trip }
+import ../share/trip { Trip, with_codes }
+import ./awarding { Bidder, award }
 import ./base { Base }
-import ./bid_rules { is_proper_bid }
+import ./bid_rules { comes_with_award, is_award_of_bids, is_proper_bid }
 import ./month_rules {
   gives_each_trip_once, has_legal_schedules, has_proper_trips, is_award_at_deadline,
   keeps_posted_trips,
@@ -153,6 +155,19 @@ pub State is saved_state.Stored {
       month => gives_each_trip_once(month) and has_legal_schedules(month, before),
     )
     tx.guard_rule("no trip goes to two pilots, and every schedule is legal", is_safe_to_fly)
+
+    follows_bids = months.all_changes(before.months, (id, _, later) => if later is some(month) {
+      is_award_of_bids(before, after, id, month)
+    } else {
+      true
+    })
+      and outcomes.all_changes(
+        before.outcomes,
+        (key, _, _) => comes_with_award(before, after, key.0, key.1),
+      )
+    kept_award =
+      tx.keeps_rule("schedules and reasons come from the bids, in order of seniority", follows_bids)
+    proved require kept_award
 
     only_own_bid = bids.all_changes(
       before.bids,

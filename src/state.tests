@@ -78,7 +78,8 @@ test "a month's trips belong in it, and have different numbers" {
   in_may = sample_trip("M1", "05-01 00:00", "05-02 18:00")
   wrong = each(too_long, in_may, Trip { ..longest, code: "A1" })
   expect try_on_april("pat", db, month => month.trips.push(wrong)) == rule
-  expect try_award([("ann", [longest])], db) == rule
+  with_unposted_trip = Month { ..draft(), stage: awarded_to([("ann", [longest])]) }
+  expect not has_proper_trips(april, with_unposted_trip)
 }
 
 fn overdue() -> State {
@@ -91,8 +92,33 @@ fn awarded_to(lines: [(Text, List<Trip>)]) -> Stage {
   :awarded(lines.map(((pilot, trips)) => Schedule { pilot, trips }))
 }
 
+// Lists these pilots in order of seniority, with a bid for their trips.
+fn with_bids(take db: State, lines: [(Text, List<Trip>)]) -> State {
+  for (pilot, trips) in lines {
+    db.seniority.push(pilot)
+    db.bids.put((april, pilot), Private(pilot, Bid { ranking: trips.map(trip => trip.code) }))
+  }
+
+  db
+}
+
+// Saves April's award as the closing does, whether or not it's right.
+fn save_award(edit db: State, lines: [(Text, List<Decision>)]) {
+  stage = awarded_to(lines.map(((pilot, decisions)) => (pilot, granted(decisions))))
+  _ = db.months.update(april, month => { month.stage = stage })
+  for (pilot, decisions) in lines { save_outcome(edit db, pilot, decisions) }
+}
+
+fn save_outcome(edit db: State, pilot: Str, decisions: List<Decision>) {
+  db.outcomes.put((april, pilot), Private(pilot, Outcome { decisions }))
+}
+
+fn grant(trip: Trip) -> Decision { Decision { trip, verdict: :granted } }
+
+// Tries to give each pilot all the trips that they bid for.
 fn try_award(lines: [(Text, List<Trip>)], before: State) -> Text {
-  try_on_april("pat", before, month => { month.stage = awarded_to(lines) })
+  all_granted = lines.map(((pilot, trips)) => (pilot, trips.map(grant)))
+  try_edit("pat", with_bids(copy before, lines), db => save_award(edit db, all_granted))
 }
 
 test "a job may award a month at its deadline, and change nothing else" {
@@ -110,7 +136,7 @@ test "an award never changes" {
   var db = State {}
   db.months.put(april, Month { ..draft(), stage: :awarded([]) })
   db.outcomes.put((april, "ann"), Private("ann", Outcome { decisions: [] }))
-  expect try_award([("ann", [])], db) == rule
+  expect try_on_april("pat", db, month => { month.stage = awarded_to([("ann", [])]) }) == rule
   expect try_edit("pat", db, after => after.outcomes.remove((april, "ann"))) == rule
 }
 
@@ -140,6 +166,43 @@ test "a schedule has to be legal beside the pilot's other months" {
 
   expect try_award([("bo", [late])], db) == "saved"
   expect try_award([("ann", [late])], db) == rule
+}
+
+test "schedules and reasons come from the bids, in order of seniority" {
+  rule = "schedules and reasons come from the bids, in order of seniority"
+  wanted = sample_trip("A1", "04-01 06:00", "04-02 18:00")
+  unwanted = sample_trip("B2", "04-08 06:00", "04-09 18:00")
+  db = with_bids(with_posted([wanted, unwanted]), [("ann", [wanted]), ("bo", [wanted])])
+  (won, lost) = (grant(wanted), Decision { trip: wanted, verdict: :taken_by_senior })
+  fair: List<(Text, List<Decision>)> = [("ann", [won]), ("bo", [lost])]
+  expect try_edit("pat", db, after => save_award(edit after, fair)) == "saved"
+
+  // Each of these is legal to fly.
+  unfair: List<List<(Text, List<Decision>)>> = [
+    [("bo", [won]), ("ann", [lost])],                   // The junior is served first.
+    [("ann", [lost]), ("bo", [won])],                   // The results are swapped.
+    [("ann", [won]), ("bo", [lost, grant(unwanted)])],  // Bo didn't rank that.
+    // The reason is false.
+    [("ann", [won]), ("bo", [Decision { trip: wanted, verdict: :withdrawn }])],
+    [("ann", [won]), ("bo", [])],  // There's no reason.
+    [("ann", [won])],              // Bo is left out.
+  ]
+  for lines in unfair {
+    expect try_edit("pat", db, after => save_award(edit after, lines)) == rule
+  }
+
+  // The schedules are right, and the reasons that are saved beside them aren't.
+  slip = each(0..3)
+  expect try_edit("pat", db, after => {
+    save_award(edit after, fair)
+    match slip {
+      0 => after.outcomes.remove((april, "bo"))
+      1 => after.outcomes.put((april, "bo"), Private("ann", Outcome { decisions: [lost] }))
+      else => save_outcome(edit after, "cy", [won])
+    }
+  }) == rule
+
+  expect try_edit("pat", db, after => save_outcome(edit after, "ann", [won])) == rule
 }
 
 fn try_bid(user_id: Str, before: State, owner: Str = "ann", ranking: List<Text> = ["A1"]) -> Text {
