@@ -62,6 +62,8 @@ pub fn own_ranking(db: State, user: User, id: YearMonth) -> List<Text> {
 }
 
 pub fn own_decisions(db: State, user: User, id: YearMonth) -> List<Decision> {
+  claim result == db.decisions(id, user.id)
+
   stored = db.outcomes.get((id, user.id)) else return []
   own(user, stored)?.decisions else panic("an outcome is kept under its owner's id")
 }

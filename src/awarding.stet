@@ -20,7 +20,8 @@ pub fn award(bidders: [Bidder], limits: Limits) -> List<List<Decision>> {
     every j in 0..i { share_no_trip(result[i], result[j]) }
   }
 
-  // Nobody gets a trip that they didn't ask for.
+  // Each wish gets a true answer, and nobody gets a trip that they didn't ask for.
+  claim every i in 0..result.size { is_answered(result[..i], bidders[i], limits, result[i]) }
   claim every i in 0..result.size {
     every won in granted(result[i]) { bidders[i].wishes.has(won) }
   }
@@ -43,6 +44,24 @@ fn turn_after(seniors: [List<Decision>], bidder: Bidder, limits: Limits) -> Turn
 
   taken = seniors.flat_map(decisions => granted(decisions).map(won => won.code))
   Turn { limits, nearby: bidder.nearby, taken }
+}
+
+pub spec fn is_answered(
+  seniors: [List<Decision>],
+  bidder: Bidder,
+  limits: Limits,
+  decisions: [Decision],
+) -> Bool {
+  any turn: Turn {
+    turn.limits == limits
+      and turn.nearby == bidder.nearby
+      and (every code: Text {
+        turn.taken.has(code) == any theirs in seniors {
+          any won in granted(theirs) { won.code == code }
+        }
+      })
+      and turn.answers(decisions, bidder.wishes)
+  }
 }
 
 spec fn share_no_trip(first: [Decision], second: [Decision]) -> Bool {

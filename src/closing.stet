@@ -35,15 +35,17 @@ pub fn close_when_due(edit db: State, edit tx: Tx, id: YearMonth) {
 }
 
 fn close(edit db: State, id: YearMonth, month: Month) {
-  claim db.months.row(id) is some(saved)
-    and saved == Month { ..month, stage: saved.stage }
-    and db.has_award_of(old db, id, saved)
+  proved require db.months.row(id) == month
+  claim db.months.row(id) is some(saved) and db.has_award_of(old db, id, saved)
+  claim if (old db).is_valid() {
+    db.months.row(id) is some(saved) and db.keeps_promises(old db, id, saved)
+  }
+
+  // It only adds outcomes, and only for this month's pilots.
   claim every key: (YearMonth, Text) {
     identical(db.outcomes.row(key), (old db).outcomes.row(key))
       or ((old db).outcomes.row(key) is none and key.0 == id and db.seniority.has(key.1))
   }
-
-  claim db.months.differs_only_at(old db.months, id)
 
   pilots = copy db.seniority
   bidders = pilots.map(pilot => Bidder {
@@ -70,18 +72,20 @@ fn close(edit db: State, id: YearMonth, month: Month) {
       }
     }
 
-    invariant every schedule in schedules {
-      every trip in schedule.trips { month.trips.has(trip) }
-    }
-
     schedules.push(Schedule { pilot: pilots[i], trips: granted(decisions) })
     db.outcomes.insert((id, pilots[i]), Private(pilots[i], Outcome { decisions }))
   }
 
+  spec awarded = Month { ..month, stage: :awarded(schedules) }
   db.months.put(id, Month { ..month, stage: :awarded(schedules) })
+  prove if (old db).is_valid() { db.keeps_promises(old db, id, awarded) } by {
+    prove every i, pilot in pilots { (old db).is_bidder(bidders[i], id, awarded, pilot) }
+    prove every i, pilot in pilots { db.decisions(id, pilot) == results[i] }
+    state.award_keeps_promises(old db, db, id, awarded, bidders, results)
+  }
 }
 
-// This is the only place where a bid is read for anyone but its own pilot.
+// Apart from the store's checks, only this reads a bid for anyone but its own pilot.
 fn sealed_ranking(db: State, id: YearMonth, pilot: Str) -> List<Text> {
   claim result == db.ranking(id, pilot)
 

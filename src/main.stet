@@ -14,7 +14,6 @@ import server/private_rows
 import server/saved_state
 import ./access
 import ./closing
-import ./neighbors
 import ./people
 import ./routes
 import ./state { database }

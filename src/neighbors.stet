@@ -12,14 +12,14 @@ pub proof fn distant_trips_never_clash(
   second: YearMonth,
   rest: RestHours,
 ) {
-  require a.belongs_in(first) and b.belongs_in(second) and first.months_until(second) >= 2
+  require a.belongs_in(first) and b.belongs_in(second) and first.months_until(second).abs() >= 2
   claim are_apart(a, b, rest)
 
   time.date_round_trip_from_day(day_at_base(a))
   time.date_round_trip_from_day(day_at_base(b))
 
   // At least a February lies between them.
-  prove time.epoch_day(b.report.date()) - time.epoch_day(a.report.date()) > 28
+  prove (time.epoch_day(b.report.date()) - time.epoch_day(a.report.date())).abs() > 28
 }
 
 spec fn day_at_base(trip: Trip) -> Int {

@@ -23,3 +23,76 @@ pub spec fn State.bidders(self, id: YearMonth, month: Month) -> [Bidder] {
     nearby: @trips_around(id, pilot),
   })
 }
+
+// ## What that means to a pilot
+// These don't mention `award`, so they'd notice if it were fed or used wrongly.
+
+pub spec fn State.keeps_promises(self, before: State, id: YearMonth, month: Month) -> Bool {
+  month.stage is :awarded(schedules) and every place, mine in schedules {
+    @answers_bid(before, id, month, mine)
+      and before.has_true_reasons(
+        id,
+        month.limits,
+        schedules[..place],
+        mine.pilot,
+        @decisions(id, mine.pilot),
+      )
+      and before.is_safe_to_fly(id, month.limits, mine)
+      and every senior in schedules[..place] { share_no_trip(senior, mine) }
+  }
+}
+
+// I get an answer for each trip that I ranked, as it was posted and in my order, and I fly just
+// those that were granted.
+spec fn State.answers_bid(
+  self,
+  before: State,
+  id: YearMonth,
+  month: Month,
+  mine: Schedule,
+) -> Bool {
+  decisions = @decisions(id, mine.pilot)
+  decisions.map(decision => decision.trip.code) == before.ranking(id, mine.pilot)
+    and (every decision in decisions { month.trips.has(decision.trip) })
+    and mine.trips == granted(decisions)
+}
+
+// Each answer is true, given my other months and the trips that my seniors were really given.
+spec fn State.has_true_reasons(
+  self,
+  id: YearMonth,
+  limits: Limits,
+  seniors: [Schedule],
+  pilot: Str,
+  decisions: [Decision],
+) -> Bool {
+  any turn: Turn {
+    turn.limits == limits
+      and @is_all_nearby(turn.nearby, id, pilot)
+      and (every code: Text {
+        turn.taken.has(code) == any senior in seniors {
+          any trip in senior.trips { trip.code == code }
+        }
+      })
+      and turn.answers(decisions, decisions.map(decision => decision.trip))
+  }
+}
+
+// I'm not overworked, and I have my rest beside my trips in every other month, however far off.
+spec fn State.is_safe_to_fly(self, id: YearMonth, limits: Limits, mine: Schedule) -> Bool {
+  is_legal(mine.trips, [], limits) and every other: YearMonth {
+    if other != id and @months.row(other) is some(settled) {
+      every flown: Trip {
+        if settled.gives(flown, mine.pilot) {
+          every trip in mine.trips { are_apart(trip, flown, limits.min_rest_hours) }
+        }
+      }
+    }
+  }
+}
+
+spec fn share_no_trip(first: Schedule, second: Schedule) -> Bool {
+  every a in first.trips {
+    every b in second.trips { a.code != b.code }
+  }
+}

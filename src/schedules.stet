@@ -12,6 +12,18 @@ pub data MyAward { standing: Standing, decisions: List<Decision> }
 
 // This is none until the month is awarded, and for someone who wasn't on the seniority list then.
 export query mine(user: User, db: State, id: YearMonth) -> MyAward? {
+  // A pilot who was in the award is sent the answers that were saved for them, and their real
+  // place.
+  claim if db.months.row(id) is some(month) and month.stage is :awarded(saved) {
+    succeeds
+      and if result is some(sent) {
+        sent.decisions == db.decisions(id, user.id)
+          and saved.get(sent.standing.place - 1)?.pilot == user.id
+      } else {
+        every schedule in saved { schedule.pilot != user.id }
+      }
+  }
+
   schedules = access.visible_month(db, user, id).schedules()
   index = try schedules.find_where(schedule => schedule.pilot == user.id)
   MyAward {

@@ -1,5 +1,6 @@
 // What the server saves, and the rules that it follows. Rows are held in memory, and each change is
 // synced to a log on disk before the reply is sent.
+part award_proof
 part promises
 part validity
 
@@ -9,17 +10,18 @@ import server/private_rows { Private }
 import server/saved_state
 import server/store
 import ../share/base_time { BaseTime }
-import ../share/fitting { Decision, granted }
+import ../share/fitting { Decision, Turn, are_apart, granted, is_legal }
 import ../share/limits { Limits }
 import ../share/ordering { has_no_repeats }
 import ../share/trip { Trip, with_codes }
-import ./awarding { Bidder, award }
+import ./awarding { Bidder, award, is_answered }
 import ./base { Base }
 import ./bid_rules { comes_with_award, is_award_of_bids, is_proper_bid }
 import ./month_rules {
   gives_each_trip_once, has_legal_schedules, has_proper_trips, is_award_at_deadline,
   keeps_posted_trips,
 }
+import ./neighbors { distant_trips_never_clash }
 import ./roles { Role }
 
 // A form shows the message that follows each `where`.
@@ -87,16 +89,20 @@ pub State is store.Tables
 // A pilot's trips in the months before and after this one. neighbors.stet proves that no other
 // month can clash with it.
 pub fn State.trips_around(self, id: YearMonth, pilot: Str) -> List<Trip> {
-  claim every trip: Trip {
-    result.has(trip) == any other: YearMonth {
+  claim @is_all_nearby(result, id, pilot)
+
+  beside = [-1, 1].filter_map(step => id.plus_months(step))
+  beside.flat_map(other => @months.read(other, month => month.trips_of(pilot)) else [])
+}
+
+pub spec fn State.is_all_nearby(self, trips: [Trip], id: YearMonth, pilot: Str) -> Bool {
+  every trip: Trip {
+    trips.has(trip) == any other: YearMonth {
       id.months_until(other).abs() == 1
         and @months.row(other) is some(month)
         and month.gives(trip, pilot)
     }
   }
-
-  beside = [-1, 1].filter_map(step => id.plus_months(step))
-  beside.flat_map(other => @months.read(other, month => month.trips_of(pilot)) else [])
 }
 
 pub const database = saved_state.Database<State>.new()
@@ -188,6 +194,15 @@ pub State is saved_state.Stored {
     // package.stet lets only the tests, which break rules on purpose, skip a proof.
     if not tx.skips_proof {
       proved require if before.is_valid() { after.is_valid() }
+      proved require if before.is_valid() {
+        every id: YearMonth {
+          if after.months.row(id) is some(month)
+              and month.stage is :awarded(_)
+              and before.months.row(id) != month {
+            after.keeps_promises(before, id, month)
+          }
+        }
+      }
     }
   }
 

@@ -52,3 +52,10 @@ pub spec fn State.ranking(self, id: YearMonth, pilot: Str) -> [Text] {
   bid = stored.read(private_rows.read_as(pilot)) else return []
   bid.ranking
 }
+
+// What became of a pilot's wishes, for claims to name.
+pub spec fn State.decisions(self, id: YearMonth, pilot: Str) -> [Decision] {
+  stored = @outcomes.row((id, pilot)) else return []
+  outcome = stored.read(private_rows.read_as(pilot)) else return []
+  outcome.decisions
+}

@@ -1,0 +1,97 @@
+// Proves that saving an award keeps what promises.stet promises each pilot.
+part of state
+
+// The bidder is this pilot, with their saved bid and their saved trips.
+pub spec fn State.is_bidder(self, bidder: Bidder, id: YearMonth, month: Month, pilot: Str) -> Bool {
+  bidder.wishes.map(wish => wish.code) == @ranking(id, pilot)
+    and (every wish in bidder.wishes { month.trips.has(wish) and wish.belongs_in(id) })
+    and @is_all_nearby(bidder.nearby, id, pilot)
+}
+
+pub proof fn award_keeps_promises(
+  before: State,
+  after: State,
+  id: YearMonth,
+  month: Month,
+  bidders: [Bidder],
+  results: [List<Decision>],
+) {
+  require before.is_valid()
+  require award(bidders, month.limits) returns _ and award(bidders, month.limits) == results
+  require month.stage is :awarded(schedules)
+    and schedules.size == bidders.size
+    and results.size == bidders.size
+    and every i, mine in schedules {
+      before.is_bidder(bidders[i], id, month, mine.pilot)
+        and after.decisions(id, mine.pilot) == results[i]
+        and mine.trips == granted(results[i])
+    }
+
+  claim after.keeps_promises(before, id, month)
+
+  :awarded(all) = month.stage else return
+
+  prove every i, mine in all { after.answers_bid(before, id, month, mine) } by {
+    prove results[i].map(decision => decision.trip) == bidders[i].wishes
+  }
+
+  prove every i, mine in all {
+    before.has_true_reasons(id, month.limits, all[..i], mine.pilot, after.decisions(id, mine.pilot))
+  } by {
+    reasons_are_true(
+      before,
+      id,
+      month.limits,
+      all[..i],
+      results[..i],
+      mine.pilot,
+      bidders[i],
+      results[i],
+    )
+  }
+
+  prove every i, mine in all { before.is_safe_to_fly(id, month.limits, mine) } by {
+    neighbors_are_enough(before, id, month.limits, mine, bidders[i].nearby)
+  }
+}
+
+proof fn reasons_are_true(
+  db: State,
+  id: YearMonth,
+  limits: Limits,
+  seniors: [Schedule],
+  theirs: [List<Decision>],
+  pilot: Str,
+  bidder: Bidder,
+  decisions: [Decision],
+) {
+  require db.is_all_nearby(bidder.nearby, id, pilot)
+    and is_answered(theirs, bidder, limits, decisions)
+  require seniors.size == theirs.size
+    and every i, senior in seniors { senior.trips == granted(theirs[i]) }
+  claim db.has_true_reasons(id, limits, seniors, pilot, decisions)
+}
+
+proof fn neighbors_are_enough(
+  db: State,
+  id: YearMonth,
+  limits: Limits,
+  mine: Schedule,
+  nearby: [Trip],
+) {
+  require db.is_valid() and every trip in mine.trips { trip.belongs_in(id) }
+  require db.is_all_nearby(nearby, id, mine.pilot) and is_legal(mine.trips, nearby, limits)
+  claim db.is_safe_to_fly(id, limits, mine)
+
+  prove every other: YearMonth {
+    every trip in mine.trips {
+      every flown: Trip {
+        if flown.belongs_in(other) and id.months_until(other).abs() >= 2 {
+          are_apart(trip, flown, limits.min_rest_hours)
+        }
+      }
+    }
+  } by {
+    distant_trips_never_clash(trip, flown, id, other, limits.min_rest_hours)
+  }
+}
