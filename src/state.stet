@@ -129,7 +129,9 @@ pub State is saved_state.Stored {
     is_planner = tx.role >= Role.planner.rank()
 
     only_own_name = names.all_changes(before.names, (member_id, _, _) => member_id == tx.user_id)
-    tx.guard_rule("only a planner can set someone else's name", only_own_name or is_planner)
+    kept_names =
+      tx.keeps_rule("only a planner can set someone else's name", only_own_name or is_planner)
+    proved require kept_names
 
     kept_seniority = tx.keeps_rule(
       "only a planner can change the seniority list",
@@ -145,10 +147,11 @@ pub State is saved_state.Stored {
       tx.keeps_rule("only a planner or its deadline can change a month", is_planner or only_awards)
     proved require kept_planning
 
-    tx.guard_rule(
+    kept_trips = tx.keeps_rule(
       "a trip that's open to bids can only be withdrawn",
       months.all_changes(before.months, (_, earlier, later) => keeps_posted_trips(earlier, later)),
     )
+    proved require kept_trips
 
     awards_are_final = months.all_old_rows(before.months, month => month.stage is not :awarded(_))
       and outcomes.all_old_rows(before.outcomes, _ => false)
