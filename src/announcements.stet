@@ -26,6 +26,8 @@ Outbox is jobs.Queue {
 
 // Planners are only told of an award, since that can happen without them.
 pub fn announce(edit tx: Tx, month: YearMonth, news: News) {
+  claim identical(tx.members, old tx.members)
+
   everyone = tx.members.list().items
   for member in everyone {
     if member.role == Role.pilot.rank() or news is :awarded {

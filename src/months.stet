@@ -82,10 +82,11 @@ export mutation set_terms(
 ) -> Terms {
   var month = access.month_to_plan(db, staff, id, now)
   terms = change.over(Terms(month))
-  if month.stage is :open and terms != Terms(month) { announce(edit tx, id, :terms_changed) }
+  is_news = month.stage is :open and terms != Terms(month)
   month.deadline = read_deadline(id, month.base, terms.deadline, now)
   month.limits = terms.limits()
   db.months.put(id, month)
+  if is_news { announce(edit tx, id, :terms_changed) }
   Terms(month)
 }
 

@@ -1,15 +1,23 @@
-// Proves that no query gives a bid away. Nothing calls this code, and `stet prove` proves it.
+// Proves that no query or change gives a bid away. Nothing calls this code, and `stet prove` proves
+// it.
+import calls { Edit, Seen }
 import time { YearMonth }
-import server/backend { Staff, User }
+import server/backend { Now, Staff, Tx, User }
+import ../share/ordering { RankChange }
+import ../share/trip { Trip, TripDetails }
 import ./account
-import ./bids
-import ./months
+import ./bids { Turnout }
+import ./closing
+import ./months { Terms }
 import ./overview
+import ./people
 import ./roles { Role }
 import ./roster
 import ./schedules
 import ./seniority
 import ./state { State }
+import ./trip_import
+import ./trips
 
 // The two differ only in the bids and in what became of the wishes.
 spec fn differ_only_in_bids(a: State, b: State) -> Bool {
@@ -31,6 +39,8 @@ spec fn have_same_turnout(a: State, b: State) -> Bool {
   every key: (YearMonth, Text) { (a.bids.row(key) is none) == (b.bids.row(key) is none) }
 }
 
+type Holds = ProofOnly<Bool>
+
 type Reply<T, E> = sent(T) | refused(E)
 
 // A refusal can give a secret away too, so it's compared like any other reply.
@@ -38,7 +48,7 @@ fn reply<T, E>(answer: fn() -> T fails E) -> Reply<T, E> {
   :sent(answer() catch refusal { return :refused(refusal) })
 }
 
-inline fn replies_alike<T, E>(a: State, b: State, ask: fn(State) -> T fails E) -> ProofOnly<Bool> {
+inline fn replies_alike<T, E>(a: State, b: State, ask: fn(State) -> T fails E) -> Holds {
   (first, second) = (reply(() => ask(a)), reply(() => ask(b)))
   proof_only(identical(first, second))
 }
@@ -62,7 +72,7 @@ pub fn users_queries_hide_bids(
   user: User,
   query: UsersQuery,
   id: YearMonth,
-) -> ProofOnly<Bool> fails nothing {
+) -> Holds fails nothing {
   proved require look_alike(a, b, user.id)
   proved require user.role < Role.planner.rank() or have_same_turnout(a, b)
   claim result
@@ -85,7 +95,7 @@ pub fn planners_queries_hide_bids(
   staff: Staff,
   query: PlannersQuery,
   id: YearMonth,
-) -> ProofOnly<Bool> fails nothing {
+) -> Holds fails nothing {
   proved require look_alike(a, b, staff.id) and have_same_turnout(a, b)
   claim result
 
@@ -93,4 +103,147 @@ pub fn planners_queries_hide_bids(
     :turnout => replies_alike(a, b, db => bids.turnout(staff, db, id))
     :roster => replies_alike(a, b, db => roster.get(staff, db, id))
   }
+}
+
+// ## Changes
+
+// What a change sends back, and all that it leaves saved.
+data Run<T, E> { reply: Reply<T, E>, db: State, tx: Tx }
+
+inline fn run<T, E>(
+  take db: State,
+  take tx: Tx,
+  change: fn(edit State, edit Tx) -> T fails E,
+) -> Run<T, E> {
+  sent = change(edit db, edit tx) catch refusal { return Run { reply: :refused(refusal), db, tx } }
+  Run { reply: :sent(sent), db, tx }
+}
+
+// A planner's call, and two versions of the data that it might be made on.
+pub type PlannersCall { a: State, b: State, tx: Tx, staff: Staff, now: Now, id: YearMonth }
+  claim differ_only_in_bids(@a, @b)
+
+// Both runs send the same reply, leave the bids alone, and save the same accounts and other data.
+inline fn PlannersCall.goes_alike<T, E>(
+  self,
+  change: fn(edit State, edit Tx) -> T fails E,
+) -> Holds {
+  first = run(copy @a, copy @tx, (db, tx) => change(edit db, edit tx))
+  second = run(copy @b, copy @tx, (db, tx) => change(edit db, edit tx))
+  proof_only(
+    identical(first.reply, second.reply)
+      and identical(first.tx.members, second.tx.members)
+      and differ_only_in_bids(first.db, second.db)
+      and identical(first.db.bids, @a.bids)
+      and identical(first.db.outcomes, @a.outcomes)
+  )
+}
+
+pub fn PlannersCall.create_month(self, airport: Text, zone_name: Text, terms: Terms) -> Holds
+    fails nothing {
+  claim result
+
+  @goes_alike((db, _) => months.create(@staff, @now, edit db, @id, airport, zone_name, terms))
+}
+
+pub fn PlannersCall.set_terms(self, terms: Edit<Terms>) -> Holds fails nothing {
+  claim result
+
+  @goes_alike((db, tx) => months.set_terms(@staff, @now, edit db, edit tx, @id, terms))
+}
+
+pub fn PlannersCall.open_month(self, seen: Seen<Terms>) -> Holds fails nothing {
+  claim result
+
+  @goes_alike((db, tx) => months.open(@staff, @now, edit db, edit tx, @id, seen))
+}
+
+pub fn PlannersCall.delete_month(self, seen: Seen<Int>) -> Holds fails nothing {
+  claim result
+
+  @goes_alike((db, _) => months.delete(@staff, @now, edit db, @id, seen))
+}
+
+pub fn PlannersCall.add_trip(self, details: TripDetails) -> Holds fails nothing {
+  claim result
+
+  @goes_alike((db, _) => trips.add(@staff, @now, edit db, @id, details))
+}
+
+pub fn PlannersCall.update_trip(self, code: Text, details: Edit<TripDetails>) -> Holds
+    fails nothing {
+  claim result
+
+  @goes_alike((db, _) => trips.update(@staff, @now, edit db, @id, code, details))
+}
+
+pub fn PlannersCall.remove_trip(self, seen: Seen<Trip>) -> Holds fails nothing {
+  claim result
+
+  @goes_alike((db, _) => trips.remove(@staff, @now, edit db, @id, seen))
+}
+
+pub fn PlannersCall.withdraw_trip(self, code: Text) -> Holds fails nothing {
+  claim result
+
+  @goes_alike((db, _) => trips.withdraw(@staff, @now, edit db, @id, code))
+}
+
+pub fn PlannersCall.import_trips(self, sheet: Text) -> Holds fails nothing {
+  claim result
+
+  @goes_alike((db, _) => trip_import.add_all(@staff, @now, edit db, @id, sheet))
+}
+
+pub fn PlannersCall.move_pilot(self, pilot: Text, before: Text?) -> Holds fails nothing {
+  claim result
+
+  @goes_alike((db, _) => seniority.move(@staff, edit db, pilot, before))
+}
+
+pub fn PlannersCall.withdraw_invitation(self, person: Text) -> Holds fails nothing {
+  claim result
+
+  @goes_alike((db, tx) => people.withdraw(@staff, edit db, edit tx, person))
+}
+
+pub fn PlannersCall.set_role(self, person: Text, role: Role) -> Holds fails nothing {
+  claim result
+
+  @goes_alike((db, tx) => people.set_role(@staff, edit db, edit tx, person, role))
+}
+
+pub fn PlannersCall.set_disabled(self, person: Text, is_disabled: Bool) -> Holds fails nothing {
+  claim result
+
+  @goes_alike((db, tx) => people.set_disabled(@staff, edit db, edit tx, person, is_disabled))
+}
+
+// What a pilot is told of a change to their bid, and what it's changed to, don't depend on anyone
+// else's.
+pub fn bidding_hides_bids(
+  a: State,
+  b: State,
+  user: User,
+  tx: Tx,
+  id: YearMonth,
+  code: Text,
+  step: RankChange,
+) -> Holds fails nothing {
+  proved require look_alike(a, b, user.id) and tx.user_id == user.id
+  claim result
+
+  first =
+    run(copy a, copy tx, (db, own_tx) => bids.change(user, edit db, edit own_tx, id, code, step))
+  second =
+    run(copy b, copy tx, (db, own_tx) => bids.change(user, edit db, edit own_tx, id, code, step))
+
+  // Nor does it save anything where others could see it.
+  proof_only(
+    identical(first.reply, second.reply)
+      and look_alike(first.db, second.db, user.id)
+      and differ_only_in_bids(first.db, a)
+      and identical(first.db.outcomes, a.outcomes)
+      and identical(first.tx, tx)
+  )
 }

@@ -6,27 +6,37 @@ import zone
 import server/backend { Now, Staff }
 import ../share/trip { TripDetails, sheet_columns }
 import ./access
-import ./state { State }
+import ./state { Month, State }
 import ./trips
 
 // If any line has a mistake, nothing is posted. Returns how many trips there were.
 export mutation add_all(staff: Staff, now: Now, edit db: State, id: YearMonth, sheet: Text) -> Int {
-  var month = access.month_to_plan(db, staff, id, now)
+  month = access.month_to_plan(db, staff, id, now)
   rows = read_rows(sheet) catch csv.ParseError(problem) {
     fail mistake(problem.line, "Its cells don't match the headings.")
   }
 
   if rows.is_empty() { fail calls.invalid("That file has no trips in it.") }
-  spec earlier = month
-  for (line, details) in rows {
-    invariant month.stage == earlier.stage and earlier.trips.is_prefix_of(month.trips)
-    invariant if earlier.is_valid(id) { month.is_valid(id) }
+  db.months.put(id, with_posted(month, id, rows))
+  rows.size
+}
 
-    _ = trips.post(edit month, id, details) catch refusal { fail mistake(line, refusal.message) }
+fn with_posted(month: Month, id: YearMonth, rows: [(Int, TripDetails)]) -> Month {
+  claim if succeeds {
+    result.stage == month.stage and month.trips.is_prefix_of(result.trips)
   }
 
-  db.months.put(id, month)
-  rows.size
+  claim if succeeds and month.is_valid(id) { result.is_valid(id) }
+
+  var posted = month
+  for (line, details) in rows {
+    invariant posted.stage == month.stage and month.trips.is_prefix_of(posted.trips)
+    invariant if month.is_valid(id) { posted.is_valid(id) }
+
+    _ = trips.post(edit posted, id, details) catch refusal { fail mistake(line, refusal.message) }
+  }
+
+  posted
 }
 
 // Each row comes with the number of its line.
