@@ -6,6 +6,7 @@ import server/backend { Now, Staff, Tx, User }
 import ../share/ordering { RankChange }
 import ../share/trip { Trip, TripDetails }
 import ./account
+import ./awarding { award, juniors_change_nothing }
 import ./bids { Turnout }
 import ./closing
 import ./months { Terms }
@@ -15,7 +16,7 @@ import ./roles { Role }
 import ./roster
 import ./schedules
 import ./seniority
-import ./state { State }
+import ./state { Month, State }
 import ./trip_import
 import ./trips
 
@@ -246,4 +247,58 @@ pub fn bidding_hides_bids(
       and identical(first.db.outcomes, a.outcomes)
       and identical(first.tx, tx)
   )
+}
+
+// ## Closing
+// Closing is meant to turn bids into schedules, so it has narrower promises.
+
+// Whether a planner may close early depends on who has bid, and not on what they've bid.
+pub fn PlannersCall.close_now(self, seen: Seen<Turnout>) -> Holds fails nothing {
+  proved require have_same_turnout(@a, @b)
+  claim result
+
+  first =
+    run(copy @a, copy @tx, (db, tx) => closing.close_now(@staff, @now, edit db, edit tx, @id, seen))
+  second =
+    run(copy @b, copy @tx, (db, tx) => closing.close_now(@staff, @now, edit db, edit tx, @id, seen))
+  proof_only(identical(first.reply, second.reply))
+}
+
+// If the top `count` pilots' saved bids are the same, so are the trips and reasons that are saved
+// for them, whatever the others bid. `State.rules` proves `has_award_of` of every award.
+pub proof fn juniors_bids_change_nothing(
+  a: State,
+  b: State,
+  after_a: State,
+  after_b: State,
+  id: YearMonth,
+  month_a: Month,
+  month_b: Month,
+  count: Size,
+) {
+  require differ_only_in_bids(a, b) and count <= a.seniority.size
+  require every pilot in a.seniority[..count] { a.ranking(id, pilot) == b.ranking(id, pilot) }
+  require month_a.trips == month_b.trips and month_a.limits == month_b.limits
+  require after_a.has_award_of(a, id, month_a) and after_b.has_award_of(b, id, month_b)
+
+  // These only leave out an award that's too large to fit in memory.
+  require every pilot in a.seniority {
+    a.trips_around(id, pilot) returns _ and b.trips_around(id, pilot) returns _
+  }
+
+  require award(a.bidders(id, month_a), month_a.limits) returns _
+  require award(b.bidders(id, month_b), month_b.limits) returns _
+
+  claim every i in 0..count {
+    month_a.schedules()[i] == month_b.schedules()[i]
+      and after_a.decisions(id, a.seniority[i]) == after_b.decisions(id, a.seniority[i])
+  }
+
+  (first, second) = (a.bidders(id, month_a), b.bidders(id, month_b))
+  prove every i in 0..count { first[i] == second[i] }
+  prove first[..count] == second[..count]
+  juniors_change_nothing(first, second, count, month_a.limits)
+  prove every i in 0..count {
+    award(first, month_a.limits)[i] == award(second, month_b.limits)[i]
+  }
 }
