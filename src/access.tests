@@ -1,13 +1,18 @@
+import calls { Edit, Seen }
 import server/access_test { Customer }
-import server/scenarios { anonymous }
+import server/scenarios { TestClient, anonymous }
 import server/two_worlds
+import ../share/trip { TripDetails }
 import ./account { signed_in }
 import ./bids
-import ./fixtures { april, close_bidding, may, open_april, rank }
+import ./fixtures { april, close_bidding, details, may, open_april, rank, terms }
 import ./main { play }
-import ./people { invited, new_pilot }
+import ./months
+import ./people { id_of, invited, new_pilot }
 import ./roster
 import ./schedules
+import ./trip_import
+import ./trips
 
 // This fails if a user can see or change what's another's, or use what's only for staff. It finds
 // each export by itself, and these are the ones that are meant to show the same things to everyone.
@@ -52,6 +57,7 @@ test "neither another pilot nor the planner can tell what a pilot has bid" with 
       )
       for pilot in [ann, cy] { rank(pilot, ["A1"]) }
       _ = planner.send(Server.bids.turnout(april))
+      try_planners_changes(planner, ["A1", "D4"])
     },
     except: ["POST /_calls/closing/close_now"],
   )
@@ -87,6 +93,8 @@ test "after the award, nobody else can tell which wish was refused" with scenari
     close_bidding(planner)
     expect bo.send(Server.schedules.mine(april)) is not none
     expect planner.send(Server.roster.get(april)) is not none
+    for code in ["B2", "C3"] { _ = planner.post_call(Server.trips.withdraw(april, code)) }
+    try_planners_changes(planner, ["B2", "C3"])
   })
 }
 
@@ -104,6 +112,34 @@ test "a junior who didn't ask for them can't tell which trips a senior got" with
     close_bidding(planner)
     expect junior.send(Server.schedules.my_nearby_trips(may)).map(trip => trip.code) == ["E5"]
   })
+}
+
+// two_worlds can't make up the arguments for these. Each is tried on April, with the trips that the
+// secret is about, where it may be refused. Then it's tried on a draft of May, where most succeed.
+fn try_planners_changes(planner: TestClient, codes: [Str]) {
+  _ = planner.send(Server.months.create(may, "DEN", "America/Denver", terms()))
+  for code in codes {
+    planner.send(Server.trips.add(may, details(code, "05-03 06:00", "05-03 18:00", "6")))
+  }
+
+  for id in [april, may] {
+    posted = planner.send(Server.months.get(id)).trips
+    for trip in posted.filter(it => codes.has(it.code)) {
+      typed = TripDetails(trip)
+      _ = planner.post_call(Server.trips.update(id, trip.code, Edit.of(typed, typed)))
+      _ = planner.post_call(Server.trips.remove(id, Seen.of(trip)))
+      row = "{trip.code},{id}-25 06:00,{id}-25 18:00,6,ORD"
+      _ = planner.post_call(
+        Server.trip_import.add_all(id, "trip,report,release,flying,stops\n{row}")
+      )
+    }
+
+    _ = planner.post_call(Server.months.set_terms(id, Edit.of(terms(), terms("03-02 12:00"))))
+    _ = planner.post_call(Server.months.delete(id, Seen.of(posted.size)))
+  }
+
+  planner.send(Server.people.invite("Di", "Di@example.com", :pilot))
+  planner.send(Server.people.withdraw(id_of(planner, "Di")))
 }
 
 fn play_with_open_month(scene: fn()) {

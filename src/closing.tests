@@ -59,6 +59,18 @@ test "trips clash across the end of a month, whichever is awarded first" with sc
   })
 }
 
+test "two months that close at the same moment don't give a pilot trips that clash" with scenarios {
+  play(() => {
+    (planner, ann) = (open_april(), new_pilot("Ann"))
+    open_may(planner)
+    rank(ann, ["F6"])
+    rank(ann, ["M1"], may)
+    wait(61m)
+    both = verdicts(ann) + verdicts(ann, may)
+    expect both is [:granted, :overlaps(_)] | [:overlaps(_), :granted]
+  })
+}
+
 test "a bid that races the closing either counts or is refused" with scenarios {
   play(() => {
     (planner, ann) = (open_april(), new_pilot("Ann"))
