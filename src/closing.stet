@@ -28,6 +28,12 @@ export mutation close_now(
 
 // If the server was down at the deadline, this runs when it's back.
 pub fn close_when_due(edit db: State, edit tx: Tx, id: YearMonth) {
+  claim if (old db).months.row(id) is some(due)
+      and due.stage is :open
+      and due.deadline.at <= old tx.now {
+    db.months.row(id)?.stage is some(:awarded(_))
+  }
+
   if db.months.get(id) is some(month) and month.stage is :open and month.deadline.at <= tx.now {
     close(edit db, id, month)
     announce(edit tx, id, :awarded)

@@ -1,7 +1,7 @@
 // The order in which pilots are awarded their trips. Everyone may read it, and planners set it.
 import calls
 import server/backend { Staff, Tx, User }
-import ../share/ordering
+import ../share/ordering { RankChange }
 import ./account
 import ./roles { Role }
 import ./state { State }
@@ -22,6 +22,10 @@ export query my_standing(user: User, db: State) -> Standing? {
 // A move names a neighbor and not a position, so it still means the same on a list that another
 // planner has just changed.
 export mutation move(_: Staff, edit db: State, id: Text, before: Text?) {
+  // Only that pilot moves, and to just where they were put.
+  spec step = if before is some(next) { RankChange.move_before(next) } else { RankChange.move_last }
+  claim if succeeds { step.turns(old db.seniority, id, db.seniority) }
+
   if not db.seniority.has(id) or (before is some(next) and not db.seniority.has(next)) {
     fail calls.invalid("That pilot is no longer on the seniority list.")
   }
@@ -31,6 +35,10 @@ export mutation move(_: Staff, edit db: State, id: Text, before: Text?) {
 
 // Call this after changing an account, to keep just the pilots who aren't disabled on the list.
 pub fn follow_account(edit db: State, tx: Tx, id: Str) {
+  // Everyone else keeps their order, and someone who joins starts at the bottom.
+  claim RankChange.add.turns(old db.seniority, id, db.seniority)
+    or RankChange.remove.turns(old db.seniority, id, db.seniority)
+
   is_flying =
     tx.members.get(id) is some(member) and member.role == Role.pilot.rank() and not member.disabled
   if not is_flying {
