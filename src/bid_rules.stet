@@ -12,12 +12,29 @@ pub fn is_proper_bid(db: State, id: YearMonth, pilot: Str, stored: Private<Bid>)
   claim result == db.is_valid_bid(id, pilot, stored)
 
   bid = stored.read(private_rows.read_as(pilot)) else return false
-  is_posted = db.months.read(id, month => {
-    month.stage is not :draft
-      and bid.ranking.all(code => month.trips.any(trip => trip.code == code))
-  })
+  db.months.read(id, month => month.stage is not :draft and picks_from(month, bid.ranking)) == true
+}
 
-  is_posted == true and has_no_repeats(bid.ranking)
+pub fn has_proper_bids(db: State) -> Bool {
+  claim if result { db.has_valid_bids() }
+
+  db.bids.all().to_list().all(((key, stored)) => is_proper_bid(db, key.0, key.1, stored))
+}
+
+// This runs at each change to a bid, so it crosses trips off a set and doesn't compare each pair.
+fn picks_from(month: Month, ranking: [Text]) -> Bool {
+  claim result == (has_no_repeats(ranking) and every code in ranking { month.posts(code) })
+
+  var unpicked = Set.of(month.trips.map(trip => trip.code))
+  for i, code in ranking {
+    invariant every other: Text {
+      unpicked.has(other) == (month.posts(other) and not ranking[..i].has(other))
+    }
+
+    if not unpicked.swap_remove(code) { return false }
+  }
+
+  true
 }
 
 // The award is proved to be fair for what it's given. This checks that it was given the saved bids

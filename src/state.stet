@@ -16,7 +16,7 @@ import ../share/ordering { has_no_repeats }
 import ../share/trip { Trip, with_codes }
 import ./awarding { Bidder, award, is_answered }
 import ./base { Base }
-import ./bid_rules { comes_with_award, is_award_of_bids, is_proper_bid }
+import ./bid_rules { comes_with_award, has_proper_bids, is_award_of_bids, is_proper_bid }
 import ./month_rules {
   gives_each_trip_once, has_legal_schedules, has_proper_trips, is_award_at_deadline,
   keeps_posted_trips,
@@ -234,11 +234,13 @@ pub State is saved_state.Stored {
         true
       }),
     )
-    proved require if before.is_valid() and checks.have_passed() {
-      every key: (YearMonth, Text) {
-        if after.bids.row(key) is some(stored) { after.is_valid_bid(key.0, key.1, stored) }
-      }
-    }
+
+    // A start tests every bid above too, but the proof can only follow this walk.
+    checks.guard_rule(
+      "the bids that a release starts with are proper",
+      before.bids.size() > 0 or has_proper_bids(after),
+    )
+    proved require if before.is_valid() and checks.have_passed() { after.has_valid_bids() }
 
     // Whatever is added to `is_valid` needs a guard above.
     proved require if before.is_valid() and checks.have_passed() { after.is_valid() }

@@ -27,7 +27,7 @@ pub spec fn Month.is_valid(self, id: YearMonth) -> Bool {
     }
 }
 
-spec fn State.has_valid_bids(self) -> Bool {
+pub spec fn State.has_valid_bids(self) -> Bool {
   every key: (YearMonth, Text) {
     if @bids.row(key) is some(stored) { @is_valid_bid(key.0, key.1, stored) }
   }
