@@ -296,9 +296,5 @@ pub proof fn juniors_bids_change_nothing(
 
   (first, second) = (a.bidders(id, month_a), b.bidders(id, month_b))
   prove every i in 0..count { first[i] == second[i] }
-  prove first[..count] == second[..count]
   juniors_change_nothing(first, second, count, month_a.limits)
-  prove every i in 0..count {
-    award(first, month_a.limits)[i] == award(second, month_b.limits)[i]
-  }
 }

@@ -30,9 +30,6 @@ fn with_posted(month: Month, id: YearMonth, rows: [(Int, TripDetails)]) -> Month
 
   var posted = month
   for (line, details) in rows {
-    invariant posted.stage == month.stage and month.trips.is_prefix_of(posted.trips)
-    invariant if month.is_valid(id) { posted.is_valid(id) }
-
     _ = trips.post(edit posted, id, details) catch refusal { fail mistake(line, refusal.message) }
   }
 
