@@ -97,19 +97,19 @@ pub spec fn is_legal(trips: [Trip], nearby: [Trip], limits: Limits) -> Bool {
 spec fn Turn.is_true(self, verdict: Verdict, wish: Trip, held: [Trip]) -> Bool {
   rest = @limits.min_rest_hours
   total = held.sum(own => own.flying_minutes) + wish.flying_minutes
+  fits = not wish.is_withdrawn
+    and (every other in held { are_apart(wish, other, rest) })
+    and (every other in @nearby { are_apart(wish, other, rest) })
+    and total <= @limits.max_flying_hours * 60
   match verdict {
-    :granted => not wish.is_withdrawn
-      and (every other in held { are_apart(wish, other, rest) })
-      and (every other in @nearby { are_apart(wish, other, rest) })
-      and total <= @limits.max_flying_hours * 60
-      and not @taken.has(wish.code)
+    :granted => fits and not @taken.has(wish.code)
     :withdrawn => wish.is_withdrawn
     :overlaps(other) => (held.has(other) or @nearby.has(other)) and not are_apart(wish, other, 0)
     :too_little_rest(other) => (held.has(other) or @nearby.has(other))
       and are_apart(wish, other, 0)
       and not are_apart(wish, other, rest)
     :over_maximum(minutes) => minutes == total and total > @limits.max_flying_hours * 60
-    :taken_by_senior => @taken.has(wish.code)
+    :taken_by_senior => fits and @taken.has(wish.code)
   }
 }
 
