@@ -98,6 +98,12 @@ fn expect_whole_reasons(tab: BrowserTab, count: Int) {
     boxes = tab.bounding_boxes(css(".reason"))
     expect boxes.size == count
     expect boxes.all(box => box.x >= 0.0 and box.x + box.width <= F64(width))
+
+    // A box that's cut off at the bottom has less room than even narrow letters need.
+    for i, reason in tab.texts(css(".reason")) {
+      expect boxes[i].width * boxes[i].height >= 80.0 * F64(reason.char_count())
+    }
+
     expect not tab.overflows_horizontally(css(".wish, .wish *"))
   }
 }
