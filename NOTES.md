@@ -30,6 +30,8 @@ Bids:
 
 - Nobody else sees how I ranked the trips, or which of my wishes were refused.
 - Nobody else changes my bid, and it can't change once bidding has closed.
+- My bid ranks only that month's posted trips, each just once. Adding, removing or moving one wish
+  leaves my others in their order.
 - A trip that I bid for is the trip that I get. Once bidding opens, a posted trip can't be edited,
   though the planner may add a trip or withdraw one.
 
@@ -37,7 +39,7 @@ Schedules:
 
 - A junior pilot's bid never changes what I get.
 - I get each wish that still fits, in the order that I ranked them, and nothing that I didn't ask for.
-- I'm given a true reason for every wish that was refused.
+- I'm given a true reason for every wish that was refused, and I can read all of it on any screen.
 - No trip goes to two pilots.
 - None of my trips overlap, and I have the minimum rest between them, across the end of a month too.
 - I never have more than the month's maximum of flying.

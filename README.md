@@ -15,31 +15,54 @@ Open http://127.0.0.1:8080, sign in, invite your pilots under People, and set up
 
 ## What's proved
 
-For any trips, limits and bids that the award is given (share/fitting.stet and src/awarding.stet):
+Of every award that the server can save, at the deadline or early (src/promises.stet):
 
-- A junior pilot's bid changes neither the trips nor the reasons that a senior gets in that month.
+- The schedules and the reasons are the award of the saved bids, in the seniority order of that moment, and each is saved for its own pilot.
+- A pilot gets an answer for each trip that they ranked, in their order, and flies just those that were granted. A wish is granted if it fits with those granted above it, and no senior got it. Otherwise it has a reason that's true, which only mentions a senior if the trip would have fitted.
 - No trip goes to two pilots.
-- No schedule has overlapping trips, too little rest or too much flying. Overlaps and rest count the trips that the pilot is given as having in the months on either side.
-- Each wish is answered in the pilot's order. It's granted if it fits with those granted above it, and otherwise has a reason that's true. Nobody gets a trip that they didn't ask for.
+- No schedule has overlapping trips, too little rest or too much flying. Overlaps and rest count the pilot's trips in every other month. The code only looks at the months on either side, and the proof that this is enough fails if the longest trip or the longest rest is raised too far (src/neighbors.stet).
+- A junior pilot's bid changes neither the trips nor the reasons that are saved for a senior in that month (src/privacy.stet).
 
-For every change that the server can save (src/state.stet):
+Of every change that the server can save (src/state.stet and src/validity.stet):
 
-- Only its pilot can change a bid, and only while bidding is open and the deadline hasn't come.
-- Only a planner can change the seniority list or a month, apart from the award at the deadline.
+- Only its pilot can change a bid, and only while bidding is open and the deadline hasn't come. A bid ranks only that month's posted trips, each just once.
+- Only a planner can change the seniority list, someone else's name or a month, apart from the award at the deadline. Nobody is on that list twice.
+- A month's trips report in it, last up to 14 days and have different numbers. Once bidding opens, a posted trip can only be withdrawn.
 - An award, and the reasons that are saved with it, never change.
 
-The compiler also checks that bids and refusals are opened in just two functions. One is proved to open only the given user's own, and the other is private to the closing.
+Of single calls:
 
-## What's checked at each save
+- A pilot on the seniority list can change their bid in time for any posted trip, apart from adding a withdrawn one. That wish ends up where they put it, and their other wishes all stay, in the same order. A move on the seniority list leaves the other pilots in order too.
+- A pilot who asks for their schedule is sent the answers that were saved for them.
+- When the closing job runs on a month that's due, it awards it.
 
-These aren't proved of the whole server, but a change that breaks one isn't saved: an award is legal beside all the other months and gives each trip once, a trip that's open to bids can only be withdrawn, and nobody is on the seniority list twice.
+That bids stay secret (src/privacy.stet):
+
+- What a query about months, bids, schedules, seniority or your own name sends you, even as a refusal, doesn't depend on anyone else's saved bid or reasons. A planner is only told who has bid.
+- Nor does the reply to a change of your own bid, or to a planner's change to a month, a trip, the seniority list or an existing account, including an import. What those save doesn't either. The reply to closing early depends only on who has bid.
+- The compiler checks that bids and reasons are opened only for their own pilot, by the closing, and by the store's checks.
+
+Where the proofs stop:
+
+- They trust Stet's libraries, such as the store, and that sign-in found the right person. They're about calls that return, so they don't rule out a panic, or running out of memory.
+- They take a trip's times as they were saved. Reading those from what the planner typed, in the base's time zone, is only tested.
+- The proofs of secrecy cover the exports that src/privacy.stet lists, and not one that's added later, or mail, or how long a reply takes.
+- Closing is meant to give something away. A schedule shows the planner which wishes were granted, and a refusal may tell a junior that some senior got a trip. Whoever runs the server can read its files.
+
+## What's checked at run time
+
+The store also checks each of the rules about every change as it saves, and that an award is the award of the saved bids. A separate check, which shares no code with the award, refuses one that isn't legal beside all the other months or gives a trip twice. That these checks refuse a bad change is tested. That the separate one accepts a good award is only tested too.
+
+A new release checks the saved trips, bids and seniority list before it starts. It doesn't check again the awards that an earlier release made, beyond that their trips were posted.
 
 ## What's only tested
 
-- Gathering the bids, the seniority order and the neighboring months' trips for the award, and saving each result for the right pilot.
-- That no reply gives a bid away. The tests play a scene twice with different bids, and compare what the others are sent. A schedule does show the planner which wishes were granted, and whoever runs the server can read its files.
-- Closing at the deadline, and what happens with races, crashes, lost replies and stale screens.
-- Time zones, the import, the mail, the downloads, and all that the page shows, including the wording of a reason.
+- The way from a request to an export and back. A test compares bids and their award with a plain model, through the whole server.
+- That the list of people, invitations and sign-in give no bid away. The tests play a scene twice with different bids, and compare what the others are sent by every route, including a planner's edits and imports. Mail is only compared with its expected wording.
+- Who may call what, that pilots can't see a draft, and that the seniority list has just the pilots who aren't disabled.
+- That the closing job runs at the deadline, and what happens with races, crashes, lost replies and stale screens.
+- The planner's list of uncovered trips, and of who has room for them.
+- Time zones, the import, the mail, the downloads, and all that the page shows. That includes the wording of a reason, and that it can be read whole on screens from 320 to 1,280 pixels wide.
 
 ## The page's parts
 

@@ -19,8 +19,8 @@ import ./privacy
 import ./routes
 import ./state { database }
 
-// A bid and its outcome are only read for their own pilot, to award the month, and by
-// the store's checks, which only say whether a change may be saved.
+// A bid and its outcome are only read for their own pilot, to award the month, and by the store's
+// checks, which only say whether a change may be saved.
 claim never uses private_rows.read_as except [
   access.own,
   closing.sealed_ranking,

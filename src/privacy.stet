@@ -1,5 +1,5 @@
-// Proves that no query or change gives a bid away. Nothing calls this code, and `stet prove` proves
-// it.
+// Proves that the exports that are called here give no bid away, so add each new one. Nothing calls
+// this code, and `stet prove` proves it.
 import calls { Edit, Seen }
 import time { YearMonth }
 import server/backend { Now, Staff, Tx, User }
@@ -54,7 +54,7 @@ inline fn replies_alike<T, E>(a: State, b: State, ask: fn(State) -> T fails E) -
   proof_only(identical(first, second))
 }
 
-// Every query that reads the saved data. Add a case for each new one.
+// Every query that takes the saved data.
 pub type UsersQuery =
   | me
   | my_bid
