@@ -42,7 +42,7 @@ test "only a planner can tell what a member's email address is" with scenarios {
   })
 }
 
-// Closing is meant to show the planner the schedules. The next two tests go on from there.
+// Closing is meant to show the planner the schedules. The next tests go on from there.
 test "neither another pilot nor the planner can tell what a pilot has bid" with scenarios {
   set_time_limit(5m)
   two_worlds.run(
@@ -95,6 +95,25 @@ test "after the award, nobody else can tell which wish was refused" with scenari
     expect planner.send(Server.roster.get(april)) is not none
     for code in ["B2", "C3"] { _ = planner.post_call(Server.trips.withdraw(april, code)) }
     try_planners_changes(planner, ["B2", "C3"])
+  })
+}
+
+test "after the award, nobody else can tell which of a pilot's trips they ranked first"
+    with scenarios {
+  set_time_limit(5m)
+  two_worlds.run(play, worlds => {
+    (planner, ann, bo) = (open_april(), new_pilot("Ann"), new_pilot("Bo"))
+    rank(ann, ["B2", "E5", "F6"])
+    _ = worlds.secretly_either(
+      owner: ann,
+      outsiders: [planner, bo],
+      () => ann.post_call(Server.bids.change(april, "B2", :move_last)),
+      () => ann.post_call(Server.bids.change(april, "F6", :move_before("E5"))),
+    )
+    close_bidding(planner)
+    expect bo.send(Server.schedules.mine(april)) is not none
+    expect planner.send(Server.roster.get(april)) is not none
+    try_planners_changes(planner, ["B2", "F6"])
   })
 }
 

@@ -3,6 +3,7 @@
 import calls { Edit, Seen }
 import time { YearMonth }
 import server/backend { Now, Staff, Tx, User }
+import ../share/fitting { granted }
 import ../share/ordering { RankChange }
 import ../share/trip { Trip, TripDetails }
 import ./account
@@ -16,7 +17,7 @@ import ./roles { Role }
 import ./roster
 import ./schedules
 import ./seniority
-import ./state { Month, State }
+import ./state { Month, Schedule, State }
 import ./trip_import
 import ./trips
 
@@ -262,6 +263,31 @@ pub fn PlannersCall.close_now(self, seen: Seen<Turnout>) -> Holds fails nothing 
   second =
     run(copy @b, copy @tx, (db, tx) => closing.close_now(@staff, @now, edit db, edit tx, @id, seen))
   proof_only(identical(first.reply, second.reply))
+}
+
+// A schedule isn't private, so it may only say which trips its pilot got. Whatever the two bids were,
+// if they win the same trips, the same schedule is saved. `State.rules` proves `keeps_promises` of
+// every award.
+pub proof fn schedules_hide_rankings(
+  a: State,
+  b: State,
+  after_a: State,
+  after_b: State,
+  id: YearMonth,
+  month_a: Month,
+  month_b: Month,
+  first: Schedule,
+  second: Schedule,
+) {
+  require after_a.keeps_promises(a, id, month_a) and after_b.keeps_promises(b, id, month_b)
+  require month_a.stage is :awarded(in_a) and in_a.has(first)
+  require month_b.stage is :awarded(in_b) and in_b.has(second)
+  require first.pilot == second.pilot and is_permutation(
+    granted(after_a.decisions(id, first.pilot)),
+    granted(after_b.decisions(id, second.pilot)),
+  )
+
+  claim first == second
 }
 
 // If the top `count` pilots' saved bids are the same, so are the trips and reasons that are saved
