@@ -45,6 +45,13 @@ pub fn with_codes(trips: [Trip], codes: [Text]) -> List<Trip> {
   codes.filter_map(code => trips.first_where(trip => trip.code == code))
 }
 
+pub fn in_flying_order(trips: [Trip]) -> List<Trip> {
+  claim is_permutation(result, trips)
+  claim every i in 1..result.size { result[i - 1].report.at <= result[i].report.at }
+
+  trips.sorted_by(trip => trip.report.at)
+}
+
 pub fn total_flying(trips: [Trip]) -> Int { trips.sum(trip => trip.flying_minutes) }
 
 pub fn days_off(month: time.YearMonth, trips: [Trip]) -> Int {

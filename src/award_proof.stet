@@ -24,7 +24,7 @@ pub proof fn award_keeps_promises(
     and every i, mine in schedules {
       before.is_bidder(bidders[i], id, month, mine.pilot)
         and after.decisions(id, mine.pilot) == results[i]
-        and mine.trips == granted(results[i])
+        and mine.trips == in_flying_order(granted(results[i]))
     }
 
   claim after.keeps_promises(before, id, month)
@@ -51,8 +51,16 @@ pub proof fn award_keeps_promises(
   }
 
   prove every i, mine in all { before.is_safe_to_fly(id, month.limits, mine) } by {
+    is_legal_in_any_order(mine.trips, granted(results[i]), bidders[i].nearby, month.limits)
     neighbors_are_enough(before, id, month.limits, mine, bidders[i].nearby)
   }
+}
+
+proof fn is_legal_in_any_order(reordered: [Trip], trips: [Trip], nearby: [Trip], limits: Limits) {
+  require is_permutation(reordered, trips) and is_legal(trips, nearby, limits)
+  claim is_legal(reordered, nearby, limits)
+
+  permutation_all_pairs(reordered, trips, (a, b) => are_apart(a, b, limits.min_rest_hours))
 }
 
 proof fn reasons_are_true(
@@ -68,7 +76,7 @@ proof fn reasons_are_true(
   require db.is_all_nearby(bidder.nearby, id, pilot)
     and is_answered(theirs, bidder, limits, decisions)
   require seniors.size == theirs.size
-    and every i, senior in seniors { senior.trips == granted(theirs[i]) }
+    and every i, senior in seniors { is_permutation(senior.trips, granted(theirs[i])) }
   claim db.has_true_reasons(id, limits, seniors, pilot, decisions)
 }
 

@@ -4,7 +4,7 @@ import time { YearMonth }
 import server/private_rows { Private }
 import ../share/fitting { granted }
 import ../share/ordering { has_no_repeats }
-import ../share/trip { with_codes }
+import ../share/trip { in_flying_order, with_codes }
 import ./awarding { Bidder, award }
 import ./state { Bid, Month, Outcome, Schedule, State }
 
@@ -51,7 +51,10 @@ pub fn is_award_of_bids(before: State, after: State, id: YearMonth, month: Month
 
   for i, decisions in award(bidders, month.limits) {
     pilot = before.seniority[i]
-    if schedules[i] != Schedule { pilot, trips: granted(decisions) } { return false }
+    if schedules[i] != Schedule { pilot, trips: in_flying_order(granted(decisions)) } {
+      return false
+    }
+
     if after.outcomes.get((id, pilot)) != Private(pilot, Outcome { decisions }) { return false }
   }
 

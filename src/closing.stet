@@ -4,7 +4,7 @@ import time { YearMonth }
 import server/backend { Now, Staff, Tx }
 import server/private_rows { Private }
 import ../share/fitting { granted }
-import ../share/trip { with_codes }
+import ../share/trip { in_flying_order, with_codes }
 import ./access
 import ./announcements { announce }
 import ./awarding { Bidder, award }
@@ -65,7 +65,7 @@ fn close(edit db: State, id: YearMonth, month: Month) {
   var schedules = List<Schedule>()
   for i, decisions in results {
     invariant schedules.size == i and every j in 0..i {
-      schedules[j].pilot == pilots[j] and schedules[j].trips == granted(results[j])
+      schedules[j].pilot == pilots[j] and schedules[j].trips == in_flying_order(granted(results[j]))
     }
 
     invariant every j in 0..i {
@@ -78,7 +78,7 @@ fn close(edit db: State, id: YearMonth, month: Month) {
       }
     }
 
-    schedules.push(Schedule { pilot: pilots[i], trips: granted(decisions) })
+    schedules.push(Schedule { pilot: pilots[i], trips: in_flying_order(granted(decisions)) })
     db.outcomes.insert((id, pilots[i]), Private(pilots[i], Outcome { decisions }))
   }
 

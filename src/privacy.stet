@@ -265,9 +265,9 @@ pub fn PlannersCall.close_now(self, seen: Seen<Turnout>) -> Holds fails nothing 
   proof_only(identical(first.reply, second.reply))
 }
 
-// A schedule isn't private, so it may only say which trips its pilot got. Whatever the two bids were,
-// if they win the same trips, the same schedule is saved. `State.rules` proves `keeps_promises` of
-// every award.
+// A schedule isn't private, so it may only say which trips its pilot got. Whatever the two bids
+// were, if they win the same trips, the same schedule is saved. `State.rules` proves
+// `keeps_promises` of every award.
 pub proof fn schedules_hide_rankings(
   a: State,
   b: State,
@@ -282,12 +282,15 @@ pub proof fn schedules_hide_rankings(
   require after_a.keeps_promises(a, id, month_a) and after_b.keeps_promises(b, id, month_b)
   require month_a.stage is :awarded(in_a) and in_a.has(first)
   require month_b.stage is :awarded(in_b) and in_b.has(second)
-  require first.pilot == second.pilot and is_permutation(
-    granted(after_a.decisions(id, first.pilot)),
-    granted(after_b.decisions(id, second.pilot)),
-  )
+  require first.pilot == second.pilot
+    and is_permutation(
+      granted(after_a.decisions(id, first.pilot)),
+      granted(after_b.decisions(id, second.pilot)),
+    )
 
   claim first == second
+
+  permutation_sorted(first.trips, second.trips, (x, y) => x.report.at < y.report.at)
 }
 
 // If the top `count` pilots' saved bids are the same, so are the trips and reasons that are saved

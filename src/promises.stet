@@ -11,7 +11,7 @@ pub spec fn State.has_award_of(self, before: State, id: YearMonth, month: Month)
     and schedules.size == pilots.size
     and every i in 0..pilots.size {
       schedules[i].pilot == pilots[i]
-        and schedules[i].trips == granted(results[i])
+        and schedules[i].trips == in_flying_order(granted(results[i]))
         and @outcomes.row((id, pilots[i])) == Private(pilots[i], Outcome { decisions: results[i] })
     }
 }
@@ -43,7 +43,7 @@ pub spec fn State.keeps_promises(self, before: State, id: YearMonth, month: Mont
 }
 
 // I get an answer for each trip that I ranked, as it was posted and in my order, and I fly just
-// those that were granted.
+// those that were granted. My schedule lists them by date.
 spec fn State.answers_bid(
   self,
   before: State,
@@ -54,7 +54,8 @@ spec fn State.answers_bid(
   decisions = @decisions(id, mine.pilot)
   decisions.map(decision => decision.trip.code) == before.ranking(id, mine.pilot)
     and (every decision in decisions { month.trips.has(decision.trip) })
-    and mine.trips == granted(decisions)
+    and is_permutation(mine.trips, granted(decisions))
+    and every i in 1..mine.trips.size { mine.trips[i - 1].report.at <= mine.trips[i].report.at }
 }
 
 // Each answer is true, given my other months and the trips that my seniors were really given.

@@ -8,7 +8,7 @@ import ./people { invited }
 
 type Pilot = ann | bo | cy
 
-// These are trips of `open_april`, whose maximum is 1,800 minutes.
+// These are trips of `open_april` in order of date. Its maximum is 1,800 minutes.
 table Wish | code: Str | minutes: Int {
   a1       | "A1"      | 840
   b2       | "B2"      | 540
@@ -125,7 +125,8 @@ test "bids and their award agree with a plain model" (steps: Steps) with scenari
       sent = pilots[Int(pilot)].0.send(Server.schedules.mine(april))?.decisions else []
       expect sent.map(it => "{it.trip.code} {in_a_word(it.verdict)}") == answers
       expect roster.lines[place].name == pilot.name
-      expect roster.lines[place].trips.map(trip => trip.code) == held.map(wish => Text(wish.code))
+      by_date = Wish.all.filter(wish => held.has(wish)).map(wish => Text(wish.code))
+      expect roster.lines[place].trips.map(trip => trip.code) == by_date
       taken += held
     }
 

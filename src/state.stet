@@ -13,7 +13,7 @@ import ../share/base_time { BaseTime }
 import ../share/fitting { Decision, Turn, are_apart, granted, is_legal }
 import ../share/limits { Limits }
 import ../share/ordering { has_no_repeats }
-import ../share/trip { Trip, with_codes }
+import ../share/trip { Trip, in_flying_order, with_codes }
 import ./awarding { Bidder, award, is_answered }
 import ./base { Base }
 import ./bid_rules { comes_with_award, has_proper_bids, is_award_of_bids, is_proper_bid }
@@ -28,7 +28,20 @@ import ./roles { Role }
 pub type UserName = Text
   where not it.is_blank() and it.char_count() <= 100, "Enter a name of up to 100 characters."
 
+// Planners see this, so its trips are in the order that they're flown, and not as they were ranked.
 pub data Schedule { pilot: Text, trips: List<Trip> }
+
+pub Schedule is store.Row {
+  version = 2
+
+  fn upgrade(take old: RankedSchedule) -> Schedule {
+    Schedule { pilot: old.pilot, trips: in_flying_order(old.trips) }
+  }
+}
+
+// The first version had the pilot's favorite first.
+data RankedSchedule { pilot: Text, trips: List<Trip> }
+pub RankedSchedule is store.Row
 
 // An award has a schedule for each pilot, in the order of their seniority at the time.
 pub type Stage = draft | open | awarded(List<Schedule>)

@@ -205,6 +205,17 @@ test "schedules and reasons come from the bids, in order of seniority" {
   expect try_edit("pat", db, after => save_outcome(edit after, "ann", [won])) == rule
 }
 
+test "a schedule can't be saved in the order that it was ranked" {
+  rule = "schedules and reasons come from the bids, in order of seniority"
+  early = sample_trip("A1", "04-01 06:00", "04-02 18:00")
+  late = sample_trip("B2", "04-08 06:00", "04-09 18:00")
+  expect try_award([("ann", [late, early])], with_posted([early, late])) == rule
+
+  // One that an earlier release saved so is put in order as it's read.
+  expect Schedule.upgrade(RankedSchedule { pilot: "ann", trips: [late, early] })
+    == Schedule { pilot: "ann", trips: [early, late] }
+}
+
 fn try_bid(user_id: Str, before: State, owner: Str = "ann", ranking: List<Text> = ["A1"]) -> Text {
   try_edit(user_id, before, db => db.bids.put((april, "ann"), Private(owner, Bid { ranking })))
 }

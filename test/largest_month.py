@@ -82,7 +82,7 @@ def expected_schedules(trips, bids):
             if code in free and is_rested and flying <= TERMS["max_flying_hours"]:
                 free.remove(code)
                 held.append(code)
-        yield held
+        yield sorted(held, key=trips.get)
 
 
 def place_bid(pilot, bid):

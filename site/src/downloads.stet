@@ -57,7 +57,7 @@ fn roster_sheet(roster: Roster) -> Text {
   var sheet = csv.Writer.for_people(',')
   sheet.write_row(sheet_columns + ["pilot"])
   for line in roster.lines {
-    for trip in line.trips.sorted_by(it => it.report.at) { sheet.write_row(cells(trip, line.name)) }
+    for trip in line.trips { sheet.write_row(cells(trip, line.name)) }
   }
 
   for left in roster.uncovered { sheet.write_row(cells(left.trip, "")) }
