@@ -13,6 +13,7 @@ test "a mistake names its line, and keeps the whole file out" with scenarios {
     for (line, message) in [
       (good_line, "This month already has a trip A1."),
       ("B2,4/1/27 6:00,2027-04-02 18:00,9,ORD", "Write the report in the form 2027-04-01 06:00."),
+      ("B2,2027-04-01 06:00,2027-04-03,9,ORD", "Write the release in the form 2027-04-01 06:00."),
       ("B2,2027-04-01 06:00", "Its cells don't match the headings."),
     ] {
       expect planner.send(Server.trip_import.add_all(april, "{headings}{good_line}{line}")) fails e
