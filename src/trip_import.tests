@@ -1,4 +1,5 @@
 import test_tabs { css }
+import time
 import server/scenarios
 import ./fixtures { april, plan_april }
 import ./main { play }
@@ -32,6 +33,27 @@ test "columns may come in any order, with any usual separator" {
   sheet = "\u{feff}Stops,Trip,Note,Report,Release,Flying\r\n,,,,,\r\nORD, A1 ,x,2027-04-01 06:00,2027-04-02 18:00,9:30\r\n"
   rows = read_rows(sheet.replace(",", each(",", ";", "\t")))
   expect rows == [(3, read_rows("{headings}{good_line}")[0].1)]
+}
+
+test "a time is read as it was meant or refused, however much of it is missing" (
+  date: time.Date,
+  hour: u8,
+  minute: u8,
+) {
+  clock = "{(hour % 24).zero_pad(2)}:{(minute % 60).zero_pad(2)}"
+  meant = zone.LocalTime.read("{date}T{clock}") else panic("that's a time")
+  for whole in ["{date} {clock}", "{date}T{clock}", "{date} {clock}:00"] {
+    for size in 0..=whole.size {
+      for cells in ["{whole[..size]},{whole}", "{whole},{whole[..size]}"] {
+        rows = read_rows("{headings}A1,{cells},9,ORD") catch _ {
+          expect size < whole.size
+          continue
+        }
+
+        expect rows[0].1.report == meant and rows[0].1.release == meant
+      }
+    }
+  }
 }
 
 test "a planner is told of a bad file, and can import the template" with scenarios, test_tabs {
