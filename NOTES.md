@@ -65,4 +65,5 @@ Schedules:
 - Pilots are mailed when bidding opens, when its deadline or limits change, and at the award, but not
   when a trip is added or withdrawn. Planners are mailed at the award.
 - A month has up to 1,000 trips, and a trip lasts up to 14 days. An import with one mistake adds none.
+- An imported report or release needs its hours and minutes. A date by itself is a mistake.
 - When the clocks change, a time that they repeat means the first, and one that they skip moves on.

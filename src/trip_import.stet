@@ -69,8 +69,11 @@ fn cell(reader: csv.Reader, column: Str) -> Text {
 }
 
 fn time_cell(reader: csv.Reader, column: Str) -> zone.LocalTime {
-  zone.LocalTime.read(cell(reader, column).replace(" ", "T"))
-    else fail mistake(reader.line, "Write the {column} in the form 2027-04-01 06:00.")
+  typed = cell(reader, column)
+
+  // `read` would take a date by itself to mean midnight.
+  if typed.has(':') and zone.LocalTime.read(typed.replace(" ", "T")) is some(local) { return local }
+  fail mistake(reader.line, "Write the {column} in the form 2027-04-01 06:00.")
 }
 
 fn mistake(line: Int, message: Str) -> calls.CallError {
