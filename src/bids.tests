@@ -1,7 +1,9 @@
 import tasks
 import test_tabs { css }
 import server/scenarios { TestClient, anonymous, kill, start, wait }
-import ./fixtures { april, move_up, open_april, plan_april, rank }
+import ./fixtures {
+  april, close_bidding, details, may, move_up, open_april, open_may, plan_april, rank,
+}
 import ./main { play }
 import ./people { new_pilot }
 import ./trips
@@ -82,6 +84,26 @@ test "a pilot ranks trips, and sees which would fit" with scenarios, test_tabs {
       == ["C3 8:15 Fits", "A1 14:00 Backup", "D4 16:00 Fits", "E5 5:45 Fits"]
     expect tab.has_text(css(".reason"), "11:30 of rest before C3")
     expect ranking_of(bo) == ["C3", "A1", "D4", "E5"]
+  })
+}
+
+test "a wish that can never be granted isn't called a backup" with scenarios, test_tabs {
+  play(() => {
+    (planner, ann) = (open_april(), new_pilot("Ann"))
+    open_may(planner)
+    planner.send(Server.trips.add(may, details("M4", "05-03 12:00", "05-04 18:00", "6")))
+    planner.send(Server.trips.add(may, details("M5", "05-04 12:00", "05-14 18:00", "31")))
+    rank(ann, ["F6"])
+    close_bidding(planner)
+
+    // M2 and M5 both overlap M4, and would be refused even if a senior took it.
+    rank(ann, ["M4", "M2", "M5"], may)
+    tab = ann.open_tab("/months/2027-05")
+    expect tab.texts(css(".wish .badge")) == ["Fits", "Ruled out", "Ruled out"]
+    expect tab.texts(css(".reason")) == [
+      "Leaves only 10:00 of rest after your April trip F6. You need 12:00.",
+      "Would bring your flying to 31:00, over the maximum of 30:00.",
+    ]
   })
 }
 
