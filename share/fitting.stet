@@ -63,6 +63,18 @@ pub fn Turn.decide(self, wishes: [Trip]) -> List<Decision> {
   decisions
 }
 
+// Whether a wish will be refused whatever the seniors take, and wherever it's ranked.
+pub fn Turn.rules_out(self, decision: Decision) -> Bool {
+  claim result == (decision.trip.is_withdrawn or not is_legal([decision.trip], @nearby, @limits))
+
+  match decision.verdict {
+    :withdrawn => true
+    :overlaps(other) | :too_little_rest(other) => other.month() != decision.trip.month()
+    :over_maximum(_) => decision.trip.flying_minutes > @limits.max_flying_hours * 60
+    :granted | :taken_by_senior => false
+  }
+}
+
 pub fn granted(decisions: [Decision]) -> List<Trip> {
   // The claims and the code both call this, so only this claim would notice a mistake in it.
   claim every wish: Trip {

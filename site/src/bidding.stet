@@ -3,7 +3,6 @@ import icons { Icon }
 import extra/sortable { Sortable }
 import widgets/tabs
 import ../../share/fitting { Decision, Turn, granted }
-import ../../share/limits { Limits }
 import ../../share/trip { Trip, to_be_flown, with_codes }
 import ../../src/bids
 import ../../src/months { Posting }
@@ -69,12 +68,12 @@ pub view Bidding(
         <Calendar class="compact" month={month.id} trips={@that_fit} nearby={nearby}/>
         <small class="muted">"Your month, if no senior pilot takes these trips."</small>
       </div>
-      <Ranking month={month} preview={@preview}/>
+      <Ranking month={month} turn={@turn} preview={@preview}/>
     </aside>
   </tabs.Panel>
 }
 
-view Ranking(month: Posting, preview: [Decision]) {
+view Ranking(month: Posting, turn: Turn, preview: [Decision]) {
   if preview.is_empty() {
     <p class="empty">
       "Add the trips you want, best first. You'll only be awarded trips that you rank."
@@ -103,7 +102,7 @@ view Ranking(month: Posting, preview: [Decision]) {
         decision={decision}
         limits={month.limits}
       >
-        <Prospect decision={decision} limits={month.limits}/>
+        <Prospect decision={decision} turn={turn}/>
       </WishLine>
       <button
         class="ghost icon small"
@@ -116,17 +115,10 @@ view Ranking(month: Posting, preview: [Decision]) {
   </Sortable>
 }
 
-view Prospect(decision: Decision, limits: Limits) {
-  live is_ruled_out = match decision.verdict {
-    :withdrawn => true
-    :overlaps(other) | :too_little_rest(other) => other.month() != decision.trip.month()
-    :over_maximum(_) => decision.trip.flying_minutes > limits.max_flying_hours * 60
-    :granted | :taken_by_senior => false
-  }
-
+view Prospect(decision: Decision, turn: Turn) {
   if decision.verdict is :granted {
     <span class="badge success">"Fits"</span>
-  } else if @is_ruled_out {
+  } else if turn.rules_out(decision) {
     <span class="badge danger">"Ruled out"</span>
   } else {
     <span class="badge">"Backup"</span>
