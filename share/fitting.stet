@@ -63,16 +63,13 @@ pub fn Turn.decide(self, wishes: [Trip]) -> List<Decision> {
   decisions
 }
 
-// Whether a wish will be refused whatever the seniors take, and wherever it's ranked.
-pub fn Turn.rules_out(self, decision: Decision) -> Bool {
-  claim result == (decision.trip.is_withdrawn or not is_legal([decision.trip], @nearby, @limits))
+// The reason why a wish will be refused whatever the seniors take, and wherever it's ranked.
+pub fn Turn.ruled_out_by(self, wish: Trip) -> Verdict? {
+  claim (result is none) == (not wish.is_withdrawn and is_legal([wish], @nearby, @limits))
+  claim if result is some(verdict) { @is_true(verdict, wish, []) }
 
-  match decision.verdict {
-    :withdrawn => true
-    :overlaps(other) | :too_little_rest(other) => other.month() != decision.trip.month()
-    :over_maximum(_) => decision.trip.flying_minutes > @limits.max_flying_hours * 60
-    :granted | :taken_by_senior => false
-  }
+  verdict = @judge(wish, [])
+  if verdict is :granted | :taken_by_senior { none } else { verdict }
 }
 
 pub fn granted(decisions: [Decision]) -> List<Trip> {

@@ -97,13 +97,7 @@ view Ranking(month: Posting, turn: Turn, preview: [Decision]) {
   >
     view row(decision) {
       code = decision.trip.code
-      <WishLine
-        rank={(preview.find(decision) else 0) + 1}
-        decision={decision}
-        limits={month.limits}
-      >
-        <Prospect decision={decision} turn={turn}/>
-      </WishLine>
+      <Prospect rank={(preview.find(decision) else 0) + 1} decision={decision} turn={turn}/>
       <button
         class="ghost icon small"
         aria-label="Remove {code}"
@@ -115,12 +109,18 @@ view Ranking(month: Posting, turn: Turn, preview: [Decision]) {
   </Sortable>
 }
 
-view Prospect(decision: Decision, turn: Turn) {
-  if decision.verdict is :granted {
-    <span class="badge success">"Fits"</span>
-  } else if turn.rules_out(decision) {
-    <span class="badge danger">"Ruled out"</span>
-  } else {
-    <span class="badge">"Backup"</span>
-  }
+// If a wish is ruled out, that reason is shown in place of one that a senior's bid could remove.
+view Prospect(rank: Int, decision: Decision, turn: Turn) {
+  live obstacle = turn.ruled_out_by(decision.trip)
+  live shown = Decision { trip: decision.trip, verdict: @obstacle else decision.verdict }
+
+  <WishLine rank={rank} decision={@shown} limits={turn.limits}>
+    if decision.verdict is :granted {
+      <span class="badge success">"Fits"</span>
+    } else if @obstacle is not none {
+      <span class="badge danger">"Ruled out"</span>
+    } else {
+      <span class="badge">"Backup"</span>
+    }
+  </WishLine>
 }
