@@ -45,6 +45,17 @@ test "a pilot has no room for a trip that clashes with last month's" with scenar
   })
 }
 
+test "a pilot who has joined since the award has room too" with scenarios {
+  play(() => {
+    planner = open_april()
+    rank(new_pilot("Ann"), ["A1", "D4"])
+    close_bidding(planner)
+    _ = new_pilot("Bo")
+    left = planner.send(Server.roster.get(april))?.uncovered else []
+    expect left.map(it => it.pilots_with_room) == [["Bo"], ["Bo"], ["Bo"], ["Bo"]]
+  })
+}
+
 test "the planner is warned of trips whose pilot has left" with scenarios, test_tabs {
   play(() => {
     (planner, (ann, ann_id)) = (open_april(), invited("Ann"))
