@@ -1,10 +1,10 @@
 // The proofs stop at each export's parameters. This goes through the whole server, as pilots and
 // planners do, and compares it with a plain model.
-import server/scenarios { kill, start }
+import server/scenarios { TestClient, kill, start }
 import ../share/fitting { Verdict }
 import ./fixtures { april, close_bidding, open_april }
 import ./main { play }
-import ./people { invited }
+import ./people { id_of, invited }
 
 type Pilot = ann | bo | cy
 
@@ -85,7 +85,35 @@ const first_steps: List<Step> = [
   :add(:cy, :d4), :add(:cy, :c3), :add(:cy, :e5),
 ]
 
-test "bids and their award agree with a plain model" (steps: Steps) with scenarios {
+// These happen after the award.
+type Turnover = leave(Pilot) | come_back(Pilot) | hire
+type Turnovers = List<Turnover> where it.size <= 4
+
+// Returns the seniority list that comes of them, with the name "new" for each pilot who is hired.
+fn play_turnover(planner: TestClient, order: [Pilot], changes: [Turnover]) -> List<Text> {
+  var names = order.map(pilot => Text(pilot.name))
+  for i, change in changes {
+    match change {
+      :leave(pilot) => {
+        planner.send(Server.people.set_disabled(id_of(planner, pilot.name), true))
+        names.retain(name => name != pilot.name)
+      }
+      :come_back(pilot) => {
+        planner.send(Server.people.set_disabled(id_of(planner, pilot.name), false))
+        if not names.has(pilot.name) { names.push(pilot.name) }
+      }
+      :hire => {
+        planner.send(Server.people.invite("new", "new{i}@example.com", :pilot))
+        names.push("new")
+      }
+    }
+  }
+
+  names
+}
+
+test "bids and their award agree with a plain model" (steps: Steps, later: Turnovers)
+    with scenarios {
   set_time_limit(2m)
   play(() => {
     (planner, pilots) = (open_april(), Pilot.all.map(pilot => invited(pilot.name)))
@@ -113,7 +141,7 @@ test "bids and their award agree with a plain model" (steps: Steps) with scenari
 
     close_bidding(planner)
     roster = planner.send(Server.roster.get(april)) else panic("it has been awarded")
-    var taken = List<Wish>()
+    var taken = List<Wish>(), flown = Map<Text, List<Wish>>()
     for place, pilot in model.order {
       var held = List<Wish>(), answers = List<Text>()
       for wish in model.rankings[Int(pilot)] {
@@ -128,11 +156,19 @@ test "bids and their award agree with a plain model" (steps: Steps) with scenari
       by_date = Wish.all.filter(wish => held.has(wish)).map(wish => Text(wish.code))
       expect roster.lines[place].trips.map(trip => trip.code) == by_date
       taken += held
+      flown[pilot.name] = held
     }
 
     left = roster.uncovered.map(it => it.trip.code)
     expect Wish.all.all(
       wish => left.has(wish.code) == not (taken.has(wish) or model.withdrawn.has(wish))
     )
+
+    names = play_turnover(planner, model.order, later)
+    for uncovered in planner.send(Server.roster.get(april))?.uncovered else [] {
+      wish = Wish.all.first_where(it => it.code == uncovered.trip.code) else continue
+      expect uncovered.pilots_with_room
+        == names.filter(name => model.answer(wish, flown.get(name) else [], []) == "granted")
+    }
   })
 }
