@@ -61,6 +61,7 @@ Schedules:
 - The seniority order that counts is the one at the moment of the award.
 - A new pilot starts at the bottom of the seniority list. One who is disabled or made a planner
   leaves it, is awarded nothing more, and starts at the bottom if they come back.
+- Those who have room for an uncovered trip come from today's seniority list, in its order.
 - A withdrawn trip keeps its number, so one that replaces it needs another.
 - Pilots are mailed when bidding opens, when its deadline or limits change, and at the award, but not
   when a trip is added or withdrawn. Planners are mailed at the award.
