@@ -70,3 +70,14 @@ test "a planner is told of a bad file, and can import the template" with scenari
     expect tab.is_visible("Added 1 trip.") and tab.is_visible("DEN–ORD–BOS–DEN")
   })
 }
+
+test "a planner who drops two files is told to import one at a time" with scenarios, test_tabs {
+  play(() => {
+    tab = plan_april().open_tab("/planning/2027-04")
+    tab.click("Import")
+    tab.add_file("a.csv", "text/csv", "{headings}{good_line}")
+    tab.add_file("b.csv", "text/csv", "{headings}{good_line.replace("A1", "B2")}")
+    tab.drop_files(css(".drop-zone"), ["a.csv", "b.csv"])
+    expect tab.texts(css("dialog .alert")) == ["Import one file at a time. No trips were added."]
+  })
+}
