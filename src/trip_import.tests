@@ -81,3 +81,22 @@ test "a planner who drops two files is told to import one at a time" with scenar
     expect tab.texts(css("dialog .alert")) == ["Import one file at a time. No trips were added."]
   })
 }
+
+test "whatever is dropped, either all of its trips are posted, or none are and the planner is told"
+    with scenarios, test_tabs {
+  play(() => {
+    planner = plan_april()
+    tab = planner.open_tab("/planning/2027-04")
+    tab.click("Import")
+    names = List.filled_by(each(1..=3), i => "{i}.csv")
+    for i, name in names {
+      line = good_line.replace("A1", "A{i}")
+      tab.add_file(name, "text/csv", if each(true, false) { "{headings}{line}" } else { line })
+    }
+
+    tab.drop_files(css(".drop-zone"), names.map(name => name[..]))
+    is_refused = tab.count(css("dialog .alert")) == 1
+    posted = planner.send(Server.months.get(april)).trips
+    expect posted.size == if is_refused { 0 } else { names.size }
+  })
+}
