@@ -12,10 +12,16 @@ pub view ImportDialog(month: YearMonth, on.close) {
     "{sheet_columns.join(",")}\nD101,{month}-01 06:00,{month}-03 18:30,14:30,ORD BOS\n"
   var problem: Text? = none
 
-  action send(file: File) {
+  action send(files: List<File>) {
     queue if running
 
     @problem = none
+    if files.size > 1 {
+      @problem = "Import one file at a time. No trips were added."
+      return
+    }
+
+    file = files.first() else return
     sheet = await Files.read_text(file) else {
       @problem = "That file can't be read. Save the spreadsheet as CSV in UTF-8."
       return
@@ -37,13 +43,13 @@ pub view ImportDialog(month: YearMonth, on.close) {
         "Save your spreadsheet as CSV, with a line for each trip, and times that are local to base."
       </p>
       <pre><small>{@template}</small></pre>
-      <uploads.DropZone class="empty" on.files={if value.first() is some(file) { send(file) }}>
+      <uploads.DropZone class="empty" on.files={send(value)}>
         <p>"Drop the file here"</p>
         <uploads.FileButton
           class="primary"
           accept=".csv,.tsv,.txt"
           multiple={false}
-          on.files={for file in value { send(file) }}
+          on.files={send(value)}
         >
           "Choose a file"
         </uploads.FileButton>
