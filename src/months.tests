@@ -25,6 +25,22 @@ test "a planner sets up a month, whose deadline is by the base's clocks" with sc
   })
 }
 
+test "the first month on offer is the next one by the base's calendar" with scenarios, test_tabs {
+  play(() => {
+    // At 01:00 UTC on 1 April it's still March in Denver, and two hours earlier it's April in
+    // Tokyo.
+    (zone_name, hours, first) =
+      each(("America/Denver", 736, "April 2027"), ("Asia/Tokyo", 734, "May 2027"))
+    december = YearMonth { year: 2027, month: 12 }
+    _ = signed_in("admin")
+      .send(Server.months.create(december, "XYZ", zone_name, terms("11-20 17:00")))
+    scenarios.wait(1h * hours)
+    tab = signed_in("admin").open_tab("/")
+    tab.click("Set up a month")
+    expect tab.texts(css("select[name=id] option"))[0] == first
+  })
+}
+
 test "a mistake in a new month is explained" with scenarios {
   play(() => {
     planner = plan_april()
