@@ -13,7 +13,7 @@ import ./layout { Field }
 
 // The base and the limits start as they were in the latest month, since they seldom change.
 pub view NewMonthDialog(existing: [Summary], on.close) {
-  var this_month = time.date(Clock.now()).year_month()
+  var this_month = month_at_base(existing.first()?.base.zone_name)
   live latest = existing.first()
   live choices = year_after(@this_month).filter(id => not existing.any(month => month.id == id))
 
@@ -67,6 +67,12 @@ pub view NewMonthDialog(existing: [Summary], on.close) {
       </footer>
     </form>
   </dialog.Dialog>
+}
+
+// Until there's a base, this goes by the planner's own clock.
+fn month_at_base(zone_name: Text?) -> YearMonth {
+  now = Clock.now()
+  (locale.local_date(now, zone: zone_name else "") else time.date(now)).year_month()
 }
 
 fn year_after(month: YearMonth) -> List<YearMonth> {
