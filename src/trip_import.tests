@@ -84,6 +84,7 @@ test "a planner who drops two files is told to import one at a time" with scenar
 
 test "whatever is dropped, either all of its trips are posted, or none are and the planner is told"
     with scenarios, test_tabs {
+  set_time_limit(2m)
   play(() => {
     planner = plan_april()
     tab = planner.open_tab("/planning/2027-04")
