@@ -7,7 +7,21 @@
   gets. The planner is shown who has room for each, and arranges cover outside the app. The next
   month's award doesn't know of such cover.
 - **Where does the flying of a trip that runs into the next month count?** All of it counts in the
-  month in which the trip reports, since the app has no hours for single days.
+  month in which the trip reports, since the app has no hours for single days. So a pilot can get 85
+  hours that begin on 30 April and 85 more in May, and fly nearly twice the maximum in May.
+- **Which rest applies between two months whose minimums differ?** That of the month that's awarded
+  second. So an April trip, bid for with 48 hours of rest, can be followed by May's 12. The
+  alternative is the longer of the two.
+- **Are a pilot's trips uncovered once they leave?** Not today. The roster warns of them, but they
+  count as covered there, in its download and in the list of months.
+- **Should pilots be mailed when a trip is added or withdrawn?** They aren't, so one who has already
+  bid can miss the trip that replaces a withdrawn wish.
+- **May a refusal say that a senior got the trip?** It does, as the brief asks for a reason. The
+  second pilot on the list can tell from it that the first bid for that trip.
+- **May two pilots have the same name?** They may, and then look alike on the seniority list and the
+  roster. A name can't be corrected once its invitation has been accepted.
+- **Should a bid's length be limited?** It isn't. If the bids together are too large to award
+  (README.md has figures), the month stays closed to bids and has no schedules.
 - **Is rest needed only between trips?** The app takes it so. The planner answers for the rest
   inside a trip, and for any weekly or yearly limit.
 - **May the planner read bids?** The brief only hides them from other pilots, but calls them
@@ -51,9 +65,9 @@ Schedules:
 - Every time is the local time at base. Rest is the time that really passes from one trip's release
   to the next one's report, even when the clocks change.
 - Exactly the minimum rest is enough, and exactly the maximum of flying is allowed.
-- Between trips of two months, the minimum rest is that of the month that's awarded second.
+- A trip that's released at 00:00 still takes that date, in its length and in the days off.
 - A refusal never says who got a trip. It says that a senior pilot did only if the trip would
-  otherwise have fitted. The second pilot on the list can still tell that this means the first.
+  otherwise have fitted.
 - Bidding closes by itself at the deadline, which is before the month begins. Until
   then, the planner may move the deadline, correct the limits, or close at once.
 - A bid is saved as it's made, with nothing to submit. A pilot who ranks nothing gets nothing.
@@ -63,8 +77,8 @@ Schedules:
   leaves it, is awarded nothing more, and starts at the bottom if they come back.
 - Those who have room for an uncovered trip come from today's seniority list, in its order.
 - A withdrawn trip keeps its number, so one that replaces it needs another.
-- Pilots are mailed when bidding opens, when its deadline or limits change, and at the award, but not
-  when a trip is added or withdrawn. Planners are mailed at the award.
+- Pilots are mailed when bidding opens, when its deadline or limits change, and at the award, and
+  planners at the award.
 - A month has up to 1,000 trips, and a trip lasts up to 14 days. An import with one mistake adds none.
 - An imported report or release needs its hours and minutes. A date by itself is a mistake.
 - When the clocks change, a time that they repeat means the first, and one that they skip moves on.

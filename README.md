@@ -20,7 +20,7 @@ Of every award that the server can save, at the deadline or early (src/promises.
 - The schedules and the reasons are the award of the saved bids, in the seniority order of that moment, and each is saved for its own pilot.
 - A pilot gets an answer for each trip that they ranked, in their order, and flies just those that were granted. A wish is granted if it fits with those granted above it, and no senior got it. Otherwise it has a reason that's true, which only mentions a senior if the trip would have fitted.
 - No trip goes to two pilots.
-- No schedule has overlapping trips, too little rest or too much flying. Overlaps and rest count the pilot's trips in every other month. The code only looks at the months on either side, and the proof that this is enough fails if the longest trip or the longest rest is raised too far (src/neighbors.stet).
+- No schedule has overlapping trips, too little rest or too much flying, by the limits of the month that's being awarded. All of a trip's flying counts in the month in which it reports. Overlaps and rest count the pilot's trips in every other month. The code only looks at the months on either side, and the proof that this is enough fails if the longest trip or the longest rest is raised too far (src/neighbors.stet).
 - A junior pilot's bid changes neither the trips nor the reasons that are saved for a senior in that month (src/privacy.stet).
 
 Of every change that the server can save (src/state.stet and src/validity.stet):
@@ -34,17 +34,19 @@ Of single calls:
 
 - A pilot on the seniority list can change their bid in time for any posted trip, apart from adding a withdrawn one. That wish ends up where they put it, and their other wishes all stay, in the same order. A move on the seniority list leaves the other pilots in order too.
 - A pilot who asks for their schedule is sent the answers that were saved for them.
-- When the closing job runs on a month that's due, it awards it.
+- When the closing job runs on a month that's due, it builds the award. Saving it can still fail, if it's too large (see below).
+- The rule by which the preview calls a wish "Ruled out" holds just when the trip is withdrawn, or wouldn't fit even as the pilot's only trip that month.
 
 That bids stay secret (src/privacy.stet):
 
 - What a query about months, bids, schedules, seniority or your own name sends you, even as a refusal, doesn't depend on anyone else's saved bid or reasons. A planner is only told who has bid.
 - Nor does the reply to a change of your own bid, or to a planner's change to a month, a trip, the seniority list or an existing account, including an import. What those save doesn't either. The reply to closing early depends only on who has bid.
+- A saved schedule says which trips its pilot got, and not how they ranked them.
 - The compiler checks that bids and reasons are opened only for their own pilot, by the closing, and by the store's checks.
 
 Where the proofs stop:
 
-- They trust Stet's libraries, such as the store, and that sign-in found the right person. They're about calls that return, so they don't rule out a panic, or running out of memory.
+- They trust Stet's libraries, such as the store, and that sign-in found the right person. They're about calls that return, so they don't rule out a panic, or running out of memory. A month is awarded in one change, of up to 64 MB. With 1,000 trips, 250 pilots who ranked 300 each closed in 1.4 seconds, on trips of 8 stops. 150 who ranked all 1,000, on trips of 40 stops, couldn't be closed at all.
 - They take a trip's times as they were saved. Reading those from what the planner typed, in the base's time zone, is only tested.
 - The proofs of secrecy cover the exports that src/privacy.stet lists, and not one that's added later, or mail, or how long a reply takes.
 - Closing is meant to give something away. A schedule shows the planner which wishes were granted, and a refusal may tell a junior that some senior got a trip. Whoever runs the server can read its files.
@@ -53,7 +55,7 @@ Where the proofs stop:
 
 The store also checks each of the rules about every change as it saves, and that an award is the award of the saved bids. A separate check, which shares no code with the award, refuses one that isn't legal beside all the other months or gives a trip twice. That these checks refuse a bad change is tested. That the separate one accepts a good award is only tested too.
 
-A new release checks the saved trips, bids and seniority list before it starts. It doesn't check again the awards that an earlier release made, beyond that their trips were posted.
+A new release checks the saved trips, bids and seniority list before it starts. It doesn't check again the awards that an earlier release made, beyond that their trips were posted. Schedules that the first release saved are put in order of date as they're read, which is only tested.
 
 ## What's only tested
 
@@ -61,7 +63,7 @@ A new release checks the saved trips, bids and seniority list before it starts. 
 - That the list of people, invitations and sign-in give no bid away. The tests play a scene twice with different bids, and compare what the others are sent by every route, including a planner's edits and imports. Mail is only compared with its expected wording.
 - Who may call what, that pilots can't see a draft, and that the seniority list has just the pilots who aren't disabled.
 - That the closing job runs at the deadline, and what happens with races, crashes, lost replies and stale screens.
-- The planner's list of uncovered trips, and of who has room for them.
+- The planner's list of uncovered trips, and of who has room for them, which are compared with the plain model as pilots come and go.
 - Time zones, the import, the mail, the downloads, and all that the page shows. That includes the wording of a reason, and that it can be read whole on screens from 320 to 1,280 pixels wide.
 
 ## The page's parts
