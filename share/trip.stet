@@ -47,6 +47,7 @@ pub fn with_codes(trips: [Trip], codes: [Text]) -> List<Trip> {
 
 pub fn in_flying_order(trips: [Trip]) -> List<Trip> {
   claim is_permutation(result, trips)
+  claim every trip: Trip { result.has(trip) == trips.has(trip) }
   claim every i in 1..result.size { result[i - 1].report.at <= result[i].report.at }
 
   trips.sorted_by(trip => trip.report.at)

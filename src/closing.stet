@@ -44,7 +44,7 @@ fn close(edit db: State, id: YearMonth, month: Month) {
   proved require db.months.row(id) == month
   claim db.months.row(id) is some(saved) and db.has_award_of(old db, id, saved)
   claim if (old db).is_valid() {
-    db.months.row(id) is some(saved) and db.keeps_promises(old db, id, saved)
+    db.months.row(id) is some(saved) and saved.is_valid(id) and db.keeps_promises(old db, id, saved)
   }
 
   // It only adds outcomes, and only for this month's pilots.
