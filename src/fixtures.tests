@@ -69,6 +69,20 @@ pub fn open_may(planner: TestClient) {
   planner.send(Server.months.open(may, Seen.of(terms())))
 }
 
+// Opens any month in Denver, with its own limits in hours.
+pub fn open_month(
+  planner: TestClient,
+  id: YearMonth,
+  posted: [TripDetails],
+  min_rest_hours: Int,
+  max_flying_hours: Int,
+) {
+  chosen = Terms { ..terms(), min_rest_hours, max_flying_hours }
+  _ = planner.send(Server.months.create(id, "DEN", "America/Denver", chosen))
+  for trip in posted { planner.send(Server.trips.add(id, trip)) }
+  planner.send(Server.months.open(id, Seen.of(chosen)))
+}
+
 pub fn close_bidding(planner: TestClient, month: YearMonth = april) {
   planner.send(Server.closing.close_now(month, Seen.of(planner.send(Server.bids.turnout(month)))))
 }
