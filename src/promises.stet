@@ -79,13 +79,17 @@ spec fn State.has_true_reasons(
   }
 }
 
-// I'm not overworked, and I have my rest beside my trips in every other month, however far off.
+// I'm not overworked. Beside my trips in every other month, however far off, I have the rest that
+// each of the two months promised.
 spec fn State.is_safe_to_fly(self, id: YearMonth, limits: Limits, mine: Schedule) -> Bool {
   is_legal(mine.trips, [], limits) and every other: YearMonth {
     if other != id and @months.row(other) is some(settled) {
       every flown: Trip {
         if settled.gives(flown, mine.pilot) {
-          every trip in mine.trips { are_apart(trip, flown, limits.min_rest_hours) }
+          every trip in mine.trips {
+            are_apart(trip, flown, limits.min_rest_hours)
+              and are_apart(trip, flown, settled.limits.min_rest_hours)
+          }
         }
       }
     }

@@ -1,0 +1,136 @@
+// Compares three months' awards with a plain model, through the whole server. Each month has its
+// own limits, they close in any order, and their trips crowd around the midnights between them.
+import calls { Seen }
+import time { YearMonth }
+import zone
+import server/scenarios { TestClient }
+import ../share/fitting { Verdict }
+import ../share/trip { Trip, TripDetails, hours_label }
+import ./account { signed_in }
+import ./fixtures { close_bidding, rank, terms }
+import ./main { play }
+import ./months { Terms }
+import ./people { new_pilot }
+import ./trips
+import ./schedules
+import ./roster
+
+// The base is Berlin, whose clocks go back on 31 October.
+const season: [YearMonth; 3] = [
+  YearMonth { year: 2027, month: 10 },
+  YearMonth { year: 2027, month: 11 },
+  YearMonth { year: 2027, month: 12 },
+]
+
+const pilot_names: [Str; 2] = ["Ann", "Bo"]
+
+data TripShape { start: u16, length: u16, flying: u16, places: [u8; 2] }
+data MonthShape { rest: u8, maximum: u8, closes: u8, early: [TripShape; 2], late: [TripShape; 2] }
+
+fn MonthShape.rest_hours(self) -> Int { 1 + Int(@rest) % 48 }
+
+fn MonthShape.max_hours(self) -> Int { 1 + Int(@maximum) % 30 }
+
+// It reports within two days of `from`, and lasts up to four.
+fn TripShape.details(self, code: Str, from: time.Date) -> TripDetails {
+  midnight = zone.LocalTime { date: from, time: time.TimeOfDay.from_ms_since_midnight(0) }
+  (starts, lasts) = (30m * (Int(@start) % 96), 30m * (6 + Int(@length) % 187))
+  TripDetails {
+    code,
+    report: midnight.plus(starts) else panic("it's in 2027"),
+    release: midnight.plus(starts + lasts) else panic("it's in 2027"),
+    flying: hours_label(1 + Int(@flying) % (lasts / 3m)),
+    stops: "FRA",
+  }
+}
+
+// Opens the month, and returns each pilot's ranking of its trips.
+fn open(planner: TestClient, id: YearMonth, shape: MonthShape) -> List<List<Trip>> {
+  chosen = Terms {
+    ..terms("03-20 17:00"),
+    min_rest_hours: shape.rest_hours(),
+    max_flying_hours: shape.max_hours(),
+  }
+
+  _ = planner.send(Server.months.create(id, "BER", "Europe/Berlin", chosen))
+  shapes = shape.early[..] + shape.late[..]
+  for i, trip in shapes {
+    from = id.first_day().with_day(if i < 2 { 1 } else { id.last_day().day - 1 })
+    planner.send(Server.trips.add(id, trip.details("{i}", from)))
+  }
+
+  planner.send(Server.months.open(id, Seen.of(chosen)))
+  posted = planner.send(Server.months.get(id)).trips
+
+  // Each pilot leaves out some of the trips, so that a few go uncovered.
+  List.filled_by(pilot_names.size, pilot => {
+    ranked = List.filled_by(posted.size, i => i).filter(i => shapes[i].places[pilot] % 4 != 3)
+    ranked.sorted_by(i => shapes[i].places[pilot]).map(i => posted[i])
+  })
+}
+
+// In the model, a month is its place in `season`.
+data Flown { pilot: Int, month: Int, trip: Trip }
+data Model { months: [MonthShape; 3], flown: List<Flown> = [] }
+
+fn Model.obstacle(self, wish: Flown) -> Text? {
+  own = @flown.filter(other => other.pilot == wish.pilot)
+  if own.any(other => comes_within(0, wish.trip, other.trip)) { return "overlap" }
+  for other in own {
+    hours = max(@months[wish.month].rest_hours(), @months[other.month].rest_hours())
+    if comes_within(hours, wish.trip, other.trip) { return "rest" }
+  }
+
+  minutes = (own + [wish]).filter(it => it.month == wish.month).sum(it => it.trip.flying_minutes)
+  if minutes > @months[wish.month].max_hours() * 60 { "maximum" } else { none }
+}
+
+fn comes_within(hours: Int, a: Trip, b: Trip) -> Bool {
+  a.report.at < b.release.at + 1h * hours and b.report.at < a.release.at + 1h * hours
+}
+
+fn Model.answer(edit self, wish: Flown) -> Text {
+  if @obstacle(wish) is some(why) { return why }
+  if @flown.any(other => other.trip == wish.trip) { return "taken" }
+  @flown.push(wish)
+  "granted"
+}
+
+fn in_words(verdict: Verdict) -> Text {
+  match verdict {
+    :granted => "granted"
+    :withdrawn => "withdrawn"
+    :overlaps(_) => "overlap"
+    :too_little_rest(_) => "rest"
+    :over_maximum(_) => "maximum"
+    :taken_by_senior => "taken"
+  }
+}
+
+test "a season's awards agree with a plain model" (shapes: [MonthShape; 3]) with scenarios {
+  set_time_limit(3m)
+  play(() => {
+    (planner, pilots) = (signed_in("admin"), pilot_names.map(name => new_pilot(name)))
+    bids = List.filled_by(3, month => open(planner, season[month], shapes[month]))
+    var model = Model { months: shapes }
+    for month in [0, 1, 2].sorted_by(i => shapes[i].closes) {
+      id = season[month]
+      for pilot, bid in bids[month] { rank(pilots[pilot], bid.map(trip => trip.code[..]), id) }
+      close_bidding(planner, id)
+      for pilot, bid in bids[month] {
+        sent = pilots[pilot].send(Server.schedules.mine(id))?.decisions else []
+        expect sent.map(decision => in_words(decision.verdict))
+          == bid.map(trip => model.answer(Flown { pilot, month, trip }))
+      }
+    }
+
+    for month, id in season {
+      roster = planner.send(Server.roster.get(id)) else panic("it has been awarded")
+      for left in roster.uncovered {
+        with_room =
+          [0, 1].filter(pilot => model.obstacle(Flown { pilot, month, trip: left.trip }) is none)
+        expect left.pilots_with_room == with_room.map(pilot => Text(pilot_names[pilot]))
+      }
+    }
+  })
+}
