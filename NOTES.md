@@ -9,9 +9,6 @@
 - **Where does the flying of a trip that runs into the next month count?** All of it counts in the
   month in which the trip reports, since the app has no hours for single days. So a pilot can get 85
   hours that begin on 30 April and 85 more in May, and fly nearly twice the maximum in May.
-- **Which rest applies between two months whose minimums differ?** That of the month that's awarded
-  second. So an April trip, bid for with 48 hours of rest, can be followed by May's 12. The
-  alternative is the longer of the two.
 - **Are a pilot's trips uncovered once they leave?** Not today. The roster warns of them, but they
   count as covered there, in its download and in the list of months.
 - **Should pilots be mailed when a trip is added or withdrawn?** They aren't, so one who has already
@@ -55,7 +52,8 @@ Schedules:
 - I get each wish that still fits, in the order that I ranked them, and nothing that I didn't ask for.
 - I'm given a true reason for every wish that was refused, and I can read all of it on any screen.
 - No trip goes to two pilots.
-- None of my trips overlap, and I have the minimum rest between them, across the end of a month too.
+- None of my trips overlap, and I have the minimum rest between them. Between trips of two months,
+  that's the longer of their minimums, whichever month is awarded first.
 - I never have more than the month's maximum of flying.
 - A month is awarded once, and its schedules never change afterward.
 - Nobody is on the seniority list twice.

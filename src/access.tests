@@ -129,7 +129,7 @@ test "a junior who didn't ask for them can't tell which trips a senior got" with
     )
     rank(junior, ["E5"])
     close_bidding(planner)
-    expect junior.send(Server.schedules.my_nearby_trips(may)).map(trip => trip.code) == ["E5"]
+    expect junior.send(Server.schedules.my_nearby_trips(may)).map(it => it.trip.code) == ["E5"]
   })
 }
 

@@ -56,7 +56,12 @@ pub proof fn award_keeps_promises(
   }
 }
 
-proof fn is_legal_in_any_order(reordered: [Trip], trips: [Trip], nearby: [Trip], limits: Limits) {
+proof fn is_legal_in_any_order(
+  reordered: [Trip],
+  trips: [Trip],
+  nearby: [Booking],
+  limits: Limits,
+) {
   require is_permutation(reordered, trips) and is_legal(trips, nearby, limits)
   claim is_legal(reordered, nearby, limits)
 
@@ -85,7 +90,7 @@ proof fn neighbors_are_enough(
   id: YearMonth,
   limits: Limits,
   mine: Schedule,
-  nearby: [Trip],
+  nearby: [Booking],
 ) {
   require db.is_valid() and every trip in mine.trips { trip.belongs_in(id) }
   require db.is_all_nearby(nearby, id, mine.pilot) and is_legal(mine.trips, nearby, limits)
@@ -95,11 +100,21 @@ proof fn neighbors_are_enough(
     every trip in mine.trips {
       every flown: Trip {
         if flown.belongs_in(other) and id.months_until(other).abs() >= 2 {
-          are_apart(trip, flown, limits.min_rest_hours)
+          every rest: RestHours { are_apart(trip, flown, rest) }
         }
       }
     }
   } by {
-    distant_trips_never_clash(trip, flown, id, other, limits.min_rest_hours)
+    distant_trips_never_clash(trip, flown, id, other)
+  }
+
+  prove every other: YearMonth {
+    if id.months_until(other).abs() == 1 and db.months.row(other) is some(settled) {
+      every flown: Trip {
+        if settled.gives(flown, mine.pilot) {
+          nearby.has(Booking { trip: flown, min_rest_hours: settled.limits.min_rest_hours })
+        }
+      }
+    }
   }
 }

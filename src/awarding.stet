@@ -1,10 +1,10 @@
 // Builds everyone's schedules, from the most senior pilot down.
-import ../share/fitting { Decision, Turn, granted, is_legal }
+import ../share/fitting { Booking, Decision, Turn, granted, is_legal }
 import ../share/limits { Limits }
 import ../share/trip { Trip }
 
 // `wishes` has the favorite first. `nearby` are the pilot's trips in the months on either side.
-pub data Bidder { wishes: List<Trip>, nearby: List<Trip> }
+pub data Bidder { wishes: List<Trip>, nearby: List<Booking> }
 
 // `bidders` has the most senior first. The result has each one's decisions, in the same order.
 pub fn award(bidders: [Bidder], limits: Limits) -> List<List<Decision>> {

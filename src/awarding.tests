@@ -14,7 +14,8 @@ fn minute(count: Int) -> BaseTime {
 }
 
 fn verdicts(bids: [List<Trip>], nearby: List<Trip> = []) -> List<List<Verdict>> {
-  award(bids.map(wishes => Bidder { wishes, nearby }), usual)
+  bookings = nearby.map(trip => Booking { trip, min_rest_hours: 12 })
+  award(bids.map(wishes => Bidder { wishes, nearby: bookings }), usual)
     .map(decisions => decisions.map(decision => decision.verdict))
 }
 
@@ -33,7 +34,7 @@ test "exactly the minimum rest is enough, on either side of a trip" {
   held = trip_at("A", 1_000, 2_000)
   gap = each(0, 719, 720)
   wish = each(trip_at("B", 2_000 + gap, 3_000), trip_at("B", 0, 1_000 - gap))
-  expected: Verdict = if gap == 720 { :granted } else { :too_little_rest(held) }
+  expected: Verdict = if gap == 720 { :granted } else { :short_of_rest(held, 12) }
   expect verdicts([[held, wish]])[0][1] == expected
   expect verdicts([[wish]], nearby: [held])[0][0] == expected
 }

@@ -52,7 +52,7 @@ test "trips clash across the end of a month, whichever is awarded first" with sc
     order = each([april, may], [may, april])
     for id in order { close_bidding(planner, id) }
     if order[0] == april {
-      expect verdicts(ann, may) is [:overlaps(_), :too_little_rest(_), :granted]
+      expect verdicts(ann, may) is [:overlaps(_), :short_of_rest(_, 12), :granted]
     } else {
       expect verdicts(ann) is [:overlaps(_)]
     }

@@ -1,5 +1,4 @@
 // The limits across the end of a month, on trips whose answers were worked out by hand.
-import calls { Seen }
 import test_tabs { BrowserTab, css }
 import time { YearMonth }
 import server/scenarios { TestClient }

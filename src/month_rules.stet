@@ -38,21 +38,31 @@ pub fn gives_each_trip_once(month: Month) -> Bool {
 // things, so it looks through every other month for itself.
 pub fn has_legal_schedules(month: Month, before: State) -> Bool {
   if month.stage is not :awarded(_) { return true }
-  settled = before.months.all().values().flat_map(other => other.schedules())
+  others = before.months.all().values()
   month.schedules().all(schedule => {
-    elsewhere =
-      settled.filter(other => other.pilot == schedule.pilot).flat_map(other => other.trips)
     schedule.trips.sum(trip => trip.flying_minutes) <= month.limits.max_flying_hours * 60
-      and has_rest(schedule, elsewhere, 1h * month.limits.min_rest_hours)
+      and has_rest(schedule, month, others)
   })
 }
 
-fn has_rest(schedule: Schedule, elsewhere: [Trip], rest: Duration) -> Bool {
-  for i, a in schedule.trips {
-    for b in elsewhere + schedule.trips[..i] {
-      if a.report.at < b.release.at + rest and b.report.at < a.release.at + rest { return false }
-    }
+fn has_rest(schedule: Schedule, month: Month, others: [Month]) -> Bool {
+  hours = month.limits.min_rest_hours
+  for i, trip in schedule.trips {
+    if comes_within(hours, trip, schedule.trips[..i]) { return false }
   }
 
-  true
+  others.all(other => {
+    (longer, flown) = (max(hours, other.limits.min_rest_hours), given_to(schedule.pilot, other))
+    not schedule.trips.any(trip => comes_within(longer, trip, flown))
+  })
+}
+
+fn comes_within(hours: Int, a: Trip, others: [Trip]) -> Bool {
+  rest = 1h * hours
+  others.any(b => a.report.at < b.release.at + rest and b.report.at < a.release.at + rest)
+}
+
+fn given_to(pilot: Str, month: Month) -> List<Trip> {
+  :awarded(schedules) = month.stage else return []
+  schedules.filter(schedule => schedule.pilot == pilot).flat_map(schedule => schedule.trips)
 }

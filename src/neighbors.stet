@@ -5,15 +5,9 @@ import ../share/fitting { are_apart }
 import ../share/limits { RestHours }
 import ../share/trip { Trip }
 
-pub proof fn distant_trips_never_clash(
-  a: Trip,
-  b: Trip,
-  first: YearMonth,
-  second: YearMonth,
-  rest: RestHours,
-) {
+pub proof fn distant_trips_never_clash(a: Trip, b: Trip, first: YearMonth, second: YearMonth) {
   require a.belongs_in(first) and b.belongs_in(second) and first.months_until(second).abs() >= 2
-  claim are_apart(a, b, rest)
+  claim every rest: RestHours { are_apart(a, b, rest) }
 
   time.date_round_trip_from_day(day_at_base(a))
   time.date_round_trip_from_day(day_at_base(b))

@@ -2,14 +2,14 @@
 import fields
 import time { YearMonth }
 import server/backend { Staff }
-import ../share/fitting { Turn }
+import ../share/fitting { Booking, Turn }
 import ../share/limits { Limits }
 import ../share/trip { Trip, to_be_flown }
 import ./account
 import ./state { Month, State }
 
 // A pilot who `has_left` the seniority list since the award may not fly their trips after all.
-pub data Line { key id: Text, name: Text, has_left: Bool, trips: List<Trip>, nearby: List<Trip> }
+pub data Line { key id: Text, name: Text, has_left: Bool, trips: List<Trip>, nearby: List<Booking> }
 
 fn Line.new(db: State, id: YearMonth, month: Month, pilot: Str) -> Line {
   Line {

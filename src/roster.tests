@@ -77,7 +77,7 @@ test "the roster doesn't show the order in which a pilot ranked their trips"
     for id in [april, may] { close_bidding(planner, id) }
     lines = [april, may].flat_map(id => planner.send(Server.roster.get(id))?.lines else [])
     expect lines[0].trips.map(trip => trip.code) == ["B2", "E5", "F6"]
-    expect lines[1].nearby == lines[0].trips
+    expect lines[1].nearby.map(it => it.trip) == lines[0].trips
 
     planner.send(Server.people.set_disabled(ann_id, true))
     expect planner.open_tab("/planning/2027-04").has_text(css(".warning"), "B2, E5, and F6")

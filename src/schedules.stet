@@ -1,8 +1,7 @@
 // What a pilot was awarded, and why.
 import time { YearMonth }
 import server/backend { User }
-import ../share/fitting { Decision }
-import ../share/trip { Trip }
+import ../share/fitting { Booking, Decision }
 import ./access
 import ./seniority { Standing }
 import ./state { State }
@@ -32,6 +31,6 @@ export query mine(user: User, db: State, id: YearMonth) -> MyAward? {
   }
 }
 
-export query my_nearby_trips(user: User, db: State, id: YearMonth) -> List<Trip> {
+export query my_nearby_trips(user: User, db: State, id: YearMonth) -> List<Booking> {
   db.trips_around(id, user.id)
 }

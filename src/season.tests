@@ -78,7 +78,7 @@ fn Model.obstacle(self, wish: Flown) -> Text? {
   if own.any(other => comes_within(0, wish.trip, other.trip)) { return "overlap" }
   for other in own {
     hours = max(@months[wish.month].rest_hours(), @months[other.month].rest_hours())
-    if comes_within(hours, wish.trip, other.trip) { return "rest" }
+    if comes_within(hours, wish.trip, other.trip) { return "rest of {hours}" }
   }
 
   minutes = (own + [wish]).filter(it => it.month == wish.month).sum(it => it.trip.flying_minutes)
@@ -101,9 +101,10 @@ fn in_words(verdict: Verdict) -> Text {
     :granted => "granted"
     :withdrawn => "withdrawn"
     :overlaps(_) => "overlap"
-    :too_little_rest(_) => "rest"
+    :short_of_rest(_, hours) => "rest of {hours}"
     :over_maximum(_) => "maximum"
     :taken_by_senior => "taken"
+    :too_little_rest(_) => "an earlier release's"
   }
 }
 

@@ -10,8 +10,8 @@ import server/private_rows { Private }
 import server/saved_state
 import server/store
 import ../share/base_time { BaseTime }
-import ../share/fitting { Decision, Turn, are_apart, granted, is_legal }
-import ../share/limits { Limits }
+import ../share/fitting { Booking, Decision, Turn, are_apart, granted, is_legal }
+import ../share/limits { Limits, RestHours }
 import ../share/ordering { has_no_repeats }
 import ../share/trip { Trip, in_flying_order, with_codes }
 import ./awarding { Bidder, award, is_answered }
@@ -67,6 +67,16 @@ pub fn Month.trips_of(self, pilot: Str) -> List<Trip> {
   schedules.filter(schedule => schedule.pilot == pilot).flat_map(schedule => schedule.trips)
 }
 
+fn Month.bookings_of(self, pilot: Str) -> List<Booking> {
+  claim every booking: Booking { result.has(booking) == @has_booking(booking, pilot) }
+
+  @trips_of(pilot).map(trip => Booking { trip, min_rest_hours: @limits.min_rest_hours })
+}
+
+spec fn Month.has_booking(self, booking: Booking, pilot: Str) -> Bool {
+  @gives(booking.trip, pilot) and booking.min_rest_hours == @limits.min_rest_hours
+}
+
 pub spec fn Month.gives(self, trip: Trip, pilot: Str) -> Bool {
   @stage is :awarded(schedules)
     and any schedule in schedules { schedule.pilot == pilot and schedule.trips.has(trip) }
@@ -101,19 +111,19 @@ pub State is store.Tables
 
 // A pilot's trips in the months before and after this one. neighbors.stet proves that no other
 // month can clash with it.
-pub fn State.trips_around(self, id: YearMonth, pilot: Str) -> List<Trip> {
+pub fn State.trips_around(self, id: YearMonth, pilot: Str) -> List<Booking> {
   claim @is_all_nearby(result, id, pilot)
 
   beside = [-1, 1].filter_map(step => id.plus_months(step))
-  beside.flat_map(other => @months.read(other, month => month.trips_of(pilot)) else [])
+  beside.flat_map(other => @months.read(other, month => month.bookings_of(pilot)) else [])
 }
 
-pub spec fn State.is_all_nearby(self, trips: [Trip], id: YearMonth, pilot: Str) -> Bool {
-  every trip: Trip {
-    trips.has(trip) == any other: YearMonth {
+pub spec fn State.is_all_nearby(self, nearby: [Booking], id: YearMonth, pilot: Str) -> Bool {
+  every booking: Booking {
+    nearby.has(booking) == any other: YearMonth {
       id.months_until(other).abs() == 1
         and @months.row(other) is some(month)
-        and month.gives(trip, pilot)
+        and month.has_booking(booking, pilot)
     }
   }
 }

@@ -168,6 +168,23 @@ test "a schedule has to be legal beside the pilot's other months" {
   expect try_award([("ann", [late])], db) == rule
 }
 
+test "a schedule needs the longer of two months' rests" {
+  rule = "no trip goes to two pilots, and every schedule is legal"
+  rested = sample_trip("A1", "04-28 06:00", "04-29 06:00")
+  too_late = sample_trip("B2", "04-28 06:00", "04-29 06:01")
+  in_may: List<Trip> = [sample_trip("M1", "05-01 06:00", "05-02 18:00")]
+  var db = with_posted([rested, too_late])
+  db.months.put(fixtures.may, Month {
+    ..draft(),
+    trips: in_may,
+    stage: awarded_to([("ann", in_may)]),
+  })
+
+  _ = db.months.update(each(april, fixtures.may), month => { month.limits.min_rest_hours = 48 })
+  expect try_award([("ann", [rested])], db) == "saved"
+  expect try_award([("ann", [too_late])], db) == rule
+}
+
 test "schedules and reasons come from the bids, in order of seniority" {
   rule = "schedules and reasons come from the bids, in order of seniority"
   wanted = sample_trip("A1", "04-01 06:00", "04-02 18:00")

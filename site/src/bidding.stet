@@ -2,8 +2,8 @@
 import icons { Icon }
 import extra/sortable { Sortable }
 import widgets/tabs
-import ../../share/fitting { Decision, Turn, granted }
-import ../../share/trip { Trip, to_be_flown, with_codes }
+import ../../share/fitting { Booking, Decision, Turn, granted }
+import ../../share/trip { to_be_flown, with_codes }
 import ../../src/bids
 import ../../src/months { Posting }
 import ../../src/seniority { Standing }
@@ -19,7 +19,7 @@ pub view Bidding(
   month: Posting,
   saved_ranking: List<Text>,
   standing: Standing,
-  nearby: List<Trip>,
+  nearby: List<Booking>,
 ) {
   live unsaved = Server.bids.change.pending.filter(call => call.args.id == month.id)
   live ranking = {

@@ -1,10 +1,11 @@
 // Trips drawn as bars over the days that they take.
 import locale
 import time { Date, YearMonth }
+import ../../share/fitting { Booking }
 import ../../share/trip { Trip, hours_label }
 
 // `nearby` are trips from other months, which are drawn faintly.
-pub view Calendar(month: YearMonth, trips: [Trip], nearby: [Trip], ...div) {
+pub view Calendar(month: YearMonth, trips: [Trip], nearby: [Booking], ...div) {
   live last_day =
     max(month.last_day(), trips.map(trip => trip.release.date()).max() else month.last_day())
   live mondays = month.first_day().monday().through(@last_day).filter(date => date.weekday() == 1)
@@ -21,7 +22,7 @@ pub view Calendar(month: YearMonth, trips: [Trip], nearby: [Trip], ...div) {
             "{date.day}"
           </span>
         }
-        <TripBars trips={nearby} first={monday} last={sunday} tone={:nearby}/>
+        <TripBars trips={nearby.map(it => it.trip)} first={monday} last={sunday} tone={:nearby}/>
         <TripBars trips={trips} first={monday} last={sunday}/>
       </div>
     }

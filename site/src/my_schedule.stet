@@ -1,7 +1,7 @@
 // A pilot's schedule, and what became of each of their wishes.
 import extra/data_table
-import ../../share/fitting { granted }
-import ../../share/trip { Trip, days_off }
+import ../../share/fitting { Booking, granted }
+import ../../share/trip { days_off }
 import ../../src/months { Posting }
 import ../../src/schedules { MyAward }
 import ./calendar { Calendar }
@@ -9,13 +9,13 @@ import ./month_parts { FlyingStat, Stat }
 import ./trip_table { TripTable }
 import ./wish_line { WishLine }
 
-pub view MySchedule(month: Posting, award: MyAward, nearby: List<Trip>) {
+pub view MySchedule(month: Posting, award: MyAward, nearby: List<Booking>) {
   live won = granted(award.decisions)
 
   <dl class="stats">
     <Stat label="Wishes granted" figure="{@won.size} of {award.decisions.size}"/>
     <Stat label="Your seniority" figure="{award.standing.place} of {award.standing.pilot_count}"/>
-    <Stat label="Days off" figure="{days_off(month.id, @won + copy nearby)}"/>
+    <Stat label="Days off" figure="{days_off(month.id, @won + nearby.map(it => it.trip))}"/>
     <FlyingStat label="Flying" trips={@won} limits={month.limits}/>
   </dl>
   <div class="two-panes">

@@ -11,14 +11,17 @@ pub fn reason(decision: Decision, limits: Limits) -> Text? {
     :granted => none
     :withdrawn => "The planner withdrew this trip."
     :overlaps(other) => "Overlaps {mention(other, wish)}."
-    :too_little_rest(other) => {
-      rest = hours_label(rest_between(wish, other).seconds() / 60)
-      side = if other.report.at < wish.report.at { "after" } else { "before" }
-      "Leaves only {rest} of rest {side} {mention(other, wish)}. You need {limits.min_rest_hours}:00."
-    }
+    :short_of_rest(other, hours) => lack_of_rest(other, wish, hours)
+    :too_little_rest(other) => lack_of_rest(other, wish, limits.min_rest_hours)
     :over_maximum(minutes) => "Would bring your flying to {hours_label(minutes)}, over the maximum of {limits.max_flying_hours}:00."
     :taken_by_senior => "A more senior pilot got it."
   }
+}
+
+fn lack_of_rest(other: Trip, wish: Trip, hours: Int) -> Text {
+  rest = hours_label(rest_between(wish, other).seconds() / 60)
+  side = if other.report.at < wish.report.at { "after" } else { "before" }
+  "Leaves only {rest} of rest {side} {mention(other, wish)}. You need {hours}:00."
 }
 
 fn mention(other: Trip, wish: Trip) -> Text {

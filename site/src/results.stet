@@ -34,7 +34,12 @@ pub view Results(month: Posting, roster: Roster) {
   >
     <DateLine month={month.id}/>
     for line in roster.lines {
-      <TripLine month={month.id} name={line.name} trips={line.trips} nearby={line.nearby}/>
+      <TripLine
+        month={month.id}
+        name={line.name}
+        trips={line.trips}
+        nearby={line.nearby.map(it => it.trip)}
+      />
     }
     if not @left.is_empty() {
       <TripLine month={month.id} name="Uncovered" trips={@left} tone={:uncovered}/>
