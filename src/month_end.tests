@@ -6,8 +6,17 @@ import ./fixtures { april, close_bidding, details, may, open_month, rank }
 import ./account { signed_in }
 import ./main { play }
 import ./people { new_pilot }
+import ./trips
 
 table Sample | report: Str   | release: Str  | flying: Str {
+  a          | "04-30 12:00" | "05-10 12:00" | "85:00"
+  b          | "05-15 06:00" | "05-25 06:00" | "85:00"
+  c          | "04-29 12:00" | "05-02 12:00" | "20:00"
+  d          | "04-05 06:00" | "04-15 06:00" | "75:00"
+  e          | "05-10 06:00" | "05-20 06:00" | "75:01"
+  f          | "05-10 06:00" | "05-20 06:00" | "75:00"
+  g          | "04-30 22:00" | "05-01 04:00" | "5:01"
+  h          | "05-10 06:00" | "05-10 14:00" | "5:00"
   j          | "04-30 06:00" | "04-30 18:00" | "5:00"
   k          | "05-02 17:59" | "05-02 23:00" | "3:00"
   l          | "05-02 18:00" | "05-02 23:00" | "3:00"
@@ -20,6 +29,132 @@ fn open(planner: TestClient, id: YearMonth, samples: [Sample], rest: Int = 12, m
 }
 
 fn screen(pilot: TestClient, id: YearMonth) -> BrowserTab { pilot.open_tab("/months/{id}") }
+
+// The month's total, and what's said of the flying that crosses its ends.
+fn flying(tab: BrowserTab) -> List<Text> {
+  tab.texts(css(".stats > :last-child .figure, .stats .carryover"))
+}
+
+test "flying that runs on counts against the next month's maximum" with scenarios, test_tabs {
+  play(() => {
+    (planner, ann) = (signed_in("admin"), new_pilot("Ann"))
+    open(planner, april, [:a])
+    open(planner, may, [:b])
+    rank(ann, ["A"])
+    rank(ann, ["B"], may)
+    for id in [april, may] { close_bidding(planner, id) }
+    expect screen(ann, may).texts(css(".reason"))
+      == ["Would bring your May flying to 165:45, over the maximum of 85:00."]
+    expect flying(screen(ann, may)) == ["80:45 of 85:00", "Includes 80:45 carried in"]
+
+    tab = screen(ann, april)
+    expect flying(tab) == ["4:15 of 85:00", "Another 80:45 runs on"]
+    expect tab.texts(css(".wish-title")) == ["A 85:00 Granted"]
+
+    // A pilot's line has their month's total, and the totals of trips are whole.
+    roster = planner.open_tab("/planning/2027-04")
+    expect roster.texts(css(".line-flying")) == ["Flying", "4:15"]
+    expect roster.texts(css(".figure")) == ["1 of 1", "0", "85:00", "0:00"]
+    roster.visit("/planning/2027-05")
+    expect roster.texts(css(".line-flying")) == ["Flying", "80:45", "85:00"]
+  })
+}
+
+test "both months can come to exactly their maximum, as the preview says"
+    with scenarios, test_tabs {
+  play(() => {
+    (planner, ann) = (signed_in("admin"), new_pilot("Ann"))
+    open(planner, april, [:c, :d])
+    open(planner, may, [:e, :f])
+    rank(ann, ["D", "C"])
+    rank(ann, ["E", "F"], may)
+    for id in [april, may] {
+      tab = screen(ann, id)
+      for is_awarded in [false, true] {
+        if is_awarded {
+          close_bidding(planner, id)
+          tab.reload()
+        }
+
+        if id == april {
+          expect tab.count(css(".reason")) == 0
+          expect flying(tab) == ["85:00 of 85:00", "Another 10:00 runs on"]
+        } else {
+          expect tab.texts(css(".reason"))
+            == ["Would bring your May flying to 85:01, over the maximum of 85:00."]
+          expect flying(tab) == ["85:00 of 85:00", "Includes 10:00 carried in"]
+        }
+      }
+    }
+  })
+}
+
+test "the later month's part is rounded down" with scenarios, test_tabs {
+  play(() => {
+    (planner, ann) = (signed_in("admin"), new_pilot("Ann"))
+    open(planner, april, [:g])
+    planner.send(Server.trips.add(april, details("G2", "04-30 22:00", "05-01 00:00", "1:30")))
+    rank(ann, ["G", "G2"])
+    tab = screen(ann, april)
+    expect flying(tab) == ["1:41 of 85:00", "Another 3:20 runs on"]
+    tab.click("Remove G")
+    expect flying(tab) == ["1:30 of 85:00"]
+  })
+}
+
+test "what runs on has to fit a month that's already awarded" with scenarios, test_tabs {
+  play(() => {
+    (planner, ann, _) = (signed_in("admin"), new_pilot("Ann"), new_pilot("Bob"))
+    open(planner, april, [:c])
+    open(planner, may, [:f], maximum: 80)
+    rank(ann, ["C"])
+    rank(ann, ["F"], may)
+    for id in [may, april] { close_bidding(planner, id) }
+    expect screen(ann, april).texts(css(".reason"))
+      == ["Would bring your May flying to 85:00, over the maximum of 80:00."]
+    expect planner.open_tab("/planning/2027-04").texts(css(".room")) == ["Bob"]
+  })
+}
+
+test "a pilot who carries in more than the maximum gets nothing" with scenarios, test_tabs {
+  play(() => {
+    (planner, ann, bob) = (signed_in("admin"), new_pilot("Ann"), new_pilot("Bob"))
+    open(planner, april, [:c])
+    open(planner, may, [:h], maximum: 8)
+    rank(ann, ["C"])
+    close_bidding(planner)
+    for pilot in [ann, bob] { rank(pilot, ["H"], may) }
+    tab = screen(ann, may)
+    expect tab.texts(css(".wish .badge")) == ["Ruled out"]
+
+    close_bidding(planner, may)
+    tab.reload()
+    expect tab.texts(css(".reason"))
+      == ["Would bring your May flying to 15:00, over the maximum of 8:00."]
+    expect flying(tab) == ["10:00 of 8:00", "Includes 10:00 carried in"]
+    expect screen(bob, may).texts(css(".wish .badge")) == ["Granted"]
+  })
+}
+
+test "until the next month is awarded, this month's maximum limits what runs on"
+    with scenarios, test_tabs {
+  play(() => {
+    (planner, ann) = (signed_in("admin"), new_pilot("Ann"))
+
+    // With 4 hours, both months would be over.
+    maximum = each(60, 4)
+    open(planner, april, [:a], maximum: maximum)
+    if each(false, true) { open(planner, may, [:b], maximum: 100) }
+    rank(ann, ["A"])
+    close_bidding(planner)
+    expect screen(ann, april).texts(css(".reason"))
+      == if maximum == 60 {
+        ["Would bring your May flying to 80:45, over the maximum of 60:00."]
+      } else {
+        ["Would bring your April flying to 4:15, over the maximum of 4:00."]
+      }
+  })
+}
 
 test "the longer of two months' rests applies between their trips" with scenarios, test_tabs {
   play(() => {
