@@ -26,6 +26,30 @@ pub fn Trip.belongs_in(self, id: time.YearMonth) -> Bool {
   @month() == id and @release.at - @report.at <= 24h * max_trip_days
 }
 
+// The flying that counts in the next month, given the midnight that ends the trip's own. There are
+// no hours for single days, so it's estimated from the share of the trip's time, and rounded down.
+pub fn Trip.flying_after(self, midnight: Moment) -> Int {
+  claim 0 <= result <= @flying_minutes
+  claim if @release.at <= midnight { result == 0 }
+  claim if @report.at < midnight < @release.at {
+    away = @release.at.micros() - @report.at.micros()
+    result * away
+      <= @flying_minutes * (@release.at.micros() - midnight.micros())
+      < (result + 1) * away
+  }
+
+  if @release.at <= midnight { return 0 }
+  later = @release.at - max(@report.at, midnight)
+  Int(i128(@flying_minutes) * later.micros() / (@release.at - @report.at).micros())
+}
+
+pub fn Trip.flying_before(self, midnight: Moment) -> Int {
+  // Every minute counts in exactly one month.
+  claim result >= 0 and result + @flying_after(midnight) == @flying_minutes
+
+  @flying_minutes - @flying_after(midnight)
+}
+
 // Each date on which the pilot is away, even for a minute.
 pub fn Trip.dates(self) -> List<time.Date> { @report.date().through(@release.date()) }
 

@@ -1,5 +1,6 @@
 // The airport where every trip begins and ends.
 import calls
+import time { YearMonth }
 import tzdata
 import zone
 import ../share/base_time { BaseTime }
@@ -26,12 +27,22 @@ pub fn airport_code(typed: Str) -> Text? {
 // When the clocks change, a time that they repeat is taken the first time, and one that they skip
 // moves forward.
 pub fn Base.time_at(self, local: zone.LocalTime) -> BaseTime {
-  clocks = tzdata.load(@zone_name) else panic("`read` only accepts a zone that's known")
+  clocks = @clocks()
   at = match clocks.to_moment(local) {
     :unique(moment) | :ambiguous(moment, _) | :skipped(_, moment) => moment
   }
 
   BaseTime { at, offset_minutes: clocks.offset_at(at).seconds / 60 }
+}
+
+// The midnight that ends a month.
+pub fn Base.end_of(self, month: YearMonth) -> Moment {
+  next = month.plus_months(1) else return @clocks().start_of_day(month.last_day()) + 24h
+  @clocks().start_of_day(next.first_day())
+}
+
+fn Base.clocks(self) -> zone.Zone {
+  tzdata.load(@zone_name) else panic("`read` only accepts a zone that's known")
 }
 
 expect airport_code(" den ") == "DEN" and airport_code("KDEN") == "KDEN"

@@ -38,6 +38,7 @@ pub spec fn State.keeps_promises(self, before: State, id: YearMonth, month: Mont
         @decisions(id, mine.pilot),
       )
       and before.is_safe_to_fly(id, month.limits, mine)
+      and before.keeps_maximums(id, month, mine)
       and every senior in schedules[..place] { share_no_trip(senior, mine) }
   }
 }
@@ -94,6 +95,38 @@ spec fn State.is_safe_to_fly(self, id: YearMonth, limits: Limits, mine: Schedule
       }
     }
   }
+}
+
+// No calendar month to which this award adds flying takes me past its maximum. Until the next month
+// has been awarded, this month's maximum stands in for its own.
+spec fn State.keeps_maximums(self, id: YearMonth, month: Month, mine: Schedule) -> Bool {
+  midnight = month.base.end_of(id)
+  this_month = mine.trips.sum(trip => trip.flying_before(midnight))
+  runs_on = mine.trips.sum(trip => trip.flying_after(midnight))
+  maximum = month.limits.max_flying_hours * 60
+  (mine.trips.is_empty() or @carried_into(id, mine.pilot) + this_month <= maximum)
+    and (runs_on == 0
+      or if id.plus_months(1) is some(next)
+          and @months.row(next) is some(later)
+          and later.stage is :awarded(_) {
+            runs_on + later.flying_within(next, mine.pilot) <= later.limits.max_flying_hours * 60
+          } else {
+            runs_on <= maximum
+          })
+}
+
+// The part of my trips of the month before that falls in this one.
+spec fn State.carried_into(self, id: YearMonth, pilot: Str) -> Int {
+  previous = id.plus_months(-1) else return 0
+  earlier = @months.row(previous) else return 0
+  midnight = earlier.base.end_of(previous)
+  earlier.trips_of(pilot).sum(trip => trip.flying_after(midnight))
+}
+
+// The part of my trips of this month that falls in it.
+spec fn Month.flying_within(self, id: YearMonth, pilot: Str) -> Int {
+  midnight = @base.end_of(id)
+  @trips_of(pilot).sum(trip => trip.flying_before(midnight))
 }
 
 spec fn share_no_trip(first: Schedule, second: Schedule) -> Bool {

@@ -22,6 +22,10 @@ const season: [YearMonth; 3] = [
   YearMonth { year: 2027, month: 12 },
 ]
 
+const midnights_in_utc: [Str; 3] = [
+  "2027-10-31T23:00:00Z", "2027-11-30T23:00:00Z", "2027-12-31T23:00:00Z",
+]
+
 const pilot_names: [Str; 2] = ["Ann", "Bo"]
 
 data TripShape { start: u16, length: u16, flying: u16, places: [u8; 2] }
@@ -71,7 +75,21 @@ fn open(planner: TestClient, id: YearMonth, shape: MonthShape) -> List<List<Trip
 
 // In the model, a month is its place in `season`.
 data Flown { pilot: Int, month: Int, trip: Trip }
-data Model { months: [MonthShape; 3], flown: List<Flown> = [] }
+data Model { months: [MonthShape; 3], awarded: List<Int> = [], flown: List<Flown> = [] }
+
+// This spreads the minutes of flying evenly back from the release, and counts those that lie wholly
+// after midnight.
+fn Flown.minutes_in(self, calendar_month: Int) -> Int {
+  midnight = time.parse(midnights_in_utc[@month]) else panic("that's a time")
+  (away, flying) = (@trip.release.at - @trip.report.at, @trip.flying_minutes)
+  var minutes = 0
+  for n in 1..=flying {
+    is_later = away * n <= (@trip.release.at - midnight) * flying
+    if calendar_month == @month + (if is_later { 1 } else { 0 }) { minutes += 1 }
+  }
+
+  minutes
+}
 
 fn Model.obstacle(self, wish: Flown) -> Text? {
   own = @flown.filter(other => other.pilot == wish.pilot)
@@ -81,8 +99,13 @@ fn Model.obstacle(self, wish: Flown) -> Text? {
     if comes_within(hours, wish.trip, other.trip) { return "rest of {hours}" }
   }
 
-  minutes = (own + [wish]).filter(it => it.month == wish.month).sum(it => it.trip.flying_minutes)
-  if minutes > @months[wish.month].max_hours() * 60 { "maximum" } else { none }
+  for month in 0..=season.size {
+    minutes = own.sum(other => other.minutes_in(month)) + wish.minutes_in(month)
+    hours = @months[if @awarded.has(month) { month } else { wish.month }].max_hours()
+    if wish.minutes_in(month) > 0 and minutes > hours * 60 { return "maximum, at {minutes}" }
+  }
+
+  none
 }
 
 fn comes_within(hours: Int, a: Trip, b: Trip) -> Bool {
@@ -102,7 +125,7 @@ fn in_words(verdict: Verdict) -> Text {
     :withdrawn => "withdrawn"
     :overlaps(_) => "overlap"
     :short_of_rest(_, hours) => "rest of {hours}"
-    :over_maximum(_) => "maximum"
+    :over_maximum(minutes) => "maximum, at {minutes}"
     :taken_by_senior => "taken"
     :too_little_rest(_) => "an earlier release's"
   }
@@ -118,6 +141,7 @@ test "a season's awards agree with a plain model" (shapes: [MonthShape; 3]) with
       id = season[month]
       for pilot, bid in bids[month] { rank(pilots[pilot], bid.map(trip => trip.code[..]), id) }
       close_bidding(planner, id)
+      model.awarded.push(month)
       for pilot, bid in bids[month] {
         sent = pilots[pilot].send(Server.schedules.mine(id))?.decisions else []
         expect sent.map(decision => in_words(decision.verdict))

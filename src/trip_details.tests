@@ -15,6 +15,14 @@ test "time away is the time that passes, even when the clocks go forward" {
   expect trip.release.at - trip.report.at == 11h
 }
 
+test "flying is shared by the time that really passes, when the clocks change on the way" {
+  // Denver's go back on 7 November, so 12 hours pass before midnight and 229 after it.
+  october = YearMonth { year: 2027, month: 10 }
+  trip = read_trip(details("1", "10-31 12:00", "11-10 12:00", "241"), october, denver)
+  expect trip.flying_before(denver.end_of(october)) == 12 * 60
+  expect trip.flying_after(denver.end_of(october)) == 229 * 60
+}
+
 test "a mistake is shown at its field" {
   good = details("1", "04-01 06:00", "04-01 18:00", "12")
   _ = read_trip(good, april, denver)
