@@ -6,9 +6,6 @@
   junior pilots' bids, so giving one to a senior pilot would let those bids change what the senior
   gets. The planner is shown who has room for each, and arranges cover outside the app. The next
   month's award doesn't know of such cover.
-- **Where does the flying of a trip that runs into the next month count?** All of it counts in the
-  month in which the trip reports, since the app has no hours for single days. So a pilot can get 85
-  hours that begin on 30 April and 85 more in May, and fly nearly twice the maximum in May.
 - **Are a pilot's trips uncovered once they leave?** Not today. The roster warns of them, but they
   count as covered there, in its download and in the list of months.
 - **Should pilots be mailed when a trip is added or withdrawn?** They aren't, so one who has already
@@ -54,7 +51,8 @@ Schedules:
 - No trip goes to two pilots.
 - None of my trips overlap, and I have the minimum rest between them. Between trips of two months,
   that's the longer of their minimums, whichever month is awarded first.
-- I never have more than the month's maximum of flying.
+- No wish is granted that takes my flying in a calendar month past the maximum, and every minute of
+  a trip counts in exactly one month.
 - A month is awarded once, and its schedules never change afterward.
 - Nobody is on the seniority list twice.
 
@@ -63,6 +61,16 @@ Schedules:
 - Every time is the local time at base. Rest is the time that really passes from one trip's release
   to the next one's report, even when the clocks change.
 - Exactly the minimum rest is enough, and exactly the maximum of flying is allowed.
+- A trip that runs past the midnight that ends its month, at that month's base, has its flying shared
+  by the time that really passes before and after. The later part is rounded down to a minute.
+- A wish has to fit each month that it adds flying to. Once the next month is awarded, the part that
+  runs on has to fit its maximum, with the pilot's flying there. Until then, that part by itself may
+  not pass this month's maximum, whatever the next month's is.
+- A pilot who carries in more than the maximum is granted nothing, and the award goes ahead.
+- A refusal gives the first of these that applies: withdrawn, an overlap, too little rest, this
+  month's maximum, the next month's, and a senior pilot. It has the figures that applied.
+- A pilot's total for a month is their flying in that calendar month, and follows a later award of
+  the month before. A trip's own flying is shown whole, as are the planner's totals of trips.
 - A trip that's released at 00:00 still takes that date, in its length and in the days off.
 - A refusal never says who got a trip. It says that a senior pilot did only if the trip would
   otherwise have fitted.

@@ -1,17 +1,22 @@
 // Which of one pilot's wishes fit, and why the others don't. The server awards trips with this, and
 // the page previews a bid with it.
-import ./limits { Limits, RestHours }
-import ./trip { Trip, total_flying }
+import ./carryover { Carryover, Load }
+import ./limits { FlyingHours, Limits, RestHours }
+import ./trip { Trip }
+
+// A wish adds flying to the month in which it reports, and perhaps to the next.
+pub type WhichMonth = own | next
 
 pub type Verdict =
   | granted
   | withdrawn
   | overlaps(Trip)
   | short_of_rest(other: Trip, hours: RestHours)
-  | over_maximum(minutes: Int)
+  | too_much_flying(month: WhichMonth, minutes: Int, max_hours: FlyingHours)
   | taken_by_senior
-  // Only earlier releases gave this, by the limits of the wish's own month.
+  // Only earlier releases gave these, by the limits and the whole trips of the wish's own month.
   | too_little_rest(Trip)
+  | over_maximum(minutes: Int)
 
 pub data Decision { trip: Trip, verdict: Verdict }
 
@@ -20,7 +25,12 @@ pub data Booking { trip: Trip, min_rest_hours: RestHours }
 
 // What's settled before a pilot's turn. `nearby` are their trips in the months on either side, and
 // `taken` are the codes of the trips that senior pilots got.
-pub data Turn { limits: Limits, nearby: List<Booking>, taken: List<Text> = [] }
+pub data Turn {
+  limits: Limits,
+  nearby: List<Booking>,
+  carryover: Carryover,
+  taken: List<Text> = [],
+}
 
 // This is negative if the trips overlap.
 pub fn rest_between(a: Trip, b: Trip) -> Duration {
@@ -42,8 +52,16 @@ pub fn Turn.judge(self, wish: Trip, held: [Trip]) -> Verdict {
     return :short_of_rest(other.trip, @rest_beside(other))
   }
 
-  minutes = total_flying(held) + wish.flying_minutes
-  if minutes > @limits.max_flying_hours * 60 { return :over_maximum(minutes) }
+  max_hours = @limits.max_flying_hours
+  minutes = @carryover.month_total(held) + wish.flying_before(@carryover.midnight)
+  if minutes > max_hours * 60 { return :too_much_flying(:own, minutes, max_hours) }
+
+  runs_on = wish.flying_after(@carryover.midnight)
+  if runs_on > 0 {
+    next = @carryover.next_month else Load { minutes: 0, max_hours }
+    later = next.minutes + @carryover.runs_on(held) + runs_on
+    if later > next.max_hours * 60 { return :too_much_flying(:next, later, next.max_hours) }
+  }
 
   // This comes last, so that a pilot learns as little as possible of what their seniors asked for.
   if @taken.has(wish.code) { :taken_by_senior } else { :granted }
@@ -56,12 +74,12 @@ fn Turn.rest_beside(self, other: Booking) -> RestHours {
 // Goes down a pilot's ranking, and grants each wish that fits with those granted above it.
 pub fn Turn.decide(self, wishes: [Trip]) -> List<Decision> {
   claim @answers(result, wishes)
-  claim is_legal(granted(result), @nearby, @limits)
+  claim is_legal(granted(result), @nearby, @carryover, @limits)
   claim every won in granted(result) { wishes.has(won) and not @taken.has(won.code) }
 
   var decisions = List<Decision>(), held = List<Trip>()
   for done, wish in wishes {
-    invariant held == granted(decisions) and is_legal(held, @nearby, @limits)
+    invariant held == granted(decisions) and is_legal(held, @nearby, @carryover, @limits)
     invariant @answers(decisions, wishes[..done])
 
     verdict = @judge(wish, held)
@@ -74,7 +92,8 @@ pub fn Turn.decide(self, wishes: [Trip]) -> List<Decision> {
 
 // The reason why a wish will be refused whatever the seniors take, and wherever it's ranked.
 pub fn Turn.ruled_out_by(self, wish: Trip) -> Verdict? {
-  claim (result is none) == (not wish.is_withdrawn and is_legal([wish], @nearby, @limits))
+  claim (result is none)
+    == (not wish.is_withdrawn and is_legal([wish], @nearby, @carryover, @limits))
   claim if result is some(verdict) { @is_true(verdict, wish, []) }
 
   verdict = @judge(wish, [])
@@ -106,24 +125,49 @@ spec fn is_clear_of(trip: Trip, nearby: [Booking], rest: Int) -> Bool {
   }
 }
 
-// No two trips overlap or are too close, and the month's flying is within its maximum.
-pub spec fn is_legal(trips: [Trip], nearby: [Booking], limits: Limits) -> Bool {
+pub spec fn is_legal(
+  trips: [Trip],
+  nearby: [Booking],
+  carryover: Carryover,
+  limits: Limits,
+) -> Bool {
+  is_rested(trips, nearby, limits) and is_within_maximums(trips, carryover, limits)
+}
+
+// No two trips overlap or are too close.
+pub spec fn is_rested(trips: [Trip], nearby: [Booking], limits: Limits) -> Bool {
   rest = limits.min_rest_hours
   (every i in 0..trips.size {
     every j in 0..i { are_apart(trips[i], trips[j], rest) }
-  })
-    and (every own in trips { is_clear_of(own, nearby, rest) })
-    and trips.sum(own => own.flying_minutes) <= limits.max_flying_hours * 60
+  }) and (every own in trips { is_clear_of(own, nearby, rest) })
+}
+
+// Each month to which the trips add flying is within its maximum. It may be over without them.
+pub spec fn is_within_maximums(trips: [Trip], carryover: Carryover, limits: Limits) -> Bool {
+  within = trips.sum(own => own.flying_before(carryover.midnight))
+  runs_on = trips.sum(own => own.flying_after(carryover.midnight))
+  (trips.is_empty() or carryover.carried_in + within <= limits.max_flying_hours * 60)
+    and (runs_on == 0 or match carryover.next_month {
+      some(next) => next.minutes + runs_on <= next.max_hours * 60
+      none => runs_on <= limits.max_flying_hours * 60
+    })
 }
 
 // Each refusal names a fact that rules out a grant, so a wish that fits can only be granted.
 spec fn Turn.is_true(self, verdict: Verdict, wish: Trip, held: [Trip]) -> Bool {
   rest = @limits.min_rest_hours
-  total = held.sum(own => own.flying_minutes) + wish.flying_minutes
+  Carryover { midnight, carried_in, next_month } = @carryover
+  total = carried_in + held.sum(own => own.flying_before(midnight)) + wish.flying_before(midnight)
+  next_total = (next_month?.minutes else 0)
+    + held.sum(own => own.flying_after(midnight))
+    + wish.flying_after(midnight)
+  next_maximum = next_month?.max_hours else @limits.max_flying_hours
+  is_over = total > @limits.max_flying_hours * 60
+  is_next_over = wish.flying_after(midnight) > 0 and next_total > next_maximum * 60
   fits = not wish.is_withdrawn
     and (every other in held { are_apart(wish, other, rest) })
     and is_clear_of(wish, @nearby, rest)
-    and total <= @limits.max_flying_hours * 60
+    and not (is_over or is_next_over)
   match verdict {
     :granted => fits and not @taken.has(wish.code)
     :withdrawn => wish.is_withdrawn
@@ -134,9 +178,12 @@ spec fn Turn.is_true(self, verdict: Verdict, wish: Trip, held: [Trip]) -> Bool {
       and ((held.has(other) and hours == rest) or any near in @nearby {
         near.trip == other and hours == max(rest, near.min_rest_hours)
       })
-    :over_maximum(minutes) => minutes == total and total > @limits.max_flying_hours * 60
+    :too_much_flying(:own, minutes, hours) =>
+      is_over and minutes == total and hours == @limits.max_flying_hours
+    :too_much_flying(:next, minutes, hours) =>
+      is_next_over and not is_over and minutes == next_total and hours == next_maximum
     :taken_by_senior => fits and @taken.has(wish.code)
-    :too_little_rest(_) => false
+    :too_little_rest(_) | :over_maximum(_) => false
   }
 }
 

@@ -185,6 +185,7 @@ fn set_up_users(name: Str) -> Customer {
   _ = user.send(Server.bids.mine(april))
   _ = user.send(Server.schedules.mine(april))
   _ = user.send(Server.schedules.my_nearby_trips(april))
+  _ = user.send(Server.schedules.my_carryover(april))
   Customer {
     people: [user],
     staff: [copy admin, copy clerk],

@@ -6,6 +6,7 @@ pub spec fn State.is_bidder(self, bidder: Bidder, id: YearMonth, month: Month, p
   bidder.wishes.map(wish => wish.code) == @ranking(id, pilot)
     and (every wish in bidder.wishes { month.trips.has(wish) and wish.belongs_in(id) })
     and @is_all_nearby(bidder.nearby, id, pilot)
+    and @is_carryover(bidder.carryover, id, month.base, pilot)
 }
 
 pub proof fn award_keeps_promises(
@@ -36,34 +37,29 @@ pub proof fn award_keeps_promises(
   }
 
   prove every i, mine in all {
-    before.has_true_reasons(id, month.limits, all[..i], mine.pilot, after.decisions(id, mine.pilot))
+    before.has_true_reasons(id, month, all[..i], mine.pilot, after.decisions(id, mine.pilot))
   } by {
-    reasons_are_true(
-      before,
-      id,
-      month.limits,
-      all[..i],
-      results[..i],
-      mine.pilot,
-      bidders[i],
-      results[i],
-    )
+    reasons_are_true(before, id, month, all[..i], results[..i], mine.pilot, bidders[i], results[i])
   }
 
-  prove every i, mine in all { before.is_safe_to_fly(id, month.limits, mine) } by {
-    is_legal_in_any_order(mine.trips, granted(results[i]), bidders[i].nearby, month.limits)
+  prove every i, mine in all { before.keeps_rest(id, month.limits, mine) } by {
+    is_rested_in_any_order(mine.trips, granted(results[i]), bidders[i].nearby, month.limits)
     neighbors_are_enough(before, id, month.limits, mine, bidders[i].nearby)
+  }
+
+  prove every i, mine in all { before.keeps_maximums(id, month, mine) } by {
+    maximums_are_kept(before, id, month, mine, granted(results[i]), bidders[i].carryover)
   }
 }
 
-proof fn is_legal_in_any_order(
+proof fn is_rested_in_any_order(
   reordered: [Trip],
   trips: [Trip],
   nearby: [Booking],
   limits: Limits,
 ) {
-  require is_permutation(reordered, trips) and is_legal(trips, nearby, limits)
-  claim is_legal(reordered, nearby, limits)
+  require is_permutation(reordered, trips) and is_rested(trips, nearby, limits)
+  claim is_rested(reordered, nearby, limits)
 
   permutation_all_pairs(reordered, trips, (a, b) => are_apart(a, b, limits.min_rest_hours))
 }
@@ -71,7 +67,7 @@ proof fn is_legal_in_any_order(
 proof fn reasons_are_true(
   db: State,
   id: YearMonth,
-  limits: Limits,
+  month: Month,
   seniors: [Schedule],
   theirs: [List<Decision>],
   pilot: Str,
@@ -79,10 +75,24 @@ proof fn reasons_are_true(
   decisions: [Decision],
 ) {
   require db.is_all_nearby(bidder.nearby, id, pilot)
-    and is_answered(theirs, bidder, limits, decisions)
+    and db.is_carryover(bidder.carryover, id, month.base, pilot)
+    and is_answered(theirs, bidder, month.limits, decisions)
   require seniors.size == theirs.size
     and every i, senior in seniors { is_permutation(senior.trips, granted(theirs[i])) }
-  claim db.has_true_reasons(id, limits, seniors, pilot, decisions)
+  claim db.has_true_reasons(id, month, seniors, pilot, decisions)
+}
+
+proof fn maximums_are_kept(
+  db: State,
+  id: YearMonth,
+  month: Month,
+  mine: Schedule,
+  won: [Trip],
+  carryover: Carryover,
+) {
+  require is_permutation(mine.trips, won) and is_within_maximums(won, carryover, month.limits)
+  require db.is_carryover(carryover, id, month.base, mine.pilot)
+  claim db.keeps_maximums(id, month, mine)
 }
 
 proof fn neighbors_are_enough(
@@ -93,8 +103,8 @@ proof fn neighbors_are_enough(
   nearby: [Booking],
 ) {
   require db.is_valid() and every trip in mine.trips { trip.belongs_in(id) }
-  require db.is_all_nearby(nearby, id, mine.pilot) and is_legal(mine.trips, nearby, limits)
-  claim db.is_safe_to_fly(id, limits, mine)
+  require db.is_all_nearby(nearby, id, mine.pilot) and is_rested(mine.trips, nearby, limits)
+  claim db.keeps_rest(id, limits, mine)
 
   prove every other: YearMonth {
     every trip in mine.trips {

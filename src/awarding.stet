@@ -1,10 +1,11 @@
 // Builds everyone's schedules, from the most senior pilot down.
+import ../share/carryover { Carryover }
 import ../share/fitting { Booking, Decision, Turn, granted, is_legal }
 import ../share/limits { Limits }
 import ../share/trip { Trip }
 
 // `wishes` has the favorite first. `nearby` are the pilot's trips in the months on either side.
-pub data Bidder { wishes: List<Trip>, nearby: List<Booking> }
+pub data Bidder { wishes: List<Trip>, nearby: List<Booking>, carryover: Carryover }
 
 // `bidders` has the most senior first. The result has each one's decisions, in the same order.
 pub fn award(bidders: [Bidder], limits: Limits) -> List<List<Decision>> {
@@ -15,7 +16,10 @@ pub fn award(bidders: [Bidder], limits: Limits) -> List<List<Decision>> {
   }
 
   // Nobody is overworked, and no trip goes to two pilots.
-  claim every i in 0..result.size { is_legal(granted(result[i]), bidders[i].nearby, limits) }
+  claim every i in 0..result.size {
+    is_legal(granted(result[i]), bidders[i].nearby, bidders[i].carryover, limits)
+  }
+
   claim every i in 0..result.size {
     every j in 0..i { share_no_trip(result[i], result[j]) }
   }
@@ -35,7 +39,9 @@ pub fn award(bidders: [Bidder], limits: Limits) -> List<List<Decision>> {
 }
 
 fn turn_after(seniors: [List<Decision>], bidder: Bidder, limits: Limits) -> Turn {
-  claim result.limits == limits and result.nearby == bidder.nearby
+  claim result.limits == limits
+    and result.nearby == bidder.nearby
+    and result.carryover == bidder.carryover
   claim every code: Text {
     result.taken.has(code) == any decisions in seniors {
       any won in granted(decisions) { won.code == code }
@@ -43,7 +49,7 @@ fn turn_after(seniors: [List<Decision>], bidder: Bidder, limits: Limits) -> Turn
   }
 
   taken = seniors.flat_map(decisions => granted(decisions).map(won => won.code))
-  Turn { limits, nearby: bidder.nearby, taken }
+  Turn { limits, nearby: bidder.nearby, carryover: bidder.carryover, taken }
 }
 
 pub spec fn is_answered(
@@ -55,6 +61,7 @@ pub spec fn is_answered(
   any turn: Turn {
     turn.limits == limits
       and turn.nearby == bidder.nearby
+      and turn.carryover == bidder.carryover
       and (every code: Text {
         turn.taken.has(code) == any theirs in seniors {
           any won in granted(theirs) { won.code == code }

@@ -15,7 +15,8 @@ fn minute(count: Int) -> BaseTime {
 
 fn verdicts(bids: [List<Trip>], nearby: List<Trip> = []) -> List<List<Verdict>> {
   bookings = nearby.map(trip => Booking { trip, min_rest_hours: 12 })
-  award(bids.map(wishes => Bidder { wishes, nearby: bookings }), usual)
+  carryover = Carryover { midnight: minute(31 * 24 * 60).at, carried_in: 0, next_month: none }
+  award(bids.map(wishes => Bidder { wishes, nearby: bookings, carryover }), usual)
     .map(decisions => decisions.map(decision => decision.verdict))
 }
 
@@ -44,7 +45,8 @@ test "a shorter trip can still reach the maximum after a longer one is refused" 
     trip_at("A", 0, 2_000, 1_200), trip_at("B", 4_000, 5_000, 601), trip_at("C", 4_000, 5_000, 600),
   ]
   last_month = trip_at("Z", -9_000, -6_000, 1_800)
-  expect verdicts([wishes], nearby: [last_month]) == [[:granted, :over_maximum(1_801), :granted]]
+  expect verdicts([wishes], nearby: [last_month])
+    == [[:granted, :too_much_flying(:own, 1_801, 30), :granted]]
 }
 
 test "a wish that's refused doesn't block the ones below it" {

@@ -27,7 +27,7 @@ pub fn airport_code(typed: Str) -> Text? {
 // When the clocks change, a time that they repeat is taken the first time, and one that they skip
 // moves forward.
 pub fn Base.time_at(self, local: zone.LocalTime) -> BaseTime {
-  clocks = @clocks()
+  clocks = tzdata.load(@zone_name) else panic("`read` only accepts a zone that's known")
   at = match clocks.to_moment(local) {
     :unique(moment) | :ambiguous(moment, _) | :skipped(_, moment) => moment
   }
@@ -37,12 +37,15 @@ pub fn Base.time_at(self, local: zone.LocalTime) -> BaseTime {
 
 // The midnight that ends a month.
 pub fn Base.end_of(self, month: YearMonth) -> Moment {
-  next = month.plus_months(1) else return @clocks().start_of_day(month.last_day()) + 24h
-  @clocks().start_of_day(next.first_day())
+  clocks = tzdata.load(@zone_name) else panic("`read` only accepts a zone that's known")
+  next = month.plus_months(1) else return clocks.start_of_day(month.last_day()) + 24h
+  clocks.start_of_day(next.first_day())
 }
 
-fn Base.clocks(self) -> zone.Zone {
-  tzdata.load(@zone_name) else panic("`read` only accepts a zone that's known")
+// Claims name this, since a proof knows nothing of a call that may panic.
+pub spec fn Base.midnight_after(self, month: YearMonth) -> Moment {
+  if not (@end_of(month) returns _) { return Moment.epoch() }
+  @end_of(month)
 }
 
 expect airport_code(" den ") == "DEN" and airport_code("KDEN") == "KDEN"

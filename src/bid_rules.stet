@@ -44,12 +44,7 @@ pub fn is_award_of_bids(before: State, after: State, id: YearMonth, month: Month
 
   :awarded(schedules) = month.stage else return true
   if schedules.size != before.seniority.size { return false }
-  bidders = before.seniority.map(pilot => Bidder {
-    wishes: with_codes(month.trips, ranking_of(before, id, pilot)),
-    nearby: before.trips_around(id, pilot),
-  })
-
-  for i, decisions in award(bidders, month.limits) {
+  for i, decisions in award(saved_bidders(before, id, month), month.limits) {
     pilot = before.seniority[i]
     if schedules[i] != Schedule { pilot, trips: in_flying_order(granted(decisions)) } {
       return false
@@ -66,6 +61,16 @@ pub fn comes_with_award(before: State, after: State, id: YearMonth, pilot: Str) 
   before.seniority.has(pilot)
     and before.months.read(id, month => month.stage is :open) == true
     and after.months.read(id, month => month.stage is :awarded(_)) == true
+}
+
+fn saved_bidders(db: State, id: YearMonth, month: Month) -> List<Bidder> {
+  claim result == db.bidders(id, month) and result.size == db.seniority.size
+
+  db.seniority.map(pilot => Bidder {
+    wishes: with_codes(month.trips, ranking_of(db, id, pilot)),
+    nearby: db.trips_around(id, pilot),
+    carryover: db.carryover(id, month.base, pilot),
+  })
 }
 
 fn ranking_of(db: State, id: YearMonth, pilot: Str) -> List<Text> {

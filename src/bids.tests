@@ -75,7 +75,7 @@ test "a pilot ranks trips, and sees which would fit" with scenarios, test_tabs {
     expect tab.texts(css(".reason")) == [
       "Overlaps A1, which you ranked higher.",
       "Leaves only 11:30 of rest after A1, which you ranked higher. You need 12:00.",
-      "Would bring your flying to 35:45, over the maximum of 30:00.",
+      "Would bring your April flying to 35:45, over the maximum of 30:00.",
     ]
 
     tab.click("Remove B2")
@@ -102,7 +102,7 @@ test "a wish that can never be granted isn't called a backup" with scenarios, te
     expect tab.texts(css(".wish .badge")) == ["Fits", "Ruled out", "Ruled out"]
     expect tab.texts(css(".reason")) == [
       "Leaves only 10:00 of rest after your April trip F6. You need 12:00.",
-      "Would bring your flying to 31:00, over the maximum of 30:00.",
+      "Would bring your May flying to 37:08, over the maximum of 30:00.",
     ]
   })
 }

@@ -54,12 +54,7 @@ fn close(edit db: State, id: YearMonth, month: Month) {
   }
 
   pilots = copy db.seniority
-  bidders = pilots.map(pilot => Bidder {
-    wishes: with_codes(month.trips, sealed_ranking(db, id, pilot)),
-    nearby: db.trips_around(id, pilot),
-  })
-
-  prove bidders == db.bidders(id, month)
+  bidders = gather_bids(db, id, month)
   results = award(bidders, month.limits)
 
   var schedules = List<Schedule>()
@@ -89,6 +84,20 @@ fn close(edit db: State, id: YearMonth, month: Month) {
     prove every i, pilot in pilots { db.decisions(id, pilot) == results[i] }
     state.award_keeps_promises(old db, db, id, awarded, bidders, results)
   }
+}
+
+fn gather_bids(db: State, id: YearMonth, month: Month) -> List<Bidder> {
+  proved require db.months.row(id) == month
+  claim result == db.bidders(id, month) and result.size == db.seniority.size
+  claim if db.is_valid() {
+    every i, pilot in db.seniority { db.is_bidder(result[i], id, month, pilot) }
+  }
+
+  db.seniority.map(pilot => Bidder {
+    wishes: with_codes(month.trips, sealed_ranking(db, id, pilot)),
+    nearby: db.trips_around(id, pilot),
+    carryover: db.carryover(id, month.base, pilot),
+  })
 }
 
 // Apart from the store's checks, only this reads a bid for anyone but its own pilot.

@@ -55,13 +55,14 @@ pub fn open_april() -> TestClient {
   planner
 }
 
-// M1 overlaps April's F6, and M2 is ten hours after it.
+// M1 overlaps April's F6, and M2 is ten hours after it. With the 6:08 of F6 that fall in May, M3
+// makes exactly 30 hours.
 pub fn open_may(planner: TestClient) {
   _ = planner.send(Server.months.create(may, "DEN", "America/Denver", terms()))
   for trip in [
     details("M1", "05-01 06:00", "05-01 18:00", "6:00"),
     details("M2", "05-03 06:00", "05-03 18:00", "6:00"),
-    details("M3", "05-10 06:00", "05-14 18:00", "30:00"),
+    details("M3", "05-10 06:00", "05-14 18:00", "23:52"),
   ] {
     planner.send(Server.trips.add(may, trip))
   }

@@ -36,22 +36,47 @@ pub fn gives_each_trip_once(month: Month) -> Bool {
 
 // The award is proved to be legal for what it's given. This catches its being given the wrong
 // things, so it looks through every other month for itself.
-pub fn has_legal_schedules(month: Month, before: State) -> Bool {
+pub fn has_legal_schedules(id: YearMonth, month: Month, before: State) -> Bool {
   if month.stage is not :awarded(_) { return true }
-  others = before.months.all().values()
+  others = before.months.all().to_list().filter(((_, other)) => other.stage is :awarded(_))
   month.schedules().all(schedule => {
-    schedule.trips.sum(trip => trip.flying_minutes) <= month.limits.max_flying_hours * 60
-      and has_rest(schedule, month, others)
+    has_rest(schedule, month, others) and keeps_maximums(schedule.pilot, id, month, others)
   })
 }
 
-fn has_rest(schedule: Schedule, month: Month, others: [Month]) -> Bool {
+fn keeps_maximums(pilot: Str, id: YearMonth, month: Month, others: [(YearMonth, Month)]) -> Bool {
+  for step in [0, 1] {
+    added = flying_in(step, pilot, id, month)
+    if added == 0 { continue }
+
+    var minutes = added, hours = month.limits.max_flying_hours
+    for (other_id, other) in others {
+      other_step = other_id.months_until(id) + step
+      minutes += flying_in(other_step, pilot, other_id, other)
+      if other_step == 0 { hours = other.limits.max_flying_hours }
+    }
+
+    if minutes > hours * 60 { return false }
+  }
+
+  true
+}
+
+// What this month's award has a pilot fly in the calendar month that's `step` months after it.
+fn flying_in(step: Int, pilot: Str, id: YearMonth, month: Month) -> Int {
+  if step is not 0 | 1 { return 0 }
+  midnight = month.base.end_of(id)
+  given_to(pilot, month)
+    .sum(trip => if step == 0 { trip.flying_before(midnight) } else { trip.flying_after(midnight) })
+}
+
+fn has_rest(schedule: Schedule, month: Month, others: [(YearMonth, Month)]) -> Bool {
   hours = month.limits.min_rest_hours
   for i, trip in schedule.trips {
     if comes_within(hours, trip, schedule.trips[..i]) { return false }
   }
 
-  others.all(other => {
+  others.all(((_, other)) => {
     (longer, flown) = (max(hours, other.limits.min_rest_hours), given_to(schedule.pilot, other))
     not schedule.trips.any(trip => comes_within(longer, trip, flown))
   })

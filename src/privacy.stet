@@ -63,6 +63,7 @@ pub type UsersQuery =
   | all_months
   | my_schedule
   | my_nearby_trips
+  | my_carryover
   | seniority_list
   | my_standing
 
@@ -86,6 +87,7 @@ pub fn users_queries_hide_bids(
     :all_months => replies_alike(a, b, db => overview.list(user, db))
     :my_schedule => replies_alike(a, b, db => schedules.mine(user, db, id))
     :my_nearby_trips => replies_alike(a, b, db => schedules.my_nearby_trips(user, db, id))
+    :my_carryover => replies_alike(a, b, db => schedules.my_carryover(user, db, id))
     :seniority_list => replies_alike(a, b, db => seniority.list(user, db))
     :my_standing => replies_alike(a, b, db => seniority.my_standing(user, db))
   }
@@ -307,12 +309,17 @@ pub proof fn juniors_bids_change_nothing(
 ) {
   require differ_only_in_bids(a, b) and count <= a.seniority.size
   require every pilot in a.seniority[..count] { a.ranking(id, pilot) == b.ranking(id, pilot) }
-  require month_a.trips == month_b.trips and month_a.limits == month_b.limits
+  require month_a.trips == month_b.trips
+    and month_a.limits == month_b.limits
+    and month_a.base == month_b.base
   require after_a.has_award_of(a, id, month_a) and after_b.has_award_of(b, id, month_b)
 
   // These only leave out an award that's too large to fit in memory.
   require every pilot in a.seniority {
-    a.trips_around(id, pilot) returns _ and b.trips_around(id, pilot) returns _
+    a.trips_around(id, pilot) returns _
+      and b.trips_around(id, pilot) returns _
+      and a.carryover(id, month_a.base, pilot) returns _
+      and b.carryover(id, month_b.base, pilot) returns _
   }
 
   require award(a.bidders(id, month_a), month_a.limits) returns _

@@ -18,9 +18,12 @@ pub spec fn State.has_award_of(self, before: State, id: YearMonth, month: Month)
 
 // What each pilot's turn starts from, with the most senior first.
 pub spec fn State.bidders(self, id: YearMonth, month: Month) -> [Bidder] {
+  opaque
+
   @seniority.map(pilot => Bidder {
     wishes: with_codes(month.trips, @ranking(id, pilot)),
     nearby: @trips_around(id, pilot),
+    carryover: @carryover(id, month.base, pilot),
   })
 }
 
@@ -28,16 +31,18 @@ pub spec fn State.bidders(self, id: YearMonth, month: Month) -> [Bidder] {
 // These don't mention `award`, so they'd notice if it were fed or used wrongly.
 
 pub spec fn State.keeps_promises(self, before: State, id: YearMonth, month: Month) -> Bool {
+  opaque
+
   month.stage is :awarded(schedules) and every place, mine in schedules {
     @answers_bid(before, id, month, mine)
       and before.has_true_reasons(
         id,
-        month.limits,
+        month,
         schedules[..place],
         mine.pilot,
         @decisions(id, mine.pilot),
       )
-      and before.is_safe_to_fly(id, month.limits, mine)
+      and before.keeps_rest(id, month.limits, mine)
       and before.keeps_maximums(id, month, mine)
       and every senior in schedules[..place] { share_no_trip(senior, mine) }
   }
@@ -63,14 +68,15 @@ spec fn State.answers_bid(
 spec fn State.has_true_reasons(
   self,
   id: YearMonth,
-  limits: Limits,
+  month: Month,
   seniors: [Schedule],
   pilot: Str,
   decisions: [Decision],
 ) -> Bool {
   any turn: Turn {
-    turn.limits == limits
+    turn.limits == month.limits
       and @is_all_nearby(turn.nearby, id, pilot)
+      and @is_carryover(turn.carryover, id, month.base, pilot)
       and (every code: Text {
         turn.taken.has(code) == any senior in seniors {
           any trip in senior.trips { trip.code == code }
@@ -80,10 +86,10 @@ spec fn State.has_true_reasons(
   }
 }
 
-// I'm not overworked. Beside my trips in every other month, however far off, I have the rest that
-// each of the two months promised.
-spec fn State.is_safe_to_fly(self, id: YearMonth, limits: Limits, mine: Schedule) -> Bool {
-  is_legal(mine.trips, [], limits) and every other: YearMonth {
+// I have my rest between this month's trips. Beside my trips in every other month, however far off,
+// I have the rest that each of the two months promised.
+spec fn State.keeps_rest(self, id: YearMonth, limits: Limits, mine: Schedule) -> Bool {
+  is_rested(mine.trips, [], limits) and every other: YearMonth {
     if other != id and @months.row(other) is some(settled) {
       every flown: Trip {
         if settled.gives(flown, mine.pilot) {
@@ -100,7 +106,9 @@ spec fn State.is_safe_to_fly(self, id: YearMonth, limits: Limits, mine: Schedule
 // No calendar month to which this award adds flying takes me past its maximum. Until the next month
 // has been awarded, this month's maximum stands in for its own.
 spec fn State.keeps_maximums(self, id: YearMonth, month: Month, mine: Schedule) -> Bool {
-  midnight = month.base.end_of(id)
+  opaque
+
+  midnight = month.base.midnight_after(id)
   this_month = mine.trips.sum(trip => trip.flying_before(midnight))
   runs_on = mine.trips.sum(trip => trip.flying_after(midnight))
   maximum = month.limits.max_flying_hours * 60
@@ -115,18 +123,40 @@ spec fn State.keeps_maximums(self, id: YearMonth, month: Month, mine: Schedule) 
           })
 }
 
+spec fn State.is_carryover(self, given: Carryover, id: YearMonth, home: Base, pilot: Str) -> Bool {
+  opaque
+
+  given.midnight == home.midnight_after(id)
+    and given.carried_in == @carried_into(id, pilot)
+    and if id.plus_months(1) is some(next)
+        and @months.row(next) is some(later)
+        and later.stage is :awarded(_) {
+          given.next_month is some(load)
+            and load.minutes == later.flying_within(next, pilot)
+            and load.max_hours == later.limits.max_flying_hours
+        } else {
+          given.next_month is none
+        }
+}
+
 // The part of my trips of the month before that falls in this one.
 spec fn State.carried_into(self, id: YearMonth, pilot: Str) -> Int {
   previous = id.plus_months(-1) else return 0
   earlier = @months.row(previous) else return 0
-  midnight = earlier.base.end_of(previous)
-  earlier.trips_of(pilot).sum(trip => trip.flying_after(midnight))
+  midnight = earlier.base.midnight_after(previous)
+  earlier.flown_by(pilot).sum(trip => trip.flying_after(midnight))
 }
 
 // The part of my trips of this month that falls in it.
 spec fn Month.flying_within(self, id: YearMonth, pilot: Str) -> Int {
-  midnight = @base.end_of(id)
-  @trips_of(pilot).sum(trip => trip.flying_before(midnight))
+  midnight = @base.midnight_after(id)
+  @flown_by(pilot).sum(trip => trip.flying_before(midnight))
+}
+
+// This is `trips_of` for a claim to add up, since a proof can't tell that building a list returns.
+pub spec fn Month.flown_by(self, pilot: Str) -> [Trip] {
+  :awarded(schedules) = @stage else return []
+  schedules.filter(schedule => schedule.pilot == pilot).flat_map(schedule => schedule.trips)
 }
 
 spec fn share_no_trip(first: Schedule, second: Schedule) -> Bool {

@@ -2,6 +2,7 @@
 import fields
 import time { YearMonth }
 import server/backend { Staff }
+import ../share/carryover { Carryover }
 import ../share/fitting { Booking, Turn }
 import ../share/limits { Limits }
 import ../share/trip { Trip, to_be_flown }
@@ -9,7 +10,14 @@ import ./account
 import ./state { Month, State }
 
 // A pilot who `has_left` the seniority list since the award may not fly their trips after all.
-pub data Line { key id: Text, name: Text, has_left: Bool, trips: List<Trip>, nearby: List<Booking> }
+pub data Line {
+  key id: Text,
+  name: Text,
+  has_left: Bool,
+  trips: List<Trip>,
+  nearby: List<Booking>,
+  carryover: Carryover,
+}
 
 fn Line.new(db: State, id: YearMonth, month: Month, pilot: Str) -> Line {
   Line {
@@ -18,6 +26,7 @@ fn Line.new(db: State, id: YearMonth, month: Month, pilot: Str) -> Line {
     has_left: not db.seniority.has(pilot),
     trips: month.trips_of(pilot),
     nearby: db.trips_around(id, pilot),
+    carryover: db.carryover(id, month.base, pilot),
   }
 }
 
@@ -49,7 +58,7 @@ export query get(_: Staff, db: State, id: YearMonth) -> Roster? {
 fn who_has_room(trip: Trip, lines: [Line], limits: Limits) -> List<Text> {
   var names = List<Text>()
   for line in lines {
-    turn = Turn { limits, nearby: line.nearby }
+    turn = Turn { limits, nearby: line.nearby, carryover: line.carryover }
     if turn.judge(trip, line.trips) is :granted { names.push(line.name) }
   }
 

@@ -71,13 +71,13 @@ fn Model.answer(self, wish: Wish, held: [Wish], taken: [Wish]) -> Str {
 }
 
 table in_a_word(verdict: Verdict) -> Str {
-  :granted             => "granted"
-  :withdrawn           => "withdrawn"
-  :overlaps(_)         => "overlap"
-  :short_of_rest(_, _) => "rest"
-  :over_maximum(_)     => "maximum"
-  :taken_by_senior     => "taken"
-  else                 => "an earlier release's"
+  :granted                  => "granted"
+  :withdrawn                => "withdrawn"
+  :overlaps(_)              => "overlap"
+  :short_of_rest(_, _)      => "rest"
+  :too_much_flying(_, _, _) => "maximum"
+  :taken_by_senior          => "taken"
+  else                      => "an earlier release's"
 }
 
 // Everyone starts with a bid, so that even a few steps leave pilots wanting the same trips.

@@ -1,6 +1,7 @@
 // What a pilot was awarded, and why.
 import time { YearMonth }
 import server/backend { User }
+import ../share/carryover { Carryover }
 import ../share/fitting { Booking, Decision }
 import ./access
 import ./seniority { Standing }
@@ -33,4 +34,8 @@ export query mine(user: User, db: State, id: YearMonth) -> MyAward? {
 
 export query my_nearby_trips(user: User, db: State, id: YearMonth) -> List<Booking> {
   db.trips_around(id, user.id)
+}
+
+export query my_carryover(user: User, db: State, id: YearMonth) -> Carryover {
+  db.carryover(id, access.visible_month(db, user, id).base, user.id)
 }

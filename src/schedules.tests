@@ -10,14 +10,15 @@ test "at closing, a pilot's screen turns into their schedule, with each kind of 
   play(() => {
     (planner, ann, bo) = (open_april(), new_pilot("Ann"), new_pilot("Bo"))
     planner.send(Server.trips.add(april, details("G7", "04-15 06:00", "04-15 12:00", "2")))
+    planner.send(Server.trips.add(april, details("H8", "04-20 06:00", "04-20 18:00", "10:09")))
     rank(ann, ["D4"])
-    rank(bo, ["D4", "G7", "A1", "B2", "C3", "F6", "E5"])
+    rank(bo, ["D4", "G7", "A1", "B2", "C3", "F6", "H8"])
     planner.send(Server.trips.withdraw(april, "G7"))
     tab = bo.open_tab("/months/2027-04")
     close_bidding(planner)
 
     expect becomes_true(5s, () => tab.is_visible("Your schedule"))
-    expect tab.texts(css(".figure")) == ["2 of 7", "2 of 2", "25", "26:00 of 30:00"]
+    expect tab.texts(css(".figure")) == ["2 of 7", "2 of 2", "25", "19:52 of 30:00"]
     expect tab.texts(css(".trip-name b")) == ["A1", "F6"]
     expect tab.texts(css("tbody .badge")) == ["No. 3", "No. 6"]
     expect tab.texts(css(".reason")) == [
@@ -25,7 +26,7 @@ test "at closing, a pilot's screen turns into their schedule, with each kind of 
       "The planner withdrew this trip.",
       "Overlaps A1, which you ranked higher.",
       "Leaves only 11:30 of rest after A1, which you ranked higher. You need 12:00.",
-      "Would bring your flying to 31:45, over the maximum of 30:00.",
+      "Would bring your April flying to 30:01, over the maximum of 30:00.",
     ]
 
     // A1 is from Thursday to Saturday, and F6 from Thursday to Sunday.

@@ -102,7 +102,9 @@ fn Model.obstacle(self, wish: Flown) -> Text? {
   for month in 0..=season.size {
     minutes = own.sum(other => other.minutes_in(month)) + wish.minutes_in(month)
     hours = @months[if @awarded.has(month) { month } else { wish.month }].max_hours()
-    if wish.minutes_in(month) > 0 and minutes > hours * 60 { return "maximum, at {minutes}" }
+    if wish.minutes_in(month) > 0 and minutes > hours * 60 {
+      return "{minutes} of {hours}:00, {month - wish.month} months on"
+    }
   }
 
   none
@@ -125,9 +127,9 @@ fn in_words(verdict: Verdict) -> Text {
     :withdrawn => "withdrawn"
     :overlaps(_) => "overlap"
     :short_of_rest(_, hours) => "rest of {hours}"
-    :over_maximum(minutes) => "maximum, at {minutes}"
+    :too_much_flying(which, minutes, hours) => "{minutes} of {hours}:00, {Int(which)} months on"
     :taken_by_senior => "taken"
-    :too_little_rest(_) => "an earlier release's"
+    :too_little_rest(_) | :over_maximum(_) => "an earlier release's"
   }
 }
 

@@ -10,7 +10,10 @@ import server/private_rows { Private }
 import server/saved_state
 import server/store
 import ../share/base_time { BaseTime }
-import ../share/fitting { Booking, Decision, Turn, are_apart, granted, is_legal }
+import ../share/carryover { Carryover, Load }
+import ../share/fitting {
+  Booking, Decision, Turn, are_apart, granted, is_rested, is_within_maximums,
+}
 import ../share/limits { Limits, RestHours }
 import ../share/ordering { has_no_repeats }
 import ../share/trip { Trip, in_flying_order, with_codes }
@@ -62,6 +65,7 @@ pub fn Month.schedules(self) -> List<Schedule> {
 
 pub fn Month.trips_of(self, pilot: Str) -> List<Trip> {
   claim every trip: Trip { result.has(trip) == @gives(trip, pilot) }
+  claim result == @flown_by(pilot)
 
   :awarded(schedules) = @stage else return []
   schedules.filter(schedule => schedule.pilot == pilot).flat_map(schedule => schedule.trips)
@@ -128,6 +132,38 @@ pub spec fn State.is_all_nearby(self, nearby: [Booking], id: YearMonth, pilot: S
   }
 }
 
+// What the awards of the months on either side mean for a pilot's flying in this one.
+pub fn State.carryover(self, id: YearMonth, home: Base, pilot: Str) -> Carryover {
+  claim @is_carryover(result, id, home, pilot)
+
+  Carryover {
+    midnight: home.end_of(id),
+    carried_in: @flying_from_before(id, pilot) else 0,
+    next_month: @load_of_next(id, pilot),
+  }
+}
+
+fn State.flying_from_before(self, id: YearMonth, pilot: Str) -> Int? {
+  claim (result else 0) == @carried_into(id, pilot)
+
+  previous = try id.plus_months(-1)
+  @months.read(previous, month => {
+    midnight = month.base.end_of(previous)
+    month.trips_of(pilot).sum(trip => trip.flying_after(midnight))
+  })
+}
+
+// This is none until the next month has been awarded.
+fn State.load_of_next(self, id: YearMonth, pilot: Str) -> Load? {
+  next = try id.plus_months(1)
+  try @months.read(next, month => {
+    if month.stage is not :awarded(_) { return none }
+    midnight = month.base.end_of(next)
+    minutes = month.trips_of(pilot).sum(trip => trip.flying_before(midnight))
+    some(Load { minutes, max_hours: month.limits.max_flying_hours })
+  })
+}
+
 pub const database = saved_state.Database<State>.new()
 
 // Users sign in with an email address that they've shown is theirs. Their session is in a cookie.
@@ -181,11 +217,12 @@ pub State is saved_state.Stored {
     kept_awards = tx.keeps_rule("an award never changes", awards_are_final)
     proved require kept_awards
 
-    is_safe_to_fly = months.all_new_values(
-      before.months,
-      month => month,
-      month => gives_each_trip_once(month) and has_legal_schedules(month, before),
-    )
+    is_safe_to_fly = months.all_changes(before.months, (id, _, later) => if later is some(month) {
+      gives_each_trip_once(month) and has_legal_schedules(id, month, before)
+    } else {
+      true
+    })
+
     tx.guard_rule("no trip goes to two pilots, and every schedule is legal", is_safe_to_fly)
 
     follows_bids = months.all_changes(before.months, (id, _, later) => if later is some(month) {

@@ -172,17 +172,48 @@ test "a schedule needs the longer of two months' rests" {
   rule = "no trip goes to two pilots, and every schedule is legal"
   rested = sample_trip("A1", "04-28 06:00", "04-29 06:00")
   too_late = sample_trip("B2", "04-28 06:00", "04-29 06:01")
-  in_may: List<Trip> = [sample_trip("M1", "05-01 06:00", "05-02 18:00")]
-  var db = with_posted([rested, too_late])
-  db.months.put(fixtures.may, Month {
-    ..draft(),
-    trips: in_may,
-    stage: awarded_to([("ann", in_may)]),
-  })
+  var db =
+    with_award(with_posted([rested, too_late]), sample_trip("M1", "05-01 06:00", "05-02 18:00"))
 
   _ = db.months.update(each(april, fixtures.may), month => { month.limits.min_rest_hours = 48 })
   expect try_award([("ann", [rested])], db) == "saved"
   expect try_award([("ann", [too_late])], db) == rule
+}
+
+test "a schedule has to fit each calendar month that it adds flying to" {
+  rule = "no trip goes to two pilots, and every schedule is legal"
+
+  // Half of each of these falls in the next month, and every month's maximum starts as 30 hours.
+  in_march = sample_trip("Z9", "03-31 00:00", "04-02 00:00", flying: "40")
+  late = sample_trip("F6", "04-29 00:00", "05-03 00:00", flying: "20")
+  in_may = sample_trip("M1", "05-31 00:00", "06-02 00:00", flying: "30")
+  (a_bit_more, too_much) = (
+    Trip { ..late, code: "G7", flying_minutes: 1_201 },
+    Trip { ..late, code: "H8", flying_minutes: 1_202 },
+  )
+  posted = with_posted([late, a_bit_more, too_much])
+
+  after_march = with_award(copy posted, in_march)
+  expect try_award([("ann", [late])], after_march) == "saved"
+  expect try_award([("ann", [a_bit_more])], after_march) == rule
+
+  before_may = with_award(copy posted, in_may, max_hours: 25)
+  expect try_award([("ann", [a_bit_more])], before_may) == "saved"
+  expect try_award([("ann", [too_much])], before_may) == rule
+
+  // Until May is awarded, April's maximum stands in for it.
+  fits = sample_trip("J9", "04-30 12:00", "05-02 12:00", flying: "40")
+  runs_over = Trip { ..fits, code: "K1", flying_minutes: 2_402 }
+  expect try_award([("ann", [fits])], with_posted([fits])) == "saved"
+  expect try_award([("ann", [runs_over])], with_posted([runs_over])) == rule
+}
+
+// Adds the trip's month, as one that gave it to Ann.
+fn with_award(take db: State, trip: Trip, max_hours: Int = 30) -> State {
+  var month = Month { ..draft(), trips: [trip], stage: awarded_to([("ann", [trip])]) }
+  month.limits.max_flying_hours = max_hours
+  db.months.put(trip.month(), month)
+  db
 }
 
 test "schedules and reasons come from the bids, in order of seniority" {

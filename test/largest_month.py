@@ -71,15 +71,21 @@ def as_sheet(trips):
     return "\n".join(["trip,report,release,flying,stops"] + lines)
 
 
+def minutes_by_month(start, end, hours):
+    """Returns the flying in July and in August. Denver's clocks don't change in either."""
+    later = hours * 60 * max(end - datetime(YEAR, 8, 1), timedelta()) // (end - start)
+    return hours * 60 - later, later
+
+
 def expected_schedules(trips, bids):
     rest, free = timedelta(hours=TERMS["min_rest_hours"]), set(trips)
     for bid in bids:
         held = []
         for code in bid:
-            start, end, hours = trips[code]
+            start, end, _ = trips[code]
             is_rested = all(end + rest <= trips[h][0] or trips[h][1] + rest <= start for h in held)
-            flying = hours + sum(trips[h][2] for h in held)
-            if code in free and is_rested and flying <= TERMS["max_flying_hours"]:
+            totals = map(sum, zip(*(minutes_by_month(*trips[h]) for h in held + [code])))
+            if code in free and is_rested and max(totals) <= TERMS["max_flying_hours"] * 60:
                 free.remove(code)
                 held.append(code)
         yield sorted(held, key=trips.get)

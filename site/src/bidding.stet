@@ -2,6 +2,7 @@
 import icons { Icon }
 import extra/sortable { Sortable }
 import widgets/tabs
+import ../../share/carryover { Carryover }
 import ../../share/fitting { Booking, Decision, Turn, granted }
 import ../../share/trip { to_be_flown, with_codes }
 import ../../src/bids
@@ -20,6 +21,7 @@ pub view Bidding(
   saved_ranking: List<Text>,
   standing: Standing,
   nearby: List<Booking>,
+  carryover: Carryover,
 ) {
   live unsaved = Server.bids.change.pending.filter(call => call.args.id == month.id)
   live ranking = {
@@ -29,7 +31,7 @@ pub view Bidding(
   }
 
   // What the pilot would get if no senior wanted the same trips. It uses nobody else's bid.
-  live turn = Turn { limits: month.limits, nearby }
+  live turn = Turn { limits: month.limits, nearby, carryover }
   live preview = @turn.decide(with_codes(month.trips, @ranking))
   live that_fit = granted(@preview)
   var pane = Pane.trips
@@ -38,7 +40,12 @@ pub view Bidding(
     <DeadlineStat month={month}/>
     <Stat label="Your seniority" figure="{standing.place} of {standing.pilot_count}"/>
     <Stat label="Trips ranked" figure="{@ranking.size}">"{@that_fit.size} would fit together"</Stat>
-    <FlyingStat label="Flying if you get those" trips={@that_fit} limits={month.limits}/>
+    <FlyingStat
+      label="Flying if you get those"
+      trips={@that_fit}
+      carryover={carryover}
+      limits={month.limits}
+    />
   </dl>
   <div class="pane-tabs">
     <tabs.Tabs

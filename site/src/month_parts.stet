@@ -1,8 +1,9 @@
 // What the screens about one month share.
 import widgets/relative_time { RelativeTime }
 import ../../share/base_time { month_title }
+import ../../share/carryover { Carryover }
 import ../../share/limits { Limits }
-import ../../share/trip { Trip, hours_label, total_flying }
+import ../../share/trip { Trip, hours_label }
 import ../../src/months { Posting, Status }
 
 // `children` are the screen's buttons.
@@ -34,11 +35,18 @@ pub view DeadlineStat(month: Posting) {
   </Stat>
 }
 
-pub view FlyingStat(label: Str, trips: [Trip], limits: Limits) {
-  live minutes = total_flying(trips)
+pub view FlyingStat(label: Str, trips: [Trip], carryover: Carryover, limits: Limits) {
+  live minutes = carryover.month_total(trips)
+  live runs_on = carryover.runs_on(trips)
 
   <Stat label={label} figure="{hours_label(@minutes)} of {limits.max_flying_hours}:00">
     <progress aria-label={label} value={@minutes} max={limits.max_flying_hours * 60}></progress>
+    if carryover.carried_in > 0 {
+      <div class="carryover">"Includes {hours_label(carryover.carried_in)} carried in"</div>
+    }
+    if @runs_on > 0 {
+      <div class="carryover">"Another {hours_label(@runs_on)} runs on"</div>
+    }
   </Stat>
 }
 

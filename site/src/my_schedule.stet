@@ -1,5 +1,6 @@
 // A pilot's schedule, and what became of each of their wishes.
 import extra/data_table
+import ../../share/carryover { Carryover }
 import ../../share/fitting { Booking, granted }
 import ../../share/trip { days_off }
 import ../../src/months { Posting }
@@ -9,14 +10,14 @@ import ./month_parts { FlyingStat, Stat }
 import ./trip_table { TripTable }
 import ./wish_line { WishLine }
 
-pub view MySchedule(month: Posting, award: MyAward, nearby: List<Booking>) {
+pub view MySchedule(month: Posting, award: MyAward, nearby: List<Booking>, carryover: Carryover) {
   live won = granted(award.decisions)
 
   <dl class="stats">
     <Stat label="Wishes granted" figure="{@won.size} of {award.decisions.size}"/>
     <Stat label="Your seniority" figure="{award.standing.place} of {award.standing.pilot_count}"/>
     <Stat label="Days off" figure="{days_off(month.id, @won + nearby.map(it => it.trip))}"/>
-    <FlyingStat label="Flying" trips={@won} limits={month.limits}/>
+    <FlyingStat label="Flying" trips={@won} carryover={carryover} limits={month.limits}/>
   </dl>
   <div class="two-panes">
     <div class="stack">

@@ -12,9 +12,15 @@ pub fn reason(decision: Decision, limits: Limits) -> Text? {
     :withdrawn => "The planner withdrew this trip."
     :overlaps(other) => "Overlaps {mention(other, wish)}."
     :short_of_rest(other, hours) => lack_of_rest(other, wish, hours)
-    :too_little_rest(other) => lack_of_rest(other, wish, limits.min_rest_hours)
-    :over_maximum(minutes) => "Would bring your flying to {hours_label(minutes)}, over the maximum of {limits.max_flying_hours}:00."
+    :too_much_flying(which, minutes, hours) => {
+      name = time.month_names[
+        if which is :own { wish.month().month - 1 } else { wish.month().month % 12 }
+      ]
+      excess("{name} flying", minutes, hours)
+    }
     :taken_by_senior => "A more senior pilot got it."
+    :too_little_rest(other) => lack_of_rest(other, wish, limits.min_rest_hours)
+    :over_maximum(minutes) => excess("flying", minutes, limits.max_flying_hours)
   }
 }
 
@@ -22,6 +28,10 @@ fn lack_of_rest(other: Trip, wish: Trip, hours: Int) -> Text {
   rest = hours_label(rest_between(wish, other).seconds() / 60)
   side = if other.report.at < wish.report.at { "after" } else { "before" }
   "Leaves only {rest} of rest {side} {mention(other, wish)}. You need {hours}:00."
+}
+
+fn excess(what: Str, minutes: Int, hours: Int) -> Text {
+  "Would bring your {what} to {hours_label(minutes)}, over the maximum of {hours}:00."
 }
 
 fn mention(other: Trip, wish: Trip) -> Text {

@@ -38,11 +38,18 @@ pub view Results(month: Posting, roster: Roster) {
         month={month.id}
         name={line.name}
         trips={line.trips}
+        minutes={line.carryover.month_total(line.trips)}
         nearby={line.nearby.map(it => it.trip)}
       />
     }
     if not @left.is_empty() {
-      <TripLine month={month.id} name="Uncovered" trips={@left} tone={:uncovered}/>
+      <TripLine
+        month={month.id}
+        name="Uncovered"
+        trips={@left}
+        minutes={total_flying(@left)}
+        tone={:uncovered}
+      />
     }
   </div>
   <h2>"Uncovered trips"</h2>
@@ -69,6 +76,7 @@ view TripLine(
   month: YearMonth,
   name: Str,
   trips: [Trip],
+  minutes: Int,
   nearby: [Trip] = [],
   tone: Tone = :flown,
 ) {
@@ -78,7 +86,7 @@ view TripLine(
       <TripBars trips={nearby} first={month.first_day()} last={month.last_day()} tone={:nearby}/>
       <TripBars trips={trips} first={month.first_day()} last={month.last_day()} tone={tone}/>
     </div>
-    <span class="line-flying">{hours_label(total_flying(trips))}</span>
+    <span class="line-flying">{hours_label(minutes)}</span>
   </div>
 }
 
