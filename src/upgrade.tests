@@ -1,0 +1,69 @@
+// The first releases counted all of a trip in the month in which it reports, and took the rest from
+// one month. Today's rules would refuse to save their awards, so these are built by hand.
+import time { YearMonth }
+import server/backend
+import server/private_rows { Private }
+import server/saved_state
+import ../share/fitting { Decision, granted }
+import ../share/limits { Limits }
+import ../share/trip { Trip }
+import ./closing
+import ./fixtures { april, denver, details, local, may }
+import ./schedules
+import ./state { Bid, Month, Outcome, Schedule, State }
+import ./trip_details { read_trip }
+
+const june = YearMonth { year: 2027, month: 6 }
+
+fn posted(code: Str, report: Str, release: Str, flying: Str) -> Trip {
+  read_trip(details(code, report, release, flying), local(report).date.year_month(), denver)
+}
+
+// Ann has ranked all of the trips.
+fn open(edit db: State, id: YearMonth, trips: List<Trip>, min_rest_hours: Int = 12) {
+  limits = Limits { min_rest_hours, max_flying_hours: 85 }
+  deadline = denver.time_at(local("03-20 17:00"))
+  db.months.put(id, Month { base: denver, limits, deadline, trips, stage: :open })
+  db.bids.put((id, "ann"), Private("ann", Bid { ranking: trips.map(trip => trip.code) }))
+}
+
+fn save_award(edit db: State, id: YearMonth, decisions: List<Decision>, rest: Int) {
+  open(edit db, id, decisions.map(decision => decision.trip), min_rest_hours: rest)
+  schedule = Schedule { pilot: "ann", trips: granted(decisions) }
+  _ = db.months.update(id, month => { month.stage = :awarded([schedule]) })
+  db.outcomes.put((id, "ann"), Private("ann", Outcome { decisions }))
+}
+
+test "an earlier release's awards stay as they are, and don't stop the next" {
+  a = posted("A", "04-30 12:00", "05-10 12:00", "85:00")
+  b = posted("B", "05-15 06:00", "05-25 06:00", "85:00")
+  in_april: List<Decision> = [
+    Decision { trip: a, verdict: :granted },
+    Decision {
+      trip: posted("D", "04-05 06:00", "04-15 06:00", "75"),
+      verdict: :over_maximum(9_600),
+    },
+  ]
+
+  // B is too soon after A for April's rest, as well as too much for May.
+  in_may: List<Decision> = [
+    Decision { trip: b, verdict: :granted },
+    Decision { trip: posted("R", "05-25 10:00", "05-25 18:00", "1"), verdict: :too_little_rest(b) },
+  ]
+  in_june = posted("N", "06-10 06:00", "06-20 06:00", "85:00")
+  var before = State { seniority: ["ann"] }
+  save_award(edit before, april, in_april, 168)
+  save_award(edit before, may, in_may, 12)
+  open(edit before, june, [in_june])
+
+  var db = copy before, tx = saved_state.fake_tx("", denver.time_at(local("03-20 17:00")).at)
+  closing.close_when_due(edit db, edit tx, june)
+  saved_state.run_rules(before, db, edit tx)
+  expect tx.broken_rule is none
+  expect db.months.get(june)?.trips_of("ann") == [in_june]
+
+  ann = backend.fake_user("ann")
+  expect schedules.mine(ann, db, april)?.decisions == in_april
+  expect schedules.mine(ann, db, may)?.decisions == in_may
+  expect schedules.my_carryover(ann, db, may).month_total([b]) == 165 * 60 + 45
+}
