@@ -1,12 +1,14 @@
 // The limits across the end of a month, on trips whose answers were worked out by hand.
 import test_tabs { BrowserTab, css }
 import time { YearMonth }
-import server/scenarios { TestClient }
-import ./fixtures { april, close_bidding, details, may, open_month, rank }
+import server/scenarios { TestClient, wait }
+import ./fixtures { april, close_bidding, details, may, open_month, rank, terms }
 import ./account { signed_in }
 import ./main { play }
 import ./people { new_pilot }
 import ./trips
+import ./schedules
+import ./months
 
 table Sample | report: Str   | release: Str  | flying: Str {
   a          | "04-30 12:00" | "05-10 12:00" | "85:00"
@@ -86,6 +88,30 @@ test "both months can come to exactly their maximum, as the preview says"
         }
       }
     }
+  })
+}
+
+test "two months that close at the same moment don't both fill May" with scenarios {
+  play(() => {
+    (planner, ann) = (signed_in("admin"), new_pilot("Ann"))
+    open(planner, april, [:a])
+    open(planner, may, [:b])
+    rank(ann, ["A"])
+    rank(ann, ["B"], may)
+    wait(61m)
+    both = [april, may].flat_map(id => ann.send(Server.schedules.mine(id))?.decisions else [])
+    expect both.map(decision => decision.verdict) is [:granted, :too_much_flying(:own, 9_945, 85)]
+      | [:too_much_flying(:next, 9_945, 85), :granted]
+  })
+}
+
+test "a pilot's carryover says nothing of a draft" with scenarios {
+  play(() => {
+    (planner, ann) = (signed_in("admin"), new_pilot("Ann"))
+    open(planner, april, [:a])
+    _ = planner.send(Server.months.create(may, "DEN", "America/Denver", terms()))
+    expect ann.send(Server.schedules.my_carryover(april)).next_month is none
+    expect ann.send(Server.schedules.my_carryover(may)) fails e and e.kind is :not_found
   })
 }
 
