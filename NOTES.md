@@ -2,26 +2,7 @@
 
 ## Open questions
 
-- **May the planner hand out uncovered trips in the app?** Not today. Which trips are left depends on
-  junior pilots' bids, so giving one to a senior pilot would let those bids change what the senior
-  gets. The planner is shown who has room for each, and arranges cover outside the app. The next
-  month's award doesn't know of such cover.
-- **Are a pilot's trips uncovered once they leave?** Not today. The roster warns of them, but they
-  count as covered there, in its download and in the list of months.
-- **Should pilots be mailed when a trip is added or withdrawn?** They aren't, so one who has already
-  bid can miss the trip that replaces a withdrawn wish.
-- **May a refusal say that a senior got the trip?** It does, as the brief asks for a reason. The
-  second pilot on the list can tell from it that the first bid for that trip.
-- **May two pilots have the same name?** They may, and then look alike on the seniority list and the
-  roster. A name can't be corrected once its invitation has been accepted.
-- **Should a bid's length be limited?** It isn't. If the bids together are too large to award
-  (README.md has figures), the month stays closed to bids and has no schedules.
-- **Is rest needed only between trips?** The app takes it so. The planner answers for the rest
-  inside a trip, and for any weekly or yearly limit.
-- **May the planner read bids?** The brief only hides them from other pilots, but calls them
-  private, so the planner can't.
-- **May a planner also bid?** No, since planners set the seniority order. Someone who does both jobs
-  needs two accounts.
+None.
 
 ## Rules that always hold
 
@@ -33,10 +14,11 @@ Who may see and do what:
 - A **planner** sets up months, posts trips, opens and closes bidding, orders the seniority list,
   and invites and disables pilots. They see who has bid, every schedule and the uncovered trips.
 - An **admin** is a planner who also gives out roles.
+- A planner can't bid. Someone who does both jobs needs two accounts.
 
 Bids:
 
-- Nobody else sees how I ranked the trips, or which of my wishes were refused.
+- Nobody else, not even a planner, sees how I ranked the trips, or which of my wishes were refused.
 - Nobody else changes my bid, and it can't change once bidding has closed.
 - My bid ranks only that month's posted trips, each just once. Adding, removing or moving one wish
   leaves my others in their order.
@@ -53,13 +35,16 @@ Schedules:
   that's the longer of their minimums, whichever month is awarded first.
 - No wish is granted that takes my flying in a calendar month past the maximum, and every minute of
   a trip counts in exactly one month.
-- A month is awarded once, and its schedules never change afterward.
+- A month is awarded once, and its schedules and reasons never change afterward. One that an earlier
+  release awarded may break these limits, which stops neither the server nor another award.
 - Nobody is on the seniority list twice.
 
 ## Other rules that a user would notice
 
 - Every time is the local time at base. Rest is the time that really passes from one trip's release
   to the next one's report, even when the clocks change.
+- Rest is only needed between trips. The planner answers for the rest inside a trip, and for any
+  weekly or yearly limit.
 - Exactly the minimum rest is enough, and exactly the maximum of flying is allowed.
 - A trip that runs past the midnight that ends its month, at that month's base, has its flying shared
   by the time that really passes before and after. The later part is rounded down to a minute.
@@ -73,18 +58,26 @@ Schedules:
   the month before. A trip's own flying is shown whole, as are the planner's totals of trips.
 - A trip that's released at 00:00 still takes that date, in its length and in the days off.
 - A refusal never says who got a trip. It says that a senior pilot did only if the trip would
-  otherwise have fitted.
+  otherwise have fitted. The second pilot on the list can then tell that the first bid for it.
 - Bidding closes by itself at the deadline, which is before the month begins. Until
   then, the planner may move the deadline, correct the limits, or close at once.
 - A bid is saved as it's made, with nothing to submit. A pilot who ranks nothing gets nothing.
+- A bid's length isn't limited. If the bids together are too large to award (README.md has figures),
+  the month stays closed to bids and has no schedules.
 - Moving a wish ahead of one that has just been removed, as on another device, leaves it where it is.
 - The seniority order that counts is the one at the moment of the award.
 - A new pilot starts at the bottom of the seniority list. One who is disabled or made a planner
   leaves it, is awarded nothing more, and starts at the bottom if they come back.
+- The trips of a pilot who has left still count as covered, on the roster, in its download and in the
+  list of months. The roster warns of them.
+- Two pilots may have the same name, and then look alike on the seniority list and the roster. A name
+  can't be corrected once its invitation has been accepted.
+- Uncovered trips aren't handed out in the app. The planner arranges cover outside it, and no other
+  month's award knows of that.
 - Those who have room for an uncovered trip come from today's seniority list, in its order.
 - A withdrawn trip keeps its number, so one that replaces it needs another.
 - Pilots are mailed when bidding opens, when its deadline or limits change, and at the award, and
-  planners at the award.
+  planners at the award. Nobody is mailed when a trip is added or withdrawn.
 - A month has up to 1,000 trips, and a trip lasts up to 14 days. An import with one mistake adds none.
 - An imported report or release needs its hours and minutes. A date by itself is a mistake.
 - When the clocks change, a time that they repeat means the first, and one that they skip moves on.
