@@ -2,7 +2,9 @@
 
 Monthly trip bidding for a small airline. A planner posts next month's trips, by hand or from a spreadsheet, and keeps the seniority list. Pilots rank trips in private, with a preview of what would fit. At the deadline the app goes down the list, and grants each wish that still fits. Each pilot gets a schedule with a reason for every refusal, and the planner gets the roster, the uncovered trips and who has room for them.
 
-NOTES.md has the rules in full, and the questions that the brief left open.
+The maximum limits a pilot's flying in a calendar month. **For a trip that runs past the end of its month, that's an estimate.** The app has no hours for single days, so it shares the trip's flying between the two months by the time that passes before and after midnight at base.
+
+NOTES.md has the rules in full.
 
 ## Starting it
 
@@ -20,7 +22,8 @@ Of every award that the server can save, at the deadline or early (src/promises.
 - The schedules and the reasons are the award of the saved bids, in the seniority order of that moment, and each is saved for its own pilot.
 - A pilot gets an answer for each trip that they ranked, in their order, and flies just those that were granted. A wish is granted if it fits with those granted above it, and no senior got it. Otherwise it has a reason that's true, which only mentions a senior if the trip would have fitted.
 - No trip goes to two pilots.
-- No schedule has overlapping trips, too little rest or too much flying, by the limits of the month that's being awarded. All of a trip's flying counts in the month in which it reports. Overlaps and rest count the pilot's trips in every other month. The code only looks at the months on either side, and the proof that this is enough fails if the longest trip or the longest rest is raised too far (src/neighbors.stet).
+- No wish is granted that takes a pilot's flying in a calendar month past the maximum, counting what's carried in. The part that runs on fits the next month's maximum, with the pilot's flying there, if that month has been awarded, and otherwise fits this month's by itself. A refusal for too much flying has the earlier month that would be over, its total and the maximum that was used.
+- No schedule has overlapping trips or too little rest. Both count the pilot's trips in every other month, and between trips of two months the longer minimum applies, which is the one that a refusal gives. The code only looks at the months on either side, and the proof that this is enough fails if the longest trip or the longest rest is raised too far (src/neighbors.stet).
 - A junior pilot's bid changes neither the trips nor the reasons that are saved for a senior in that month (src/privacy.stet).
 
 Of every change that the server can save (src/state.stet and src/validity.stet):
@@ -33,6 +36,7 @@ Of every change that the server can save (src/state.stet and src/validity.stet):
 Of single calls:
 
 - A pilot on the seniority list can change their bid in time for any posted trip, apart from adding a withdrawn one. That wish ends up where they put it, and their other wishes all stay, in the same order. A move on the seniority list leaves the other pilots in order too.
+- Every minute of a trip counts in exactly one of the two months, and the later one's part is its share of the trip's time, rounded down (share/trip.stet).
 - A pilot who asks for their schedule is sent the answers that were saved for them.
 - When the closing job runs on a month that's due, it builds the award. Saving it can still fail, if it's too large (see below).
 - The rule by which the preview calls a wish "Ruled out" holds just when the trip is withdrawn, or wouldn't fit even as the pilot's only trip that month.
@@ -46,25 +50,27 @@ That bids stay secret (src/privacy.stet):
 
 Where the proofs stop:
 
-- They trust Stet's libraries, such as the store, and that sign-in found the right person. They're about calls that return, so they don't rule out a panic, or running out of memory. A month is awarded in one change, of up to 64 MB. With 1,000 trips, 250 pilots who ranked 300 each closed in 1.4 seconds, on trips of 8 stops. 150 who ranked all 1,000, on trips of 40 stops, couldn't be closed at all.
-- They take a trip's times as they were saved. Reading those from what the planner typed, in the base's time zone, is only tested.
+- They trust Stet's libraries, such as the store, and that sign-in found the right person. They're about calls that return, so they don't rule out a panic, or running out of memory. A month is awarded in one change, of up to 64 MB. With 1,000 trips, 250 pilots who ranked 300 each closed in 1.4 seconds, on trips of 8 stops. 150 who ranked all 1,000, on trips of 40 stops, couldn't be closed at all. On such trips, between two awarded months, 30 pilots could be closed early with 800 wishes each, but not with 1,000.
+- They take a trip's times as they were saved. Reading those from what the planner typed, in the base's time zone, is only tested, and so is finding the midnight that ends a month there.
+- Which reason is given when several kinds are true is only tested, apart from a senior's coming last.
 - The proofs of secrecy cover the exports that src/privacy.stet lists, and not one that's added later, or mail, or how long a reply takes.
 - Closing is meant to give something away. A schedule shows the planner which wishes were granted, and a refusal may tell a junior that some senior got a trip. Whoever runs the server can read its files.
 
 ## What's checked at run time
 
-The store also checks each of the rules about every change as it saves, and that an award is the award of the saved bids. A separate check, which shares no code with the award, refuses one that isn't legal beside all the other months or gives a trip twice. That these checks refuse a bad change is tested. That the separate one accepts a good award is only tested too.
+The store also checks each of the rules about every change as it saves, and that an award is the award of the saved bids. A separate check, which shares only the splitting of a trip's flying with the award, refuses one that isn't legal beside all the other months or gives a trip twice. That these checks refuse a bad change is tested. That the separate one accepts a good award is only tested too.
 
-A new release checks the saved trips, bids and seniority list before it starts. It doesn't check again the awards that an earlier release made, beyond that their trips were posted. Schedules that the first release saved are put in order of date as they're read, which is only tested.
+A new release checks the saved trips, bids and seniority list before it starts. It doesn't check again the awards that an earlier release made, beyond that their trips were posted, so those keep their trips and reasons even where they break today's limits. Once a refusal for rest or flying has been saved, going back to an earlier release takes a backup. Schedules that the first release saved are put in order of date as they're read, which is only tested.
 
 ## What's only tested
 
-- The way from a request to an export and back. A test compares bids and their award with a plain model, through the whole server.
+- The way from a request to an export and back. Tests compare bids and their award with plain models, through the whole server, including three months with different limits that close in any order.
+- That an earlier release's awards are sent as they were saved, and don't stop another month's. Starting on that release's own files was tried by hand.
 - That the list of people, invitations and sign-in give no bid away. The tests play a scene twice with different bids, and compare what the others are sent by every route, including a planner's edits and imports. Mail is only compared with its expected wording.
 - Who may call what, that pilots can't see a draft, and that the seniority list has just the pilots who aren't disabled.
 - That the closing job runs at the deadline, and what happens with races, crashes, lost replies and stale screens.
 - The planner's list of uncovered trips, and of who has room for them, which are compared with the plain model as pilots come and go.
-- Time zones, the import, the mail, the downloads, and all that the page shows. That includes the wording of a reason, and that it can be read whole on screens from 320 to 1,280 pixels wide.
+- Time zones, the import, the mail, the downloads, and all that the page shows. That includes a pilot's total for a month, the wording of a reason, and that it can be read whole on screens from 320 to 1,280 pixels wide.
 
 ## The page's parts
 
