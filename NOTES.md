@@ -10,9 +10,10 @@ Who may see and do what:
 
 - A **visitor** can only sign in or reset a password. Nobody joins without an invitation.
 - A **pilot** sees the seniority list, each month that has been opened, and their own bid, schedule
-  and refusals. They change only their own bid.
+  and refusals, with the changes to that schedule. They change only their own bid.
 - A **planner** sets up months, posts trips, opens and closes bidding, orders the seniority list,
   and invites and disables pilots. They see who has bid, every schedule and the uncovered trips.
+  In an awarded month they assign, take off, move, cancel and add trips, and see all of its history.
 - An **admin** is a planner who also gives out roles.
 - A planner can't bid. Someone who does both jobs needs two accounts.
 
@@ -24,19 +25,26 @@ Bids:
   leaves my others in their order.
 - A trip that I bid for is the trip that I get. Once bidding opens, a posted trip can't be edited,
   though the planner may add a trip or withdraw one.
+- No change after the award, proposal, refusal or mail depends on a bid, except through the awarded
+  schedules.
 
-Schedules:
+A month's award, given the trips that pilots have when it's made:
 
-- A junior pilot's bid never changes what I get.
+- A junior pilot's bid never changes what I'm awarded.
 - I get each wish that still fits, in the order that I ranked them, and nothing that I didn't ask for.
 - I'm given a true reason for every wish that was refused, and I can read all of it on any screen.
+- A month is awarded once, and its award and reasons never change afterward.
+
+Schedules, even when two planners act at once or another month is closing:
+
+- My schedule is my award with its history applied in order, and past history never changes.
 - No trip goes to two pilots.
 - None of my trips overlap, and I have the minimum rest between them. Between trips of two months,
   that's the longer of their minimums, whichever month is awarded first.
-- No wish is granted that takes my flying in a calendar month past the maximum, and every minute of
-  a trip counts in exactly one month.
-- A month is awarded once, and its schedules and reasons never change afterward. One that an earlier
-  release awarded may break these limits, which stops neither the server nor another award.
+- No wish is granted, and no trip is assigned, that takes my flying in a calendar month past the
+  maximum. Every minute of a trip counts in exactly one month.
+- An earlier release's award may break these limits. That doesn't stop the server, another award,
+  taking a trip off, canceling one, or assigning one that itself fits.
 - Nobody is on the seniority list twice.
 
 ## Other rules that a user would notice
@@ -68,16 +76,43 @@ Schedules:
 - The seniority order that counts is the one at the moment of the award.
 - A new pilot starts at the bottom of the seniority list. One who is disabled or made a planner
   leaves it, is awarded nothing more, and starts at the bottom if they come back.
-- The trips of a pilot who has left still count as covered, on the roster, in its download and in the
-  list of months. The roster warns of them.
+- The trips of a pilot who has left count as covered until a planner takes them off, on the roster,
+  in its download and in the list of months. The roster warns of them.
 - Two pilots may have the same name, and then look alike on the seniority list and the roster. A name
   can't be corrected once its invitation has been accepted.
-- Uncovered trips aren't handed out in the app. The planner arranges cover outside it, and no other
-  month's award knows of that.
 - Those who have room for an uncovered trip come from today's seniority list, in its order.
-- A withdrawn trip keeps its number, so one that replaces it needs another.
+- A withdrawn or canceled trip keeps its number, so one that replaces it needs another. It still
+  counts toward the month's 1,000.
 - Pilots are mailed when bidding opens, when its deadline or limits change, and at the award, and
   planners at the award. Nobody is mailed when a trip is added or withdrawn.
 - A month has up to 1,000 trips, and a trip lasts up to 14 days. An import with one mistake adds none.
 - An imported report or release needs its hours and minutes. A date by itself is a mistake.
 - When the clocks change, a time that they repeat means the first, and one that they skip moves on.
+
+After the award:
+
+- A trip can be changed until its release time. An added one has to end in the future, and starts
+  uncovered. Canceling is for good, and the trip is then neither covered nor uncovered.
+- A trip can go to any pilot on today's seniority list, even one who joined after the award. It has
+  to fit as a wish would, beside the trips that they now have in any month. There's no override.
+- A refused change gives its reason and figures, and saves nothing. A change is refused if the trip
+  is no longer where the planner saw it, but not if it has moved away and back.
+- Fill takes the uncovered trips whose report time hasn't come, by report and then by number as text.
+  Each goes to the pilot with room who has the least flying in that calendar month, counting what's
+  carried in and what's been proposed. A tie goes to the most junior on today's list.
+- Fill skips the pilots whom the planner leaves out, for that proposal only. It never gives a pilot a
+  trip that was ever taken or moved off them, though a planner may by hand.
+- Accepting saves all of a proposal or none. It's refused if anything that was shown would now be
+  different, even a total or what stays uncovered.
+- The roster, who has room, the list of months, calendars, totals, downloads, previews and later
+  awards all go by the trips as they now stand. A pilot who joined later is on the roster while they
+  have a trip in it.
+- A trip that a planner gave me is marked as assigned, on my schedule and in my calendar file, even
+  if I was first awarded it. A file that I downloaded earlier doesn't follow a change.
+- What became of my wishes stays as it was at the award. It says so while my trips differ from my
+  award, or a reason names a trip that I no longer have.
+- I see when a trip was assigned to me, taken off me or canceled, and by which planner. I'm not told
+  where it came from or went.
+- Each pilot whose schedule changes gets one mail with a link, and just one for a whole fill. Someone
+  who is disabled gets none.
+- Someone whose invitation is withdrawn keeps their name in any history that has them.
