@@ -120,10 +120,8 @@ proof fn neighbors_are_enough(
 
   prove every other: YearMonth {
     if id.months_until(other).abs() == 1 and db.months.row(other) is some(settled) {
-      every flown: Trip {
-        if settled.gives(flown, mine.pilot) {
-          nearby.has(Booking { trip: flown, min_rest_hours: settled.limits.min_rest_hours })
-        }
+      every flown in db.flown_by(other, mine.pilot) {
+        nearby.has(Booking { trip: flown, min_rest_hours: settled.limits.min_rest_hours })
       }
     }
   }

@@ -1,9 +1,11 @@
 // The tests that `State.rules` makes of each change to a month. A month is none before it's added,
 // and after it's removed.
 import time { YearMonth }
+import ../share/limits { Limits }
 import ../share/ordering { has_no_repeats }
 import ../share/trip { Trip }
-import ./state { Month, Schedule, State }
+import ./history { Change }
+import ./state { Month, State }
 
 pub fn is_award_at_deadline(before: Month?, after: Month?, now: Moment) -> Bool {
   (some(earlier), some(later)) = (before, after) else return false
@@ -36,24 +38,59 @@ pub fn gives_each_trip_once(month: Month) -> Bool {
 
 // The award is proved to be legal for what it's given. This catches its being given the wrong
 // things, so it looks through every other month for itself.
-pub fn has_legal_schedules(id: YearMonth, month: Month, before: State) -> Bool {
+pub fn has_legal_schedules(id: YearMonth, month: Month, after: State) -> Bool {
   if month.stage is not :awarded(_) { return true }
-  others = before.months.all().to_list().filter(((_, other)) => other.stage is :awarded(_))
+  awarded = awarded_months(after)
   month.schedules().all(schedule => {
-    has_rest(schedule, month, others) and keeps_maximums(schedule.pilot, id, month, others)
+    schedule.trips.all(trip => fits_beside(trip, schedule.pilot, id, awarded))
   })
 }
 
-fn keeps_maximums(pilot: Str, id: YearMonth, month: Month, others: [(YearMonth, Month)]) -> Bool {
-  for step in [0, 1] {
-    added = flying_in(step, pilot, id, month)
-    if added == 0 { continue }
+// An awarded month as it now stands, with each pilot's trips under their id.
+pub data Flown { id: YearMonth, limits: Limits, midnight: Moment, trips: Map<Text, List<Trip>> }
 
-    var minutes = added, hours = month.limits.max_flying_hours
-    for (other_id, other) in others {
-      other_step = other_id.months_until(id) + step
-      minutes += flying_in(other_step, pilot, other_id, other)
-      if other_step == 0 { hours = other.limits.max_flying_hours }
+pub fn awarded_months(db: State) -> List<Flown> {
+  awarded = db.months.all().to_list().filter(((_, month)) => month.stage is :awarded(_))
+  awarded.map(((id, month)) => Flown {
+    id,
+    limits: month.limits,
+    midnight: month.base.end_of(id),
+    trips: trips_by_pilot(month, db.changes_of(id)),
+  })
+}
+
+// A trip is where its latest change put it, or else where the award did.
+fn trips_by_pilot(month: Month, changes: [Change]) -> Map<Text, List<Trip>> {
+  latest = Map.of(changes, change => (change.trip.code, change))
+  var trips = Map<Text, List<Trip>>()
+  for schedule in month.schedules() {
+    kept = schedule.trips.filter(trip => not latest.has(trip.code))
+    trips.get_or_insert(schedule.pilot, []).append(kept)
+  }
+
+  for _, change in latest {
+    if change.to is :with_pilot(pilot) { trips.get_or_insert(pilot, []).push(change.trip) }
+  }
+
+  trips
+}
+
+// `awarded` has every awarded month, including the trip's own, in which the pilot now has it.
+pub fn fits_beside(trip: Trip, pilot: Str, id: YearMonth, awarded: [Flown]) -> Bool {
+  own = awarded.first_where(month => month.id == id) else return false
+  has_rest(trip, pilot, own, awarded) and keeps_maximums(trip, pilot, own, awarded)
+}
+
+fn keeps_maximums(trip: Trip, pilot: Str, own: Flown, awarded: [Flown]) -> Bool {
+  for step in [0, 1] {
+    if own.share_of(trip, step) == 0 { continue }
+
+    var minutes = 0, hours = own.limits.max_flying_hours
+    for month in awarded {
+      months_on = month.id.months_until(own.id) + step
+      if months_on == 0 { hours = month.limits.max_flying_hours }
+      trips = month.trips.get(pilot) else continue
+      minutes += trips.sum(other => month.share_of(other, months_on))
     }
 
     if minutes > hours * 60 { return false }
@@ -62,32 +99,23 @@ fn keeps_maximums(pilot: Str, id: YearMonth, month: Month, others: [(YearMonth, 
   true
 }
 
-// What this month's award has a pilot fly in the calendar month that's `step` months after it.
-fn flying_in(step: Int, pilot: Str, id: YearMonth, month: Month) -> Int {
-  if step is not 0 | 1 { return 0 }
-  midnight = month.base.end_of(id)
-  given_to(pilot, month)
-    .sum(trip => if step == 0 { trip.flying_before(midnight) } else { trip.flying_after(midnight) })
+// The flying of one of this month's trips that counts in the month that's `step` months after it.
+fn Flown.share_of(self, trip: Trip, step: Int) -> Int {
+  match step {
+    0 => trip.flying_before(@midnight)
+    1 => trip.flying_after(@midnight)
+    else => 0
+  }
 }
 
-fn has_rest(schedule: Schedule, month: Month, others: [(YearMonth, Month)]) -> Bool {
-  hours = month.limits.min_rest_hours
-  for i, trip in schedule.trips {
-    if comes_within(hours, trip, schedule.trips[..i]) { return false }
-  }
-
-  others.all(((_, other)) => {
-    (longer, flown) = (max(hours, other.limits.min_rest_hours), given_to(schedule.pilot, other))
-    not schedule.trips.any(trip => comes_within(longer, trip, flown))
+fn has_rest(trip: Trip, pilot: Str, own: Flown, awarded: [Flown]) -> Bool {
+  awarded.all(month => {
+    rest = 1h * max(own.limits.min_rest_hours, month.limits.min_rest_hours)
+    trips = month.trips.get(pilot) else return true
+    trips.all(other => other == trip or not comes_within(rest, trip, other))
   })
 }
 
-fn comes_within(hours: Int, a: Trip, others: [Trip]) -> Bool {
-  rest = 1h * hours
-  others.any(b => a.report.at < b.release.at + rest and b.report.at < a.release.at + rest)
-}
-
-fn given_to(pilot: Str, month: Month) -> List<Trip> {
-  :awarded(schedules) = month.stage else return []
-  schedules.filter(schedule => schedule.pilot == pilot).flat_map(schedule => schedule.trips)
+fn comes_within(rest: Duration, a: Trip, b: Trip) -> Bool {
+  a.report.at < b.release.at + rest and b.report.at < a.release.at + rest
 }

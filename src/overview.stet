@@ -6,6 +6,7 @@ import ../share/limits { Limits }
 import ../share/trip { to_be_flown }
 import ./access
 import ./base { Base }
+import ./history { Change }
 import ./months { Status, status_of }
 import ./state { Month, State }
 
@@ -33,7 +34,7 @@ export query list(user: User, db: State) -> List<Summary> {
     base: month.base,
     limits: month.limits,
     deadline: month.deadline,
-    trip_count: to_be_flown(month.trips).size,
+    trip_count: trip_count(month, db.changes_of(id)),
     progress: if access.is_planner(user) {
       planners_progress(db, id, month)
     } else {
@@ -42,16 +43,21 @@ export query list(user: User, db: State) -> List<Summary> {
   })
 }
 
+fn trip_count(month: Month, changes: [Change]) -> Int {
+  to_be_flown(month.trips).size
+    + changes.count(change => change.from is :unposted)
+    - changes.count(change => change.to is :canceled)
+}
+
 fn planners_progress(db: State, id: YearMonth, month: Month) -> Progress {
   match month.stage {
     :draft => :not_open
     :open => :pilots_yet_to_bid(db.seniority.count(pilot => not db.bids.has((id, pilot))))
-    :awarded(schedules) =>
-      :trips_uncovered(to_be_flown(month.trips).size - schedules.sum(it => it.trips.size))
+    :awarded(_) => :trips_uncovered(month.uncovered(db.changes_of(id)).size)
   }
 }
 
 fn pilots_progress(db: State, user: User, id: YearMonth, month: Month) -> Progress {
   if month.stage is :open { return :my_wishes(access.own_ranking(db, user, id).size) }
-  :my_trips(month.trips_of(user.id).size)
+  :my_trips(db.trips_of(id, user.id).size)
 }

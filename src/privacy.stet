@@ -24,8 +24,11 @@ import ./trips
 // The two differ only in the bids and in what became of the wishes.
 spec fn differ_only_in_bids(a: State, b: State) -> Bool {
   // A new table won't compile until it's listed here.
-  State { names, seniority: order, months: posted, bids: _, outcomes: _ } = a
-  identical(names, b.names) and order == b.seniority and identical(posted, b.months)
+  State { names, seniority: order, months: posted, histories, bids: _, outcomes: _ } = a
+  identical(names, b.names)
+    and order == b.seniority
+    and identical(posted, b.months)
+    and identical(histories, b.histories)
 }
 
 // They differ only in those of other people.

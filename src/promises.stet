@@ -91,12 +91,10 @@ spec fn State.has_true_reasons(
 spec fn State.keeps_rest(self, id: YearMonth, limits: Limits, mine: Schedule) -> Bool {
   is_rested(mine.trips, [], limits) and every other: YearMonth {
     if other != id and @months.row(other) is some(settled) {
-      every flown: Trip {
-        if settled.gives(flown, mine.pilot) {
-          every trip in mine.trips {
-            are_apart(trip, flown, limits.min_rest_hours)
-              and are_apart(trip, flown, settled.limits.min_rest_hours)
-          }
+      every flown in @flown_by(other, mine.pilot) {
+        every trip in mine.trips {
+          are_apart(trip, flown, limits.min_rest_hours)
+            and are_apart(trip, flown, settled.limits.min_rest_hours)
         }
       }
     }
@@ -117,7 +115,8 @@ spec fn State.keeps_maximums(self, id: YearMonth, month: Month, mine: Schedule) 
       or if id.plus_months(1) is some(next)
           and @months.row(next) is some(later)
           and later.stage is :awarded(_) {
-            runs_on + later.flying_within(next, mine.pilot) <= later.limits.max_flying_hours * 60
+            runs_on + @flying_within(next, later.base, mine.pilot)
+              <= later.limits.max_flying_hours * 60
           } else {
             runs_on <= maximum
           })
@@ -132,7 +131,7 @@ spec fn State.is_carryover(self, given: Carryover, id: YearMonth, home: Base, pi
         and @months.row(next) is some(later)
         and later.stage is :awarded(_) {
           given.next_month is some(load)
-            and load.minutes == later.flying_within(next, pilot)
+            and load.minutes == @flying_within(next, later.base, pilot)
             and load.max_hours == later.limits.max_flying_hours
         } else {
           given.next_month is none
@@ -144,17 +143,24 @@ spec fn State.carried_into(self, id: YearMonth, pilot: Str) -> Int {
   previous = id.plus_months(-1) else return 0
   earlier = @months.row(previous) else return 0
   midnight = earlier.base.midnight_after(previous)
-  earlier.flown_by(pilot).sum(trip => trip.flying_after(midnight))
+  @flown_by(previous, pilot).sum(trip => trip.flying_after(midnight))
 }
 
 // The part of my trips of this month that falls in it.
-spec fn Month.flying_within(self, id: YearMonth, pilot: Str) -> Int {
-  midnight = @base.midnight_after(id)
-  @flown_by(pilot).sum(trip => trip.flying_before(midnight))
+spec fn State.flying_within(self, id: YearMonth, home: Base, pilot: Str) -> Int {
+  midnight = home.midnight_after(id)
+  @flown_by(id, pilot).sum(trip => trip.flying_before(midnight))
 }
 
-// This is `trips_of` for a claim to add up, since a proof can't tell that building a list returns.
-pub spec fn Month.flown_by(self, pilot: Str) -> [Trip] {
+// My schedule is my award, with the month's history applied in order.
+pub spec fn State.flown_by(self, id: YearMonth, pilot: Str) -> [Trip] {
+  month = @months.row(id) else return []
+  replayed(month.won_by(pilot), @history(id), pilot)
+}
+
+// This is `awarded_to` for a claim to add up, since a proof can't tell that building a list
+// returns.
+pub spec fn Month.won_by(self, pilot: Str) -> [Trip] {
   :awarded(schedules) = @stage else return []
   schedules.filter(schedule => schedule.pilot == pilot).flat_map(schedule => schedule.trips)
 }

@@ -1,11 +1,12 @@
-// What a planner sees of an award. It comes from the schedules alone, and not from the bids.
+// What a planner sees of an awarded month. It comes from the schedules and their history alone, and
+// not from the bids.
 import fields
 import time { YearMonth }
 import server/backend { Staff }
 import ../share/carryover { Carryover }
 import ../share/fitting { Booking, Turn }
 import ../share/limits { Limits }
-import ../share/trip { Trip, to_be_flown }
+import ../share/trip { Trip, in_flying_order }
 import ./account
 import ./state { Month, State }
 
@@ -24,7 +25,7 @@ fn Line.new(db: State, id: YearMonth, month: Month, pilot: Str) -> Line {
     id: pilot,
     name: account.name_of(db, pilot),
     has_left: not db.seniority.has(pilot),
-    trips: month.trips_of(pilot),
+    trips: in_flying_order(db.trips_of(id, pilot)),
     nearby: db.trips_around(id, pilot),
     carryover: db.carryover(id, month.base, pilot),
   }
@@ -39,16 +40,19 @@ pub data Roster { lines: List<Line>, uncovered: List<Uncovered> }
 export query get(_: Staff, db: State, id: YearMonth) -> Roster? {
   month = try db.months.get(id)
   :awarded(schedules) = month.stage else return none
-  lines = schedules.map(schedule => Line(db, id, month, schedule.pilot))
+  changes = db.changes_of(id)
+  in_award = schedules.map(schedule => schedule.pilot)
+  takers = changes.filter_map(change => change.to.pilot())
+  lines = Set.of(in_award + takers).keys().map(pilot => Line(db, id, month, pilot))
 
   // Cover can come from anyone who is flying now, even if they joined after the award.
   available = db.seniority.map(pilot => Line(db, id, month, pilot))
 
-  covered = Set.of(lines.flat_map(line => line.trips.map(trip => trip.code)))
-  left = to_be_flown(month.trips).filter(trip => not covered.has(trip.code))
   Roster {
-    lines: lines.filter(line => not (line.has_left and line.trips.is_empty())),
-    uncovered: left.map(trip => Uncovered {
+    lines: lines.filter(
+      line => not line.trips.is_empty() or (in_award.has(line.id) and not line.has_left)
+    ),
+    uncovered: month.uncovered(changes).map(trip => Uncovered {
       trip,
       pilots_with_room: who_has_room(trip, available, month.limits),
     }),

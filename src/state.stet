@@ -16,10 +16,12 @@ import ../share/fitting {
 }
 import ../share/limits { Limits, RestHours }
 import ../share/ordering { has_no_repeats }
-import ../share/trip { Trip, in_flying_order, with_codes }
+import ../share/trip { Trip, in_flying_order, to_be_flown, with_codes }
 import ./awarding { Bidder, award, is_answered }
 import ./base { Base }
 import ./bid_rules { comes_with_award, has_proper_bids, is_award_of_bids, is_proper_bid }
+import ./history { Change, History, added_trips, replay, replayed }
+import ./history_rules { are_legal_changes, only_grows }
 import ./month_rules {
   gives_each_trip_once, has_legal_schedules, has_proper_trips, is_award_at_deadline,
   keeps_posted_trips,
@@ -63,25 +65,26 @@ pub fn Month.schedules(self) -> List<Schedule> {
   if @stage is :awarded(schedules) { schedules } else { [] }
 }
 
-pub fn Month.trips_of(self, pilot: Str) -> List<Trip> {
-  claim every trip: Trip { result.has(trip) == @gives(trip, pilot) }
-  claim result == @flown_by(pilot)
+pub fn Month.awarded_to(self, pilot: Str) -> List<Trip> {
+  claim every trip: Trip { result.has(trip) == @awards(trip, pilot) }
+  claim result == @won_by(pilot)
 
   :awarded(schedules) = @stage else return []
   schedules.filter(schedule => schedule.pilot == pilot).flat_map(schedule => schedule.trips)
 }
 
-fn Month.bookings_of(self, pilot: Str) -> List<Booking> {
-  claim every booking: Booking { result.has(booking) == @has_booking(booking, pilot) }
+// The trips that are to be flown and have no pilot, after these changes.
+pub fn Month.uncovered(self, changes: [Change]) -> List<Trip> {
+  var settled = Set.of(@schedules().flat_map(schedule => schedule.trips.map(trip => trip.code)))
+  for change in changes {
+    code = change.trip.code
+    if change.to is :uncovered { _ = settled.swap_remove(code) } else { settled.add(code) }
+  }
 
-  @trips_of(pilot).map(trip => Booking { trip, min_rest_hours: @limits.min_rest_hours })
+  (to_be_flown(@trips) + added_trips(changes)).filter(trip => not settled.has(trip.code))
 }
 
-spec fn Month.has_booking(self, booking: Booking, pilot: Str) -> Bool {
-  @gives(booking.trip, pilot) and booking.min_rest_hours == @limits.min_rest_hours
-}
-
-pub spec fn Month.gives(self, trip: Trip, pilot: Str) -> Bool {
+pub spec fn Month.awards(self, trip: Trip, pilot: Str) -> Bool {
   @stage is :awarded(schedules)
     and any schedule in schedules { schedule.pilot == pilot and schedule.trips.has(trip) }
 }
@@ -105,6 +108,7 @@ pub type State {
   pub names: store.Table<Text, UserName> = store.Table(),
   pub seniority: List<Text> = [],  // The pilots' user ids, with the most senior first.
   pub months: store.Table<YearMonth, Month, store.InMemory, MonthIndexes> = store.Table(),
+  pub histories: store.Table<YearMonth, History> = store.Table(),
 
   // By month and pilot.
   pub bids: store.Table<(YearMonth, Text), Private<Bid>> = store.Table(),
@@ -113,26 +117,51 @@ pub type State {
 
 pub State is store.Tables
 
+pub fn State.changes_of(self, id: YearMonth) -> List<Change> {
+  claim result == @history(id)
+
+  @histories.get(id)?.changes else []
+}
+
+// A pilot's trips of this month as they now stand.
+pub fn State.trips_of(self, id: YearMonth, pilot: Str) -> List<Trip> {
+  claim result == @flown_by(id, pilot)
+
+  awarded = @months.read(id, month => month.awarded_to(pilot)) else return []
+  @histories.read(id, saved => replay(awarded, saved.changes, pilot)) else awarded
+}
+
+fn State.bookings_of(self, id: YearMonth, pilot: Str) -> List<Booking> {
+  claim every booking: Booking { result.has(booking) == @has_booking(id, booking, pilot) }
+
+  min_rest_hours = @months.read(id, month => month.limits.min_rest_hours) else return []
+  @trips_of(id, pilot).map(trip => Booking { trip, min_rest_hours })
+}
+
+spec fn State.has_booking(self, id: YearMonth, booking: Booking, pilot: Str) -> Bool {
+  @months.row(id) is some(month)
+    and booking.min_rest_hours == month.limits.min_rest_hours
+    and @flown_by(id, pilot).has(booking.trip)
+}
+
 // A pilot's trips in the months before and after this one. neighbors.stet proves that no other
 // month can clash with it.
 pub fn State.trips_around(self, id: YearMonth, pilot: Str) -> List<Booking> {
   claim @is_all_nearby(result, id, pilot)
 
   beside = [-1, 1].filter_map(step => id.plus_months(step))
-  beside.flat_map(other => @months.read(other, month => month.bookings_of(pilot)) else [])
+  beside.flat_map(other => @bookings_of(other, pilot))
 }
 
 pub spec fn State.is_all_nearby(self, nearby: [Booking], id: YearMonth, pilot: Str) -> Bool {
   every booking: Booking {
     nearby.has(booking) == any other: YearMonth {
-      id.months_until(other).abs() == 1
-        and @months.row(other) is some(month)
-        and month.has_booking(booking, pilot)
+      id.months_until(other).abs() == 1 and @has_booking(other, booking, pilot)
     }
   }
 }
 
-// What the awards of the months on either side mean for a pilot's flying in this one.
+// What a pilot's trips of the months on either side mean for their flying in this one.
 pub fn State.carryover(self, id: YearMonth, home: Base, pilot: Str) -> Carryover {
   claim @is_carryover(result, id, home, pilot)
 
@@ -149,7 +178,7 @@ fn State.flying_from_before(self, id: YearMonth, pilot: Str) -> Int? {
   previous = try id.plus_months(-1)
   @months.read(previous, month => {
     midnight = month.base.end_of(previous)
-    month.trips_of(pilot).sum(trip => trip.flying_after(midnight))
+    @trips_of(previous, pilot).sum(trip => trip.flying_after(midnight))
   })
 }
 
@@ -159,7 +188,7 @@ fn State.load_of_next(self, id: YearMonth, pilot: Str) -> Load? {
   try @months.read(next, month => {
     if month.stage is not :awarded(_) { return none }
     midnight = month.base.end_of(next)
-    minutes = month.trips_of(pilot).sum(trip => trip.flying_before(midnight))
+    minutes = @trips_of(next, pilot).sum(trip => trip.flying_before(midnight))
     some(Load { minutes, max_hours: month.limits.max_flying_hours })
   })
 }
@@ -184,7 +213,7 @@ pub State is saved_state.Stored {
   // This runs after every change, whichever mutation or job made it. If a rule is broken, nothing
   // is saved. Each `proved require` has `stet prove` show that no change can break that rule.
   fn rules(before: State, after: State, edit tx: saved_state.Tx) {
-    State { names, seniority, months, bids, outcomes } = after
+    State { names, seniority, months, histories, bids, outcomes } = after
     is_planner = tx.role >= Role.planner.rank()
 
     only_own_name = names.all_changes(before.names, (member_id, _, _) => member_id == tx.user_id)
@@ -218,7 +247,7 @@ pub State is saved_state.Stored {
     proved require kept_awards
 
     is_safe_to_fly = months.all_changes(before.months, (id, _, later) => if later is some(month) {
-      gives_each_trip_once(month) and has_legal_schedules(id, month, before)
+      gives_each_trip_once(month) and has_legal_schedules(id, month, after)
     } else {
       true
     })
@@ -237,6 +266,24 @@ pub State is saved_state.Stored {
     kept_award =
       tx.keeps_rule("schedules and reasons come from the bids, in order of seniority", follows_bids)
     proved require kept_award
+
+    kept_cover = tx.keeps_rule(
+      "only a planner can change a month after its award",
+      is_planner or histories.all_changes(before.histories, (_, _, _) => false),
+    )
+    proved require kept_cover
+
+    kept_history = tx.keeps_rule(
+      "past history never changes",
+      histories.all_changes(before.histories, (_, earlier, later) => only_grows(earlier, later)),
+    )
+    proved require kept_history
+
+    are_safe_changes = histories.all_changes(before.histories, (id, earlier, later) => {
+      are_legal_changes(after, id, later?.changes else [], earlier?.changes.size else 0)
+    })
+
+    tx.guard_rule("a change takes a trip from where it is, to where it fits", are_safe_changes)
 
     only_own_bid = bids.all_changes(
       before.bids,
@@ -285,6 +332,16 @@ pub State is saved_state.Stored {
         if after.months.row(id) is some(month) { month.is_valid(id) }
       }
     }
+
+    checks.guard_rule(
+      "a history's trips belong in its month",
+      after.histories.all_changes(before.histories, (id, _, later) => if later is some(saved) {
+        saved.changes.all(change => change.trip.belongs_in(id))
+      } else {
+        true
+      }),
+    )
+    proved require if before.is_valid() and checks.have_passed() { after.has_valid_histories() }
 
     checks.guard_rule(
       "a bid ranks posted trips, each just once",

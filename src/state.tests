@@ -2,6 +2,7 @@
 // would notice if a rule were weakened or removed. Each names the rule that has to refuse, or else
 // another rule could hide that it no longer does.
 import ./fixtures { april, denver, details, local }
+import ./history { Place }
 import ./trip_details { read_trip }
 
 fn draft() -> Month {
@@ -298,4 +299,114 @@ test "a bid ranks posted trips, each just once" {
 
   expect try_bid("ann", db, ranking: ["B2", "A1"]) == "saved"
   expect try_bid("ann", db, ranking: each(["A1", "B2", "A1"], ["A1", "Z9"], ["a1"], ["M1"])) == rule
+}
+
+// ## Changes after the award
+
+fn with_april_awarded(posted: [Trip], lines: [(Text, List<Trip>)]) -> State {
+  var db = State {}
+  db.months.put(april, Month { ..draft(), trips: posted, stage: awarded_to(lines) })
+  db
+}
+
+fn add_changes(edit db: State, moves: [(Trip, Place, Place)], id: YearMonth = april) {
+  at = denver.time_at(local("03-21 09:00"))
+  added = moves.map(((trip, from, to)) => Change { at, planner: "pat", trip, from, to })
+  db.histories.put(id, History { changes: db.changes_of(id) + added })
+}
+
+fn try_changes(before: State, moves: [(Trip, Place, Place)], user_id: Str = "pat") -> Text {
+  try_edit(user_id, before, db => add_changes(edit db, moves))
+}
+
+const with_ann = Place.with_pilot("ann")
+const with_bo = Place.with_pilot("bo")
+
+test "a schedule is its award with the history applied in order" {
+  a = sample_trip("A1", "04-01 06:00", "04-02 18:00")
+  b = sample_trip("B2", "04-08 06:00", "04-09 18:00")
+  c = sample_trip("C3", "04-15 06:00", "04-16 18:00")
+  var db = with_april_awarded([a, b], [("ann", [a])])
+  add_changes(edit db, [
+    (a, with_ann, with_bo),
+    (b, :uncovered, with_ann),
+    (c, :unposted, :uncovered),
+    (a, with_bo, :canceled),
+  ])
+  expect db.trips_of(april, "ann") == [b] and db.trips_of(april, "bo").is_empty()
+  expect db.trips_around(fixtures.may, "ann").map(it => it.trip) == [b]
+  expect db.months.get(april)?.uncovered(db.changes_of(april)) == [c]
+}
+
+test "only a planner can change a month after its award, and past history never changes" {
+  trip = sample_trip("A1", "04-01 06:00", "04-02 18:00")
+  var db = with_april_awarded([trip], [])
+  expect try_changes(db, [(trip, :uncovered, with_ann)]) == "saved"
+  expect try_changes(db, [(trip, :uncovered, with_ann)], each("ann", ""))
+    == "only a planner can change a month after its award"
+
+  rule = "past history never changes"
+  add_changes(edit db, [(trip, :uncovered, with_ann)])
+  expect try_edit("pat", db, after => after.histories.remove(april)) == rule
+  expect try_edit("pat", db, after => after.histories.put(april, History { changes: [] })) == rule
+  expect try_edit("pat", db, after => {
+    _ = after.histories.update(april, saved => { saved.changes[0].planner = "sam" })
+  }) == rule
+}
+
+test "a change takes a trip from where it is" {
+  rule = "a change takes a trip from where it is, to where it fits"
+  flown = sample_trip("A1", "04-01 06:00", "04-02 18:00")
+  added = sample_trip("B2", "04-08 06:00", "04-09 18:00")
+  withdrawn = Trip { ..added, code: "C3", is_withdrawn: true }
+  db = with_april_awarded([flown, withdrawn], [("ann", [flown])])
+  expect try_changes(db, [(flown, with_ann, with_bo), (flown, with_bo, :canceled)]) == "saved"
+  expect try_changes(db, [(added, :unposted, :uncovered), (added, :uncovered, with_bo)]) == "saved"
+
+  wrong: List<List<(Trip, Place, Place)>> = [
+    [(flown, :uncovered, with_bo)],
+    [(flown, with_ann, :unposted)],
+    [(flown, with_ann, :canceled), (flown, :canceled, :uncovered)],
+    [(Trip { ..flown, flying_minutes: 1 }, with_ann, with_bo)],
+    [(withdrawn, :uncovered, with_bo)],
+    [(added, :uncovered, with_bo)],
+    [(added, :unposted, with_bo)],
+    [(Trip { ..added, code: "A1" }, :unposted, :uncovered)],
+  ]
+  for moves in wrong { expect try_changes(db, moves) == rule }
+
+  expect try_changes(with_posted([flown]), [(flown, :uncovered, with_ann)]) == rule
+  in_may = sample_trip("M1", "05-01 06:00", "05-02 18:00")
+  expect try_changes(db, [(in_may, :unposted, :uncovered)])
+    == "a history's trips belong in its month"
+}
+
+test "a change only gives a trip that fits, beside the trips that the pilot now has" {
+  rule = "a change takes a trip from where it is, to where it fits"
+  first = sample_trip("A1", "04-01 06:00", "04-02 18:00")
+  rested = sample_trip("B2", "04-03 06:00", "04-05 18:00", flying: "20")
+  too_much = Trip { ..rested, code: "C3", flying_minutes: 1_201 }
+  too_soon = sample_trip("D4", "04-03 05:59", "04-05 18:00")
+  late = sample_trip("F6", "04-29 06:00", "04-30 18:01")
+  in_may = sample_trip("M1", "05-01 06:00", "05-02 18:00")
+  posted = with_april_awarded([first, rested, too_much, too_soon, late], [("ann", [first])])
+  var db = with_award(posted, in_may)
+  expect try_changes(db, [(rested, :uncovered, with_ann)]) == "saved"
+  expect try_changes(db, [(each(too_much, too_soon, late), :uncovered, with_ann)]) == rule
+  expect try_changes(db, [(rested, :uncovered, with_bo), (too_soon, :uncovered, with_bo)]) == rule
+  expect try_changes(db, [(first, with_ann, with_bo), (too_soon, :uncovered, with_ann)]) == "saved"
+
+  add_changes(edit db, [(in_may, with_ann, with_bo)], fixtures.may)
+  expect try_changes(db, [(late, :uncovered, with_ann)]) == "saved"
+  expect try_changes(db, [(late, :uncovered, with_bo)]) == rule
+}
+
+test "an award has to be legal beside the trips that were assigned in another month" {
+  late = sample_trip("F6", "04-29 06:00", "04-30 18:01")
+  in_may = sample_trip("M1", "05-01 06:00", "05-02 18:00")
+  var db = with_award(with_posted([late]), in_may)
+  add_changes(edit db, [(in_may, with_ann, with_bo)], fixtures.may)
+  expect try_award([("ann", [late])], db) == "saved"
+  expect try_award([("bo", [late])], db)
+    == "no trip goes to two pilots, and every schedule is legal"
 }

@@ -60,7 +60,7 @@ test "an earlier release's awards stay as they are, and don't stop the next" {
   closing.close_when_due(edit db, edit tx, june)
   saved_state.run_rules(before, db, edit tx)
   expect tx.broken_rule is none
-  expect db.months.get(june)?.trips_of("ann") == [in_june]
+  expect db.trips_of(june, "ann") == [in_june]
 
   ann = backend.fake_user("ann")
   expect schedules.mine(ann, db, april)?.decisions == in_april

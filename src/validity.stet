@@ -3,7 +3,10 @@
 part of state
 
 pub spec fn State.is_valid(self) -> Bool {
-  has_no_repeats(@seniority) and @has_valid_months() and @has_valid_bids()
+  has_no_repeats(@seniority)
+    and @has_valid_months()
+    and @has_valid_histories()
+    and @has_valid_bids()
 }
 
 pub proof fn new_state_is_valid() { claim State {}.is_valid() }
@@ -25,6 +28,18 @@ pub spec fn Month.is_valid(self, id: YearMonth) -> Bool {
         every trip in schedule.trips { @trips.has(trip) }
       }
     }
+}
+
+spec fn State.has_valid_histories(self) -> Bool {
+  every id: YearMonth {
+    every change in @history(id) { change.trip.belongs_in(id) }
+  }
+}
+
+// A month's changes, for claims to name.
+pub spec fn State.history(self, id: YearMonth) -> [Change] {
+  saved = @histories.row(id) else return []
+  saved.changes
 }
 
 pub spec fn State.has_valid_bids(self) -> Bool {

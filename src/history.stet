@@ -1,0 +1,41 @@
+// What planners have changed in a month since its award. The award itself stays as it was saved,
+// and each schedule is worked out from the two.
+import ../share/base_time { BaseTime }
+import ../share/trip { Trip }
+
+// A trip that a planner adds comes from `unposted`, and nothing comes back from `canceled`.
+pub type Place = unposted | uncovered | with_pilot(Text) | canceled
+
+pub fn Place.pilot(self) -> Text? {
+  if self is :with_pilot(id) { id } else { none }
+}
+
+pub data Change { at: BaseTime, planner: Text, trip: Trip, from: Place, to: Place }
+
+// The oldest change comes first.
+pub data History { changes: List<Change> }
+
+// A pilot's trips after these changes. Those that a planner assigned come last.
+pub fn replay(take trips: List<Trip>, changes: [Change], pilot: Str) -> List<Trip> {
+  claim result == replayed(old trips, changes, pilot)
+
+  for change in changes {
+    trips.retain(trip => trip != change.trip)
+    if change.to is :with_pilot(taker) and taker == pilot { trips.push(change.trip) }
+  }
+
+  trips
+}
+
+pub fn added_trips(changes: [Change]) -> List<Trip> {
+  changes.filter(change => change.from is :unposted).map(change => change.trip)
+}
+
+// ## What the claims mean
+
+// Each change in turn takes its trip away from whoever has it, and may give it to this pilot.
+pub spec fn replayed(awarded: [Trip], changes: [Change], pilot: Str) -> [Trip] {
+  last = changes.last() else return awarded
+  kept = replayed(awarded, changes[..changes.size - 1], pilot).filter(trip => trip != last.trip)
+  if last.to is :with_pilot(taker) and taker == pilot { kept + [last.trip] } else { kept }
+}
