@@ -1,11 +1,16 @@
 // Which of one pilot's wishes fit, and why the others don't. The server awards trips with this, and
 // the page previews a bid with it.
+import time
 import ./carryover { Carryover, Load }
 import ./limits { FlyingHours, Limits, RestHours }
 import ./trip { Trip }
 
 // A wish adds flying to the month in which it reports, and perhaps to the next.
 pub type WhichMonth = own | next
+
+pub fn WhichMonth.title(self, wish: Trip) -> Text {
+  time.month_names[if self is :own { wish.month().month - 1 } else { wish.month().month % 12 }]
+}
 
 pub type Verdict =
   | granted

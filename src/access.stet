@@ -40,6 +40,16 @@ pub fn draft_month(db: State, staff: Staff, id: YearMonth, now: Moment) -> Month
   month
 }
 
+// Once a month has been awarded, a planner may change who flies its trips.
+pub fn month_to_cover(db: State, _: Staff, id: YearMonth) -> Month {
+  month = db.months.get(id) else fail calls.not_found(no_such_month)
+  if month.stage is not :awarded(_) {
+    fail calls.invalid("{month_title(id)} hasn't been awarded yet.")
+  }
+
+  month
+}
+
 pub fn month_to_bid_on(db: State, user: User, id: YearMonth, now: Moment) -> Month {
   month = visible_month(db, user, id)
   if not db.seniority.has(user.id) {

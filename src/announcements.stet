@@ -1,5 +1,5 @@
-// Mails people when a month opens, when its terms change and when it's awarded. A mail only has a
-// link, so that nothing about a bid leaves the app.
+// Mails people when a month opens, when its terms change, when it's awarded and when a planner
+// changes their schedule. A mail only has a link, so that nothing about a bid leaves the app.
 import error
 import json { Json }
 import smtp
@@ -12,7 +12,7 @@ import ./mail_settings
 import ./roles { Role }
 import ./state { Month, database }
 
-pub type News = opened | terms_changed | awarded
+pub type News = opened | terms_changed | awarded | schedule_changed
 
 data Announcement { member_id: Text, month: YearMonth, news: News }
 Announcement is Json { is_saved = true }
@@ -36,6 +36,15 @@ pub fn announce(edit tx: Tx, month: YearMonth, news: News) {
   }
 }
 
+// Each pilot gets one mail, however often they're listed.
+pub fn announce_change(edit tx: Tx, month: YearMonth, pilots: [Text]) {
+  claim identical(tx.members, old tx.members)
+
+  for member_id in Set.of(pilots) {
+    Outbox {}.add(edit tx, "{month}", Announcement { member_id, month, news: :schedule_changed })
+  }
+}
+
 pub fn send_until_stopped() {
   Outbox {}.run_calls(database, :one_peer, job => send(job.value))
 }
@@ -48,7 +57,8 @@ fn send(announcement: Announcement) {
 
   id = announcement.month
   month = database.state().months.get(id) else panic("a month that has opened is never removed")
-  section = if member.role == Role.pilot.rank() { "months" } else { "planning" }
+  is_for_pilot = member.role == Role.pilot.rank() or announcement.news is :schedule_changed
+  section = if is_for_pilot { "months" } else { "planning" }
   link: Href = "{site_url}/{section}/{id}"
   (subject, body) = wording(announcement, month)
   address = smtp.Address.parse_international(member.name)
@@ -70,5 +80,7 @@ fn wording(announcement: Announcement, month: Month) -> (Text, Text) {
     :opened => ("Bidding is open for {title}", reminder)
     :terms_changed => ("The deadline or the limits for {title} have changed", reminder)
     :awarded => ("The schedules for {title} are ready", "Bidding has closed.")
+    :schedule_changed =>
+      ("Your schedule for {title} has changed", "A planner has changed your trips.")
   }
 }

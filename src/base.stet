@@ -35,6 +35,11 @@ pub fn Base.time_at(self, local: zone.LocalTime) -> BaseTime {
   BaseTime { at, offset_minutes: clocks.offset_at(at).seconds / 60 }
 }
 
+pub fn Base.time_of(self, at: Moment) -> BaseTime {
+  clocks = tzdata.load(@zone_name) else panic("`read` only accepts a zone that's known")
+  BaseTime { at, offset_minutes: clocks.offset_at(at).seconds / 60 }
+}
+
 // The midnight that ends a month.
 pub fn Base.end_of(self, month: YearMonth) -> Moment {
   clocks = tzdata.load(@zone_name) else panic("`read` only accepts a zone that's known")

@@ -12,6 +12,9 @@ pub fn Place.pilot(self) -> Text? {
 
 pub data Change { at: BaseTime, planner: Text, trip: Trip, from: Place, to: Place }
 
+// The pilots whose schedules it changes.
+pub fn Change.pilots(self) -> List<Text> { [@from, @to].filter_map(place => place.pilot()) }
+
 // The oldest change comes first.
 pub data History { changes: List<Change> }
 

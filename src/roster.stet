@@ -20,7 +20,7 @@ pub data Line {
   carryover: Carryover,
 }
 
-fn Line.new(db: State, id: YearMonth, month: Month, pilot: Str) -> Line {
+pub fn Line.new(db: State, id: YearMonth, month: Month, pilot: Str) -> Line {
   Line {
     id: pilot,
     name: account.name_of(db, pilot),
@@ -29,6 +29,11 @@ fn Line.new(db: State, id: YearMonth, month: Month, pilot: Str) -> Line {
     nearby: db.trips_around(id, pilot),
     carryover: db.carryover(id, month.base, pilot),
   }
+}
+
+// A trip is judged for this pilot as a wish of theirs would be, if no senior wanted it.
+pub fn Line.turn(self, limits: Limits) -> Turn {
+  Turn { limits, nearby: @nearby, carryover: @carryover }
 }
 
 pub data Uncovered { trip: Trip, pilots_with_room: List<Text> }
@@ -62,8 +67,7 @@ export query get(_: Staff, db: State, id: YearMonth) -> Roster? {
 fn who_has_room(trip: Trip, lines: [Line], limits: Limits) -> List<Text> {
   var names = List<Text>()
   for line in lines {
-    turn = Turn { limits, nearby: line.nearby, carryover: line.carryover }
-    if turn.judge(trip, line.trips) is :granted { names.push(line.name) }
+    if line.turn(limits).judge(trip, line.trips) is :granted { names.push(line.name) }
   }
 
   names

@@ -7,6 +7,7 @@ import ./account_mail
 import ./announcements
 import ./bids
 import ./closing
+import ./cover
 import ./months
 import ./overview
 import ./people
@@ -30,6 +31,7 @@ pub fn add(edit router: backend.Router) {
   account.add_routes(edit router)
   bids.add_routes(edit router)
   closing.add_routes(edit router)
+  cover.add_routes(edit router)
   months.add_routes(edit router)
   overview.add_routes(edit router)
   people.add_routes(edit router)

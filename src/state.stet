@@ -20,7 +20,7 @@ import ../share/trip { Trip, in_flying_order, to_be_flown, with_codes }
 import ./awarding { Bidder, award, is_answered }
 import ./base { Base }
 import ./bid_rules { comes_with_award, has_proper_bids, is_award_of_bids, is_proper_bid }
-import ./history { Change, History, added_trips, replay, replayed }
+import ./history { Change, History, Place, added_trips, replay, replayed }
 import ./history_rules { are_legal_changes, only_grows }
 import ./month_rules {
   gives_each_trip_once, has_legal_schedules, has_proper_trips, is_award_at_deadline,
@@ -71,6 +71,14 @@ pub fn Month.awarded_to(self, pilot: Str) -> List<Trip> {
 
   :awarded(schedules) = @stage else return []
   schedules.filter(schedule => schedule.pilot == pilot).flat_map(schedule => schedule.trips)
+}
+
+// Where one of this month's trips is, after these changes.
+pub fn Month.place_of(self, trip: Trip, changes: [Change]) -> Place {
+  if changes.last_where(change => change.trip == trip) is some(latest) { return latest.to }
+  :awarded(schedules) = @stage else return :uncovered
+  winner = schedules.first_where(schedule => schedule.trips.has(trip)) else return :uncovered
+  :with_pilot(winner.pilot)
 }
 
 // The trips that are to be flown and have no pilot, after these changes.

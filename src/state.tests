@@ -2,7 +2,6 @@
 // would notice if a rule were weakened or removed. Each names the rule that has to refuse, or else
 // another rule could hide that it no longer does.
 import ./fixtures { april, denver, details, local }
-import ./history { Place }
 import ./trip_details { read_trip }
 
 fn draft() -> Month {

@@ -8,7 +8,10 @@ import ../share/fitting { Decision, granted }
 import ../share/limits { Limits }
 import ../share/trip { Trip }
 import ./closing
+import ./cover { Move }
 import ./fixtures { april, denver, details, local, may }
+import ./history { Place }
+import ./roles { Role }
 import ./schedules
 import ./state { Bid, Month, Outcome, Schedule, State }
 import ./trip_details { read_trip }
@@ -66,4 +69,33 @@ test "an earlier release's awards stay as they are, and don't stop the next" {
   expect schedules.mine(ann, db, april)?.decisions == in_april
   expect schedules.mine(ann, db, may)?.decisions == in_may
   expect schedules.my_carryover(ann, db, may).month_total([b]) == 165 * 60 + 45
+}
+
+test "an award that breaks today's limits doesn't stop a change" {
+  a = posted("A", "05-01 06:00", "05-10 12:00", "85:00")
+  b = posted("B", "05-10 13:00", "05-20 06:00", "85:00")
+  c = posted("C", "05-20 07:00", "05-22 06:00", "10:00")
+  spare = posted("S", "05-28 06:00", "05-28 18:00", "1:00")
+  var db = State { seniority: ["ann"] }
+  save_award(edit db, may, [a, b, c].map(trip => Decision { trip, verdict: :granted }), 12)
+  _ = db.months.update(may, month => month.trips.push(spare))
+
+  // Without A, Ann is still over 85 hours. With 96, S fits, though B and C are still too close.
+  has_room = each(false, true)
+  if has_room {
+    _ = db.months.update(may, month => { month.limits.max_flying_hours = 96 })
+  }
+
+  var moves: List<Move> = [Move { code: "A", to: each(Place.uncovered, Place.canceled) }]
+  if has_room { moves.push(Move { code: "S", to: :with_pilot("ann") }) }
+  for step in moves {
+    before = copy db
+    var tx =
+      saved_state.fake_tx("pat", denver.time_at(local("04-20 17:00")).at, Role.planner.rank())
+    cover.save(edit db, edit tx, may, before.months.get(may) else panic("it's there"), [step])
+    saved_state.run_rules(before, db, edit tx)
+    expect tx.broken_rule is none
+  }
+
+  expect db.trips_of(may, "ann") == if has_room { [b, c, spare] } else { [b, c] }
 }

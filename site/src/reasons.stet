@@ -12,12 +12,7 @@ pub fn reason(decision: Decision, limits: Limits) -> Text? {
     :withdrawn => "The planner withdrew this trip."
     :overlaps(other) => "Overlaps {mention(other, wish)}."
     :short_of_rest(other, hours) => lack_of_rest(other, wish, hours)
-    :too_much_flying(which, minutes, hours) => {
-      name = time.month_names[
-        if which is :own { wish.month().month - 1 } else { wish.month().month % 12 }
-      ]
-      excess("{name} flying", minutes, hours)
-    }
+    :too_much_flying(which, minutes, hours) => excess("{which.title(wish)} flying", minutes, hours)
     :taken_by_senior => "A more senior pilot got it."
     :too_little_rest(other) => lack_of_rest(other, wish, limits.min_rest_hours)
     :over_maximum(minutes) => excess("flying", minutes, limits.max_flying_hours)

@@ -1,0 +1,221 @@
+import tasks
+import test_tabs { css }
+import server/scenarios { checkpoint, last_as_reply, move_clock, now }
+import ../share/fitting { Verdict }
+import ./cover_fixtures { Airline, as_awarded, award_april, hire, mail_counts }
+import ./fixtures { april, close_bidding, denver, local, may, open_april, rank }
+import ./main { play }
+import ./overview
+import ./people { invited }
+import ./schedules
+import ./trips
+import ./closing
+import ./bids
+
+test "a trip is only assigned if it fits, and a refusal has its figures" with scenarios {
+  play(() => {
+    (airline, since) = (award_april(), checkpoint())
+    expect airline.assign("B", airline.ann)
+      == "Ann has no room for B. It leaves only 11:59 of rest after A, and they need 12:00."
+    expect airline.summary() == as_awarded
+    expect airline.assign("C", airline.ann) == "saved"
+    expect airline.assign("E", airline.ann)
+      == "Ann has no room for E. It would bring their April flying to 35:00, over the maximum of 30:00."
+    expect airline.summary() == "Ann [A C] 30:00, Bob [D] 5:00, Cy [] 0:00, uncovered [B E]"
+    expect airline.planner.send(Server.overview.list())[0].progress == :trips_uncovered(2)
+    expect airline.ann.client.send(Server.overview.list())[0].progress == :my_trips(2)
+
+    expect mail_counts(since) == [1, 0, 0]
+    mail = last_as_reply(since.outgoing_calls("MAIL Ann@example.com")).body
+    expect mail.words().list().join(" ")
+      == "A planner has changed your trips. https://app.example/months/2027-04"
+  })
+}
+
+test "a trip moves in one step, or stays where it is" with scenarios {
+  play(() => {
+    (airline, since) = (award_april(), checkpoint())
+    Airline { ann, bob, cy, .. } = airline
+    expect airline.move("A", ann.place(), bob.place()) == "saved"
+    expect mail_counts(since) == [1, 1, 0]
+    expect ann.client.send(Server.schedules.mine(april))?.decisions.map(it => it.verdict)
+      == [Verdict.granted]
+    expect bob.client.send(Server.schedules.mine(april))?.decisions.map(it => it.verdict)
+      == [Verdict.taken_by_senior, :granted]
+
+    expect airline.assign("B", cy) == "saved"
+    expect airline.move("B", cy.place(), bob.place())
+      == "Bob has no room for B. It leaves only 11:59 of rest after A, and they need 12:00."
+    expect airline.summary() == "Ann [] 0:00, Bob [A D] 20:00, Cy [B] 6:00, uncovered [C E]"
+    expect mail_counts(since) == [1, 1, 1]
+  })
+}
+
+test "a preview and a later award count the trips as they then stand" with scenarios, test_tabs {
+  play(() => {
+    airline = award_april()
+    airline.open_may()
+    expect airline.assign("E", airline.ann) == "saved"
+    rank(airline.ann.client, ["M", "N"], may)
+    tab = airline.ann.client.open_tab("/months/2027-05")
+    expect tab.texts(css(".wish .badge")) == ["Ruled out", "Ruled out"]
+
+    is_off_in_time = each(false, true)
+    if not is_off_in_time { close_bidding(airline.planner, may) }
+    expect airline.move("E", airline.ann.place(), :uncovered) == "saved"
+    if is_off_in_time { close_bidding(airline.planner, may) }
+    tab.reload()
+    if is_off_in_time {
+      expect tab.texts(css(".wish .badge")) == ["Granted", "Granted"]
+    } else {
+      expect tab.texts(css(".reason")) == [
+        "Leaves only 8:00 of rest after your April trip E. You need 12:00.",
+        "Would bring your May flying to 31:00, over the maximum of 30:00.",
+      ]
+    }
+  })
+}
+
+test "a trip has to fit beside the next month's, as those now stand" with scenarios {
+  play(() => {
+    airline = award_april()
+    Airline { bob, cy, .. } = airline
+    airline.open_may()
+    rank(bob.client, ["N"], may)
+    rank(cy.client, ["M"], may)
+    close_bidding(airline.planner, may)
+    expect airline.roster().uncovered[2].pilots_with_room == ["Ann"]
+    expect airline.assign("E", bob)
+      == "Bob has no room for E. It would bring their May flying to 31:00, over the maximum of 30:00."
+    expect airline.assign("E", cy)
+      == "Cy has no room for E. It leaves only 8:00 of rest before their May trip M, and they need 12:00."
+
+    expect airline.move("M", cy.place(), :uncovered, may) == "saved"
+    expect airline.roster().uncovered[2].pilots_with_room == ["Ann", "Cy"]
+    expect airline.assign("E", cy) == "saved"
+    expect airline.summary(may) == "Ann [] 0:00, Bob [N] 26:00, Cy [] 5:00, uncovered [M]"
+    expect airline.move("M", :uncovered, cy.place(), may)
+      == "Cy has no room for M. It leaves only 8:00 of rest after their April trip E, and they need 12:00."
+  })
+}
+
+test "a change from a stale screen is refused" with scenarios {
+  play(() => {
+    airline = award_april()
+    Airline { ann, bob, cy, .. } = airline
+    expect airline.assign("C", ann) == "saved"
+    for (from, to) in [
+      (Place.uncovered, cy.place()),
+      (:uncovered, :canceled),
+      (bob.place(), Place.uncovered),
+    ] {
+      expect airline.move("C", from, to) == "Trip C is now with Ann, so nothing was changed."
+    }
+
+    expect airline.move("B", cy.place(), bob.place())
+      == "Trip B is now uncovered, so nothing was changed."
+    expect airline.summary() == "Ann [A C] 30:00, Bob [D] 5:00, Cy [] 0:00, uncovered [B E]"
+  })
+}
+
+test "a canceled trip is gone for good, and only a pilot on today's list gets a trip"
+    with scenarios {
+  play(() => {
+    (airline, since) = (award_april(), checkpoint())
+    Airline { bob, cy, .. } = airline
+    expect airline.move("D", bob.place(), :canceled) == "saved"
+    expect airline.move("E", :uncovered, :canceled) == "saved"
+    expect mail_counts(since) == [0, 1, 0]
+    expect airline.move("D", each(:uncovered, :canceled), cy.place()) == "Trip D was canceled."
+    expect airline.planner.send(Server.overview.list())[0].trip_count == 3
+
+    expect airline.assign("B", cy) == "saved" and airline.assign("C", hire("Dee")) == "saved"
+    airline.planner.send(Server.people.set_disabled(cy.id, true))
+    expect airline.move("B", cy.place(), :uncovered) == "saved"
+    for pilot in [cy.id, invited("Pat", :planner).1, "nobody"] {
+      expect airline.move("B", :uncovered, :with_pilot(pilot))
+        == "That pilot is no longer on the seniority list."
+    }
+
+    expect airline.summary() == "Ann [A] 15:00, Bob [] 0:00, Dee [C] 15:00, uncovered [B]"
+  })
+}
+
+test "a trip can be changed until its release time" with scenarios {
+  play(() => {
+    var airline = award_april()
+    (time, answer) = each(
+      ("04-07 17:59", "saved"),
+      ("04-07 18:00", "Trip A ended on Wed 7 Apr, 18:00, so it can't be changed."),
+    )
+    airline.skip_to(time)
+    to = each(Place.uncovered, Place.canceled, airline.cy.place())
+    expect airline.move("A", airline.ann.place(), to) == answer
+  })
+}
+
+test "a pilot can't change anything" with scenarios {
+  play(() => {
+    airline = award_april()
+    Airline { ann, .. } = airline
+    expect ann.client.send(
+      Server.cover.move(april, "C", Seen.of(Place.uncovered), ann.place())
+    ) fails e and e.kind is :forbidden
+    expect airline.summary() == as_awarded
+  })
+}
+
+test "a change that means nothing is refused" with scenarios {
+  play(() => {
+    airline = award_april()
+    place = airline.ann.place()
+    expect airline.move("A", place, place) == "That wouldn't change trip A."
+    expect airline.move("B", :uncovered, :uncovered) == "That wouldn't change trip B."
+    expect airline.move("A", place, :unposted) == "Cancel the trip instead."
+    expect airline.move("Z", :unposted, :uncovered) == "There's no such trip."
+    expect airline.move("M", :uncovered, place, may) == "There's no such month."
+
+    airline.open_may()
+    expect airline.move("M", :uncovered, place, may) == "May 2027 hasn't been awarded yet."
+    airline.planner.send(Server.trips.withdraw(may, "M"))
+    close_bidding(airline.planner, may)
+    expect airline.move("M", :uncovered, place, may) == "Trip M was withdrawn."
+  })
+}
+
+test "of two planners who act at once, just one gives the trip or takes the room" with scenarios {
+  play(() => {
+    (airline, (pat, _)) = (award_april(), invited("Pat", :planner))
+    (other_trip, other_pilot) = each(("C", airline.cy.place()), ("E", airline.ann.place()))
+    replies = simulate(only: [], () => tasks.map_index(2, i => if i == 0 {
+      airline.planner.post_call(
+        Server.cover.move(april, "C", Seen.of(Place.uncovered), airline.ann.place())
+      )
+    } else {
+      pat.post_call(Server.cover.move(april, other_trip, Seen.of(Place.uncovered), other_pilot))
+    }))
+
+    expect replies.count(reply => reply.status() == 200) == 1
+    expect replies.all(reply => reply.status() < 500) and airline.roster().uncovered.size == 2
+  })
+}
+
+test "an assignment that races another month's closing leaves the pilot with just one of two"
+    with scenarios {
+  play(() => {
+    airline = award_april()
+    Airline { planner, ann, .. } = airline
+    airline.open_may()
+    rank(ann.client, ["M"], may)
+    closing = Server.closing.close_now(may, Seen.of(planner.send(Server.bids.turnout(may))))
+    replies = simulate(only: [], () => tasks.map_index(2, i => if i == 0 {
+      planner.post_call(Server.cover.move(april, "E", Seen.of(Place.uncovered), ann.place()))
+    } else {
+      planner.post_call(closing)
+    }))
+
+    expect replies[0].status() < 500 and replies[1].status() == 200
+    flown = [april, may].flat_map(id => airline.roster(id).lines[0].trips.map(trip => trip.code))
+    expect flown == if replies[0].status() == 200 { ["A", "E"] } else { ["A", "M"] }
+  })
+}

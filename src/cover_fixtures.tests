@@ -1,0 +1,94 @@
+// The airline on which changes after the award are tested. Both months have a maximum of 30 hours
+// and a rest of 12.
+import calls { Seen }
+import time { YearMonth }
+import server/scenarios { Checkpoint, TestClient, checkpoint, move_clock, wait }
+import ../share/trip { hours_label }
+import ./account { signed_in }
+import ./cover
+import ./fixtures { april, close_bidding, denver, details, local, may, open_month, rank }
+import ./history { Place }
+import ./people { invited }
+import ./roster { Roster }
+
+pub data Person { client: TestClient, id: Text }
+
+pub fn hire(name: Str) -> Person {
+  (client, id) = invited(name)
+  Person { client, id }
+}
+
+pub fn Person.place(self) -> Place { :with_pilot(@id) }
+
+pub data Airline { planner: TestClient, ann: Person, bob: Person, cy: Person }
+
+// Ann gets A and Bob gets D, which leaves B, C and E uncovered.
+pub fn award_april() -> Airline {
+  airline = Airline {
+    planner: signed_in("admin"),
+    ann: hire("Ann"),
+    bob: hire("Bob"),
+    cy: hire("Cy"),
+  }
+
+  posted = [
+    details("A", "04-05 06:00", "04-07 18:00", "15:00"),
+    details("B", "04-08 05:59", "04-08 18:00", "6:00"),
+    details("C", "04-12 06:00", "04-14 18:00", "15:00"),
+    details("D", "04-20 06:00", "04-20 18:00", "5:00"),
+    details("E", "04-30 12:00", "05-01 12:00", "10:00"),
+  ]
+  open_month(airline.planner, april, posted, 12, 30)
+  rank(airline.ann.client, ["A"])
+  rank(airline.bob.client, ["A", "D"])
+  close_bidding(airline.planner)
+  wait(10s)  // The award's mail goes out.
+  airline
+}
+
+pub fn Airline.open_may(self) {
+  posted = [
+    details("M", "05-01 20:00", "05-02 08:00", "4:00"),
+    details("N", "05-10 06:00", "05-13 18:00", "26:00"),
+  ]
+  open_month(@planner, may, posted, 12, 30)
+}
+
+// Returns the reason for a refusal, or "saved".
+pub fn Airline.move(self, code: Str, from: Place, to: Place, id: YearMonth = april) -> Text {
+  @planner.send(Server.cover.move(id, code, Seen.of(from), to)) catch e { return e.message }
+  "saved"
+}
+
+pub fn Airline.assign(self, code: Str, pilot: Person) -> Text {
+  @move(code, :uncovered, pilot.place())
+}
+
+pub fn Airline.roster(self, id: YearMonth = april) -> Roster {
+  @planner.send(Server.roster.get(id)) else panic("it has been awarded")
+}
+
+// Each pilot's trips and total, and then the trips that are uncovered.
+pub fn Airline.summary(self, id: YearMonth = april) -> Text {
+  shown = @roster(id)
+  lines = shown.lines.map(line => {
+    total = hours_label(line.carryover.month_total(line.trips))
+    "{line.name} [{line.trips.map(trip => trip.code).join(" ")}] {total}"
+  })
+
+  "{lines.join(", ")}, uncovered [{shown.uncovered.map(it => it.trip.code).join(" ")}]"
+}
+
+pub const as_awarded = "Ann [A] 15:00, Bob [D] 5:00, Cy [] 0:00, uncovered [B C E]"
+
+// How many mails Ann, Bob and Cy have had.
+pub fn mail_counts(since: Checkpoint) -> List<Int> {
+  wait(10s)
+  ["Ann", "Bob", "Cy"].map(name => Int(since.outgoing_calls("MAIL {name}@example.com").size))
+}
+
+// Moves the clock to this time at base. The planner's session may have ended by then.
+pub fn Airline.skip_to(edit self, time: Str) {
+  move_clock(Duration.from_ms(denver.time_at(local(time)).at.ms() - checkpoint().at))
+  @planner = signed_in("admin")
+}
