@@ -3,7 +3,7 @@ import calls { Seen }
 import time { YearMonth }
 import server/backend { Staff, Tx }
 import ../share/base_time { BaseTime }
-import ../share/trip { Trip }
+import ../share/trip { Trip, TripDetails }
 import ./access
 import ./account
 import ./announcements { announce_change }
@@ -11,6 +11,7 @@ import ./history { Change, History, Place, added_trips, replay }
 import ./obstacles { explain }
 import ./roster { Line }
 import ./state { Month, State }
+import ./trips
 
 // Assigns a trip, moves it, takes it off or cancels it. `seen` is where the planner saw it.
 export mutation move(
@@ -33,6 +34,28 @@ export mutation move(
 
   seen.check_unchanged(place, "Trip {code} is now {whereabouts}, so nothing was changed.")
   save(edit db, edit tx, id, month, [Move { code, to }])
+}
+
+export mutation add_trip(
+  staff: Staff,
+  edit db: State,
+  edit tx: Tx,
+  id: YearMonth,
+  details: TripDetails,
+) {
+  month = access.month_to_cover(db, staff, id)
+  var changes = db.changes_of(id)
+
+  // Only the history is saved, so that the month stays as it was awarded.
+  var with_added = Month { ..month, trips: month.trips + added_trips(changes) }
+  trip = trips.post(edit with_added, id, details)
+  if trip.release.at <= tx.now {
+    fail calls.invalid("The trip has to end in the future.", field: "release")
+  }
+
+  at = month.base.time_of(tx.now)
+  changes.push(Change { at, planner: tx.user_id, trip, from: :unposted, to: :uncovered })
+  db.histories.put(id, History { changes })
 }
 
 pub data Move { code: Text, to: Place }

@@ -1,12 +1,12 @@
 import tasks
 import test_tabs { css }
-import server/scenarios { checkpoint, last_as_reply, move_clock, now }
+import server/scenarios { becomes_true, checkpoint, kill, last_as_reply, start }
 import ../share/fitting { Verdict }
 import ./cover_fixtures { Airline, as_awarded, award_april, hire, mail_counts }
-import ./fixtures { april, close_bidding, denver, local, may, open_april, rank }
+import ./fixtures { april, close_bidding, details, may, rank }
 import ./main { play }
 import ./overview
-import ./people { invited }
+import ./people { id_of, invited }
 import ./schedules
 import ./trips
 import ./closing
@@ -48,6 +48,7 @@ test "a trip moves in one step, or stays where it is" with scenarios {
       == "Bob has no room for B. It leaves only 11:59 of rest after A, and they need 12:00."
     expect airline.summary() == "Ann [] 0:00, Bob [A D] 20:00, Cy [B] 6:00, uncovered [C E]"
     expect mail_counts(since) == [1, 1, 1]
+    expect airline.history() == ["Admin: A from Ann to Bob", "Admin: B from uncovered to Cy"]
   })
 }
 
@@ -141,6 +142,88 @@ test "a canceled trip is gone for good, and only a pilot on today's list gets a 
   })
 }
 
+fn Airline.add_trip(self, code: Str, report: Str, release: Str) -> Text {
+  typed = details(code, report, release, "5:00")
+  @planner.send(Server.cover.add_trip(april, typed)) catch e { return e.message }
+  "saved"
+}
+
+test "an added trip starts uncovered, and the history outlasts a restart" with scenarios {
+  play(() => {
+    airline = award_april()
+    Airline { ann, bob, cy, .. } = airline
+    expect airline.move("A", ann.place(), :uncovered) == "saved"
+    expect airline.assign("A", ann) == "saved"
+    expect airline.move("D", bob.place(), :canceled) == "saved"
+    expect airline.add_trip("d", "04-20 06:00", "04-20 18:00") == "This month already has a trip D."
+    expect airline.add_trip("F", "04-20 06:00", "04-20 18:00") == "saved"
+    expect airline.add_trip("F", "04-21 06:00", "04-21 18:00") == "This month already has a trip F."
+    expect airline.add_trip("G", "05-01 06:00", "05-01 18:00")
+      == "The trip has to report in April 2027."
+    expect airline.summary() == "Ann [A] 15:00, Bob [] 0:00, Cy [] 0:00, uncovered [B C E F]"
+    summary = airline.planner.send(Server.overview.list())[0]
+    expect summary.trip_count == 5 and summary.progress == :trips_uncovered(4)
+
+    airline.planner.send(Server.people.set_disabled(cy.id, true))
+    expect airline.assign("F", cy) == "That pilot is no longer on the seniority list."
+    expect airline.assign("F", bob) == "saved"
+    kill()
+    start([])
+    expect airline.summary() == "Ann [A] 15:00, Bob [F] 5:00, uncovered [B C E]"
+    expect airline.history() == [
+      "Admin: A from Ann to uncovered",
+      "Admin: A from uncovered to Ann",
+      "Admin: D from Bob to canceled",
+      "Admin: F from unposted to uncovered",
+      "Admin: F from uncovered to Bob",
+    ]
+  })
+}
+
+test "an added trip may have begun, but has to end in the future" with scenarios {
+  play(() => {
+    var airline = award_april()
+    airline.skip_to("04-20 18:00")
+    expect airline.add_trip("F", "04-20 06:00", "04-20 18:00")
+      == "The trip has to end in the future."
+    expect airline.add_trip("F", "04-20 06:00", "04-20 18:01") == "saved"
+    expect airline.planner.send(Server.roster.changes(april)).map(entry => entry.at.label())
+      == ["Tue 20 Apr, 18:00"]
+  })
+}
+
+test "the history keeps the name of a pilot whose invitation is withdrawn" with scenarios {
+  play(() => {
+    airline = award_april()
+    airline.planner.send(Server.people.invite("Dee", "Dee@example.com", :pilot))
+    dee = id_of(airline.planner, "Dee")
+    expect airline.move("B", :uncovered, :with_pilot(dee)) == "saved"
+    airline.planner.send(Server.people.withdraw(dee))
+    expect airline.roster().lines[3].name == "Dee" and airline.roster().lines[3].has_left
+    expect airline.move("B", :with_pilot(dee), :uncovered) == "saved"
+    expect airline.history() == ["Admin: B from uncovered to Dee", "Admin: B from Dee to uncovered"]
+  })
+}
+
+test "a change is saved once, with its mail, even if the server crashes or its disk fails"
+    with scenarios {
+  set_time_limit(2m)
+  play(() => {
+    (airline, since) = (award_april(), checkpoint())
+    moving = Server.cover.move(april, "A", Seen.of(airline.ann.place()), airline.bob.place())
+    same_call = airline.planner.with_header("idempotency-key", "moving")
+    _ = simulate(() => same_call.post_call(moving))
+    same_call.send(moving)
+    expect airline.history() == ["Admin: A from Ann to Bob"]
+
+    // A mail can go twice if the server stops just as it's sent.
+    expect becomes_true(
+      15m,
+      () => mail_counts(since).map(count => count > 0) == [true, true, false],
+    )
+  })
+}
+
 test "a trip can be changed until its release time" with scenarios {
   play(() => {
     var airline = award_april()
@@ -161,6 +244,9 @@ test "a pilot can't change anything" with scenarios {
     expect ann.client.send(
       Server.cover.move(april, "C", Seen.of(Place.uncovered), ann.place())
     ) fails e and e.kind is :forbidden
+    typed = details("F", "04-20 06:00", "04-20 18:00", "5")
+    expect ann.client.send(Server.cover.add_trip(april, typed)) fails e and e.kind is :forbidden
+    expect ann.client.send(Server.roster.changes(april)) fails e and e.kind is :forbidden
     expect airline.summary() == as_awarded
   })
 }

@@ -92,3 +92,18 @@ pub fn Airline.skip_to(edit self, time: Str) {
   move_clock(Duration.from_ms(denver.time_at(local(time)).at.ms() - checkpoint().at))
   @planner = signed_in("admin")
 }
+
+pub fn Airline.history(self) -> List<Text> {
+  @planner.send(Server.roster.changes(april)).map(entry => {
+    "{entry.planner}: {entry.code} from {in_a_word(entry.from)} to {in_a_word(entry.to)}"
+  })
+}
+
+fn in_a_word(place: Place) -> Text {
+  match place {
+    :unposted => "unposted"
+    :uncovered => "uncovered"
+    :with_pilot(name) => name
+    :canceled => "canceled"
+  }
+}

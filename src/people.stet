@@ -76,7 +76,9 @@ Invitation is backend.Change {
 // Removes someone who hasn't accepted, which ends their link and frees their address.
 export mutation withdraw(staff: Staff, edit db: State, edit tx: Tx, id: Text) {
   members.withdraw_invitation(edit tx, id, members.as_staff(staff), database)
-  db.names.remove(id)
+
+  // A pilot can be given a trip before they accept, and the history still has to say who had it.
+  if not db.is_in_a_history(id) { db.names.remove(id) }
   seniority.follow_account(edit db, tx, id)
 }
 

@@ -3,11 +3,13 @@
 import fields
 import time { YearMonth }
 import server/backend { Staff }
+import ../share/base_time { BaseTime }
 import ../share/carryover { Carryover }
 import ../share/fitting { Booking, Turn }
 import ../share/limits { Limits }
 import ../share/trip { Trip, in_flying_order }
 import ./account
+import ./history { Place }
 import ./state { Month, State }
 
 // A pilot who `has_left` the seniority list since the award may not fly their trips after all.
@@ -45,9 +47,9 @@ pub data Roster { lines: List<Line>, uncovered: List<Uncovered> }
 export query get(_: Staff, db: State, id: YearMonth) -> Roster? {
   month = try db.months.get(id)
   :awarded(schedules) = month.stage else return none
-  changes = db.changes_of(id)
+  made = db.changes_of(id)
   in_award = schedules.map(schedule => schedule.pilot)
-  takers = changes.filter_map(change => change.to.pilot())
+  takers = made.filter_map(change => change.to.pilot())
   lines = Set.of(in_award + takers).keys().map(pilot => Line(db, id, month, pilot))
 
   // Cover can come from anyone who is flying now, even if they joined after the award.
@@ -57,7 +59,7 @@ export query get(_: Staff, db: State, id: YearMonth) -> Roster? {
     lines: lines.filter(
       line => not line.trips.is_empty() or (in_award.has(line.id) and not line.has_left)
     ),
-    uncovered: month.uncovered(changes).map(trip => Uncovered {
+    uncovered: month.uncovered(made).map(trip => Uncovered {
       trip,
       pilots_with_room: who_has_room(trip, available, month.limits),
     }),
@@ -71,4 +73,22 @@ fn who_has_room(trip: Trip, lines: [Line], limits: Limits) -> List<Text> {
   }
 
   names
+}
+
+// One change, with each person's name in place of their id.
+pub data Entry { at: BaseTime, planner: Text, code: Text, from: Place, to: Place }
+
+// The oldest change comes first.
+export query changes(_: Staff, db: State, id: YearMonth) -> List<Entry> {
+  db.changes_of(id).map(change => Entry {
+    at: change.at,
+    planner: account.name_of(db, change.planner),
+    code: change.trip.code,
+    from: named(db, change.from),
+    to: named(db, change.to),
+  })
+}
+
+fn named(db: State, place: Place) -> Place {
+  if place is :with_pilot(id) { :with_pilot(account.name_of(db, id)) } else { place }
 }

@@ -131,6 +131,11 @@ pub fn State.changes_of(self, id: YearMonth) -> List<Change> {
   @histories.get(id)?.changes else []
 }
 
+pub fn State.is_in_a_history(self, pilot: Str) -> Bool {
+  histories = @histories.all().values()
+  histories.any(saved => saved.changes.any(change => change.to.pilot() == pilot))
+}
+
 // A pilot's trips of this month as they now stand.
 pub fn State.trips_of(self, id: YearMonth, pilot: Str) -> List<Trip> {
   claim result == @flown_by(id, pilot)
