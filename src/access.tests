@@ -184,6 +184,7 @@ fn set_up_users(name: Str) -> Customer {
   rank(user, ["A1", "B2"])
   _ = user.send(Server.bids.mine(april))
   _ = user.send(Server.schedules.mine(april))
+  _ = user.send(Server.schedules.my_trips(april))
   _ = user.send(Server.schedules.my_nearby_trips(april))
   _ = user.send(Server.schedules.my_carryover(april))
   Customer {

@@ -74,6 +74,8 @@ test "a preview and a later award count the trips as they then stand" with scena
         "Would bring your May flying to 31:00, over the maximum of 30:00.",
       ]
     }
+
+    expect tab.count(css(".outdated")) == if is_off_in_time { 0 } else { 1 }
   })
 }
 

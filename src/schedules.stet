@@ -1,9 +1,13 @@
-// What a pilot was awarded, and why.
+// What a pilot was awarded and why, and what they have now.
 import time { YearMonth }
 import server/backend { User }
+import ../share/base_time { BaseTime }
 import ../share/carryover { Carryover }
 import ../share/fitting { Booking, Decision }
+import ../share/trip { Trip, in_flying_order }
 import ./access
+import ./account
+import ./history { Change }
 import ./seniority { Standing }
 import ./state { State }
 
@@ -29,6 +33,35 @@ export query mine(user: User, db: State, id: YearMonth) -> MyAward? {
   MyAward {
     standing: Standing { place: index + 1, pilot_count: schedules.size },
     decisions: access.own_decisions(db, user, id),
+  }
+}
+
+// A pilot isn't told where a trip came from or went.
+pub type Event = assigned | taken_off | canceled
+
+pub data MyChange { at: BaseTime, planner: Text, trip: Trip, event: Event }
+
+// `changes` has the oldest first.
+pub data MyTrips { trips: List<Trip>, changes: List<MyChange> }
+
+export query my_trips(user: User, db: State, id: YearMonth) -> MyTrips {
+  own = db.changes_of(id).filter(change => change.pilots().has(user.id))
+  MyTrips {
+    trips: in_flying_order(db.trips_of(id, user.id)),
+    changes: own.map(change => MyChange {
+      at: change.at,
+      planner: account.name_of(db, change.planner),
+      trip: change.trip,
+      event: event_for(user.id, change),
+    }),
+  }
+}
+
+fn event_for(pilot: Str, change: Change) -> Event {
+  match change.to {
+    :with_pilot(taker) if taker == pilot => :assigned
+    :canceled => :canceled
+    else => :taken_off
   }
 }
 

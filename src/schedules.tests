@@ -1,5 +1,6 @@
 import test_tabs { BrowserTab, css }
 import server/scenarios { becomes_true }
+import ./cover_fixtures { award_april, hire }
 import ./fixtures { april, bar_columns, close_bidding, details, may, open_april, open_may, rank }
 import ./main { play }
 import ./people { new_pilot }
@@ -107,4 +108,84 @@ fn expect_whole_reasons(tab: BrowserTab, count: Int) {
 
     expect not tab.overflows_horizontally(css(".wish, .wish *"))
   }
+}
+
+// ## After a planner's changes
+
+test "an assigned trip is marked, on the schedule and in the calendar file"
+    with scenarios, test_tabs {
+  play(() => {
+    airline = award_april()
+    tab = airline.ann.client.open_tab("/months/2027-04")
+    expect tab.count(css(".outdated")) == 0 and not tab.is_visible("Changes to your schedule")
+    expect airline.assign("C", airline.ann) == "saved"
+
+    expect becomes_true(5s, () => tab.texts(css(".trip-name b")) == ["A", "C"])
+    expect tab.texts(css("tbody .badge")) == ["No. 1", "Assigned"]
+    expect tab.texts(css(".bar b")) == ["A", "C"]
+    expect tab.texts(css(".figure")) == ["1 of 1", "1 of 3", "24", "30:00 of 30:00"]
+    expect tab.texts(css(".event")) == ["C was assigned to you"]
+    expect tab.texts(css(".author")) == ["By Admin, on Mon 1 Mar, 02:00"]
+    expect tab.is_visible("This is as it was at the award. Your schedule has changed since.")
+
+    tab.click("Add to my calendar")
+    expect tab.downloads()[0].text().lines().filter(line => line.starts_with("SUMMARY"))
+      == ["SUMMARY:A DEN–ORD–BOS–DEN", "SUMMARY:C DEN–ORD–BOS–DEN (assigned)"]
+  })
+}
+
+test "after a move, each pilot sees their own change, and their wishes as they were"
+    with scenarios, test_tabs {
+  play(() => {
+    airline = award_april()
+    expect airline.move("A", airline.ann.place(), airline.bob.place()) == "saved"
+
+    ann = airline.ann.client.open_tab("/months/2027-04")
+    expect ann.is_visible("You have no trips this month.") and ann.count(css(".bar")) == 0
+    expect ann.texts(css(".wish .badge")) == ["Granted"] and ann.count(css(".outdated")) == 1
+    expect ann.texts(css(".event")) == ["A was taken off you"]
+    sent = airline.ann.client.post_call(Server.schedules.my_trips(april))
+    expect not sent.contains("Bob") and not sent.contains(airline.bob.id)
+
+    bob = airline.bob.client.open_tab("/months/2027-04")
+    expect bob.texts(css("tbody .badge")) == ["Assigned", "No. 2"]
+    expect bob.texts(css(".figure"))[3] == "20:00 of 30:00"
+    expect bob.texts(css(".reason")) == ["A more senior pilot got it."]
+    expect bob.texts(css(".event")) == ["A was assigned to you"]
+    expect not bob.screen().contains("Ann")
+
+    cy = airline.cy.client.open_tab("/months/2027-04")
+    expect cy.count(css(".event, .outdated")) == 0
+  })
+}
+
+test "a trip that's given back is marked, and a canceled one is gone" with scenarios, test_tabs {
+  play(() => {
+    airline = award_april()
+    expect airline.move("A", airline.ann.place(), :uncovered) == "saved"
+    expect airline.assign("A", airline.ann) == "saved"
+    tab = airline.ann.client.open_tab("/months/2027-04")
+    expect tab.texts(css("tbody .badge")) == ["Assigned"] and tab.count(css(".outdated")) == 0
+
+    expect airline.move("A", airline.ann.place(), :canceled) == "saved"
+    tab.reload()
+    expect tab.texts(css(".event"))
+      == ["A was taken off you", "A was assigned to you", "A was canceled"]
+    expect not tab.is_visible("Add to my calendar")
+  })
+}
+
+test "a pilot who joined after the award sees the trips that they're assigned"
+    with scenarios, test_tabs {
+  play(() => {
+    (airline, dee) = (award_april(), hire("Dee"))
+    expect airline.assign("E", dee) == "saved"
+    tab = dee.client.open_tab("/months/2027-04")
+    expect tab.texts(css(".trip-name b")) == ["E"]
+      and tab.texts(css("tbody .badge")) == ["Assigned"]
+    expect tab.texts(css(".figure")) == ["29", "5:00 of 30:00"]
+    expect tab.is_visible("You weren't on the seniority list when this month was awarded.")
+    tab.visit("/")
+    expect tab.is_visible("You have 1 trip.")
+  })
 }

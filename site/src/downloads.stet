@@ -1,4 +1,4 @@
-// Files that take an award to a pilot's own calendar, or to a planner's spreadsheet.
+// Files that take a month's trips to a pilot's own calendar, or to a planner's spreadsheet.
 import browser
 import csv
 import icons { Icon }
@@ -6,11 +6,13 @@ import zone
 import ../../share/trip { Trip, hours_label, sheet_columns }
 import ../../src/months { Posting }
 import ../../src/roster { Roster }
+import ../../src/schedules { MyTrips }
+import ./my_changes { is_assigned }
 
-pub view CalendarButton(month: Posting, trips: List<Trip>) {
+pub view CalendarButton(month: Posting, mine: MyTrips) {
   <button
     on.click={
-      contents = calendar_file(trips, month.base.airport, Clock.now())
+      contents = calendar_file(mine, month.base.airport, Clock.now())
       Files.download(File([contents], "trips-{month.id}.ics"))
     }
   >
@@ -25,16 +27,17 @@ pub view SheetButton(month: Posting, roster: Roster) {
 }
 
 // This is iCalendar (RFC 5545).
-fn calendar_file(trips: [Trip], base: Str, now: Moment) -> Text {
+fn calendar_file(mine: MyTrips, base: Str, now: Moment) -> Text {
   var lines: List<Text> = ["BEGIN:VCALENDAR", "VERSION:2.0", "PRODID:-//Crew Bidding//EN"]
-  for trip in trips {
+  for trip in mine.trips {
+    mark = if is_assigned(mine, trip) { " (assigned)" } else { "" }
     lines += [
       "BEGIN:VEVENT",
       "UID:crew-bidding-{base}-{trip.month()}-{trip.code}",
       "DTSTAMP:{stamp(now)}",
       "DTSTART:{stamp(trip.report.at)}",
       "DTEND:{stamp(trip.release.at)}",
-      folded("SUMMARY:{trip.code} {trip.route(base)}"),
+      folded("SUMMARY:{trip.code} {trip.route(base)}{mark}"),
       "END:VEVENT",
     ]
   }

@@ -1,6 +1,5 @@
 // A month as a pilot sees it.
 import time { YearMonth }
-import ../../share/fitting { granted }
 import ../../src/bids
 import ../../src/months
 import ../../src/schedules
@@ -9,7 +8,7 @@ import ./bidding { Bidding }
 import ./downloads { CalendarButton }
 import ./layout { Shell }
 import ./month_parts { MonthHeader }
-import ./my_schedule { MySchedule }
+import ./my_schedule { MySchedule, NotInAward }
 
 view PilotScreen(id: YearMonth) at "/months/{id}" in Shell {
   live month = await Server.months.get(id)
@@ -18,15 +17,15 @@ view PilotScreen(id: YearMonth) at "/months/{id}" in Shell {
   live award = await Server.schedules.mine(id)
   live nearby = await Server.schedules.my_nearby_trips(id)
   live carryover = await Server.schedules.my_carryover(id)
-  live won = granted(@award?.decisions else [])
+  live mine = await Server.schedules.my_trips(id)
 
   <MonthHeader month={@month}>
-    if not @won.is_empty() { <CalendarButton month={@month} trips={@won}/> }
+    if not @mine.trips.is_empty() { <CalendarButton month={@month} mine={@mine}/> }
   </MonthHeader>
-  if @award is some(award) {
-    <MySchedule month={@month} award={award} nearby={@nearby} carryover={@carryover}/>
+  if @award is not none or not @mine.changes.is_empty() {
+    <MySchedule month={@month} award={@award} mine={@mine} nearby={@nearby} carryover={@carryover}/>
   } else if @month.status is :awarded {
-    <p class="empty">"You weren't on the seniority list when this month was awarded."</p>
+    <NotInAward/>
   } else if @standing is some(standing) {
     <Bidding
       month={@month}
