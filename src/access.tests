@@ -194,7 +194,7 @@ fn set_up_users(name: Str) -> Customer {
       "/_calls/people/*", "/_calls/seniority/move", "/_calls/trips/*", "/_calls/trip_import/*",
       "/_calls/months/create", "/_calls/months/zone_names", "/_calls/months/set_terms",
       "/_calls/months/open", "/_calls/months/delete", "/_calls/bids/turnout", "/_calls/closing/*",
-      "/_calls/roster/*", "/_calls/cover/*",
+      "/_calls/roster/*", "/_calls/cover/*", "/_calls/fill/*",
     ],
     refused: [(signed_out, "/_calls/account/me"), (clerk, only_for_admins)],
     leavers: [(leaver, admin.new_call(Server.people.set_disabled(leaver_id, true)))],

@@ -72,7 +72,7 @@ pub fn Airline.roster(self, id: YearMonth = april) -> Roster {
 pub fn Airline.summary(self, id: YearMonth = april) -> Text {
   shown = @roster(id)
   lines = shown.lines.map(line => {
-    total = hours_label(line.carryover.month_total(line.trips))
+    total = hours_label(line.minutes())
     "{line.name} [{line.trips.map(trip => trip.code).join(" ")}] {total}"
   })
 

@@ -38,6 +38,13 @@ pub fn Line.turn(self, limits: Limits) -> Turn {
   Turn { limits, nearby: @nearby, carryover: @carryover }
 }
 
+pub fn Line.has_room(self, trip: Trip, limits: Limits) -> Bool {
+  @turn(limits).judge(trip, @trips) is :granted
+}
+
+// The pilot's flying in the calendar month.
+pub fn Line.minutes(self) -> Int { @carryover.month_total(@trips) }
+
 pub data Uncovered { trip: Trip, pilots_with_room: List<Text> }
 pub Uncovered is fields.Fields
 
@@ -69,7 +76,7 @@ export query get(_: Staff, db: State, id: YearMonth) -> Roster? {
 fn who_has_room(trip: Trip, lines: [Line], limits: Limits) -> List<Text> {
   var names = List<Text>()
   for line in lines {
-    if line.turn(limits).judge(trip, line.trips) is :granted { names.push(line.name) }
+    if line.has_room(trip, limits) { names.push(line.name) }
   }
 
   names

@@ -8,6 +8,7 @@ import ./announcements
 import ./bids
 import ./closing
 import ./cover
+import ./fill
 import ./months
 import ./overview
 import ./people
@@ -32,6 +33,7 @@ pub fn add(edit router: backend.Router) {
   bids.add_routes(edit router)
   closing.add_routes(edit router)
   cover.add_routes(edit router)
+  fill.add_routes(edit router)
   months.add_routes(edit router)
   overview.add_routes(edit router)
   people.add_routes(edit router)

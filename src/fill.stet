@@ -1,0 +1,89 @@
+// Proposes pilots for a month's uncovered trips, and saves a proposal that a planner accepts.
+import calls { Seen }
+import time { YearMonth }
+import server/backend { Now, Staff, Tx }
+import ../share/limits { Limits }
+import ../share/trip { Trip }
+import ./access
+import ./cover { Move }
+import ./history { Change }
+import ./roster { Line }
+import ./state { Month, State }
+
+pub data Assignment { code: Text, pilot: Text }
+
+// A pilot's flying in the calendar month, if the proposal is accepted.
+pub data Total { key id: Text, name: Text, minutes: Int }
+
+// `totals` has everyone on the seniority list, and `uncovered` has the other trips' codes.
+pub data Proposal { assignments: List<Assignment>, totals: List<Total>, uncovered: List<Text> }
+
+// `left_out` has the ids of pilots who are to get nothing.
+export query propose(
+  staff: Staff,
+  now: Now,
+  db: State,
+  id: YearMonth,
+  left_out: List<Text>,
+) -> Proposal {
+  Proposal(db, id, access.month_to_cover(db, staff, id), left_out, now)
+}
+
+export mutation accept(
+  staff: Staff,
+  edit db: State,
+  edit tx: Tx,
+  id: YearMonth,
+  left_out: List<Text>,
+  seen: Seen<Proposal>,
+) {
+  month = access.month_to_cover(db, staff, id)
+  proposal = Proposal(db, id, month, left_out, tx.now)
+  seen.check_unchanged(proposal, "The proposal has changed, so none of it was saved.")
+  moves = proposal.assignments.map(it => Move { code: it.code, to: :with_pilot(it.pilot) })
+  cover.save(edit db, edit tx, id, month, moves)
+}
+
+fn Proposal.new(db: State, id: YearMonth, month: Month, left_out: [Text], now: Moment) -> Proposal {
+  lines = db.seniority.map(pilot => Line(db, id, month, pilot))
+  share_out(month, db.changes_of(id), lines, left_out, now)
+}
+
+// `lines` has the most senior first.
+fn share_out(
+  month: Month,
+  changes: [Change],
+  take lines: List<Line>,
+  left_out: [Text],
+  now: Moment,
+) -> Proposal {
+  var assignments = List<Assignment>(), uncovered = List<Text>()
+  for trip in month.uncovered(changes).sorted_by(it => (it.report.at, it.code[..])) {
+    barred = left_out + former_pilots(trip, changes)
+    if now < trip.report.at and least_busy(lines, barred, trip, month.limits) is some(index) {
+      lines[index].trips.push(trip)
+      assignments.push(Assignment { code: trip.code, pilot: lines[index].id })
+    } else {
+      uncovered.push(trip.code)
+    }
+  }
+
+  totals = lines.map(line => Total { id: line.id, name: line.name, minutes: line.minutes() })
+  Proposal { assignments, totals, uncovered }
+}
+
+// Those whom the trip was ever taken or moved off.
+fn former_pilots(trip: Trip, changes: [Change]) -> List<Text> {
+  changes.filter_map(change => if change.trip == trip { change.from.pilot() } else { none })
+}
+
+// This goes from the most junior up, so that a tie goes to them.
+fn least_busy(lines: [Line], barred: [Text], trip: Trip, limits: Limits) -> Int? {
+  var chosen: Int? = none
+  for index, line in reverse lines {
+    if chosen is some(best) and lines[best].minutes() <= line.minutes() { continue }
+    if not barred.has(line.id) and line.has_room(trip, limits) { chosen = index }
+  }
+
+  chosen
+}

@@ -1,0 +1,181 @@
+import tasks
+import server/scenarios { checkpoint }
+import ../share/trip { hours_label }
+import ./cover
+import ./cover_fixtures { Airline, Person, as_awarded, award_april, hire, mail_counts }
+import ./fixtures { april, close_bidding, details, may }
+import ./history { Place }
+import ./main { play }
+import ./people { invited }
+import ./seniority
+
+fn Airline.propose(self, left_out: [Person] = [], id: YearMonth = april) -> Proposal {
+  @planner.send(Server.fill.propose(id, left_out.map(pilot => pilot.id)))
+}
+
+// Returns the reason for a refusal, or "saved".
+fn Airline.accept(self, proposal: Proposal, left_out: [Person] = []) -> Text {
+  ids = left_out.map(pilot => pilot.id)
+  @planner.send(Server.fill.accept(april, ids, Seen.of(proposal))) catch e { return e.message }
+  "saved"
+}
+
+fn Proposal.in_words(self) -> Text {
+  pairs = @assignments.map(it => {
+    "{it.code} {@totals.first_where(total => total.id == it.pilot)?.name else "nobody"}"
+  })
+
+  "{pairs.join(", ")}, uncovered [{@uncovered.join(" ")}]"
+}
+
+const refusal = "The proposal has changed, so none of it was saved."
+
+test "each trip goes to the pilot with the least flying, and each gets one mail" with scenarios {
+  play(() => {
+    (airline, since) = (award_april(), checkpoint())
+    proposal = airline.propose()
+    expect proposal.in_words() == "B Cy, C Bob, E Cy, uncovered []"
+    expect proposal.totals.map(it => hours_label(it.minutes)) == ["15:00", "20:00", "11:00"]
+    expect airline.summary() == as_awarded
+
+    expect airline.accept(proposal) == "saved"
+    expect airline.summary() == "Ann [A] 15:00, Bob [C D] 20:00, Cy [B E] 11:00, uncovered []"
+    expect airline.history() == [
+      "Admin: B from uncovered to Cy",
+      "Admin: C from uncovered to Bob",
+      "Admin: E from uncovered to Cy",
+    ]
+    expect airline.accept(proposal) == refusal
+    expect mail_counts(since) == [0, 1, 1]
+  })
+}
+
+test "a pilot who is left out gets nothing" with scenarios {
+  play(() => {
+    airline = award_april()
+    proposal = airline.propose([airline.cy])
+    expect proposal.in_words() == "B Bob, C Bob, E Ann, uncovered []"
+    expect airline.accept(proposal) == refusal
+    expect airline.accept(proposal, [airline.cy]) == "saved"
+    expect airline.summary() == "Ann [A E] 20:00, Bob [B C D] 26:00, Cy [] 0:00, uncovered []"
+  })
+}
+
+test "a tie goes to the most junior on today's list" with scenarios {
+  play(() => {
+    (airline, dee) = (award_april(), hire("Dee"))
+    expect airline.propose().in_words() == "B Dee, C Cy, E Bob, uncovered []"
+    airline.planner.send(Server.seniority.move(airline.cy.id, none))
+    expect airline.propose().in_words() == "B Cy, C Dee, E Bob, uncovered []"
+  })
+}
+
+test "trips that report together go by their numbers as text" with scenarios {
+  play(() => {
+    airline = award_april()
+    for code in ["9", "10"] {
+      typed = details(code, "04-01 06:00", "04-01 18:00", "1")
+      airline.planner.send(Server.cover.add_trip(april, typed))
+    }
+
+    expect airline.propose([airline.ann, airline.bob]).in_words()
+      == "10 Cy, B Cy, C Cy, E Cy, uncovered [9]"
+  })
+}
+
+test "flying that's carried in counts toward the least" with scenarios {
+  play(() => {
+    airline = award_april()
+    expect airline.assign("E", airline.cy) == "saved"
+    airline.open_may()
+    close_bidding(airline.planner, may)
+    airline.planner.send(
+      Server.cover.add_trip(may, details("P", "05-05 06:00", "05-05 18:00", "1"))
+    )
+
+    // Cy starts with 5:00, so Ann gets P although Cy has room for it and is junior.
+    expect airline.propose(id: may).in_words() == "M Bob, P Ann, N Ann, uncovered []"
+  })
+}
+
+test "a proposal that would now be different saves nothing" with scenarios {
+  play(() => {
+    (airline, since) = (award_april(), checkpoint())
+    proposal = airline.propose()
+    expect airline.assign("C", airline.ann) == "saved"
+    expect airline.accept(proposal) == refusal
+    expect airline.history().size == 1 and mail_counts(since) == [1, 0, 0]
+    expect airline.propose().in_words() == "B Cy, E Bob, uncovered []"
+  })
+}
+
+test "a proposal that has been tampered with, or that time has overtaken, saves nothing"
+    with scenarios {
+  play(() => {
+    var airline = award_april()
+    var proposal = airline.propose()
+    match each(0..3) {
+      0 => proposal.assignments[1].pilot = airline.ann.id
+      1 => proposal.totals[0].minutes = 0
+      else => airline.skip_to("04-08 05:59")
+    }
+
+    expect airline.accept(proposal) == refusal and airline.summary() == as_awarded
+  })
+}
+
+test "a trip is never proposed for a pilot whom it was taken or moved off" with scenarios {
+  play(() => {
+    airline = award_april()
+    Airline { ann, bob, cy, .. } = airline
+    if each(false, true) {
+      expect airline.move("A", ann.place(), :uncovered) == "saved"
+    } else {
+      expect airline.move("A", ann.place(), cy.place()) == "saved"
+      expect airline.move("A", cy.place(), :uncovered) == "saved"
+    }
+
+    expect airline.propose([bob, cy]).in_words() == "B Ann, C Ann, E Ann, uncovered [A]"
+    expect airline.assign("A", ann) == "saved"
+  })
+}
+
+test "a trip whose report time has come is left for the planner" with scenarios {
+  play(() => {
+    var airline = award_april()
+    airline.skip_to("04-08 05:58")
+    expect airline.propose().in_words() == "B Cy, C Bob, E Cy, uncovered []"
+    airline.skip_to("04-08 05:59")
+    expect airline.propose().in_words() == "C Cy, E Bob, uncovered [B]"
+    expect airline.assign("B", airline.cy) == "saved"
+  })
+}
+
+test "a pilot can't ask for a proposal or accept one" with scenarios {
+  play(() => {
+    airline = award_april()
+    (ann, seen) = (airline.ann.client, Seen.of(airline.propose()))
+    expect ann.send(Server.fill.propose(april, [])) fails e and e.kind is :forbidden
+    expect ann.send(Server.fill.accept(april, [], seen)) fails e and e.kind is :forbidden
+  })
+}
+
+test "a fill that races another planner's change is saved whole or not at all" with scenarios {
+  play(() => {
+    (airline, (pat, _)) = (award_april(), invited("Pat", :planner))
+    seen = Seen.of(airline.propose())
+    replies = simulate(only: [], () => tasks.map_index(2, i => if i == 0 {
+      airline.planner.post_call(Server.fill.accept(april, [], seen))
+    } else {
+      pat.post_call(Server.cover.move(april, "C", Seen.of(Place.uncovered), airline.ann.place()))
+    }))
+
+    expect replies.count(reply => reply.status() == 200) == 1
+    expect airline.summary()
+      == if replies[0].status() == 200 {
+        "Ann [A] 15:00, Bob [C D] 20:00, Cy [B E] 11:00, uncovered []"
+      } else {
+        "Ann [A C] 30:00, Bob [D] 5:00, Cy [] 0:00, uncovered [B E]"
+      }
+  })
+}
