@@ -1,7 +1,7 @@
 // How a planner changes a month after its award.
 import calls { Seen }
 import time { YearMonth }
-import server/backend { Staff, Tx }
+import server/backend { Now, Staff, Tx }
 import ../share/base_time { BaseTime }
 import ../share/trip { Trip, TripDetails }
 import ./access
@@ -12,6 +12,24 @@ import ./obstacles { explain }
 import ./roster { Line }
 import ./state { Month, State }
 import ./trips
+
+// `minutes` is the pilot's flying in the calendar month, and `obstacle` is why they have no room.
+pub data Candidate { key id: Text, name: Text, minutes: Int, obstacle: Text? }
+
+pub type Choices = open(List<Candidate>) | locked(reason: Text)
+
+// Everyone on the seniority list, in its order, or else why the trip can't be changed.
+export query choices(staff: Staff, now: Now, db: State, id: YearMonth, code: Text) -> Choices {
+  month = access.month_to_cover(db, staff, id)
+  trip = trip_to_change(month, db.changes_of(id), code, now) catch e { return :locked(e.message) }
+  lines = db.seniority.map(pilot => Line(db, id, month, pilot))
+  :open(lines.map(line => Candidate {
+    id: line.id,
+    name: line.name,
+    minutes: line.minutes(),
+    obstacle: explain(line.turn(month.limits).judge(trip, line.trips), trip),
+  }))
+}
 
 // Assigns a trip, moves it, takes it off or cancels it. `seen` is where the planner saw it.
 export mutation move(
@@ -110,7 +128,7 @@ fn check_room(month: Month, changes: [Change], lines: [Line], trip: Trip, pilot:
   line = lines.first_where(it => it.id == pilot)
     else fail calls.invalid("That pilot is no longer on the seniority list.")
   verdict = line.turn(month.limits).judge(trip, replay(month.awarded_to(pilot), changes, pilot))
-  if verdict is not :granted {
-    fail calls.invalid("{line.name} has no room for {trip.code}. {explain(verdict, trip)}")
+  if explain(verdict, trip) is some(why) {
+    fail calls.invalid("{line.name} has no room for {trip.code}. {why}")
   }
 }

@@ -4,8 +4,10 @@ import time
 import ../share/fitting { Verdict, rest_between }
 import ../share/trip { Trip, hours_label }
 
-pub fn explain(refusal: Verdict, trip: Trip) -> Text {
-  match refusal {
+// This is none if they have room.
+pub fn explain(verdict: Verdict, trip: Trip) -> Text? {
+  match verdict {
+    :granted => none
     :overlaps(other) =>
       "It overlaps {mention(other, trip)}, from {other.report.label()} to {other.release.label()}."
     :short_of_rest(other, hours) => {

@@ -1,6 +1,5 @@
 // What a planner sees of an awarded month. It comes from the schedules and their history alone, and
 // not from the bids.
-import fields
 import time { YearMonth }
 import server/backend { Staff }
 import ../share/base_time { BaseTime }
@@ -46,7 +45,6 @@ pub fn Line.has_room(self, trip: Trip, limits: Limits) -> Bool {
 pub fn Line.minutes(self) -> Int { @carryover.month_total(@trips) }
 
 pub data Uncovered { trip: Trip, pilots_with_room: List<Text> }
-pub Uncovered is fields.Fields
 
 pub data Roster { lines: List<Line>, uncovered: List<Uncovered> }
 

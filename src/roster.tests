@@ -1,5 +1,6 @@
-import test_tabs { css }
-import server/scenarios
+import test_tabs { BrowserTab, css }
+import server/scenarios { becomes_true }
+import ./cover_fixtures { award_april }
 import ./fixtures { april, bar_columns, close_bidding, may, open_april, open_may, rank }
 import ./main { play }
 import ./people { invited, new_pilot }
@@ -63,7 +64,7 @@ test "the planner is warned of trips whose pilot has left" with scenarios, test_
     close_bidding(planner)
     planner.send(Server.people.set_disabled(ann_id, true))
     tab = planner.open_tab("/planning/2027-04")
-    expect tab.is_visible("Ann is no longer on the seniority list, but was awarded B2 and E5.")
+    expect tab.is_visible("Ann is no longer on the seniority list, but still has B2 and E5.")
     expect tab.texts(css(".room")).all(names => names == "Nobody")
   })
 }
@@ -81,5 +82,91 @@ test "the roster doesn't show the order in which a pilot ranked their trips"
 
     planner.send(Server.people.set_disabled(ann_id, true))
     expect planner.open_tab("/planning/2027-04").has_text(css(".warning"), "B2, E5, and F6")
+  })
+}
+
+// ## Changing trips from the roster
+
+fn flying(tab: BrowserTab) -> List<Text> { tab.texts(css(".line:not(.dates) .line-flying")) }
+
+test "a planner sees why a pilot has no room, and assigns, moves and takes off a trip"
+    with scenarios, test_tabs {
+  play(() => {
+    airline = award_april()
+    tab = airline.planner.open_tab("/planning/2027-04")
+    tab.click("Assign B")
+    expect tab.texts(css("optgroup[label='Has room'] option"))
+      == ["Bob, with 5:00", "Cy, with 0:00"]
+    tab.type("Give it to", "Ann, with 15:00")
+    expect tab.is_visible("It leaves only 11:59 of rest after A, and they need 12:00.")
+    expect tab.is_disabled(css("dialog .primary"))
+    tab.type("Give it to", "Cy, with 0:00")
+    tab.click(css("dialog .primary"))
+    expect tab.count(css("dialog")) == 0 and flying(tab) == ["15:00", "5:00", "6:00", "25:00"]
+
+    tab.click(css(".bar[aria-label^='D:']"))
+    expect tab.is_visible("Bob has this trip.") and tab.count(css("optgroup option")) == 2
+    tab.type("Give it to", "Ann, with 15:00")
+    tab.click(css("dialog .primary"))
+    tab.click("Covered (3)")
+    expect tab.texts(css(".trip-name b")) == ["A", "B", "D"]
+    expect tab.texts(css(".room")) == ["Ann", "Cy", "Ann"]
+
+    tab.click("Change A")
+    tab.click("Take it off")
+    expect tab.texts(css(".figure")) == ["2 of 5", "3", "11:00", "40:00"]
+    expect flying(tab) == ["5:00", "0:00", "6:00", "40:00"]
+  })
+}
+
+test "a canceled trip leaves the roster and its download" with scenarios, test_tabs {
+  play(() => {
+    tab = award_april().planner.open_tab("/planning/2027-04")
+    tab.click("Covered (2)")
+    tab.click("Change D")
+    tab.click("Cancel trip")
+    tab.click("Keep it")
+    expect tab.texts(css(".figure"))[0] == "2 of 5"
+    tab.click("Cancel trip")
+    tab.click("Cancel it for good")
+    expect tab.texts(css(".figure"))[0] == "1 of 4" and tab.count(css("dialog")) == 0
+
+    tab.click("Download the roster")
+    expect tab.downloads()[0].text().lines()[1..].map(line => Text(line.cut(',').0))
+      == ["A", "B", "C", "E"]
+  })
+}
+
+test "a planner doesn't move a trip that another has just assigned" with scenarios, test_tabs {
+  play(() => {
+    airline = award_april()
+    tab = airline.planner.open_tab("/planning/2027-04")
+    tab.click("Assign C")
+    tab.type("Give it to", "Cy, with 0:00")
+
+    // The screen either hasn't heard of the change, or has just been redrawn under their finger.
+    is_cut_off = each(false, true)
+    if is_cut_off { tab.set_network(:offline) }
+    expect airline.assign("C", airline.ann) == "saved"
+    if not is_cut_off {
+      expect becomes_true(5s, () => tab.is_visible("Ann has this trip."))
+    }
+
+    tab.click(css("dialog .primary"))
+    tab.set_network(:ok)
+    expect becomes_true(30s, () => tab.is_visible("Ann has this trip."))
+    expect becomes_true(30s, () => tab.has_text(css("dialog"), "changed"))
+    expect airline.history() == ["Admin: C from uncovered to Ann"]
+  })
+}
+
+test "a trip that has ended says that it can't be changed" with scenarios, test_tabs {
+  play(() => {
+    var airline = award_april()
+    airline.skip_to("04-08 18:00")
+    tab = airline.planner.open_tab("/planning/2027-04")
+    tab.click("Assign B")
+    expect tab.is_visible("Trip B ended on Thu 8 Apr, 18:00, so it can't be changed.")
+    expect tab.texts(css("dialog button")) == ["Close"]
   })
 }

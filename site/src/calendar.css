@@ -32,6 +32,8 @@
 .bar small { margin-inline-start: .3rem; color: inherit; font-size: inherit; opacity: .85 }
 .bar-nearby { color: var(--muted-foreground); background: var(--border) }
 .bar-uncovered { color: #3b2a00; background: var(--gold) }
+.pickable { cursor: pointer }
+.pickable:hover { filter: brightness(1.15) }
 .began-earlier { margin-left: 0; border-top-left-radius: 0; border-bottom-left-radius: 0 }
 .goes-on { margin-right: 0; border-top-right-radius: 0; border-bottom-right-radius: 0 }
 

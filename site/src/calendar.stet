@@ -31,21 +31,33 @@ pub view Calendar(month: YearMonth, trips: [Trip], nearby: [Booking], ...div) {
 
 pub type Tone = flown | nearby | uncovered
 
-// Draw these in a grid that has a column for each day from `first` to `last`.
-pub view TripBars(trips: [Trip], first: Date, last: Date, tone: Tone = :flown) {
+// Draw these in a grid that has a column for each day from `first` to `last`. If they're
+// pickable, a click sends a trip's code. The Tab key skips them, so give it another way.
+pub view TripBars(
+  trips: [Trip],
+  first: Date,
+  last: Date,
+  tone: Tone = :flown,
+  is_pickable: Bool = false,
+  on.pick: Text,
+) {
   for i, trip in trips.sorted_by(it => it.report.at) key i {
     (start, end) = (max(first, trip.report.date()), min(last, trip.release.date()))
     if start > end { continue }
     summary = "{trip.code}: {trip.report.label()} to {trip.release.label()}, flying {hours_label(trip.flying_minutes)}"
     <span
       class="bar bar-{tone.name}"
+      class.pickable={is_pickable}
       class.began-earlier={trip.report.date() < first}
       class.goes-on={trip.release.date() > last}
       style.grid-column-start="{time.days_between(first, start) + 1}"
       style.grid-column-end="{time.days_between(first, end) + 2}"
-      role="img"
+      role={if is_pickable { "button" } else { "img" }}
+      tabindex={if is_pickable { -1 }}
       aria-label={summary}
       data-tip={summary}
+      on.click={on.pick(trip.code)}
+      on.keydown.enter={on.pick(trip.code)}
     >
       <b>{trip.code}</b>" "<small>{trip.stops.join(" ")}</small>
     </span>

@@ -43,7 +43,7 @@ pub view CloseButton(month: Posting, turnout: Turnout) {
   <button
     class="primary"
     on.click={
-      detail = "{@waiting} The schedules are built at once, and are final. If you wait, bidding closes by itself on {month.deadline.label()}."
+      detail = "{@waiting} The award is made at once, and is final. If you wait, bidding closes by itself on {month.deadline.label()}."
       if await dialog.confirm("Close bidding early?", detail: detail, accept: "Close and award") {
         await Server.closing.close_now(month.id, @decision.seen)
       }

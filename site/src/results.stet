@@ -1,27 +1,32 @@
 // An awarded month as its planner sees it, with the trips that still need a pilot.
 import locale
 import time { YearMonth }
-import extra/data_table
+import widgets/tabs
 import ../../share/trip { Trip, hours_label, total_flying }
 import ../../src/months { Posting }
-import ../../src/roster { Roster, Uncovered }
+import ../../src/roster { Roster }
 import ./calendar { Tone, TripBars }
+import ./change_dialog { ChangeDialog }
 import ./month_parts { Stat }
-import ./trip_table { TripName }
+import ./roster_tables { CoveredTable, UncoveredTable }
+
+type Tab = uncovered | covered
 
 pub view Results(month: Posting, roster: Roster) {
-  live awarded = roster.lines.flat_map(line => line.trips)
+  live covered = roster.lines.flat_map(line => line.trips)
   live left = roster.uncovered.map(it => it.trip)
+  var tab = Tab.uncovered
+  var picked_code: Text? = none
 
   <dl class="stats">
-    <Stat label="Trips covered" figure="{@awarded.size} of {@awarded.size + @left.size}"/>
+    <Stat label="Trips covered" figure="{@covered.size} of {@covered.size + @left.size}"/>
     <Stat label="Trips uncovered" figure="{@left.size}"/>
-    <Stat label="Flying awarded" figure={hours_label(total_flying(@awarded))}/>
+    <Stat label="Flying covered" figure={hours_label(total_flying(@covered))}/>
     <Stat label="Flying uncovered" figure={hours_label(total_flying(@left))}/>
   </dl>
   for line in roster.lines if line.has_left {
     <p class="alert warning">
-      "{line.name} is no longer on the seniority list, but was awarded {locale.list(line.trips.map(trip => trip.code))}."
+      "{line.name} is no longer on the seniority list, but still has {locale.list(line.trips.map(trip => trip.code))}."
     </p>
   }
   <h2>"Roster"</h2>
@@ -40,6 +45,7 @@ pub view Results(month: Posting, roster: Roster) {
         trips={line.trips}
         minutes={line.carryover.month_total(line.trips)}
         nearby={line.nearby.map(it => it.trip)}
+        on.pick={@picked_code = value}
       />
     }
     if not @left.is_empty() {
@@ -49,14 +55,37 @@ pub view Results(month: Posting, roster: Roster) {
         trips={@left}
         minutes={total_flying(@left)}
         tone={:uncovered}
+        on.pick={@picked_code = value}
       />
     }
   </div>
-  <h2>"Uncovered trips"</h2>
-  if @left.is_empty() {
-    <p class="alert success">"Every trip has a pilot."</p>
-  } else {
-    <UncoveredTable base={month.base.airport} uncovered={roster.uncovered}/>
+  <tabs.Tabs id="lists" aria-label="Show" items={Tab.all} selected={@tab} on.select={@tab = value}>
+    view label(choice) {
+      match choice {
+        :uncovered => "Uncovered ({@left.size})"
+        :covered => "Covered ({@covered.size})"
+      }
+    }
+  </tabs.Tabs>
+  <tabs.Panel id="lists" class="stack">
+    base = month.base.airport
+    match @tab {
+      :uncovered if @left.is_empty() => <p class="alert success">"Every trip has a pilot."</p>
+      :uncovered => <UncoveredTable
+        base={base}
+        uncovered={roster.uncovered}
+        on.pick={@picked_code = value}
+      />
+      :covered => <CoveredTable base={base} lines={roster.lines} on.pick={@picked_code = value}/>
+    }
+  </tabs.Panel>
+  if (@covered + @left).first_where(trip => trip.code == @picked_code) is some(picked) {
+    <ChangeDialog
+      month={month}
+      trip={picked}
+      holder={copy roster.lines.first_where(line => line.trips.has(picked))}
+      on.close={@picked_code = none}
+    />
   }
 }
 
@@ -79,42 +108,21 @@ view TripLine(
   minutes: Int,
   nearby: [Trip] = [],
   tone: Tone = :flown,
+  on.pick: Text,
 ) {
   <div class="line">
     <span class="line-name">{name}</span>
     <div class="days">
       <TripBars trips={nearby} first={month.first_day()} last={month.last_day()} tone={:nearby}/>
-      <TripBars trips={trips} first={month.first_day()} last={month.last_day()} tone={tone}/>
+      <TripBars
+        trips={trips}
+        first={month.first_day()}
+        last={month.last_day()}
+        tone={tone}
+        is_pickable
+        on.pick={on.pick(value)}
+      />
     </div>
     <span class="line-flying">{hours_label(minutes)}</span>
   </div>
-}
-
-view UncoveredTable(base: Str, uncovered: List<Uncovered>) {
-  live columns = [
-    data_table.column("trip.code", "Trip", cell_class: "wrap"),
-    data_table.column("trip.report.at", "Report"),
-    data_table.column("trip.release.at", "Release"),
-    data_table.column("trip.flying_minutes", "Flying"),
-    data_table.column("room", "Who has room for it", cell_class: "wrap", has_data: false),
-  ]
-  live table =
-    data_table.table(uncovered, it => it.trip.code, @columns, default_sort: "trip.report.at")
-
-  <data_table.Table table={@table} label="Uncovered trips">
-    view cell(row, field) {
-      match field {
-        "trip.code" => <TripName trip={row.trip} base={base}/>
-        "trip.report.at" => "{row.trip.report.label()}"
-        "trip.release.at" => "{row.trip.release.label()}"
-        "trip.flying_minutes" => "{hours_label(row.trip.flying_minutes)}"
-        else => if row.pilots_with_room.is_empty() {
-          <span class="room danger">"Nobody"</span>
-        } else {
-          <span class="room">{row.pilots_with_room.join(", ")}</span>
-        }
-      }
-    }
-  </data_table.Table>
-  if @table.page_count > 1 { <data_table.Footer table={@table}/> }
 }
