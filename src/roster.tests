@@ -1,5 +1,5 @@
 import test_tabs { BrowserTab, css }
-import server/scenarios { becomes_true }
+import server/scenarios { becomes_true, wait }
 import ./cover_fixtures { award_april }
 import ./fixtures { april, bar_columns, close_bidding, may, open_april, open_may, rank }
 import ./main { play }
@@ -168,5 +168,37 @@ test "a trip that has ended says that it can't be changed" with scenarios, test_
     tab.click("Assign B")
     expect tab.is_visible("Trip B ended on Thu 8 Apr, 18:00, so it can't be changed.")
     expect tab.texts(css("dialog button")) == ["Close"]
+  })
+}
+
+test "a planner adds a trip, and reads the history with the newest first"
+    with scenarios, test_tabs {
+  play(() => {
+    (airline, (pat, _)) = (award_april(), invited("Pat", :planner))
+    tab = pat.open_tab("/planning/2027-04")
+    tab.click("History (0)")
+    expect tab.is_visible("Nothing has changed since the award.")
+    expect airline.move("A", airline.ann.place(), airline.bob.place()) == "saved"
+    expect airline.move("D", airline.bob.place(), :canceled) == "saved"
+    wait(5m)
+
+    tab.click("Add a trip")
+    tab.type("Trip number", "D")
+    tab.type("Flying time", "5")
+    tab.type("Report, base time", "2027-04-20T06:00")
+    tab.type("Release, base time", "2027-04-20T18:00")
+    tab.type("Stops away from base", "ORD")
+    tab.click("Save trip")
+    expect tab.is_visible("This month already has a trip D.")
+    tab.type("Trip number", "F")
+    tab.click("Save trip")
+
+    expect tab.texts(css(".entry")).chunks(5).list().map(row => row.join(" | ")) == [
+      "F | New trip | Uncovered | Pat | Mon 1 Mar, 02:05",
+      "D | Bob | Canceled | Admin | Mon 1 Mar, 02:00",
+      "A | Ann | Bob | Admin | Mon 1 Mar, 02:00",
+    ]
+    tab.click("Uncovered (4)")
+    expect tab.texts(css(".trip-name b")) == ["B", "C", "F", "E"]
   })
 }

@@ -23,19 +23,32 @@ view PlanningScreen(id: YearMonth) at "/planning/{id}" in Shell {
   live month = await Server.months.get(id)
   live turnout = await Server.bids.turnout(id)
   live results = await Server.roster.get(id)
+  live changes = await Server.roster.changes(id)
 
   <MonthHeader month={@month}>
     if @month.status is :draft { <DeleteButton month={@month}/> }
     if @month.status is not :awarded { <TermsButton month={@month}/> }
     if @month.status is :draft { <OpenButton month={@month}/> }
     if @month.status is :open { <CloseButton month={@month} turnout={@turnout}/> }
-    if @results is some(results) { <SheetButton month={@month} roster={results}/> }
+    if @results is some(results) {
+      <SheetButton month={@month} roster={results}/>
+      <NewTripButton month={@month}/>
+    }
   </MonthHeader>
   if @results is some(results) {
-    <Results month={@month} roster={results}/>
+    <Results month={@month} roster={results} changes={@changes}/>
   } else {
     <Figures month={@month} turnout={@turnout}/>
     <PostedTrips month={@month}/>
+  }
+}
+
+view NewTripButton(month: Posting) {
+  var is_adding = false
+
+  <button on.click={@is_adding = true}><Icon name={icons.plus}/>"Add a trip"</button>
+  if @is_adding {
+    <NewTripDialog month={month} on.close={@is_adding = false}/>
   }
 }
 
@@ -92,7 +105,7 @@ view PostedTrips(month: Posting) {
     <ImportDialog month={month.id} on.close={@is_importing = false}/>
   }
   if @is_adding {
-    <NewTripDialog month={month.id} on.close={@is_adding = false}/>
+    <NewTripDialog month={month} on.close={@is_adding = false}/>
   }
   if month.trips.first_where(trip => trip.code == @edited_code) is some(edited) {
     <EditTripDialog month={month.id} trip={edited} on.close={@edited_code = none}/>

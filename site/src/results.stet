@@ -4,15 +4,15 @@ import time { YearMonth }
 import widgets/tabs
 import ../../share/trip { Trip, hours_label, total_flying }
 import ../../src/months { Posting }
-import ../../src/roster { Roster }
+import ../../src/roster { Entry, Roster }
 import ./calendar { Tone, TripBars }
 import ./change_dialog { ChangeDialog }
 import ./month_parts { Stat }
-import ./roster_tables { CoveredTable, UncoveredTable }
+import ./roster_tables { CoveredTable, HistoryTable, UncoveredTable }
 
-type Tab = uncovered | covered
+type Tab = uncovered | covered | history
 
-pub view Results(month: Posting, roster: Roster) {
+pub view Results(month: Posting, roster: Roster, changes: [Entry]) {
   live covered = roster.lines.flat_map(line => line.trips)
   live left = roster.uncovered.map(it => it.trip)
   var tab = Tab.uncovered
@@ -64,6 +64,7 @@ pub view Results(month: Posting, roster: Roster) {
       match choice {
         :uncovered => "Uncovered ({@left.size})"
         :covered => "Covered ({@covered.size})"
+        :history => "History ({changes.size})"
       }
     }
   </tabs.Tabs>
@@ -77,6 +78,7 @@ pub view Results(month: Posting, roster: Roster) {
         on.pick={@picked_code = value}
       />
       :covered => <CoveredTable base={base} lines={roster.lines} on.pick={@picked_code = value}/>
+      :history => <HistoryTable entries={changes}/>
     }
   </tabs.Panel>
   if (@covered + @left).first_where(trip => trip.code == @picked_code) is some(picked) {

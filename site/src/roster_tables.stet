@@ -2,7 +2,8 @@
 import fields
 import extra/data_table
 import ../../share/trip { Trip, hours_label }
-import ../../src/roster { Line, Uncovered }
+import ../../src/history { Place }
+import ../../src/roster { Entry, Line, Uncovered }
 import ./trip_table { TripName }
 
 // `pilots` names the trip's pilot, or those who have room for it.
@@ -65,6 +66,52 @@ view CoverTable(base: Str, rows: List<CoverRow>, is_covered: Bool, on.pick: Text
           {@verb}
         </button>
       }
+    }
+  </data_table.Table>
+  if @table.page_count > 1 { <data_table.Footer table={@table}/> }
+}
+
+// `order` keeps apart the changes that were made in the same minute.
+data HistoryRow { order: Int, time: Text, code: Text, from: Text, to: Text, planner: Text }
+HistoryRow is fields.Fields
+
+fn HistoryRow.new(order: Int, entry: Entry) -> HistoryRow {
+  HistoryRow {
+    order,
+    time: entry.at.label(),
+    code: entry.code,
+    from: in_words(entry.from),
+    to: in_words(entry.to),
+    planner: entry.planner,
+  }
+}
+
+fn in_words(place: Place) -> Text {
+  match place {
+    :unposted => "New trip"
+    :uncovered => "Uncovered"
+    :with_pilot(name) => name
+    :canceled => "Canceled"
+  }
+}
+
+pub view HistoryTable(entries: [Entry]) {
+  live rows = List.filled_by(entries.size, i => HistoryRow(i, entries[i]))
+  live columns = [
+    data_table.column("code", "Trip"),
+    data_table.column("from", "From", cell_class: "wrap"),
+    data_table.column("to", "To", cell_class: "wrap"),
+    data_table.column("planner", "By", cell_class: "wrap"),
+    data_table.column("order", "When", searchable: false),
+  ]
+  live table = data_table.table(@rows, row => "{row.order}", @columns, default_sort: "-order")
+
+  <data_table.Search table={@table} label="Find a trip or a person"/>
+  <data_table.Table table={@table} label="History" empty="Nothing has changed since the award.">
+    view cell(row, field) {
+      <span class="entry">
+        if field == "order" { "{row.time}" } else { "{@table.cell_text(row, field)}" }
+      </span>
     }
   </data_table.Table>
   if @table.page_count > 1 { <data_table.Footer table={@table}/> }

@@ -3,18 +3,24 @@ import editing { Draft }
 import time { YearMonth }
 import widgets/dialog
 import ../../share/trip { Trip, TripDetails }
+import ../../src/cover
+import ../../src/months { Posting }
 import ../../src/trips
 import ./layout { Field }
 
-pub view NewTripDialog(month: YearMonth, on.close) {
+pub view NewTripDialog(month: Posting, on.close) {
   var draft = Draft<TripDetails>.blank()
 
   <dialog.Dialog aria-label="New trip" on.close={on.close()}>
     <form
       edits={edit @draft}
-      key={month}
+      key={month.id}
       on.submit={
-        await Server.trips.add(month, form)
+        if month.status is :awarded {
+          await Server.cover.add_trip(month.id, form)
+        } else {
+          await Server.trips.add(month.id, form)
+        }
         await on.close()
       }
     >
