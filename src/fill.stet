@@ -1,5 +1,6 @@
 // Proposes pilots for a month's uncovered trips, and saves a proposal that a planner accepts.
 import calls { Seen }
+import fields
 import time { YearMonth }
 import server/backend { Now, Staff, Tx }
 import ../share/limits { Limits }
@@ -14,6 +15,7 @@ pub data Assignment { code: Text, pilot: Text }
 
 // A pilot's flying in the calendar month, if the proposal is accepted.
 pub data Total { key id: Text, name: Text, minutes: Int }
+pub Total is fields.Fields
 
 // `totals` has everyone on the seniority list, and `uncovered` has the other trips' codes.
 pub data Proposal { assignments: List<Assignment>, totals: List<Total>, uncovered: List<Text> }

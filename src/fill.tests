@@ -1,5 +1,6 @@
 import tasks
-import server/scenarios { checkpoint }
+import test_tabs { css }
+import server/scenarios { becomes_true, checkpoint, wait }
 import ../share/trip { hours_label }
 import ./cover
 import ./cover_fixtures { Airline, Person, as_awarded, award_april, hire, mail_counts }
@@ -177,5 +178,69 @@ test "a fill that races another planner's change is saved whole or not at all" w
       } else {
         "Ann [A C] 30:00, Bob [D] 5:00, Cy [] 0:00, uncovered [B E]"
       }
+  })
+}
+
+// ## On the page
+
+test "a planner leaves a pilot out, reads the proposal and accepts it" with scenarios, test_tabs {
+  play(() => {
+    airline = award_april()
+    tab = airline.planner.open_tab("/planning/2027-04")
+    tab.click("Fill the gaps")
+    expect tab.texts(css(".proposed td")).join(" ")
+      == "B Thu 8, 05:59 Cy C Mon 12, 06:00 Bob E Fri 30, 12:00 Cy"
+    expect tab.texts(css(".totals td")).join(" ") == "Ann 15:00 Bob 20:00 Cy 11:00"
+    expect tab.is_visible("No trip would stay uncovered.")
+    tab.click("Drop it")
+    expect airline.summary() == as_awarded
+
+    tab.click("Fill the gaps")
+    tab.type("Leave out", "bo")
+    tab.click(css("[role=option]", text: "Bob"))
+    expect tab.texts(css(".totals td")).join(" ") == "Ann 20:00 Bob 5:00 Cy 21:00"
+    tab.type("Leave out", "an")
+    tab.click(css("[role=option]", text: "Ann"))
+    tab.click("Accept")
+    expect airline.summary() == "Ann [A] 15:00, Bob [D] 5:00, Cy [B C E] 26:00, uncovered []"
+    expect tab.count(css("dialog")) == 0 and tab.is_disabled("Fill the gaps")
+  })
+}
+
+test "a proposal that goes stale on the screen is refused, and a fresh one takes its place"
+    with scenarios, test_tabs {
+  play(() => {
+    airline = award_april()
+    tab = airline.planner.open_tab("/planning/2027-04")
+    tab.click("Fill the gaps")
+    is_cut_off = each(false, true)
+    if is_cut_off { tab.set_network(:offline) }
+    expect airline.assign("C", airline.ann) == "saved"
+    if not is_cut_off {
+      expect becomes_true(5s, () => tab.count(css(".proposed td")) == 6)
+    }
+
+    tab.click("Accept")
+    tab.set_network(:ok)
+    expect becomes_true(30s, () => tab.has_text(css("dialog"), "changed"))
+    expect airline.history().size == 1
+
+    expect becomes_true(30s, () => tab.count(css(".proposed td")) == 6)
+    tab.click("Accept")
+    expect airline.summary() == "Ann [A C] 30:00, Bob [D E] 10:00, Cy [B] 6:00, uncovered []"
+  })
+}
+
+test "a proposal is renewed on the screen if a report time comes before it's accepted"
+    with scenarios, test_tabs {
+  play(() => {
+    var airline = award_april()
+    airline.skip_to("04-08 05:58")
+    tab = airline.planner.open_tab("/planning/2027-04")
+    tab.click("Fill the gaps")
+    wait(1m)
+    tab.click("Accept")
+    expect tab.has_text(css("dialog"), "changed") and airline.history().is_empty()
+    expect becomes_true(5s, () => tab.is_visible("Would stay uncovered: B."))
   })
 }

@@ -11,6 +11,7 @@ import ../../src/months { Posting }
 import ../../src/roster
 import ../../src/trips
 import ./downloads { SheetButton }
+import ./fill_dialog { FillButton }
 import ./import_dialog { ImportDialog }
 import ./layout { Shell }
 import ./month_buttons { CloseButton, DeleteButton, OpenButton, TermsButton }
@@ -33,6 +34,7 @@ view PlanningScreen(id: YearMonth) at "/planning/{id}" in Shell {
     if @results is some(results) {
       <SheetButton month={@month} roster={results}/>
       <NewTripButton month={@month}/>
+      <FillButton month={@month} uncovered={results.uncovered.map(it => it.trip)}/>
     }
   </MonthHeader>
   if @results is some(results) {
