@@ -5,7 +5,10 @@ import server/two_worlds
 import ../share/trip { TripDetails }
 import ./account { signed_in }
 import ./bids
+import ./cover
+import ./fill
 import ./fixtures { april, close_bidding, details, may, open_april, rank, terms }
+import ./history { Place }
 import ./main { play }
 import ./months
 import ./people { id_of, invited, new_pilot }
@@ -133,6 +136,49 @@ test "a junior who didn't ask for them can't tell which trips a senior got" with
   })
 }
 
+// In both worlds Ann is awarded A1 and D4, and what she's refused is the secret.
+test "no change, proposal or refusal after the award tells anyone what a pilot had bid"
+    with scenarios {
+  set_time_limit(5m)
+  two_worlds.run(play, worlds => {
+    (planner, (ann, ann_id), (bo, bo_id)) = (open_april(), invited("Ann"), invited("Bo"))
+    rank(ann, ["A1", "D4"])
+    _ = worlds.secretly_either(
+      owner: ann,
+      outsiders: [planner, bo],
+      () => ann.post_call(Server.bids.change(april, "B2", :add)),
+      () => ann.post_call(Server.bids.change(april, "A1", :move_last)),
+    )
+    close_bidding(planner)
+    (with_ann, with_bo) = (Place.with_pilot(ann_id), Place.with_pilot(bo_id))
+    _ = planner.send(Server.cover.choices(april, "B2"))
+    _ = planner.post_call(Server.cover.move(april, "B2", Seen.of(Place.uncovered), with_ann))
+    planner.send(Server.cover.move(april, "A1", Seen.of(with_ann), with_bo))
+    planner.send(Server.cover.add_trip(april, details("G7", "04-15 06:00", "04-15 12:00", "2")))
+    proposal = planner.send(Server.fill.propose(april, []))
+    planner.send(Server.fill.accept(april, [], Seen.of(proposal)))
+    _ = planner.send(Server.roster.changes(april))
+    _ = bo.send(Server.schedules.my_trips(april))
+  })
+}
+
+test "a pilot can't tell what has been changed in another's schedule" with scenarios {
+  set_time_limit(5m)
+  two_worlds.run(play, worlds => {
+    (planner, (ann, ann_id), (_, bo)) = (open_april(), invited("Ann"), invited("Bo"))
+    rank(ann, ["A1"])
+    close_bidding(planner)
+    seen = Seen.of(Place.with_pilot(ann_id))
+    _ = worlds.secretly_either(
+      owner: planner,
+      outsiders: [ann],
+      () => planner.post_call(Server.cover.move(april, "A1", seen, :with_pilot(bo))),
+      () => planner.post_call(Server.cover.move(april, "A1", seen, :uncovered)),
+    )
+    expect ann.send(Server.schedules.my_trips(april)).changes.size == 1
+  })
+}
+
 // two_worlds can't make up the arguments for these. Each is tried on April, with the trips that the
 // secret is about, where it may be refused. Then it's tried on a draft of May, where most succeed.
 fn try_planners_changes(planner: TestClient, codes: [Str]) {
@@ -153,6 +199,9 @@ fn try_planners_changes(planner: TestClient, codes: [Str]) {
       )
     }
 
+    _ = planner.post_call(Server.cover.move(id, codes[0], Seen.of(Place.uncovered), :canceled))
+    nothing = fill.Proposal { assignments: [], totals: [], uncovered: [] }
+    _ = planner.post_call(Server.fill.accept(id, [], Seen.of(nothing)))
     _ = planner.post_call(Server.months.set_terms(id, Edit.of(terms(), terms("03-02 12:00"))))
     _ = planner.post_call(Server.months.delete(id, Seen.of(posted.size)))
   }

@@ -1,5 +1,6 @@
 // Compares three months' awards with a plain model, through the whole server. Each month has its
 // own limits, they close in any order, and their trips crowd around the midnights between them.
+// After each closing, the planner changes the months that have been awarded.
 import calls { Seen }
 import time { YearMonth }
 import zone
@@ -7,13 +8,18 @@ import server/scenarios { TestClient }
 import ../share/fitting { Verdict }
 import ../share/trip { Trip, TripDetails, hours_label }
 import ./account { signed_in }
+import ./cover
+import ./fill
 import ./fixtures { close_bidding, rank, terms }
+import ./history { Place }
 import ./main { play }
 import ./months { Terms }
-import ./people { new_pilot }
+import ./people { invited }
 import ./trips
 import ./schedules
 import ./roster
+import ./base { Base }
+import ./trip_details { read_trip }
 
 // The base is Berlin, whose clocks go back on 31 October.
 const season: [YearMonth; 3] = [
@@ -75,7 +81,15 @@ fn open(planner: TestClient, id: YearMonth, shape: MonthShape) -> List<List<Trip
 
 // In the model, a month is its place in `season`.
 data Flown { pilot: Int, month: Int, trip: Trip }
-data Model { months: [MonthShape; 3], awarded: List<Int> = [], flown: List<Flown> = [] }
+
+data Model {
+  months: [MonthShape; 3],
+  awarded: List<Int> = [],
+  flown: List<Flown> = [],
+  posted: List<Trip> = [],
+  taken_off: List<Flown> = [],
+  canceled: List<Trip> = [],
+}
 
 // This spreads the minutes of flying evenly back from the release, and counts those that lie wholly
 // after midnight.
@@ -133,12 +147,98 @@ fn in_words(verdict: Verdict) -> Text {
   }
 }
 
-test "a season's awards agree with a plain model" (shapes: [MonthShape; 3]) with scenarios {
+// A step names a month among those that are awarded, and a trip among that month's.
+type Action = give(pilot: u8) | take_off | cancel | add(TripShape) | fill(left_out: u8)
+data Step { month: u8, trip: u8, action: Action }
+
+fn Model.uncovered(self, month: Int) -> List<Trip> {
+  @posted.filter(trip => {
+    trip.month() == season[month] and not @canceled.has(trip) and @flown.all(it => it.trip != trip)
+  })
+}
+
+// Gives the trip to a pilot or to nobody, and returns false if that's refused.
+fn Model.move(edit self, month: Int, trip: Trip, pilot: Int?) -> Bool {
+  holding = @flown.filter(it => it.trip == trip)
+  if @canceled.has(trip) or holding.any(it => it.pilot == pilot) { return false }
+  if pilot is some(taker) and @obstacle(Flown { pilot: taker, month, trip }) is not none {
+    return false
+  }
+
+  @taken_off += holding
+  @flown.retain(it => it.trip != trip)
+  if pilot is some(taker) { @flown.push(Flown { pilot: taker, month, trip }) }
+  true
+}
+
+fn Model.total(self, pilot: Int, month: Int) -> Int {
+  @flown.filter(it => it.pilot == pilot).sum(it => it.minutes_in(month))
+}
+
+fn Model.fill(edit self, month: Int, left_out: [Int]) {
+  for trip in @uncovered(month).sorted_by(it => it.code[..]).sorted_by(it => it.report.at) {
+    offers = [0, 1].map(pilot => Flown { pilot, month, trip }).filter(offer => {
+      not left_out.has(offer.pilot) and not @taken_off.has(offer) and @obstacle(offer) is none
+    })
+
+    ranked = offers.sorted_by(offer => (@total(offer.pilot, month), -offer.pilot))
+    if ranked.first() is some(best) { @flown.push(best) }
+  }
+}
+
+// Takes the step in both the model and the server. `ids` are the pilots'.
+fn Model.follow(edit self, step: Step, planner: TestClient, ids: [Text]) {
+  month = @awarded[Int(step.month) % @awarded.size]
+  id = season[month]
+  in_month = @posted.filter(it => it.month() == id)
+  trip = in_month[Int(step.trip) % in_month.size]
+  holder = @flown.first_where(it => it.trip == trip)?.pilot
+  from = if holder is some(pilot) { Place.with_pilot(ids[pilot]) } else { Place.uncovered }
+  match step.action {
+    :give(number) => {
+      pilot = Int(number) % 2
+      expect is_moved(planner, trip, from, :with_pilot(ids[pilot])) == @move(month, trip, pilot)
+    }
+    :take_off => expect is_moved(planner, trip, from, :uncovered)
+      == (holder is not none and @move(month, trip, none))
+    :cancel => {
+      expect is_moved(planner, trip, from, :canceled) == @move(month, trip, none)
+      @canceled.push(trip)
+    }
+    :add(shape) => {
+      day = if shape.places[0] % 2 == 0 { 1 } else { id.last_day().day - 1 }
+      typed = shape.details("{in_month.size + 6}", id.first_day().with_day(day))
+      planner.send(Server.cover.add_trip(id, typed))
+      @posted.push(read_trip(typed, id, Base { airport: "BER", zone_name: "Europe/Berlin" }))
+    }
+    :fill(number) => {
+      left_out = [0, 1].filter(pilot => pilot == Int(number) % 4)
+      proposal = planner.send(Server.fill.propose(id, left_out.map(pilot => ids[pilot])))
+      planner.send(Server.fill.accept(id, left_out.map(pilot => ids[pilot]), Seen.of(proposal)))
+      @fill(month, left_out)
+      expect proposal.totals.map(it => it.minutes) == [0, 1].map(pilot => @total(pilot, month))
+      expect proposal.uncovered.sorted() == @uncovered(month).map(it => it.code).sorted()
+    }
+  }
+}
+
+fn is_moved(planner: TestClient, trip: Trip, from: Place, to: Place) -> Bool {
+  reply = planner.post_call(Server.cover.move(trip.month(), trip.code, Seen.of(from), to))
+  expect reply.status() < 500
+  reply.status() == 200
+}
+
+test "a season's awards and changes agree with a plain model" (
+  shapes: [MonthShape; 3],
+  steps: [[Step?; 4]; 3],
+) with scenarios {
   set_time_limit(3m)
   play(() => {
-    (planner, pilots) = (signed_in("admin"), pilot_names.map(name => new_pilot(name)))
+    (planner, hired) = (signed_in("admin"), pilot_names.map(name => invited(name)))
+    (pilots, ids) = (hired.map(it => it.0), hired.map(it => it.1))
     bids = List.filled_by(3, month => open(planner, season[month], shapes[month]))
     var model = Model { months: shapes }
+    model.posted = season.flat_map(id => planner.send(Server.months.get(id)).trips)
     for month in [0, 1, 2].sorted_by(i => shapes[i].closes) {
       id = season[month]
       for pilot, bid in bids[month] { rank(pilots[pilot], bid.map(trip => trip.code[..]), id) }
@@ -149,10 +249,20 @@ test "a season's awards agree with a plain model" (shapes: [MonthShape; 3]) with
         expect sent.map(decision => in_words(decision.verdict))
           == bid.map(trip => model.answer(Flown { pilot, month, trip }))
       }
+
+      for step in steps[month].filter_map(it => it) { model.follow(step, planner, ids) }
     }
 
     for month, id in season {
       roster = planner.send(Server.roster.get(id)) else panic("it has been awarded")
+      for pilot, client in pilots {
+        flown = model.flown.filter(it => it.pilot == pilot and it.month == month)
+        by_date = flown.map(it => it.trip).sorted_by(trip => trip.report.at)
+        expect roster.lines[pilot].trips == by_date
+        expect client.send(Server.schedules.my_trips(id)).trips == by_date
+      }
+
+      expect roster.uncovered.map(it => it.trip) == model.uncovered(month)
       for left in roster.uncovered {
         with_room =
           [0, 1].filter(pilot => model.obstacle(Flown { pilot, month, trip: left.trip }) is none)
