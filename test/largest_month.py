@@ -1,5 +1,5 @@
 #!/usr/bin/env python3
-"""Runs the largest month through the built server, and checks the roster that comes of it."""
+"""Runs the largest month through the built server, and checks its award and its fill."""
 import json
 import os
 import random
@@ -77,18 +77,56 @@ def minutes_by_month(start, end, hours):
     return hours * 60 - later, later
 
 
+def has_room(trips, held, code):
+    rest, (start, end, _) = timedelta(hours=TERMS["min_rest_hours"]), trips[code]
+    is_rested = all(end + rest <= trips[h][0] or trips[h][1] + rest <= start for h in held)
+    totals = map(sum, zip(*(minutes_by_month(*trips[h]) for h in held + [code])))
+    return is_rested and max(totals) <= TERMS["max_flying_hours"] * 60
+
+
 def expected_schedules(trips, bids):
-    rest, free = timedelta(hours=TERMS["min_rest_hours"]), set(trips)
+    free = set(trips)
     for bid in bids:
         held = []
         for code in bid:
-            start, end, _ = trips[code]
-            is_rested = all(end + rest <= trips[h][0] or trips[h][1] + rest <= start for h in held)
-            totals = map(sum, zip(*(minutes_by_month(*trips[h]) for h in held + [code])))
-            if code in free and is_rested and max(totals) <= TERMS["max_flying_hours"] * 60:
+            if code in free and has_room(trips, held, code):
                 free.remove(code)
                 held.append(code)
         yield sorted(held, key=trips.get)
+
+
+def expected_fill(trips, taken_off):
+    """Every pilot starts with no trips, and `taken_off` has those that each one had."""
+    schedules = [[] for _ in taken_off]
+    for code in sorted(trips, key=lambda code: (trips[code][0], code)):
+        offers = [
+            (sum(minutes_by_month(*trips[h])[0] for h in held), -place)
+            for place, held in enumerate(schedules)
+            if code not in taken_off[place] and has_room(trips, held, code)
+        ]
+        if offers:
+            schedules[-min(offers)[1]].append(code)
+    return schedules
+
+
+def codes_of(lines):
+    return [[trip["code"] for trip in line["trips"]] for line in lines]
+
+
+def cover_month(planner, trips, lines):
+    """Takes every trip off its pilot, and fills the whole month afresh."""
+    for line in lines:
+        for trip in line["trips"]:
+            seen = {"with_pilot": line["id"]}
+            call(planner, "cover/move", id=MONTH, code=trip["code"], seen=seen, to="uncovered")
+
+    started = time.monotonic()
+    proposal = call(planner, "fill/propose", id=MONTH, left_out=[])
+    call(planner, "fill/accept", id=MONTH, left_out=[], seen=proposal)
+    print(f"Proposing and accepting took {time.monotonic() - started:.2f} s.")
+    filled = codes_of(call(planner, "roster/get", id=MONTH)["lines"])
+    assert filled == expected_fill(trips, codes_of(lines))
+    assert len(call(planner, "roster/changes", id=MONTH)) == sum(map(len, codes_of(lines) + filled))
 
 
 def place_bid(pilot, bid):
@@ -112,8 +150,8 @@ def run_month():
     call(planner, "closing/close_now", id=MONTH, seen=call(planner, "bids/turnout", id=MONTH))
     lines = call(planner, "roster/get", id=MONTH)["lines"]
     print(f"Closing and reading the roster took {time.monotonic() - started:.2f} s.")
-    awarded = [[trip["code"] for trip in line["trips"]] for line in lines]
-    assert awarded == list(expected_schedules(trips, bids))
+    assert codes_of(lines) == list(expected_schedules(trips, bids))
+    cover_month(planner, trips, lines)
 
 
 random.seed(1)
