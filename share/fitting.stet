@@ -159,7 +159,7 @@ pub spec fn is_within_maximums(trips: [Trip], carryover: Carryover, limits: Limi
 }
 
 // Each refusal names a fact that rules out a grant, so a wish that fits can only be granted.
-spec fn Turn.is_true(self, verdict: Verdict, wish: Trip, held: [Trip]) -> Bool {
+pub spec fn Turn.is_true(self, verdict: Verdict, wish: Trip, held: [Trip]) -> Bool {
   rest = @limits.min_rest_hours
   Carryover { midnight, carried_in, next_month } = @carryover
   total = carried_in + held.sum(own => own.flying_before(midnight)) + wish.flying_before(midnight)

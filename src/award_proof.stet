@@ -107,6 +107,10 @@ proof fn neighbors_are_enough(
   claim db.keeps_rest(id, limits, mine)
 
   prove every other: YearMonth {
+    every flown in db.flown_by(other, mine.pilot) { flown.belongs_in(other) }
+  }
+
+  prove every other: YearMonth {
     every trip in mine.trips {
       every flown: Trip {
         if flown.belongs_in(other) and id.months_until(other).abs() >= 2 {

@@ -7,7 +7,7 @@ import ../share/trip { Trip, TripDetails }
 import ./access
 import ./account
 import ./announcements { announce_change }
-import ./history { Change, History, Place, added_trips, replay }
+import ./history { Change, History, Place, added_trips, replay, replayed }
 import ./obstacles { explain }
 import ./roster { Line }
 import ./state { Month, State }
@@ -22,7 +22,7 @@ pub type Choices = open(List<Candidate>) | locked(reason: Text)
 export query choices(staff: Staff, now: Now, db: State, id: YearMonth, code: Text) -> Choices {
   month = access.month_to_cover(db, staff, id)
   trip = trip_to_change(month, db.changes_of(id), code, now) catch e { return :locked(e.message) }
-  lines = db.seniority.map(pilot => Line(db, id, month, pilot))
+  lines = roster.available(db, id, month)
   :open(lines.map(line => Candidate {
     id: line.id,
     name: line.name,
@@ -41,17 +41,13 @@ export mutation move(
   seen: Seen<Place>,
   to: Place,
 ) {
-  month = access.month_to_cover(db, staff, id)
-  changes = db.changes_of(id)
-  place = month.place_of(trip_to_change(month, changes, code, tx.now), changes)
-  whereabouts = if place is :with_pilot(pilot) {
-    "with {account.name_of(db, pilot)}"
-  } else {
-    "uncovered"
+  // Just that trip moves, from where the planner saw it.
+  claim if succeeds {
+    adds_moves((old db).history(id), db.history(id), [Move { code, from: seen, to }])
   }
 
-  seen.check_unchanged(place, "Trip {code} is now {whereabouts}, so nothing was changed.")
-  save(edit db, edit tx, id, month, [Move { code, to }])
+  month = access.month_to_cover(db, staff, id)
+  save(edit db, edit tx, id, month, [Move { code, from: seen, to }])
 }
 
 export mutation add_trip(
@@ -76,20 +72,45 @@ export mutation add_trip(
   db.histories.put(id, History { changes })
 }
 
-pub data Move { code: Text, to: Place }
+pub data Move { code: Text, from: Seen<Place>, to: Place }
 
-// Makes all of the moves or none, and mails each pilot whose schedule they change.
-pub fn save(edit db: State, edit tx: Tx, id: YearMonth, month: Month, moves: [Move]) {
-  takers = Set.of(moves.filter_map(step => step.to.pilot()))
-  lines = db.seniority.filter(pilot => takers.has(pilot)).map(pilot => Line(db, id, month, pilot))
-  earlier = db.changes_of(id)
-  changes = with_moves(earlier, month, lines, moves, month.base.time_of(tx.now), tx.user_id)
-  affected = changes[earlier.size..].flat_map(change => change.pilots())
+// Makes all of the moves or none, and mails each pilot whose schedule they change. It's inline so
+// that the proofs of secrecy can see what it saves.
+pub inline fn save(edit db: State, edit tx: Tx, id: YearMonth, month: Month, moves: [Move]) {
+  changes = history_after(db, id, month, moves, tx.now, tx.user_id)
+  announce_change(edit tx, id, changes.last_items(moves.size).flat_map(change => change.pilots()))
   db.histories.put(id, History { changes })
-  announce_change(edit tx, id, affected)
 }
 
-// `lines` has each pilot on the seniority list who is to get a trip.
+fn history_after(
+  db: State,
+  id: YearMonth,
+  month: Month,
+  moves: [Move],
+  now: Moment,
+  planner: Str,
+) -> List<Change> {
+  proved require db.months.row(id) == month
+  claim if succeeds { adds_moves(db.history(id), result, moves) }
+  claim if succeeds and db.is_valid() {
+    (every change in result { change.trip.belongs_in(id) })
+      and every i in db.history(id).size..result.size {
+        result[i].is_made_in_time(planner, now) and db.allows(id, month, result[..i], result[i])
+      }
+  }
+
+  lines = roster.available(db, id, month)
+  changes = with_moves(db.changes_of(id), month, lines, moves, month.base.time_of(now), planner)
+  prove every i in db.history(id).size..changes.size {
+    if db.is_valid() { db.allows(id, month, changes[..i], changes[i]) }
+  } by {
+    checked_change_is_allowed(db, id, month, lines, changes[..i], changes[i])
+  }
+
+  changes
+}
+
+// This isn't given the saved data, so that a proof can see that it reads no bid.
 fn with_moves(
   earlier: [Change],
   month: Month,
@@ -98,17 +119,59 @@ fn with_moves(
   now: BaseTime,
   planner: Str,
 ) -> List<Change> {
+  claim if succeeds { adds_moves(earlier, result, moves) }
+  claim if succeeds {
+    every i in earlier.size..result.size {
+      result[i].is_made_in_time(planner, now.at)
+        and is_checked(month, lines, result[..i], result[i])
+    }
+  }
+
+  claim if succeeds {
+    every change in result { month.knows(change.trip, earlier) }
+  }
+
   var changes = earlier.list()
-  for step in moves {
-    trip = trip_to_change(month, changes, step.code, now.at)
-    from = month.place_of(trip, changes)
-    if step.to is :unposted { fail calls.invalid("Cancel the trip instead.") }
-    if step.to == from { fail calls.invalid("That wouldn't change trip {trip.code}.") }
-    if step.to is :with_pilot(pilot) { check_room(month, changes, lines, trip, pilot) }
-    changes.push(Change { at: now, planner, trip, from, to: step.to })
+  for done, step in moves {
+    invariant adds_moves(earlier, changes, moves[..done])
+    invariant every i in earlier.size..changes.size {
+      changes[i].is_made_in_time(planner, now.at)
+        and is_checked(month, lines, changes[..i], changes[i])
+    }
+
+    invariant every change in changes { month.knows(change.trip, earlier) }
+
+    changes.push(next_change(changes, month, lines, step, now, planner))
   }
 
   changes
+}
+
+fn next_change(
+  changes: [Change],
+  month: Month,
+  lines: [Line],
+  step: Move,
+  now: BaseTime,
+  planner: Str,
+) -> Change {
+  claim if succeeds {
+    step.is_made_by(result)
+      and result.is_made_in_time(planner, now.at)
+      and month.knows(result.trip, changes)
+      and is_checked(month, lines, changes, result)
+  }
+
+  trip = trip_to_change(month, changes, step.code, now.at)
+  from = month.place_of(trip, changes)
+  step.from.check_unchanged(
+    from,
+    "Trip {trip.code} is no longer where you saw it, so nothing was changed.",
+  )
+  if step.to is :unposted { fail calls.invalid("Cancel the trip instead.") }
+  if step.to == from { fail calls.invalid("That wouldn't change trip {trip.code}.") }
+  if step.to is :with_pilot(pilot) { check_room(month, changes, lines, trip, pilot) }
+  Change { at: now, planner, trip, from, to: step.to }
 }
 
 fn trip_to_change(month: Month, changes: [Change], code: Str, now: Moment) -> Trip {
@@ -130,5 +193,57 @@ fn check_room(month: Month, changes: [Change], lines: [Line], trip: Trip, pilot:
   verdict = line.turn(month.limits).judge(trip, replay(month.awarded_to(pilot), changes, pilot))
   if explain(verdict, trip) is some(why) {
     fail calls.invalid("{line.name} has no room for {trip.code}. {why}")
+  }
+}
+
+// ## What the claims mean
+
+// The history gains one change for each move, in their order, and nothing else.
+pub spec fn adds_moves(earlier: [Change], later: [Change], moves: [Move]) -> Bool {
+  earlier.is_prefix_of(later)
+    and later.size == earlier.size + moves.size
+    and every i, step in moves { step.is_made_by(later[earlier.size + i]) }
+}
+
+pub spec fn Move.is_made_by(self, change: Change) -> Bool {
+  change.trip.code == @code and change.from == @from.value and change.to == @to
+}
+
+// This is `State.allows`, as far as it can be told from the lines.
+spec fn is_checked(month: Month, lines: [Line], earlier: [Change], change: Change) -> Bool {
+  opaque
+
+  month.is_move(earlier, change)
+    and if change.to is :with_pilot(pilot) {
+      held = replayed(month.won_by(pilot), earlier, pilot)
+      any line in lines {
+        line.id == pilot and line.turn(month.limits).is_true(:granted, change.trip, held)
+      }
+    }
+}
+
+proof fn checked_change_is_allowed(
+  db: State,
+  id: YearMonth,
+  month: Month,
+  lines: [Line],
+  earlier: [Change],
+  change: Change,
+) {
+  require db.is_valid() and change.trip.belongs_in(id) and is_checked(month, lines, earlier, change)
+  require every line in lines {
+    db.seniority.has(line.id) and line.is_drawn_from(db, id, month)
+  }
+
+  claim db.allows(id, month, earlier, change)
+
+  :with_pilot(pilot) = change.to else return
+  held = replayed(month.won_by(pilot), earlier, pilot)
+  prove every line in lines {
+    if line.id == pilot and line.turn(month.limits).is_true(:granted, change.trip, held) {
+      db.has_room(id, month, pilot, held, change.trip)
+    }
+  } by {
+    state.granted_trip_has_room(db, id, month, pilot, line.turn(month.limits), held, change.trip)
   }
 }

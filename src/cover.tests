@@ -112,11 +112,12 @@ test "a change from a stale screen is refused" with scenarios {
       (:uncovered, :canceled),
       (bob.place(), Place.uncovered),
     ] {
-      expect airline.move("C", from, to) == "Trip C is now with Ann, so nothing was changed."
+      expect airline.move("C", from, to)
+        == "Trip C is no longer where you saw it, so nothing was changed."
     }
 
     expect airline.move("B", cy.place(), bob.place())
-      == "Trip B is now uncovered, so nothing was changed."
+      == "Trip B is no longer where you saw it, so nothing was changed."
     expect airline.summary() == "Ann [A C] 30:00, Bob [D] 5:00, Cy [] 0:00, uncovered [B E]"
   })
 }

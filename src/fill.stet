@@ -7,7 +7,7 @@ import ../share/limits { Limits }
 import ../share/trip { Trip }
 import ./access
 import ./cover { Move }
-import ./history { Change }
+import ./history { Change, Place }
 import ./roster { Line }
 import ./state { Month, State }
 
@@ -39,16 +39,31 @@ export mutation accept(
   left_out: List<Text>,
   seen: Seen<Proposal>,
 ) {
+  // It saves just the assignments that the planner saw.
+  claim if succeeds {
+    (earlier, later) = ((old db).history(id), db.history(id))
+    later.size == earlier.size + seen.value.assignments.size
+      and every i, shown in seen.value.assignments {
+        change = later[earlier.size + i]
+        change.trip.code == shown.code
+          and change.from is :uncovered
+          and change.to.pilot() == shown.pilot
+      }
+  }
+
   month = access.month_to_cover(db, staff, id)
   proposal = Proposal(db, id, month, left_out, tx.now)
   seen.check_unchanged(proposal, "The proposal has changed, so none of it was saved.")
-  moves = proposal.assignments.map(it => Move { code: it.code, to: :with_pilot(it.pilot) })
-  cover.save(edit db, edit tx, id, month, moves)
+  cover.save(edit db, edit tx, id, month, proposal.moves())
+}
+
+fn Proposal.moves(self) -> List<Move> {
+  from = Seen.of(Place.uncovered)
+  @assignments.map(it => Move { code: it.code, from, to: :with_pilot(it.pilot) })
 }
 
 fn Proposal.new(db: State, id: YearMonth, month: Month, left_out: [Text], now: Moment) -> Proposal {
-  lines = db.seniority.map(pilot => Line(db, id, month, pilot))
-  share_out(month, db.changes_of(id), lines, left_out, now)
+  share_out(month, db.changes_of(id), roster.available(db, id, month), left_out, now)
 }
 
 // `lines` has the most senior first.

@@ -11,6 +11,7 @@ import server/password_reset
 import ./account
 import ./account { UserName }
 import ./account_mail
+import ./history { was_ever_assigned }
 import ./roles
 import ./roles { Role }
 import ./seniority
@@ -78,7 +79,7 @@ export mutation withdraw(staff: Staff, edit db: State, edit tx: Tx, id: Text) {
   members.withdraw_invitation(edit tx, id, members.as_staff(staff), database)
 
   // A pilot can be given a trip before they accept, and the history still has to say who had it.
-  if not db.is_in_a_history(id) { db.names.remove(id) }
+  if not was_ever_assigned(id, db.histories.all().values()) { db.names.remove(id) }
   seniority.follow_account(edit db, tx, id)
 }
 

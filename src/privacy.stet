@@ -10,6 +10,9 @@ import ./account
 import ./awarding { award, juniors_change_nothing }
 import ./bids { Turnout }
 import ./closing
+import ./cover
+import ./fill { Proposal }
+import ./history { Place }
 import ./months { Terms }
 import ./overview
 import ./people
@@ -65,12 +68,18 @@ pub type UsersQuery =
   | month
   | all_months
   | my_schedule
+  | my_trips
   | my_nearby_trips
   | my_carryover
   | seniority_list
   | my_standing
 
-pub type PlannersQuery = turnout | roster
+pub type PlannersQuery =
+  | turnout
+  | roster
+  | changes
+  | choices(code: Text)
+  | proposal(left_out: List<Text>)
 
 pub fn users_queries_hide_bids(
   a: State,
@@ -89,6 +98,7 @@ pub fn users_queries_hide_bids(
     :month => replies_alike(a, b, db => months.get(user, db, id))
     :all_months => replies_alike(a, b, db => overview.list(user, db))
     :my_schedule => replies_alike(a, b, db => schedules.mine(user, db, id))
+    :my_trips => replies_alike(a, b, db => schedules.my_trips(user, db, id))
     :my_nearby_trips => replies_alike(a, b, db => schedules.my_nearby_trips(user, db, id))
     :my_carryover => replies_alike(a, b, db => schedules.my_carryover(user, db, id))
     :seniority_list => replies_alike(a, b, db => seniority.list(user, db))
@@ -100,6 +110,7 @@ pub fn planners_queries_hide_bids(
   a: State,
   b: State,
   staff: Staff,
+  now: Now,
   query: PlannersQuery,
   id: YearMonth,
 ) -> Holds fails nothing {
@@ -109,6 +120,9 @@ pub fn planners_queries_hide_bids(
   match query {
     :turnout => replies_alike(a, b, db => bids.turnout(staff, db, id))
     :roster => replies_alike(a, b, db => roster.get(staff, db, id))
+    :changes => replies_alike(a, b, db => roster.changes(staff, db, id))
+    :choices(code) => replies_alike(a, b, db => cover.choices(staff, now, db, id, code))
+    :proposal(left_out) => replies_alike(a, b, db => fill.propose(staff, now, db, id, left_out))
   }
 }
 
@@ -200,6 +214,26 @@ pub fn PlannersCall.import_trips(self, sheet: Text) -> Holds fails nothing {
   claim result
 
   @goes_alike((db, _) => trip_import.add_all(@staff, @now, edit db, @id, sheet))
+}
+
+pub fn PlannersCall.move_trip(self, code: Text, seen: Seen<Place>, to: Place) -> Holds
+    fails nothing {
+  claim result
+
+  @goes_alike((db, tx) => cover.move(@staff, edit db, edit tx, @id, code, seen, to))
+}
+
+pub fn PlannersCall.add_trip_after_award(self, details: TripDetails) -> Holds fails nothing {
+  claim result
+
+  @goes_alike((db, tx) => cover.add_trip(@staff, edit db, edit tx, @id, details))
+}
+
+pub fn PlannersCall.accept_fill(self, left_out: List<Text>, seen: Seen<Proposal>) -> Holds
+    fails nothing {
+  claim result
+
+  @goes_alike((db, tx) => fill.accept(@staff, edit db, edit tx, @id, left_out, seen))
 }
 
 pub fn PlannersCall.move_pilot(self, pilot: Text, before: Text?) -> Holds fails nothing {

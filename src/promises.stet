@@ -122,7 +122,13 @@ spec fn State.keeps_maximums(self, id: YearMonth, month: Month, mine: Schedule) 
           })
 }
 
-spec fn State.is_carryover(self, given: Carryover, id: YearMonth, home: Base, pilot: Str) -> Bool {
+pub spec fn State.is_carryover(
+  self,
+  given: Carryover,
+  id: YearMonth,
+  home: Base,
+  pilot: Str,
+) -> Bool {
   opaque
 
   given.midnight == home.midnight_after(id)

@@ -21,7 +21,9 @@ pub data Line {
   carryover: Carryover,
 }
 
-pub fn Line.new(db: State, id: YearMonth, month: Month, pilot: Str) -> Line {
+fn Line.new(db: State, id: YearMonth, month: Month, pilot: Str) -> Line {
+  claim result.id == pilot and result.is_drawn_from(db, id, month)
+
   Line {
     id: pilot,
     name: account.name_of(db, pilot),
@@ -30,6 +32,21 @@ pub fn Line.new(db: State, id: YearMonth, month: Month, pilot: Str) -> Line {
     nearby: db.trips_around(id, pilot),
     carryover: db.carryover(id, month.base, pilot),
   }
+}
+
+// Cover can come from anyone who is flying now, even if they joined after the award. The most
+// senior comes first.
+pub fn available(db: State, id: YearMonth, month: Month) -> List<Line> {
+  claim every line in result {
+    db.seniority.has(line.id) and line.is_drawn_from(db, id, month)
+  }
+
+  db.seniority.map(pilot => Line(db, id, month, pilot))
+}
+
+// It has the pilot's real trips and flying in the months on either side.
+pub spec fn Line.is_drawn_from(self, db: State, id: YearMonth, month: Month) -> Bool {
+  db.is_all_nearby(@nearby, id, @id) and db.is_carryover(@carryover, id, month.base, @id)
 }
 
 // A trip is judged for this pilot as a wish of theirs would be, if no senior wanted it.
@@ -57,17 +74,14 @@ export query get(_: Staff, db: State, id: YearMonth) -> Roster? {
   takers = made.filter_map(change => change.to.pilot())
   lines = Set.of(in_award + takers).keys().map(pilot => Line(db, id, month, pilot))
 
-  // Cover can come from anyone who is flying now, even if they joined after the award.
-  available = db.seniority.map(pilot => Line(db, id, month, pilot))
+  on_list = available(db, id, month)
 
   Roster {
     lines: lines.filter(
       line => not line.trips.is_empty() or (in_award.has(line.id) and not line.has_left)
     ),
-    uncovered: month.uncovered(made).map(trip => Uncovered {
-      trip,
-      pilots_with_room: who_has_room(trip, available, month.limits),
-    }),
+    uncovered: month.uncovered(made)
+      .map(trip => Uncovered { trip, pilots_with_room: who_has_room(trip, on_list, month.limits) }),
   }
 }
 

@@ -45,6 +45,8 @@ pub data MyChange { at: BaseTime, planner: Text, trip: Trip, event: Event }
 pub data MyTrips { trips: List<Trip>, changes: List<MyChange> }
 
 export query my_trips(user: User, db: State, id: YearMonth) -> MyTrips {
+  claim succeeds and is_permutation(result.trips, db.flown_by(id, user.id))
+
   own = db.changes_of(id).filter(change => change.pilots().has(user.id))
   MyTrips {
     trips: in_flying_order(db.trips_of(id, user.id)),

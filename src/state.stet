@@ -1,6 +1,7 @@
 // What the server saves, and the rules that it follows. Rows are held in memory, and each change is
 // synced to a log on disk before the reply is sent.
 part award_proof
+part cover_promises
 part promises
 part validity
 
@@ -75,6 +76,8 @@ pub fn Month.awarded_to(self, pilot: Str) -> List<Trip> {
 
 // Where one of this month's trips is, after these changes.
 pub fn Month.place_of(self, trip: Trip, changes: [Change]) -> Place {
+  claim @is_at(trip, result, changes)
+
   if changes.last_where(change => change.trip == trip) is some(latest) { return latest.to }
   :awarded(schedules) = @stage else return :uncovered
   winner = schedules.first_where(schedule => schedule.trips.has(trip)) else return :uncovered
@@ -129,11 +132,6 @@ pub fn State.changes_of(self, id: YearMonth) -> List<Change> {
   claim result == @history(id)
 
   @histories.get(id)?.changes else []
-}
-
-pub fn State.is_in_a_history(self, pilot: Str) -> Bool {
-  histories = @histories.all().values()
-  histories.any(saved => saved.changes.any(change => change.to.pilot() == pilot))
 }
 
 // A pilot's trips of this month as they now stand.
@@ -323,6 +321,14 @@ pub State is saved_state.Stored {
               and month.stage is :awarded(_)
               and before.months.row(id) != month {
             after.keeps_promises(before, id, month)
+          }
+        }
+      }
+
+      proved require if before.is_valid() {
+        every id: YearMonth {
+          if after.history(id) != before.history(id) {
+            before.may_become(after, id, tx.user_id, tx.now)
           }
         }
       }

@@ -54,6 +54,7 @@ fn position(month: Month, code: Str) -> Int {
 }
 
 pub fn post(edit month: Month, id: YearMonth, details: TripDetails) -> ignorable Trip {
+  claim if succeeds { result.belongs_in(id) and not (old month).posts(result.code) }
   claim if succeeds and (old month).is_valid(id) { month.is_valid(id) }
   claim if succeeds {
     month == Month { ..old month, trips: old month.trips + [result] }

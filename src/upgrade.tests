@@ -1,5 +1,6 @@
 // The first releases counted all of a trip in the month in which it reports, and took the rest from
 // one month. Today's rules would refuse to save their awards, so these are built by hand.
+import calls { Seen }
 import time { YearMonth }
 import server/backend
 import server/private_rows { Private }
@@ -86,8 +87,17 @@ test "an award that breaks today's limits doesn't stop a change" {
     _ = db.months.update(may, month => { month.limits.max_flying_hours = 96 })
   }
 
-  var moves: List<Move> = [Move { code: "A", to: each(Place.uncovered, Place.canceled) }]
-  if has_room { moves.push(Move { code: "S", to: :with_pilot("ann") }) }
+  var moves: List<Move> = [
+    Move {
+      code: "A",
+      from: Seen.of(Place.with_pilot("ann")),
+      to: each(Place.uncovered, Place.canceled),
+    },
+  ]
+  if has_room {
+    moves.push(Move { code: "S", from: Seen.of(Place.uncovered), to: :with_pilot("ann") })
+  }
+
   for step in moves {
     before = copy db
     var tx =

@@ -1,0 +1,114 @@
+// What's claimed of each change that's made after an award. `self` is the data before it's saved.
+part of state
+
+// A save that adds to a month's history touches no other month, so the rest of `self` is still true
+// afterward. Each of its changes is proper, given those before it.
+pub spec fn State.may_become(self, after: State, id: YearMonth, planner: Str, now: Moment) -> Bool {
+  opaque
+
+  changes = after.history(id)
+  identical(after.months, @months)
+    and after.histories.differs_only_at(@histories, id)
+    and @months.row(id) is some(month)
+    and month.stage is :awarded(_)
+    and every i in @history(id).size..changes.size {
+      changes[i].is_made_in_time(planner, now) and @allows(id, month, changes[..i], changes[i])
+    }
+}
+
+pub spec fn State.allows(
+  self,
+  id: YearMonth,
+  month: Month,
+  earlier: [Change],
+  change: Change,
+) -> Bool {
+  opaque
+
+  change.trip.belongs_in(id)
+    and (month.is_addition(earlier, change) or month.is_move(earlier, change))
+    and if change.to is :with_pilot(pilot) {
+      @seniority.has(pilot)
+        and @has_room(id, month, pilot, replayed(month.won_by(pilot), earlier, pilot), change.trip)
+    }
+}
+
+// An added trip starts uncovered, with a number that the month has never had.
+pub spec fn Month.is_addition(self, earlier: [Change], change: Change) -> Bool {
+  change.from is :unposted
+    and change.to is :uncovered
+    and not @posts(change.trip.code)
+    and every other in earlier {
+      other.from is not :unposted or other.trip.code != change.trip.code
+    }
+}
+
+// It's about one of the month's trips that's still to be flown, and says truly who had that.
+pub spec fn Month.is_move(self, earlier: [Change], change: Change) -> Bool {
+  opaque
+
+  trip = change.trip
+  @knows(trip, earlier)
+    and not trip.is_withdrawn
+    and earlier.last_where(other => other.trip == trip)?.to is not some(:canceled)
+    and @is_at(trip, change.from, earlier)
+    and change.to != change.from
+    and change.to is not :unposted
+}
+
+pub spec fn Month.knows(self, trip: Trip, changes: [Change]) -> Bool {
+  @trips.has(trip) or any change in changes { change.trip == trip }
+}
+
+pub spec fn Month.is_at(self, trip: Trip, place: Place, changes: [Change]) -> Bool {
+  if place is :with_pilot(pilot) { return replayed(@won_by(pilot), changes, pilot).has(trip) }
+  every anyone: Text { not replayed(@won_by(anyone), changes, anyone).has(trip) }
+}
+
+// The trip leaves me my rest beside `held`, which are my trips of this month, and beside those of
+// every other. It takes no calendar month that it adds flying to past the maximum.
+pub spec fn State.has_room(
+  self,
+  id: YearMonth,
+  month: Month,
+  pilot: Str,
+  held: [Trip],
+  trip: Trip,
+) -> Bool {
+  opaque
+
+  midnight = month.base.midnight_after(id)
+  this_month = held.sum(own => own.flying_before(midnight)) + trip.flying_before(midnight)
+  runs_on = held.sum(own => own.flying_after(midnight)) + trip.flying_after(midnight)
+  maximum = month.limits.max_flying_hours * 60
+  (every own in held { are_apart(trip, own, month.limits.min_rest_hours) })
+    and @keeps_rest(id, month.limits, Schedule { pilot, trips: [trip] })
+    and @carried_into(id, pilot) + this_month <= maximum
+    and (trip.flying_after(midnight) == 0
+      or if id.plus_months(1) is some(next)
+          and @months.row(next) is some(later)
+          and later.stage is :awarded(_) {
+            runs_on + @flying_within(next, later.base, pilot) <= later.limits.max_flying_hours * 60
+          } else {
+            runs_on <= maximum
+          })
+}
+
+// A pilot has room for a trip that would be granted to them as a wish.
+pub proof fn granted_trip_has_room(
+  db: State,
+  id: YearMonth,
+  month: Month,
+  pilot: Str,
+  turn: Turn,
+  held: [Trip],
+  trip: Trip,
+) {
+  require db.is_valid() and trip.belongs_in(id) and turn.is_true(:granted, trip, held)
+  require turn.limits == month.limits
+    and db.is_all_nearby(turn.nearby, id, pilot)
+    and db.is_carryover(turn.carryover, id, month.base, pilot)
+  claim db.has_room(id, month, pilot, held, trip)
+
+  neighbors_are_enough(db, id, month.limits, Schedule { pilot, trips: [trip] }, turn.nearby)
+}
