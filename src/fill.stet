@@ -74,8 +74,12 @@ fn share_out(
   left_out: [Text],
   now: Moment,
 ) -> Proposal {
+  claim every proposed in result.assignments { is_fair(proposed, month, changes, left_out, now) }
+
   var assignments = List<Assignment>(), uncovered = List<Text>()
   for trip in month.uncovered(changes).sorted_by(it => (it.report.at, it.code[..])) {
+    invariant every proposed in assignments { is_fair(proposed, month, changes, left_out, now) }
+
     barred = left_out + former_pilots(trip, changes)
     if now < trip.report.at and least_busy(lines, barred, trip, month.limits) is some(index) {
       lines[index].trips.push(trip)
@@ -96,11 +100,59 @@ fn former_pilots(trip: Trip, changes: [Change]) -> List<Text> {
 
 // This goes from the most junior up, so that a tie goes to them.
 fn least_busy(lines: [Line], barred: [Text], trip: Trip, limits: Limits) -> Int? {
+  claim if result is some(best) {
+    0 <= best < lines.size and not barred.has(lines[best].id) and lines[best].has_room(trip, limits)
+  }
+
+  claim is_first_choice(result, lines, barred, trip, limits, 0)
+
   var chosen: Int? = none
   for index, line in reverse lines {
+    invariant is_first_choice(chosen, lines, barred, trip, limits, index)
+    invariant if chosen is some(best) { index <= best < lines.size }
+
     if chosen is some(best) and lines[best].minutes() <= line.minutes() { continue }
     if not barred.has(line.id) and line.has_room(trip, limits) { chosen = index }
   }
 
   chosen
+}
+
+// ## What the claims mean
+
+// The pilot wasn't left out, the trip has never been taken off them, and it has yet to report.
+spec fn is_fair(
+  proposed: Assignment,
+  month: Month,
+  changes: [Change],
+  left_out: [Text],
+  now: Moment,
+) -> Bool {
+  not left_out.has(proposed.pilot) and any trip: Trip {
+    trip.code == proposed.code
+      and month.knows(trip, changes)
+      and now < trip.report.at
+      and every change in changes {
+        change.trip != trip or change.from != :with_pilot(proposed.pilot)
+      }
+  }
+}
+
+// Nobody from `start` on who could take the trip has less flying, or as little and less seniority.
+spec fn is_first_choice(
+  chosen: Int?,
+  lines: [Line],
+  barred: [Text],
+  trip: Trip,
+  limits: Limits,
+  start: Int,
+) -> Bool {
+  every i in start..lines.size {
+    if not barred.has(lines[i].id) and lines[i].has_room(trip, limits) {
+      chosen is some(best)
+        and lines.get(best) is some(taker)
+        and (taker.minutes() < lines[i].minutes()
+          or (taker.minutes() == lines[i].minutes() and i <= best))
+    }
+  }
 }

@@ -86,6 +86,8 @@ pub fn Month.place_of(self, trip: Trip, changes: [Change]) -> Place {
 
 // The trips that are to be flown and have no pilot, after these changes.
 pub fn Month.uncovered(self, changes: [Change]) -> List<Trip> {
+  claim every trip in result { @knows(trip, changes) }
+
   var settled = Set.of(@schedules().flat_map(schedule => schedule.trips.map(trip => trip.code)))
   for change in changes {
     code = change.trip.code
