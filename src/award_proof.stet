@@ -61,6 +61,7 @@ proof fn is_rested_in_any_order(
   require is_permutation(reordered, trips) and is_rested(trips, nearby, limits)
   claim is_rested(reordered, nearby, limits)
 
+  // Rest is about pairs of trips, and reordering keeps the same pairs.
   permutation_all_pairs(reordered, trips, (a, b) => are_apart(a, b, limits.min_rest_hours))
 }
 

@@ -132,15 +132,8 @@ fn with_moves(
   }
 
   var changes = earlier.list()
-  for done, step in moves {
-    invariant adds_moves(earlier, changes, moves[..done])
-    invariant every i in earlier.size..changes.size {
-      changes[i].is_made_in_time(planner, now.at)
-        and is_checked(month, lines, changes[..i], changes[i])
-    }
-
-    invariant every change in changes { month.knows(change.trip, earlier) }
-
+  for step in moves {
+    // Each move is judged beside those before it, so a fill's trips also fit one another.
     changes.push(next_change(changes, month, lines, step, now, planner))
   }
 

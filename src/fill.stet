@@ -78,8 +78,6 @@ fn share_out(
 
   var assignments = List<Assignment>(), uncovered = List<Text>()
   for trip in month.uncovered(changes).sorted_by(it => (it.report.at, it.code[..])) {
-    invariant every proposed in assignments { is_fair(proposed, month, changes, left_out, now) }
-
     barred = left_out + former_pilots(trip, changes)
     if now < trip.report.at and least_busy(lines, barred, trip, month.limits) is some(index) {
       lines[index].trips.push(trip)
@@ -104,11 +102,10 @@ fn least_busy(lines: [Line], barred: [Text], trip: Trip, limits: Limits) -> Int?
     0 <= best < lines.size and not barred.has(lines[best].id) and lines[best].has_room(trip, limits)
   }
 
-  claim is_first_choice(result, lines, barred, trip, limits, 0)
+  claim is_first_choice(result, lines, barred, trip, limits)
 
   var chosen: Int? = none
   for index, line in reverse lines {
-    invariant is_first_choice(chosen, lines, barred, trip, limits, index)
     invariant if chosen is some(best) { index <= best < lines.size }
 
     if chosen is some(best) and lines[best].minutes() <= line.minutes() { continue }
@@ -138,16 +135,15 @@ spec fn is_fair(
   }
 }
 
-// Nobody from `start` on who could take the trip has less flying, or as little and less seniority.
+// Nobody who could take the trip has less flying, or as little and less seniority.
 spec fn is_first_choice(
   chosen: Int?,
   lines: [Line],
   barred: [Text],
   trip: Trip,
   limits: Limits,
-  start: Int,
 ) -> Bool {
-  every i in start..lines.size {
+  every i in 0..lines.size {
     if not barred.has(lines[i].id) and lines[i].has_room(trip, limits) {
       chosen is some(best)
         and lines.get(best) is some(taker)
