@@ -5,7 +5,6 @@ import server/backend { Now, Staff, Tx }
 import ../share/base_time { BaseTime }
 import ../share/trip { Trip, TripDetails }
 import ./access
-import ./account
 import ./announcements { announce_change }
 import ./history { Change, History, Place, added_trips, replay, replayed }
 import ./obstacles { explain }

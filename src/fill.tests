@@ -8,6 +8,7 @@ import ./fixtures { april, close_bidding, details, may }
 import ./history { Place }
 import ./main { play }
 import ./people { invited }
+import ./schedules
 import ./seniority
 
 fn Airline.propose(self, left_out: [Person] = [], id: YearMonth = april) -> Proposal {
@@ -59,6 +60,14 @@ test "a pilot who is left out gets nothing" with scenarios {
     expect airline.accept(proposal) == refusal
     expect airline.accept(proposal, [airline.cy]) == "saved"
     expect airline.summary() == "Ann [A E] 20:00, Bob [B C D] 26:00, Cy [] 0:00, uncovered []"
+  })
+}
+
+test "a pilot who joined after the award is proposed too, and sees the trip" with scenarios {
+  play(() => {
+    (airline, dee) = (award_april(), hire("Dee"))
+    expect airline.accept(airline.propose()) == "saved"
+    expect dee.client.send(Server.schedules.my_trips(april)).trips.map(trip => trip.code) == ["B"]
   })
 }
 

@@ -37,7 +37,7 @@ pub view CloseButton(month: Posting, turnout: Turnout) {
   live decision = calls.deciding_on(turnout)
   live waiting = match turnout.yet_to_bid.size {
     0 => "Every pilot has bid."
-    else => "{turnout.yet_to_bid.size.with_noun("pilot hasn't", "pilots haven't")} bid, and will get no trips."
+    else => "{turnout.yet_to_bid.size.with_noun("pilot hasn't", "pilots haven't")} bid, and will be awarded no trips."
   }
 
   <button
