@@ -171,7 +171,10 @@ fn trip_to_change(month: Month, changes: [Change], code: Str, now: Moment) -> Tr
     else changes.first_where(change => change.trip.code == code)?.trip
     else fail calls.not_found("There's no such trip.")
   if trip.is_withdrawn { fail calls.invalid("Trip {code} was withdrawn.") }
-  if month.place_of(trip, changes) is :canceled { fail calls.invalid("Trip {code} was canceled.") }
+  if month.place_of(trip, changes) is not :uncovered | :with_pilot(_) {
+    fail calls.invalid("Trip {code} was canceled.")
+  }
+
   if trip.release.at <= now {
     fail calls.invalid("Trip {code} ended on {trip.release.label()}, so it can't be changed.")
   }

@@ -51,6 +51,7 @@ pub spec fn Month.is_move(self, earlier: [Change], change: Change) -> Bool {
   @knows(trip, earlier)
     and not trip.is_withdrawn
     and earlier.last_where(other => other.trip == trip)?.to is not some(:canceled)
+    and change.from is :uncovered | :with_pilot(_)
     and @is_at(trip, change.from, earlier)
     and change.to != change.from
     and change.to is not :unposted
