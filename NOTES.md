@@ -69,7 +69,7 @@ Schedules, even when two planners act at once or another month is closing:
   otherwise have fitted. The second pilot on the list can then tell that the first bid for it.
 - Bidding closes by itself at the deadline, which is before the month begins. Until
   then, the planner may move the deadline, correct the limits, or close at once.
-- A bid is saved as it's made, with nothing to submit. A pilot who ranks nothing gets nothing.
+- A bid is saved as it's made, with nothing to submit. A pilot who ranks nothing is awarded nothing.
 - A bid's length isn't limited. If the bids together are too large to award (README.md has figures),
   the month stays closed to bids and has no schedules.
 - Moving a wish ahead of one that has just been removed, as on another device, leaves it where it is.
@@ -112,7 +112,7 @@ After the award:
 - What became of my wishes stays as it was at the award. It says so while my trips differ from my
   award, or a reason names a trip that I no longer have.
 - I see when a trip was assigned to me, taken off me or canceled, and by which planner. I'm not told
-  where it came from or went.
+  where it came from or went. A month's count of trips follows every addition and cancellation.
 - Each pilot whose schedule changes gets one mail with a link, and just one for a whole fill. Someone
   who is disabled gets none.
 - Someone whose invitation is withdrawn keeps their name in any history that has them.
