@@ -46,7 +46,8 @@ export mutation move(
   }
 
   month = access.month_to_cover(db, staff, id)
-  save(edit db, edit tx, id, month, [Move { code, from: seen, to }])
+  moves: List<Move> = [Move { code, from: seen, to }]
+  save(edit db, edit tx, id, month, moves)
 }
 
 export mutation add_trip(
