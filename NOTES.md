@@ -2,7 +2,10 @@
 
 ## Open questions
 
-None.
+- Should a planner be able to record a retiming that leaves its pilot with an overlap, too little
+  rest or too much flying, as when a trip really runs late? The ticket for retiming doesn't say, and
+  SPEC.md says that no schedule has those. So it's refused, and the planner first moves or takes off
+  one of the trips.
 
 ## Rules that always hold
 
@@ -13,7 +16,8 @@ Who may see and do what:
   and refusals, with the changes to that schedule. They change only their own bid.
 - A **planner** sets up months, posts trips, opens and closes bidding, orders the seniority list,
   and invites and disables pilots. They see who has bid, every schedule and the uncovered trips.
-  In an awarded month they assign, take off, move, cancel and add trips, and see all of its history.
+  In an awarded month they assign, take off, move, retime, cancel and add trips, and see all of its
+  history.
 - An **admin** is a planner who also gives out roles.
 - A planner can't bid. Someone who does both jobs needs two accounts.
 
@@ -23,8 +27,8 @@ Bids:
 - Nobody else changes my bid, and it can't change once bidding has closed.
 - My bid ranks only that month's posted trips, each just once. Adding, removing or moving one wish
   leaves my others in their order.
-- A trip that I bid for is the trip that I get. Once bidding opens, a posted trip can't be edited,
-  though the planner may add a trip or withdraw one.
+- A trip that I bid for is the trip that I'm awarded. While bidding is open, a posted trip can't be
+  edited, though the planner may add a trip or withdraw one.
 - No change after the award, proposal, refusal or mail depends on a bid, except through the awarded
   schedules.
 
@@ -39,12 +43,14 @@ Schedules, even when two planners act at once or another month is closing:
 
 - My schedule is my award with its history applied in order, and past history never changes.
 - No trip goes to two pilots.
+- A retiming changes just that trip's times and flying. Who has which trip stays as it was.
+- My schedule, my total, my calendar file and the planner's roster agree on a trip's latest figures.
 - None of my trips overlap, and I have the minimum rest between them. Between trips of two months,
   that's the longer of their minimums, whichever month is awarded first.
-- No wish is granted, and no trip is assigned, that takes my flying in a calendar month past the
-  maximum. Every minute of a trip counts in exactly one month.
+- No wish is granted, and no trip is assigned or retimed, that takes my flying in a calendar month
+  past the maximum. Every minute of a trip counts in exactly one month.
 - An earlier release's award may break these limits. That doesn't stop the server, another award,
-  taking a trip off, canceling one, or assigning one that itself fits.
+  taking a trip off, canceling one, or assigning or retiming one that itself fits.
 - Nobody is on the seniority list twice.
 
 ## Other rules that a user would notice
@@ -91,28 +97,38 @@ Schedules, even when two planners act at once or another month is closing:
 
 After the award:
 
-- A trip can be changed until its release time. An added one has to end in the future, and starts
-  uncovered. Canceling is for good, and the trip is then neither covered nor uncovered.
+- A trip can be changed until its present release time. An added one has to end in the future, and
+  starts uncovered. Canceling is for good, and the trip is then neither covered nor uncovered.
 - A trip can go to any pilot on today's seniority list, even one who joined after the award. It has
   to fit as a wish would, beside the trips that they now have in any month. There's no override.
 - A refused change gives its reason and figures, and saves nothing. A change is refused if the trip
-  is no longer where the planner saw it, but not if it has moved away and back.
+  is no longer where the planner saw it, but not if it has moved away and back. One that has only
+  been retimed since can still be moved, taken off or canceled, and goes by its new figures.
+- A trip that isn't withdrawn or canceled can be retimed any number of times. It has to report in its
+  month, last up to 14 days, have time for its flying and end in the future.
+- A retimed trip has to fit beside its pilot's other trips as an assigned one would, even if that
+  pilot has left the seniority list, or was already over a limit.
+- A retiming is refused if it changes nothing, or if the trip's figures or its pilot aren't what the
+  planner saw.
+- Retiming is neither assigning nor taking off. It doesn't mark a trip as assigned, or bar a pilot
+  from getting it by Fill. Its one entry in the history has the old and new figures.
 - Fill takes the uncovered trips whose report time hasn't come, by report and then by number as text.
   Each goes to the pilot with room who has the least flying in that calendar month, counting what's
   carried in and what's been proposed. A tie goes to the most junior on today's list.
 - Fill skips the pilots whom the planner leaves out, for that proposal only. It never gives a pilot a
   trip that was ever taken or moved off them, though a planner may by hand.
 - Accepting saves all of a proposal or none. It's refused if anything that was shown would now be
-  different, even a total or what stays uncovered.
+  different, even a report time, a total or what stays uncovered.
 - The roster, who has room, the list of months, calendars, totals, downloads, previews and later
   awards all go by the trips as they now stand. A pilot who joined later is on the roster while they
   have a trip in it.
 - A trip that a planner gave me is marked as assigned, on my schedule and in my calendar file, even
   if I was first awarded it. A file that I downloaded earlier doesn't follow a change.
-- What became of my wishes stays as it was at the award. It says so while my trips differ from my
-  award, or a reason names a trip that I no longer have.
-- I see when a trip was assigned to me, taken off me or canceled, and by which planner. I'm not told
-  where it came from or went. A month's count of trips follows every addition and cancellation.
+- What became of my wishes stays as it was at the award, with each trip's figures then. It says so
+  while my trips differ from my award, or a reason names a trip that's now retimed or no longer mine.
+- I see when a trip was assigned to me, taken off me, or retimed or canceled while it was mine, and
+  by which planner. I'm not told where it came from or went. A month's count of trips follows every
+  addition and cancellation.
 - Each pilot whose schedule changes gets one mail with a link, and just one for a whole fill. Someone
-  who is disabled gets none.
+  who is disabled gets none, and nobody is mailed about an uncovered trip.
 - Someone whose invitation is withdrawn keeps their name in any history that has them.
