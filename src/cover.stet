@@ -6,7 +6,7 @@ import ../share/base_time { BaseTime }
 import ../share/trip { Trip, TripDetails }
 import ./access
 import ./announcements { announce_change }
-import ./history { Change, History, Place, added_trips, replay, replayed }
+import ./history { Change, History, Place, added_trips, latest_change, replay, replayed }
 import ./obstacles { explain }
 import ./roster { Line }
 import ./state { Month, State }
@@ -168,8 +168,8 @@ fn next_change(
 }
 
 fn trip_to_change(month: Month, changes: [Change], code: Str, now: Moment) -> Trip {
-  trip = month.trips.first_where(posted => posted.code == code)
-    else changes.first_where(change => change.trip.code == code)?.trip
+  trip = latest_change(changes, code)?.trip
+    else month.trips.first_where(posted => posted.code == code)
     else fail calls.not_found("There's no such trip.")
   if trip.is_withdrawn { fail calls.invalid("Trip {code} was withdrawn.") }
   if month.place_of(trip, changes) is not :uncovered | :with_pilot(_) {

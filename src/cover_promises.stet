@@ -48,9 +48,9 @@ pub spec fn Month.is_move(self, earlier: [Change], change: Change) -> Bool {
   opaque
 
   trip = change.trip
-  @knows(trip, earlier)
+  @stands_as(trip, earlier)
     and not trip.is_withdrawn
-    and earlier.last_where(other => other.trip == trip)?.to is not some(:canceled)
+    and last_about(earlier, trip.code)?.to is not some(:canceled)
     and change.from is :uncovered | :with_pilot(_)
     and @is_at(trip, change.from, earlier)
     and change.to != change.from
@@ -59,6 +59,12 @@ pub spec fn Month.is_move(self, earlier: [Change], change: Change) -> Bool {
 
 pub spec fn Month.knows(self, trip: Trip, changes: [Change]) -> Bool {
   @trips.has(trip) or any change in changes { change.trip == trip }
+}
+
+// It's one of the month's trips, with its latest figures.
+pub spec fn Month.stands_as(self, trip: Trip, changes: [Change]) -> Bool {
+  if last_about(changes, trip.code) is some(latest) { return latest.trip == trip }
+  @trips.has(trip)
 }
 
 pub spec fn Month.is_at(self, trip: Trip, place: Place, changes: [Change]) -> Bool {

@@ -78,7 +78,7 @@ fn share_out(
 
   var assignments = List<Assignment>(), uncovered = List<Text>()
   for trip in month.uncovered(changes).sorted_by(it => (it.report.at, it.code[..])) {
-    barred = left_out + former_pilots(trip, changes)
+    barred = left_out + former_pilots(trip.code, changes)
     if now < trip.report.at and least_busy(lines, barred, trip, month.limits) is some(index) {
       lines[index].trips.push(trip)
       assignments.push(Assignment { code: trip.code, pilot: lines[index].id })
@@ -92,8 +92,8 @@ fn share_out(
 }
 
 // Those whom the trip was ever taken or moved off.
-fn former_pilots(trip: Trip, changes: [Change]) -> List<Text> {
-  changes.filter_map(change => if change.trip == trip { change.from.pilot() } else { none })
+fn former_pilots(code: Str, changes: [Change]) -> List<Text> {
+  changes.filter_map(change => if change.trip.code == code { change.from.pilot() } else { none })
 }
 
 // This goes from the most junior up, so that a tie goes to them.
@@ -127,10 +127,10 @@ spec fn is_fair(
 ) -> Bool {
   not left_out.has(proposed.pilot) and any trip: Trip {
     trip.code == proposed.code
-      and month.knows(trip, changes)
+      and month.stands_as(trip, changes)
       and now < trip.report.at
       and every change in changes {
-        change.trip != trip or change.from != :with_pilot(proposed.pilot)
+        change.trip.code != trip.code or change.from != :with_pilot(proposed.pilot)
       }
   }
 }

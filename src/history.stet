@@ -15,15 +15,22 @@ pub data Change { at: BaseTime, planner: Text, trip: Trip, from: Place, to: Plac
 // The pilots whose schedules it changes.
 pub fn Change.pilots(self) -> List<Text> { [@from, @to].filter_map(place => place.pilot()) }
 
+// A trip is known by its code, since its figures can change.
+pub fn latest_change(changes: [Change], code: Str) -> Change? {
+  claim result == last_about(changes, code)
+
+  changes.last_where(change => change.trip.code == code)
+}
+
 // The oldest change comes first.
 pub data History { changes: List<Change> }
 
-// A pilot's trips after these changes. Those that a planner assigned come last.
+// A pilot's trips after these changes. Those that a planner changed come last.
 pub fn replay(take trips: List<Trip>, changes: [Change], pilot: Str) -> List<Trip> {
   claim result == replayed(old trips, changes, pilot)
 
   for change in changes {
-    trips.retain(trip => trip != change.trip)
+    trips.retain(trip => trip.code != change.trip.code)
     if change.to is :with_pilot(taker) and taker == pilot { trips.push(change.trip) }
   }
 
@@ -42,6 +49,14 @@ pub fn was_ever_assigned(pilot: Str, histories: [History]) -> Bool {
 
 // ## What the claims mean
 
+pub spec fn last_about(changes: [Change], code: Str) -> Change? {
+  changes.last_where(change => change.trip.code == code)
+}
+
+pub spec fn other_than(trips: [Trip], code: Str) -> [Trip] {
+  trips.filter(trip => trip.code != code)
+}
+
 // Each change in turn takes its trip away from whoever has it, and may give it to this pilot.
 pub spec fn replayed(awarded: [Trip], changes: [Change], pilot: Str) -> [Trip] {
   claim every trip in result {
@@ -50,15 +65,15 @@ pub spec fn replayed(awarded: [Trip], changes: [Change], pilot: Str) -> [Trip] {
 
   claim every trip: Trip {
     result.has(trip)
-      == if changes.last_where(change => change.trip == trip) is some(latest) {
-        latest.to is :with_pilot(taker) and taker == pilot
+      == if last_about(changes, trip.code) is some(latest) {
+        latest.trip == trip and latest.to is :with_pilot(taker) and taker == pilot
       } else {
         awarded.has(trip)
       }
   }
 
   last = changes.last() else return awarded
-  kept = replayed(awarded, changes[..changes.size - 1], pilot).filter(trip => trip != last.trip)
+  kept = other_than(replayed(awarded, changes[..changes.size - 1], pilot), last.trip.code)
   if last.to is :with_pilot(taker) and taker == pilot { kept + [last.trip] } else { kept }
 }
 
@@ -70,9 +85,16 @@ pub proof fn no_trip_goes_to_two(
   seconds_award: [Trip],
   changes: [Change],
 ) {
-  require first != second and every trip in firsts_award { not seconds_award.has(trip) }
-  claim every trip in replayed(firsts_award, changes, first) {
-    not replayed(seconds_award, changes, second).has(trip)
+  require first != second and share_no_code(firsts_award, seconds_award)
+  claim share_no_code(
+    replayed(firsts_award, changes, first),
+    replayed(seconds_award, changes, second),
+  )
+}
+
+spec fn share_no_code(firsts: [Trip], seconds: [Trip]) -> Bool {
+  every a in firsts {
+    every b in seconds { a.code != b.code }
   }
 }
 

@@ -21,7 +21,9 @@ import ../share/trip { Trip, in_flying_order, to_be_flown, with_codes }
 import ./awarding { Bidder, award, is_answered }
 import ./base { Base }
 import ./bid_rules { comes_with_award, has_proper_bids, is_award_of_bids, is_proper_bid }
-import ./history { Change, History, Place, added_trips, replay, replayed }
+import ./history {
+  Change, History, Place, added_trips, last_about, latest_change, replay, replayed,
+}
 import ./history_rules { are_legal_changes, only_grows }
 import ./month_rules {
   gives_each_trip_once, has_legal_schedules, has_proper_trips, is_award_at_deadline,
@@ -76,9 +78,9 @@ pub fn Month.awarded_to(self, pilot: Str) -> List<Trip> {
 
 // Where one of this month's trips is, after these changes.
 pub fn Month.place_of(self, trip: Trip, changes: [Change]) -> Place {
-  claim @is_at(trip, result, changes)
+  claim if @stands_as(trip, changes) { @is_at(trip, result, changes) }
 
-  if changes.last_where(change => change.trip == trip) is some(latest) { return latest.to }
+  if latest_change(changes, trip.code) is some(latest) { return latest.to }
   :awarded(schedules) = @stage else return :uncovered
   winner = schedules.first_where(schedule => schedule.trips.has(trip)) else return :uncovered
   :with_pilot(winner.pilot)
@@ -86,15 +88,16 @@ pub fn Month.place_of(self, trip: Trip, changes: [Change]) -> Place {
 
 // The trips that are to be flown and have no pilot, after these changes.
 pub fn Month.uncovered(self, changes: [Change]) -> List<Trip> {
-  claim every trip in result { @knows(trip, changes) }
+  claim every trip in result { @stands_as(trip, changes) }
 
-  var settled = Set.of(@schedules().flat_map(schedule => schedule.trips.map(trip => trip.code)))
-  for change in changes {
-    code = change.trip.code
-    if change.to is :uncovered { _ = settled.swap_remove(code) } else { settled.add(code) }
-  }
+  awarded = Set.of(@schedules().flat_map(schedule => schedule.trips.map(trip => trip.code)))
+  var latest = Map<Text, Int>()
+  for i, change in changes { latest[change.trip.code] = i }
 
-  (to_be_flown(@trips) + added_trips(changes)).filter(trip => not settled.has(trip.code))
+  (to_be_flown(@trips) + added_trips(changes)).filter_map(trip => match latest.get(trip.code) {
+    some(i) => if changes[i].to is :uncovered { some(changes[i].trip) } else { none }
+    none => if awarded.has(trip.code) { none } else { some(trip) }
+  })
 }
 
 pub spec fn Month.awards(self, trip: Trip, pilot: Str) -> Bool {

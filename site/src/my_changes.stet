@@ -4,7 +4,7 @@ import ../../src/schedules { Event, MyChange, MyTrips }
 
 // Whether a planner gave the pilot this trip of theirs, even if they were first awarded it.
 pub fn is_assigned(mine: MyTrips, trip: Trip) -> Bool {
-  mine.changes.any(change => change.trip == trip)
+  mine.changes.any(change => change.trip.code == trip.code and change.event is :assigned)
 }
 
 table in_words(event: Event) -> Str {

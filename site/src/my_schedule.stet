@@ -46,7 +46,7 @@ pub view MySchedule(
         view extra(trip) {
           if is_assigned(mine, trip) {
             <span class="badge warning">"Assigned"</span>
-          } else if @decisions.find_where(decision => decision.trip == trip) is some(index) {
+          } else if @decisions.find_where(it => it.trip.code == trip.code) is some(index) {
             <span class="badge primary">"No. {index + 1}"</span>
           }
         }
