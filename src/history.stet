@@ -10,7 +10,15 @@ pub fn Place.pilot(self) -> Text? {
   if self is :with_pilot(id) { id } else { none }
 }
 
-pub data Change { at: BaseTime, planner: Text, trip: Trip, from: Place, to: Place }
+// `trip` is as the change left it. A retiming has it as it was too, and leaves it in its place.
+pub data Change {
+  at: BaseTime,
+  planner: Text,
+  trip: Trip,
+  from: Place,
+  to: Place,
+  retimed_from: Trip? = none,
+}
 
 // The pilots whose schedules it changes.
 pub fn Change.pilots(self) -> List<Text> { [@from, @to].filter_map(place => place.pilot()) }

@@ -1,6 +1,7 @@
 // The tests that `State.rules` makes of each change to a month's history. They don't use the code
 // that makes a change, or that works out a schedule, so that one slip can't fool both.
 import time { YearMonth }
+import ../share/trip { Trip }
 import ./history { Change, History, Place }
 import ./month_rules { Flown, awarded_months, fits_beside }
 import ./state { Month, State }
@@ -19,7 +20,7 @@ pub fn are_legal_changes(db: State, id: YearMonth, changes: [Change], start: Siz
     and give_what_fits(db, id, changes[start..])
 }
 
-// Each new change starts from where the award and the changes before it left its trip.
+// Each new change starts from where and how the award and the changes before it left its trip.
 fn follow_on(month: Month, changes: [Change], start: Size) -> Bool {
   var places = Map.of(month.trips, trip => (trip.code, (trip, Place.uncovered)))
   for schedule in month.schedules() {
@@ -27,9 +28,10 @@ fn follow_on(month: Month, changes: [Change], start: Size) -> Bool {
   }
 
   for i, change in changes {
-    is_in_order = match places.get(change.trip.code) {
-      some(known) => known == (change.trip, change.from) and change.to is not :unposted
-      none => change.from is :unposted and change.to is :uncovered
+    is_in_order = match (places.get(change.trip.code), change.retimed_from) {
+      (some(known), none) => known == (change.trip, change.from) and change.to is not :unposted
+      (some(known), some(was)) => known == (was, change.from) and only_retimes(was, change)
+      (none, was) => was is none and change.from is :unposted and change.to is :uncovered
     }
 
     is_gone = change.trip.is_withdrawn or change.from is :canceled
@@ -40,7 +42,12 @@ fn follow_on(month: Month, changes: [Change], start: Size) -> Bool {
   true
 }
 
-// Only the trips that were given are tested, since an old award may break today's limits.
+fn only_retimes(was: Trip, change: Change) -> Bool {
+  Trip { report, release, flying_minutes, .. } = change.trip
+  change.to == change.from and change.trip == Trip { ..was, report, release, flying_minutes }
+}
+
+// Only the trips that were given or retimed are tested, since an old award may break today's limits.
 fn give_what_fits(db: State, id: YearMonth, changes: [Change]) -> Bool {
   awarded = awarded_months(db)
   changes.all(change => match change.to {

@@ -409,3 +409,70 @@ test "an award has to be legal beside the trips that were assigned in another mo
   expect try_award([("bo", [late])], db)
     == "no trip goes to two pilots, and every schedule is legal"
 }
+
+// ## Retiming
+
+fn add_retiming(edit db: State, was: Trip, trip: Trip, from: Place, to: Place) {
+  at = denver.time_at(local("03-21 09:00"))
+  change = Change { at, planner: "pat", trip, from, to, retimed_from: was }
+  db.histories.put(april, History { changes: db.changes_of(april) + [change] })
+}
+
+fn try_retiming(before: State, was: Trip, trip: Trip, from: Place, to: Place) -> Text {
+  try_edit("pat", before, db => add_retiming(edit db, was, trip, from, to))
+}
+
+test "a retimed trip stays where it is, and later changes start from its new figures" {
+  a = sample_trip("A1", "04-01 06:00", "04-02 18:00")
+  b = sample_trip("B2", "04-08 06:00", "04-09 18:00")
+  new_a = sample_trip("A1", "04-02 06:00", "04-03 18:00")
+  new_b = Trip { ..b, flying_minutes: 1 }
+  var db = with_april_awarded([a, b], [("ann", [a])])
+  add_retiming(edit db, a, new_a, with_ann, with_ann)
+  add_retiming(edit db, b, new_b, :uncovered, :uncovered)
+  expect db.trips_of(april, "ann") == [new_a]
+  expect db.months.get(april)?.uncovered(db.changes_of(april)) == [new_b]
+
+  expect try_changes(db, [(new_a, with_ann, with_bo)]) == "saved"
+  expect try_changes(db, [(a, with_ann, with_bo)])
+    == "a change takes a trip from where it is, to where it fits"
+}
+
+test "a retiming changes just a trip's times and flying, from what they were" {
+  rule = "a change takes a trip from where it is, to where it fits"
+  was = sample_trip("A1", "04-01 06:00", "04-02 18:00")
+  later = sample_trip("A1", "04-02 06:00", "04-03 18:00", flying: "11")
+  other = sample_trip("B2", "04-08 06:00", "04-09 18:00")
+  var db = with_april_awarded([was, other], [("ann", [was])])
+  expect try_retiming(db, was, later, with_ann, with_ann) == "saved"
+
+  wrong: List<(Trip, Trip, Place, Place)> = [
+    (was, later, with_ann, with_bo),
+    (was, later, with_ann, :uncovered),
+    (was, later, with_bo, with_bo),
+    (was, Trip { ..later, stops: ["SFO"] }, with_ann, with_ann),
+    (was, Trip { ..later, code: "B2" }, with_ann, with_ann),
+    (was, Trip { ..later, code: "Z9" }, :unposted, :uncovered),
+    (Trip { ..was, flying_minutes: 1 }, later, with_ann, with_ann),
+  ]
+  for (before, after, from, to) in wrong {
+    expect try_retiming(db, before, after, from, to) == rule
+  }
+
+  add_changes(edit db, [(was, with_ann, :canceled)])
+  expect try_retiming(db, was, later, :canceled, :canceled) == rule
+}
+
+test "a retimed trip has to fit beside its pilot's others" {
+  rule = "a change takes a trip from where it is, to where it fits"
+  first = sample_trip("A1", "04-01 06:00", "04-02 18:00")
+  was = sample_trip("B2", "04-08 06:00", "04-09 18:00")
+  rested = sample_trip("B2", "04-03 06:00", "04-05 18:00", flying: "20")
+  too_much = Trip { ..rested, flying_minutes: 1_201 }
+  too_soon = sample_trip("B2", "04-03 05:59", "04-05 18:00")
+  too_late = sample_trip("B2", "04-29 06:00", "04-30 18:01")
+  in_april = with_april_awarded([first, was], [("ann", [first, was])])
+  db = with_award(in_april, sample_trip("M1", "05-01 06:00", "05-02 18:00"))
+  expect try_retiming(db, was, rested, with_ann, with_ann) == "saved"
+  expect try_retiming(db, was, each(too_much, too_soon, too_late), with_ann, with_ann) == rule
+}
