@@ -106,6 +106,15 @@ pub fn TripDetails.new(trip: Trip) -> TripDetails {
 // The headings of those details in a spreadsheet.
 pub const sheet_columns: List<Text> = ["trip", "report", "release", "flying", "stops"]
 
+// The details that can still change after the award.
+pub data Timing { report: zone.LocalTime, release: zone.LocalTime, flying: Text }
+
+pub fn TripDetails.timing(self) -> Timing {
+  Timing { report: @report, release: @release, flying: @flying }
+}
+
+pub fn Trip.timing(self) -> Timing { TripDetails(self).timing() }
+
 // Crews write a length of time as hours and minutes, as in 14:05.
 pub fn hours_label(minutes: Int) -> Text { "{minutes / 60}:{(minutes % 60).zero_pad(2)}" }
 

@@ -1,15 +1,16 @@
 // How a planner changes a month after its award.
-import calls { Seen }
+import calls { Edit, Seen }
 import time { YearMonth }
 import server/backend { Now, Staff, Tx }
 import ../share/base_time { BaseTime }
-import ../share/trip { Trip, TripDetails }
+import ../share/trip { Timing, Trip, TripDetails }
 import ./access
 import ./announcements { announce_change }
 import ./history { Change, History, Place, added_trips, latest_change, replay, replayed }
 import ./obstacles { explain }
 import ./roster { Line }
 import ./state { Month, State }
+import ./trip_details { retimed }
 import ./trips
 
 // `minutes` is the pilot's flying in the calendar month, and `obstacle` is why they have no room.
@@ -63,13 +64,43 @@ export mutation add_trip(
   // Only the history is saved, so that the month stays as it was awarded.
   var with_added = Month { ..month, trips: month.trips + added_trips(changes) }
   trip = trips.post(edit with_added, id, details)
-  if trip.release.at <= tx.now {
-    fail calls.invalid("The trip has to end in the future.", field: "release")
-  }
+  check_ends_after(trip, tx.now)
 
   at = month.base.time_of(tx.now)
   changes.push(Change { at, planner: tx.user_id, trip, from: :unposted, to: :uncovered })
   db.histories.put(id, History { changes })
+}
+
+// Changes a trip's times and flying. `seen` is where the planner saw it, which is where it stays.
+export mutation retime(
+  staff: Staff,
+  edit db: State,
+  edit tx: Tx,
+  id: YearMonth,
+  code: Text,
+  seen: Seen<Place>,
+  timing: Edit<Timing>,
+) -> Timing {
+  month = access.month_to_cover(db, staff, id)
+  var changes = db.changes_of(id)
+  was = trip_to_change(month, changes, code, tx.now)
+  place = month.place_of(was, changes)
+  check_place(seen, place, code)
+
+  stale = "Trip {code} has been retimed since you saw it, so nothing was changed."
+  trip = retimed(was, timing.over(was.timing(), stale), id, month.base)
+  if trip == was { fail calls.invalid("That wouldn't change trip {code}.") }
+  check_ends_after(trip, tx.now)
+
+  // The pilot may have left the seniority list, and still have the trip.
+  if place is :with_pilot(pilot) { check_room(month, changes, Line(db, id, month, pilot), trip) }
+
+  at = month.base.time_of(tx.now)
+  change = Change { at, planner: tx.user_id, trip, from: place, to: place, retimed_from: was }
+  announce_change(edit tx, id, change.pilots())
+  changes.push(change)
+  db.histories.put(id, History { changes })
+  trip.timing()
 }
 
 pub data Move { code: Text, from: Seen<Place>, to: Place }
@@ -157,13 +188,15 @@ fn next_change(
 
   trip = trip_to_change(month, changes, step.code, now.at)
   from = month.place_of(trip, changes)
-  step.from.check_unchanged(
-    from,
-    "Trip {trip.code} is no longer where you saw it, so nothing was changed.",
-  )
+  check_place(step.from, from, trip.code)
   if step.to is :unposted { fail calls.invalid("Cancel the trip instead.") }
   if step.to == from { fail calls.invalid("That wouldn't change trip {trip.code}.") }
-  if step.to is :with_pilot(pilot) { check_room(month, changes, lines, trip, pilot) }
+  if step.to is :with_pilot(pilot) {
+    line = lines.first_where(it => it.id == pilot)
+      else fail calls.invalid("That pilot is no longer on the seniority list.")
+    check_room(month, changes, line, trip)
+  }
+
   Change { at: now, planner, trip, from, to: step.to }
 }
 
@@ -183,10 +216,20 @@ fn trip_to_change(month: Month, changes: [Change], code: Str, now: Moment) -> Tr
   trip
 }
 
-fn check_room(month: Month, changes: [Change], lines: [Line], trip: Trip, pilot: Str) {
-  line = lines.first_where(it => it.id == pilot)
-    else fail calls.invalid("That pilot is no longer on the seniority list.")
-  verdict = line.turn(month.limits).judge(trip, replay(month.awarded_to(pilot), changes, pilot))
+fn check_place(seen: Seen<Place>, place: Place, code: Str) {
+  seen.check_unchanged(place, "Trip {code} is no longer where you saw it, so nothing was changed.")
+}
+
+fn check_ends_after(trip: Trip, now: Moment) {
+  if trip.release.at <= now {
+    fail calls.invalid("The trip has to end in the future.", field: "release")
+  }
+}
+
+// A trip that's being retimed isn't judged beside its own old figures.
+fn check_room(month: Month, changes: [Change], line: Line, trip: Trip) {
+  held = replay(month.awarded_to(line.id), changes, line.id)
+  verdict = line.turn(month.limits).judge(trip, held.filter(own => own.code != trip.code))
   if explain(verdict, trip) is some(why) {
     fail calls.invalid("{line.name} has no room for {trip.code}. {why}")
   }

@@ -1,12 +1,12 @@
 // The airline on which changes after the award are tested. Both months have a maximum of 30 hours
 // and a rest of 12.
-import calls { Seen }
+import calls { Edit, Seen }
 import time { YearMonth }
 import server/scenarios { Checkpoint, TestClient, checkpoint, move_clock, wait }
-import ../share/trip { hours_label }
+import ../share/trip { Timing, Trip, hours_label }
 import ./account { signed_in }
 import ./cover
-import ./fixtures { april, close_bidding, denver, details, local, may, open_month, rank }
+import ./fixtures { april, close_bidding, denver, details, local, may, open_month, rank, timing }
 import ./history { Place }
 import ./people { invited }
 import ./roster { Roster }
@@ -63,6 +63,29 @@ pub fn Airline.move(self, code: Str, from: Place, to: Place, id: YearMonth = apr
 pub fn Airline.assign(self, code: Str, pilot: Person) -> Text {
   @move(code, :uncovered, pilot.place())
 }
+
+// A trip as the roster now shows it, and where it is.
+pub fn Airline.find(self, code: Str, id: YearMonth = april) -> (Trip, Place) {
+  shown = @roster(id)
+  placed = shown.lines.flat_map(line => line.trips.map(trip => (trip, Place.with_pilot(line.id))))
+    + shown.uncovered.map(it => (it.trip, Place.uncovered))
+  placed.first_where(it => it.0.code == code) else panic("it's on the roster")
+}
+
+// Retimes a trip from a fresh screen.
+pub fn Airline.retime(self, code: Str, typed: Timing, id: YearMonth = april) -> Text {
+  @retime_as_seen(@find(code, id), typed)
+}
+
+pub fn Airline.retime_as_seen(self, seen: (Trip, Place), typed: Timing) -> Text {
+  (trip, place) = seen
+  call = Server.cover.retime(trip.month(), trip.code, Seen.of(place), Edit.of(trip.timing(), typed))
+  _ = @planner.send(call) catch e { return e.message }
+  "saved"
+}
+
+// D as it's retimed in most tests.
+pub fn later_d() -> Timing { timing("04-21 08:00", "04-21 21:00", "6:30") }
 
 pub fn Airline.roster(self, id: YearMonth = april) -> Roster {
   @planner.send(Server.roster.get(id)) else panic("it has been awarded")

@@ -93,7 +93,9 @@ fn share_out(
 
 // Those whom the trip was ever taken or moved off.
 fn former_pilots(code: Str, changes: [Change]) -> List<Text> {
-  changes.filter_map(change => if change.trip.code == code { change.from.pilot() } else { none })
+  changes.filter_map(change => {
+    if change.trip.code == code and change.to != change.from { change.from.pilot() } else { none }
+  })
 }
 
 // This goes from the most junior up, so that a tie goes to them.
@@ -130,7 +132,9 @@ spec fn is_fair(
       and month.stands_as(trip, changes)
       and now < trip.report.at
       and every change in changes {
-        change.trip.code != trip.code or change.from != :with_pilot(proposed.pilot)
+        if change.trip.code == trip.code and change.from == :with_pilot(proposed.pilot) {
+          change.to == change.from
+        }
       }
   }
 }

@@ -4,7 +4,7 @@ import test_tabs { BrowserTab, css }
 import time { YearMonth }
 import zone
 import server/scenarios { TestClient }
-import ../share/trip { TripDetails }
+import ../share/trip { Timing, TripDetails }
 import ./account { signed_in }
 import ./base { Base }
 import ./bids
@@ -23,6 +23,10 @@ pub fn local(text: Str) -> zone.LocalTime {
 
 pub fn details(code: Str, report: Str, release: Str, flying: Str) -> TripDetails {
   TripDetails { code, report: local(report), release: local(release), flying, stops: "ORD BOS" }
+}
+
+pub fn timing(report: Str, release: Str, flying: Str) -> Timing {
+  Timing { report: local(report), release: local(release), flying }
 }
 
 // In Denver, the usual deadline is just under an hour after a scene starts.

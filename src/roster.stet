@@ -21,7 +21,7 @@ pub data Line {
   carryover: Carryover,
 }
 
-fn Line.new(db: State, id: YearMonth, month: Month, pilot: Str) -> Line {
+pub fn Line.new(db: State, id: YearMonth, month: Month, pilot: Str) -> Line {
   claim result.id == pilot and result.is_drawn_from(db, id, month)
 
   Line {

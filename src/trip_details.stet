@@ -1,8 +1,8 @@
 // Checks what a planner typed for a trip.
 import calls
 import time { YearMonth }
-import ../share/base_time { month_title }
-import ../share/trip { Trip, TripDetails, max_trip_days, parse_hours }
+import ../share/base_time { BaseTime, month_title }
+import ../share/trip { FlyingMinutes, Timing, Trip, TripDetails, max_trip_days, parse_hours }
 import ./base { Base, airport_code }
 
 const max_stops = 40
@@ -11,6 +11,18 @@ pub fn read_trip(typed: TripDetails, month: YearMonth, home: Base) -> Trip {
   claim if succeeds { result.belongs_in(month) }
 
   code = read_code(typed.code)
+  (report, release, flying_minutes) = read_timing(typed.timing(), month, home)
+  Trip { code, report, release, flying_minutes, stops: read_stops(typed.stops, home.airport) }
+}
+
+pub fn retimed(trip: Trip, typed: Timing, month: YearMonth, home: Base) -> Trip {
+  claim if succeeds { result.belongs_in(month) }
+
+  (report, release, flying_minutes) = read_timing(typed, month, home)
+  Trip { ..trip, report, release, flying_minutes }
+}
+
+fn read_timing(typed: Timing, month: YearMonth, home: Base) -> (BaseTime, BaseTime, FlyingMinutes) {
   (report, release) = (home.time_at(typed.report), home.time_at(typed.release))
   away = release.at - report.at
   if report.date().year_month() != month {
@@ -33,7 +45,7 @@ pub fn read_trip(typed: TripDetails, month: YearMonth, home: Base) -> Trip {
     fail calls.invalid("That's more flying than the trip has time for.", field: "flying")
   }
 
-  Trip { code, report, release, flying_minutes, stops: read_stops(typed.stops, home.airport) }
+  (report, release, flying_minutes)
 }
 
 fn read_code(typed: Str) -> Text {
