@@ -55,6 +55,10 @@ pub fn Trip.dates(self) -> List<time.Date> { @report.date().through(@release.dat
 
 pub fn Trip.route(self, base: Str) -> Text { "{base}–{@stops.join("–")}–{base}" }
 
+pub fn Trip.figures(self) -> Text {
+  "{@report.label()} – {@release.label()} · {hours_label(@flying_minutes)} of flying"
+}
+
 pub fn to_be_flown(trips: [Trip]) -> List<Trip> { trips.filter(trip => not trip.is_withdrawn) }
 
 // The trips that have these codes, in the codes' order.

@@ -1,13 +1,14 @@
 // Tests `cover.retime`, and all that goes by a retimed trip.
 import calls { Edit, Seen }
 import tasks
+import test_tabs { css }
 import server/scenarios { becomes_true, checkpoint, kill, start, wait }
 import ./bids
 import ./closing
 import ./cover
 import ./cover_fixtures { Airline, as_awarded, award_april, later_d, mail_counts }
 import ./fill
-import ./fixtures { april, close_bidding, details, may, rank, timing }
+import ./fixtures { april, bar_columns, close_bidding, details, may, rank, timing }
 import ./history { Place }
 import ./main { play }
 import ./months
@@ -282,5 +283,81 @@ test "a retiming is saved once, with its mail, even if the server crashes or its
       15m,
       () => mail_counts(since).map(count => count > 0) == [false, true, false],
     )
+  })
+}
+
+// ## On the page
+
+test "a pilot's schedule has a trip's new figures, and their wish has the old ones"
+    with scenarios, test_tabs {
+  play(() => {
+    airline = award_april()
+    tab = airline.bob.client.open_tab("/months/2027-04")
+    expect airline.retime("D", later_d()) == "saved"
+
+    expect becomes_true(5s, () => tab.texts(css(".event")) == ["D was retimed"])
+    expect tab.texts(css(".figures")) == [
+      "From Tue 20 Apr, 06:00 – Tue 20 Apr, 18:00 · 5:00 of flying",
+      "To Wed 21 Apr, 08:00 – Wed 21 Apr, 21:00 · 6:30 of flying",
+    ]
+    expect tab.texts(css("tbody .badge")) == ["No. 2"] and bar_columns(tab, "D") == (3, 3)
+    expect tab.has_text(css("tbody"), "Wed 21 Apr, 21:00")
+    expect tab.texts(css(".figure"))[3] == "6:30 of 30:00"
+    expect tab.texts(css(".wish .badge")) == ["Refused", "Granted"]
+    expect tab.texts(css(".wish .muted"))[2..] == ["5:00", "Tue 20, 06:00 – Tue 20, 18:00"]
+    expect tab.is_visible("This is as it was at the award. Your schedule has changed since.")
+
+    tab.click("Add to my calendar")
+    expect tab.downloads()[0]
+      .text()
+      .contains(
+        "DTSTART:20270421T140000Z\r\nDTEND:20270422T030000Z\r\nSUMMARY:D DEN–ORD–BOS–DEN\r\n"
+      )
+  })
+}
+
+test "an assigned trip stays marked, and carries its new share into the next month"
+    with scenarios, test_tabs {
+  play(() => {
+    airline = award_april()
+    expect airline.assign("E", airline.cy) == "saved"
+    expect airline.retime("E", timing("04-30 12:00", "05-02 00:00", "12:00")) == "saved"
+    tab = airline.cy.client.open_tab("/months/2027-04")
+    expect tab.texts(css("tbody .badge")) == ["Assigned"]
+    expect tab.texts(css(".event")) == ["E was assigned to you", "E was retimed"]
+    expect tab.texts(css(".figure"))[3] == "4:00 of 30:00"
+    tab.click("Add to my calendar")
+    expect tab.downloads()[0].text().contains("SUMMARY:E DEN–ORD–BOS–DEN (assigned)")
+
+    airline.open_may()
+    tab.visit("/months/2027-05")
+    expect tab.texts(css(".carryover")) == ["Includes 8:00 carried in"]
+  })
+}
+
+test "the roster and its download have the new figures, and the history has both"
+    with scenarios, test_tabs {
+  play(() => {
+    airline = award_april()
+    expect airline.retime("D", later_d()) == "saved"
+    expect airline.retime("B", timing("04-09 06:00", "04-09 18:00", "7:00")) == "saved"
+    tab = airline.planner.open_tab("/planning/2027-04")
+    expect tab.texts(css(".figure")) == ["2 of 5", "3", "21:30", "32:00"]
+    expect bar_columns(tab, "D") == (21, 21) and bar_columns(tab, "B") == (9, 9)
+    tab.click("Download the roster")
+    expect tab.downloads()[0].text().lines()[2..4] == [
+      "D,2027-04-21 08:00,2027-04-21 21:00,6:30,ORD BOS,Bob",
+      "B,2027-04-09 06:00,2027-04-09 18:00,7:00,ORD BOS,",
+    ]
+
+    tab.click("History (2)")
+    expect tab.texts(css(".entry")).chunks(5).list().flat_map(row => row[..3].list()) == [
+      "B",
+      "Uncovered: Thu 8 Apr, 05:59 – Thu 8 Apr, 18:00 · 6:00 of flying",
+      "Uncovered: Fri 9 Apr, 06:00 – Fri 9 Apr, 18:00 · 7:00 of flying",
+      "D",
+      "Bob: Tue 20 Apr, 06:00 – Tue 20 Apr, 18:00 · 5:00 of flying",
+      "Bob: Wed 21 Apr, 08:00 – Wed 21 Apr, 21:00 · 6:30 of flying",
+    ]
   })
 }

@@ -94,8 +94,17 @@ fn who_has_room(trip: Trip, lines: [Line], limits: Limits) -> List<Text> {
   names
 }
 
+pub data Retiming { before: Trip, after: Trip }
+
 // One change, with each person's name in place of their id.
-pub data Entry { at: BaseTime, planner: Text, code: Text, from: Place, to: Place }
+pub data Entry {
+  at: BaseTime,
+  planner: Text,
+  code: Text,
+  from: Place,
+  to: Place,
+  retiming: Retiming?,
+}
 
 // The oldest change comes first.
 export query changes(_: Staff, db: State, id: YearMonth) -> List<Entry> {
@@ -105,6 +114,7 @@ export query changes(_: Staff, db: State, id: YearMonth) -> List<Entry> {
     code: change.trip.code,
     from: named(db, change.from),
     to: named(db, change.to),
+    retiming: change.retimed_from.map(before => Retiming { before, after: change.trip }),
   })
 }
 

@@ -37,7 +37,7 @@ export query mine(user: User, db: State, id: YearMonth) -> MyAward? {
 }
 
 // A pilot isn't told where a trip came from or went.
-pub type Event = assigned | taken_off | canceled
+pub type Event = assigned | taken_off | canceled | retimed(was: Trip)
 
 pub data MyChange { at: BaseTime, planner: Text, trip: Trip, event: Event }
 
@@ -60,6 +60,7 @@ export query my_trips(user: User, db: State, id: YearMonth) -> MyTrips {
 }
 
 fn event_for(pilot: Str, change: Change) -> Event {
+  if change.retimed_from is some(was) { return :retimed(was) }
   match change.to {
     :with_pilot(taker) if taker == pilot => :assigned
     :canceled => :canceled

@@ -36,7 +36,7 @@ pub view ChangeDialog(month: Posting, trip: Trip, holder: Line?, on.close) {
     >
       <h2>"Trip {trip.code}"</h2>
       <p class="muted">
-        "{trip.report.label()} – {trip.release.label()} · {hours_label(trip.flying_minutes)} of flying"
+        {trip.figures()}
         <br/>{trip.route(month.base.airport)}
       </p>
       <div class="row">

@@ -11,6 +11,7 @@ table in_words(event: Event) -> Str {
   :assigned  => "was assigned to you"
   :taken_off => "was taken off you"
   :canceled  => "was canceled"
+  :retimed(_) => "was retimed"
 }
 
 pub view MyChanges(changes: [MyChange]) {
@@ -20,7 +21,12 @@ pub view MyChanges(changes: [MyChange]) {
       <li>
         <div>
           <span class="event"><b>{change.trip.code}</b>" {in_words(change.event)}"</span>
-          <small>"{change.trip.report.label()} – {change.trip.release.label()}"</small>
+          if change.event is :retimed(was) {
+            <small class="figures">"From {was.figures()}"</small>
+            <small class="figures">"To {change.trip.figures()}"</small>
+          } else {
+            <small>"{change.trip.report.label()} – {change.trip.release.label()}"</small>
+          }
           <small class="author">"By {change.planner}, on {change.at.label()}"</small>
         </div>
       </li>

@@ -80,10 +80,15 @@ fn HistoryRow.new(order: Int, entry: Entry) -> HistoryRow {
     order,
     time: entry.at.label(),
     code: entry.code,
-    from: in_words(entry.from),
-    to: in_words(entry.to),
+    from: describe(entry.from, entry.retiming?.before),
+    to: describe(entry.to, entry.retiming?.after),
     planner: entry.planner,
   }
+}
+
+// Only a retiming shows the trip's figures.
+fn describe(place: Place, retimed: Trip?) -> Text {
+  if retimed is some(trip) { "{in_words(place)}: {trip.figures()}" } else { in_words(place) }
 }
 
 fn in_words(place: Place) -> Text {
