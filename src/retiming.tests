@@ -1,7 +1,7 @@
 // Tests `cover.retime`, and all that goes by a retimed trip.
 import calls { Edit, Seen }
 import tasks
-import test_tabs { css }
+import test_tabs { BrowserTab, css }
 import server/scenarios { becomes_true, checkpoint, kill, start, wait }
 import ./bids
 import ./closing
@@ -359,5 +359,83 @@ test "the roster and its download have the new figures, and the history has both
       "Bob: Tue 20 Apr, 06:00 – Tue 20 Apr, 18:00 · 5:00 of flying",
       "Bob: Wed 21 Apr, 08:00 – Wed 21 Apr, 21:00 · 6:30 of flying",
     ]
+  })
+}
+
+// ## The form
+
+const fields: [Str; 3] = ["Report, base time", "Release, base time", "Flying time"]
+
+fn open_form(tab: BrowserTab, code: Str) {
+  tab.click(css(".bar[aria-label^='{code}:']"))
+  tab.click("Retime")
+}
+
+fn fill_in(tab: BrowserTab, values: [Str; 3]) {
+  for i, value in values { tab.type(fields[i], value) }
+}
+
+fn shown(tab: BrowserTab) -> Text { fields.map(field => tab.value(field)).join(" ") }
+
+test "a planner retimes a trip from the roster, in a form that starts with its present figures"
+    with scenarios, test_tabs {
+  play(() => {
+    airline = award_april()
+    tab = airline.planner.open_tab("/planning/2027-04")
+    open_form(tab, "D")
+    expect shown(tab) == "2027-04-20T06:00 2027-04-20T18:00 5:00"
+    tab.click("Retime it")
+    expect tab.has_text(css("dialog"), "That wouldn't change trip D.")
+    fill_in(tab, ["2027-04-21T08:00", "2027-04-21T21:00", "13:01"])
+    tab.click("Retime it")
+    expect tab.is_visible("That's more flying than the trip has time for.")
+    tab.type("Flying time", "6:30")
+    tab.click("Retime it")
+    expect tab.count(css("dialog")) == 0 and airline.find("D").0.timing() == later_d()
+
+    // What's typed and then dropped doesn't come back.
+    open_form(tab, "D")
+    tab.type("Flying time", "1:00")
+    tab.click("Close")
+    open_form(tab, "D")
+    expect shown(tab) == "2027-04-21T08:00 2027-04-21T21:00 6:30"
+    tab.click("Close")
+    open_form(tab, "B")
+    expect shown(tab) == "2027-04-08T05:59 2027-04-08T18:00 6:00"
+    tab.type("Report, base time", "2027-04-08T06:00")
+    tab.click("Retime it")
+    expect tab.texts(css(".room"))[0] == "Ann, Bob, Cy"
+  })
+}
+
+test "a planner doesn't retime a trip that another has just retimed or moved"
+    with scenarios, test_tabs {
+  play(() => {
+    airline = award_april()
+    tab = airline.planner.open_tab("/planning/2027-04")
+    open_form(tab, "D")
+    fill_in(tab, ["2027-04-22T06:00", "2027-04-22T18:00", "5:00"])
+
+    // The screen either hasn't heard of the change, or has just been redrawn under their finger.
+    (is_cut_off, is_moved) = (each(false, true), each(false, true))
+    if is_cut_off { tab.set_network(:offline) }
+    expect "saved"
+      == if is_moved {
+        airline.move("D", airline.bob.place(), airline.cy.place())
+      } else {
+        airline.retime("D", later_d())
+      }
+
+    news = if is_moved { "Cy has this trip." } else { "Wed 21 Apr, 08:00" }
+    if not is_cut_off {
+      expect becomes_true(5s, () => tab.has_text(css("dialog"), news))
+    }
+
+    tab.click("Retime it")
+    tab.set_network(:ok)
+    expect becomes_true(30s, () => tab.has_text(css("dialog"), news))
+    expect becomes_true(30s, () => tab.has_text(css("dialog"), "changed"))
+    wait(1m)
+    expect airline.history().size == 1
   })
 }

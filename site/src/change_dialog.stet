@@ -1,4 +1,4 @@
-// The dialog in which a planner assigns, moves, takes off or cancels one trip.
+// The dialog in which a planner assigns, moves, takes off or cancels one trip, or goes on to retime it.
 import calls
 import widgets/dialog
 import widgets/toasts
@@ -7,6 +7,7 @@ import ../../src/cover { Candidate }
 import ../../src/history { Place }
 import ../../src/months { Posting }
 import ../../src/roster { Line }
+import ./trip_forms { RetimeDialog }
 
 // `holder` is the trip's pilot, as the roster shows it.
 pub view ChangeDialog(month: Posting, trip: Trip, holder: Line?, on.close) {
@@ -18,6 +19,9 @@ pub view ChangeDialog(month: Posting, trip: Trip, holder: Line?, on.close) {
     else => []
   }
 
+  live whose = if holder is some(line) { "{line.name} has this trip." } else { "This trip is uncovered." }
+
+  var is_retiming = false
   var chosen_id = ""
   live chosen = @others.first_where(pilot => pilot.id == @chosen_id)
 
@@ -27,6 +31,10 @@ pub view ChangeDialog(month: Posting, trip: Trip, holder: Line?, on.close) {
     await on.close()
   }
 
+  if @is_retiming {
+    <RetimeDialog month={month.id} trip={trip} place={@place} whose={@whose} on.close={on.close()}/>
+    return
+  }
   <dialog.Dialog aria-label="Trip {trip.code}" on.close={on.close()}>
     <form
       on.submit={
@@ -40,17 +48,14 @@ pub view ChangeDialog(month: Posting, trip: Trip, holder: Line?, on.close) {
         <br/>{trip.route(month.base.airport)}
       </p>
       <div class="row">
-        <b class="holder">
-          if holder is some(line) {
-            "{line.name} has this trip."
-          } else {
-            "This trip is uncovered."
-          }
-        </b>
+        <b class="holder">{@whose}</b>
         if holder is not none and @choices is some(:open(_)) {
           <button type="button" on.click={await move(:uncovered, "{trip.code} is now uncovered.")}>
             "Take it off"
           </button>
+        }
+        if @choices is some(:open(_)) {
+          <button type="button" on.click={@is_retiming = true}>"Retime"</button>
         }
       </div>
       match @choices {

@@ -1,9 +1,12 @@
-// The dialogs in which a planner adds and edits a trip.
+// The dialogs in which a planner adds, edits and retimes a trip.
+import calls
 import editing { Draft }
 import time { YearMonth }
 import widgets/dialog
+import widgets/toasts
 import ../../share/trip { Trip, TripDetails }
 import ../../src/cover
+import ../../src/history { Place }
 import ../../src/months { Posting }
 import ../../src/trips
 import ./layout { Field }
@@ -44,6 +47,36 @@ pub view EditTripDialog(month: YearMonth, trip: Trip, on.close) {
     >
       <h2>"Trip {trip.code}"</h2>
       <TripFields details={edit @draft} on.cancel={on.close()}/>
+    </form>
+  </dialog.Dialog>
+}
+
+// `whose` says in words where the trip is.
+pub view RetimeDialog(month: YearMonth, trip: Trip, place: Place, whose: Str, on.close) {
+  live decision = calls.deciding_on(place)
+  var draft = Draft.of(trip.timing())
+
+  <dialog.Dialog aria-label="Retime trip {trip.code}" on.close={on.close()}>
+    <form
+      edits={edit @draft}
+      key={trip.code}
+      on.submit={
+        await Server.cover.retime(month, trip.code, @decision.seen, form)
+        toasts.show("{trip.code} is retimed.", kind: :success)
+        await on.close()
+      }
+    >
+      <h2>"Retime trip {trip.code}"</h2>
+      <p class="muted">{trip.figures()}<br/>{whose}</p>
+      <div class="pair">
+        <Field label="Report, base time" type="datetime-local" value={edit @draft.report} required/>
+        <Field label="Release, base time" type="datetime-local" value={edit @draft.release} required/>
+        <Field label="Flying time" value={edit @draft.flying} placeholder="14:30" required/>
+      </div>
+      <footer>
+        <button type="button" on.click={on.close()}>"Close"</button>
+        <button class="primary">"Retime it"</button>
+      </footer>
     </form>
   </dialog.Dialog>
 }
