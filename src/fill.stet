@@ -3,6 +3,7 @@ import calls { Seen }
 import fields
 import time { YearMonth }
 import server/backend { Now, Staff, Tx }
+import ../share/base_time { BaseTime }
 import ../share/limits { Limits }
 import ../share/trip { Trip }
 import ./access
@@ -11,7 +12,7 @@ import ./history { Change, Place }
 import ./roster { Line }
 import ./state { Month, State }
 
-pub data Assignment { code: Text, pilot: Text }
+pub data Assignment { code: Text, report: BaseTime, pilot: Text }
 
 // A pilot's flying in the calendar month, if the proposal is accepted.
 pub data Total { key id: Text, name: Text, minutes: Int }
@@ -81,7 +82,7 @@ fn share_out(
     barred = left_out + former_pilots(trip.code, changes)
     if now < trip.report.at and least_busy(lines, barred, trip, month.limits) is some(index) {
       lines[index].trips.push(trip)
-      assignments.push(Assignment { code: trip.code, pilot: lines[index].id })
+      assignments.push(Assignment { code: trip.code, report: trip.report, pilot: lines[index].id })
     } else {
       uncovered.push(trip.code)
     }

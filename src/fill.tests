@@ -4,7 +4,7 @@ import server/scenarios { becomes_true, checkpoint, wait }
 import ../share/trip { hours_label }
 import ./cover
 import ./cover_fixtures { Airline, Person, as_awarded, award_april, hire, mail_counts }
-import ./fixtures { april, close_bidding, details, may }
+import ./fixtures { april, close_bidding, details, may, timing }
 import ./history { Place }
 import ./main { play }
 import ./people { invited }
@@ -116,6 +116,18 @@ test "a proposal that would now be different saves nothing" with scenarios {
     expect airline.accept(proposal) == refusal
     expect airline.history().size == 1 and mail_counts(since) == [1, 0, 0]
     expect airline.propose().in_words() == "B Cy, E Bob, uncovered []"
+  })
+}
+
+test "a proposal saves nothing once a trip that it showed reports at another time" with scenarios {
+  play(() => {
+    airline = award_april()
+    proposal = airline.propose()
+    expect airline.retime("C", timing("04-13 06:00", "04-15 18:00", "15:00")) == "saved"
+    fresh = airline.propose()
+    expect fresh.in_words() == proposal.in_words() and fresh.totals == proposal.totals
+    expect airline.accept(proposal) == refusal and airline.accept(fresh) == "saved"
+    expect airline.find("C").0.report.label() == "Tue 13 Apr, 06:00"
   })
 }
 

@@ -7,23 +7,23 @@ import extra/data_table
 import widgets/combobox { Option }
 import widgets/dialog
 import widgets/toasts
-import ../../share/trip { Trip, hours_label }
+import ../../share/trip { hours_label }
 import ../../src/fill { Proposal, Total }
 import ../../src/months { Posting }
 import ../../src/seniority
 
-pub view FillButton(month: Posting, uncovered: [Trip]) {
+pub view FillButton(month: Posting, has_gaps: Bool) {
   var is_open = false
 
-  <button class="primary" disabled={uncovered.is_empty()} on.click={@is_open = true}>
+  <button class="primary" disabled={not has_gaps} on.click={@is_open = true}>
     "Fill the gaps"
   </button>
   if @is_open {
-    <FillDialog month={month.id} uncovered={uncovered} on.close={@is_open = false}/>
+    <FillDialog month={month.id} on.close={@is_open = false}/>
   }
 }
 
-view FillDialog(month: YearMonth, uncovered: [Trip], on.close) {
+view FillDialog(month: YearMonth, on.close) {
   var left_out: List<Option> = []
   live ids = @left_out.map(pilot => pilot.value)
   live proposal = Server.fill.propose(month, @ids)
@@ -43,7 +43,6 @@ view FillDialog(month: YearMonth, uncovered: [Trip], on.close) {
           month={month}
           left_out={@ids}
           proposal={proposal}
-          trips={uncovered}
           on.close={on.close()}
         />
       } else {
@@ -74,7 +73,7 @@ view LeaveOut(edit chosen: List<Option>) {
   </div>
 }
 
-view Review(month: YearMonth, left_out: List<Text>, proposal: Proposal, trips: [Trip], on.close) {
+view Review(month: YearMonth, left_out: List<Text>, proposal: Proposal, on.close) {
   live decision = calls.deciding_on(proposal)
   live count = proposal.assignments.size
 
@@ -93,7 +92,7 @@ view Review(month: YearMonth, left_out: List<Text>, proposal: Proposal, trips: [
         "Would stay uncovered: {proposal.uncovered.join(", ")}."
       }
     </p>
-    <AssignmentTable proposal={proposal} trips={trips}/>
+    <AssignmentTable proposal={proposal}/>
     <TotalTable totals={proposal.totals}/>
     <footer>
       <button type="button" on.click={on.close()}>"Drop it"</button>
@@ -105,11 +104,10 @@ view Review(month: YearMonth, left_out: List<Text>, proposal: Proposal, trips: [
 data AssignmentRow { code: Text, report: Text, pilot: Text }
 AssignmentRow is fields.Fields
 
-view AssignmentTable(proposal: Proposal, trips: [Trip]) {
-  // The roster's trips come by another query, so they may be a moment behind.
+view AssignmentTable(proposal: Proposal) {
   live rows = proposal.assignments.map(it => AssignmentRow {
     code: it.code,
-    report: trips.first_where(trip => trip.code == it.code)?.report.short_label() else "",
+    report: it.report.short_label(),
     pilot: proposal.totals.first_where(total => total.id == it.pilot)?.name
       else panic("every pilot on the list has a total"),
   })

@@ -34,7 +34,7 @@ view PlanningScreen(id: YearMonth) at "/planning/{id}" in Shell {
     if @results is some(results) {
       <SheetButton month={@month} roster={results}/>
       <NewTripButton month={@month}/>
-      <FillButton month={@month} uncovered={results.uncovered.map(it => it.trip)}/>
+      <FillButton month={@month} has_gaps={not results.uncovered.is_empty()}/>
     }
   </MonthHeader>
   if @results is some(results) {
