@@ -2,12 +2,12 @@ import calls { Edit, Seen }
 import server/access_test { Customer }
 import server/scenarios { TestClient, anonymous }
 import server/two_worlds
-import ../share/trip { TripDetails }
+import ../share/trip { Timing, TripDetails }
 import ./account { signed_in }
 import ./bids
 import ./cover
 import ./fill
-import ./fixtures { april, close_bidding, details, may, open_april, rank, terms }
+import ./fixtures { april, close_bidding, details, may, open_april, rank, terms, timing }
 import ./history { Place }
 import ./main { play }
 import ./months
@@ -155,6 +155,11 @@ test "no change, proposal or refusal after the award tells anyone what a pilot h
     _ = planner.post_call(Server.cover.move(april, "B2", Seen.of(Place.uncovered), with_ann))
     planner.send(Server.cover.move(april, "A1", Seen.of(with_ann), with_bo))
     planner.send(Server.cover.add_trip(april, details("G7", "04-15 06:00", "04-15 12:00", "2")))
+    for flying in ["31:00", "17:00"] {
+      edited = Edit.of(d4_flying("16:00"), d4_flying(flying))
+      _ = planner.post_call(Server.cover.retime(april, "D4", Seen.of(with_ann), edited))
+    }
+
     proposal = planner.send(Server.fill.propose(april, []))
     planner.send(Server.fill.accept(april, [], Seen.of(proposal)))
     _ = planner.send(Server.roster.changes(april))
@@ -179,6 +184,28 @@ test "a pilot can't tell what has been changed in another's schedule" with scena
   })
 }
 
+test "a pilot can't tell how another's trip has been retimed" with scenarios {
+  set_time_limit(5m)
+  two_worlds.run(play, worlds => {
+    (planner, (ann, ann_id), bo) = (open_april(), invited("Ann"), new_pilot("Bo"))
+    for pilot in [ann, bo] { rank(pilot, ["D4"]) }
+    close_bidding(planner)
+    (seen, was) = (Seen.of(Place.with_pilot(ann_id)), d4_flying("16:00"))
+    _ = worlds.secretly_either(
+      owner: planner,
+      outsiders: [bo],
+      () => planner.post_call(Server.cover.retime(april, "D4", seen, Edit.of(was, d4_flying("1")))),
+      () => planner.post_call(Server.cover.retime(april, "D4", seen, Edit.of(was, d4_flying("2")))),
+    )
+    expect ann.send(Server.schedules.my_trips(april)).changes.size == 1
+    expect bo.send(Server.schedules.my_trips(april)).changes.is_empty()
+    _ = bo.send(Server.schedules.mine(april))
+    _ = bo.send(Server.months.get(april))
+  })
+}
+
+fn d4_flying(flying: Str) -> Timing { timing("04-10 06:00", "04-13 18:00", flying) }
+
 // two_worlds can't make up the arguments for these. Each is tried on April, with the trips that the
 // secret is about, where it may be refused. Then it's tried on a draft of May, where most succeed.
 fn try_planners_changes(planner: TestClient, codes: [Str]) {
@@ -193,6 +220,8 @@ fn try_planners_changes(planner: TestClient, codes: [Str]) {
       typed = TripDetails(trip)
       _ = planner.post_call(Server.trips.update(id, trip.code, Edit.of(typed, typed)))
       _ = planner.post_call(Server.trips.remove(id, Seen.of(trip)))
+      shorter = Edit.of(trip.timing(), Timing { ..trip.timing(), flying: "1" })
+      _ = planner.post_call(Server.cover.retime(id, trip.code, Seen.of(Place.uncovered), shorter))
       row = "{trip.code},{id}-25 06:00,{id}-25 18:00,6,ORD"
       _ = planner.post_call(
         Server.trip_import.add_all(id, "trip,report,release,flying,stops\n{row}")

@@ -82,25 +82,35 @@ export mutation retime(
   timing: Edit<Timing>,
 ) -> Timing {
   month = access.month_to_cover(db, staff, id)
-  var changes = db.changes_of(id)
-  was = trip_to_change(month, changes, code, tx.now)
+  change = retiming(db, id, month, code, seen, timing, tx.now, tx.user_id)
+  announce_change(edit tx, id, change.pilots())
+  db.histories.put(id, History { changes: db.changes_of(id) + [change] })
+  change.trip.timing()
+}
+
+pub fn retiming(
+  db: State,
+  id: YearMonth,
+  month: Month,
+  code: Str,
+  seen: Seen<Place>,
+  timing: Edit<Timing>,
+  now: Moment,
+  planner: Str,
+) -> Change {
+  changes = db.changes_of(id)
+  was = trip_to_change(month, changes, code, now)
   place = month.place_of(was, changes)
   check_place(seen, place, code)
 
   stale = "Trip {code} has been retimed since you saw it, so nothing was changed."
   trip = retimed(was, timing.over(was.timing(), stale), id, month.base)
   if trip == was { fail calls.invalid("That wouldn't change trip {code}.") }
-  check_ends_after(trip, tx.now)
+  check_ends_after(trip, now)
 
   // The pilot may have left the seniority list, and still have the trip.
   if place is :with_pilot(pilot) { check_room(month, changes, Line(db, id, month, pilot), trip) }
-
-  at = month.base.time_of(tx.now)
-  change = Change { at, planner: tx.user_id, trip, from: place, to: place, retimed_from: was }
-  announce_change(edit tx, id, change.pilots())
-  changes.push(change)
-  db.histories.put(id, History { changes })
-  trip.timing()
+  Change { at: month.base.time_of(now), planner, trip, from: place, to: place, retimed_from: was }
 }
 
 pub data Move { code: Text, from: Seen<Place>, to: Place }

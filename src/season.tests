@@ -1,7 +1,7 @@
 // Compares three months' awards with a plain model, through the whole server. Each month has its
 // own limits, they close in any order, and their trips crowd around the midnights between them.
 // After each closing, the planner changes the months that have been awarded.
-import calls { Seen }
+import calls { Edit, Seen }
 import time { YearMonth }
 import zone
 import server/scenarios { TestClient }
@@ -32,6 +32,8 @@ const midnights_in_utc: [Str; 3] = [
   "2027-10-31T23:00:00Z", "2027-11-30T23:00:00Z", "2027-12-31T23:00:00Z",
 ]
 
+const berlin = Base { airport: "BER", zone_name: "Europe/Berlin" }
+
 const pilot_names: [Str; 2] = ["Ann", "Bo"]
 
 data TripShape { start: u16, length: u16, flying: u16, places: [u8; 2] }
@@ -52,6 +54,12 @@ fn TripShape.details(self, code: Str, from: time.Date) -> TripDetails {
     flying: hours_label(1 + Int(@flying) % (lasts / 3m)),
     stops: "FRA",
   }
+}
+
+// It reports near the start of the month or near its end.
+fn TripShape.details_in(self, id: YearMonth, code: Str) -> TripDetails {
+  day = if @places[0] % 2 == 0 { 1 } else { id.last_day().day - 1 }
+  @details(code, id.first_day().with_day(day))
 }
 
 // Opens the month, and returns each pilot's ranking of its trips.
@@ -148,7 +156,14 @@ fn in_words(verdict: Verdict) -> Text {
 }
 
 // A step names a month among those that are awarded, and a trip among that month's.
-type Action = give(pilot: u8) | take_off | cancel | add(TripShape) | fill(left_out: u8)
+type Action =
+  | give(pilot: u8)
+  | take_off
+  | cancel
+  | add(TripShape)
+  | fill(left_out: u8)
+  | retime(TripShape)
+
 data Step { month: u8, trip: u8, action: Action }
 
 fn Model.uncovered(self, month: Int) -> List<Trip> {
@@ -168,6 +183,20 @@ fn Model.move(edit self, month: Int, trip: Trip, pilot: Int?) -> Bool {
   @taken_off += holding
   @flown.retain(it => it.trip != trip)
   if pilot is some(taker) { @flown.push(Flown { pilot: taker, month, trip }) }
+  true
+}
+
+// Puts `trip` in the place of `was` everywhere, and returns false if that's refused.
+fn Model.retime(edit self, was: Trip, trip: Trip) -> Bool {
+  if @canceled.has(was) or trip == was { return false }
+  others = Model { ..self, flown: @flown.filter(it => it.trip != was) }
+  if @flown.any(it => it.trip == was and others.obstacle(Flown { ..it, trip }) is not none) {
+    return false
+  }
+
+  @posted = @posted.map(it => if it == was { trip } else { it })
+  @flown = @flown.map(it => if it.trip == was { Flown { ..it, trip } } else { it })
+  @taken_off = @taken_off.map(it => if it.trip == was { Flown { ..it, trip } } else { it })
   true
 }
 
@@ -206,10 +235,16 @@ fn Model.follow(edit self, step: Step, planner: TestClient, ids: [Text]) {
       @canceled.push(trip)
     }
     :add(shape) => {
-      day = if shape.places[0] % 2 == 0 { 1 } else { id.last_day().day - 1 }
-      typed = shape.details("{in_month.size + 6}", id.first_day().with_day(day))
+      typed = shape.details_in(id, "{in_month.size + 6}")
       planner.send(Server.cover.add_trip(id, typed))
-      @posted.push(read_trip(typed, id, Base { airport: "BER", zone_name: "Europe/Berlin" }))
+      @posted.push(read_trip(typed, id, berlin))
+    }
+    :retime(shape) => {
+      typed = shape.details_in(id, trip.code)
+      edited = Edit.of(trip.timing(), typed.timing())
+      reply = planner.post_call(Server.cover.retime(id, trip.code, Seen.of(from), edited))
+      expect reply.status() < 500
+      expect (reply.status() == 200) == @retime(trip, read_trip(typed, id, berlin))
     }
     :fill(number) => {
       left_out = [0, 1].filter(pilot => pilot == Int(number) % 4)

@@ -1,17 +1,17 @@
 // The first releases counted all of a trip in the month in which it reports, and took the rest from
 // one month. Today's rules would refuse to save their awards, so these are built by hand.
-import calls { Seen }
+import calls { Edit, Seen }
 import time { YearMonth }
 import server/backend
 import server/private_rows { Private }
 import server/saved_state
 import ../share/fitting { Decision, granted }
 import ../share/limits { Limits }
-import ../share/trip { Trip }
+import ../share/trip { Timing, Trip }
 import ./closing
 import ./cover { Move }
 import ./fixtures { april, denver, details, local, may }
-import ./history { Place }
+import ./history { History, Place }
 import ./roles { Role }
 import ./schedules
 import ./state { Bid, Month, Outcome, Schedule, State }
@@ -108,4 +108,28 @@ test "an award that breaks today's limits doesn't stop a change" {
   }
 
   expect db.trips_of(may, "ann") == if has_room { [b, c, spare] } else { [b, c] }
+}
+
+test "an award that breaks today's limits doesn't stop a retiming that itself fits" {
+  a = posted("A", "05-01 06:00", "05-10 12:00", "40:00")
+  b = posted("B", "05-10 13:00", "05-20 06:00", "40:00")
+  c = posted("C", "05-25 06:00", "05-27 06:00", "10:00")
+  var before = State { seniority: ["ann"] }
+  save_award(edit before, may, [a, b, c].map(trip => Decision { trip, verdict: :granted }), 12)
+
+  // Ann has 90 hours of her 85, and A and B are too close.
+  (flying, fits) = each(("5:00", true), ("5:01", false))
+  edited = Edit.of(c.timing(), Timing { ..c.timing(), flying })
+  (month, seen) =
+    (before.months.get(may) else panic("it's there"), Seen.of(Place.with_pilot("ann")))
+  var tx = saved_state.fake_tx("pat", denver.time_at(local("04-20 17:00")).at, Role.planner.rank())
+  change = cover.retiming(before, may, month, "C", seen, edited, tx.now, "pat") catch e {
+    expect not fits and e.message.contains("85:01")
+    return
+  }
+
+  var db = copy before
+  db.histories.put(may, History { changes: [change] })
+  saved_state.run_rules(before, db, edit tx)
+  expect fits and tx.broken_rule is none
 }
