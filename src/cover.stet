@@ -6,7 +6,7 @@ import ../share/base_time { BaseTime }
 import ../share/trip { Timing, Trip, TripDetails }
 import ./access
 import ./announcements { announce_change }
-import ./history { Change, History, Place, added_trips, latest_change, replay, replayed }
+import ./history { Change, History, Place, added_trips, latest_change, replay }
 import ./obstacles { explain }
 import ./roster { Line }
 import ./state { Month, State }
@@ -81,6 +81,13 @@ export mutation retime(
   seen: Seen<Place>,
   timing: Edit<Timing>,
 ) -> Timing {
+  // The history gains one entry, which retimes that trip where the planner saw it.
+  claim if succeeds {
+    db.history(id).last() is some(added)
+      and db.history(id) == (old db).history(id) + [added]
+      and added.retimes(code, seen.value)
+  }
+
   month = access.month_to_cover(db, staff, id)
   change = retiming(db, id, month, code, seen, timing, tx.now, tx.user_id)
   announce_change(edit tx, id, change.pilots())
@@ -98,19 +105,57 @@ pub fn retiming(
   now: Moment,
   planner: Str,
 ) -> Change {
+  proved require db.months.row(id) == month
+  claim if succeeds {
+    result.retimes(code, seen.value)
+      and result.is_made_in_time(planner, now)
+      and result.trip.belongs_in(id)
+  }
+
+  claim if succeeds and db.is_valid() { db.allows(id, month, db.history(id), result) }
+
   changes = db.changes_of(id)
-  was = trip_to_change(month, changes, code, now)
+  change = read_retiming(changes, id, month, code, seen, timing, month.base.time_of(now), planner)
+  :with_pilot(pilot) = change.to else return change
+
+  // The pilot may have left the seniority list, and still have the trip.
+  line = Line(db, id, month, pilot)
+  check_room(month, changes, line, change.trip)
+  spec held = month.held_beside(change.trip, pilot, changes)
+  prove if db.is_valid() { db.has_room(id, month, pilot, held, change.trip) } by {
+    state.granted_trip_has_room(db, id, month, pilot, line.turn(month.limits), held, change.trip)
+  }
+
+  change
+}
+
+// This isn't given the saved data, so that a proof can see that it reads no bid.
+fn read_retiming(
+  changes: [Change],
+  id: YearMonth,
+  month: Month,
+  code: Str,
+  seen: Seen<Place>,
+  timing: Edit<Timing>,
+  now: BaseTime,
+  planner: Str,
+) -> Change {
+  claim if succeeds {
+    result.retimes(code, seen.value)
+      and result.is_made_in_time(planner, now.at)
+      and result.trip.belongs_in(id)
+      and month.is_retiming(changes, result)
+  }
+
+  was = trip_to_change(month, changes, code, now.at)
   place = month.place_of(was, changes)
   check_place(seen, place, code)
 
   stale = "Trip {code} has been retimed since you saw it, so nothing was changed."
   trip = retimed(was, timing.over(was.timing(), stale), id, month.base)
   if trip == was { fail calls.invalid("That wouldn't change trip {code}.") }
-  check_ends_after(trip, now)
-
-  // The pilot may have left the seniority list, and still have the trip.
-  if place is :with_pilot(pilot) { check_room(month, changes, Line(db, id, month, pilot), trip) }
-  Change { at: month.base.time_of(now), planner, trip, from: place, to: place, retimed_from: was }
+  check_ends_after(trip, now.at)
+  Change { at: now, planner, trip, from: place, to: place, retimed_from: was }
 }
 
 pub data Move { code: Text, from: Seen<Place>, to: Place }
@@ -238,6 +283,10 @@ fn check_ends_after(trip: Trip, now: Moment) {
 
 // A trip that's being retimed isn't judged beside its own old figures.
 fn check_room(month: Month, changes: [Change], line: Line, trip: Trip) {
+  claim if succeeds {
+    line.turn(month.limits).is_true(:granted, trip, month.held_beside(trip, line.id, changes))
+  }
+
   held = replay(month.awarded_to(line.id), changes, line.id)
   verdict = line.turn(month.limits).judge(trip, held.filter(own => own.code != trip.code))
   if explain(verdict, trip) is some(why) {
@@ -264,7 +313,7 @@ spec fn is_checked(month: Month, lines: [Line], earlier: [Change], change: Chang
 
   month.is_move(earlier, change)
     and if change.to is :with_pilot(pilot) {
-      held = replayed(month.won_by(pilot), earlier, pilot)
+      held = month.held_beside(change.trip, pilot, earlier)
       any line in lines {
         line.id == pilot and line.turn(month.limits).is_true(:granted, change.trip, held)
       }
@@ -287,7 +336,7 @@ proof fn checked_change_is_allowed(
   claim db.allows(id, month, earlier, change)
 
   :with_pilot(pilot) = change.to else return
-  held = replayed(month.won_by(pilot), earlier, pilot)
+  held = month.held_beside(change.trip, pilot, earlier)
   prove every line in lines {
     if line.id == pilot and line.turn(month.limits).is_true(:granted, change.trip, held) {
       db.has_room(id, month, pilot, held, change.trip)

@@ -26,35 +26,63 @@ pub spec fn State.allows(
   opaque
 
   change.trip.belongs_in(id)
-    and (month.is_addition(earlier, change) or month.is_move(earlier, change))
+    and (month.is_addition(earlier, change)
+      or month.is_move(earlier, change)
+      or month.is_retiming(earlier, change))
     and if change.to is :with_pilot(pilot) {
-      @seniority.has(pilot)
-        and @has_room(id, month, pilot, replayed(month.won_by(pilot), earlier, pilot), change.trip)
+      (@seniority.has(pilot) or change.to == change.from)
+        and @has_room(id, month, pilot, month.held_beside(change.trip, pilot, earlier), change.trip)
     }
+}
+
+// The pilot's other trips of this month.
+pub spec fn Month.held_beside(self, trip: Trip, pilot: Str, changes: [Change]) -> [Trip] {
+  other_than(replayed(@won_by(pilot), changes, pilot), trip.code)
 }
 
 // An added trip starts uncovered, with a number that the month has never had.
 pub spec fn Month.is_addition(self, earlier: [Change], change: Change) -> Bool {
   change.from is :unposted
     and change.to is :uncovered
+    and change.retimed_from is none
     and not @posts(change.trip.code)
     and every other in earlier {
       other.from is not :unposted or other.trip.code != change.trip.code
     }
 }
 
-// It's about one of the month's trips that's still to be flown, and says truly who had that.
+// The trip goes somewhere else, and keeps its figures.
 pub spec fn Month.is_move(self, earlier: [Change], change: Change) -> Bool {
   opaque
 
-  trip = change.trip
-  @stands_as(trip, earlier)
-    and not trip.is_withdrawn
-    and last_about(earlier, trip.code)?.to is not some(:canceled)
-    and change.from is :uncovered | :with_pilot(_)
-    and @is_at(trip, change.from, earlier)
+  @is_to_be_flown(change.trip, change.from, earlier)
+    and change.retimed_from is none
     and change.to != change.from
     and change.to is not :unposted
+}
+
+// The trip stays where it is, and gets other times or flying, for which it has time.
+pub spec fn Month.is_retiming(self, earlier: [Change], change: Change) -> Bool {
+  opaque
+
+  Trip { code, report, release, flying_minutes, stops, is_withdrawn } = change.trip
+  change.retimed_from is some(was)
+    and @is_to_be_flown(was, change.from, earlier)
+    and change.to == change.from
+    and change.trip != was
+    and code == was.code
+    and stops == was.stops
+    and not is_withdrawn
+    and flying_minutes * 60_000_000 <= release.at.micros() - report.at.micros()
+}
+
+// It's one of the month's trips that's still to be flown, and `place` says truly who has it.
+pub spec fn Month.is_to_be_flown(self, trip: Trip, place: Place, changes: [Change]) -> Bool {
+  @stands_as(trip, changes)
+    and not trip.is_withdrawn
+    and last_about(changes, trip.code)?.to is not some(:canceled)
+    and place is :uncovered | :with_pilot(_)
+    and @is_at(trip, place, changes)
 }
 
 pub spec fn Month.knows(self, trip: Trip, changes: [Change]) -> Bool {
@@ -99,6 +127,36 @@ pub spec fn State.has_room(
           } else {
             runs_on <= maximum
           })
+}
+
+// After a retiming I have the same trips, by their numbers. That one has its new figures, and my
+// others have those that they had.
+pub proof fn retiming_changes_nothing_else(
+  id: YearMonth,
+  month: Month,
+  earlier: [Change],
+  change: Change,
+  pilot: Str,
+) {
+  require month.is_valid(id) and month.is_retiming(earlier, change)
+  require every other: Text {
+    other == pilot or share_no_code(month.won_by(pilot), month.won_by(other))
+  }
+
+  spec before = replayed(month.won_by(pilot), earlier, pilot)
+  spec after = replayed(month.won_by(pilot), earlier + [change], pilot)
+  claim after.any(it => it.code == change.trip.code)
+    == before.any(it => it.code == change.trip.code)
+  claim every trip in after { trip.code != change.trip.code or trip == change.trip }
+  claim other_than(after, change.trip.code) == other_than(before, change.trip.code)
+
+  was = change.retimed_from else return
+  prove (earlier + [change])[..earlier.size] == earlier
+  prove every trip in month.won_by(pilot) { month.trips.has(trip) }
+  prove every trip in before { trip.code != was.code or trip == was }
+  if change.from is :with_pilot(holder) and holder != pilot {
+    no_trip_goes_to_two(pilot, holder, month.won_by(pilot), month.won_by(holder), earlier)
+  }
 }
 
 // A pilot has room for a trip that would be granted to them as a wish.

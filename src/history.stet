@@ -30,6 +30,20 @@ pub fn latest_change(changes: [Change], code: Str) -> Change? {
   changes.last_where(change => change.trip.code == code)
 }
 
+// Where each trip's latest change is in the list, by the trip's code.
+pub fn latest_positions(changes: [Change]) -> Map<Text, Int> {
+  claim has_latest(result, changes)
+
+  var latest = Map<Text, Int>()
+  for i, change in changes {
+    invariant has_latest(latest, changes[..i])
+
+    latest[change.trip.code] = i
+  }
+
+  latest
+}
+
 // The oldest change comes first.
 pub data History { changes: List<Change> }
 
@@ -59,6 +73,16 @@ pub fn was_ever_assigned(pilot: Str, histories: [History]) -> Bool {
 
 pub spec fn last_about(changes: [Change], code: Str) -> Change? {
   changes.last_where(change => change.trip.code == code)
+}
+
+spec fn has_latest(positions: Map<Text, Int>, changes: [Change]) -> Bool {
+  every code: Text {
+    if positions.get(code) is some(i) {
+      0 <= i < changes.size and last_about(changes, code) == changes[i]
+    } else {
+      last_about(changes, code) is none
+    }
+  }
 }
 
 pub spec fn other_than(trips: [Trip], code: Str) -> [Trip] {
@@ -100,13 +124,21 @@ pub proof fn no_trip_goes_to_two(
   )
 }
 
-spec fn share_no_code(firsts: [Trip], seconds: [Trip]) -> Bool {
+pub spec fn share_no_code(firsts: [Trip], seconds: [Trip]) -> Bool {
   every a in firsts {
     every b in seconds { a.code != b.code }
   }
 }
 
-// It says truly who made it and when, and its trip hadn't been released by then.
+// It says truly who made it and when, and its trip hadn't been released by then, by its old
+// figures or its new ones.
 pub spec fn Change.is_made_in_time(self, planner: Str, now: Moment) -> Bool {
-  @planner == planner and @at.at == now and now < @trip.release.at
+  @planner == planner
+    and @at.at == now
+    and now < @trip.release.at
+    and if @retimed_from is some(was) { now < was.release.at }
+}
+
+pub spec fn Change.retimes(self, code: Str, place: Place) -> Bool {
+  @retimed_from?.code == code and @trip.code == code and @from == place and @to == place
 }

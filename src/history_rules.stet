@@ -28,10 +28,13 @@ fn follow_on(month: Month, changes: [Change], start: Size) -> Bool {
   }
 
   for i, change in changes {
-    is_in_order = match (places.get(change.trip.code), change.retimed_from) {
-      (some(known), none) => known == (change.trip, change.from) and change.to is not :unposted
-      (some(known), some(was)) => known == (was, change.from) and only_retimes(was, change)
-      (none, was) => was is none and change.from is :unposted and change.to is :uncovered
+    is_in_order = match places.get(change.trip.code) {
+      some(known) => if change.retimed_from is some(was) {
+        known == (was, change.from) and only_retimes(was, change)
+      } else {
+        known == (change.trip, change.from) and change.to is not :unposted
+      }
+      none => change.from is :unposted and change.to is :uncovered and change.retimed_from is none
     }
 
     is_gone = change.trip.is_withdrawn or change.from is :canceled
@@ -47,7 +50,8 @@ fn only_retimes(was: Trip, change: Change) -> Bool {
   change.to == change.from and change.trip == Trip { ..was, report, release, flying_minutes }
 }
 
-// Only the trips that were given or retimed are tested, since an old award may break today's limits.
+// Only the trips that were given or retimed are tested, since an old award may break today's
+// limits.
 fn give_what_fits(db: State, id: YearMonth, changes: [Change]) -> Bool {
   awarded = awarded_months(db)
   changes.all(change => match change.to {

@@ -5,7 +5,7 @@ import time { YearMonth }
 import server/backend { Now, Staff, Tx, User }
 import ../share/fitting { granted }
 import ../share/ordering { RankChange }
-import ../share/trip { Trip, TripDetails }
+import ../share/trip { Timing, Trip, TripDetails }
 import ./account
 import ./awarding { award, juniors_change_nothing }
 import ./bids { Turnout }
@@ -221,6 +221,13 @@ pub fn PlannersCall.move_trip(self, code: Text, seen: Seen<Place>, to: Place) ->
   claim result
 
   @goes_alike((db, tx) => cover.move(@staff, edit db, edit tx, @id, code, seen, to))
+}
+
+pub fn PlannersCall.retime_trip(self, code: Text, seen: Seen<Place>, timing: Edit<Timing>) -> Holds
+    fails nothing {
+  claim result
+
+  @goes_alike((db, tx) => cover.retime(@staff, edit db, edit tx, @id, code, seen, timing))
 }
 
 pub fn PlannersCall.add_trip_after_award(self, details: TripDetails) -> Holds fails nothing {

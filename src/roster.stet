@@ -67,6 +67,16 @@ pub data Roster { lines: List<Line>, uncovered: List<Uncovered> }
 
 // This is none until the month is awarded.
 export query get(_: Staff, db: State, id: YearMonth) -> Roster? {
+  // A pilot's line has the trips that they're sent themselves, and the rest have their latest
+  // figures.
+  claim if succeeds and result is some(sent) {
+    every line in sent.lines { is_permutation(line.trips, db.flown_by(id, line.id)) }
+  }
+
+  claim if succeeds and result is some(sent) and db.months.row(id) is some(saved) {
+    every left in sent.uncovered { saved.stands_as(left.trip, db.history(id)) }
+  }
+
   month = try db.months.get(id)
   :awarded(schedules) = month.stage else return none
   made = db.changes_of(id)

@@ -22,7 +22,8 @@ import ./awarding { Bidder, award, is_answered }
 import ./base { Base }
 import ./bid_rules { comes_with_award, has_proper_bids, is_award_of_bids, is_proper_bid }
 import ./history {
-  Change, History, Place, added_trips, last_about, latest_change, replay, replayed,
+  Change, History, Place, added_trips, last_about, latest_change, latest_positions,
+  no_trip_goes_to_two, other_than, replay, replayed, share_no_code,
 }
 import ./history_rules { are_legal_changes, only_grows }
 import ./month_rules {
@@ -91,9 +92,7 @@ pub fn Month.uncovered(self, changes: [Change]) -> List<Trip> {
   claim every trip in result { @stands_as(trip, changes) }
 
   awarded = Set.of(@schedules().flat_map(schedule => schedule.trips.map(trip => trip.code)))
-  var latest = Map<Text, Int>()
-  for i, change in changes { latest[change.trip.code] = i }
-
+  latest = latest_positions(changes)
   (to_be_flown(@trips) + added_trips(changes)).filter_map(trip => match latest.get(trip.code) {
     some(i) => if changes[i].to is :uncovered { some(changes[i].trip) } else { none }
     none => if awarded.has(trip.code) { none } else { some(trip) }

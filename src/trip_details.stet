@@ -16,7 +16,13 @@ pub fn read_trip(typed: TripDetails, month: YearMonth, home: Base) -> Trip {
 }
 
 pub fn retimed(trip: Trip, typed: Timing, month: YearMonth, home: Base) -> Trip {
-  claim if succeeds { result.belongs_in(month) }
+  claim if succeeds {
+    result.belongs_in(month)
+      and 1m * result.flying_minutes <= result.release.at - result.report.at
+      and result.code == trip.code
+      and result.stops == trip.stops
+      and result.is_withdrawn == trip.is_withdrawn
+  }
 
   (report, release, flying_minutes) = read_timing(typed, month, home)
   Trip { ..trip, report, release, flying_minutes }

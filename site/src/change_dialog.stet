@@ -1,4 +1,5 @@
-// The dialog in which a planner assigns, moves, takes off or cancels one trip, or goes on to retime it.
+// The dialog in which a planner assigns, moves, takes off or cancels one trip, or goes on to retime
+// it.
 import calls
 import widgets/dialog
 import widgets/toasts
@@ -19,7 +20,11 @@ pub view ChangeDialog(month: Posting, trip: Trip, holder: Line?, on.close) {
     else => []
   }
 
-  live whose = if holder is some(line) { "{line.name} has this trip." } else { "This trip is uncovered." }
+  live whose = if holder is some(line) {
+    "{line.name} has this trip."
+  } else {
+    "This trip is uncovered."
+  }
 
   var is_retiming = false
   var chosen_id = ""

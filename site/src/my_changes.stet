@@ -8,9 +8,9 @@ pub fn is_assigned(mine: MyTrips, trip: Trip) -> Bool {
 }
 
 table in_words(event: Event) -> Str {
-  :assigned  => "was assigned to you"
-  :taken_off => "was taken off you"
-  :canceled  => "was canceled"
+  :assigned   => "was assigned to you"
+  :taken_off  => "was taken off you"
+  :canceled   => "was canceled"
   :retimed(_) => "was retimed"
 }
 

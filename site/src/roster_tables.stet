@@ -87,7 +87,7 @@ fn HistoryRow.new(order: Int, entry: Entry) -> HistoryRow {
 }
 
 // Only a retiming shows the trip's figures.
-fn describe(place: Place, retimed: Trip?) -> Text {
+fn describe(place: Place, retimed: read Trip?) -> Text {
   if retimed is some(trip) { "{in_words(place)}: {trip.figures()}" } else { in_words(place) }
 }
 

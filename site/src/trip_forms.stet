@@ -70,7 +70,12 @@ pub view RetimeDialog(month: YearMonth, trip: Trip, place: Place, whose: Str, on
       <p class="muted">{trip.figures()}<br/>{whose}</p>
       <div class="pair">
         <Field label="Report, base time" type="datetime-local" value={edit @draft.report} required/>
-        <Field label="Release, base time" type="datetime-local" value={edit @draft.release} required/>
+        <Field
+          label="Release, base time"
+          type="datetime-local"
+          value={edit @draft.release}
+          required
+        />
         <Field label="Flying time" value={edit @draft.flying} placeholder="14:30" required/>
       </div>
       <footer>
