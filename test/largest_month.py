@@ -1,5 +1,5 @@
 #!/usr/bin/env python3
-"""Runs the largest month through the built server, and checks its award and its fill."""
+"""Runs the largest month through the built server, and checks its award, retimings and fill."""
 import json
 import os
 import random
@@ -19,13 +19,17 @@ TRIP_COUNT, PILOT_COUNT = 1000, 30
 TERMS = {"deadline": f"{YEAR}-06-20T17:00:00", "min_rest_hours": 12, "max_flying_hours": 85}
 
 
+class Refused(Exception):
+    pass
+
+
 def post(cookie, path, arguments):
     headers = {"content-type": "application/json", "origin": URL, "cookie": cookie}
     request = urllib.request.Request(f"{URL}/_calls/{path}", json.dumps(arguments).encode(), headers)
     try:
         return urllib.request.urlopen(request, timeout=60)
     except urllib.error.HTTPError as refusal:
-        raise SystemExit(f"{path}: {refusal.code} {refusal.read().decode()}")
+        raise Refused(f"{path}: {refusal.code} {refusal.read().decode()}")
 
 
 def call(cookie, path, **arguments):
@@ -113,8 +117,38 @@ def codes_of(lines):
     return [[trip["code"] for trip in line["trips"]] for line in lines]
 
 
+def as_timing(report, release, hours):
+    return {"report": report.isoformat(), "release": release.isoformat(), "flying": f"{hours}:00"}
+
+
+def retime_month(planner, trips, lines):
+    """Has each awarded trip and some others run late, and returns how many of them could."""
+    holders = {trip["code"]: line for line in lines for trip in line["trips"]}
+    codes = list(holders) + [code for code in trips if code not in holders][:100]
+    saved, started = 0, time.monotonic()
+    for code in codes:
+        (report, release, hours), line = trips[code], holders.get(code)
+        late = (report, release + timedelta(hours=12), hours + 1)
+        others = [other for other in codes_of([line])[0] if other != code] if line else []
+        fits = has_room(trips | {code: late}, others, code)
+        seen = {"with_pilot": line["id"]} if line else "uncovered"
+        timing = {"was": as_timing(*trips[code]), "now": as_timing(*late)}
+        try:
+            call(planner, "cover/retime", id=MONTH, code=code, seen=seen, timing=timing)
+        except Refused as refusal:
+            assert not fits and "has no room" in str(refusal), refusal
+        else:
+            assert fits, code
+            trips[code], saved = late, saved + 1
+
+    print(f"Retiming {saved} of {len(codes)} trips took {time.monotonic() - started:.2f} s.")
+    assert codes_of(call(planner, "roster/get", id=MONTH)["lines"]) == codes_of(lines)
+    return saved
+
+
 def cover_month(planner, trips, lines):
-    """Takes every trip off its pilot, and fills the whole month afresh."""
+    """Retimes trips, takes every one off its pilot, and fills the whole month afresh."""
+    retimings = retime_month(planner, trips, lines)
     for line in lines:
         for trip in line["trips"]:
             seen = {"with_pilot": line["id"]}
@@ -126,7 +160,8 @@ def cover_month(planner, trips, lines):
     print(f"Proposing and accepting took {time.monotonic() - started:.2f} s.")
     filled = codes_of(call(planner, "roster/get", id=MONTH)["lines"])
     assert filled == expected_fill(trips, codes_of(lines))
-    assert len(call(planner, "roster/changes", id=MONTH)) == sum(map(len, codes_of(lines) + filled))
+    moves = sum(map(len, codes_of(lines) + filled))
+    assert len(call(planner, "roster/changes", id=MONTH)) == retimings + moves
 
 
 def place_bid(pilot, bid):
