@@ -2,7 +2,7 @@
 
 Monthly trip bidding for a small airline. A planner posts next month's trips, by hand or from a spreadsheet, and keeps the seniority list. Pilots rank trips in private, with a preview of what would fit. At the deadline the app goes down the list, and grants each wish that still fits. Each pilot gets a schedule with a reason for every refusal, and the planner gets the roster, the uncovered trips and who has room for them.
 
-After the award, the planner covers the month from the roster. They assign, move, take off, cancel and add trips, or have **Fill the gaps** propose a pilot for each uncovered one. A trip has to fit its pilot as a wish would. The award stays as it was, each month keeps a history of its changes, and pilots are mailed about their own.
+After the award, the planner covers the month from the roster. They assign, move, take off, retime, cancel and add trips, or have **Fill the gaps** propose a pilot for each uncovered one. A trip has to fit its pilot as a wish would, when it's assigned and when it's retimed. The award stays as it was, each month keeps a history of its changes, and pilots are mailed about their own.
 
 The maximum limits a pilot's flying in a calendar month. **For a trip that runs past the end of its month, that's an estimate.** The app has no hours for single days, so it shares the trip's flying between the two months by the time that passes before and after midnight at base.
 
@@ -30,10 +30,12 @@ Of every award that the server can save, at the deadline or early, given the tri
 
 Of every change after an award, whether it's made by hand or as part of a fill (src/cover_promises.stet):
 
-- A trip only goes to a pilot on the seniority list. It leaves them their rest beside all the trips that they then have, in any month, and takes no calendar month that it adds flying to past the maximum.
-- The history says truly which planner made the change, when, and which pilot had the trip, if any. The trip hadn't been released, withdrawn or canceled.
+- A trip only goes to a pilot on the seniority list. A trip that's given or retimed leaves its pilot their rest beside all the other trips that they then have, in any month, and takes no calendar month that it adds flying to past the maximum.
+- The history says truly which planner made the change, when, which pilot had the trip, if any, and what its figures were. The trip hadn't been released, withdrawn or canceled.
 - An added trip starts uncovered, reports in its month, lasts up to 14 days and has a new number.
-- No history gives a trip to two pilots, unless the award already did (src/history.stet).
+- A retimed trip keeps its number and its stops, and differs in its times or its flying. It reports in its month, lasts up to 14 days, has time for its flying and ends in the future.
+- After a retiming, each pilot has the same trips, and only that one has new figures, provided that the award gave no trip twice.
+- No history gives a trip to two pilots, even with different figures, unless the award already did (src/history.stet).
 
 Of everything that the server can save (src/state.stet and src/validity.stet):
 
@@ -46,9 +48,9 @@ Of single calls:
 
 - A pilot on the seniority list can change their bid in time for any posted trip, apart from adding a withdrawn one. That wish ends up where they put it, and their other wishes all stay, in the same order. A move on the seniority list leaves the other pilots in order too.
 - Every minute of a trip counts in exactly one of the two months, and the later one's part is its share of the trip's time, rounded down (share/trip.stet).
-- A pilot who asks for their schedule is sent the answers that were saved for them. The trips that they're sent are their award with the month's history applied in order.
-- A planner's change that's saved moves just that trip, from where they saw it. Accepting a proposal saves just the assignments that it showed, each of an uncovered trip.
-- Given a month's history and the time, Fill never proposes a pilot who was left out, one whom the trip was taken off, or a trip whose report time has come. Its rule for one trip picks, of those who could take it, the pilot with the least flying, and the last on the list in a tie. That it applies that rule to each trip in order, with the right totals, is only tested.
+- A pilot who asks for their schedule is sent the answers that were saved for them. The trips that they're sent are their award with the month's history applied in order, each with its latest figures. Their line on the planner's roster has those same trips, and an uncovered trip has its latest figures there too.
+- A planner's move that's saved moves just that trip, from where they saw it. A retiming adds one entry to the history, for that trip, where they saw it. That it has the figures that they typed, and is refused if those that they saw are out of date, is only tested. Accepting a proposal saves just the assignments that it showed, each of an uncovered trip.
+- Given a month's history and the time, Fill never proposes a pilot who was left out, one whom the trip was taken off, or a trip whose latest report time has come. Its rule for one trip picks, of those who could take it, the pilot with the least flying, and the last on the list in a tie. That it applies that rule to each trip in order, with the right totals, is only tested.
 - When the closing job runs on a month that's due, it builds the award. Saving it can still fail, if it's too large (see below).
 - The rule by which the preview calls a wish "Ruled out" holds just when the trip is withdrawn, or wouldn't fit even as the pilot's only trip that month.
 
@@ -62,7 +64,7 @@ That bids stay secret (src/privacy.stet):
 Where the proofs stop:
 
 - They trust Stet's libraries, such as the store, and that sign-in found the right person. They're about calls that return, so they don't rule out a panic, or running out of memory. A month is awarded in one change, of up to 64 MB. With 1,000 trips, 250 pilots who ranked 300 each closed in 1.4 seconds, on trips of 8 stops. 150 who ranked all 1,000, on trips of 40 stops, couldn't be closed at all. On such trips, between two awarded months, 30 pilots could be closed early with 800 wishes each, but not with 1,000.
-- They say that a change which is saved fits. That one which fits is accepted, and that a refusal's figures are right, is only tested. With three months of 1,000 trips of 40 stops, accepting a fill of nearly all of one took 0.2 seconds for 250 pilots, and 1.5 for five pilots on very short trips. A month's history is saved whole at each change, which took 0.1 seconds with 1,000 entries.
+- They say that a change which is saved fits. That one which fits is accepted, and that a refusal's figures are right, is only tested. With three months of 1,000 trips of 40 stops, accepting a fill of nearly all of one took 0.2 seconds for 250 pilots, and 1.5 for five pilots on very short trips. A month's history is saved whole at each change, which took 0.1 seconds with 1,000 entries, or with 1,500 of which most were retimings.
 - They take a trip's times as they were saved. Reading those from what the planner typed, in the base's time zone, is only tested, and so is finding the midnight that ends a month there.
 - Which reason is given when several kinds are true is only tested, apart from a senior's coming last.
 - The proofs of secrecy cover the exports that src/privacy.stet lists, and not one that's added later, or mail, or how long a reply takes.
@@ -70,20 +72,20 @@ Where the proofs stop:
 
 ## What's checked at run time
 
-The store also checks each of the rules about everything that it saves, and that an award is the award of the saved bids. A separate check, which shares only the splitting of a trip's flying with the award, refuses one that isn't legal beside all the other months or gives a trip twice. It also refuses a later change that doesn't start from where its trip is, or gives a trip that doesn't fit. That these checks refuse a bad change is tested. That the separate one accepts a good award or change is only tested too.
+The store also checks each of the rules about everything that it saves, and that an award is the award of the saved bids. A separate check, which shares only the splitting of a trip's flying with the award, refuses one that isn't legal beside all the other months or gives a trip twice. It also refuses a later change that doesn't start from where its trip is and its latest figures, gives or retimes a trip that doesn't fit, or changes more in a retiming than the times and flying. That these checks refuse a bad change is tested. That the separate one accepts a good award or change is only tested too.
 
-A new release checks the saved trips, bids and seniority list, and that each history's trips belong in its month, before it starts. It doesn't check again the awards that an earlier release made, beyond that their trips were posted, so those keep their trips and reasons even where they break today's limits. Once a month has been changed after its award, going back to a release without histories takes a backup. So does going back to the first releases, once a refusal for rest or flying has been saved. Schedules that the first release saved are put in order of date as they're read, which is only tested.
+A new release checks the saved trips, bids and seniority list, and that each history's trips belong in its month, before it starts. It doesn't check again the awards that an earlier release made, beyond that their trips were posted, so those keep their trips and reasons even where they break today's limits. Once a month has been changed after its award, going back to a release without histories takes a backup. So does going back to a release without retiming, once a trip has been retimed, and to the first releases, once a refusal for rest or flying has been saved. Schedules that the first release saved are put in order of date as they're read, which is only tested.
 
 ## What's only tested
 
-- The way from a request to an export and back. Tests compare bids and their award with plain models, through the whole server, including three months with different limits that close in any order, with changes and fills in between.
+- The way from a request to an export and back. Tests compare bids and their award with plain models, through the whole server, including three months with different limits that close in any order, with changes, retimings and fills in between.
 - That an earlier release's awards are sent as they were saved, and stop neither another month's nor a change. Starting on that release's own files was tried by hand.
 - That the list of people, invitations and sign-in give no bid away. The tests play a scene twice with different bids, and compare what the others are sent by every route, including a planner's edits and imports. Mail is only compared with its expected wording.
 - That a pilot sees only the changes to their own schedule, with no other pilot's name, and gets one mail for each change or fill.
 - Who may call what, that pilots can't see a draft, and that the seniority list has just the pilots who aren't disabled.
 - That the closing job runs at the deadline, and what happens with races, crashes, lost replies and stale screens.
 - The roster, the planner's list of uncovered trips, and who has room for them, which are compared with the plain model as pilots come and go.
-- Time zones, the import, the mail, the downloads, and all that the page shows. That includes a pilot's total for a month, the wording of a reason, and that it can be read whole on screens from 320 to 1,280 pixels wide.
+- Time zones, the import, the mail, the downloads, and all that the page shows. That includes a pilot's total for a month, their calendar file, which trips are marked as assigned, the wording of a reason, and that it can be read whole on screens from 320 to 1,280 pixels wide.
 
 ## The page's parts
 
