@@ -19,56 +19,75 @@ Open http://127.0.0.1:8080, sign in, invite your pilots under People, and set up
 
 ## What's proved
 
-Of every award that the server can save, at the deadline or early, given the trips that pilots have when it's made (src/promises.stet):
+A trip **fits** a pilot if all of these hold:
 
-- The schedules and the reasons are the award of the saved bids, in the seniority order of that moment, and each is saved for its own pilot.
-- A pilot gets an answer for each trip that they ranked, in their order, and is awarded just those that were granted. A wish is granted if it fits with those granted above it, and no senior got it. Otherwise it has a reason that's true, which only mentions a senior if the trip would have fitted.
+- It overlaps none of their other trips, in any month, and leaves the minimum rest beside each. Between trips of two months, the longer minimum applies.
+- Their flying in its month stays within the maximum, counting what's carried in from the month before.
+- Any part that runs into the next month fits that month's maximum, with their flying there. Until the next month is awarded, that part only has to fit this month's maximum. **So a pilot can end up over the next month's maximum, if that's lower.**
+
+Of every award, at the deadline or early, given the trips that pilots have when it's made (src/promises.stet):
+
+- The schedules and the reasons come from the saved bids, in the seniority order of that moment, and each is saved for its own pilot.
+- A pilot gets an answer for each trip that they ranked, in their order, and is awarded just those that were granted.
+- A wish is granted just when its trip isn't withdrawn, no senior got it, and it fits with the wishes granted above it.
+- A refusal's reason is true, and so are its figures. It only mentions a senior if the trip would have fitted. If two months would have too much flying, it names the earlier.
 - No trip goes to two pilots.
-- No wish is granted that takes a pilot's flying in a calendar month past the maximum, counting what's carried in. The part that runs on fits the next month's maximum, with the pilot's flying there, if that month has been awarded, and otherwise fits this month's by itself. A refusal for too much flying has the earlier month that would be over, its total and the maximum that was used.
-- No schedule has overlapping trips or too little rest. Both count the pilot's trips in every other month, and between trips of two months the longer minimum applies, which is the one that a refusal gives. The code only looks at the months on either side, and the proof that this is enough fails if the longest trip or the longest rest is raised too far (src/neighbors.stet).
-- A junior pilot's bid changes neither the trips nor the reasons that are saved for a senior in that month (src/privacy.stet).
+- A junior pilot's bid changes neither a senior's trips nor their reasons in that month (src/privacy.stet).
 
-Of every change after an award, whether it's made by hand or as part of a fill (src/cover_promises.stet):
+Of every change after an award, by hand or as part of a fill (src/cover_promises.stet):
 
-- A trip only goes to a pilot on the seniority list. A trip that's given or retimed leaves its pilot their rest beside all the other trips that they then have, in any month, and takes no calendar month that it adds flying to past the maximum.
-- The history says truly which planner made the change, when, which pilot had the trip, if any, and what its figures were. The trip hadn't been released, withdrawn or canceled.
+- A trip is only given to a pilot on the seniority list. A trip that's given or retimed fits its pilot.
+- The history says truly which planner made the change, when, who had the trip and what its figures were. The trip hadn't ended, or been withdrawn or canceled.
 - An added trip starts uncovered, reports in its month, lasts up to 14 days and has a new number.
 - A retimed trip keeps its number and its stops, and differs in its times or its flying. It reports in its month, lasts up to 14 days, has time for its flying and ends in the future.
-- After a retiming, each pilot has the same trips, and only that one has new figures, provided that the award gave no trip twice.
-- No history gives a trip to two pilots, even with different figures, unless the award already did (src/history.stet).
+- A retiming leaves each pilot with the same trips, and changes no other trip's figures.
+- No change gives a trip to two pilots (src/history.stet). This rule and the last rely on the award having given no trip twice.
 
 Of everything that the server can save (src/state.stet and src/validity.stet):
 
 - Only its pilot can change a bid, and only while bidding is open and the deadline hasn't come. A bid ranks only that month's posted trips, each just once.
 - Only a planner can change the seniority list, someone else's name, a month or its history, apart from the award at the deadline. Nobody is on that list twice.
-- A month's trips report in it, last up to 14 days and have different numbers. Once bidding opens, a posted trip can only be withdrawn.
-- An award, the reasons that are saved with it and past history never change.
+- A month's trips report in it, last up to 14 days and have different numbers. While bidding is open, a posted trip can be withdrawn, but not edited or removed.
+- An award, its reasons and past history never change.
 
-Of single calls:
+Of what pilots and planners do and are sent:
 
-- A pilot on the seniority list can change their bid in time for any posted trip, apart from adding a withdrawn one. That wish ends up where they put it, and their other wishes all stay, in the same order. A move on the seniority list leaves the other pilots in order too.
-- Every minute of a trip counts in exactly one of the two months, and the later one's part is its share of the trip's time, rounded down (share/trip.stet).
-- A pilot who asks for their schedule is sent the answers that were saved for them. The trips that they're sent are their award with the month's history applied in order, each with its latest figures. Their line on the planner's roster has those same trips, and an uncovered trip has its latest figures there too.
-- A planner's move that's saved moves just that trip, from where they saw it. A retiming adds one entry to the history, for that trip, where they saw it. That it has the figures that they typed, and is refused if those that they saw are out of date, is only tested. Accepting a proposal saves just the assignments that it showed, each of an uncovered trip.
-- Given a month's history and the time, Fill never proposes a pilot who was left out, one whom the trip was taken off, or a trip whose latest report time has come. Its rule for one trip picks, of those who could take it, the pilot with the least flying, and the last on the list in a tie. That it applies that rule to each trip in order, with the right totals, is only tested.
-- When the closing job runs on a month that's due, it builds the award. Saving it can still fail, if it's too large (see below).
-- The rule by which the preview calls a wish "Ruled out" holds just when the trip is withdrawn, or wouldn't fit even as the pilot's only trip that month.
+- Until bidding closes, a pilot on the seniority list can add, move or remove any posted trip in their bid, apart from adding a withdrawn one. That wish ends up where they put it, and their others stay in the same order.
+- A move on the seniority list leaves the other pilots in order.
+- The rule behind the preview's "Ruled out" holds just when the trip is withdrawn, or wouldn't fit even as the pilot's only trip that month.
+- The job that closes a month builds its award once the deadline has come. Saving it can still fail, if it's too large (see below).
+- A pilot is sent the answers that were saved for them. The trips that they're sent are their award with the month's changes applied in order, each with its latest figures.
+- Each line on the roster has the same trips that its pilot is sent, and each trip listed as uncovered has its latest figures. That the roster leaves out no pilot or trip, and that those listed as uncovered really have no pilot, is only tested.
+- Every minute of a trip's flying counts in exactly one month. The later month's part is its share of the trip's time, rounded down (share/trip.stet).
+- A planner's move changes just that trip, and is only saved if the trip is still where they saw it.
+- A retiming adds one entry to the history, and is only saved if the trip is still where the planner saw it. That it saves the figures that they typed, and is refused if those that they saw are out of date, is only tested.
+- Accepting a fill saves just the assignments that it showed, each of an uncovered trip.
+- Fill's rules never propose a pilot who was left out, a pilot whom the trip was taken off, or a trip whose report time has come. For each trip they pick the pilot with room who has the least flying, and the last on the list in a tie. That Fill takes the trips in order, and gives those rules the right pilots, totals, history and time, is only tested.
 
 That bids stay secret (src/privacy.stet):
 
-- What a query about months, bids, schedules, history, proposals, seniority or your own name sends you, even as a refusal, doesn't depend on anyone else's saved bid or reasons. A planner is only told who has bid.
-- Nor does the reply to a change of your own bid, or to a planner's change to a month, a trip, the seniority list or an existing account, including an import, a change after the award and a fill. What those save doesn't either. The reply to closing early depends only on who has bid.
+- What you're sent about months, bids, schedules, history, proposals, seniority or your own name doesn't depend on anyone else's bid or reasons, even if you're refused. A planner is only told who has bid.
+- When you change your bid, neither the reply nor what's saved depends on anyone else's. The same goes for a planner's change to a month, a trip, the seniority list or an existing account, including an import, a change after the award and a fill.
+- The reply to closing early depends on who has bid, and not on what they bid.
 - A saved schedule says which trips its pilot got, and not how they ranked them.
 - The compiler checks that bids and reasons are opened only for their own pilot, by the closing, and by the store's checks.
 
 Where the proofs stop:
 
-- They trust Stet's libraries, such as the store, and that sign-in found the right person. They're about calls that return, so they don't rule out a panic, or running out of memory. A month is awarded in one change, of up to 64 MB. With 1,000 trips, 250 pilots who ranked 300 each closed in 1.4 seconds, on trips of 8 stops. 150 who ranked all 1,000, on trips of 40 stops, couldn't be closed at all. On such trips, between two awarded months, 30 pilots could be closed early with 800 wishes each, but not with 1,000.
-- They say that a change which is saved fits. That one which fits is accepted, and that a refusal's figures are right, is only tested. With three months of 1,000 trips of 40 stops, accepting a fill of nearly all of one took 0.2 seconds for 250 pilots, and 1.5 for five pilots on very short trips. A month's history is saved whole at each change, which took 0.1 seconds with 1,000 entries, or with 1,500 of which most were retimings.
+- Rest and flying go by the trips that a pilot has now. If a trip is moved, taken off or canceled partway through, what they've already flown of it stops counting.
 - They take a trip's times as they were saved. Reading those from what the planner typed, in the base's time zone, is only tested, and so is finding the midnight that ends a month there.
-- Which reason is given when several kinds are true is only tested, apart from a senior's coming last.
-- The proofs of secrecy cover the exports that src/privacy.stet lists, and not one that's added later, or mail, or how long a reply takes.
+- After the award, they say that a change which is saved fits. That one which fits is accepted, and that its refusal would have the right figures, is only tested.
+- Which reason a pilot is given when several are true is only tested, except that a senior's getting the trip comes last.
+- The proofs of secrecy cover the calls that src/privacy.stet lists. They don't cover invitations, the list of people, signing in, mail, how long a reply takes, or a call that's added later.
 - Closing is meant to give something away. A schedule shows the planner which wishes were granted, and a refusal may tell a junior that some senior got a trip. Whoever runs the server can read its files.
+- They trust Stet's libraries, such as the store, and that sign-in found the right person. They don't rule out a panic, or running out of memory.
+
+Sizes and times were measured, on months of 1,000 trips:
+
+- A month is awarded in one change, of up to 64 MB. On trips of 8 stops, 250 pilots who ranked 300 each closed in 1.4 seconds.
+- On trips of 40 stops, 150 pilots who ranked all 1,000 couldn't be closed at all. Between two awarded months, 30 pilots could be closed early with 800 wishes each, but not with 1,000. These limits vary with the trips and the bids.
+- With three months of such trips, accepting a fill of nearly all of one took 0.2 seconds for 250 pilots, and 1.5 for five pilots on very short trips.
+- A month's history is saved whole at each change. That took 0.1 seconds with 1,000 entries, or with 1,500 of which most were retimings.
 
 ## What's checked at run time
 
