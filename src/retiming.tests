@@ -171,6 +171,49 @@ test "a trip that has ended can't be retimed" with scenarios {
   })
 }
 
+// ## Recording what was flown
+
+test "a trip that ran late is recorded once it fits, and then counts toward its pilot's rest"
+    with scenarios {
+  play(() => {
+    var airline = award_april()
+    expect airline.retime("B", timing("04-08 06:00", "04-08 18:00", "6:00")) == "saved"
+    expect airline.assign("B", airline.ann) == "saved"
+    airline.skip_to("04-07 20:05")
+    late = timing("04-05 06:00", "04-07 20:00", "15:00")
+    expect airline.retime("A", late)
+      == "Ann has no room for A. It leaves only 10:00 of rest before B, and they need 12:00."
+    expect airline.move("B", airline.ann.place(), :uncovered) == "saved"
+    wait(10s)  // Its mail goes out.
+
+    (earlier, since) = (airline.history(), checkpoint())
+    expect airline.retime("A", late) == "saved"
+    expect airline.history() == earlier + ["Admin: A from Ann to Ann"]
+    expect mail_counts(since) == [1, 0, 0]
+    expect airline.assign("B", airline.ann)
+      == "Ann has no room for B. It leaves only 10:00 of rest after A, and they need 12:00."
+
+    airline.skip_to("05-03 09:00")
+    expect airline.retime("D", timing("04-20 06:00", "04-20 18:00", "5:30")) == "saved"
+    expect airline.summary() == "Ann [A] 15:00, Bob [D] 5:30, Cy [] 0:00, uncovered [B C E]"
+  })
+}
+
+test "a trip is cut short at a time that has passed, and another pilot flies the rest"
+    with scenarios {
+  play(() => {
+    var airline = award_april()
+    airline.skip_to("04-06 10:30")
+    expect airline.retime("A", timing("04-05 06:00", "04-06 10:00", "7:00")) == "saved"
+    rest = details("G", "04-06 12:00", "04-07 18:00", "8:00")
+    airline.planner.send(Server.cover.add_trip(april, rest))
+    expect airline.assign("G", airline.ann)
+      == "Ann has no room for G. It leaves only 2:00 of rest after A, and they need 12:00."
+    expect airline.assign("G", airline.cy) == "saved"
+    expect airline.summary() == "Ann [A] 7:00, Bob [D] 5:00, Cy [G] 8:00, uncovered [B C E]"
+  })
+}
+
 // ## A retimed trip has to fit its pilot
 
 test "a retiming can't leave a pilot with an overlap, too little rest or too much flying"
