@@ -1,10 +1,11 @@
 // Compares three months' awards with a plain model, through the whole server. Each month has its
 // own limits, they close in any order, and their trips crowd around the midnights between them.
-// After each closing, the planner changes the months that have been awarded.
+// After each closing, the planner changes the months that have been awarded, and goes on doing so
+// while they're flown.
 import calls { Edit, Seen }
 import time { YearMonth }
 import zone
-import server/scenarios { TestClient }
+import server/scenarios { Reply, TestClient, checkpoint, move_clock }
 import ../share/fitting { Verdict }
 import ../share/trip { Trip, TripDetails, hours_label }
 import ./account { signed_in }
@@ -92,6 +93,7 @@ data Flown { pilot: Int, month: Int, trip: Trip }
 
 data Model {
   months: [MonthShape; 3],
+  now: Moment = Moment.epoch(),
   awarded: List<Int> = [],
   flown: List<Flown> = [],
   posted: List<Trip> = [],
@@ -176,6 +178,7 @@ fn Model.uncovered(self, month: Int) -> List<Trip> {
 fn Model.move(edit self, month: Int, trip: Trip, pilot: Int?) -> Bool {
   holding = @flown.filter(it => it.trip == trip)
   if @canceled.has(trip) or holding.any(it => it.pilot == pilot) { return false }
+  if trip.release.at <= @now { return false }
   if pilot is some(taker) and @obstacle(Flown { pilot: taker, month, trip }) is not none {
     return false
   }
@@ -206,6 +209,7 @@ fn Model.total(self, pilot: Int, month: Int) -> Int {
 
 fn Model.fill(edit self, month: Int, left_out: [Int]) {
   for trip in @uncovered(month).sorted_by(it => it.code[..]).sorted_by(it => it.report.at) {
+    if trip.report.at <= @now { continue }
     offers = [0, 1].map(pilot => Flown { pilot, month, trip }).filter(offer => {
       not left_out.has(offer.pilot) and not @taken_off.has(offer) and @obstacle(offer) is none
     })
@@ -215,12 +219,37 @@ fn Model.fill(edit self, month: Int, left_out: [Int]) {
   }
 }
 
+fn Model.month_of(self, step: Step) -> Int { @awarded[Int(step.month) % @awarded.size] }
+
+fn Model.trip_of(self, step: Step) -> Trip {
+  in_month = @posted.filter(it => it.month() == season[@month_of(step)])
+  in_month[Int(step.trip) % in_month.size]
+}
+
+// When a step is taken, by its trip's times.
+type Point = before_report | at_report | before_release | at_release | a_day_later
+
+fn Point.on(self, trip: Trip) -> Moment {
+  match self {
+    :before_report => trip.report.at - 1m
+    :at_report => trip.report.at
+    :before_release => trip.release.at - 1m
+    :at_release => trip.release.at
+    :a_day_later => trip.release.at + 24h
+  }
+}
+
+// The clock only moves forward.
+fn Model.skip_to(edit self, moment: Moment) {
+  if moment <= @now { return }
+  move_clock(Duration.from_ms(moment.ms() - checkpoint().at))
+  @now = moment
+}
+
 // Takes the step in both the model and the server. `ids` are the pilots'.
 fn Model.follow(edit self, step: Step, planner: TestClient, ids: [Text]) {
-  month = @awarded[Int(step.month) % @awarded.size]
+  (month, trip) = (@month_of(step), @trip_of(step))
   id = season[month]
-  in_month = @posted.filter(it => it.month() == id)
-  trip = in_month[Int(step.trip) % in_month.size]
   holder = @flown.first_where(it => it.trip == trip)?.pilot
   from = if holder is some(pilot) { Place.with_pilot(ids[pilot]) } else { Place.uncovered }
   match step.action {
@@ -231,20 +260,22 @@ fn Model.follow(edit self, step: Step, planner: TestClient, ids: [Text]) {
     :take_off => expect is_moved(planner, trip, from, :uncovered)
       == (holder is not none and @move(month, trip, none))
     :cancel => {
-      expect is_moved(planner, trip, from, :canceled) == @move(month, trip, none)
-      @canceled.push(trip)
+      is_allowed = @move(month, trip, none)
+      expect is_moved(planner, trip, from, :canceled) == is_allowed
+      if is_allowed { @canceled.push(trip) }
     }
     :add(shape) => {
-      typed = shape.details_in(id, "{in_month.size + 6}")
-      planner.send(Server.cover.add_trip(id, typed))
-      @posted.push(read_trip(typed, id, berlin))
+      typed = shape.details_in(id, "{@posted.count(it => it.month() == id) + 6}")
+      added = read_trip(typed, id, berlin)
+      is_allowed = @now < added.release.at
+      expect is_saved(planner.post_call(Server.cover.add_trip(id, typed))) == is_allowed
+      if is_allowed { @posted.push(added) }
     }
     :retime(shape) => {
       typed = shape.details_in(id, trip.code)
       edited = Edit.of(trip.timing(), typed.timing())
       reply = planner.post_call(Server.cover.retime(id, trip.code, Seen.of(from), edited))
-      expect reply.status() < 500
-      expect (reply.status() == 200) == @retime(trip, read_trip(typed, id, berlin))
+      expect is_saved(reply) == @retime(trip, read_trip(typed, id, berlin))
     }
     :fill(number) => {
       left_out = [0, 1].filter(pilot => pilot == Int(number) % 4)
@@ -258,7 +289,10 @@ fn Model.follow(edit self, step: Step, planner: TestClient, ids: [Text]) {
 }
 
 fn is_moved(planner: TestClient, trip: Trip, from: Place, to: Place) -> Bool {
-  reply = planner.post_call(Server.cover.move(trip.month(), trip.code, Seen.of(from), to))
+  is_saved(planner.post_call(Server.cover.move(trip.month(), trip.code, Seen.of(from), to)))
+}
+
+fn is_saved(reply: Reply) -> Bool {
   expect reply.status() < 500
   reply.status() == 200
 }
@@ -266,6 +300,7 @@ fn is_moved(planner: TestClient, trip: Trip, from: Place, to: Place) -> Bool {
 test "a season's awards and changes agree with a plain model" (
   shapes: [MonthShape; 3],
   steps: [[Step?; 4]; 3],
+  late_steps: [(Step, Point); 8],
 ) with scenarios {
   set_time_limit(3m)
   play(() => {
@@ -288,9 +323,16 @@ test "a season's awards and changes agree with a plain model" (
       for step in steps[month].filter_map(it => it) { model.follow(step, planner, ids) }
     }
 
+    // Sessions end as the clock moves on, so from here people sign in afresh.
+    for (step, point) in late_steps.sorted_by(it => it.1.on(model.trip_of(it.0))) {
+      model.skip_to(point.on(model.trip_of(step)))
+      model.follow(step, signed_in("admin"), ids)
+    }
+
+    (reader, clients) = (signed_in("admin"), pilot_names.map(name => signed_in(name)))
     for month, id in season {
-      roster = planner.send(Server.roster.get(id)) else panic("it has been awarded")
-      for pilot, client in pilots {
+      roster = reader.send(Server.roster.get(id)) else panic("it has been awarded")
+      for pilot, client in clients {
         flown = model.flown.filter(it => it.pilot == pilot and it.month == month)
         by_date = flown.map(it => it.trip).sorted_by(trip => trip.report.at)
         expect roster.lines[pilot].trips == by_date
