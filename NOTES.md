@@ -1,12 +1,5 @@
 # Notes
 
-## Open questions
-
-- Should a planner be able to record a retiming that leaves its pilot with an overlap, too little
-  rest or too much flying, as when a trip really runs late? The ticket for retiming doesn't say, and
-  SPEC.md says that no schedule has those. So it's refused, and the planner first moves or takes off
-  one of the trips.
-
 ## Rules that always hold
 
 Who may see and do what:
@@ -97,17 +90,19 @@ Schedules, even when two planners act at once or another month is closing:
 
 After the award:
 
-- A trip can be changed until its present release time. An added one has to end in the future, and
-  starts uncovered. Canceling is for good, and the trip is then neither covered nor uncovered.
+- A trip can be assigned, moved, taken off or canceled until its present release time. An added one
+  has to end in the future, and starts uncovered. Canceling is for good, and the trip is then neither
+  covered nor uncovered.
 - A trip can go to any pilot on today's seniority list, even one who joined after the award. It has
   to fit as a wish would, beside the trips that they now have in any month. There's no override.
 - A refused change gives its reason and figures, and saves nothing. A change is refused if the trip
   is no longer where the planner saw it, but not if it has moved away and back. One that has only
   been retimed since can still be moved, taken off or canceled, and goes by its new figures.
-- A trip that isn't withdrawn or canceled can be retimed any number of times. It has to report in its
-  month, last up to 14 days, have time for its flying and end in the future.
+- A trip that isn't withdrawn or canceled can be retimed any number of times, even after its release
+  and to times that have passed. It has to report in its month, last up to 14 days and have time for
+  its flying.
 - A retimed trip has to fit beside its pilot's other trips as an assigned one would, even if that
-  pilot has left the seniority list, or was already over a limit.
+  pilot has left the seniority list or was already over a limit, or the trip really ran that late.
 - A retiming is refused if it changes nothing, or if the trip's figures or its pilot aren't what the
   planner saw.
 - Retiming is neither assigning nor taking off. It doesn't mark a trip as assigned, or bar a pilot

@@ -37,9 +37,9 @@ Of every award, at the deadline or early, given the trips that pilots have when 
 Of every change after an award, by hand or as part of a fill (src/cover_promises.stet):
 
 - A trip is only given to a pilot on the seniority list. A trip that's given or retimed fits its pilot.
-- The history says truly which planner made the change, when, who had the trip and what its figures were. The trip hadn't ended, or been withdrawn or canceled.
+- The history says truly which planner made the change, when, who had the trip and what its figures were. The trip hadn't been withdrawn or canceled. Unless it was being retimed, it hadn't ended either.
 - An added trip starts uncovered, reports in its month, lasts up to 14 days and has a new number.
-- A retimed trip keeps its number and its stops, and differs in its times or its flying. It reports in its month, lasts up to 14 days, has time for its flying and ends in the future.
+- A retimed trip keeps its number and its stops, and differs in its times or its flying. It reports in its month, lasts up to 14 days and has time for its flying.
 - A retiming leaves each pilot with the same trips, and changes no other trip's figures.
 - No change gives a trip to two pilots (src/history.stet). This rule and the last rely on the award having given no trip twice.
 

@@ -18,10 +18,10 @@ pub data Candidate { key id: Text, name: Text, minutes: Int, obstacle: Text? }
 
 pub type Choices = open(List<Candidate>) | locked(reason: Text)
 
-// Everyone on the seniority list, in its order, or else why the trip can't be changed.
+// Everyone on the seniority list, in its order, or else why the trip can't be moved.
 export query choices(staff: Staff, now: Now, db: State, id: YearMonth, code: Text) -> Choices {
   month = access.month_to_cover(db, staff, id)
-  trip = trip_to_change(month, db.changes_of(id), code, now) catch e { return :locked(e.message) }
+  trip = trip_to_move(month, db.changes_of(id), code, now) catch e { return :locked(e.message) }
   lines = roster.available(db, id, month)
   :open(lines.map(line => Candidate {
     id: line.id,
@@ -64,14 +64,17 @@ export mutation add_trip(
   // Only the history is saved, so that the month stays as it was awarded.
   var with_added = Month { ..month, trips: month.trips + added_trips(changes) }
   trip = trips.post(edit with_added, id, details)
-  check_ends_after(trip, tx.now)
+  if trip.release.at <= tx.now {
+    fail calls.invalid("The trip has to end in the future.", field: "release")
+  }
 
   at = month.base.time_of(tx.now)
   changes.push(Change { at, planner: tx.user_id, trip, from: :unposted, to: :uncovered })
   db.histories.put(id, History { changes })
 }
 
-// Changes a trip's times and flying. `seen` is where the planner saw it, which is where it stays.
+// Changes a trip's times and flying, even once it has been flown. `seen` is where the planner saw
+// it, which is where it stays.
 export mutation retime(
   staff: Staff,
   edit db: State,
@@ -147,14 +150,13 @@ fn read_retiming(
       and month.is_retiming(changes, result)
   }
 
-  was = trip_to_change(month, changes, code, now.at)
+  was = trip_to_change(month, changes, code)
   place = month.place_of(was, changes)
   check_place(seen, place, code)
 
   stale = "Trip {code} has been retimed since you saw it, so nothing was changed."
   trip = retimed(was, timing.over(was.timing(), stale), id, month.base)
   if trip == was { fail calls.invalid("That wouldn't change trip {code}.") }
-  check_ends_after(trip, now.at)
   Change { at: now, planner, trip, from: place, to: place, retimed_from: was }
 }
 
@@ -241,7 +243,7 @@ fn next_change(
       and is_checked(month, lines, changes, result)
   }
 
-  trip = trip_to_change(month, changes, step.code, now.at)
+  trip = trip_to_move(month, changes, step.code, now.at)
   from = month.place_of(trip, changes)
   check_place(step.from, from, trip.code)
   if step.to is :unposted { fail calls.invalid("Cancel the trip instead.") }
@@ -255,7 +257,7 @@ fn next_change(
   Change { at: now, planner, trip, from, to: step.to }
 }
 
-fn trip_to_change(month: Month, changes: [Change], code: Str, now: Moment) -> Trip {
+fn trip_to_change(month: Month, changes: [Change], code: Str) -> Trip {
   trip = latest_change(changes, code)?.trip
     else month.trips.first_where(posted => posted.code == code)
     else fail calls.not_found("There's no such trip.")
@@ -264,8 +266,13 @@ fn trip_to_change(month: Month, changes: [Change], code: Str, now: Moment) -> Tr
     fail calls.invalid("Trip {code} was canceled.")
   }
 
+  trip
+}
+
+fn trip_to_move(month: Month, changes: [Change], code: Str, now: Moment) -> Trip {
+  trip = trip_to_change(month, changes, code)
   if trip.release.at <= now {
-    fail calls.invalid("Trip {code} ended on {trip.release.label()}, so it can't be changed.")
+    fail calls.invalid("Trip {code} ended on {trip.release.label()}, so it can only be retimed.")
   }
 
   trip
@@ -273,12 +280,6 @@ fn trip_to_change(month: Month, changes: [Change], code: Str, now: Moment) -> Tr
 
 fn check_place(seen: Seen<Place>, place: Place, code: Str) {
   seen.check_unchanged(place, "Trip {code} is no longer where you saw it, so nothing was changed.")
-}
-
-fn check_ends_after(trip: Trip, now: Moment) {
-  if trip.release.at <= now {
-    fail calls.invalid("The trip has to end in the future.", field: "release")
-  }
 }
 
 // A trip that's being retimed isn't judged beside its own old figures.

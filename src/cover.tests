@@ -232,7 +232,7 @@ test "a trip can be changed until its release time" with scenarios {
     var airline = award_april()
     (time, answer) = each(
       ("04-07 17:59", "saved"),
-      ("04-07 18:00", "Trip A ended on Wed 7 Apr, 18:00, so it can't be changed."),
+      ("04-07 18:00", "Trip A ended on Wed 7 Apr, 18:00, so it can only be retimed."),
     )
     airline.skip_to(time)
     to = each(Place.uncovered, Place.canceled, airline.cy.place())

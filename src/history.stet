@@ -130,13 +130,9 @@ pub spec fn share_no_code(firsts: [Trip], seconds: [Trip]) -> Bool {
   }
 }
 
-// It says truly who made it and when, and its trip hadn't been released by then, by its old
-// figures or its new ones.
+// It says truly who made it and when. Unless it's a retiming, its trip hadn't been released by then.
 pub spec fn Change.is_made_in_time(self, planner: Str, now: Moment) -> Bool {
-  @planner == planner
-    and @at.at == now
-    and now < @trip.release.at
-    and if @retimed_from is some(was) { now < was.release.at }
+  @planner == planner and @at.at == now and (@retimed_from is not none or now < @trip.release.at)
 }
 
 pub spec fn Change.retimes(self, code: Str, place: Place) -> Bool {

@@ -146,28 +146,19 @@ test "a retiming from a stale screen is refused, and a fresh one outlasts a rest
   })
 }
 
-test "a trip can be changed until its latest release time" with scenarios {
+test "a trip can be moved until its latest release time" with scenarios {
   play(() => {
     var airline = award_april()
     airline.skip_to("04-07 17:59")
     expect airline.retime("A", timing("04-05 06:00", each("04-07 17:00", "04-07 17:59"), "15:00"))
-      == "The trip has to end in the future."
+      == "saved"
     expect airline.retime("A", timing("04-05 06:00", "04-07 20:00", "15:00")) == "saved"
     (time, answer) = each(
       ("04-07 19:59", "saved"),
-      ("04-07 20:00", "Trip A ended on Wed 7 Apr, 20:00, so it can't be changed."),
+      ("04-07 20:00", "Trip A ended on Wed 7 Apr, 20:00, so it can only be retimed."),
     )
     airline.skip_to(time)
     expect airline.move("A", airline.ann.place(), :uncovered) == answer
-  })
-}
-
-test "a trip that has ended can't be retimed" with scenarios {
-  play(() => {
-    var airline = award_april()
-    airline.skip_to("04-07 18:00")
-    expect airline.retime("A", timing("04-05 06:00", "04-07 20:00", "15:00"))
-      == "Trip A ended on Wed 7 Apr, 18:00, so it can't be changed."
   })
 }
 

@@ -160,14 +160,18 @@ test "a planner doesn't move a trip that another has just assigned" with scenari
   })
 }
 
-test "a trip that has ended says that it can't be changed" with scenarios, test_tabs {
+test "a trip that has ended can only be retimed" with scenarios, test_tabs {
   play(() => {
     var airline = award_april()
     airline.skip_to("04-08 18:00")
     tab = airline.planner.open_tab("/planning/2027-04")
     tab.click("Assign B")
-    expect tab.is_visible("Trip B ended on Thu 8 Apr, 18:00, so it can't be changed.")
-    expect tab.texts(css("dialog button")) == ["Close"]
+    expect tab.is_visible("Trip B ended on Thu 8 Apr, 18:00, so it can only be retimed.")
+    expect tab.texts(css("dialog button")) == ["Retime", "Close"]
+    tab.click("Retime")
+    tab.type("Flying time", "6:10")
+    tab.click("Retime it")
+    expect flying(tab) == ["15:00", "5:00", "0:00", "31:10"]
   })
 }
 

@@ -59,9 +59,7 @@ pub view ChangeDialog(month: Posting, trip: Trip, holder: Line?, on.close) {
             "Take it off"
           </button>
         }
-        if @choices is some(:open(_)) {
-          <button type="button" on.click={@is_retiming = true}>"Retime"</button>
-        }
+        <button type="button" on.click={@is_retiming = true}>"Retime"</button>
       </div>
       match @choices {
         some(:open(_)) => <PilotChoice pilots={@others} chosen_id={edit @chosen_id}/>
