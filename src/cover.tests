@@ -1,6 +1,6 @@
 import tasks
 import test_tabs { css }
-import server/scenarios { becomes_true, checkpoint, kill, last_as_reply, start }
+import server/scenarios { becomes_true, checkpoint, kill, last_as_reply, start, wait }
 import ../share/fitting { Verdict }
 import ./cover_fixtures { Airline, as_awarded, award_april, hire, mail_counts }
 import ./fixtures { april, close_bidding, details, may, rank }
@@ -237,6 +237,47 @@ test "a trip can be changed until its release time" with scenarios {
     airline.skip_to(time)
     to = each(Place.uncovered, Place.canceled, airline.cy.place())
     expect airline.move("A", airline.ann.place(), to) == answer
+  })
+}
+
+test "from its report time, a trip can't be moved, taken off or canceled, and still counts"
+    with scenarios {
+  play(() => {
+    var airline = award_april()
+    Airline { ann, cy, .. } = copy airline
+    expect airline.assign("C", ann) == "saved"
+    added = details("F", "04-07 18:00", "04-09 18:00", "15:00")
+    airline.planner.send(Server.cover.add_trip(april, added))
+    wait(10s)  // C's mail goes out.
+
+    time = each("04-05 05:59", "04-05 06:00", "04-07 17:59", "04-07 18:00")
+    airline.skip_to(time)
+    since = checkpoint()
+    answer = airline.move("A", ann.place(), each(cy.place(), Place.uncovered, Place.canceled))
+    if time == "04-05 05:59" {
+      expect answer == "saved"
+      return
+    }
+
+    expect answer
+      == "Trip A reported on Mon 5 Apr, 06:00, so it can't be moved, taken off or canceled. Retime it to what was flown, and add a trip for the rest. If it hasn't really begun, retime it to report later."
+    expect airline.assign("F", ann)
+      == "Ann has no room for F. It leaves only 0:00 of rest after A, and they need 12:00."
+    expect airline.summary() == "Ann [A C] 30:00, Bob [D] 5:00, Cy [] 0:00, uncovered [B E F]"
+    expect airline.history().size == 2 and mail_counts(since) == [0, 0, 0]
+  })
+}
+
+test "an uncovered trip can be assigned or canceled until its release time" with scenarios {
+  play(() => {
+    var airline = award_april()
+    (time, answer) = each(
+      ("04-08 12:00", "saved"),
+      ("04-08 17:59", "saved"),
+      ("04-08 18:00", "Trip B ended on Thu 8 Apr, 18:00, so it can only be retimed."),
+    )
+    airline.skip_to(time)
+    expect airline.move("B", :uncovered, each(airline.cy.place(), Place.canceled)) == answer
   })
 }
 
