@@ -159,6 +159,29 @@ pub proof fn retiming_changes_nothing_else(
   }
 }
 
+// Whatever is assigned, moved, taken off or canceled, I still have each trip of mine that has
+// reported, with the same figures. So it goes on counting toward my rest and my flying.
+pub proof fn reported_trips_stay(
+  id: YearMonth,
+  month: Month,
+  earlier: [Change],
+  change: Change,
+  planner: Str,
+  now: Moment,
+  pilot: Str,
+) {
+  require month.is_valid(id) and month.is_move(earlier, change)
+  require change.is_made_in_time(planner, now)
+
+  spec before = replayed(month.won_by(pilot), earlier, pilot)
+  spec after = replayed(month.won_by(pilot), earlier + [change], pilot)
+  claim every trip in before { now < trip.report.at or after.has(trip) }
+
+  prove (earlier + [change])[..earlier.size] == earlier
+  prove every trip in month.won_by(pilot) { month.trips.has(trip) }
+  prove every trip in before { trip.code != change.trip.code or trip == change.trip }
+}
+
 // A pilot has room for a trip that would be granted to them as a wish.
 pub proof fn granted_trip_has_room(
   db: State,

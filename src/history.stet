@@ -130,9 +130,11 @@ pub spec fn share_no_code(firsts: [Trip], seconds: [Trip]) -> Bool {
   }
 }
 
-// It says truly who made it and when. Unless it's a retiming, its trip hadn't been released by then.
+// It says truly who made it and when. Unless it's a retiming, its trip hadn't been released by
+// then, and if it had a pilot, it hadn't reported either.
 pub spec fn Change.is_made_in_time(self, planner: Str, now: Moment) -> Bool {
-  @planner == planner and @at.at == now and (@retimed_from is not none or now < @trip.release.at)
+  last_chance = if @from is :with_pilot(_) { @trip.report.at } else { @trip.release.at }
+  @planner == planner and @at.at == now and (@retimed_from is not none or now < last_chance)
 }
 
 pub spec fn Change.retimes(self, code: Str, place: Place) -> Bool {

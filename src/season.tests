@@ -178,7 +178,7 @@ fn Model.uncovered(self, month: Int) -> List<Trip> {
 fn Model.move(edit self, month: Int, trip: Trip, pilot: Int?) -> Bool {
   holding = @flown.filter(it => it.trip == trip)
   if @canceled.has(trip) or holding.any(it => it.pilot == pilot) { return false }
-  if trip.release.at <= @now { return false }
+  if trip.release.at <= @now or holding.any(it => it.trip.report.at <= @now) { return false }
   if pilot is some(taker) and @obstacle(Flown { pilot: taker, month, trip }) is not none {
     return false
   }
