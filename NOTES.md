@@ -36,6 +36,8 @@ Schedules, even when two planners act at once or another month is closing:
 
 - My schedule is my award with its history applied in order, and past history never changes.
 - No trip goes to two pilots.
+- Once my trip has reported, it counts toward my rest and flying, and only a retiming changes by how
+  much.
 - A retiming changes just that trip's times and flying. Who has which trip stays as it was.
 - My schedule, my total, my calendar file and the planner's roster agree on a trip's latest figures.
 - None of my trips overlap, and I have the minimum rest between them. Between trips of two months,
@@ -90,9 +92,12 @@ Schedules, even when two planners act at once or another month is closing:
 
 After the award:
 
-- A trip can be assigned, moved, taken off or canceled until its present release time. An added one
-  has to end in the future, and starts uncovered. Canceling is for good, and the trip is then neither
-  covered nor uncovered.
+- A trip that has a pilot can be moved, taken off or canceled until its present report time, even if
+  that pilot has left. The refusal then says to retime it, to what was flown or to report later.
+- An uncovered trip can be assigned or canceled until its present release time. One that's assigned
+  after its report time stays with that pilot from then on, like any other that has reported.
+- An added trip has to end in the future, and starts uncovered. Canceling is for good, and the trip
+  is then neither covered nor uncovered.
 - A trip can go to any pilot on today's seniority list, even one who joined after the award. It has
   to fit as a wish would, beside the trips that they now have in any month. There's no override.
 - A refused change gives its reason and figures, and saves nothing. A change is refused if the trip

@@ -38,6 +38,7 @@ Of every change after an award, by hand or as part of a fill (src/cover_promises
 
 - A trip is only given to a pilot on the seniority list. A trip that's given or retimed fits its pilot.
 - The history says truly which planner made the change, when, who had the trip and what its figures were. The trip hadn't been withdrawn or canceled. Unless it was being retimed, it hadn't ended either.
+- Once a pilot's trip has reported, no assignment, move, taking off or cancellation takes it from them or changes its figures.
 - An added trip starts uncovered, reports in its month, lasts up to 14 days and has a new number.
 - A retimed trip keeps its number and its stops, and differs in its times or its flying. It reports in its month, lasts up to 14 days and has time for its flying.
 - A retiming leaves each pilot with the same trips, and changes no other trip's figures.
@@ -74,7 +75,7 @@ That bids stay secret (src/privacy.stet):
 
 Where the proofs stop:
 
-- Rest and flying go by the trips that a pilot has now. If a trip is moved, taken off or canceled partway through, what they've already flown of it stops counting.
+- Rest and flying go by each trip's latest figures, and not by what was really flown. A trip that's retimed to report later can be moved again.
 - They take a trip's times as they were saved. Reading those from what the planner typed, in the base's time zone, is only tested, and so is finding the midnight that ends a month there.
 - After the award, they say that a change which is saved fits. That one which fits is accepted, and that its refusal would have the right figures, is only tested.
 - Which reason a pilot is given when several are true is only tested, except that a senior's getting the trip comes last.

@@ -271,6 +271,16 @@ fn trip_to_change(month: Month, changes: [Change], code: Str) -> Trip {
 
 fn trip_to_move(month: Month, changes: [Change], code: Str, now: Moment) -> Trip {
   trip = trip_to_change(month, changes, code)
+
+  // Only the planner knows how much of it was flown, and that has to go on counting.
+  if trip.report.at <= now and month.place_of(trip, changes) is :with_pilot(_) {
+    fail calls.invalid(
+      "Trip {code} reported on {trip.report.label()}, so it can't be moved, taken off or canceled. "
+        + "Retime it to what was flown, and add a trip for the rest. "
+        + "If it hasn't really begun, retime it to report later."
+    )
+  }
+
   if trip.release.at <= now {
     fail calls.invalid("Trip {code} ended on {trip.release.label()}, so it can only be retimed.")
   }

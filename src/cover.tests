@@ -227,19 +227,6 @@ test "a change is saved once, with its mail, even if the server crashes or its d
   })
 }
 
-test "a trip can be changed until its release time" with scenarios {
-  play(() => {
-    var airline = award_april()
-    (time, answer) = each(
-      ("04-07 17:59", "saved"),
-      ("04-07 18:00", "Trip A ended on Wed 7 Apr, 18:00, so it can only be retimed."),
-    )
-    airline.skip_to(time)
-    to = each(Place.uncovered, Place.canceled, airline.cy.place())
-    expect airline.move("A", airline.ann.place(), to) == answer
-  })
-}
-
 test "from its report time, a trip can't be moved, taken off or canceled, and still counts"
     with scenarios {
   play(() => {

@@ -146,19 +146,33 @@ test "a retiming from a stale screen is refused, and a fresh one outlasts a rest
   })
 }
 
-test "a trip can be moved until its latest release time" with scenarios {
+test "an uncovered trip can be assigned until its latest release time" with scenarios {
   play(() => {
     var airline = award_april()
-    airline.skip_to("04-07 17:59")
-    expect airline.retime("A", timing("04-05 06:00", each("04-07 17:00", "04-07 17:59"), "15:00"))
+    airline.skip_to("04-08 17:59")
+    expect airline.retime("B", timing("04-08 05:59", each("04-08 17:00", "04-08 17:59"), "6:00"))
       == "saved"
-    expect airline.retime("A", timing("04-05 06:00", "04-07 20:00", "15:00")) == "saved"
+    expect airline.retime("B", timing("04-08 05:59", "04-08 20:00", "6:00")) == "saved"
     (time, answer) = each(
-      ("04-07 19:59", "saved"),
-      ("04-07 20:00", "Trip A ended on Wed 7 Apr, 20:00, so it can only be retimed."),
+      ("04-08 19:59", "saved"),
+      ("04-08 20:00", "Trip B ended on Thu 8 Apr, 20:00, so it can only be retimed."),
     )
     airline.skip_to(time)
-    expect airline.move("A", airline.ann.place(), :uncovered) == answer
+    expect airline.assign("B", airline.cy) == answer
+  })
+}
+
+test "a trip that hasn't really begun can be moved once it's retimed to report later"
+    with scenarios {
+  play(() => {
+    var airline = award_april()
+    airline.skip_to("04-05 06:10")
+    expect airline.retime("A", timing("04-05 08:00", "04-07 18:00", "15:00")) == "saved"
+    expect airline.move("A", airline.ann.place(), airline.cy.place()) == "saved"
+    expect airline.summary() == "Ann [] 0:00, Bob [D] 5:00, Cy [A] 15:00, uncovered [B C E]"
+    airline.skip_to("04-05 08:00")
+    expect airline.move("A", airline.cy.place(), :uncovered)
+      .starts_with("Trip A reported on Mon 5 Apr, 08:00, so it can't be moved")
   })
 }
 

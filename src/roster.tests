@@ -175,6 +175,20 @@ test "a trip that has ended can only be retimed" with scenarios, test_tabs {
   })
 }
 
+test "a trip that reports while its dialog is open says what to do, and offers only a retiming"
+    with scenarios, test_tabs {
+  play(() => {
+    var airline = award_april()
+    airline.skip_to("04-05 05:59")
+    tab = airline.planner.open_tab("/planning/2027-04")
+    tab.click(css(".bar[aria-label^='A:']"))
+    expect tab.is_visible("Take it off")
+    wait(65s)
+    expect tab.has_text(css("dialog"), "Retime it to what was flown, and add a trip for the rest.")
+    expect tab.texts(css("dialog button")) == ["Retime", "Close"]
+  })
+}
+
 test "a planner adds a trip, and reads the history with the newest first"
     with scenarios, test_tabs {
   play(() => {
