@@ -74,7 +74,20 @@ pub fn open_may(planner: TestClient) {
   planner.send(Server.months.open(may, Seen.of(terms())))
 }
 
-// Opens any month in Denver, with its own limits in hours.
+// Sets up a draft of any month in Denver, with its own limits in hours, and returns its terms.
+pub fn plan_month(
+  planner: TestClient,
+  id: YearMonth,
+  posted: [TripDetails],
+  min_rest_hours: Int,
+  max_flying_hours: Int,
+) -> ignorable Terms {
+  chosen = Terms { ..terms(), min_rest_hours, max_flying_hours }
+  _ = planner.send(Server.months.create(id, "DEN", "America/Denver", chosen))
+  for trip in posted { planner.send(Server.trips.add(id, trip)) }
+  chosen
+}
+
 pub fn open_month(
   planner: TestClient,
   id: YearMonth,
@@ -82,9 +95,7 @@ pub fn open_month(
   min_rest_hours: Int,
   max_flying_hours: Int,
 ) {
-  chosen = Terms { ..terms(), min_rest_hours, max_flying_hours }
-  _ = planner.send(Server.months.create(id, "DEN", "America/Denver", chosen))
-  for trip in posted { planner.send(Server.trips.add(id, trip)) }
+  chosen = plan_month(planner, id, posted, min_rest_hours, max_flying_hours)
   planner.send(Server.months.open(id, Seen.of(chosen)))
 }
 
