@@ -122,7 +122,7 @@ pub spec fn State.has_room(
     and (trip.flying_after(midnight) == 0
       or if id.plus_months(1) is some(next)
           and @months.row(next) is some(later)
-          and later.stage is :awarded(_) {
+          and later.stage is not :draft {
             runs_on + @flying_within(next, later.base, pilot) <= later.limits.max_flying_hours * 60
           } else {
             runs_on <= maximum

@@ -102,7 +102,7 @@ spec fn State.keeps_rest(self, id: YearMonth, limits: Limits, mine: Schedule) ->
 }
 
 // No calendar month to which this award adds flying takes me past its maximum. Until the next month
-// has been awarded, this month's maximum stands in for its own.
+// has opened, this month's maximum stands in for its own.
 spec fn State.keeps_maximums(self, id: YearMonth, month: Month, mine: Schedule) -> Bool {
   opaque
 
@@ -114,7 +114,7 @@ spec fn State.keeps_maximums(self, id: YearMonth, month: Month, mine: Schedule) 
     and (runs_on == 0
       or if id.plus_months(1) is some(next)
           and @months.row(next) is some(later)
-          and later.stage is :awarded(_) {
+          and later.stage is not :draft {
             runs_on + @flying_within(next, later.base, mine.pilot)
               <= later.limits.max_flying_hours * 60
           } else {
@@ -135,7 +135,7 @@ pub spec fn State.is_carryover(
     and given.carried_in == @carried_into(id, pilot)
     and if id.plus_months(1) is some(next)
         and @months.row(next) is some(later)
-        and later.stage is :awarded(_) {
+        and later.stage is not :draft {
           given.next_month is some(load)
             and load.minutes == @flying_within(next, later.base, pilot)
             and load.max_hours == later.limits.max_flying_hours

@@ -1,7 +1,7 @@
 // Compares three months' awards with a plain model, through the whole server. Each month has its
-// own limits, they close in any order, and their trips crowd around the midnights between them.
-// After each closing, the planner changes the months that have been awarded, and goes on doing so
-// while they're flown.
+// own limits, they open and close in any order, and their trips crowd around the midnights between
+// them. After each closing, the planner changes the months that have been awarded, and the maximums
+// of those that haven't. The changes go on while the trips are flown.
 import calls { Edit, Seen }
 import time { YearMonth }
 import zone
@@ -38,21 +38,36 @@ const berlin = Base { airport: "BER", zone_name: "Europe/Berlin" }
 const pilot_names: [Str; 2] = ["Ann", "Bo"]
 
 data TripShape { start: u16, length: u16, flying: u16, places: [u8; 2] }
-data MonthShape { rest: u8, maximum: u8, closes: u8, early: [TripShape; 2], late: [TripShape; 2] }
+
+data MonthShape {
+  rest: u8,
+  maximum: u8,
+  starts_open: Bool,
+  closes: u8,
+  early: [TripShape; 2],
+  late: [TripShape; 2],
+}
+
+// Generated numbers lean toward the small, which would seldom make a trip that runs past its month.
+fn scattered(number: Int, below: Int) -> Int { number * 67 % below }
 
 fn MonthShape.rest_hours(self) -> Int { 1 + Int(@rest) % 48 }
 
-fn MonthShape.max_hours(self) -> Int { 1 + Int(@maximum) % 30 }
+fn max_hours_of(number: u8) -> Int { 1 + scattered(number, 30) }
+
+fn MonthShape.terms_with(self, max_flying_hours: Int) -> Terms {
+  Terms { ..terms("03-20 17:00"), min_rest_hours: @rest_hours(), max_flying_hours }
+}
 
 // It reports within two days of `from`, and lasts up to four.
 fn TripShape.details(self, code: Str, from: time.Date) -> TripDetails {
   midnight = zone.LocalTime { date: from, time: time.TimeOfDay.from_ms_since_midnight(0) }
-  (starts, lasts) = (30m * (Int(@start) % 96), 30m * (6 + Int(@length) % 187))
+  (starts, lasts) = (30m * scattered(@start, 96), 30m * (6 + scattered(@length, 187)))
   TripDetails {
     code,
     report: midnight.plus(starts) else panic("it's in 2027"),
     release: midnight.plus(starts + lasts) else panic("it's in 2027"),
-    flying: hours_label(1 + Int(@flying) % (lasts / 3m)),
+    flying: hours_label(1 + scattered(@flying, lasts / 3m)),
     stops: "FRA",
   }
 }
@@ -63,14 +78,9 @@ fn TripShape.details_in(self, id: YearMonth, code: Str) -> TripDetails {
   @details(code, id.first_day().with_day(day))
 }
 
-// Opens the month, and returns each pilot's ranking of its trips.
-fn open(planner: TestClient, id: YearMonth, shape: MonthShape) -> List<List<Trip>> {
-  chosen = Terms {
-    ..terms("03-20 17:00"),
-    min_rest_hours: shape.rest_hours(),
-    max_flying_hours: shape.max_hours(),
-  }
-
+// Sets up the month as a draft, and returns each pilot's ranking of its trips.
+fn plan(planner: TestClient, id: YearMonth, shape: MonthShape) -> List<List<Trip>> {
+  chosen = shape.terms_with(max_hours_of(shape.maximum))
   _ = planner.send(Server.months.create(id, "BER", "Europe/Berlin", chosen))
   shapes = shape.early[..] + shape.late[..]
   for i, trip in shapes {
@@ -78,7 +88,6 @@ fn open(planner: TestClient, id: YearMonth, shape: MonthShape) -> List<List<Trip
     planner.send(Server.trips.add(id, trip.details("{i}", from)))
   }
 
-  planner.send(Server.months.open(id, Seen.of(chosen)))
   posted = planner.send(Server.months.get(id)).trips
 
   // Each pilot leaves out some of the trips, so that a few go uncovered.
@@ -93,7 +102,9 @@ data Flown { pilot: Int, month: Int, trip: Trip }
 
 data Model {
   months: [MonthShape; 3],
+  max_hours: List<Int>,
   now: Moment = Moment.epoch(),
+  opened: List<Int> = [],
   awarded: List<Int> = [],
   flown: List<Flown> = [],
   posted: List<Trip> = [],
@@ -125,7 +136,7 @@ fn Model.obstacle(self, wish: Flown) -> Text? {
 
   for month in 0..=season.size {
     minutes = own.sum(other => other.minutes_in(month)) + wish.minutes_in(month)
-    hours = @months[if @awarded.has(month) { month } else { wish.month }].max_hours()
+    hours = @max_hours[if @opened.has(month) { month } else { wish.month }]
     if wish.minutes_in(month) > 0 and minutes > hours * 60 {
       return "{minutes} of {hours}:00, {month - wish.month} months on"
     }
@@ -157,7 +168,8 @@ fn in_words(verdict: Verdict) -> Text {
   }
 }
 
-// A step names a month among those that are awarded, and a trip among that month's.
+// A step names a month among those that are awarded, and a trip among that month's. The last two
+// actions are about the month after it.
 type Action =
   | give(pilot: u8)
   | take_off
@@ -165,6 +177,8 @@ type Action =
   | add(TripShape)
   | fill(left_out: u8)
   | retime(TripShape)
+  | open_next
+  | set_next_maximum(u8)
 
 data Step { month: u8, trip: u8, action: Action }
 
@@ -217,6 +231,26 @@ fn Model.fill(edit self, month: Int, left_out: [Int]) {
     ranked = offers.sorted_by(offer => (@total(offer.pilot, month), -offer.pilot))
     if ranked.first() is some(best) { @flown.push(best) }
   }
+}
+
+fn Model.most_flying(self, month: Int) -> Int { max(@total(0, month), @total(1, month)) }
+
+fn Model.terms_of(self, month: Int) -> Terms { @months[month].terms_with(@max_hours[month]) }
+
+// These two act on both the model and the server.
+fn Model.open(edit self, month: Int, planner: TestClient) {
+  is_allowed = not @opened.has(month) and @most_flying(month) <= @max_hours[month] * 60
+  opening = Server.months.open(season[month], Seen.of(@terms_of(month)))
+  expect is_saved(planner.post_call(opening)) == is_allowed
+  if is_allowed { @opened.push(month) }
+}
+
+fn Model.set_maximum(edit self, month: Int, hours: Int, planner: TestClient) {
+  is_allowed =
+    not @awarded.has(month) and (not @opened.has(month) or @most_flying(month) <= hours * 60)
+  edited = Edit.of(@terms_of(month), @months[month].terms_with(hours))
+  expect is_saved(planner.post_call(Server.months.set_terms(season[month], edited))) == is_allowed
+  if is_allowed { @max_hours[month] = hours }
 }
 
 fn Model.month_of(self, step: Step) -> Int { @awarded[Int(step.month) % @awarded.size] }
@@ -285,7 +319,13 @@ fn Model.follow(edit self, step: Step, planner: TestClient, ids: [Text]) {
       expect proposal.totals.map(it => it.minutes) == [0, 1].map(pilot => @total(pilot, month))
       expect proposal.uncovered.sorted() == @uncovered(month).map(it => it.code).sorted()
     }
+    :open_next => @open((month + 1) % season.size, planner)
+    :set_next_maximum(number) =>
+      @set_maximum((month + 1) % season.size, max_hours_of(number), planner)
   }
+
+  // Whatever the rules above allow, nobody is over the maximum of a month that has opened.
+  expect @opened.all(it => @most_flying(it) <= @max_hours[it] * 60)
 }
 
 fn is_moved(planner: TestClient, trip: Trip, from: Place, to: Place) -> Bool {
@@ -306,11 +346,21 @@ test "a season's awards and changes agree with a plain model" (
   play(() => {
     (planner, hired) = (signed_in("admin"), pilot_names.map(name => invited(name)))
     (pilots, ids) = (hired.map(it => it.0), hired.map(it => it.1))
-    bids = List.filled_by(3, month => open(planner, season[month], shapes[month]))
-    var model = Model { months: shapes }
+    bids = List.filled_by(3, month => plan(planner, season[month], shapes[month]))
+    var model = Model { months: shapes, max_hours: shapes.map(it => max_hours_of(it.maximum)) }
     model.posted = season.flat_map(id => planner.send(Server.months.get(id)).trips)
+    for month, shape in shapes {
+      if shape.starts_open { model.open(month, planner) }
+    }
+
     for month in [0, 1, 2].sorted_by(i => shapes[i].closes) {
       id = season[month]
+      model.open(month, planner)
+      if not model.opened.has(month) {
+        model.set_maximum(month, model.most_flying(month).ceil_div(60), planner)
+        model.open(month, planner)
+      }
+
       for pilot, bid in bids[month] { rank(pilots[pilot], bid.map(trip => trip.code[..]), id) }
       close_bidding(planner, id)
       model.awarded.push(month)

@@ -2,6 +2,7 @@
 // synced to a log on disk before the reply is sent.
 part award_proof
 part cover_promises
+part limit_promises
 part promises
 part validity
 
@@ -328,6 +329,8 @@ pub State is saved_state.Stored {
           }
         }
       }
+
+      proved require every id: YearMonth { after.has_fair_maximum(before, id) }
 
       proved require if before.is_valid() {
         every id: YearMonth {
