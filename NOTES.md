@@ -42,10 +42,11 @@ Schedules, even when two planners act at once or another month is closing:
 - My schedule, my total, my calendar file and the planner's roster agree on a trip's latest figures.
 - None of my trips overlap, and I have the minimum rest between them. Between trips of two months,
   that's the longer of their minimums, whichever month is awarded first.
-- No wish is granted, and no trip is assigned or retimed, that takes my flying in a calendar month
-  past the maximum. Every minute of a trip counts in exactly one month.
-- An earlier release's award may break these limits. That doesn't stop the server, another award,
-  taking a trip off, canceling one, or assigning or retiming one that itself fits.
+- No award, change or new limit takes my flying past the maximum of a month that has opened. Every
+  minute of a trip counts in exactly one month.
+- What an earlier release saved may break these limits. That doesn't stop the server, another award,
+  moving a deadline, raising a maximum, taking a trip off, canceling one, or assigning or retiming
+  one that itself fits.
 - Nobody is on the seniority list twice.
 
 ## Other rules that a user would notice
@@ -57,10 +58,14 @@ Schedules, even when two planners act at once or another month is closing:
 - Exactly the minimum rest is enough, and exactly the maximum of flying is allowed.
 - A trip that runs past the midnight that ends its month, at that month's base, has its flying shared
   by the time that really passes before and after. The later part is rounded down to a minute.
-- A wish has to fit each month that it adds flying to. Once the next month is awarded, the part that
+- A wish has to fit each month that it adds flying to. Once the next month has opened, the part that
   runs on has to fit its maximum, with the pilot's flying there. Until then, that part by itself may
-  not pass this month's maximum, whatever the next month's is.
-- A pilot who carries in more than the maximum is granted nothing, and the award goes ahead.
+  not pass this month's maximum, whatever a draft of the next month has.
+- A month can't open, or have its maximum lowered while it's open, if someone carries in more than
+  that, even someone who has left the seniority list. The refusal names whoever carries in the most,
+  and both figures.
+- A pilot whom an earlier release let carry in more than the maximum is granted nothing, and the
+  award goes ahead.
 - A refusal gives the first of these that applies: withdrawn, an overlap, too little rest, this
   month's maximum, the next month's, and a senior pilot. It has the figures that applied.
 - A pilot's total for a month is their flying in that calendar month, and follows a later award of

@@ -23,7 +23,7 @@ A trip **fits** a pilot if all of these hold:
 
 - It overlaps none of their other trips, in any month, and leaves the minimum rest beside each. Between trips of two months, the longer minimum applies.
 - Their flying in its month stays within the maximum, counting what's carried in from the month before.
-- Any part that runs into the next month fits that month's maximum, with their flying there. Until the next month is awarded, that part only has to fit this month's maximum. **So a pilot can end up over the next month's maximum, if that's lower.**
+- Any part that runs into the next month fits that month's maximum, with their flying there. Until the next month opens, that part has to fit this month's maximum instead.
 
 Of every award, at the deadline or early, given the trips that pilots have when it's made (src/promises.stet):
 
@@ -43,6 +43,10 @@ Of every change after an award, by hand or as part of a fill (src/cover_promises
 - A retimed trip keeps its number and its stops, and differs in its times or its flying. It reports in its month, lasts up to 14 days and has time for its flying.
 - A retiming leaves each pilot with the same trips, and changes no other trip's figures.
 - No change gives a trip to two pilots (src/history.stet). This rule and the last rely on the award having given no trip twice.
+
+Of every change to a month's limits (src/limit_promises.stet):
+
+- A month doesn't open, and an open month's maximum isn't lowered, if any pilot carries in more than that maximum. That it's allowed otherwise, and that a refusal has the right name and figures, is only tested.
 
 Of everything that the server can save (src/state.stet and src/validity.stet):
 
@@ -98,7 +102,7 @@ A new release checks the saved trips, bids and seniority list, and that each his
 
 ## What's only tested
 
-- The way from a request to an export and back. Tests compare bids and their award with plain models, through the whole server, including three months with different limits that close in any order, with changes, retimings and fills in between.
+- The way from a request to an export and back. Tests compare bids and their award with plain models, through the whole server, including three months with different limits that open and close in any order, with new maximums, changes, retimings and fills in between, and more changes while the trips are flown.
 - That an earlier release's awards are sent as they were saved, and stop neither another month's nor a change. Starting on that release's own files was tried by hand.
 - That the list of people, invitations and sign-in give no bid away. The tests play a scene twice with different bids, and compare what the others are sent by every route, including a planner's edits and imports. Mail is only compared with its expected wording.
 - That a pilot sees only the changes to their own schedule, with no other pilot's name, and gets one mail for each change or fill.

@@ -6,7 +6,7 @@ import ./trip { Trip }
 pub data Load { minutes: Size, max_hours: FlyingHours }
 
 // `midnight` ends the month. `carried_in` is the part of the pilot's trips of the month before that
-// falls in it. `next_month` is none until that month has been awarded.
+// falls in it. `next_month` is none until that month has opened.
 pub data Carryover { midnight: Moment, carried_in: Size, next_month: Load? }
 
 // `trips` are the pilot's trips of this month.

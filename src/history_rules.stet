@@ -3,7 +3,7 @@
 import time { YearMonth }
 import ../share/trip { Trip }
 import ./history { Change, History, Place }
-import ./month_rules { Flown, awarded_months, fits_beside }
+import ./month_rules { Flown, opened_months, fits_beside }
 import ./state { Month, State }
 
 pub fn only_grows(before: History?, after: History?) -> Bool {
@@ -53,9 +53,9 @@ fn only_retimes(was: Trip, change: Change) -> Bool {
 // Only the trips that were given or retimed are tested, since an old award may break today's
 // limits.
 fn give_what_fits(db: State, id: YearMonth, changes: [Change]) -> Bool {
-  awarded = awarded_months(db)
+  opened = opened_months(db)
   changes.all(change => match change.to {
-    :with_pilot(pilot) => fits_beside(change.trip, pilot, id, awarded)
+    :with_pilot(pilot) => fits_beside(change.trip, pilot, id, opened)
     else => true
   })
 }

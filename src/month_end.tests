@@ -142,11 +142,11 @@ test "what runs on has to fit a month that's already awarded" with scenarios, te
   })
 }
 
-test "a pilot who carries in more than the maximum gets nothing" with scenarios, test_tabs {
+test "a pilot who carries in the whole maximum gets nothing" with scenarios, test_tabs {
   play(() => {
     (planner, ann, bob) = (signed_in("admin"), new_pilot("Ann"), new_pilot("Bob"))
     open(planner, april, [:c])
-    open(planner, may, [:h], maximum: 8)
+    open(planner, may, [:h], maximum: 10)
     rank(ann, ["C"])
     close_bidding(planner)
     for pilot in [ann, bob] { rank(pilot, ["H"], may) }
@@ -156,13 +156,13 @@ test "a pilot who carries in more than the maximum gets nothing" with scenarios,
     close_bidding(planner, may)
     tab.reload()
     expect tab.texts(css(".reason"))
-      == ["Would bring your May flying to 15:00, over the maximum of 8:00."]
-    expect flying(tab) == ["10:00 of 8:00", "Includes 10:00 carried in"]
+      == ["Would bring your May flying to 15:00, over the maximum of 10:00."]
+    expect flying(tab) == ["10:00 of 10:00", "Includes 10:00 carried in"]
     expect screen(bob, may).texts(css(".wish .badge")) == ["Granted"]
   })
 }
 
-test "until the next month is awarded, this month's maximum limits what runs on"
+test "until the next month opens, this month's maximum limits what runs on"
     with scenarios, test_tabs {
   play(() => {
     (planner, ann) = (signed_in("admin"), new_pilot("Ann"))
@@ -170,11 +170,14 @@ test "until the next month is awarded, this month's maximum limits what runs on"
     // With 4 hours, both months would be over.
     maximum = each(60, 4)
     open(planner, april, [:a], maximum: maximum)
-    if each(false, true) { open(planner, may, [:b], maximum: 100) }
+    is_may_open = each(false, true)
+    if is_may_open { open(planner, may, [:b], maximum: 100) }
     rank(ann, ["A"])
     close_bidding(planner)
     expect screen(ann, april).texts(css(".reason"))
-      == if maximum == 60 {
+      == if maximum == 60 and is_may_open {
+        []
+      } else if maximum == 60 {
         ["Would bring your May flying to 80:45, over the maximum of 60:00."]
       } else {
         ["Would bring your April flying to 4:15, over the maximum of 4:00."]

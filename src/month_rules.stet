@@ -40,18 +40,18 @@ pub fn gives_each_trip_once(month: Month) -> Bool {
 // things, so it looks through every other month for itself.
 pub fn has_legal_schedules(id: YearMonth, month: Month, after: State) -> Bool {
   if month.stage is not :awarded(_) { return true }
-  awarded = awarded_months(after)
+  opened = opened_months(after)
   month.schedules().all(schedule => {
-    schedule.trips.all(trip => fits_beside(trip, schedule.pilot, id, awarded))
+    schedule.trips.all(trip => fits_beside(trip, schedule.pilot, id, opened))
   })
 }
 
-// An awarded month as it now stands, with each pilot's trips under their id.
+// A month that has opened, as it now stands, with each pilot's trips under their id.
 pub data Flown { id: YearMonth, limits: Limits, midnight: Moment, trips: Map<Text, List<Trip>> }
 
-pub fn awarded_months(db: State) -> List<Flown> {
-  awarded = db.months.all().to_list().filter(((_, month)) => month.stage is :awarded(_))
-  awarded.map(((id, month)) => Flown {
+pub fn opened_months(db: State) -> List<Flown> {
+  opened = db.months.all().to_list().filter(((_, month)) => month.stage is not :draft)
+  opened.map(((id, month)) => Flown {
     id,
     limits: month.limits,
     midnight: month.base.end_of(id),
@@ -75,18 +75,19 @@ fn trips_by_pilot(month: Month, changes: [Change]) -> Map<Text, List<Trip>> {
   trips
 }
 
-// `awarded` has every awarded month, including the trip's own, in which the pilot now has it.
-pub fn fits_beside(trip: Trip, pilot: Str, id: YearMonth, awarded: [Flown]) -> Bool {
-  own = awarded.first_where(month => month.id == id) else return false
-  has_rest(trip, pilot, own, awarded) and keeps_maximums(trip, pilot, own, awarded)
+// `opened` has every month that has opened, including the trip's own, in which the pilot now has
+// it.
+pub fn fits_beside(trip: Trip, pilot: Str, id: YearMonth, opened: [Flown]) -> Bool {
+  own = opened.first_where(month => month.id == id) else return false
+  has_rest(trip, pilot, own, opened) and keeps_maximums(trip, pilot, own, opened)
 }
 
-fn keeps_maximums(trip: Trip, pilot: Str, own: Flown, awarded: [Flown]) -> Bool {
+fn keeps_maximums(trip: Trip, pilot: Str, own: Flown, opened: [Flown]) -> Bool {
   for step in [0, 1] {
     if own.share_of(trip, step) == 0 { continue }
 
     var minutes = 0, hours = own.limits.max_flying_hours
-    for month in awarded {
+    for month in opened {
       months_on = month.id.months_until(own.id) + step
       if months_on == 0 { hours = month.limits.max_flying_hours }
       trips = month.trips.get(pilot) else continue
@@ -108,8 +109,8 @@ fn Flown.share_of(self, trip: Trip, step: Int) -> Int {
   }
 }
 
-fn has_rest(trip: Trip, pilot: Str, own: Flown, awarded: [Flown]) -> Bool {
-  awarded.all(month => {
+fn has_rest(trip: Trip, pilot: Str, own: Flown, opened: [Flown]) -> Bool {
+  opened.all(month => {
     rest = 1h * max(own.limits.min_rest_hours, month.limits.min_rest_hours)
     trips = month.trips.get(pilot) else return true
     trips.all(other => other == trip or not comes_within(rest, trip, other))

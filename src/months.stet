@@ -6,8 +6,9 @@ import zone
 import server/backend { Now, Staff, Tx, User }
 import ../share/base_time { BaseTime, month_title }
 import ../share/limits { FlyingHours, Limits, RestHours }
-import ../share/trip { Trip, to_be_flown }
+import ../share/trip { Trip, hours_label, to_be_flown }
 import ./access
+import ./account
 import ./announcements { announce }
 import ./base { Base }
 import ./state { Month, Stage, State }
@@ -85,6 +86,7 @@ export mutation set_terms(
   is_news = month.stage is :open and terms != Terms(month)
   month.deadline = read_deadline(id, month.base, terms.deadline, now)
   month.limits = terms.limits()
+  check_maximum(db, id, month)
   db.months.put(id, month)
   if is_news { announce(edit tx, id, :terms_changed) }
   Terms(month)
@@ -106,6 +108,7 @@ export mutation open(
   }
 
   month.stage = :open
+  check_maximum(db, id, month)
   db.months.put(id, month)
   announce(edit tx, id, :opened)
 }
@@ -119,6 +122,22 @@ export mutation delete(
 ) {
   trip_count.check_unchanged(access.draft_month(db, staff, id, now).trips.size)
   db.months.remove(id)
+}
+
+// `month` is about to be saved. Its maximum is only tested as it opens or is lowered, since an
+// earlier release may have let a pilot carry in more, and the deadline can still be moved then.
+// It's inline so that the proofs of secrecy can see what it reads.
+pub inline fn check_maximum(db: State, id: YearMonth, month: Month) {
+  max_hours = month.limits.max_flying_hours
+  was_in_force =
+    db.months.read(id, saved => saved.stage is :open and saved.limits.max_flying_hours <= max_hours)
+  if month.stage is :draft or was_in_force == true { return }
+  if db.most_carried_in(id) is some((pilot, minutes)) and minutes > max_hours * 60 {
+    fail calls.invalid(
+      "{account.name_of(db, pilot)} already carries {hours_label(minutes)} of flying into "
+        + "{month_title(id)}, over the maximum of {max_hours}:00."
+    )
+  }
 }
 
 fn read_deadline(id: YearMonth, home: Base, typed: zone.LocalTime, now: Moment) -> BaseTime {

@@ -81,8 +81,7 @@ export query get(_: Staff, db: State, id: YearMonth) -> Roster? {
   :awarded(schedules) = month.stage else return none
   made = db.changes_of(id)
   in_award = schedules.map(schedule => schedule.pilot)
-  takers = made.filter_map(change => change.to.pilot())
-  lines = Set.of(in_award + takers).keys().map(pilot => Line(db, id, month, pilot))
+  lines = db.pilots_of(id).map(pilot => Line(db, id, month, pilot))
 
   on_list = available(db, id, month)
 

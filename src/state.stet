@@ -147,6 +147,19 @@ pub fn State.trips_of(self, id: YearMonth, pilot: Str) -> List<Trip> {
   @histories.read(id, saved => replay(awarded, saved.changes, pilot)) else awarded
 }
 
+// Those who were in this month's award or have been given a trip in it, even if they've since left.
+pub fn State.pilots_of(self, id: YearMonth) -> List<Text> {
+  claim every pilot: Text { result.has(pilot) or @flown_by(id, pilot).is_empty() }
+
+  in_award = @months.read(id, month => month.schedules().map(schedule => schedule.pilot)) else []
+  takers = @changes_of(id).filter_map(change => change.to.pilot())
+  prove every pilot: Text {
+    every _ in @flown_by(id, pilot) { in_award.has(pilot) or takers.has(pilot) }
+  }
+
+  Set.of(in_award + takers).keys()
+}
+
 fn State.bookings_of(self, id: YearMonth, pilot: Str) -> List<Booking> {
   claim every booking: Booking { result.has(booking) == @has_booking(id, booking, pilot) }
 
@@ -198,11 +211,19 @@ fn State.flying_from_before(self, id: YearMonth, pilot: Str) -> Int? {
   })
 }
 
-// This is none until the next month has been awarded.
+// The pilot who carries the most flying into this month, and how much.
+pub fn State.most_carried_in(self, id: YearMonth) -> (Text, Int)? {
+  claim every pilot: Text { @carried_into(id, pilot) <= (result?.1 else 0) }
+
+  pilots = @pilots_of(try id.plus_months(-1))
+  pilots.map(pilot => (pilot, @flying_from_before(id, pilot) else 0)).max_by(it => it.1)
+}
+
+// This is none until the next month has opened.
 fn State.load_of_next(self, id: YearMonth, pilot: Str) -> Load? {
   next = try id.plus_months(1)
   try @months.read(next, month => {
-    if month.stage is not :awarded(_) { return none }
+    if month.stage is :draft { return none }
     midnight = month.base.end_of(next)
     minutes = @trips_of(next, pilot).sum(trip => trip.flying_before(midnight))
     some(Load { minutes, max_hours: month.limits.max_flying_hours })

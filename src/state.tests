@@ -201,11 +201,23 @@ test "a schedule has to fit each calendar month that it adds flying to" {
   expect try_award([("ann", [a_bit_more])], before_may) == "saved"
   expect try_award([("ann", [too_much])], before_may) == rule
 
-  // Until May is awarded, April's maximum stands in for it.
+  // Until May opens, April's maximum stands in for it.
   fits = sample_trip("J9", "04-30 12:00", "05-02 12:00", flying: "40")
   runs_over = Trip { ..fits, code: "K1", flying_minutes: 2_402 }
   expect try_award([("ann", [fits])], with_posted([fits])) == "saved"
   expect try_award([("ann", [runs_over])], with_posted([runs_over])) == rule
+
+  // From then its own applies, whether that's lower or higher.
+  (stage, hours, trip, answer) = each(
+    (Stage.draft, 29, fits, "saved"),
+    (Stage.open, 29, fits, rule),
+    (Stage.draft, 31, runs_over, rule),
+    (Stage.open, 31, runs_over, "saved"),
+  )
+  var db = with_posted([trip])
+  limits = Limits { min_rest_hours: 12, max_flying_hours: hours }
+  db.months.put(fixtures.may, Month { ..draft(), limits, stage })
+  expect try_award([("ann", [trip])], db) == answer
 }
 
 // Adds the trip's month, as one that gave it to Ann.

@@ -12,6 +12,7 @@ import ./closing
 import ./cover { Move }
 import ./fixtures { april, denver, details, local, may }
 import ./history { History, Place }
+import ./months
 import ./roles { Role }
 import ./schedules
 import ./state { Bid, Month, Outcome, Schedule, State }
@@ -70,6 +71,34 @@ test "an earlier release's awards stay as they are, and don't stop the next" {
   expect schedules.mine(ann, db, april)?.decisions == in_april
   expect schedules.mine(ann, db, may)?.decisions == in_may
   expect schedules.my_carryover(ann, db, may).month_total([b]) == 165 * 60 + 45
+}
+
+test "an open month that a pilot already carries too much into can be changed and awarded" {
+  long = posted("L", "04-30 12:00", "05-05 12:00", "30:00")
+  wish = posted("N", "05-10 06:00", "05-10 18:00", "1:00")
+  var before = State { seniority: ["ann"] }
+  save_award(edit before, april, [Decision { trip: long, verdict: :granted }], 12)
+  open(edit before, may, [wish])
+  _ = before.months.update(may, month => { month.limits.max_flying_hours = 20 })
+
+  // Ann carries in 27:00. Only a lower maximum would make that worse.
+  var month = before.months.get(may) else panic("it's there")
+  month.limits.max_flying_hours = 19
+  expect months.check_maximum(before, may, month) fails e and e.message.contains("27:00")
+  hours = each(20, 21)
+  month.limits.max_flying_hours = hours
+  month.deadline = denver.time_at(local("03-25 17:00"))
+  months.check_maximum(before, may, month)
+
+  var db = copy before, tx = saved_state.fake_tx("pat", month.deadline.at, Role.planner.rank())
+  db.months.put(may, month)
+  saved_state.run_rules(before, db, edit tx)
+  before = copy db
+  closing.close_when_due(edit db, edit tx, may)
+  saved_state.run_rules(before, db, edit tx)
+  expect tx.broken_rule is none and db.trips_of(may, "ann").is_empty()
+  expect schedules.mine(backend.fake_user("ann"), db, may)?.decisions
+    == [Decision { trip: wish, verdict: :too_much_flying(:own, 28 * 60, hours) }]
 }
 
 test "an award that breaks today's limits doesn't stop a change" {
