@@ -1,13 +1,15 @@
 import tasks
 import test_tabs { css }
-import server/scenarios { becomes_true, checkpoint, wait }
+import server/scenarios { anonymous, becomes_true, checkpoint, wait }
 import ../share/trip { hours_label }
+import ./account { mailed_code }
 import ./cover
 import ./cover_fixtures { Airline, Person, as_awarded, award_april, hire, mail_counts }
 import ./fixtures { april, close_bidding, details, may, timing }
 import ./history { Place }
 import ./main { play }
-import ./people { invited }
+import ./people { id_of, invited }
+import ./reset
 import ./schedules
 import ./seniority
 
@@ -28,6 +30,17 @@ fn Proposal.in_words(self) -> Text {
   })
 
   "{pairs.join(", ")}, uncovered [{@uncovered.join(" ")}]"
+}
+
+// Invites a pilot, and returns their id and the code with which they could accept.
+fn Airline.invite(self, name: Str) -> (Text, Text) {
+  since = checkpoint()
+  @planner.send(Server.people.invite(name, "{name}@example.com", :pilot))
+  (id_of(@planner, name), mailed_code(name, since))
+}
+
+fn accept_invitation(code: Str) {
+  anonymous().send(Server.reset.set_password(code, "a-password"))
 }
 
 const refusal = "The proposal has changed, so none of it was saved."
@@ -68,6 +81,23 @@ test "a pilot who joined after the award is proposed too, and sees the trip" wit
     (airline, dee) = (award_april(), hire("Dee"))
     expect airline.accept(airline.propose()) == "saved"
     expect dee.client.send(Server.schedules.my_trips(april)).trips.map(trip => trip.code) == ["B"]
+  })
+}
+
+test "someone who is only invited is skipped until they accept" with scenarios {
+  play(() => {
+    airline = award_april()
+    (_, code) = airline.invite("Di")
+    proposal = airline.propose()
+    expect proposal.in_words() == "B Cy, C Bob, E Cy, uncovered []"
+    if each(false, true) {
+      accept_invitation(code)
+      expect airline.accept(proposal) == refusal
+      expect airline.propose().in_words() == "B Di, C Cy, E Bob, uncovered []"
+    } else {
+      expect airline.accept(proposal) == "saved"
+      expect airline.summary() == "Ann [A] 15:00, Bob [C D] 20:00, Cy [B E] 11:00, uncovered []"
+    }
   })
 }
 
@@ -225,6 +255,35 @@ test "a planner leaves a pilot out, reads the proposal and accepts it" with scen
     tab.click("Accept")
     expect airline.summary() == "Ann [A] 15:00, Bob [D] 5:00, Cy [B C E] 26:00, uncovered []"
     expect tab.count(css("dialog")) == 0 and tab.is_disabled("Fill the gaps")
+  })
+}
+
+test "the planner is told who is only invited, and may still assign them by hand"
+    with scenarios, test_tabs {
+  play(() => {
+    airline = award_april()
+    (_, code) = airline.invite("Di")
+    tab = airline.planner.open_tab("/planning/2027-04")
+    tab.click("Fill the gaps")
+    expect tab.texts(css(".skipped")) == ["Skipped until they accept their invitation: Di."]
+    tab.click("Drop it")
+    expect tab.count(css(".only-invited")) == 0
+
+    tab.click("Assign B")
+    tab.type("Give it to", "Di (only invited), with 0:00")
+    tab.click(css("dialog .primary"))
+    expect tab.texts(css(".only-invited"))
+      == ["Di is only invited and can't sign in yet, but has B."]
+
+    accept_invitation(code)
+    expect becomes_true(5s, () => tab.count(css(".only-invited")) == 0)
+    wait(1s)  // The page ignores a click on a button that has just moved.
+    tab.click("Assign C")
+    expect tab.texts(css("optgroup option"))
+      == ["Ann, with 15:00", "Bob, with 5:00", "Cy, with 0:00", "Di, with 6:00"]
+    tab.click("Close")
+    tab.click("Fill the gaps")
+    expect tab.count(css(".proposed td")) == 6 and tab.count(css(".skipped")) == 0
   })
 }
 
