@@ -52,6 +52,11 @@ export mutation accept(
       }
   }
 
+  // Nobody gets a trip by it while they're only invited, and so couldn't sign in to see it.
+  claim if succeeds {
+    every shown in seen.value.assignments { (old tx.members).get(shown.pilot)?.invited != true }
+  }
+
   month = access.month_to_cover(db, staff, id)
   proposal = Proposal(db, id, month, left_out, tx.now)
   seen.check_unchanged(proposal, "The proposal has changed, so none of it was saved.")
