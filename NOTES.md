@@ -122,8 +122,11 @@ After the award:
   carried in and what's been proposed. A tie goes to the most junior on today's list.
 - Fill skips the pilots whom the planner leaves out, for that proposal only. It never gives a pilot a
   trip that was ever taken or moved off them, though a planner may by hand.
+- Fill also skips anyone who hasn't accepted their invitation, and the proposal names them. A planner
+  may assign them by hand. Until they accept, they're marked as only invited in a trip's choice of
+  pilots, and the roster warns while they have a trip. That trip counts as covered.
 - Accepting saves all of a proposal or none. It's refused if anything that was shown would now be
-  different, even a report time, a total or what stays uncovered.
+  different, even a report time, a total, who is skipped or what stays uncovered.
 - The roster, who has room, the list of months, calendars, totals, downloads, previews and later
   awards all go by the trips as they now stand. A pilot who joined later is on the roster while they
   have a trip in it.

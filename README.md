@@ -66,8 +66,8 @@ Of what pilots and planners do and are sent:
 - Every minute of a trip's flying counts in exactly one month. The later month's part is its share of the trip's time, rounded down (share/trip.stet).
 - A planner's move changes just that trip, and is only saved if the trip is still where they saw it.
 - A retiming adds one entry to the history, and is only saved if the trip is still where the planner saw it. That it saves the figures that they typed, and is refused if those that they saw are out of date, is only tested.
-- Accepting a fill saves just the assignments that it showed, each of an uncovered trip.
-- Fill's rules never propose a pilot who was left out, a pilot whom the trip was taken off, or a trip whose report time has come. For each trip they pick the pilot with room who has the least flying, and the last on the list in a tie. That Fill takes the trips in order, and gives those rules the right pilots, totals, history and time, is only tested.
+- Accepting a fill saves just the assignments that it showed, each of an uncovered trip, and none to a pilot who hasn't accepted their invitation.
+- Fill's rules never propose a pilot who was left out or is only invited, a pilot whom the trip was taken off, or a trip whose report time has come. For each trip they pick the pilot with room who has the least flying, and the last on the list in a tie. That Fill takes the trips in order, and gives those rules the right pilots, totals, history and time, is only tested.
 
 That bids stay secret (src/privacy.stet):
 
@@ -83,7 +83,7 @@ Where the proofs stop:
 - They take a trip's times as they were saved. Reading those from what the planner typed, in the base's time zone, is only tested, and so is finding the midnight that ends a month there.
 - After the award, they say that a change which is saved fits. That one which fits is accepted, and that its refusal would have the right figures, is only tested.
 - Which reason a pilot is given when several are true is only tested, except that a senior's getting the trip comes last.
-- The proofs of secrecy cover the calls that src/privacy.stet lists. They don't cover invitations, the list of people, signing in, mail, how long a reply takes, or a call that's added later.
+- The proofs of secrecy cover the calls that src/privacy.stet lists, and for a proposal, the function that its query hands the saved data to. They don't cover invitations, the list of people, signing in, mail, how long a reply takes, or a call that's added later.
 - Closing is meant to give something away. A schedule shows the planner which wishes were granted, and a refusal may tell a junior that some senior got a trip. Whoever runs the server can read its files.
 - They trust Stet's libraries, such as the store, and that sign-in found the right person. They don't rule out a panic, or running out of memory.
 
@@ -109,7 +109,7 @@ A new release checks the saved trips, bids and seniority list, and that each his
 - Who may call what, that pilots can't see a draft, and that the seniority list has just the pilots who aren't disabled.
 - That the closing job runs at the deadline, and what happens with races, crashes, lost replies and stale screens.
 - The roster, the planner's list of uncovered trips, and who has room for them, which are compared with the plain model as pilots come and go.
-- Time zones, the import, the mail, the downloads, and all that the page shows. That includes a pilot's total for a month, their calendar file, which trips are marked as assigned, the wording of a reason, and that it can be read whole on screens from 320 to 1,280 pixels wide.
+- Time zones, the import, the mail, the downloads, and all that the page shows. That includes a pilot's total for a month, their calendar file, which trips are marked as assigned, which pilots as only invited, the wording of a reason, and that it can be read whole on screens from 320 to 1,280 pixels wide.
 
 ## The page's parts
 

@@ -229,7 +229,7 @@ fn try_planners_changes(planner: TestClient, codes: [Str]) {
     }
 
     _ = planner.post_call(Server.cover.move(id, codes[0], Seen.of(Place.uncovered), :canceled))
-    nothing = fill.Proposal { assignments: [], totals: [], uncovered: [] }
+    nothing = fill.Proposal { assignments: [], totals: [], uncovered: [], skipped: [] }
     _ = planner.post_call(Server.fill.accept(id, [], Seen.of(nothing)))
     _ = planner.post_call(Server.months.set_terms(id, Edit.of(terms(), terms("03-02 12:00"))))
     _ = planner.post_call(Server.months.delete(id, Seen.of(posted.size)))

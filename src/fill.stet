@@ -2,7 +2,8 @@
 import calls { Seen }
 import fields
 import time { YearMonth }
-import server/backend { Now, Staff, Tx }
+import server/backend { Now, Request, Staff, Tx }
+import server/members { Members }
 import ../share/base_time { BaseTime }
 import ../share/limits { Limits }
 import ../share/trip { Trip }
@@ -10,7 +11,7 @@ import ./access
 import ./cover { Move }
 import ./history { Change, Place }
 import ./roster { Line }
-import ./state { Month, State }
+import ./state { Month, State, database }
 
 pub data Assignment { code: Text, report: BaseTime, pilot: Text }
 
@@ -18,18 +19,37 @@ pub data Assignment { code: Text, report: BaseTime, pilot: Text }
 pub data Total { key id: Text, name: Text, minutes: Int }
 pub Total is fields.Fields
 
-// `totals` has everyone on the seniority list, and `uncovered` has the other trips' codes.
-pub data Proposal { assignments: List<Assignment>, totals: List<Total>, uncovered: List<Text> }
+// `totals` has everyone on the seniority list, `uncovered` has the other trips' codes, and
+// `skipped` has the names of the pilots who are only invited.
+pub data Proposal {
+  assignments: List<Assignment>,
+  totals: List<Total>,
+  uncovered: List<Text>,
+  skipped: List<Text>,
+}
 
-// `left_out` has the ids of pilots who are to get nothing.
+// `left_out` has the ids of pilots who are to get nothing. A query that takes the saved data can't
+// read the accounts, so this takes the request.
 export query propose(
   staff: Staff,
+  request: Request,
   now: Now,
-  db: State,
   id: YearMonth,
   left_out: List<Text>,
 ) -> Proposal {
-  Proposal(db, id, access.month_to_cover(db, staff, id), left_out, now)
+  accounts = database.members()
+  database.read(request, db => proposal_for(staff, now, db, accounts, id, left_out))
+}
+
+pub fn proposal_for(
+  staff: Staff,
+  now: Now,
+  db: State,
+  accounts: Members,
+  id: YearMonth,
+  left_out: [Text],
+) -> Proposal {
+  Proposal(db, accounts, id, access.month_to_cover(db, staff, id), left_out, now)
 }
 
 export mutation accept(
@@ -58,7 +78,7 @@ export mutation accept(
   }
 
   month = access.month_to_cover(db, staff, id)
-  proposal = Proposal(db, id, month, left_out, tx.now)
+  proposal = Proposal(db, tx.members, id, month, left_out, tx.now)
   seen.check_unchanged(proposal, "The proposal has changed, so none of it was saved.")
   cover.save(edit db, edit tx, id, month, proposal.moves())
 }
@@ -68,8 +88,18 @@ fn Proposal.moves(self) -> List<Move> {
   @assignments.map(it => Move { code: it.code, from, to: :with_pilot(it.pilot) })
 }
 
-fn Proposal.new(db: State, id: YearMonth, month: Month, left_out: [Text], now: Moment) -> Proposal {
-  share_out(month, db.changes_of(id), roster.available(db, id, month), left_out, now)
+fn Proposal.new(
+  db: State,
+  accounts: Members,
+  id: YearMonth,
+  month: Month,
+  left_out: [Text],
+  now: Moment,
+) -> Proposal {
+  claim every proposed in result.assignments { accounts.get(proposed.pilot)?.invited != true }
+
+  invited = db.seniority.filter(pilot => accounts.get(pilot)?.invited == true)
+  share_out(month, db.changes_of(id), roster.available(db, id, month), left_out, invited, now)
 }
 
 // `lines` has the most senior first.
@@ -78,13 +108,17 @@ fn share_out(
   changes: [Change],
   take lines: List<Line>,
   left_out: [Text],
+  invited: [Text],
   now: Moment,
 ) -> Proposal {
   claim every proposed in result.assignments { is_fair(proposed, month, changes, left_out, now) }
+  claim every proposed in result.assignments {
+    not invited.has(proposed.pilot) and any line in old lines { line.id == proposed.pilot }
+  }
 
   var assignments = List<Assignment>(), uncovered = List<Text>()
   for trip in month.uncovered(changes).sorted_by(it => (it.report.at, it.code[..])) {
-    barred = left_out + former_pilots(trip.code, changes)
+    barred = left_out + invited + former_pilots(trip.code, changes)
     if now < trip.report.at and least_busy(lines, barred, trip, month.limits) is some(index) {
       lines[index].trips.push(trip)
       assignments.push(Assignment { code: trip.code, report: trip.report, pilot: lines[index].id })
@@ -94,7 +128,8 @@ fn share_out(
   }
 
   totals = lines.map(line => Total { id: line.id, name: line.name, minutes: line.minutes() })
-  Proposal { assignments, totals, uncovered }
+  skipped = lines.filter(line => invited.has(line.id)).map(line => line.name)
+  Proposal { assignments, totals, uncovered, skipped }
 }
 
 // Those whom the trip was ever taken or moved off.

@@ -3,6 +3,7 @@
 import calls { Edit, Seen }
 import time { YearMonth }
 import server/backend { Now, Staff, Tx, User }
+import server/members { Members }
 import ../share/fitting { granted }
 import ../share/ordering { RankChange }
 import ../share/trip { Timing, Trip, TripDetails }
@@ -61,7 +62,7 @@ inline fn replies_alike<T, E>(a: State, b: State, ask: fn(State) -> T fails E) -
   proof_only(identical(first, second))
 }
 
-// Every query that takes the saved data.
+// Every query that reads the saved data, apart from the list of people.
 pub type UsersQuery =
   | me
   | my_bid
@@ -111,6 +112,7 @@ pub fn planners_queries_hide_bids(
   b: State,
   staff: Staff,
   now: Now,
+  accounts: Members,
   query: PlannersQuery,
   id: YearMonth,
 ) -> Holds fails nothing {
@@ -122,7 +124,8 @@ pub fn planners_queries_hide_bids(
     :roster => replies_alike(a, b, db => roster.get(staff, db, id))
     :changes => replies_alike(a, b, db => roster.changes(staff, db, id))
     :choices(code) => replies_alike(a, b, db => cover.choices(staff, now, db, id, code))
-    :proposal(left_out) => replies_alike(a, b, db => fill.propose(staff, now, db, id, left_out))
+    :proposal(left_out) =>
+      replies_alike(a, b, db => fill.proposal_for(staff, now, db, accounts, id, left_out))
   }
 }
 

@@ -10,8 +10,9 @@ import ../../src/months { Posting }
 import ../../src/roster { Line }
 import ./trip_forms { RetimeDialog }
 
-// `holder` is the trip's pilot, as the roster shows it.
-pub view ChangeDialog(month: Posting, trip: Trip, holder: Line?, on.close) {
+// `holder` is the trip's pilot, as the roster shows it. `invited` has the ids of those who haven't
+// accepted their invitation.
+pub view ChangeDialog(month: Posting, trip: Trip, holder: Line?, invited: [Text], on.close) {
   live place = if holder is some(line) { Place.with_pilot(line.id) } else { Place.uncovered }
   live decision = calls.deciding_on(@place)
   live choices = Server.cover.choices(month.id, trip.code)
@@ -62,7 +63,11 @@ pub view ChangeDialog(month: Posting, trip: Trip, holder: Line?, on.close) {
         <button type="button" on.click={@is_retiming = true}>"Retime"</button>
       </div>
       match @choices {
-        some(:open(_)) => <PilotChoice pilots={@others} chosen_id={edit @chosen_id}/>
+        some(:open(_)) => <PilotChoice
+          pilots={@others}
+          invited={invited}
+          chosen_id={edit @chosen_id}
+        />
         some(:locked(why)) => <p class="alert">{why}</p>
         none => <p class="muted">"Finding who has room…"</p>
       }
@@ -101,22 +106,31 @@ fn confirm_canceling(trip: Trip) -> Bool {
 }
 
 // A pilot with no room can be picked too, to see why.
-view PilotChoice(pilots: [Candidate], edit chosen_id: Text) {
+view PilotChoice(pilots: [Candidate], invited: [Text], edit chosen_id: Text) {
   <label>
     "Give it to"
     <select value={edit @chosen_id}>
       <option value="">"Choose a pilot"</option>
-      <PilotGroup label="Has room" pilots={pilots.filter(pilot => pilot.obstacle is none)}/>
-      <PilotGroup label="Has no room" pilots={pilots.filter(pilot => pilot.obstacle is not none)}/>
+      <PilotGroup
+        label="Has room"
+        pilots={pilots.filter(pilot => pilot.obstacle is none)}
+        invited={invited}
+      />
+      <PilotGroup
+        label="Has no room"
+        pilots={pilots.filter(pilot => pilot.obstacle is not none)}
+        invited={invited}
+      />
     </select>
   </label>
 }
 
-view PilotGroup(label: Str, pilots: [Candidate]) {
+view PilotGroup(label: Str, pilots: [Candidate], invited: [Text]) {
   if pilots.is_empty() { return }
   <optgroup label={label}>
     for pilot in pilots {
-      <option value={pilot.id}>"{pilot.name}, with {hours_label(pilot.minutes)}"</option>
+      mark = if invited.has(pilot.id) { " (only invited)" } else { "" }
+      <option value={pilot.id}>"{pilot.name}{mark}, with {hours_label(pilot.minutes)}"</option>
     }
   </optgroup>
 }

@@ -92,6 +92,11 @@ view Review(month: YearMonth, left_out: List<Text>, proposal: Proposal, on.close
         "Would stay uncovered: {proposal.uncovered.join(", ")}."
       }
     </p>
+    if not proposal.skipped.is_empty() {
+      <p class="alert skipped">
+        "Skipped until they accept their invitation: {proposal.skipped.join(", ")}."
+      </p>
+    }
     <AssignmentTable proposal={proposal}/>
     <TotalTable totals={proposal.totals}/>
     <footer>

@@ -8,6 +8,7 @@ import widgets/dialog
 import ../../share/trip { Trip, hours_label, to_be_flown, total_flying }
 import ../../src/bids { Turnout }
 import ../../src/months { Posting }
+import ../../src/people
 import ../../src/roster
 import ../../src/trips
 import ./downloads { SheetButton }
@@ -25,6 +26,8 @@ view PlanningScreen(id: YearMonth) at "/planning/{id}" in Shell {
   live turnout = await Server.bids.turnout(id)
   live results = await Server.roster.get(id)
   live changes = await Server.roster.changes(id)
+  live everyone = await Server.people.list()
+  live invited = @everyone.filter(person => person.is_invited).map(person => person.id)
 
   <MonthHeader month={@month}>
     if @month.status is :draft { <DeleteButton month={@month}/> }
@@ -38,7 +41,7 @@ view PlanningScreen(id: YearMonth) at "/planning/{id}" in Shell {
     }
   </MonthHeader>
   if @results is some(results) {
-    <Results month={@month} roster={results} changes={@changes}/>
+    <Results month={@month} roster={results} changes={@changes} invited={@invited}/>
   } else {
     <Figures month={@month} turnout={@turnout}/>
     <PostedTrips month={@month}/>

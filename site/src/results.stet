@@ -12,7 +12,8 @@ import ./roster_tables { CoveredTable, HistoryTable, UncoveredTable }
 
 type Tab = uncovered | covered | history
 
-pub view Results(month: Posting, roster: Roster, changes: [Entry]) {
+// `invited` has the ids of those who haven't accepted their invitation.
+pub view Results(month: Posting, roster: Roster, changes: [Entry], invited: [Text]) {
   live covered = roster.lines.flat_map(line => line.trips)
   live left = roster.uncovered.map(it => it.trip)
   var tab = Tab.uncovered
@@ -27,6 +28,11 @@ pub view Results(month: Posting, roster: Roster, changes: [Entry]) {
   for line in roster.lines if line.has_left {
     <p class="alert warning">
       "{line.name} is no longer on the seniority list, but still has {locale.list(line.trips.map(trip => trip.code))}."
+    </p>
+  }
+  for line in roster.lines if invited.has(line.id) and not line.trips.is_empty() {
+    <p class="alert warning only-invited">
+      "{line.name} is only invited and can't sign in yet, but has {locale.list(line.trips.map(trip => trip.code))}."
     </p>
   }
   <h2>"Roster"</h2>
@@ -86,6 +92,7 @@ pub view Results(month: Posting, roster: Roster, changes: [Entry]) {
       month={month}
       trip={picked}
       holder={copy roster.lines.first_where(line => line.trips.has(picked))}
+      invited={invited}
       on.close={@picked_code = none}
     />
   }
