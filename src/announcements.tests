@@ -1,8 +1,10 @@
 import calls { Edit }
-import server/scenarios { Checkpoint, checkpoint, last_as_reply, set_peer, start, wait }
+import server/scenarios {
+  Checkpoint, checkpoint, day, last_as_reply, mail_relay_address, set_peer, start, wait,
+}
 import ./cover_fixtures { award_april, mail_counts }
-import ./fixtures { april, open_april, terms }
-import ./main { play }
+import ./fixtures { april, close_bidding, may, open_april, terms }
+import ./main { good_settings, play }
 import ./months
 import ./people { new_pilot }
 
@@ -46,7 +48,7 @@ test "mail waits through a start with no SITE_URL, and then goes out once" with 
     wait(10s)
 
     set_peer("smtp", :ok)
-    start(["SITE_URL=https://app.example"])
+    start(good_settings())
     expect mail_counts(since) == [2, 0, 0]
     expect since.outgoing_calls("MAIL")
       .all(sent => sent.body.contains("https://app.example/months/2027-04"))
@@ -55,5 +57,56 @@ test "mail waits through a start with no SITE_URL, and then goes out once" with 
     start([])
     wait(15m)
     expect mail_counts(since) == [2, 0, 0]
+  })
+}
+
+// The server can't tell that the last two are wrong until it tries them.
+type Mistake = blank(Setting) | nonsense(Setting) | no_relay_there | relay_refuses_us
+
+table Setting | variable: Str {
+  relay       | "SMTP"
+  sender      | "MAIL_FROM"
+  site        | "SITE_URL"
+}
+
+fn Mistake.setting(self) -> Text {
+  match self {
+    :blank(setting) => "{setting.variable}="
+    :nonsense(setting) => "{setting.variable}=what is this?"
+    :no_relay_there | :relay_refuses_us => {
+      address = mail_relay_address("wrong")
+      set_peer("wrong", if self is :no_relay_there { :down } else { :status(550) })
+      "SMTP={address}"
+    }
+  }
+}
+
+test "no wrong setting loses any kind of mail, however long it stays wrong" with scenarios {
+  set_time_limit(3m)
+  play(() => {
+    (airline, since) = (award_april(), checkpoint())
+    mistake: Mistake = each(
+      :blank(each(Setting.all)),
+      :nonsense(each(Setting.all)),
+      :no_relay_there,
+      :relay_refuses_us,
+    )
+    start([mistake.setting()])
+    airline.open_may()
+    _ = airline.planner.send(Server.months.set_terms(may, Edit.of(terms(), terms("03-02 12:00"))))
+    close_bidding(airline.planner, may)
+    expect airline.move("A", airline.ann.place(), :uncovered) == "saved"
+    wait(each(5m, day * 40), jumps: 10)
+
+    start(good_settings())
+    wait(15m)
+    sent = since.outgoing_calls("MAIL Ann@example.com").filter(it => it.peer == "smtp")
+    expect sent.map(it => it.header("subject")).sorted() == [
+      "Bidding is open for May 2027",
+      "The deadline or the limits for May 2027 have changed",
+      "The schedules for May 2027 are ready",
+      "Your schedule for April 2027 has changed",
+    ]
+    expect sent.all(it => it.body.contains("https://app.example/months/2027-0"))
   })
 }

@@ -1,15 +1,18 @@
 // Scenes run the real main on a simulated network, disk and clock.
 import server/scenarios
 
-// Starts the server and runs a scene.
-pub fn play(scene: fn()) {
-  settings: [Str] = [
+pub fn good_settings() -> List<Text> {
+  [
     "ADMIN_EMAIL=admin@example.com",
     "ADMIN_PASSWORD=a-password",
     "SMTP={scenarios.mail_relay_address("smtp")}",
     "MAIL_FROM=app@example.com",
     "SITE_URL=https://app.example",
   ]
+}
 
-  scenarios.run(main, settings: settings, scene)
+// Starts the server and runs a scene.
+pub fn play(scene: fn()) {
+  settings = good_settings()
+  scenarios.run(main, settings: settings.map(setting => setting[..]), scene)
 }
