@@ -49,6 +49,10 @@ Schedules, even when two planners act at once or another month is closing:
   one that itself fits.
 - Nobody is on the seniority list twice.
 
+Mail:
+
+- A wrong setting can delay the mail about my schedule, but never throws it away.
+
 ## Other rules that a user would notice
 
 - Every time is the local time at base. Rest is the time that really passes from one trip's release
@@ -91,6 +95,8 @@ Schedules, even when two planners act at once or another month is closing:
   counts toward the month's 1,000.
 - Pilots are mailed when bidding opens, when its deadline or limits change, and at the award, and
   planners at the award. Nobody is mailed when a trip is added or withdrawn.
+- Mail about bidding and schedules that has had to wait is still sent, in no set order, even if its
+  news is out of date by then. Someone who has been disabled meanwhile doesn't get it.
 - A month has up to 1,000 trips, and a trip lasts up to 14 days. An import with one mistake adds none.
 - An imported report or release needs its hours and minutes. A date by itself is a mistake.
 - When the clocks change, a time that they repeat means the first, and one that they skip moves on.

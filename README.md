@@ -8,6 +8,13 @@ The maximum limits a pilot's flying in a calendar month. **For a trip that runs 
 
 NOTES.md has the rules in full.
 
+## Limits that remain
+
+- **A trip's flying is what the planner enters.** The app can't know what was really flown, so once a pilot's trip has reported, it can only be retimed. If it was cut short, retime it to what was flown and add a trip for the rest. If it hasn't really begun, retime it to report later, and it can be moved again.
+- **A delay that breaks a limit can't be recorded until the clash is removed,** as by taking the pilot's next trip off them. Until then the roster has the old figures. If the trips that clash have all really been flown, the true figures can't be entered.
+- **Mail about bidding and schedules can wait for any length of time.** While a mail setting is missing or malformed, it's held, and the log says so at the start. If the relay is down or refuses it, as for a wrong login or sender, it's tried again at least every ten minutes, and the log has the failures. A start with good settings sends it at once. Mail to an address that doesn't exist is tried until that person is disabled or their invitation is withdrawn. Invitations and password resets are still given up, after three days of failing or once the relay refuses them.
+- **The server can't tell that a setting is wrong if the relay takes the mail.** So a SITE_URL for the wrong site sends links that lead there, and `SMTP=log` prints the mail for good.
+
 ## Starting it
 
     stet build
@@ -107,6 +114,7 @@ A new release checks the saved trips, bids and seniority list, and that each his
 - That the list of people, invitations and sign-in give no bid away. The tests play a scene twice with different bids, and compare what the others are sent by every route, including a planner's edits and imports. Mail is only compared with its expected wording.
 - That a pilot sees only the changes to their own schedule, with no other pilot's name, and gets one mail for each change or fill.
 - Who may call what, that pilots can't see a draft, and that the seniority list has just the pilots who aren't disabled.
+- That mail outlasts a missing or wrong setting.
 - That the closing job runs at the deadline, and what happens with races, crashes, lost replies and stale screens.
 - The roster, the planner's list of uncovered trips, and who has room for them, which are compared with the plain model as pilots come and go.
 - Time zones, the import, the mail, the downloads, and all that the page shows. That includes a pilot's total for a month, their calendar file, which trips are marked as assigned, which pilots as only invited, the wording of a reason, and that it can be read whole on screens from 320 to 1,280 pixels wide.
@@ -123,4 +131,4 @@ For a hosting service, run `stet release --verify --target x86_64-linux-gnu` and
 - STET_BEHIND_PROXY=https says that a proxy in front of it handles TLS. With no proxy, as on a local network, set it to `none`. Passwords and cookies then travel unencrypted.
 - DATA is the folder that it saves in, which has to be on a disk that lasts. After the first start, set DATA_THERE=1, so that it won't start empty if that disk is missing. Back it up with `out/backup --from FOLDER --to NEW_FOLDER`, and never with cp.
 - ADMIN_EMAIL and ADMIN_PASSWORD add an admin. Use an address that's yours, since its mail can reset the password. If no admin can sign in, a new address adds another.
-- SMTP is the mail relay's HOST:PORT, and SMTP_LOGIN is user:password@HOST if it needs a login. MAIL_FROM is the sender's address, and SITE_URL is where a mail's links lead.
+- SMTP is the mail relay's HOST:PORT, and SMTP_LOGIN is user:password@HOST if it needs a login. MAIL_FROM is the sender's address, and SITE_URL is where a mail's links lead. Without them the server still runs, but holds its mail, and nobody can be invited or reset a password.

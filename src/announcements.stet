@@ -2,13 +2,15 @@
 // changes their schedule. A mail only has a link, so that nothing about a bid leaves the app.
 import error
 import json { Json }
+import logging
 import smtp
 import time { YearMonth }
 import server/jobs
 import server/mail
+import server/rules
 import server/saved_state { Tx }
 import ../share/base_time { month_title }
-import ./mail_settings
+import ./mail_settings { Mailer }
 import ./roles { Role }
 import ./state { Month, database }
 
@@ -45,13 +47,31 @@ pub fn announce_change(edit tx: Tx, month: YearMonth, pilots: [Text]) {
   }
 }
 
+// Settings only change at a start, so with bad ones the queue isn't run, and its mail stays saved.
 pub fn send_until_stopped() {
-  Outbox {}.run_calls(database, :one_peer, job => send(job.value))
+  (mailer, site_url) = (mail_settings.mailer(), mail_settings.site_url()) catch e {
+    logging.warn(
+      "mail about bidding and schedules is being held until a start with good settings: {e}"
+    )
+    return
+  }
+
+  // This start may have put a setting right, so mail that has failed doesn't wait for its next try.
+  _ = database.change(rules.no_caller(), (_, tx) => Outbox {}.retry_all_now(edit tx)) catch e {
+    logging.warn("mail that has failed will wait for its next try: {e}")
+  }
+
+  // A wrong relay, login or sender looks just like an outage or a refusal, so no mail is given up.
+  options = jobs.Options { give_up: :not_ever }
+  Outbox {}.run_calls(
+    database,
+    :one_peer,
+    job => send(mailer, site_url, job.value),
+    options: options,
+  )
 }
 
-fn send(announcement: Announcement) {
-  // A server that has no mail settings still takes bids, and has logged that it can't send.
-  (mailer, site_url) = (mail_settings.mailer(), mail_settings.site_url()) catch _ { return }
+fn send(mailer: Mailer, site_url: Href, announcement: Announcement) {
   member = database.members().get(announcement.member_id) else return
   if member.disabled { return }
 

@@ -99,7 +99,7 @@ test "no wrong setting loses any kind of mail, however long it stays wrong" with
     wait(each(5m, day * 40), jumps: 10)
 
     start(good_settings())
-    wait(15m)
+    wait(10s)
     sent = since.outgoing_calls("MAIL Ann@example.com").filter(it => it.peer == "smtp")
     expect sent.map(it => it.header("subject")).sorted() == [
       "Bidding is open for May 2027",
