@@ -1,5 +1,5 @@
 #!/usr/bin/env python3
-"""Runs the largest month through the built server, and checks its award, retimings and fill."""
+"""Runs the largest month through the built server, and checks its award, its changes and its overrun."""
 import json
 import os
 import random
@@ -164,6 +164,27 @@ def cover_month(planner, trips, lines):
     assert len(call(planner, "roster/changes", id=MONTH)) == retimings + moves
 
 
+def open_next_month(planner, trips):
+    """August opens with room for the most that anyone carries in, and can't go an hour lower."""
+    schedules = codes_of(call(planner, "roster/get", id=MONTH)["lines"])
+    most = max(sum(minutes_by_month(*trips[code])[1] for code in held) for held in schedules)
+    august, terms = f"{YEAR}-08", TERMS | {"max_flying_hours": -(-most // 60)}
+    lower = terms | {"max_flying_hours": terms["max_flying_hours"] - 1}
+    sheet = as_sheet({"N": (datetime(YEAR, 8, 20), datetime(YEAR, 8, 21), 1)})
+    call(planner, "months/create", id=august, airport="KDEN", zone_name="America/Denver", terms=terms)
+    call(planner, "trip_import/add_all", id=august, sheet=sheet)
+
+    started = time.monotonic()
+    call(planner, "months/open", id=august, seen=terms)
+    print(f"Opening the next month took {time.monotonic() - started:.2f} s.")
+    try:
+        call(planner, "months/set_terms", id=august, change={"was": terms, "now": lower})
+    except Refused as refusal:
+        assert f"carries {most // 60}:{most % 60:02} of flying" in str(refusal), refusal
+    else:
+        raise SystemExit("August's maximum was lowered below what a pilot carries in.")
+
+
 def place_bid(pilot, bid):
     for code in bid:
         call(pilot, "bids/change", id=MONTH, code=code, step="add")
@@ -187,6 +208,7 @@ def run_month():
     print(f"Closing and reading the roster took {time.monotonic() - started:.2f} s.")
     assert codes_of(lines) == list(expected_schedules(trips, bids))
     cover_month(planner, trips, lines)
+    open_next_month(planner, trips)
 
 
 random.seed(1)
