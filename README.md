@@ -12,8 +12,8 @@ NOTES.md has the rules in full.
 
 - **A trip's flying is what the planner enters.** The app can't know what was really flown, so once a pilot's trip has reported, it can only be retimed. If it was cut short, retime it to what was flown and add a trip for the rest. If it hasn't really begun, retime it to report later, and it can be moved again.
 - **A delay that breaks a limit can't be recorded until the clash is removed,** as by taking the pilot's next trip off them. Until then the roster has the old figures. If the trips that clash have all really been flown, the true figures can't be entered.
-- **Mail about bidding and schedules can wait for any length of time.** While a mail setting is missing or malformed, it's held, and the log says so at the start. If the relay is down or refuses it, as for a wrong login or sender, it's tried again at least every ten minutes, and the log has the failures. A start with good settings sends it at once. Mail to an address that doesn't exist is tried until that person is disabled or their invitation is withdrawn. Invitations and password resets are still given up, after three days of failing or once the relay refuses them.
-- **The server can't tell that a setting is wrong if the relay takes the mail.** So a SITE_URL for the wrong site sends links that lead there, and `SMTP=log` prints the mail for good.
+- **Mail about bidding and schedules can wait for any length of time.** While a mail setting is missing or malformed, it's held, and the log says so at the start. If the relay is down or refuses it, as for a wrong login or sender, it's tried again after waits of up to about ten minutes, and the log has the failures. A start with good settings sends it at once. Mail to an address that doesn't exist is tried until that person is disabled or their invitation is withdrawn. Invitations and password resets are still given up, after three days of failing or once the relay refuses them.
+- **The server can't tell that a setting is wrong if the relay takes the mail.** So a SITE_URL for the wrong site sends links that lead there, and `SMTP=log` counts a mail as sent once it's printed.
 
 ## Starting it
 
@@ -110,7 +110,7 @@ A new release checks the saved trips, bids and seniority list, and that each his
 ## What's only tested
 
 - The way from a request to an export and back. Tests compare bids and their award with plain models, through the whole server, including three months with different limits that open and close in any order, with new maximums, changes, retimings and fills in between, and more changes while the trips are flown.
-- That an earlier release's awards are sent as they were saved, and stop neither another month's nor a change. Starting on that release's own files was tried by hand.
+- That an earlier release's awards are sent as they were saved, and stop neither another month's nor a change, even where a pilot carries more than its maximum into an open month. Starting on that release's own files was tried by hand.
 - That the list of people, invitations and sign-in give no bid away. The tests play a scene twice with different bids, and compare what the others are sent by every route, including a planner's edits and imports. Mail is only compared with its expected wording.
 - That a pilot sees only the changes to their own schedule, with no other pilot's name, and gets one mail for each change or fill.
 - Who may call what, that pilots can't see a draft, and that the seniority list has just the pilots who aren't disabled.
