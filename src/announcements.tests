@@ -1,12 +1,13 @@
 import calls { Edit }
 import server/scenarios {
-  Checkpoint, checkpoint, day, last_as_reply, mail_relay_address, set_peer, start, wait,
+  Checkpoint, anonymous, checkpoint, day, last_as_reply, mail_relay_address, set_peer, start, wait,
 }
-import ./cover_fixtures { award_april, mail_counts }
+import ./cover_fixtures { Airline, award_april, mail_counts }
 import ./fixtures { april, close_bidding, may, open_april, terms }
 import ./main { good_settings, play }
 import ./months
 import ./people { new_pilot }
+import ./reset
 
 fn newest_mail(name: Str, since: Checkpoint) -> List<Text> {
   wait(10s)
@@ -57,6 +58,26 @@ test "mail waits through a start with no SITE_URL, and then goes out once" with 
     start([])
     wait(15m)
     expect mail_counts(since) == [2, 0, 0]
+  })
+}
+
+test "with no SITE_URL nobody is invited, and held mail skips someone who is then disabled"
+    with scenarios {
+  play(() => {
+    (airline, since) = (award_april(), checkpoint())
+    Airline { planner, ann, cy, .. } = airline
+    start(["SITE_URL="])
+    no_mail = "This site can't send email yet."
+    expect planner.send(Server.people.invite("Di", "Di@example.com", :pilot)) fails e
+      and e.message == no_mail
+    expect anonymous().send(Server.reset.send_link("Bob@example.com")) fails e
+      and e.message == no_mail
+    expect planner.send(Server.people.list()).all(person => person.name != "Di")
+
+    expect airline.move("A", ann.place(), cy.place()) == "saved"
+    planner.send(Server.people.set_disabled(ann.id, true))
+    start(good_settings())
+    expect mail_counts(since) == [0, 0, 1]
   })
 }
 

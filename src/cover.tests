@@ -2,8 +2,8 @@ import tasks
 import test_tabs { css }
 import server/scenarios { becomes_true, checkpoint, kill, last_as_reply, start, wait }
 import ../share/fitting { Verdict }
-import ./cover_fixtures { Airline, as_awarded, award_april, hire, mail_counts }
-import ./fixtures { april, close_bidding, details, may, rank }
+import ./cover_fixtures { Airline, as_awarded, award_april, hire, later_d, mail_counts }
+import ./fixtures { april, close_bidding, details, may, plan_april, rank, terms, timing }
 import ./main { play }
 import ./overview
 import ./people { id_of, invited }
@@ -11,6 +11,8 @@ import ./schedules
 import ./trips
 import ./closing
 import ./bids
+import ./months
+import ./trip_import
 
 test "a trip is only assigned if it fits, and a refusal has its figures" with scenarios {
   play(() => {
@@ -195,6 +197,26 @@ test "an added trip may have begun, but has to end in the future" with scenarios
   })
 }
 
+test "withdrawn and canceled trips count toward a month's 1,000, but not in the list of months"
+    with scenarios {
+  set_time_limit(2m)
+  play(() => {
+    planner = plan_april()
+    rows = List.filled_by(999, i => "T{i},2027-04-10 06:00,2027-04-10 18:00,5,ORD\n")
+    sheet = "trip,report,release,flying,stops\n{rows.join("")}"
+    expect planner.send(Server.trip_import.add_all(april, sheet)) == 999
+    planner.send(Server.months.open(april, Seen.of(terms())))
+    planner.send(Server.trips.withdraw(april, "T0"))
+    close_bidding(planner)
+
+    planner.send(Server.cover.add_trip(april, details("F", "04-25 06:00", "04-25 18:00", "5")))
+    planner.send(Server.cover.move(april, "F", Seen.of(Place.uncovered), :canceled))
+    one_more = Server.cover.add_trip(april, details("G", "04-26 06:00", "04-26 18:00", "5"))
+    expect planner.send(one_more) fails e and e.message == "A month can have up to 1,000 trips."
+    expect planner.send(Server.overview.list())[0].trip_count == 998
+  })
+}
+
 test "the history keeps the name of a pilot whose invitation is withdrawn" with scenarios {
   play(() => {
     airline = award_april()
@@ -265,6 +287,41 @@ test "an uncovered trip can be assigned or canceled until its release time" with
     )
     airline.skip_to(time)
     expect airline.move("B", :uncovered, each(airline.cy.place(), Place.canceled)) == answer
+  })
+}
+
+test "a trip that's assigned after its report time stays, until it's retimed to report later"
+    with scenarios {
+  play(() => {
+    var airline = award_april()
+    Airline { bob, cy, .. } = copy airline
+    airline.skip_to("04-08 12:00")
+    expect airline.assign("B", cy) == "saved"
+    expect airline.move("B", cy.place(), :uncovered)
+      .starts_with("Trip B reported on Thu 8 Apr, 05:59, so it can't be moved")
+    expect airline.retime("B", timing("04-08 13:00", "04-08 20:00", "6:00")) == "saved"
+    expect airline.move("B", cy.place(), bob.place()) == "saved"
+    expect airline.summary() == "Ann [A] 15:00, Bob [B D] 11:00, Cy [] 0:00, uncovered [C E]"
+  })
+}
+
+test "a change that's wrong in two ways is always refused for the same one" with scenarios {
+  play(() => {
+    var airline = award_april()
+    Airline { ann, bob, cy, .. } = copy airline
+    first_seen = airline.find("D")
+    expect airline.move("A", ann.place(), cy.place()) == "saved"
+    expect airline.retime("D", later_d()) == "saved"
+    expect airline.move("D", bob.place(), ann.place()) == "saved"
+    airline.skip_to("04-06 12:00")
+
+    // A has also been moved, D has also been retimed, and the new B would also have ended.
+    expect airline.move("A", ann.place(), :uncovered)
+      .starts_with("Trip A reported on Mon 5 Apr, 06:00, so it can't be moved")
+    expect airline.retime_as_seen(first_seen, timing("04-22 06:00", "04-22 18:00", "5:00"))
+      == "Trip D is no longer where you saw it, so nothing was changed."
+    expect airline.add_trip("B", "04-01 06:00", "04-01 18:00") == "This month already has a trip B."
+    expect airline.history().size == 3
   })
 }
 

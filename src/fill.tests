@@ -203,6 +203,16 @@ test "a trip whose report time has come is left for the planner" with scenarios 
   })
 }
 
+test "a trip that's retimed to report later can be proposed again" with scenarios {
+  play(() => {
+    var airline = award_april()
+    airline.skip_to("04-15 12:00")
+    expect airline.propose().in_words() == "E Cy, uncovered [B C]"
+    expect airline.retime("C", timing("04-22 06:00", "04-24 18:00", "15:00")) == "saved"
+    expect airline.propose().in_words() == "C Cy, E Bob, uncovered [B]"
+  })
+}
+
 test "a pilot can't ask for a proposal or accept one" with scenarios {
   play(() => {
     airline = award_april()
@@ -284,6 +294,44 @@ test "the planner is told who is only invited, and may still assign them by hand
     tab.click("Close")
     tab.click("Fill the gaps")
     expect tab.count(css(".proposed td")) == 6 and tab.count(css(".skipped")) == 0
+  })
+}
+
+test "those who are only invited are marked with or without room, until they're withdrawn"
+    with scenarios, test_tabs {
+  play(() => {
+    airline = award_april()
+    ((di, _), _) = (airline.invite("Di"), airline.invite("Ed"))
+    expect airline.move("A", airline.ann.place(), :with_pilot(di)) == "saved"
+    tab = airline.planner.open_tab("/planning/2027-04")
+    tab.click("Fill the gaps")
+    expect tab.texts(css(".skipped")) == ["Skipped until they accept their invitation: Di, Ed."]
+    tab.click("Drop it")
+
+    tab.click("Assign B")
+    expect tab.texts(css("optgroup[label='Has no room'] option"))
+      == ["Di (only invited), with 15:00"]
+    expect tab.texts(css("optgroup[label='Has room'] option"))
+      == ["Ann, with 0:00", "Bob, with 5:00", "Cy, with 0:00", "Ed (only invited), with 0:00"]
+    tab.click("Close")
+
+    airline.planner.send(Server.people.withdraw(di))
+    warnings: List<Text> = ["Di is no longer on the seniority list, but still has A."]
+    expect becomes_true(5s, () => tab.texts(css(".warning")) == warnings)
+  })
+}
+
+test "a proposal is renewed on the screen when someone accepts their invitation"
+    with scenarios, test_tabs {
+  play(() => {
+    airline = award_april()
+    (_, code) = airline.invite("Di")
+    tab = airline.planner.open_tab("/planning/2027-04")
+    tab.click("Fill the gaps")
+    expect tab.count(css(".skipped")) == 1
+    accept_invitation(code)
+    expect becomes_true(3s, () => tab.count(css(".skipped")) == 0)
+    expect tab.texts(css(".proposed td"))[..3] == ["B", "Thu 8, 05:59", "Di"]
   })
 }
 

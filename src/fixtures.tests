@@ -16,9 +16,10 @@ pub const denver = Base { airport: "DEN", zone_name: "America/Denver" }
 pub const april = YearMonth { year: 2027, month: 4 }
 pub const may = YearMonth { year: 2027, month: 5 }
 
-// Reads a time in 2027, such as "04-01 06:00".
+// Reads a time such as "2028-01-01 12:00". One with no year, such as "04-01 06:00", is in 2027.
 pub fn local(text: Str) -> zone.LocalTime {
-  zone.LocalTime.read("2027-{text.replace(" ", "T")}") else panic("that isn't a time")
+  year = if text.size == "04-01 06:00".size { "2027-" } else { "" }
+  zone.LocalTime.read("{year}{text.replace(" ", "T")}") else panic("that isn't a time")
 }
 
 pub fn details(code: Str, report: Str, release: Str, flying: Str) -> TripDetails {

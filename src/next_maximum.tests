@@ -2,11 +2,12 @@
 import calls { Edit, Seen }
 import tasks
 import test_tabs { css }
+import time { YearMonth }
 import server/scenarios { TestClient, checkpoint, wait }
 import ../share/trip { TripDetails }
 import ./account { signed_in }
 import ./cover
-import ./cover_fixtures { Airline, award_april, mail_counts }
+import ./cover_fixtures { Airline, award_april, hire, mail_counts }
 import ./fill
 import ./fixtures { april, close_bidding, details, may, open_month, plan_month, rank, terms }
 import ./main { play }
@@ -152,5 +153,38 @@ test "of a retiming and a lower maximum that race, just one is saved" with scena
 
     expect answers.count(answer => answer == "saved") == 1
     expect answers.count(answer => answer.ends_with("over the maximum of 20:00.")) == 1
+  })
+}
+
+test "flying and rest carry across the end of a year" with scenarios {
+  play(() => {
+    airline = Airline {
+      planner: signed_in("admin"),
+      ann: hire("Ann"),
+      bob: hire("Bob"),
+      cy: hire("Cy"),
+    }
+
+    Airline { planner, ann, bob, .. } = airline
+    (december, january) = (YearMonth { year: 2027, month: 12 }, YearMonth { year: 2028, month: 1 })
+    open_month(planner, december, [details("X", "12-31 12:00", "2028-01-01 12:00", "10")], 12, 30)
+    rank(ann.client, ["X"], december)
+    close_bidding(planner, december)
+
+    y = details("Y", "2028-01-01 20:00", "2028-01-02 08:00", "4")
+    too_low = plan_month(planner, january, [y], 12, 4)
+    expect planner.send(Server.months.open(january, Seen.of(too_low))) fails e
+      and e.message
+        == "Ann already carries 5:00 of flying into January 2028, over the maximum of 4:00."
+    raised = Edit.of(too_low, Terms { ..too_low, max_flying_hours: 5 })
+    enough = planner.send(Server.months.set_terms(january, raised))
+    planner.send(Server.months.open(january, Seen.of(enough)))
+    close_bidding(planner, january)
+
+    expect airline.move("Y", :uncovered, ann.place(), january)
+      == "Ann has no room for Y. It leaves only 8:00 of rest after their December trip X, and they need 12:00."
+    expect airline.move("Y", :uncovered, bob.place(), january) == "saved"
+    expect airline.move("X", ann.place(), bob.place(), december)
+      == "Bob has no room for X. It leaves only 8:00 of rest before their January trip Y, and they need 12:00."
   })
 }

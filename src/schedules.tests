@@ -1,10 +1,13 @@
 import test_tabs { BrowserTab, css }
 import server/scenarios { becomes_true }
 import ./cover_fixtures { award_april, hire }
-import ./fixtures { april, bar_columns, close_bidding, details, may, open_april, open_may, rank }
+import ./fixtures {
+  april, bar_columns, close_bidding, details, may, open_april, open_may, rank, timing,
+}
 import ./main { play }
 import ./people { new_pilot }
 import ./trips
+import ./cover
 
 test "at closing, a pilot's screen turns into their schedule, with each kind of reason"
     with scenarios, test_tabs {
@@ -172,6 +175,30 @@ test "a trip that's given back is marked, and a canceled one is gone" with scena
     expect tab.texts(css(".event"))
       == ["A was taken off you", "A was assigned to you", "A was canceled"]
     expect not tab.is_visible("Add to my calendar")
+  })
+}
+
+test "each of a pilot's changes has the figures that its trip had then" with scenarios, test_tabs {
+  play(() => {
+    airline = award_april()
+    added = details("F", "04-25 06:00", "04-25 18:00", "5:00")
+    airline.planner.send(Server.cover.add_trip(april, added))
+    expect airline.assign("F", airline.cy) == "saved"
+    expect airline.retime("F", timing("04-26 06:00", "04-26 18:00", "6:00")) == "saved"
+    expect airline.move("F", airline.cy.place(), :canceled) == "saved"
+
+    tab = airline.cy.client.open_tab("/months/2027-04")
+    expect tab.texts(css(".my-changes :is(.event, small:not(.author))")) == [
+      "F was assigned to you",
+      "Sun 25 Apr, 06:00 – Sun 25 Apr, 18:00",
+      "F was retimed",
+      "From Sun 25 Apr, 06:00 – Sun 25 Apr, 18:00 · 5:00 of flying",
+      "To Mon 26 Apr, 06:00 – Mon 26 Apr, 18:00 · 6:00 of flying",
+      "F was canceled",
+      "Mon 26 Apr, 06:00 – Mon 26 Apr, 18:00",
+    ]
+    tab.visit("/")
+    expect tab.is_visible("5 trips from DEN")
   })
 }
 
