@@ -26,9 +26,7 @@ pub spec fn State.allows(
   opaque
 
   change.trip.belongs_in(id)
-    and (month.is_addition(earlier, change)
-      or month.is_move(earlier, change)
-      or month.is_retiming(earlier, change))
+    and month.is_next_change(earlier, change)
     and if change.to is :with_pilot(pilot) {
       (@seniority.has(pilot) or change.to == change.from)
         and @has_room(id, month, pilot, month.held_beside(change.trip, pilot, earlier), change.trip)
@@ -38,6 +36,11 @@ pub spec fn State.allows(
 // The pilot's other trips of this month.
 pub spec fn Month.held_beside(self, trip: Trip, pilot: Str, changes: [Change]) -> [Trip] {
   other_than(replayed(@won_by(pilot), changes, pilot), trip.code)
+}
+
+// These are the only changes that can follow on from a history.
+pub spec fn Month.is_next_change(self, earlier: [Change], change: Change) -> Bool {
+  @is_addition(earlier, change) or @is_move(earlier, change) or @is_retiming(earlier, change)
 }
 
 // An added trip starts uncovered, with a number that the month has never had.

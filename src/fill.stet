@@ -8,10 +8,11 @@ import ../share/base_time { BaseTime }
 import ../share/limits { Limits }
 import ../share/trip { Trip }
 import ./access
-import ./cover { Move }
+import ./cover
 import ./history { Change, Place }
 import ./roster { Line }
 import ./state { Month, State, database }
+import ./steps { Step }
 
 pub data Assignment { code: Text, report: BaseTime, pilot: Text }
 
@@ -80,12 +81,12 @@ export mutation accept(
   month = access.month_to_cover(db, staff, id)
   proposal = Proposal(db, tx.members, id, month, left_out, tx.now)
   seen.check_unchanged(proposal, "The proposal has changed, so none of it was saved.")
-  cover.save(edit db, edit tx, id, month, proposal.moves())
+  cover.save(edit db, edit tx, id, month, proposal.steps())
 }
 
-fn Proposal.moves(self) -> List<Move> {
-  from = Seen.of(Place.uncovered)
-  @assignments.map(it => Move { code: it.code, from, to: :with_pilot(it.pilot) })
+fn Proposal.steps(self) -> List<Step> {
+  seen = Seen.of(Place.uncovered)
+  @assignments.map(it => Step.move(it.code, seen, :with_pilot(it.pilot)))
 }
 
 fn Proposal.new(

@@ -34,6 +34,12 @@ pub fn Line.new(db: State, id: YearMonth, month: Month, pilot: Str) -> Line {
   }
 }
 
+pub fn lines_of(db: State, id: YearMonth, month: Month, pilots: [Text]) -> List<Line> {
+  claim every line in result { pilots.has(line.id) and line.is_drawn_from(db, id, month) }
+
+  pilots.map(pilot => Line(db, id, month, pilot))
+}
+
 // Cover can come from anyone who is flying now, even if they joined after the award. The most
 // senior comes first.
 pub fn available(db: State, id: YearMonth, month: Month) -> List<Line> {
@@ -41,12 +47,15 @@ pub fn available(db: State, id: YearMonth, month: Month) -> List<Line> {
     db.seniority.has(line.id) and line.is_drawn_from(db, id, month)
   }
 
-  db.seniority.map(pilot => Line(db, id, month, pilot))
+  lines_of(db, id, month, db.seniority)
 }
 
-// It has the pilot's real trips and flying in the months on either side.
+// It says truly whether the pilot has left, and has their real trips and flying in the months on
+// either side.
 pub spec fn Line.is_drawn_from(self, db: State, id: YearMonth, month: Month) -> Bool {
-  db.is_all_nearby(@nearby, id, @id) and db.is_carryover(@carryover, id, month.base, @id)
+  @has_left == (not db.seniority.has(@id))
+    and db.is_all_nearby(@nearby, id, @id)
+    and db.is_carryover(@carryover, id, month.base, @id)
 }
 
 // A trip is judged for this pilot as a wish of theirs would be, if no senior wanted it.
@@ -81,8 +90,7 @@ export query get(_: Staff, db: State, id: YearMonth) -> Roster? {
   :awarded(schedules) = month.stage else return none
   made = db.changes_of(id)
   in_award = schedules.map(schedule => schedule.pilot)
-  lines = db.pilots_of(id).map(pilot => Line(db, id, month, pilot))
-
+  lines = lines_of(db, id, month, db.pilots_of(id))
   on_list = available(db, id, month)
 
   Roster {

@@ -15,7 +15,7 @@ pub fn read_trip(typed: TripDetails, month: YearMonth, home: Base) -> Trip {
   Trip { code, report, release, flying_minutes, stops: read_stops(typed.stops, home.airport) }
 }
 
-pub fn retimed(trip: Trip, typed: Timing, month: YearMonth, home: Base) -> Trip {
+pub fn with_timing(trip: Trip, typed: Timing, month: YearMonth, home: Base) -> Trip {
   claim if succeeds {
     result.belongs_in(month)
       and 1m * result.flying_minutes <= result.release.at - result.report.at

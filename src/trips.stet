@@ -4,6 +4,7 @@ import time { YearMonth }
 import server/backend { Now, Staff }
 import ../share/trip { Trip, TripDetails }
 import ./access
+import ./base { Base }
 import ./state { Month, State }
 import ./trip_details { read_trip }
 
@@ -60,15 +61,25 @@ pub fn post(edit month: Month, id: YearMonth, details: TripDetails) -> ignorable
     month == Month { ..old month, trips: old month.trips + [result] }
   }
 
-  trip = read_trip(details, id, month.base)
-  if month.trips.any(other => other.code == trip.code) {
+  trip = read_new_trip(details, id, month.base, month.trips)
+  month.trips.push(trip)
+  trip
+}
+
+// `others` are all the trips that the month has had, even those that were withdrawn or canceled.
+pub fn read_new_trip(details: TripDetails, id: YearMonth, home: Base, others: [Trip]) -> Trip {
+  claim if succeeds {
+    result.belongs_in(id) and every other in others { other.code != result.code }
+  }
+
+  trip = read_trip(details, id, home)
+  if others.any(other => other.code == trip.code) {
     fail calls.invalid("This month already has a trip {trip.code}.", field: "code")
   }
 
-  if month.trips.size >= max_trips {
+  if others.size >= max_trips {
     fail calls.invalid("A month can have up to {max_trips.with_commas()} trips.")
   }
 
-  month.trips.push(trip)
   trip
 }

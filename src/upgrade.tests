@@ -9,13 +9,14 @@ import ../share/fitting { Decision, granted }
 import ../share/limits { Limits }
 import ../share/trip { Timing, Trip }
 import ./closing
-import ./cover { Move }
+import ./cover
 import ./fixtures { april, denver, details, local, may }
-import ./history { History, Place }
+import ./history { Place }
 import ./months
 import ./roles { Role }
 import ./schedules
 import ./state { Bid, Month, Outcome, Schedule, State }
+import ./steps { Step }
 import ./trip_details { read_trip }
 
 const june = YearMonth { year: 2027, month: 6 }
@@ -116,18 +117,14 @@ test "an award that breaks today's limits doesn't stop a change" {
     _ = db.months.update(may, month => { month.limits.max_flying_hours = 96 })
   }
 
-  var moves: List<Move> = [
-    Move {
-      code: "A",
-      from: Seen.of(Place.with_pilot("ann")),
-      to: each(Place.uncovered, Place.canceled),
-    },
+  var steps: List<Step> = [
+    :move("A", Seen.of(Place.with_pilot("ann")), each(Place.uncovered, Place.canceled)),
   ]
   if has_room {
-    moves.push(Move { code: "S", from: Seen.of(Place.uncovered), to: :with_pilot("ann") })
+    steps.push(:move("S", Seen.of(Place.uncovered), :with_pilot("ann")))
   }
 
-  for step in moves {
+  for step in steps {
     before = copy db
     var tx =
       saved_state.fake_tx("pat", denver.time_at(local("04-20 17:00")).at, Role.planner.rank())
@@ -152,13 +149,12 @@ test "an award that breaks today's limits doesn't stop a retiming that itself fi
   (month, seen) =
     (before.months.get(may) else panic("it's there"), Seen.of(Place.with_pilot("ann")))
   var tx = saved_state.fake_tx("pat", denver.time_at(local("04-20 17:00")).at, Role.planner.rank())
-  change = cover.retiming(before, may, month, "C", seen, edited, tx.now, "pat") catch e {
+  var db = copy before
+  _ = cover.save(edit db, edit tx, may, month, [:retime("C", seen, edited)]) catch e {
     expect not fits and e.message.contains("85:01")
     return
   }
 
-  var db = copy before
-  db.histories.put(may, History { changes: [change] })
   saved_state.run_rules(before, db, edit tx)
   expect fits and tx.broken_rule is none
 }
