@@ -175,7 +175,7 @@ fn check_pilot(month: Month, lines: [Line], earlier: [Change], change: Change) {
   line = lines.first_where(it => it.id == pilot) else panic("each step's pilot has a line")
 
   // A pilot who has left keeps a trip that's retimed.
-  if line.has_left and change.to != change.from {
+  if line.has_left and change.kind() is not :retiming(_) {
     fail calls.invalid("That pilot is no longer on the seniority list.")
   }
 

@@ -9,7 +9,7 @@ import ./cover
 import ./fixtures { april, close_bidding, denver, details, local, may, open_month, rank, timing }
 import ./history { Place }
 import ./people { invited }
-import ./roster { Roster }
+import ./roster { NamedPlace, Roster }
 
 pub data Person { client: TestClient, id: Text }
 
@@ -122,7 +122,7 @@ pub fn Airline.history(self) -> List<Text> {
   })
 }
 
-fn in_a_word(place: Place) -> Text {
+fn in_a_word(place: NamedPlace) -> Text {
   match place {
     :unposted => "unposted"
     :uncovered => "uncovered"

@@ -136,7 +136,8 @@ fn share_out(
 // Those whom the trip was ever taken or moved off.
 fn former_pilots(code: Str, changes: [Change]) -> List<Text> {
   changes.filter_map(change => {
-    if change.trip.code == code and change.to != change.from { change.from.pilot() } else { none }
+    if change.trip.code != code or change.kind() is :retiming(_) { return none }
+    change.from.pilot()
   })
 }
 

@@ -3,7 +3,8 @@
 import ../share/base_time { BaseTime }
 import ../share/trip { Trip }
 
-// A trip that a planner adds comes from `unposted`, and nothing comes back from `canceled`.
+// `with_pilot` has the pilot's id. A trip that a planner adds comes from `unposted`, and nothing
+// comes back from `canceled`.
 pub type Place = unposted | uncovered | with_pilot(Text) | canceled
 
 pub fn Place.pilot(self) -> Text? {
@@ -18,6 +19,17 @@ pub data Change {
   from: Place,
   to: Place,
   retimed_from: Trip? = none,
+}
+
+// A move assigns a trip, gives it to another pilot or takes it off.
+pub type Kind = addition | move | cancellation | retiming(was: read Trip)
+
+// The kind isn't saved, so code that needs it asks here. Only the claims and the store's checks
+// work it out for themselves.
+pub fn Change.kind(self) -> Kind {
+  if @from is :unposted { return :addition }
+  if @to == @from and @retimed_from is some(was) { return :retiming(was) }
+  if @to is :canceled { :cancellation } else { :move }
 }
 
 // The pilots whose schedules it changes.
@@ -62,7 +74,7 @@ pub fn replay(take trips: List<Trip>, changes: [Change], pilot: Str) -> List<Tri
 pub fn added_trips(changes: [Change]) -> List<Trip> {
   claim every change in changes { change.from is not :unposted or result.has(change.trip) }
 
-  changes.filter(change => change.from is :unposted).map(change => change.trip)
+  changes.filter(change => change.kind() is :addition).map(change => change.trip)
 }
 
 pub fn was_ever_assigned(pilot: Str, histories: [History]) -> Bool {

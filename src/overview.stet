@@ -45,8 +45,8 @@ export query list(user: User, db: State) -> List<Summary> {
 
 fn trip_count(month: Month, changes: [Change]) -> Int {
   to_be_flown(month.trips).size
-    + changes.count(change => change.from is :unposted)
-    - changes.count(change => change.to is :canceled)
+    + changes.count(change => change.kind() is :addition)
+    - changes.count(change => change.kind() is :cancellation)
 }
 
 fn planners_progress(db: State, id: YearMonth, month: Month) -> Progress {

@@ -111,16 +111,28 @@ fn who_has_room(trip: Trip, lines: [Line], limits: Limits) -> List<Text> {
   names
 }
 
-pub data Retiming { before: Trip, after: Trip }
+// A `Place` as a planner is shown it, with the pilot's name and not their id.
+pub type NamedPlace = unposted | uncovered | with_pilot(Text) | canceled
 
-// One change, with each person's name in place of their id.
+fn NamedPlace.new(db: State, place: Place) -> NamedPlace {
+  match place {
+    :unposted => :unposted
+    :uncovered => :uncovered
+    :with_pilot(id) => :with_pilot(account.name_of(db, id))
+    :canceled => :canceled
+  }
+}
+
+pub data Figures { before: Trip, after: Trip }
+
+// One change, as a planner is shown it. Only a retiming comes with its trip's figures.
 pub data Entry {
   at: BaseTime,
   planner: Text,
   code: Text,
-  from: Place,
-  to: Place,
-  retiming: Retiming?,
+  from: NamedPlace,
+  to: NamedPlace,
+  retiming: Figures?,
 }
 
 // The oldest change comes first.
@@ -129,12 +141,11 @@ export query changes(_: Staff, db: State, id: YearMonth) -> List<Entry> {
     at: change.at,
     planner: account.name_of(db, change.planner),
     code: change.trip.code,
-    from: named(db, change.from),
-    to: named(db, change.to),
-    retiming: change.retimed_from.map(before => Retiming { before, after: change.trip }),
+    from: NamedPlace(db, change.from),
+    to: NamedPlace(db, change.to),
+    retiming: match change.kind() {
+      :retiming(was) => Figures { before: was, after: change.trip }
+      :addition | :move | :cancellation => none
+    },
   })
-}
-
-fn named(db: State, place: Place) -> Place {
-  if place is :with_pilot(id) { :with_pilot(account.name_of(db, id)) } else { place }
 }

@@ -59,12 +59,13 @@ export query my_trips(user: User, db: State, id: YearMonth) -> MyTrips {
   }
 }
 
+// `change` is one of this pilot's.
 fn event_for(pilot: Str, change: Change) -> Event {
-  if change.retimed_from is some(was) { return :retimed(was) }
-  match change.to {
-    :with_pilot(taker) if taker == pilot => :assigned
-    :canceled => :canceled
-    else => :taken_off
+  match change.kind() {
+    :addition => panic("an added trip has no pilot")
+    :move => if change.to.pilot() == pilot { :assigned } else { :taken_off }
+    :cancellation => :canceled
+    :retiming(was) => :retimed(was)
   }
 }
 

@@ -2,8 +2,7 @@
 import fields
 import extra/data_table
 import ../../share/trip { Trip, hours_label }
-import ../../src/history { Place }
-import ../../src/roster { Entry, Line, Uncovered }
+import ../../src/roster { Entry, Line, NamedPlace, Uncovered }
 import ./trip_table { TripName }
 
 // `pilots` names the trip's pilot, or those who have room for it.
@@ -87,11 +86,11 @@ fn HistoryRow.new(order: Int, entry: Entry) -> HistoryRow {
 }
 
 // Only a retiming shows the trip's figures.
-fn describe(place: Place, retimed: read Trip?) -> Text {
+fn describe(place: NamedPlace, retimed: read Trip?) -> Text {
   if retimed is some(trip) { "{in_words(place)}: {trip.figures()}" } else { in_words(place) }
 }
 
-fn in_words(place: Place) -> Text {
+fn in_words(place: NamedPlace) -> Text {
   match place {
     :unposted => "New trip"
     :uncovered => "Uncovered"
