@@ -7,7 +7,9 @@ import ./account { signed_in }
 import ./bids
 import ./cover
 import ./fill
-import ./fixtures { april, close_bidding, details, may, open_april, rank, terms, timing }
+import ./fixtures {
+  april, close_bidding, details, may, open_april, plan_month, rank, terms, timing,
+}
 import ./history { Place }
 import ./main { play }
 import ./months
@@ -209,7 +211,7 @@ fn d4_flying(flying: Str) -> Timing { timing("04-10 06:00", "04-13 18:00", flyin
 // two_worlds can't make up the arguments for these. Each is tried on April, with the trips that the
 // secret is about, where it may be refused. Then it's tried on a draft of May, where most succeed.
 fn try_planners_changes(planner: TestClient, codes: [Str]) {
-  _ = planner.send(Server.months.create(may, "DEN", "America/Denver", terms()))
+  plan_month(planner, may, [])
   for code in codes {
     planner.send(Server.trips.add(may, details(code, "05-03 06:00", "05-03 18:00", "6")))
   }

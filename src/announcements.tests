@@ -113,7 +113,7 @@ test "no wrong setting loses any kind of mail, however long it stays wrong" with
       :relay_refuses_us,
     )
     start([mistake.setting()])
-    airline.open_may()
+    airline.open_next_month()
     _ = airline.planner.send(Server.months.set_terms(may, Edit.of(terms(), terms("03-02 12:00"))))
     close_bidding(airline.planner, may)
     expect airline.move("A", airline.ann.place(), :uncovered) == "saved"

@@ -2,17 +2,17 @@ import tasks
 import test_tabs { css }
 import server/scenarios { becomes_true, checkpoint, kill, last_as_reply, start, wait }
 import ../share/fitting { Verdict }
+import ./bids
+import ./closing
 import ./cover_fixtures { Airline, as_awarded, award_april, hire, later_d, mail_counts }
 import ./fixtures { april, close_bidding, details, may, plan_april, rank, terms, timing }
 import ./main { play }
+import ./months
 import ./overview
 import ./people { id_of, invited }
 import ./schedules
-import ./trips
-import ./closing
-import ./bids
-import ./months
 import ./trip_import
+import ./trips
 
 test "a trip is only assigned if it fits, and a refusal has its figures" with scenarios {
   play(() => {
@@ -57,7 +57,7 @@ test "a trip moves in one step, or stays where it is" with scenarios {
 test "a preview and a later award count the trips as they then stand" with scenarios, test_tabs {
   play(() => {
     airline = award_april()
-    airline.open_may()
+    airline.open_next_month()
     expect airline.assign("E", airline.ann) == "saved"
     rank(airline.ann.client, ["M", "N"], may)
     tab = airline.ann.client.open_tab("/months/2027-05")
@@ -85,7 +85,7 @@ test "a trip has to fit beside the next month's, as those now stand" with scenar
   play(() => {
     airline = award_april()
     Airline { bob, cy, .. } = airline
-    airline.open_may()
+    airline.open_next_month()
     rank(bob.client, ["N"], may)
     rank(cy.client, ["M"], may)
     close_bidding(airline.planner, may)
@@ -145,12 +145,6 @@ test "a canceled trip is gone for good, and only a pilot on today's list gets a 
 
     expect airline.summary() == "Ann [A] 15:00, Bob [] 0:00, Dee [C] 15:00, uncovered [B]"
   })
-}
-
-fn Airline.add_trip(self, code: Str, report: Str, release: Str) -> Text {
-  typed = details(code, report, release, "5:00")
-  @planner.send(Server.cover.add_trip(april, typed)) catch e { return e.message }
-  "saved"
 }
 
 test "an added trip starts uncovered, and the history outlasts a restart" with scenarios {
@@ -255,8 +249,7 @@ test "from its report time, a trip can't be moved, taken off or canceled, and st
     var airline = award_april()
     Airline { ann, cy, .. } = copy airline
     expect airline.assign("C", ann) == "saved"
-    added = details("F", "04-07 18:00", "04-09 18:00", "15:00")
-    airline.planner.send(Server.cover.add_trip(april, added))
+    expect airline.add_trip("F", "04-07 18:00", "04-09 18:00", "15:00") == "saved"
     wait(10s)  // C's mail goes out.
 
     time = each("04-05 05:59", "04-05 06:00", "04-07 17:59", "04-07 18:00")
@@ -349,7 +342,7 @@ test "a change that means nothing is refused" with scenarios {
     expect airline.move("Z", :unposted, :uncovered) == "There's no such trip."
     expect airline.move("M", :uncovered, place, may) == "There's no such month."
 
-    airline.open_may()
+    airline.open_next_month()
     expect airline.move("M", :uncovered, place, may) == "May 2027 hasn't been awarded yet."
     airline.planner.send(Server.trips.withdraw(may, "M"))
     close_bidding(airline.planner, may)
@@ -379,7 +372,7 @@ test "an assignment that races another month's closing leaves the pilot with jus
   play(() => {
     airline = award_april()
     Airline { planner, ann, .. } = airline
-    airline.open_may()
+    airline.open_next_month()
     rank(ann.client, ["M"], may)
     closing = Server.closing.close_now(may, Seen.of(planner.send(Server.bids.turnout(may))))
     replies = simulate(only: [], () => tasks.map_index(2, i => if i == 0 {

@@ -6,7 +6,9 @@ import server/scenarios { Checkpoint, TestClient, checkpoint, move_clock, wait }
 import ../share/trip { Timing, Trip, hours_label }
 import ./account { signed_in }
 import ./cover
-import ./fixtures { april, close_bidding, denver, details, local, may, open_month, rank, timing }
+import ./fixtures {
+  answer_to, april, close_bidding, denver, details, local, may, open_month, rank, timing,
+}
 import ./history { Place }
 import ./people { invited }
 import ./roster { NamedPlace, Roster }
@@ -38,7 +40,7 @@ pub fn award_april() -> Airline {
     details("D", "04-20 06:00", "04-20 18:00", "5:00"),
     details("E", "04-30 12:00", "05-01 12:00", "10:00"),
   ]
-  open_month(airline.planner, april, posted, 12, 30)
+  open_month(airline.planner, april, posted)
   rank(airline.ann.client, ["A"])
   rank(airline.bob.client, ["A", "D"])
   close_bidding(airline.planner)
@@ -46,30 +48,26 @@ pub fn award_april() -> Airline {
   airline
 }
 
-pub fn Airline.open_may(self) {
+// M is 8 hours after E, and N leaves too little of May's maximum for E's 5:00.
+pub fn Airline.open_next_month(self) {
   posted = [
     details("M", "05-01 20:00", "05-02 08:00", "4:00"),
     details("N", "05-10 06:00", "05-13 18:00", "26:00"),
   ]
-  open_month(@planner, may, posted, 12, 30)
+  open_month(@planner, may, posted)
 }
 
-// Returns the reason for a refusal, or "saved".
+// Each of these changes returns the reason for its refusal, or "saved".
 pub fn Airline.move(self, code: Str, from: Place, to: Place, id: YearMonth = april) -> Text {
-  @planner.send(Server.cover.move(id, code, Seen.of(from), to)) catch e { return e.message }
-  "saved"
+  answer_to(@planner, Server.cover.move(id, code, Seen.of(from), to))
 }
 
 pub fn Airline.assign(self, code: Str, pilot: Person) -> Text {
   @move(code, :uncovered, pilot.place())
 }
 
-// A trip as the roster now shows it, and where it is.
-pub fn Airline.find(self, code: Str, id: YearMonth = april) -> (Trip, Place) {
-  shown = @roster(id)
-  placed = shown.lines.flat_map(line => line.trips.map(trip => (trip, Place.with_pilot(line.id))))
-    + shown.uncovered.map(it => (it.trip, Place.uncovered))
-  placed.first_where(it => it.0.code == code) else panic("it's on the roster")
+pub fn Airline.add_trip(self, code: Str, report: Str, release: Str, flying: Str = "5:00") -> Text {
+  answer_to(@planner, Server.cover.add_trip(april, details(code, report, release, flying)))
 }
 
 // Retimes a trip from a fresh screen.
@@ -80,12 +78,19 @@ pub fn Airline.retime(self, code: Str, typed: Timing, id: YearMonth = april) -> 
 pub fn Airline.retime_as_seen(self, seen: (Trip, Place), typed: Timing) -> Text {
   (trip, place) = seen
   call = Server.cover.retime(trip.month(), trip.code, Seen.of(place), Edit.of(trip.timing(), typed))
-  _ = @planner.send(call) catch e { return e.message }
-  "saved"
+  answer_to(@planner, call)
 }
 
 // D as it's retimed in most tests.
 pub fn later_d() -> Timing { timing("04-21 08:00", "04-21 21:00", "6:30") }
+
+// A trip as the roster now shows it, and where it is.
+pub fn Airline.find(self, code: Str, id: YearMonth = april) -> (Trip, Place) {
+  shown = @roster(id)
+  placed = shown.lines.flat_map(line => line.trips.map(trip => (trip, Place.with_pilot(line.id))))
+    + shown.uncovered.map(it => (it.trip, Place.uncovered))
+  placed.first_where(it => it.0.code == code) else panic("it's on the roster")
+}
 
 pub fn Airline.roster(self, id: YearMonth = april) -> Roster {
   @planner.send(Server.roster.get(id)) else panic("it has been awarded")

@@ -3,10 +3,8 @@ import test_tabs { css }
 import server/scenarios { anonymous, becomes_true, checkpoint, wait }
 import ../share/trip { hours_label }
 import ./account { mailed_code }
-import ./cover
 import ./cover_fixtures { Airline, Person, as_awarded, award_april, hire, mail_counts }
-import ./fixtures { april, close_bidding, details, may, timing }
-import ./history { Place }
+import ./fixtures { answer_to, april, close_bidding, details, may, timing }
 import ./main { play }
 import ./people { id_of, invited }
 import ./reset
@@ -17,11 +15,9 @@ fn Airline.propose(self, left_out: [Person] = [], id: YearMonth = april) -> Prop
   @planner.send(Server.fill.propose(id, left_out.map(pilot => pilot.id)))
 }
 
-// Returns the reason for a refusal, or "saved".
 fn Airline.accept(self, proposal: Proposal, left_out: [Person] = []) -> Text {
   ids = left_out.map(pilot => pilot.id)
-  @planner.send(Server.fill.accept(april, ids, Seen.of(proposal))) catch e { return e.message }
-  "saved"
+  answer_to(@planner, Server.fill.accept(april, ids, Seen.of(proposal)))
 }
 
 fn Proposal.in_words(self) -> Text {
@@ -114,8 +110,7 @@ test "trips that report together go by their numbers as text" with scenarios {
   play(() => {
     airline = award_april()
     for code in ["9", "10"] {
-      typed = details(code, "04-01 06:00", "04-01 18:00", "1")
-      airline.planner.send(Server.cover.add_trip(april, typed))
+      expect airline.add_trip(code, "04-01 06:00", "04-01 18:00", "1") == "saved"
     }
 
     expect airline.propose([airline.ann, airline.bob]).in_words()
@@ -127,7 +122,7 @@ test "flying that's carried in counts toward the least" with scenarios {
   play(() => {
     airline = award_april()
     expect airline.assign("E", airline.cy) == "saved"
-    airline.open_may()
+    airline.open_next_month()
     close_bidding(airline.planner, may)
     airline.planner.send(
       Server.cover.add_trip(may, details("P", "05-05 06:00", "05-05 18:00", "1"))

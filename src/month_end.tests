@@ -2,13 +2,12 @@
 import test_tabs { BrowserTab, css }
 import time { YearMonth }
 import server/scenarios { TestClient, wait }
-import ./fixtures { april, close_bidding, details, may, open_month, rank, terms }
 import ./account { signed_in }
+import ./fixtures { april, close_bidding, details, may, open_month, plan_month, rank }
 import ./main { play }
 import ./people { new_pilot }
-import ./trips
 import ./schedules
-import ./months
+import ./trips
 
 table Sample | report: Str   | release: Str  | flying: Str {
   a          | "04-30 12:00" | "05-10 12:00" | "85:00"
@@ -25,9 +24,15 @@ table Sample | report: Str   | release: Str  | flying: Str {
   m          | "05-03 11:00" | "05-03 18:00" | "3:00"
 }
 
-fn open(planner: TestClient, id: YearMonth, samples: [Sample], rest: Int = 12, maximum: Int = 85) {
+fn open_samples(
+  planner: TestClient,
+  id: YearMonth,
+  samples: [Sample],
+  rest: Int = 12,
+  maximum: Int = 85,
+) {
   trips = samples.map(it => details(it.name, it.report, it.release, it.flying))
-  open_month(planner, id, trips, rest, maximum)
+  open_month(planner, id, trips, rest: rest, maximum: maximum)
 }
 
 fn screen(pilot: TestClient, id: YearMonth) -> BrowserTab { pilot.open_tab("/months/{id}") }
@@ -40,8 +45,8 @@ fn flying(tab: BrowserTab) -> List<Text> {
 test "flying that runs on counts against the next month's maximum" with scenarios, test_tabs {
   play(() => {
     (planner, ann) = (signed_in("admin"), new_pilot("Ann"))
-    open(planner, april, [:a])
-    open(planner, may, [:b])
+    open_samples(planner, april, [:a])
+    open_samples(planner, may, [:b])
     rank(ann, ["A"])
     rank(ann, ["B"], may)
     for id in [april, may] { close_bidding(planner, id) }
@@ -66,8 +71,8 @@ test "both months can come to exactly their maximum, as the preview says"
     with scenarios, test_tabs {
   play(() => {
     (planner, ann) = (signed_in("admin"), new_pilot("Ann"))
-    open(planner, april, [:c, :d])
-    open(planner, may, [:e, :f])
+    open_samples(planner, april, [:c, :d])
+    open_samples(planner, may, [:e, :f])
     rank(ann, ["D", "C"])
     rank(ann, ["E", "F"], may)
     for id in [april, may] {
@@ -94,8 +99,8 @@ test "both months can come to exactly their maximum, as the preview says"
 test "two months that close at the same moment don't both fill May" with scenarios {
   play(() => {
     (planner, ann) = (signed_in("admin"), new_pilot("Ann"))
-    open(planner, april, [:a])
-    open(planner, may, [:b])
+    open_samples(planner, april, [:a])
+    open_samples(planner, may, [:b])
     rank(ann, ["A"])
     rank(ann, ["B"], may)
     wait(61m)
@@ -108,8 +113,8 @@ test "two months that close at the same moment don't both fill May" with scenari
 test "a pilot's carryover says nothing of a draft" with scenarios {
   play(() => {
     (planner, ann) = (signed_in("admin"), new_pilot("Ann"))
-    open(planner, april, [:a])
-    _ = planner.send(Server.months.create(may, "DEN", "America/Denver", terms()))
+    open_samples(planner, april, [:a])
+    plan_month(planner, may, [])
     expect ann.send(Server.schedules.my_carryover(april)).next_month is none
     expect ann.send(Server.schedules.my_carryover(may)) fails e and e.kind is :not_found
   })
@@ -118,7 +123,7 @@ test "a pilot's carryover says nothing of a draft" with scenarios {
 test "the later month's part is rounded down" with scenarios, test_tabs {
   play(() => {
     (planner, ann) = (signed_in("admin"), new_pilot("Ann"))
-    open(planner, april, [:g])
+    open_samples(planner, april, [:g])
     planner.send(Server.trips.add(april, details("G2", "04-30 22:00", "05-01 00:00", "1:30")))
     rank(ann, ["G", "G2"])
     tab = screen(ann, april)
@@ -131,8 +136,8 @@ test "the later month's part is rounded down" with scenarios, test_tabs {
 test "what runs on has to fit a month that's already awarded" with scenarios, test_tabs {
   play(() => {
     (planner, ann, _) = (signed_in("admin"), new_pilot("Ann"), new_pilot("Bob"))
-    open(planner, april, [:c])
-    open(planner, may, [:f], maximum: 80)
+    open_samples(planner, april, [:c])
+    open_samples(planner, may, [:f], maximum: 80)
     rank(ann, ["C"])
     rank(ann, ["F"], may)
     for id in [may, april] { close_bidding(planner, id) }
@@ -145,8 +150,8 @@ test "what runs on has to fit a month that's already awarded" with scenarios, te
 test "a pilot who carries in the whole maximum gets nothing" with scenarios, test_tabs {
   play(() => {
     (planner, ann, bob) = (signed_in("admin"), new_pilot("Ann"), new_pilot("Bob"))
-    open(planner, april, [:c])
-    open(planner, may, [:h], maximum: 10)
+    open_samples(planner, april, [:c])
+    open_samples(planner, may, [:h], maximum: 10)
     rank(ann, ["C"])
     close_bidding(planner)
     for pilot in [ann, bob] { rank(pilot, ["H"], may) }
@@ -169,9 +174,9 @@ test "until the next month opens, this month's maximum limits what runs on"
 
     // With 4 hours, both months would be over.
     maximum = each(60, 4)
-    open(planner, april, [:a], maximum: maximum)
+    open_samples(planner, april, [:a], maximum: maximum)
     is_may_open = each(false, true)
-    if is_may_open { open(planner, may, [:b], maximum: 100) }
+    if is_may_open { open_samples(planner, may, [:b], maximum: 100) }
     rank(ann, ["A"])
     close_bidding(planner)
     expect screen(ann, april).texts(css(".reason"))
@@ -189,8 +194,8 @@ test "the longer of two months' rests applies between their trips" with scenario
   play(() => {
     (planner, ann) = (signed_in("admin"), new_pilot("Ann"))
     (april_rest, may_rest) = each((48, 12), (12, 48))
-    open(planner, april, [:j], rest: april_rest)
-    open(planner, may, [:k, :l, :m], rest: may_rest)
+    open_samples(planner, april, [:j], rest: april_rest)
+    open_samples(planner, may, [:k, :l, :m], rest: may_rest)
     rank(ann, ["J"])
     rank(ann, ["K", "L", "M"], may)
     close_bidding(planner)
@@ -215,8 +220,8 @@ test "the longer of two months' rests applies between their trips" with scenario
 test "a later month's longer rest applies when it's awarded first" with scenarios, test_tabs {
   play(() => {
     (planner, ann) = (signed_in("admin"), new_pilot("Ann"))
-    open(planner, april, [:j])
-    open(planner, may, [:k], rest: 48)
+    open_samples(planner, april, [:j])
+    open_samples(planner, may, [:k], rest: 48)
     rank(ann, ["J"])
     rank(ann, ["K"], may)
     for id in [may, april] { close_bidding(planner, id) }

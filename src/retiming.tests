@@ -110,7 +110,7 @@ test "only a planner can retime, and only a trip of an awarded month that's to b
       == "Trip D was canceled."
     expect airline.history() == ["Admin: D from Bob to canceled"]
 
-    airline.open_may()
+    airline.open_next_month()
     posted = (planner.send(Server.months.get(may)).trips[0], Place.uncovered)
     typed = timing("05-02 06:00", "05-02 18:00", "4:00")
     expect airline.retime_as_seen(posted, typed) == "May 2027 hasn't been awarded yet."
@@ -210,8 +210,7 @@ test "a trip is cut short at a time that has passed, and another pilot flies the
     var airline = award_april()
     airline.skip_to("04-06 10:30")
     expect airline.retime("A", timing("04-05 06:00", "04-06 10:00", "7:00")) == "saved"
-    rest = details("G", "04-06 12:00", "04-07 18:00", "8:00")
-    airline.planner.send(Server.cover.add_trip(april, rest))
+    expect airline.add_trip("G", "04-06 12:00", "04-07 18:00", "8:00") == "saved"
     expect airline.assign("G", airline.ann)
       == "Ann has no room for G. It leaves only 2:00 of rest after A, and they need 12:00."
     expect airline.assign("G", airline.cy) == "saved"
@@ -250,7 +249,7 @@ test "a retiming has to fit beside the months on either side" with scenarios {
   play(() => {
     airline = award_april()
     expect airline.assign("E", airline.cy) == "saved"
-    airline.open_may()
+    airline.open_next_month()
     close_bidding(airline.planner, may)
     expect airline.retime("N", timing("05-02 00:00", "05-05 00:00", "25:00"), may) == "saved"
     expect airline.move("N", :uncovered, airline.cy.place(), may) == "saved"
@@ -299,7 +298,7 @@ test "a retiming that races another month's closing leaves the pilot their rest"
   play(() => {
     airline = award_april()
     Airline { planner, bob, .. } = airline
-    airline.open_may()
+    airline.open_next_month()
     rank(bob.client, ["M"], may)
     closing = Server.closing.close_now(may, Seen.of(planner.send(Server.bids.turnout(may))))
     edited = Edit.of(airline.find("D").0.timing(), timing("04-30 12:00", "05-01 12:00", "5:00"))
@@ -377,7 +376,7 @@ test "an assigned trip stays marked, and carries its new share into the next mon
     tab.click("Add to my calendar")
     expect tab.downloads()[0].text().contains("SUMMARY:E DEN–ORD–BOS–DEN (assigned)")
 
-    airline.open_may()
+    airline.open_next_month()
     tab.visit("/months/2027-05")
     expect tab.texts(css(".carryover")) == ["Includes 8:00 carried in"]
   })

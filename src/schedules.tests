@@ -7,7 +7,6 @@ import ./fixtures {
 import ./main { play }
 import ./people { new_pilot }
 import ./trips
-import ./cover
 
 test "at closing, a pilot's screen turns into their schedule, with each kind of reason"
     with scenarios, test_tabs {
@@ -181,8 +180,7 @@ test "a trip that's given back is marked, and a canceled one is gone" with scena
 test "each of a pilot's changes has the figures that its trip had then" with scenarios, test_tabs {
   play(() => {
     airline = award_april()
-    added = details("F", "04-25 06:00", "04-25 18:00", "5:00")
-    airline.planner.send(Server.cover.add_trip(april, added))
+    expect airline.add_trip("F", "04-25 06:00", "04-25 18:00", "5:00") == "saved"
     expect airline.assign("F", airline.cy) == "saved"
     expect airline.retime("F", timing("04-26 06:00", "04-26 18:00", "6:00")) == "saved"
     expect airline.move("F", airline.cy.place(), :canceled) == "saved"

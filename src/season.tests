@@ -9,6 +9,7 @@ import server/scenarios { Reply, TestClient, checkpoint, move_clock }
 import ../share/fitting { Verdict }
 import ../share/trip { Trip, TripDetails, hours_label }
 import ./account { signed_in }
+import ./base { Base }
 import ./cover
 import ./fill
 import ./fixtures { close_bidding, rank, terms }
@@ -16,11 +17,10 @@ import ./history { Place }
 import ./main { play }
 import ./months { Terms }
 import ./people { invited }
-import ./trips
-import ./schedules
 import ./roster
-import ./base { Base }
+import ./schedules
 import ./trip_details { read_trip }
+import ./trips
 
 // The base is Berlin, whose clocks go back on 31 October.
 const season: [YearMonth; 3] = [
@@ -56,7 +56,7 @@ fn MonthShape.rest_hours(self) -> Int { 1 + Int(@rest) % 48 }
 fn max_hours_of(number: u8) -> Int { 1 + scattered(number, 30) }
 
 fn MonthShape.terms_with(self, max_flying_hours: Int) -> Terms {
-  Terms { ..terms("03-20 17:00"), min_rest_hours: @rest_hours(), max_flying_hours }
+  terms("03-20 17:00", rest: @rest_hours(), maximum: max_flying_hours)
 }
 
 // It reports within two days of `from`, and lasts up to four.

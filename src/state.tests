@@ -1,16 +1,11 @@
 // These tests break each rule in `State.rules` on purpose. The mutations never do, so nothing else
 // would notice if a rule were weakened or removed. Each names the rule that has to refuse, or else
 // another rule could hide that it no longer does.
-import ./fixtures { april, denver, details, local }
-import ./trip_details { read_trip }
+import ./fixtures { april, denver, local, sample_trip }
 
 fn draft() -> Month {
   limits = Limits { min_rest_hours: 12, max_flying_hours: 30 }
   Month { base: denver, limits, deadline: denver.time_at(local("03-20 17:00")) }
-}
-
-fn sample_trip(code: Str, report: Str, release: Str, flying: Str = "10") -> Trip {
-  read_trip(details(code, report, release, flying), local(report).date.year_month(), denver)
 }
 
 fn with_posted(trips: [Trip]) -> State {

@@ -10,23 +10,18 @@ import ../share/limits { Limits }
 import ../share/trip { Timing, Trip }
 import ./closing
 import ./cover
-import ./fixtures { april, denver, details, local, may }
+import ./fixtures { april, denver, local, may, sample_trip }
 import ./history { Place }
 import ./months
 import ./roles { Role }
 import ./schedules
 import ./state { Bid, Month, Outcome, Schedule, State }
 import ./steps { Step }
-import ./trip_details { read_trip }
 
 const june = YearMonth { year: 2027, month: 6 }
 
-fn posted(code: Str, report: Str, release: Str, flying: Str) -> Trip {
-  read_trip(details(code, report, release, flying), local(report).date.year_month(), denver)
-}
-
 // Ann has ranked all of the trips.
-fn open(edit db: State, id: YearMonth, trips: List<Trip>, min_rest_hours: Int = 12) {
+fn save_open_month(edit db: State, id: YearMonth, trips: List<Trip>, min_rest_hours: Int = 12) {
   limits = Limits { min_rest_hours, max_flying_hours: 85 }
   deadline = denver.time_at(local("03-20 17:00"))
   db.months.put(id, Month { base: denver, limits, deadline, trips, stage: :open })
@@ -34,19 +29,19 @@ fn open(edit db: State, id: YearMonth, trips: List<Trip>, min_rest_hours: Int = 
 }
 
 fn save_award(edit db: State, id: YearMonth, decisions: List<Decision>, rest: Int) {
-  open(edit db, id, decisions.map(decision => decision.trip), min_rest_hours: rest)
+  save_open_month(edit db, id, decisions.map(decision => decision.trip), min_rest_hours: rest)
   schedule = Schedule { pilot: "ann", trips: granted(decisions) }
   _ = db.months.update(id, month => { month.stage = :awarded([schedule]) })
   db.outcomes.put((id, "ann"), Private("ann", Outcome { decisions }))
 }
 
 test "an earlier release's awards stay as they are, and don't stop the next" {
-  a = posted("A", "04-30 12:00", "05-10 12:00", "85:00")
-  b = posted("B", "05-15 06:00", "05-25 06:00", "85:00")
+  a = sample_trip("A", "04-30 12:00", "05-10 12:00", "85:00")
+  b = sample_trip("B", "05-15 06:00", "05-25 06:00", "85:00")
   in_april: List<Decision> = [
     Decision { trip: a, verdict: :granted },
     Decision {
-      trip: posted("D", "04-05 06:00", "04-15 06:00", "75"),
+      trip: sample_trip("D", "04-05 06:00", "04-15 06:00", "75"),
       verdict: :over_maximum(9_600),
     },
   ]
@@ -54,13 +49,16 @@ test "an earlier release's awards stay as they are, and don't stop the next" {
   // B is too soon after A for April's rest, as well as too much for May.
   in_may: List<Decision> = [
     Decision { trip: b, verdict: :granted },
-    Decision { trip: posted("R", "05-25 10:00", "05-25 18:00", "1"), verdict: :too_little_rest(b) },
+    Decision {
+      trip: sample_trip("R", "05-25 10:00", "05-25 18:00", "1"),
+      verdict: :too_little_rest(b),
+    },
   ]
-  in_june = posted("N", "06-10 06:00", "06-20 06:00", "85:00")
+  in_june = sample_trip("N", "06-10 06:00", "06-20 06:00", "85:00")
   var before = State { seniority: ["ann"] }
   save_award(edit before, april, in_april, 168)
   save_award(edit before, may, in_may, 12)
-  open(edit before, june, [in_june])
+  save_open_month(edit before, june, [in_june])
 
   var db = copy before, tx = saved_state.fake_tx("", denver.time_at(local("03-20 17:00")).at)
   closing.close_when_due(edit db, edit tx, june)
@@ -75,11 +73,11 @@ test "an earlier release's awards stay as they are, and don't stop the next" {
 }
 
 test "an open month that a pilot already carries too much into can be changed and awarded" {
-  long = posted("L", "04-30 12:00", "05-05 12:00", "30:00")
-  wish = posted("N", "05-10 06:00", "05-10 18:00", "1:00")
+  long = sample_trip("L", "04-30 12:00", "05-05 12:00", "30:00")
+  wish = sample_trip("N", "05-10 06:00", "05-10 18:00", "1:00")
   var before = State { seniority: ["ann"] }
   save_award(edit before, april, [Decision { trip: long, verdict: :granted }], 12)
-  open(edit before, may, [wish])
+  save_open_month(edit before, may, [wish])
   _ = before.months.update(may, month => { month.limits.max_flying_hours = 20 })
 
   // Ann carries in 27:00. Only a lower maximum would make that worse.
@@ -103,10 +101,10 @@ test "an open month that a pilot already carries too much into can be changed an
 }
 
 test "an award that breaks today's limits doesn't stop a change" {
-  a = posted("A", "05-01 06:00", "05-10 12:00", "85:00")
-  b = posted("B", "05-10 13:00", "05-20 06:00", "85:00")
-  c = posted("C", "05-20 07:00", "05-22 06:00", "10:00")
-  spare = posted("S", "05-28 06:00", "05-28 18:00", "1:00")
+  a = sample_trip("A", "05-01 06:00", "05-10 12:00", "85:00")
+  b = sample_trip("B", "05-10 13:00", "05-20 06:00", "85:00")
+  c = sample_trip("C", "05-20 07:00", "05-22 06:00", "10:00")
+  spare = sample_trip("S", "05-28 06:00", "05-28 18:00", "1:00")
   var db = State { seniority: ["ann"] }
   save_award(edit db, may, [a, b, c].map(trip => Decision { trip, verdict: :granted }), 12)
   _ = db.months.update(may, month => month.trips.push(spare))
@@ -137,9 +135,9 @@ test "an award that breaks today's limits doesn't stop a change" {
 }
 
 test "an award that breaks today's limits doesn't stop a retiming that itself fits" {
-  a = posted("A", "05-01 06:00", "05-10 12:00", "40:00")
-  b = posted("B", "05-10 13:00", "05-20 06:00", "40:00")
-  c = posted("C", "05-25 06:00", "05-27 06:00", "10:00")
+  a = sample_trip("A", "05-01 06:00", "05-10 12:00", "40:00")
+  b = sample_trip("B", "05-10 13:00", "05-20 06:00", "40:00")
+  c = sample_trip("C", "05-25 06:00", "05-27 06:00", "10:00")
   var before = State { seniority: ["ann"] }
   save_award(edit before, may, [a, b, c].map(trip => Decision { trip, verdict: :granted }), 12)
 
