@@ -13,7 +13,8 @@ import ./fixtures {
 import ./history { Place }
 import ./main { play }
 import ./months
-import ./people { id_of, invited, new_pilot }
+import ./people
+import ./people_fixtures { hire, id_of }
 import ./roster
 import ./schedules
 import ./trip_import
@@ -37,7 +38,7 @@ test "each route keeps users apart" with scenarios {
 test "only a planner can tell what a member's email address is" with scenarios {
   set_time_limit(5m)
   two_worlds.run(play, worlds => {
-    (admin, (bo, _)) = (signed_in("admin"), invited("bo"))
+    (admin, bo) = (signed_in("admin"), hire("bo").client)
     _ = worlds.secretly_either(
       owner: admin,
       outsiders: [bo, anonymous()],
@@ -53,7 +54,8 @@ test "neither another pilot nor the planner can tell what a pilot has bid" with 
   two_worlds.run(
     play,
     worlds => {
-      (planner, ann, bo, cy) = (open_april(), new_pilot("Ann"), new_pilot("Bo"), new_pilot("Cy"))
+      (planner, ann, bo, cy) =
+        (open_april(), hire("Ann").client, hire("Bo").client, hire("Cy").client)
       _ = worlds.secretly_either(
         owner: bo,
         outsiders: [ann, cy, planner],
@@ -71,7 +73,7 @@ test "neither another pilot nor the planner can tell what a pilot has bid" with 
 test "after the award, nothing that a senior pilot sees depends on a junior's bid" with scenarios {
   set_time_limit(5m)
   two_worlds.run(play, worlds => {
-    (planner, senior, junior) = (open_april(), new_pilot("Ann"), new_pilot("Bo"))
+    (planner, senior, junior) = (open_april(), hire("Ann").client, hire("Bo").client)
     rank(senior, ["A1", "B2", "D4"])
     _ = worlds.secretly(owner: junior, outsiders: [senior], () => {
       rank(junior, ["D4"])
@@ -86,7 +88,7 @@ test "after the award, nothing that a senior pilot sees depends on a junior's bi
 test "after the award, nobody else can tell which wish was refused" with scenarios {
   set_time_limit(5m)
   two_worlds.run(play, worlds => {
-    (planner, ann, bo) = (open_april(), new_pilot("Ann"), new_pilot("Bo"))
+    (planner, ann, bo) = (open_april(), hire("Ann").client, hire("Bo").client)
     rank(ann, ["A1"])
     rank(bo, ["A1", "B2"])
     _ = worlds.secretly_either(
@@ -107,7 +109,7 @@ test "after the award, nobody else can tell which of a pilot's trips they ranked
     with scenarios {
   set_time_limit(5m)
   two_worlds.run(play, worlds => {
-    (planner, ann, bo) = (open_april(), new_pilot("Ann"), new_pilot("Bo"))
+    (planner, ann, bo) = (open_april(), hire("Ann").client, hire("Bo").client)
     rank(ann, ["B2", "E5", "F6"])
     _ = worlds.secretly_either(
       owner: ann,
@@ -125,7 +127,7 @@ test "after the award, nobody else can tell which of a pilot's trips they ranked
 test "a junior who didn't ask for them can't tell which trips a senior got" with scenarios {
   set_time_limit(5m)
   two_worlds.run(play, worlds => {
-    (planner, senior, junior) = (open_april(), new_pilot("Ann"), new_pilot("Bo"))
+    (planner, senior, junior) = (open_april(), hire("Ann").client, hire("Bo").client)
     _ = worlds.secretly_either(
       owner: senior,
       outsiders: [junior],
@@ -143,16 +145,16 @@ test "no change, proposal or refusal after the award tells anyone what a pilot h
     with scenarios {
   set_time_limit(5m)
   two_worlds.run(play, worlds => {
-    (planner, (ann, ann_id), (bo, bo_id)) = (open_april(), invited("Ann"), invited("Bo"))
-    rank(ann, ["A1", "D4"])
+    (planner, ann, bo) = (open_april(), hire("Ann"), hire("Bo"))
+    rank(ann.client, ["A1", "D4"])
     _ = worlds.secretly_either(
-      owner: ann,
-      outsiders: [planner, bo],
-      () => ann.post_call(Server.bids.change(april, "B2", :add)),
-      () => ann.post_call(Server.bids.change(april, "A1", :move_last)),
+      owner: ann.client,
+      outsiders: [planner, bo.client],
+      () => ann.client.post_call(Server.bids.change(april, "B2", :add)),
+      () => ann.client.post_call(Server.bids.change(april, "A1", :move_last)),
     )
     close_bidding(planner)
-    (with_ann, with_bo) = (Place.with_pilot(ann_id), Place.with_pilot(bo_id))
+    (with_ann, with_bo) = (ann.place(), bo.place())
     _ = planner.send(Server.cover.choices(april, "B2"))
     _ = planner.post_call(Server.cover.move(april, "B2", Seen.of(Place.uncovered), with_ann))
     planner.send(Server.cover.move(april, "A1", Seen.of(with_ann), with_bo))
@@ -165,41 +167,41 @@ test "no change, proposal or refusal after the award tells anyone what a pilot h
     proposal = planner.send(Server.fill.propose(april, []))
     planner.send(Server.fill.accept(april, [], Seen.of(proposal)))
     _ = planner.send(Server.roster.changes(april))
-    _ = bo.send(Server.schedules.my_trips(april))
+    _ = bo.client.send(Server.schedules.my_trips(april))
   })
 }
 
 test "a pilot can't tell what has been changed in another's schedule" with scenarios {
   set_time_limit(5m)
   two_worlds.run(play, worlds => {
-    (planner, (ann, ann_id), (_, bo)) = (open_april(), invited("Ann"), invited("Bo"))
-    rank(ann, ["A1"])
+    (planner, ann, bo) = (open_april(), hire("Ann"), hire("Bo"))
+    rank(ann.client, ["A1"])
     close_bidding(planner)
-    seen = Seen.of(Place.with_pilot(ann_id))
+    seen = Seen.of(ann.place())
     _ = worlds.secretly_either(
       owner: planner,
-      outsiders: [ann],
-      () => planner.post_call(Server.cover.move(april, "A1", seen, :with_pilot(bo))),
+      outsiders: [ann.client],
+      () => planner.post_call(Server.cover.move(april, "A1", seen, bo.place())),
       () => planner.post_call(Server.cover.move(april, "A1", seen, :uncovered)),
     )
-    expect ann.send(Server.schedules.my_trips(april)).changes.size == 1
+    expect ann.client.send(Server.schedules.my_trips(april)).changes.size == 1
   })
 }
 
 test "a pilot can't tell how another's trip has been retimed" with scenarios {
   set_time_limit(5m)
   two_worlds.run(play, worlds => {
-    (planner, (ann, ann_id), bo) = (open_april(), invited("Ann"), new_pilot("Bo"))
-    for pilot in [ann, bo] { rank(pilot, ["D4"]) }
+    (planner, ann, bo) = (open_april(), hire("Ann"), hire("Bo").client)
+    for pilot in [ann.client, bo] { rank(pilot, ["D4"]) }
     close_bidding(planner)
-    (seen, was) = (Seen.of(Place.with_pilot(ann_id)), d4_flying("16:00"))
+    (seen, was) = (Seen.of(ann.place()), d4_flying("16:00"))
     _ = worlds.secretly_either(
       owner: planner,
       outsiders: [bo],
       () => planner.post_call(Server.cover.retime(april, "D4", seen, Edit.of(was, d4_flying("1")))),
       () => planner.post_call(Server.cover.retime(april, "D4", seen, Edit.of(was, d4_flying("2")))),
     )
-    expect ann.send(Server.schedules.my_trips(april)).changes.size == 1
+    expect ann.client.send(Server.schedules.my_trips(april)).changes.size == 1
     expect bo.send(Server.schedules.my_trips(april)).changes.is_empty()
     _ = bo.send(Server.schedules.mine(april))
     _ = bo.send(Server.months.get(april))
@@ -257,10 +259,9 @@ const only_for_admins = """
 // This is called for each of two users, on one server. If the test can't make an export work, it
 // prints a line to add here, and a release waits for that.
 fn set_up_users(name: Str) -> Customer {
-  (user, signed_out, admin) = (new_pilot(name), new_pilot("old-{name}"), signed_in("admin"))
+  (user, signed_out, admin) = (hire(name).client, hire("old-{name}").client, signed_in("admin"))
   expect signed_out.post("/_calls/sign_out", "").status() == 204
-  ((clerk, _), (leaver, leaver_id)) =
-    (invited("clerk-{name}", :planner), invited("left-{name}", :planner))
+  (clerk, leaver) = (hire("clerk-{name}", :planner).client, hire("left-{name}", :planner))
   rank(user, ["A1", "B2"])
   _ = user.send(Server.bids.mine(april))
   _ = user.send(Server.schedules.mine(april))
@@ -277,6 +278,6 @@ fn set_up_users(name: Str) -> Customer {
       "/_calls/roster/*", "/_calls/cover/*", "/_calls/fill/*",
     ],
     refused: [(signed_out, "/_calls/account/me"), (clerk, only_for_admins)],
-    leavers: [(leaver, admin.new_call(Server.people.set_disabled(leaver_id, true)))],
+    leavers: [(leaver.client, admin.new_call(Server.people.set_disabled(leaver.id, true)))],
   }
 }

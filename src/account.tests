@@ -1,7 +1,7 @@
 import test_tabs { BrowserTab, open_tab }
 import server/scenarios { Checkpoint, TestClient, anonymous, as_user, becomes_true, last_as_reply }
 import ./main { play }
-import ./people { new_pilot }
+import ./people_fixtures { hire }
 
 // Returns the code in the newest mail to them, which starts with that or with a link that ends in
 // it.
@@ -26,7 +26,7 @@ pub fn sign_in_by_form(tab: BrowserTab, name: Str, password: Str) {
 
 test "signing in takes the right password, which its owner can change" with scenarios, test_tabs {
   play(() => {
-    (_, tab) = (new_pilot("ann"), open_tab("/"))
+    (_, tab) = (hire("ann"), open_tab("/"))
     sign_in_by_form(tab, "ann", "a-wrong-one")
     expect tab.is_visible("Those details don't match an account.")
     sign_in_by_form(tab, "ann", "a-password")

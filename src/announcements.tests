@@ -6,7 +6,8 @@ import ./cover_fixtures { Airline, award_april, mail_counts }
 import ./fixtures { april, close_bidding, may, open_april, terms }
 import ./main { good_settings, play }
 import ./months
-import ./people { new_pilot }
+import ./people
+import ./people_fixtures { hire }
 import ./reset
 
 fn newest_mail(name: Str, since: Checkpoint) -> List<Text> {
@@ -18,7 +19,7 @@ fn newest_mail(name: Str, since: Checkpoint) -> List<Text> {
 
 test "pilots are mailed at each stage, and the planner at the award" with scenarios {
   play(() => {
-    _ = new_pilot("Ann")
+    _ = hire("Ann")
     since = checkpoint()
     planner = open_april()
     link = "https://app.example/months/2027-04"

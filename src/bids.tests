@@ -5,14 +5,14 @@ import ./fixtures {
   april, close_bidding, details, may, move_up, open_april, open_may, plan_april, rank,
 }
 import ./main { play }
-import ./people { new_pilot }
+import ./people_fixtures { hire }
 import ./trips
 
 fn ranking_of(pilot: TestClient) -> List<Text> { pilot.send(Server.bids.mine(april)) }
 
 test "a bid is kept through a crash, and the planner sees who has none" with scenarios {
   play(() => {
-    (planner, ann, bo) = (open_april(), new_pilot("Ann"), new_pilot("Bo"))
+    (planner, ann, bo) = (open_april(), hire("Ann").client, hire("Bo").client)
     rank(ann, ["A1", "B2", "C3"])
     ann.send(Server.bids.change(april, "C3", :move_before("A1")))
     rank(bo, ["A1"])
@@ -28,7 +28,7 @@ test "a bid is kept through a crash, and the planner sees who has none" with sce
 test "no wish is lost when pilots bid at once, each from two devices" with scenarios {
   play(() => {
     _ = open_april()
-    pilots = [new_pilot("Ann"), new_pilot("Bo")]
+    pilots = [hire("Ann").client, hire("Bo").client]
     codes = ["A1", "A1", "B2", "C3"]
     simulate(only: [], () => {
       _ = tasks.map_index(
@@ -44,7 +44,8 @@ test "no wish is lost when pilots bid at once, each from two devices" with scena
 
 test "only a pilot can bid, for a posted trip, before the deadline" with scenarios {
   play(() => {
-    (planner, ann, adding) = (open_april(), new_pilot("Ann"), Server.bids.change(april, "A1", :add))
+    (planner, ann, adding) =
+      (open_april(), hire("Ann").client, Server.bids.change(april, "A1", :add))
     expect anonymous().send(adding) fails e and e.kind is :signed_out
     expect planner.send(adding) fails e
       and e.message == "Only pilots on the seniority list can bid."
@@ -59,7 +60,7 @@ test "only a pilot can bid, for a posted trip, before the deadline" with scenari
 test "a draft takes no bids" with scenarios {
   play(() => {
     _ = plan_april()
-    expect rank(new_pilot("Ann"), ["A1"]) fails e and e.message == "There's no such month."
+    expect rank(hire("Ann").client, ["A1"]) fails e and e.message == "There's no such month."
   })
 }
 
@@ -67,7 +68,7 @@ test "a draft takes no bids" with scenarios {
 
 test "a pilot ranks trips, and sees which would fit" with scenarios, test_tabs {
   play(() => {
-    (_, _, bo) = (open_april(), new_pilot("Ann"), new_pilot("Bo"))
+    (_, _, bo) = (open_april(), hire("Ann"), hire("Bo").client)
     tab = bo.open_tab("/months/2027-04")
     for code in ["A1", "B2", "C3", "D4", "E5"] { tab.click("Add {code}") }
     expect tab.texts(css(".figure")) == ["Mon 1 Mar, 03:00", "2 of 2", "5", "30:00 of 30:00"]
@@ -89,7 +90,7 @@ test "a pilot ranks trips, and sees which would fit" with scenarios, test_tabs {
 
 test "a wish that can never be granted isn't called a backup" with scenarios, test_tabs {
   play(() => {
-    (planner, ann) = (open_april(), new_pilot("Ann"))
+    (planner, ann) = (open_april(), hire("Ann").client)
     open_may(planner)
     planner.send(Server.trips.add(may, details("M4", "05-03 12:00", "05-04 18:00", "6")))
     planner.send(Server.trips.add(may, details("M5", "05-04 12:00", "05-14 18:00", "31")))
@@ -110,7 +111,7 @@ test "a wish that can never be granted isn't called a backup" with scenarios, te
 test "a wish is saved once if its reply is lost, and taken back if it can't be saved"
     with scenarios, test_tabs {
   play(() => {
-    (_, ann) = (open_april(), new_pilot("Ann"))
+    (_, ann) = (open_april(), hire("Ann").client)
     tab = ann.open_tab("/months/2027-04")
     tab.set_network(each(:lost_request(1), :lost_reply(1)))
     tab.click("Add A1")
@@ -127,7 +128,7 @@ test "a wish is saved once if its reply is lost, and taken back if it can't be s
 test "a pilot narrows the trips to those that fit, or that miss some days"
     with scenarios, test_tabs {
   play(() => {
-    (_, ann) = (open_april(), new_pilot("Ann"))
+    (_, ann) = (open_april(), hire("Ann").client)
     rank(ann, ["A1"])
     tab = ann.open_tab("/months/2027-04")
     tab.click("Only what fits")

@@ -3,7 +3,8 @@ import server/scenarios { TestClient, kill, start, wait }
 import ../share/fitting { Verdict }
 import ./fixtures { april, close_bidding, may, open_april, open_may, plan_april, rank }
 import ./main { play }
-import ./people { invited, new_pilot }
+import ./people
+import ./people_fixtures { hire }
 import ./schedules
 import ./seniority
 import ./trips
@@ -15,7 +16,7 @@ fn verdicts(pilot: TestClient, id: YearMonth = april) -> List<Verdict> {
 
 test "bidding closes at the deadline, or when the server is back" with scenarios {
   play(() => {
-    (_, ann, bo) = (open_april(), new_pilot("Ann"), new_pilot("Bo"))
+    (_, ann, bo) = (open_april(), hire("Ann").client, hire("Bo").client)
     rank(bo, ["A1", "B2"])
     rank(ann, ["A1"])
     wait(59m)
@@ -32,20 +33,20 @@ test "bidding closes at the deadline, or when the server is back" with scenarios
 test "the seniority list counts as it is at closing" with scenarios {
   play(() => {
     planner = open_april()
-    ((ann, ann_id), (bo, bo_id), (cy, cy_id)) = (invited("Ann"), invited("Bo"), invited("Cy"))
-    for pilot in [ann, bo, cy] { rank(pilot, ["A1"]) }
-    planner.send(Server.people.set_disabled(ann_id, true))
-    planner.send(Server.seniority.move(cy_id, bo_id))
+    (ann, bo, cy) = (hire("Ann"), hire("Bo"), hire("Cy"))
+    for pilot in [ann, bo, cy] { rank(pilot.client, ["A1"]) }
+    planner.send(Server.people.set_disabled(ann.id, true))
+    planner.send(Server.seniority.move(cy.id, bo.id))
     close_bidding(planner)
-    planner.send(Server.seniority.move(bo_id, cy_id))
-    expect verdicts(cy) == [:granted] and verdicts(bo) == [:taken_by_senior]
-    expect bo.send(Server.schedules.mine(april))?.standing.place == 2
+    planner.send(Server.seniority.move(bo.id, cy.id))
+    expect verdicts(cy.client) == [:granted] and verdicts(bo.client) == [:taken_by_senior]
+    expect bo.client.send(Server.schedules.mine(april))?.standing.place == 2
   })
 }
 
 test "trips clash across the end of a month, whichever is awarded first" with scenarios {
   play(() => {
-    (planner, ann) = (open_april(), new_pilot("Ann"))
+    (planner, ann) = (open_april(), hire("Ann").client)
     open_may(planner)
     rank(ann, ["F6"])
     rank(ann, ["M1", "M2", "M3"], may)
@@ -61,7 +62,7 @@ test "trips clash across the end of a month, whichever is awarded first" with sc
 
 test "two months that close at the same moment don't give a pilot trips that clash" with scenarios {
   play(() => {
-    (planner, ann) = (open_april(), new_pilot("Ann"))
+    (planner, ann) = (open_april(), hire("Ann").client)
     open_may(planner)
     rank(ann, ["F6"])
     rank(ann, ["M1"], may)
@@ -73,7 +74,7 @@ test "two months that close at the same moment don't give a pilot trips that cla
 
 test "a bid that races the closing either counts or is refused" with scenarios {
   play(() => {
-    (planner, ann) = (open_april(), new_pilot("Ann"))
+    (planner, ann) = (open_april(), hire("Ann").client)
     rank(ann, ["A1"])
     closing = Server.closing.close_now(april, Seen.of(planner.send(Server.bids.turnout(april))))
     replies = simulate(only: [], () => tasks.map_index(3, i => {
@@ -93,7 +94,7 @@ test "a bid that races the closing either counts or is refused" with scenarios {
 test "a month is awarded once, even if the server crashes or its disk fails" with scenarios {
   set_time_limit(2m)
   play(() => {
-    (planner, ann) = (open_april(), new_pilot("Ann"))
+    (planner, ann) = (open_april(), hire("Ann").client)
     rank(ann, ["A1"])
     closing = Server.closing.close_now(april, Seen.of(planner.send(Server.bids.turnout(april))))
     same_call = planner.with_header("idempotency-key", "closing")
@@ -105,7 +106,7 @@ test "a month is awarded once, even if the server crashes or its disk fails" wit
 
 test "nothing about a month can change once it has closed" with scenarios {
   play(() => {
-    (planner, ann) = (open_april(), new_pilot("Ann"))
+    (planner, ann) = (open_april(), hire("Ann").client)
     close_bidding(planner)
     too_late = "Bidding for April 2027 has closed."
     expect rank(ann, ["A1"]) fails e and e.message == too_late
@@ -116,7 +117,7 @@ test "nothing about a month can change once it has closed" with scenarios {
 
 test "a planner who thinks that everyone has bid can't close on a pilot who hasn't" with scenarios {
   play(() => {
-    (planner, ann) = (open_april(), new_pilot("Ann"))
+    (planner, ann) = (open_april(), hire("Ann").client)
     rank(ann, ["A1"])
     closing = Server.closing.close_now(april, Seen.of(planner.send(Server.bids.turnout(april))))
     expect ann.send(closing) fails e and e.kind is :forbidden

@@ -4,12 +4,13 @@ import server/scenarios { becomes_true, checkpoint, kill, last_as_reply, start, 
 import ../share/fitting { Verdict }
 import ./bids
 import ./closing
-import ./cover_fixtures { Airline, as_awarded, award_april, hire, later_d, mail_counts }
+import ./cover_fixtures { Airline, as_awarded, award_april, later_d, mail_counts }
 import ./fixtures { april, close_bidding, details, may, plan_april, rank, terms, timing }
 import ./main { play }
 import ./months
 import ./overview
-import ./people { id_of, invited }
+import ./people
+import ./people_fixtures { hire, invite }
 import ./schedules
 import ./trip_import
 import ./trips
@@ -138,7 +139,7 @@ test "a canceled trip is gone for good, and only a pilot on today's list gets a 
     expect airline.assign("B", cy) == "saved" and airline.assign("C", hire("Dee")) == "saved"
     airline.planner.send(Server.people.set_disabled(cy.id, true))
     expect airline.move("B", cy.place(), :uncovered) == "saved"
-    for pilot in [cy.id, invited("Pat", :planner).1, "nobody"] {
+    for pilot in [cy.id, hire("Pat", :planner).id, "nobody"] {
       expect airline.move("B", :uncovered, :with_pilot(pilot))
         == "That pilot is no longer on the seniority list."
     }
@@ -214,8 +215,7 @@ test "withdrawn and canceled trips count toward a month's 1,000, but not in the 
 test "the history keeps the name of a pilot whose invitation is withdrawn" with scenarios {
   play(() => {
     airline = award_april()
-    airline.planner.send(Server.people.invite("Dee", "Dee@example.com", :pilot))
-    dee = id_of(airline.planner, "Dee")
+    dee = invite("Dee").id
     expect airline.move("B", :uncovered, :with_pilot(dee)) == "saved"
     airline.planner.send(Server.people.withdraw(dee))
     expect airline.roster().lines[3].name == "Dee" and airline.roster().lines[3].has_left
@@ -352,7 +352,7 @@ test "a change that means nothing is refused" with scenarios {
 
 test "of two planners who act at once, just one gives the trip or takes the room" with scenarios {
   play(() => {
-    (airline, (pat, _)) = (award_april(), invited("Pat", :planner))
+    (airline, pat) = (award_april(), hire("Pat", :planner).client)
     (other_trip, other_pilot) = each(("C", airline.cy.place()), ("E", airline.ann.place()))
     replies = simulate(only: [], () => tasks.map_index(2, i => if i == 0 {
       airline.planner.post_call(

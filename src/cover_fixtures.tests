@@ -10,17 +10,8 @@ import ./fixtures {
   answer_to, april, close_bidding, denver, details, local, may, open_month, rank, timing,
 }
 import ./history { Place }
-import ./people { invited }
+import ./people_fixtures { Person, hire }
 import ./roster { NamedPlace, Roster }
-
-pub data Person { client: TestClient, id: Text }
-
-pub fn hire(name: Str) -> Person {
-  (client, id) = invited(name)
-  Person { client, id }
-}
-
-pub fn Person.place(self) -> Place { :with_pilot(@id) }
 
 pub data Airline { planner: TestClient, ann: Person, bob: Person, cy: Person }
 

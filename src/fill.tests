@@ -1,13 +1,12 @@
 import tasks
 import test_tabs { css }
-import server/scenarios { anonymous, becomes_true, checkpoint, wait }
+import server/scenarios { becomes_true, checkpoint, wait }
 import ../share/trip { hours_label }
-import ./account { mailed_code }
-import ./cover_fixtures { Airline, Person, as_awarded, award_april, hire, mail_counts }
+import ./cover_fixtures { Airline, as_awarded, award_april, mail_counts }
 import ./fixtures { answer_to, april, close_bidding, details, may, timing }
 import ./main { play }
-import ./people { id_of, invited }
-import ./reset
+import ./people
+import ./people_fixtures { Person, hire, invite }
 import ./schedules
 import ./seniority
 
@@ -26,17 +25,6 @@ fn Proposal.in_words(self) -> Text {
   })
 
   "{pairs.join(", ")}, uncovered [{@uncovered.join(" ")}]"
-}
-
-// Invites a pilot, and returns their id and the code with which they could accept.
-fn Airline.invite(self, name: Str) -> (Text, Text) {
-  since = checkpoint()
-  @planner.send(Server.people.invite(name, "{name}@example.com", :pilot))
-  (id_of(@planner, name), mailed_code(name, since))
-}
-
-fn accept_invitation(code: Str) {
-  anonymous().send(Server.reset.set_password(code, "a-password"))
 }
 
 const refusal = "The proposal has changed, so none of it was saved."
@@ -83,11 +71,11 @@ test "a pilot who joined after the award is proposed too, and sees the trip" wit
 test "someone who is only invited is skipped until they accept" with scenarios {
   play(() => {
     airline = award_april()
-    (_, code) = airline.invite("Di")
+    di = invite("Di")
     proposal = airline.propose()
     expect proposal.in_words() == "B Cy, C Bob, E Cy, uncovered []"
     if each(false, true) {
-      accept_invitation(code)
+      di.accept()
       expect airline.accept(proposal) == refusal
       expect airline.propose().in_words() == "B Di, C Cy, E Bob, uncovered []"
     } else {
@@ -219,7 +207,7 @@ test "a pilot can't ask for a proposal or accept one" with scenarios {
 
 test "a fill that races another planner's change is saved whole or not at all" with scenarios {
   play(() => {
-    (airline, (pat, _)) = (award_april(), invited("Pat", :planner))
+    (airline, pat) = (award_april(), hire("Pat", :planner).client)
     seen = Seen.of(airline.propose())
     replies = simulate(only: [], () => tasks.map_index(2, i => if i == 0 {
       airline.planner.post_call(Server.fill.accept(april, [], seen))
@@ -267,7 +255,7 @@ test "the planner is told who is only invited, and may still assign them by hand
     with scenarios, test_tabs {
   play(() => {
     airline = award_april()
-    (_, code) = airline.invite("Di")
+    di = invite("Di")
     tab = airline.planner.open_tab("/planning/2027-04")
     tab.click("Fill the gaps")
     expect tab.texts(css(".skipped")) == ["Skipped until they accept their invitation: Di."]
@@ -280,7 +268,7 @@ test "the planner is told who is only invited, and may still assign them by hand
     expect tab.texts(css(".only-invited"))
       == ["Di is only invited and can't sign in yet, but has B."]
 
-    accept_invitation(code)
+    di.accept()
     expect becomes_true(5s, () => tab.count(css(".only-invited")) == 0)
     wait(1s)  // The page ignores a click on a button that has just moved.
     tab.click("Assign C")
@@ -296,7 +284,7 @@ test "those who are only invited are marked with or without room, until they're 
     with scenarios, test_tabs {
   play(() => {
     airline = award_april()
-    ((di, _), _) = (airline.invite("Di"), airline.invite("Ed"))
+    (di, _) = (invite("Di").id, invite("Ed"))
     expect airline.move("A", airline.ann.place(), :with_pilot(di)) == "saved"
     tab = airline.planner.open_tab("/planning/2027-04")
     tab.click("Fill the gaps")
@@ -320,11 +308,11 @@ test "a proposal is renewed on the screen when someone accepts their invitation"
     with scenarios, test_tabs {
   play(() => {
     airline = award_april()
-    (_, code) = airline.invite("Di")
+    di = invite("Di")
     tab = airline.planner.open_tab("/planning/2027-04")
     tab.click("Fill the gaps")
     expect tab.count(css(".skipped")) == 1
-    accept_invitation(code)
+    di.accept()
     expect becomes_true(3s, () => tab.count(css(".skipped")) == 0)
     expect tab.texts(css(".proposed td"))[..3] == ["B", "Thu 8, 05:59", "Di"]
   })

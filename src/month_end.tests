@@ -5,7 +5,7 @@ import server/scenarios { TestClient, wait }
 import ./account { signed_in }
 import ./fixtures { april, close_bidding, details, may, open_month, plan_month, rank }
 import ./main { play }
-import ./people { new_pilot }
+import ./people_fixtures { hire }
 import ./schedules
 import ./trips
 
@@ -44,7 +44,7 @@ fn flying(tab: BrowserTab) -> List<Text> {
 
 test "flying that runs on counts against the next month's maximum" with scenarios, test_tabs {
   play(() => {
-    (planner, ann) = (signed_in("admin"), new_pilot("Ann"))
+    (planner, ann) = (signed_in("admin"), hire("Ann").client)
     open_samples(planner, april, [:a])
     open_samples(planner, may, [:b])
     rank(ann, ["A"])
@@ -70,7 +70,7 @@ test "flying that runs on counts against the next month's maximum" with scenario
 test "both months can come to exactly their maximum, as the preview says"
     with scenarios, test_tabs {
   play(() => {
-    (planner, ann) = (signed_in("admin"), new_pilot("Ann"))
+    (planner, ann) = (signed_in("admin"), hire("Ann").client)
     open_samples(planner, april, [:c, :d])
     open_samples(planner, may, [:e, :f])
     rank(ann, ["D", "C"])
@@ -98,7 +98,7 @@ test "both months can come to exactly their maximum, as the preview says"
 
 test "two months that close at the same moment don't both fill May" with scenarios {
   play(() => {
-    (planner, ann) = (signed_in("admin"), new_pilot("Ann"))
+    (planner, ann) = (signed_in("admin"), hire("Ann").client)
     open_samples(planner, april, [:a])
     open_samples(planner, may, [:b])
     rank(ann, ["A"])
@@ -112,7 +112,7 @@ test "two months that close at the same moment don't both fill May" with scenari
 
 test "a pilot's carryover says nothing of a draft" with scenarios {
   play(() => {
-    (planner, ann) = (signed_in("admin"), new_pilot("Ann"))
+    (planner, ann) = (signed_in("admin"), hire("Ann").client)
     open_samples(planner, april, [:a])
     plan_month(planner, may, [])
     expect ann.send(Server.schedules.my_carryover(april)).next_month is none
@@ -122,7 +122,7 @@ test "a pilot's carryover says nothing of a draft" with scenarios {
 
 test "the later month's part is rounded down" with scenarios, test_tabs {
   play(() => {
-    (planner, ann) = (signed_in("admin"), new_pilot("Ann"))
+    (planner, ann) = (signed_in("admin"), hire("Ann").client)
     open_samples(planner, april, [:g])
     planner.send(Server.trips.add(april, details("G2", "04-30 22:00", "05-01 00:00", "1:30")))
     rank(ann, ["G", "G2"])
@@ -135,7 +135,7 @@ test "the later month's part is rounded down" with scenarios, test_tabs {
 
 test "what runs on has to fit a month that's already awarded" with scenarios, test_tabs {
   play(() => {
-    (planner, ann, _) = (signed_in("admin"), new_pilot("Ann"), new_pilot("Bob"))
+    (planner, ann, _) = (signed_in("admin"), hire("Ann").client, hire("Bob"))
     open_samples(planner, april, [:c])
     open_samples(planner, may, [:f], maximum: 80)
     rank(ann, ["C"])
@@ -149,7 +149,7 @@ test "what runs on has to fit a month that's already awarded" with scenarios, te
 
 test "a pilot who carries in the whole maximum gets nothing" with scenarios, test_tabs {
   play(() => {
-    (planner, ann, bob) = (signed_in("admin"), new_pilot("Ann"), new_pilot("Bob"))
+    (planner, ann, bob) = (signed_in("admin"), hire("Ann").client, hire("Bob").client)
     open_samples(planner, april, [:c])
     open_samples(planner, may, [:h], maximum: 10)
     rank(ann, ["C"])
@@ -170,7 +170,7 @@ test "a pilot who carries in the whole maximum gets nothing" with scenarios, tes
 test "until the next month opens, this month's maximum limits what runs on"
     with scenarios, test_tabs {
   play(() => {
-    (planner, ann) = (signed_in("admin"), new_pilot("Ann"))
+    (planner, ann) = (signed_in("admin"), hire("Ann").client)
 
     // With 4 hours, both months would be over.
     maximum = each(60, 4)
@@ -192,7 +192,7 @@ test "until the next month opens, this month's maximum limits what runs on"
 
 test "the longer of two months' rests applies between their trips" with scenarios, test_tabs {
   play(() => {
-    (planner, ann) = (signed_in("admin"), new_pilot("Ann"))
+    (planner, ann) = (signed_in("admin"), hire("Ann").client)
     (april_rest, may_rest) = each((48, 12), (12, 48))
     open_samples(planner, april, [:j], rest: april_rest)
     open_samples(planner, may, [:k, :l, :m], rest: may_rest)
@@ -219,7 +219,7 @@ test "the longer of two months' rests applies between their trips" with scenario
 
 test "a later month's longer rest applies when it's awarded first" with scenarios, test_tabs {
   play(() => {
-    (planner, ann) = (signed_in("admin"), new_pilot("Ann"))
+    (planner, ann) = (signed_in("admin"), hire("Ann").client)
     open_samples(planner, april, [:j])
     open_samples(planner, may, [:k], rest: 48)
     rank(ann, ["J"])

@@ -3,9 +3,9 @@ import server/scenarios
 import ./account { signed_in }
 import ./fixtures { april, details, may, open_april, plan_april, terms }
 import ./main { play }
-import ./people { new_pilot }
-import ./trips
 import ./overview
+import ./people_fixtures { hire }
+import ./trips
 
 test "a planner sets up a month, whose deadline is by the base's clocks" with scenarios, test_tabs {
   play(() => {
@@ -67,7 +67,7 @@ test "a mistake in a new month is explained" with scenarios {
 
 test "pilots see a month only once its planner opens it" with scenarios, test_tabs {
   play(() => {
-    (planner, ann, _) = (plan_april(), new_pilot("Ann"), new_pilot("Bo"))
+    (planner, ann, _) = (plan_april(), hire("Ann").client, hire("Bo"))
     expect ann.send(Server.overview.list()).is_empty()
     expect ann.send(Server.months.get(april)) fails e and e.kind is :not_found
 

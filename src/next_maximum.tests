@@ -7,14 +7,15 @@ import server/scenarios { TestClient, checkpoint, wait }
 import ../share/trip { TripDetails }
 import ./account { signed_in }
 import ./cover
-import ./cover_fixtures { Airline, award_april, hire, mail_counts }
+import ./cover_fixtures { Airline, award_april, mail_counts }
 import ./fill
 import ./fixtures {
   answer_to, april, close_bidding, details, may, open_month, plan_month, rank, terms,
 }
 import ./main { play }
 import ./months
-import ./people { new_pilot }
+import ./people
+import ./people_fixtures { hire }
 
 // Nine tenths of this fall in May.
 fn long_trip(flying: Str = "30:00") -> TripDetails {
@@ -63,7 +64,7 @@ test "so do an assignment and a fill" with scenarios {
 
 test "so do a preview and an award, but not while it's a draft" with scenarios, test_tabs {
   play(() => {
-    (planner, bob) = (signed_in("admin"), new_pilot("Bob"))
+    (planner, bob) = (signed_in("admin"), hire("Bob").client)
     open_month(planner, april, [long_trip()])
     rank(bob, ["L"])
     plan_may(planner, 20)

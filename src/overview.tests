@@ -2,14 +2,14 @@ import test_tabs { css }
 import server/scenarios { TestClient }
 import ./fixtures { april, close_bidding, open_april, open_may, rank }
 import ./main { play }
-import ./people { new_pilot }
+import ./people_fixtures { hire }
 import ./trips
 
 fn progress_shown(viewer: TestClient) -> List<Text> { viewer.open_tab("/").texts(css(".progress")) }
 
 test "the first screen tells each person where each month stands" with scenarios, test_tabs {
   play(() => {
-    (planner, ann, _) = (open_april(), new_pilot("Ann"), new_pilot("Bo"))
+    (planner, ann, _) = (open_april(), hire("Ann").client, hire("Bo"))
     open_may(planner)
     rank(ann, ["A1", "B2", "D4"])
     expect progress_shown(ann) == ["You haven't ranked any trips yet.", "You've ranked 3 trips."]

@@ -1,25 +1,9 @@
-import test_tabs { open_tab }
-import server/scenarios { TestClient, anonymous, checkpoint }
+import test_tabs
+import server/scenarios { anonymous, checkpoint }
 import ./account { mailed_code, signed_in }
 import ./main { play }
-import ./people
+import ./people_fixtures { hire, id_of }
 import ./reset
-import ./roles { Role }
-
-// Returns someone whom the admin has invited, and their account's id.
-pub fn invited(name: Str, role: Role = :pilot) -> (TestClient, Text) {
-  (admin, since) = (signed_in("admin"), checkpoint())
-  admin.send(Server.people.invite(name, "{name}@example.com", role))
-  anonymous().send(Server.reset.set_password(mailed_code(name, since), "a-password"))
-  (signed_in(name), id_of(admin, name))
-}
-
-pub fn new_pilot(name: Str) -> TestClient { invited(name).0 }
-
-pub fn id_of(staff: TestClient, name: Str) -> Text {
-  everyone = staff.send(Server.people.list())
-  copy (everyone.first_where(it => it.email == "{name}@example.com") else panic("not listed")).id
-}
 
 test "an admin invites a planner, demotes them, and disables them" with scenarios, test_tabs {
   play(() => {
@@ -47,7 +31,7 @@ test "an admin invites a planner, demotes them, and disables them" with scenario
 
 test "a planner can't give a role, or change their equals or an admin" with scenarios {
   play(() => {
-    ((ann, _), _) = (invited("ann", :planner), invited("bo", :planner))
+    (ann, _) = (hire("ann", :planner).client, hire("bo", :planner))
     inviting = Server.people.invite("cy", "cy@example.com", :planner)
     expect ann.send(inviting) fails e and e.kind is :forbidden
     for person in ann.send(Server.people.list()) {
@@ -58,9 +42,10 @@ test "a planner can't give a role, or change their equals or an admin" with scen
 
 test "an admin can disable another, even the first, but not themselves" with scenarios {
   play(() => {
-    ((ann, ann_id), first) = (invited("ann", :admin), signed_in("admin"))
-    ann.send(Server.people.set_disabled(id_of(ann, "admin"), true))
+    (ann, first) = (hire("ann", :admin), signed_in("admin"))
+    ann.client.send(Server.people.set_disabled(id_of(ann.client, "admin"), true))
     expect first.send(Server.people.list()) fails e and e.kind is :signed_out
-    expect ann.send(Server.people.set_disabled(ann_id, true)) fails e and e.kind is :forbidden
+    expect ann.client.send(Server.people.set_disabled(ann.id, true)) fails e
+      and e.kind is :forbidden
   })
 }

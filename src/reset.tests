@@ -2,11 +2,11 @@ import test_tabs { open_tab }
 import server/scenarios { anonymous, checkpoint }
 import ./account { mailed_code, sign_in_by_form }
 import ./main { play }
-import ./people { new_pilot }
+import ./people_fixtures { hire }
 
 test "a mailed link replaces a forgotten password, and works once" with scenarios, test_tabs {
   play(() => {
-    (old_session, tab, since) = (new_pilot("ann"), open_tab("/"), checkpoint())
+    (old_session, tab, since) = (hire("ann").client, open_tab("/"), checkpoint())
     tab.click("Forgot your password?")
     tab.type("Email", "ann@example.com")
     tab.click("Send a link")

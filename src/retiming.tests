@@ -13,7 +13,8 @@ import ./history { Place }
 import ./main { play }
 import ./months
 import ./overview
-import ./people { invited }
+import ./people
+import ./people_fixtures { hire }
 import ./roster
 import ./schedules
 import ./trips
@@ -270,7 +271,7 @@ test "a retiming has to fit beside the months on either side" with scenarios {
 test "a retiming that races another planner's change is saved just if it came first"
     with scenarios {
   play(() => {
-    (airline, (pat, _)) = (award_april(), invited("Pat", :planner))
+    (airline, pat) = (award_april(), hire("Pat", :planner).client)
     (trip, place) = airline.find("D")
 
     // This would overlap C, so only one of each pair can be saved.

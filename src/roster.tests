@@ -3,13 +3,14 @@ import server/scenarios { becomes_true, wait }
 import ./cover_fixtures { award_april }
 import ./fixtures { april, bar_columns, close_bidding, may, open_april, open_may, rank }
 import ./main { play }
-import ./people { invited, new_pilot }
+import ./people
+import ./people_fixtures { hire }
 import ./trips
 
 test "a planner closes bidding early, and sees what's left and who has room"
     with scenarios, test_tabs {
   play(() => {
-    (planner, ann, bo, _) = (open_april(), new_pilot("Ann"), new_pilot("Bo"), new_pilot("Cy"))
+    (planner, ann, bo, _) = (open_april(), hire("Ann").client, hire("Bo").client, hire("Cy"))
     rank(ann, ["A1", "D4"])
     rank(bo, ["A1", "B2"])
     planner.send(Server.trips.withdraw(april, "E5"))
@@ -39,7 +40,7 @@ test "a pilot has no room for a trip that clashes with last month's" with scenar
   play(() => {
     planner = open_april()
     open_may(planner)
-    rank(new_pilot("Ann"), ["F6"])
+    rank(hire("Ann").client, ["F6"])
     for id in [april, may] { close_bidding(planner, id) }
     left = planner.send(Server.roster.get(may))?.uncovered else []
     expect left.map(it => it.pilots_with_room) == [[], [], ["Ann"]]
@@ -49,9 +50,9 @@ test "a pilot has no room for a trip that clashes with last month's" with scenar
 test "a pilot who has joined since the award has room too" with scenarios {
   play(() => {
     planner = open_april()
-    rank(new_pilot("Ann"), ["A1", "D4"])
+    rank(hire("Ann").client, ["A1", "D4"])
     close_bidding(planner)
-    _ = new_pilot("Bo")
+    _ = hire("Bo")
     left = planner.send(Server.roster.get(april))?.uncovered else []
     expect left.map(it => it.pilots_with_room) == [["Bo"], ["Bo"], ["Bo"], ["Bo"]]
   })
@@ -59,10 +60,10 @@ test "a pilot who has joined since the award has room too" with scenarios {
 
 test "the planner is warned of trips whose pilot has left" with scenarios, test_tabs {
   play(() => {
-    (planner, (ann, ann_id)) = (open_april(), invited("Ann"))
-    rank(ann, ["B2", "E5"])
+    (planner, ann) = (open_april(), hire("Ann"))
+    rank(ann.client, ["B2", "E5"])
     close_bidding(planner)
-    planner.send(Server.people.set_disabled(ann_id, true))
+    planner.send(Server.people.set_disabled(ann.id, true))
     tab = planner.open_tab("/planning/2027-04")
     expect tab.is_visible("Ann is no longer on the seniority list, but still has B2 and E5.")
     expect tab.texts(css(".room")).all(names => names == "Nobody")
@@ -72,15 +73,15 @@ test "the planner is warned of trips whose pilot has left" with scenarios, test_
 test "the roster doesn't show the order in which a pilot ranked their trips"
     with scenarios, test_tabs {
   play(() => {
-    (planner, (ann, ann_id)) = (open_april(), invited("Ann"))
+    (planner, ann) = (open_april(), hire("Ann"))
     open_may(planner)
-    rank(ann, ["E5", "F6", "B2"])
+    rank(ann.client, ["E5", "F6", "B2"])
     for id in [april, may] { close_bidding(planner, id) }
     lines = [april, may].flat_map(id => planner.send(Server.roster.get(id))?.lines else [])
     expect lines[0].trips.map(trip => trip.code) == ["B2", "E5", "F6"]
     expect lines[1].nearby.map(it => it.trip) == lines[0].trips
 
-    planner.send(Server.people.set_disabled(ann_id, true))
+    planner.send(Server.people.set_disabled(ann.id, true))
     expect planner.open_tab("/planning/2027-04").has_text(css(".warning"), "B2, E5, and F6")
   })
 }
@@ -192,7 +193,7 @@ test "a trip that reports while its dialog is open says what to do, and offers o
 test "a planner adds a trip, and reads the history with the newest first"
     with scenarios, test_tabs {
   play(() => {
-    (airline, (pat, _)) = (award_april(), invited("Pat", :planner))
+    (airline, pat) = (award_april(), hire("Pat", :planner).client)
     tab = pat.open_tab("/planning/2027-04")
     tab.click("History (0)")
     expect tab.is_visible("Nothing has changed since the award.")

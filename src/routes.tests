@@ -4,7 +4,7 @@ import server/scenarios { TestClient, kill, start }
 import ../share/fitting { Verdict }
 import ./fixtures { april, close_bidding, open_april }
 import ./main { play }
-import ./people { id_of, invited }
+import ./people_fixtures { hire, id_of }
 
 type Pilot = ann | bo | cy
 
@@ -117,20 +117,21 @@ test "bids and their award agree with a plain model" (steps: Steps, later: Turno
     with scenarios {
   set_time_limit(2m)
   play(() => {
-    (planner, pilots) = (open_april(), Pilot.all.map(pilot => invited(pilot.name)))
+    (planner, pilots) = (open_april(), Pilot.all.map(pilot => hire(pilot.name)))
     var model = Model { rankings: [[], [], []] }
     for step in first_steps + steps {
       match step {
         :add(pilot, wish) => {
-          reply = pilots[Int(pilot)].0.post_call(Server.bids.change(april, wish.code, :add))
+          reply = pilots[Int(pilot)].client.post_call(Server.bids.change(april, wish.code, :add))
           expect (reply.status() == 200) == (not model.withdrawn.has(wish))
         }
         :remove(pilot, wish) =>
-          pilots[Int(pilot)].0.send(Server.bids.change(april, wish.code, :remove))
-        :move(pilot, wish, before) =>
-          pilots[Int(pilot)].0.send(Server.bids.change(april, wish.code, :move_before(before.code)))
+          pilots[Int(pilot)].client.send(Server.bids.change(april, wish.code, :remove))
+        :move(pilot, wish, before) => pilots[Int(pilot)].client.send(
+          Server.bids.change(april, wish.code, :move_before(before.code))
+        )
         :withdraw(wish) => planner.send(Server.trips.withdraw(april, wish.code))
-        :make_most_junior(pilot) => planner.send(Server.seniority.move(pilots[Int(pilot)].1, none))
+        :make_most_junior(pilot) => planner.send(Server.seniority.move(pilots[Int(pilot)].id, none))
         :crash => {
           kill()
           start([])
@@ -151,7 +152,7 @@ test "bids and their award agree with a plain model" (steps: Steps, later: Turno
         if answer == "granted" { held.push(wish) }
       }
 
-      sent = pilots[Int(pilot)].0.send(Server.schedules.mine(april))?.decisions else []
+      sent = pilots[Int(pilot)].client.send(Server.schedules.mine(april))?.decisions else []
       expect sent.map(it => "{it.trip.code} {in_a_word(it.verdict)}") == answers
       expect roster.lines[place].name == pilot.name
       by_date = Wish.all.filter(wish => held.has(wish)).map(wish => Text(wish.code))

@@ -1,17 +1,17 @@
 import test_tabs { BrowserTab, css }
 import server/scenarios { becomes_true }
-import ./cover_fixtures { award_april, hire }
+import ./cover_fixtures { award_april }
 import ./fixtures {
   april, bar_columns, close_bidding, details, may, open_april, open_may, rank, timing,
 }
 import ./main { play }
-import ./people { new_pilot }
+import ./people_fixtures { hire }
 import ./trips
 
 test "at closing, a pilot's screen turns into their schedule, with each kind of reason"
     with scenarios, test_tabs {
   play(() => {
-    (planner, ann, bo) = (open_april(), new_pilot("Ann"), new_pilot("Bo"))
+    (planner, ann, bo) = (open_april(), hire("Ann").client, hire("Bo").client)
     planner.send(Server.trips.add(april, details("G7", "04-15 06:00", "04-15 12:00", "2")))
     planner.send(Server.trips.add(april, details("H8", "04-20 06:00", "04-20 18:00", "10:09")))
     rank(ann, ["D4"])
@@ -46,7 +46,7 @@ test "at closing, a pilot's screen turns into their schedule, with each kind of 
 
 test "a trip from last month is named in a refusal, and takes days off" with scenarios, test_tabs {
   play(() => {
-    (planner, ann) = (open_april(), new_pilot("Ann"))
+    (planner, ann) = (open_april(), hire("Ann").client)
     open_may(planner)
     rank(ann, ["F6"])
     rank(ann, ["M1", "M2", "M3"], may)
@@ -69,10 +69,10 @@ test "a trip from last month is named in a refusal, and takes days off" with sce
 
 test "a pilot who didn't bid, or came too late to, is told so" with scenarios, test_tabs {
   play(() => {
-    (planner, ann) = (open_april(), new_pilot("Ann"))
+    (planner, ann) = (open_april(), hire("Ann").client)
     close_bidding(planner)
     expect ann.open_tab("/months/2027-04").is_visible("You didn't rank any trips.")
-    expect new_pilot("Bo")
+    expect hire("Bo").client
       .open_tab("/months/2027-04")
       .is_visible("You weren't on the seniority list when this month was awarded.")
   })
@@ -81,7 +81,7 @@ test "a pilot who didn't bid, or came too late to, is told so" with scenarios, t
 // `texts` gives all of a reason even if the screen cuts it off, so this measures the layout.
 test "every reason can be read whole, before and after the award" with scenarios, test_tabs {
   play(() => {
-    (planner, ann) = (open_april(), new_pilot("Ann"))
+    (planner, ann) = (open_april(), hire("Ann").client)
     longest_code = "WWWWWWWW"
     planner.send(Server.trips.add(april, details(longest_code, "04-19 06:00", "04-19 18:01", "1")))
     rank(ann, ["A1", "B2", "C3", longest_code, "E5", "D4"])

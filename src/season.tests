@@ -16,7 +16,7 @@ import ./fixtures { close_bidding, rank, terms }
 import ./history { Place }
 import ./main { play }
 import ./months { Terms }
-import ./people { invited }
+import ./people_fixtures { hire }
 import ./roster
 import ./schedules
 import ./trip_details { read_trip }
@@ -344,8 +344,8 @@ test "a season's awards and changes agree with a plain model" (
 ) with scenarios {
   set_time_limit(3m)
   play(() => {
-    (planner, hired) = (signed_in("admin"), pilot_names.map(name => invited(name)))
-    (pilots, ids) = (hired.map(it => it.0), hired.map(it => it.1))
+    (planner, hired) = (signed_in("admin"), pilot_names.map(name => hire(name)))
+    (pilots, ids) = (hired.map(it => it.client), hired.map(it => it.id))
     bids = List.filled_by(3, month => plan(planner, season[month], shapes[month]))
     var model = Model { months: shapes, max_hours: shapes.map(it => max_hours_of(it.maximum)) }
     model.posted = season.flat_map(id => planner.send(Server.months.get(id)).trips)
