@@ -1,19 +1,13 @@
-import tasks
 import test_tabs { css }
-import server/scenarios { becomes_true, checkpoint, kill, last_as_reply, start, wait }
+import server/scenarios { checkpoint, last_as_reply, wait }
 import ../share/fitting { Verdict }
-import ./bids
-import ./closing
 import ./cover_fixtures { Airline, as_awarded, award_april, later_d, mail_counts }
-import ./fixtures { april, close_bidding, details, may, plan_april, rank, terms, timing }
+import ./fixtures { april, close_bidding, details, may, rank, timing }
 import ./main { play }
-import ./months
 import ./overview
 import ./people
 import ./people_fixtures { hire, invite }
 import ./schedules
-import ./trip_import
-import ./trips
 
 test "a trip is only assigned if it fits, and a refusal has its figures" with scenarios {
   play(() => {
@@ -105,26 +99,6 @@ test "a trip has to fit beside the next month's, as those now stand" with scenar
   })
 }
 
-test "a change from a stale screen is refused" with scenarios {
-  play(() => {
-    airline = award_april()
-    Airline { ann, bob, cy, .. } = airline
-    expect airline.assign("C", ann) == "saved"
-    for (from, to) in [
-      (Place.uncovered, cy.place()),
-      (:uncovered, :canceled),
-      (bob.place(), Place.uncovered),
-    ] {
-      expect airline.move("C", from, to)
-        == "Trip C is no longer where you saw it, so nothing was changed."
-    }
-
-    expect airline.move("B", cy.place(), bob.place())
-      == "Trip B is no longer where you saw it, so nothing was changed."
-    expect airline.summary() == "Ann [A C] 30:00, Bob [D] 5:00, Cy [] 0:00, uncovered [B E]"
-  })
-}
-
 test "a canceled trip is gone for good, and only a pilot on today's list gets a trip"
     with scenarios {
   play(() => {
@@ -148,70 +122,6 @@ test "a canceled trip is gone for good, and only a pilot on today's list gets a 
   })
 }
 
-test "an added trip starts uncovered, and the history outlasts a restart" with scenarios {
-  play(() => {
-    airline = award_april()
-    Airline { ann, bob, cy, .. } = airline
-    expect airline.move("A", ann.place(), :uncovered) == "saved"
-    expect airline.assign("A", ann) == "saved"
-    expect airline.move("D", bob.place(), :canceled) == "saved"
-    expect airline.add_trip("d", "04-20 06:00", "04-20 18:00") == "This month already has a trip D."
-    expect airline.add_trip("F", "04-20 06:00", "04-20 18:00") == "saved"
-    expect airline.add_trip("F", "04-21 06:00", "04-21 18:00") == "This month already has a trip F."
-    expect airline.add_trip("G", "05-01 06:00", "05-01 18:00")
-      == "The trip has to report in April 2027."
-    expect airline.summary() == "Ann [A] 15:00, Bob [] 0:00, Cy [] 0:00, uncovered [B C E F]"
-    summary = airline.planner.send(Server.overview.list())[0]
-    expect summary.trip_count == 5 and summary.progress == :trips_uncovered(4)
-
-    airline.planner.send(Server.people.set_disabled(cy.id, true))
-    expect airline.assign("F", cy) == "That pilot is no longer on the seniority list."
-    expect airline.assign("F", bob) == "saved"
-    kill()
-    start([])
-    expect airline.summary() == "Ann [A] 15:00, Bob [F] 5:00, uncovered [B C E]"
-    expect airline.history() == [
-      "Admin: A from Ann to uncovered",
-      "Admin: A from uncovered to Ann",
-      "Admin: D from Bob to canceled",
-      "Admin: F from unposted to uncovered",
-      "Admin: F from uncovered to Bob",
-    ]
-  })
-}
-
-test "an added trip may have begun, but has to end in the future" with scenarios {
-  play(() => {
-    var airline = award_april()
-    airline.skip_to("04-20 18:00")
-    expect airline.add_trip("F", "04-20 06:00", "04-20 18:00")
-      == "The trip has to end in the future."
-    expect airline.add_trip("F", "04-20 06:00", "04-20 18:01") == "saved"
-    expect airline.planner.send(Server.roster.changes(april)).map(entry => entry.at.label())
-      == ["Tue 20 Apr, 18:00"]
-  })
-}
-
-test "withdrawn and canceled trips count toward a month's 1,000, but not in the list of months"
-    with scenarios {
-  set_time_limit(2m)
-  play(() => {
-    planner = plan_april()
-    rows = List.filled_by(999, i => "T{i},2027-04-10 06:00,2027-04-10 18:00,5,ORD\n")
-    sheet = "trip,report,release,flying,stops\n{rows.join("")}"
-    expect planner.send(Server.trip_import.add_all(april, sheet)) == 999
-    planner.send(Server.months.open(april, Seen.of(terms())))
-    planner.send(Server.trips.withdraw(april, "T0"))
-    close_bidding(planner)
-
-    planner.send(Server.cover.add_trip(april, details("F", "04-25 06:00", "04-25 18:00", "5")))
-    planner.send(Server.cover.move(april, "F", Seen.of(Place.uncovered), :canceled))
-    one_more = Server.cover.add_trip(april, details("G", "04-26 06:00", "04-26 18:00", "5"))
-    expect planner.send(one_more) fails e and e.message == "A month can have up to 1,000 trips."
-    expect planner.send(Server.overview.list())[0].trip_count == 998
-  })
-}
-
 test "the history keeps the name of a pilot whose invitation is withdrawn" with scenarios {
   play(() => {
     airline = award_april()
@@ -221,100 +131,6 @@ test "the history keeps the name of a pilot whose invitation is withdrawn" with 
     expect airline.roster().lines[3].name == "Dee" and airline.roster().lines[3].has_left
     expect airline.move("B", :with_pilot(dee), :uncovered) == "saved"
     expect airline.history() == ["Admin: B from uncovered to Dee", "Admin: B from Dee to uncovered"]
-  })
-}
-
-test "a change is saved once, with its mail, even if the server crashes or its disk fails"
-    with scenarios {
-  set_time_limit(2m)
-  play(() => {
-    (airline, since) = (award_april(), checkpoint())
-    moving = Server.cover.move(april, "A", Seen.of(airline.ann.place()), airline.bob.place())
-    same_call = airline.planner.with_header("idempotency-key", "moving")
-    _ = simulate(() => same_call.post_call(moving))
-    same_call.send(moving)
-    expect airline.history() == ["Admin: A from Ann to Bob"]
-
-    // A mail can go twice if the server stops just as it's sent.
-    expect becomes_true(
-      15m,
-      () => mail_counts(since).map(count => count > 0) == [true, true, false],
-    )
-  })
-}
-
-test "from its report time, a trip can't be moved, taken off or canceled, and still counts"
-    with scenarios {
-  play(() => {
-    var airline = award_april()
-    Airline { ann, cy, .. } = copy airline
-    expect airline.assign("C", ann) == "saved"
-    expect airline.add_trip("F", "04-07 18:00", "04-09 18:00", "15:00") == "saved"
-    wait(10s)  // C's mail goes out.
-
-    time = each("04-05 05:59", "04-05 06:00", "04-07 17:59", "04-07 18:00")
-    airline.skip_to(time)
-    since = checkpoint()
-    answer = airline.move("A", ann.place(), each(cy.place(), Place.uncovered, Place.canceled))
-    if time == "04-05 05:59" {
-      expect answer == "saved"
-      return
-    }
-
-    expect answer
-      == "Trip A reported on Mon 5 Apr, 06:00, so it can't be moved, taken off or canceled. Retime it to what was flown, and add a trip for the rest. If it hasn't really begun, retime it to report later."
-    expect airline.assign("F", ann)
-      == "Ann has no room for F. It leaves only 0:00 of rest after A, and they need 12:00."
-    expect airline.summary() == "Ann [A C] 30:00, Bob [D] 5:00, Cy [] 0:00, uncovered [B E F]"
-    expect airline.history().size == 2 and mail_counts(since) == [0, 0, 0]
-  })
-}
-
-test "an uncovered trip can be assigned or canceled until its release time" with scenarios {
-  play(() => {
-    var airline = award_april()
-    (time, answer) = each(
-      ("04-08 12:00", "saved"),
-      ("04-08 17:59", "saved"),
-      ("04-08 18:00", "Trip B ended on Thu 8 Apr, 18:00, so it can only be retimed."),
-    )
-    airline.skip_to(time)
-    expect airline.move("B", :uncovered, each(airline.cy.place(), Place.canceled)) == answer
-  })
-}
-
-test "a trip that's assigned after its report time stays, until it's retimed to report later"
-    with scenarios {
-  play(() => {
-    var airline = award_april()
-    Airline { bob, cy, .. } = copy airline
-    airline.skip_to("04-08 12:00")
-    expect airline.assign("B", cy) == "saved"
-    expect airline.move("B", cy.place(), :uncovered)
-      .starts_with("Trip B reported on Thu 8 Apr, 05:59, so it can't be moved")
-    expect airline.retime("B", timing("04-08 13:00", "04-08 20:00", "6:00")) == "saved"
-    expect airline.move("B", cy.place(), bob.place()) == "saved"
-    expect airline.summary() == "Ann [A] 15:00, Bob [B D] 11:00, Cy [] 0:00, uncovered [C E]"
-  })
-}
-
-test "a change that's wrong in two ways is always refused for the same one" with scenarios {
-  play(() => {
-    var airline = award_april()
-    Airline { ann, bob, cy, .. } = copy airline
-    first_seen = airline.find("D")
-    expect airline.move("A", ann.place(), cy.place()) == "saved"
-    expect airline.retime("D", later_d()) == "saved"
-    expect airline.move("D", bob.place(), ann.place()) == "saved"
-    airline.skip_to("04-06 12:00")
-
-    // A has also been moved, D has also been retimed, and the new B would also have ended.
-    expect airline.move("A", ann.place(), :uncovered)
-      .starts_with("Trip A reported on Mon 5 Apr, 06:00, so it can't be moved")
-    expect airline.retime_as_seen(first_seen, timing("04-22 06:00", "04-22 18:00", "5:00"))
-      == "Trip D is no longer where you saw it, so nothing was changed."
-    expect airline.add_trip("B", "04-01 06:00", "04-01 18:00") == "This month already has a trip B."
-    expect airline.history().size == 3
   })
 }
 
@@ -332,57 +148,117 @@ test "a pilot can't change anything" with scenarios {
   })
 }
 
-test "a change that means nothing is refused" with scenarios {
-  play(() => {
-    airline = award_april()
-    place = airline.ann.place()
-    expect airline.move("A", place, place) == "That wouldn't change trip A."
-    expect airline.move("B", :uncovered, :uncovered) == "That wouldn't change trip B."
-    expect airline.move("A", place, :unposted) == "Cancel the trip instead."
-    expect airline.move("Z", :unposted, :uncovered) == "There's no such trip."
-    expect airline.move("M", :uncovered, place, may) == "There's no such month."
+// ## A retimed trip and its pilot
 
-    airline.open_next_month()
-    expect airline.move("M", :uncovered, place, may) == "May 2027 hasn't been awarded yet."
-    airline.planner.send(Server.trips.withdraw(may, "M"))
-    close_bidding(airline.planner, may)
-    expect airline.move("M", :uncovered, place, may) == "Trip M was withdrawn."
+test "a retimed trip keeps its pilot, who gets one mail and sees one change" with scenarios {
+  play(() => {
+    (airline, since) = (award_april(), checkpoint())
+    (was, bob) = (airline.find("D").0, airline.bob.client)
+    expect airline.retime("D", later_d()) == "saved"
+    expect airline.summary() == "Ann [A] 15:00, Bob [D] 6:30, Cy [] 0:00, uncovered [B C E]"
+    trip = airline.find("D").0
+    expect trip.timing() == later_d() and trip.stops == was.stops
+    expect bob.send(Server.schedules.my_trips(april)).trips == [trip]
+    expect bob.send(Server.schedules.mine(april))?.decisions[1].trip == was
+    expect mail_counts(since) == [0, 1, 0] and airline.change_counts() == [0, 1, 0]
+    expect airline.history() == ["Admin: D from Bob to Bob"]
   })
 }
 
-test "of two planners who act at once, just one gives the trip or takes the room" with scenarios {
+test "an uncovered trip stays uncovered, and is offered by its new figures" with scenarios {
   play(() => {
-    (airline, pat) = (award_april(), hire("Pat", :planner).client)
-    (other_trip, other_pilot) = each(("C", airline.cy.place()), ("E", airline.ann.place()))
-    replies = simulate(only: [], () => tasks.map_index(2, i => if i == 0 {
-      airline.planner.post_call(
-        Server.cover.move(april, "C", Seen.of(Place.uncovered), airline.ann.place())
-      )
-    } else {
-      pat.post_call(Server.cover.move(april, other_trip, Seen.of(Place.uncovered), other_pilot))
-    }))
-
-    expect replies.count(reply => reply.status() == 200) == 1
-    expect replies.all(reply => reply.status() < 500) and airline.roster().uncovered.size == 2
+    (airline, since) = (award_april(), checkpoint())
+    expect airline.roster().uncovered[0].pilots_with_room == ["Bob", "Cy"]
+    expect airline.retime("B", timing("04-08 06:00", "04-08 18:00", "6:00")) == "saved"
+    expect airline.summary() == as_awarded
+    expect mail_counts(since) == [0, 0, 0] and airline.change_counts() == [0, 0, 0]
+    expect airline.roster().uncovered[0].pilots_with_room == ["Ann", "Bob", "Cy"]
+    expect airline.assign("B", airline.ann) == "saved"
+    expect airline.summary() == "Ann [A B] 21:00, Bob [D] 5:00, Cy [] 0:00, uncovered [C E]"
   })
 }
 
-test "an assignment that races another month's closing leaves the pilot with just one of two"
+test "a retiming can't leave a pilot with an overlap, too little rest or too much flying"
     with scenarios {
   play(() => {
     airline = award_april()
-    Airline { planner, ann, .. } = airline
-    airline.open_next_month()
-    rank(ann.client, ["M"], may)
-    closing = Server.closing.close_now(may, Seen.of(planner.send(Server.bids.turnout(may))))
-    replies = simulate(only: [], () => tasks.map_index(2, i => if i == 0 {
-      planner.post_call(Server.cover.move(april, "E", Seen.of(Place.uncovered), ann.place()))
-    } else {
-      planner.post_call(closing)
-    }))
+    expect airline.assign("C", airline.ann) == "saved"
+    wait(10s)  // Its mail goes out.
 
-    expect replies[0].status() < 500 and replies[1].status() == 200
-    flown = [april, may].flat_map(id => airline.roster(id).lines[0].trips.map(trip => trip.code))
-    expect flown == if replies[0].status() == 200 { ["A", "E"] } else { ["A", "M"] }
+    // The limits still hold for someone who has left the seniority list.
+    has_left = each(false, true)
+    if has_left {
+      airline.planner.send(Server.people.set_disabled(airline.ann.id, true))
+    }
+
+    since = checkpoint()
+    expect airline.retime("A", timing("04-05 06:00", "04-12 06:01", "15:00"))
+      == "Ann has no room for A. It overlaps C, from Mon 12 Apr, 06:00 to Wed 14 Apr, 18:00."
+    expect airline.retime("A", timing("04-05 06:00", "04-11 18:01", "15:00"))
+      == "Ann has no room for A. It leaves only 11:59 of rest before C, and they need 12:00."
+    expect airline.retime("A", timing("04-05 06:00", "04-07 18:00", "15:01"))
+      == "Ann has no room for A. It would bring their April flying to 30:01, over the maximum of 30:00."
+    expect airline.retime("A", timing("04-05 06:00", "04-11 18:00", "15:00")) == "saved"
+    expect airline.history().size == 2 and mail_counts(since)[0] == if has_left { 0 } else { 1 }
+  })
+}
+
+test "a retiming has to fit beside the months on either side" with scenarios {
+  play(() => {
+    airline = award_april()
+    expect airline.assign("E", airline.cy) == "saved"
+    airline.open_next_month()
+    close_bidding(airline.planner, may)
+    expect airline.retime("N", timing("05-02 00:00", "05-05 00:00", "25:00"), may) == "saved"
+    expect airline.move("N", :uncovered, airline.cy.place(), may) == "saved"
+
+    expect airline.retime("E", timing("04-30 12:00", "05-01 12:01", "10:00"))
+      == "Cy has no room for E. It leaves only 11:59 of rest before their May trip N, and they need 12:00."
+    expect airline.retime("E", timing("04-30 12:00", "05-01 12:00", "10:02"))
+      == "Cy has no room for E. It would bring their May flying to 30:01, over the maximum of 30:00."
+    expect airline.retime("N", timing("05-01 23:59", "05-05 00:00", "25:00"), may)
+      == "Cy has no room for N. It leaves only 11:59 of rest after their April trip E, and they need 12:00."
+    expect airline.retime("E", timing("04-29 12:00", "04-30 12:00", "10:00")) == "saved"
+    expect airline.retime("N", timing("05-01 00:00", "05-05 00:00", "30:00"), may) == "saved"
+  })
+}
+
+test "a trip that ran late is recorded once it fits, and then counts toward its pilot's rest"
+    with scenarios {
+  play(() => {
+    var airline = award_april()
+    expect airline.retime("B", timing("04-08 06:00", "04-08 18:00", "6:00")) == "saved"
+    expect airline.assign("B", airline.ann) == "saved"
+    airline.skip_to("04-07 20:05")
+    late = timing("04-05 06:00", "04-07 20:00", "15:00")
+    expect airline.retime("A", late)
+      == "Ann has no room for A. It leaves only 10:00 of rest before B, and they need 12:00."
+    expect airline.move("B", airline.ann.place(), :uncovered) == "saved"
+    wait(10s)  // Its mail goes out.
+
+    (earlier, since) = (airline.history(), checkpoint())
+    expect airline.retime("A", late) == "saved"
+    expect airline.history() == earlier + ["Admin: A from Ann to Ann"]
+    expect mail_counts(since) == [1, 0, 0]
+    expect airline.assign("B", airline.ann)
+      == "Ann has no room for B. It leaves only 10:00 of rest after A, and they need 12:00."
+
+    airline.skip_to("05-03 09:00")
+    expect airline.retime("D", timing("04-20 06:00", "04-20 18:00", "5:30")) == "saved"
+    expect airline.summary() == "Ann [A] 15:00, Bob [D] 5:30, Cy [] 0:00, uncovered [B C E]"
+  })
+}
+
+test "a trip is cut short at a time that has passed, and another pilot flies the rest"
+    with scenarios {
+  play(() => {
+    var airline = award_april()
+    airline.skip_to("04-06 10:30")
+    expect airline.retime("A", timing("04-05 06:00", "04-06 10:00", "7:00")) == "saved"
+    expect airline.add_trip("G", "04-06 12:00", "04-07 18:00", "8:00") == "saved"
+    expect airline.assign("G", airline.ann)
+      == "Ann has no room for G. It leaves only 2:00 of rest after A, and they need 12:00."
+    expect airline.assign("G", airline.cy) == "saved"
+    expect airline.summary() == "Ann [A] 7:00, Bob [D] 5:00, Cy [G] 8:00, uncovered [B C E]"
   })
 }

@@ -12,6 +12,7 @@ import ./fixtures {
 import ./history { Place }
 import ./people_fixtures { Person, hire }
 import ./roster { NamedPlace, Roster }
+import ./schedules
 
 pub data Airline { planner: TestClient, ann: Person, bob: Person, cy: Person }
 
@@ -125,4 +126,9 @@ fn in_a_word(place: NamedPlace) -> Text {
     :with_pilot(name) => name
     :canceled => "canceled"
   }
+}
+
+// How many changes Ann, Bob and Cy see.
+pub fn Airline.change_counts(self) -> List<Int> {
+  [@ann, @bob, @cy].map(it => Int(it.client.send(Server.schedules.my_trips(april)).changes.size))
 }

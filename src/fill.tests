@@ -175,6 +175,21 @@ test "a trip is never proposed for a pilot whom it was taken or moved off" with 
   })
 }
 
+test "retiming doesn't change whom Fill may give a trip to" with scenarios {
+  play(() => {
+    airline = award_april()
+    Airline { planner, ann, bob, cy } = airline
+    expect airline.move("A", ann.place(), :uncovered) == "saved"
+    expect airline.retime("A", timing("04-06 06:00", "04-08 18:00", "15:00")) == "saved"
+    expect airline.change_counts() == [1, 0, 0]
+
+    proposal = planner.send(Server.fill.propose(april, [bob.id, cy.id]))
+    expect proposal.assignments.map(it => it.code) == ["B", "C", "E"]
+    expect proposal.assignments.all(it => it.pilot == ann.id) and proposal.uncovered == ["A"]
+    expect planner.send(Server.fill.propose(april, [])).assignments[0].pilot == cy.id
+  })
+}
+
 test "a trip whose report time has come is left for the planner" with scenarios {
   play(() => {
     var airline = award_april()

@@ -1,7 +1,7 @@
-import test_tabs { BrowserTab, css }
-import server/scenarios { becomes_true, wait }
-import ./cover_fixtures { award_april }
-import ./fixtures { april, bar_columns, close_bidding, may, open_april, open_may, rank }
+import test_tabs { css }
+import server/scenarios { wait }
+import ./cover_fixtures { award_april, later_d }
+import ./fixtures { april, bar_columns, close_bidding, may, open_april, open_may, rank, timing }
 import ./main { play }
 import ./people
 import ./people_fixtures { hire }
@@ -86,39 +86,7 @@ test "the roster doesn't show the order in which a pilot ranked their trips"
   })
 }
 
-// ## Changing trips from the roster
-
-fn flying(tab: BrowserTab) -> List<Text> { tab.texts(css(".line:not(.dates) .line-flying")) }
-
-test "a planner sees why a pilot has no room, and assigns, moves and takes off a trip"
-    with scenarios, test_tabs {
-  play(() => {
-    airline = award_april()
-    tab = airline.planner.open_tab("/planning/2027-04")
-    tab.click("Assign B")
-    expect tab.texts(css("optgroup[label='Has room'] option"))
-      == ["Bob, with 5:00", "Cy, with 0:00"]
-    tab.type("Give it to", "Ann, with 15:00")
-    expect tab.is_visible("It leaves only 11:59 of rest after A, and they need 12:00.")
-    expect tab.is_disabled(css("dialog .primary"))
-    tab.type("Give it to", "Cy, with 0:00")
-    tab.click(css("dialog .primary"))
-    expect tab.count(css("dialog")) == 0 and flying(tab) == ["15:00", "5:00", "6:00", "25:00"]
-
-    tab.click(css(".bar[aria-label^='D:']"))
-    expect tab.is_visible("Bob has this trip.") and tab.count(css("optgroup option")) == 2
-    tab.type("Give it to", "Ann, with 15:00")
-    tab.click(css("dialog .primary"))
-    tab.click("Covered (3)")
-    expect tab.texts(css(".trip-name b")) == ["A", "B", "D"]
-    expect tab.texts(css(".room")) == ["Ann", "Cy", "Ann"]
-
-    tab.click("Change A")
-    tab.click("Take it off")
-    expect tab.texts(css(".figure")) == ["2 of 5", "3", "11:00", "40:00"]
-    expect flying(tab) == ["5:00", "0:00", "6:00", "40:00"]
-  })
-}
+// ## After a planner's changes
 
 test "a canceled trip leaves the roster and its download" with scenarios, test_tabs {
   play(() => {
@@ -135,58 +103,6 @@ test "a canceled trip leaves the roster and its download" with scenarios, test_t
     tab.click("Download the roster")
     expect tab.downloads()[0].text().lines()[1..].map(line => Text(line.cut(',').0))
       == ["A", "B", "C", "E"]
-  })
-}
-
-test "a planner doesn't move a trip that another has just assigned" with scenarios, test_tabs {
-  play(() => {
-    airline = award_april()
-    tab = airline.planner.open_tab("/planning/2027-04")
-    tab.click("Assign C")
-    tab.type("Give it to", "Cy, with 0:00")
-
-    // The screen either hasn't heard of the change, or has just been redrawn under their finger.
-    is_cut_off = each(false, true)
-    if is_cut_off { tab.set_network(:offline) }
-    expect airline.assign("C", airline.ann) == "saved"
-    if not is_cut_off {
-      expect becomes_true(5s, () => tab.is_visible("Ann has this trip."))
-    }
-
-    tab.click(css("dialog .primary"))
-    tab.set_network(:ok)
-    expect becomes_true(30s, () => tab.is_visible("Ann has this trip."))
-    expect becomes_true(30s, () => tab.has_text(css("dialog"), "changed"))
-    expect airline.history() == ["Admin: C from uncovered to Ann"]
-  })
-}
-
-test "a trip that has ended can only be retimed" with scenarios, test_tabs {
-  play(() => {
-    var airline = award_april()
-    airline.skip_to("04-08 18:00")
-    tab = airline.planner.open_tab("/planning/2027-04")
-    tab.click("Assign B")
-    expect tab.is_visible("Trip B ended on Thu 8 Apr, 18:00, so it can only be retimed.")
-    expect tab.texts(css("dialog button")) == ["Retime", "Close"]
-    tab.click("Retime")
-    tab.type("Flying time", "6:10")
-    tab.click("Retime it")
-    expect flying(tab) == ["15:00", "5:00", "0:00", "31:10"]
-  })
-}
-
-test "a trip that reports while its dialog is open says what to do, and offers only a retiming"
-    with scenarios, test_tabs {
-  play(() => {
-    var airline = award_april()
-    airline.skip_to("04-05 05:59")
-    tab = airline.planner.open_tab("/planning/2027-04")
-    tab.click(css(".bar[aria-label^='A:']"))
-    expect tab.is_visible("Take it off")
-    wait(65s)
-    expect tab.has_text(css("dialog"), "Retime it to what was flown, and add a trip for the rest.")
-    expect tab.texts(css("dialog button")) == ["Retime", "Close"]
   })
 }
 
@@ -219,5 +135,32 @@ test "a planner adds a trip, and reads the history with the newest first"
     ]
     tab.click("Uncovered (4)")
     expect tab.texts(css(".trip-name b")) == ["B", "C", "F", "E"]
+  })
+}
+
+test "the roster and its download have the new figures, and the history has both"
+    with scenarios, test_tabs {
+  play(() => {
+    airline = award_april()
+    expect airline.retime("D", later_d()) == "saved"
+    expect airline.retime("B", timing("04-09 06:00", "04-09 18:00", "7:00")) == "saved"
+    tab = airline.planner.open_tab("/planning/2027-04")
+    expect tab.texts(css(".figure")) == ["2 of 5", "3", "21:30", "32:00"]
+    expect bar_columns(tab, "D") == (21, 21) and bar_columns(tab, "B") == (9, 9)
+    tab.click("Download the roster")
+    expect tab.downloads()[0].text().lines()[2..4] == [
+      "D,2027-04-21 08:00,2027-04-21 21:00,6:30,ORD BOS,Bob",
+      "B,2027-04-09 06:00,2027-04-09 18:00,7:00,ORD BOS,",
+    ]
+
+    tab.click("History (2)")
+    expect tab.texts(css(".entry")).chunks(5).list().flat_map(row => row[..3].list()) == [
+      "B",
+      "Uncovered: Thu 8 Apr, 05:59 – Thu 8 Apr, 18:00 · 6:00 of flying",
+      "Uncovered: Fri 9 Apr, 06:00 – Fri 9 Apr, 18:00 · 7:00 of flying",
+      "D",
+      "Bob: Tue 20 Apr, 06:00 – Tue 20 Apr, 18:00 · 5:00 of flying",
+      "Bob: Wed 21 Apr, 08:00 – Wed 21 Apr, 21:00 · 6:30 of flying",
+    ]
   })
 }

@@ -1,6 +1,6 @@
 import test_tabs { BrowserTab, css }
 import server/scenarios { becomes_true }
-import ./cover_fixtures { award_april }
+import ./cover_fixtures { award_april, later_d }
 import ./fixtures {
   april, bar_columns, close_bidding, details, may, open_april, open_may, rank, timing,
 }
@@ -212,5 +212,52 @@ test "a pilot who joined after the award sees the trips that they're assigned"
     expect tab.is_visible("You weren't on the seniority list when this month was awarded.")
     tab.visit("/")
     expect tab.is_visible("You have 1 trip.")
+  })
+}
+
+test "a pilot's schedule has a trip's new figures, and their wish has the old ones"
+    with scenarios, test_tabs {
+  play(() => {
+    airline = award_april()
+    tab = airline.bob.client.open_tab("/months/2027-04")
+    expect airline.retime("D", later_d()) == "saved"
+
+    expect becomes_true(5s, () => tab.texts(css(".event")) == ["D was retimed"])
+    expect tab.texts(css(".figures")) == [
+      "From Tue 20 Apr, 06:00 – Tue 20 Apr, 18:00 · 5:00 of flying",
+      "To Wed 21 Apr, 08:00 – Wed 21 Apr, 21:00 · 6:30 of flying",
+    ]
+    expect tab.texts(css("tbody .badge")) == ["No. 2"] and bar_columns(tab, "D") == (3, 3)
+    expect tab.has_text(css("tbody"), "Wed 21 Apr, 21:00")
+    expect tab.texts(css(".figure"))[3] == "6:30 of 30:00"
+    expect tab.texts(css(".wish .badge")) == ["Refused", "Granted"]
+    expect tab.texts(css(".wish .muted"))[2..] == ["5:00", "Tue 20, 06:00 – Tue 20, 18:00"]
+    expect tab.is_visible("This is as it was at the award. Your schedule has changed since.")
+
+    tab.click("Add to my calendar")
+    expect tab.downloads()[0]
+      .text()
+      .contains(
+        "DTSTART:20270421T140000Z\r\nDTEND:20270422T030000Z\r\nSUMMARY:D DEN–ORD–BOS–DEN\r\n"
+      )
+  })
+}
+
+test "an assigned trip stays marked, and carries its new share into the next month"
+    with scenarios, test_tabs {
+  play(() => {
+    airline = award_april()
+    expect airline.assign("E", airline.cy) == "saved"
+    expect airline.retime("E", timing("04-30 12:00", "05-02 00:00", "12:00")) == "saved"
+    tab = airline.cy.client.open_tab("/months/2027-04")
+    expect tab.texts(css("tbody .badge")) == ["Assigned"]
+    expect tab.texts(css(".event")) == ["E was assigned to you", "E was retimed"]
+    expect tab.texts(css(".figure"))[3] == "4:00 of 30:00"
+    tab.click("Add to my calendar")
+    expect tab.downloads()[0].text().contains("SUMMARY:E DEN–ORD–BOS–DEN (assigned)")
+
+    airline.open_next_month()
+    tab.visit("/months/2027-05")
+    expect tab.texts(css(".carryover")) == ["Includes 8:00 carried in"]
   })
 }
