@@ -2,9 +2,15 @@
 // planners do, and compares it with a plain model.
 import server/scenarios { TestClient, kill, start }
 import ../share/fitting { Verdict }
+import ./bids
 import ./fixtures { april, close_bidding, open_april }
 import ./main { play }
+import ./people
 import ./people_fixtures { hire, id_of }
+import ./roster
+import ./schedules
+import ./seniority
+import ./trips
 
 type Pilot = ann | bo | cy
 
