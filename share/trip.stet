@@ -73,6 +73,12 @@ pub fn with_codes(trips: [Trip], codes: [Text]) -> List<Trip> {
   codes.filter_map(code => trips.first_where(trip => trip.code == code))
 }
 
+pub spec fn share_no_code(firsts: [Trip], seconds: [Trip]) -> Bool {
+  every a in firsts {
+    every b in seconds { a.code != b.code }
+  }
+}
+
 pub fn in_flying_order(trips: [Trip]) -> List<Trip> {
   claim is_permutation(result, trips)
   claim every trip: Trip { result.has(trip) == trips.has(trip) }

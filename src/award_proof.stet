@@ -1,4 +1,4 @@
-// Proves that saving an award keeps what promises.stet promises each pilot.
+// Proves that saving an award keeps what award_promises.stet promises each pilot.
 part of state
 
 // The bidder is this pilot, with their saved bid and their saved trips.

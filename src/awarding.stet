@@ -2,7 +2,7 @@
 import ../share/carryover { Carryover }
 import ../share/fitting { Booking, Decision, Turn, granted, is_legal }
 import ../share/limits { Limits }
-import ../share/trip { Trip }
+import ../share/trip { Trip, share_no_code }
 
 // `wishes` has the favorite first. `nearby` are the pilot's trips in the months on either side.
 pub data Bidder { wishes: List<Trip>, nearby: List<Booking>, carryover: Carryover }
@@ -21,7 +21,7 @@ pub fn award(bidders: [Bidder], limits: Limits) -> List<List<Decision>> {
   }
 
   claim every i in 0..result.size {
-    every j in 0..i { share_no_trip(result[i], result[j]) }
+    every j in 0..i { share_no_code(granted(result[i]), granted(result[j])) }
   }
 
   // Each wish gets a true answer, and nobody gets a trip that they didn't ask for.
@@ -68,12 +68,6 @@ pub spec fn is_answered(
         }
       })
       and turn.answers(decisions, bidder.wishes)
-  }
-}
-
-spec fn share_no_trip(first: [Decision], second: [Decision]) -> Bool {
-  every a in granted(first) {
-    every b in granted(second) { a.code != b.code }
   }
 }
 

@@ -122,14 +122,7 @@ pub spec fn State.has_room(
   (every own in held { are_apart(trip, own, month.limits.min_rest_hours) })
     and @keeps_rest(id, month.limits, Schedule { pilot, trips: [trip] })
     and @carried_into(id, pilot) + this_month <= maximum
-    and (trip.flying_after(midnight) == 0
-      or if id.plus_months(1) is some(next)
-          and @months.row(next) is some(later)
-          and later.stage is not :draft {
-            runs_on + @flying_within(next, later.base, pilot) <= later.limits.max_flying_hours * 60
-          } else {
-            runs_on <= maximum
-          })
+    and (trip.flying_after(midnight) == 0 or @has_room_next_month(id, month, pilot, runs_on))
 }
 
 // After a retiming I have the same trips, by their numbers. That one has its new figures, and my

@@ -1,7 +1,7 @@
 // What planners have changed in a month since its award. The award itself stays as it was saved,
 // and each schedule is worked out from the two.
 import ../share/base_time { BaseTime }
-import ../share/trip { Trip }
+import ../share/trip { Trip, share_no_code }
 
 // `with_pilot` has the pilot's id. A trip that a planner adds comes from `unposted`, and nothing
 // comes back from `canceled`.
@@ -134,12 +134,6 @@ pub proof fn no_trip_goes_to_two(
     replayed(firsts_award, changes, first),
     replayed(seconds_award, changes, second),
   )
-}
-
-pub spec fn share_no_code(firsts: [Trip], seconds: [Trip]) -> Bool {
-  every a in firsts {
-    every b in seconds { a.code != b.code }
-  }
 }
 
 // It says truly who made it and when. Unless it's a retiming, its trip hadn't been released by

@@ -8,8 +8,3 @@ spec fn State.has_fair_maximum(self, before: State, id: YearMonth) -> Bool {
   if before.maximum_in_force(id) is some(earlier) and earlier <= hours { return true }
   every pilot: Text { @carried_into(id, pilot) <= hours * 60 }
 }
-
-spec fn State.maximum_in_force(self, id: YearMonth) -> Int? {
-  month = try @months.row(id)
-  if month.stage is :draft { none } else { month.limits.max_flying_hours }
-}

@@ -1,9 +1,10 @@
 // What the server saves, and the rules that it follows. Rows are held in memory, and each change is
 // synced to a log on disk before the reply is sent.
+part award_promises
 part award_proof
 part cover_promises
+part definitions
 part limit_promises
-part promises
 part validity
 
 import time { YearMonth }
@@ -18,13 +19,13 @@ import ../share/fitting {
 }
 import ../share/limits { Limits, RestHours }
 import ../share/ordering { has_no_repeats }
-import ../share/trip { Trip, in_flying_order, to_be_flown, with_codes }
+import ../share/trip { Trip, in_flying_order, share_no_code, to_be_flown, with_codes }
 import ./awarding { Bidder, award, is_answered }
 import ./base { Base }
 import ./bid_rules { comes_with_award, has_proper_bids, is_award_of_bids, is_proper_bid }
 import ./history {
   Change, History, Place, added_trips, last_about, latest_change, latest_positions,
-  no_trip_goes_to_two, other_than, replay, replayed, share_no_code,
+  no_trip_goes_to_two, other_than, replay, replayed,
 }
 import ./history_rules { are_legal_changes, only_grows }
 import ./month_rules {
@@ -167,12 +168,6 @@ fn State.bookings_of(self, id: YearMonth, pilot: Str) -> List<Booking> {
   @trips_of(id, pilot).map(trip => Booking { trip, min_rest_hours })
 }
 
-spec fn State.has_booking(self, id: YearMonth, booking: Booking, pilot: Str) -> Bool {
-  @months.row(id) is some(month)
-    and booking.min_rest_hours == month.limits.min_rest_hours
-    and @flown_by(id, pilot).has(booking.trip)
-}
-
 // A pilot's trips in the months before and after this one. neighbors.stet proves that no other
 // month can clash with it.
 pub fn State.trips_around(self, id: YearMonth, pilot: Str) -> List<Booking> {
@@ -180,14 +175,6 @@ pub fn State.trips_around(self, id: YearMonth, pilot: Str) -> List<Booking> {
 
   beside = [-1, 1].filter_map(step => id.plus_months(step))
   beside.flat_map(other => @bookings_of(other, pilot))
-}
-
-pub spec fn State.is_all_nearby(self, nearby: [Booking], id: YearMonth, pilot: Str) -> Bool {
-  every booking: Booking {
-    nearby.has(booking) == any other: YearMonth {
-      id.months_until(other).abs() == 1 and @has_booking(other, booking, pilot)
-    }
-  }
 }
 
 // What a pilot's trips of the months on either side mean for their flying in this one.

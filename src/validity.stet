@@ -36,12 +36,6 @@ spec fn State.has_valid_histories(self) -> Bool {
   }
 }
 
-// A month's changes, for claims to name.
-pub spec fn State.history(self, id: YearMonth) -> [Change] {
-  saved = @histories.row(id) else return []
-  saved.changes
-}
-
 pub spec fn State.has_valid_bids(self) -> Bool {
   every key: (YearMonth, Text) {
     if @bids.row(key) is some(stored) { @is_valid_bid(key.0, key.1, stored) }
@@ -59,18 +53,4 @@ pub spec fn State.is_valid_bid(self, id: YearMonth, pilot: Str, stored: Private<
 
 pub spec fn Month.posts(self, code: Str) -> Bool {
   any trip in @trips { trip.code == code }
-}
-
-// A pilot's saved ranking, for claims to name.
-pub spec fn State.ranking(self, id: YearMonth, pilot: Str) -> [Text] {
-  stored = @bids.row((id, pilot)) else return []
-  bid = stored.read(private_rows.read_as(pilot)) else return []
-  bid.ranking
-}
-
-// What became of a pilot's wishes, for claims to name.
-pub spec fn State.decisions(self, id: YearMonth, pilot: Str) -> [Decision] {
-  stored = @outcomes.row((id, pilot)) else return []
-  outcome = stored.read(private_rows.read_as(pilot)) else return []
-  outcome.decisions
 }
