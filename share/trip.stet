@@ -59,7 +59,9 @@ pub fn Trip.figures(self) -> Text {
   "{@report.label()} – {@release.label()} · {hours_label(@flying_minutes)} of flying"
 }
 
-pub fn to_be_flown(trips: [Trip]) -> List<Trip> { trips.filter(trip => not trip.is_withdrawn) }
+pub fn without_withdrawn(trips: [Trip]) -> List<Trip> {
+  trips.filter(trip => not trip.is_withdrawn)
+}
 
 // The trips that have these codes, in the codes' order.
 pub fn with_codes(trips: [Trip], codes: [Text]) -> List<Trip> {

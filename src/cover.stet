@@ -114,7 +114,9 @@ fn history_after(
   claim if succeeds and db.is_valid() {
     (every change in result { change.trip.belongs_in(id) })
       and every i in db.history(id).size..result.size {
-        result[i].is_made_in_time(planner, now) and db.allows(id, month, result[..i], result[i])
+        result[i].is_signed(planner, now)
+          and result[i].is_in_time(now)
+          and db.allows(id, month, result[..i], result[i])
       }
   }
 
@@ -143,7 +145,8 @@ fn take_steps(
   claim if succeeds { adds_steps(earlier, result, steps) }
   claim if succeeds {
     every i in earlier.size..result.size {
-      result[i].is_made_in_time(planner, now.at)
+      result[i].is_signed(planner, now.at)
+        and result[i].is_in_time(now.at)
         and is_checked(month, lines, result[..i], result[i])
     }
   }

@@ -12,7 +12,9 @@ pub spec fn State.may_become(self, after: State, id: YearMonth, planner: Str, no
     and @months.row(id) is some(month)
     and month.stage is :awarded(_)
     and every i in @history(id).size..changes.size {
-      changes[i].is_made_in_time(planner, now) and @allows(id, month, changes[..i], changes[i])
+      changes[i].is_signed(planner, now)
+        and changes[i].is_in_time(now)
+        and @allows(id, month, changes[..i], changes[i])
     }
 }
 
@@ -58,7 +60,7 @@ pub spec fn Month.is_addition(self, earlier: [Change], change: Change) -> Bool {
 pub spec fn Month.is_move(self, earlier: [Change], change: Change) -> Bool {
   opaque
 
-  @is_to_be_flown(change.trip, change.from, earlier)
+  @is_changeable(change.trip, change.from, earlier)
     and change.retimed_from is none
     and change.to != change.from
     and change.to is not :unposted
@@ -70,7 +72,7 @@ pub spec fn Month.is_retiming(self, earlier: [Change], change: Change) -> Bool {
 
   Trip { code, report, release, flying_minutes, stops, is_withdrawn } = change.trip
   change.retimed_from is some(was)
-    and @is_to_be_flown(was, change.from, earlier)
+    and @is_changeable(was, change.from, earlier)
     and change.to == change.from
     and change.trip != was
     and code == was.code
@@ -79,8 +81,9 @@ pub spec fn Month.is_retiming(self, earlier: [Change], change: Change) -> Bool {
     and flying_minutes * 60_000_000 <= release.at.micros() - report.at.micros()
 }
 
-// It's one of the month's trips that's still to be flown, and `place` says truly who has it.
-pub spec fn Month.is_to_be_flown(self, trip: Trip, place: Place, changes: [Change]) -> Bool {
+// It's one of the month's trips, neither withdrawn nor canceled, and `place` says truly who has it.
+// It may already have been flown.
+pub spec fn Month.is_changeable(self, trip: Trip, place: Place, changes: [Change]) -> Bool {
   @stands_as(trip, changes)
     and not trip.is_withdrawn
     and last_about(changes, trip.code)?.to is not some(:canceled)
@@ -162,12 +165,11 @@ pub proof fn reported_trips_stay(
   month: Month,
   earlier: [Change],
   change: Change,
-  planner: Str,
   now: Moment,
   pilot: Str,
 ) {
   require month.is_valid(id) and month.is_move(earlier, change)
-  require change.is_made_in_time(planner, now)
+  require change.is_in_time(now)
 
   spec before = replayed(month.won_by(pilot), earlier, pilot)
   spec after = replayed(month.won_by(pilot), earlier + [change], pilot)

@@ -136,11 +136,16 @@ pub proof fn no_trip_goes_to_two(
   )
 }
 
-// It says truly who made it and when. Unless it's a retiming, its trip hadn't been released by
-// then, and if it had a pilot, it hadn't reported either.
-pub spec fn Change.is_made_in_time(self, planner: Str, now: Moment) -> Bool {
+// It says truly who made it, and when.
+pub spec fn Change.is_signed(self, planner: Str, now: Moment) -> Bool {
+  @planner == planner and @at.at == now
+}
+
+// Unless it's a retiming, its trip hadn't been released by then, and if it had a pilot, it hadn't
+// reported either.
+pub spec fn Change.is_in_time(self, now: Moment) -> Bool {
   last_chance = if @from is :with_pilot(_) { @trip.report.at } else { @trip.release.at }
-  @planner == planner and @at.at == now and (@retimed_from is not none or now < last_chance)
+  @retimed_from is not none or now < last_chance
 }
 
 pub spec fn Change.retimes(self, code: Str, place: Place) -> Bool {

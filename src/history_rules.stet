@@ -3,7 +3,7 @@
 import time { YearMonth }
 import ../share/trip { Trip }
 import ./history { Change, History, Place }
-import ./month_rules { Flown, opened_months, fits_beside }
+import ./month_rules { fits_beside, opened_months }
 import ./state { Month, State }
 
 pub fn only_grows(before: History?, after: History?) -> Bool {

@@ -46,12 +46,17 @@ pub fn has_legal_schedules(id: YearMonth, month: Month, after: State) -> Bool {
   })
 }
 
-// A month that has opened, as it now stands, with each pilot's trips under their id.
-pub data Flown { id: YearMonth, limits: Limits, midnight: Moment, trips: Map<Text, List<Trip>> }
+// A month that's open or awarded, as it now stands, with each pilot's trips under their id.
+pub data OpenedMonth {
+  id: YearMonth,
+  limits: Limits,
+  midnight: Moment,
+  trips: Map<Text, List<Trip>>,
+}
 
-pub fn opened_months(db: State) -> List<Flown> {
+pub fn opened_months(db: State) -> List<OpenedMonth> {
   opened = db.months.all().to_list().filter(((_, month)) => month.stage is not :draft)
-  opened.map(((id, month)) => Flown {
+  opened.map(((id, month)) => OpenedMonth {
     id,
     limits: month.limits,
     midnight: month.base.end_of(id),
@@ -77,39 +82,41 @@ fn trips_by_pilot(month: Month, changes: [Change]) -> Map<Text, List<Trip>> {
 
 // `opened` has every month that has opened, including the trip's own, in which the pilot now has
 // it.
-pub fn fits_beside(trip: Trip, pilot: Str, id: YearMonth, opened: [Flown]) -> Bool {
+pub fn fits_beside(trip: Trip, pilot: Str, id: YearMonth, opened: [OpenedMonth]) -> Bool {
   own = opened.first_where(month => month.id == id) else return false
-  has_rest(trip, pilot, own, opened) and keeps_maximums(trip, pilot, own, opened)
+  has_rest(trip, pilot, own, opened)
+    and fits_own_month(trip, pilot, own, opened)
+    and fits_next_month(trip, pilot, own, opened)
 }
 
-fn keeps_maximums(trip: Trip, pilot: Str, own: Flown, opened: [Flown]) -> Bool {
-  for step in [0, 1] {
-    if own.share_of(trip, step) == 0 { continue }
-
-    var minutes = 0, hours = own.limits.max_flying_hours
-    for month in opened {
-      months_on = month.id.months_until(own.id) + step
-      if months_on == 0 { hours = month.limits.max_flying_hours }
-      trips = month.trips.get(pilot) else continue
-      minutes += trips.sum(other => month.share_of(other, months_on))
-    }
-
-    if minutes > hours * 60 { return false }
-  }
-
-  true
+fn fits_own_month(trip: Trip, pilot: Str, own: OpenedMonth, opened: [OpenedMonth]) -> Bool {
+  if trip.flying_before(own.midnight) == 0 { return true }
+  previous = opened.first_where(month => month.id.months_until(own.id) == 1)
+  carried_in = previous?.flying_after(pilot) else 0
+  carried_in + own.flying_within(pilot) <= own.limits.max_flying_hours * 60
 }
 
-// The flying of one of this month's trips that counts in the month that's `step` months after it.
-fn Flown.share_of(self, trip: Trip, step: Int) -> Int {
-  match step {
-    0 => trip.flying_before(@midnight)
-    1 => trip.flying_after(@midnight)
-    else => 0
+// Until the next month has opened, the maximum of the trip's own stands in for it.
+fn fits_next_month(trip: Trip, pilot: Str, own: OpenedMonth, opened: [OpenedMonth]) -> Bool {
+  if trip.flying_after(own.midnight) == 0 { return true }
+  runs_on = own.flying_after(pilot)
+  match opened.first_where(month => own.id.months_until(month.id) == 1) {
+    some(next) => runs_on + next.flying_within(pilot) <= next.limits.max_flying_hours * 60
+    none => runs_on <= own.limits.max_flying_hours * 60
   }
 }
 
-fn has_rest(trip: Trip, pilot: Str, own: Flown, opened: [Flown]) -> Bool {
+// The part of the pilot's trips of this month that counts in it.
+fn OpenedMonth.flying_within(self, pilot: Str) -> Int {
+  @trips.get(pilot)?.sum(trip => trip.flying_before(@midnight)) else 0
+}
+
+// The part that counts in the next.
+fn OpenedMonth.flying_after(self, pilot: Str) -> Int {
+  @trips.get(pilot)?.sum(trip => trip.flying_after(@midnight)) else 0
+}
+
+fn has_rest(trip: Trip, pilot: Str, own: OpenedMonth, opened: [OpenedMonth]) -> Bool {
   opened.all(month => {
     rest = 1h * max(own.limits.min_rest_hours, month.limits.min_rest_hours)
     trips = month.trips.get(pilot) else return true

@@ -6,7 +6,7 @@ import zone
 import server/backend { Now, Staff, Tx, User }
 import ../share/base_time { BaseTime, month_title }
 import ../share/limits { FlyingHours, Limits, RestHours }
-import ../share/trip { Trip, hours_label, to_be_flown }
+import ../share/trip { Trip, hours_label }
 import ./access
 import ./account
 import ./announcements { announce }

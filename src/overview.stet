@@ -3,7 +3,7 @@ import time { YearMonth }
 import server/backend { User }
 import ../share/base_time { BaseTime }
 import ../share/limits { Limits }
-import ../share/trip { to_be_flown }
+import ../share/trip { without_withdrawn }
 import ./access
 import ./base { Base }
 import ./history { Change }
@@ -44,7 +44,7 @@ export query list(user: User, db: State) -> List<Summary> {
 }
 
 fn trip_count(month: Month, changes: [Change]) -> Int {
-  to_be_flown(month.trips).size
+  without_withdrawn(month.trips).size
     + changes.count(change => change.kind() is :addition)
     - changes.count(change => change.kind() is :cancellation)
 }

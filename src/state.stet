@@ -19,7 +19,7 @@ import ../share/fitting {
 }
 import ../share/limits { Limits, RestHours }
 import ../share/ordering { has_no_repeats }
-import ../share/trip { Trip, in_flying_order, share_no_code, to_be_flown, with_codes }
+import ../share/trip { Trip, in_flying_order, share_no_code, without_withdrawn, with_codes }
 import ./awarding { Bidder, award, is_answered }
 import ./base { Base }
 import ./bid_rules { comes_with_award, has_proper_bids, is_award_of_bids, is_proper_bid }
@@ -89,16 +89,18 @@ pub fn Month.place_of(self, trip: Trip, changes: [Change]) -> Place {
   :with_pilot(winner.pilot)
 }
 
-// The trips that are to be flown and have no pilot, after these changes.
+// The trips that have no pilot after these changes, and are neither withdrawn nor canceled.
 pub fn Month.uncovered(self, changes: [Change]) -> List<Trip> {
   claim every trip in result { @stands_as(trip, changes) }
 
   awarded = Set.of(@schedules().flat_map(schedule => schedule.trips.map(trip => trip.code)))
   latest = latest_positions(changes)
-  (to_be_flown(@trips) + added_trips(changes)).filter_map(trip => match latest.get(trip.code) {
-    some(i) => if changes[i].to is :uncovered { some(changes[i].trip) } else { none }
-    none => if awarded.has(trip.code) { none } else { some(trip) }
-  })
+  (without_withdrawn(@trips) + added_trips(changes)).filter_map(
+    trip => match latest.get(trip.code) {
+      some(i) => if changes[i].to is :uncovered { some(changes[i].trip) } else { none }
+      none => if awarded.has(trip.code) { none } else { some(trip) }
+    }
+  )
 }
 
 pub spec fn Month.awards(self, trip: Trip, pilot: Str) -> Bool {

@@ -36,7 +36,8 @@ pub fn Step.to_change(
 ) -> Change {
   claim if succeeds {
     @is_recorded_by(result)
-      and result.is_made_in_time(planner, now.at)
+      and result.is_signed(planner, now.at)
+      and result.is_in_time(now.at)
       and month.is_next_change(earlier, result)
       and (result.trip.belongs_in(id) or month.knows(result.trip, earlier))
   }

@@ -222,7 +222,7 @@ test "a retiming has to make a proper trip, and a different one" with scenarios 
   })
 }
 
-test "only a planner can retime, and only a trip of an awarded month that's to be flown"
+test "only a planner can retime, in an awarded month, and not a withdrawn or canceled trip"
     with scenarios {
   play(() => {
     airline = award_april()

@@ -4,7 +4,7 @@ import extra/sortable { Sortable }
 import widgets/tabs
 import ../../share/carryover { Carryover }
 import ../../share/fitting { Booking, Decision, Turn, granted }
-import ../../share/trip { to_be_flown, with_codes }
+import ../../share/trip { with_codes }
 import ../../src/bids
 import ../../src/months { Posting }
 import ../../src/seniority { Standing }

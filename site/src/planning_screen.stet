@@ -5,7 +5,7 @@ import locale
 import time { YearMonth }
 import extra/data_table
 import widgets/dialog
-import ../../share/trip { Trip, hours_label, to_be_flown, total_flying }
+import ../../share/trip { Trip, hours_label, without_withdrawn, total_flying }
 import ../../src/bids { Turnout }
 import ../../src/months { Posting }
 import ../../src/people
@@ -58,11 +58,11 @@ view NewTripButton(month: Posting) {
 }
 
 view Figures(month: Posting, turnout: Turnout) {
-  live flown = to_be_flown(month.trips)
+  live posted = without_withdrawn(month.trips)
 
   <dl class="stats">
-    <Stat label="Trips" figure="{@flown.size}"/>
-    <Stat label="Flying to cover" figure={hours_label(total_flying(@flown))}/>
+    <Stat label="Trips" figure="{@posted.size}"/>
+    <Stat label="Flying to cover" figure={hours_label(total_flying(@posted))}/>
     if month.status is :open {
       <Stat
         label="Pilots who have bid"

@@ -5,7 +5,7 @@ import time { Date, YearMonth }
 import extra/data_table
 import widgets/menus
 import ../../share/fitting { Turn }
-import ../../share/trip { Trip, to_be_flown }
+import ../../share/trip { Trip, without_withdrawn }
 import ../../src/bids
 import ../../src/months { Posting }
 import ./trip_table { TripTable }
@@ -14,7 +14,7 @@ import ./trip_table { TripTable }
 pub view TripChooser(month: Posting, ranking: [Text], turn: Turn, held: [Trip]) {
   var free_days: List<Date> = []
   var only_fitting = false
-  live offered = to_be_flown(month.trips).filter(trip => {
+  live offered = without_withdrawn(month.trips).filter(trip => {
     not trip.dates().any(date => @free_days.has(date))
       and (not @only_fitting or held.has(trip) or turn.judge(trip, held) is :granted)
   })
