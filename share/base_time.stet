@@ -21,9 +21,9 @@ pub fn BaseTime.short_label(self) -> Text { zone.format("%a %-d, %H:%M", @as_utc
 
 pub fn BaseTime.for_sheet(self) -> Text { zone.format("%F %H:%M", @as_utc()) }
 
-pub fn month_title(month: time.YearMonth) -> Text {
-  "{time.month_names[month.month - 1]} {month.year}"
-}
+pub fn month_name(month: time.YearMonth) -> Text { time.month_names[month.month - 1] }
+
+pub fn month_title(month: time.YearMonth) -> Text { "{month_name(month)} {month.year}" }
 
 expect BaseTime { at: Moment.epoch(), offset_minutes: -420 }.label() == "Wed 31 Dec, 17:00"
 expect month_title(time.YearMonth { year: 2027, month: 12 }) == "December 2027"

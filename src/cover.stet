@@ -4,12 +4,13 @@ import calls { Edit, Seen }
 import time { YearMonth }
 import server/backend { Now, Staff, Tx }
 import ../share/base_time { BaseTime }
+import ../share/line { Line }
 import ../share/trip { Timing, TripDetails }
 import ./access
 import ./announcements { announce_change }
 import ./history { Change, History, Place, replay }
 import ./obstacles { explain }
-import ./roster { Line }
+import ./roster { is_drawn_from }
 import ./state { Month, State }
 import ./steps { Step, adds_steps, trip_to_move }
 
@@ -216,7 +217,7 @@ proof fn checked_change_is_allowed(
   change: Change,
 ) {
   require db.is_valid() and change.trip.belongs_in(id) and is_checked(month, lines, earlier, change)
-  require every line in lines { line.is_drawn_from(db, id, month) }
+  require every line in lines { is_drawn_from(line, db, id, month) }
   claim db.allows(id, month, earlier, change)
 
   :with_pilot(pilot) = change.to else return

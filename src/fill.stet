@@ -6,11 +6,12 @@ import server/backend { Now, Request, Staff, Tx }
 import server/members { Members }
 import ../share/base_time { BaseTime }
 import ../share/limits { Limits }
+import ../share/line { Line }
 import ../share/trip { Trip }
 import ./access
 import ./cover
 import ./history { Change, Place }
-import ./roster { Line }
+import ./roster
 import ./state { Month, State, database }
 import ./steps { Step }
 

@@ -4,12 +4,13 @@ import test_tabs { BrowserTab, css }
 import time { YearMonth }
 import zone
 import server/scenarios { TestClient }
+import ../share/month_terms { Terms }
 import ../share/trip { Timing, Trip, TripDetails }
 import ./account { signed_in }
 import ./base { Base }
 import ./bids
 import ./closing
-import ./months { Terms }
+import ./months
 import ./trip_details { read_trip }
 import ./trips
 

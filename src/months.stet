@@ -5,29 +5,14 @@ import tzdata
 import zone
 import server/backend { Now, Staff, Tx, User }
 import ../share/base_time { BaseTime, month_title }
-import ../share/limits { FlyingHours, Limits, RestHours }
+import ../share/limits { Limits }
+import ../share/month_terms { Terms }
 import ../share/trip { Trip, hours_label }
 import ./access
 import ./account
 import ./announcements { announce }
 import ./base { Base }
 import ./state { Month, Stage, State }
-
-// What the planner chooses for each month. The deadline is by the base's clocks.
-pub data Terms {
-  deadline: zone.LocalTime,
-  min_rest_hours: RestHours,
-  max_flying_hours: FlyingHours,
-}
-
-fn Terms.limits(self) -> Limits {
-  Limits { min_rest_hours: @min_rest_hours, max_flying_hours: @max_flying_hours }
-}
-
-fn Terms.new(month: Month) -> Terms {
-  Limits { min_rest_hours, max_flying_hours } = month.limits
-  Terms { deadline: month.deadline.local(), min_rest_hours, max_flying_hours }
-}
 
 pub type Status = draft | open | awarded
 
@@ -82,14 +67,14 @@ export mutation set_terms(
   change: Edit<Terms>,
 ) -> Terms {
   var month = access.month_to_plan(db, staff, id, now)
-  terms = change.over(Terms(month))
-  is_news = month.stage is :open and terms != Terms(month)
+  terms = change.over(month.terms())
+  is_news = month.stage is :open and terms != month.terms()
   month.deadline = read_deadline(id, month.base, terms.deadline, now)
   month.limits = terms.limits()
   check_maximum(db, id, month)
   db.months.put(id, month)
   if is_news { announce(edit tx, id, :terms_changed) }
-  Terms(month)
+  month.terms()
 }
 
 export mutation open(
@@ -101,7 +86,7 @@ export mutation open(
   seen: Seen<Terms>,
 ) {
   var month = access.draft_month(db, staff, id, now)
-  seen.check_unchanged(Terms(month))
+  seen.check_unchanged(month.terms())
   if month.trips.is_empty() { fail calls.invalid("Post a trip before you open bidding.") }
   if month.deadline.at <= now {
     fail calls.invalid("The deadline has passed. Set a new one first.")

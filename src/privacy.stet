@@ -6,6 +6,7 @@ import server/backend { Now, Staff, Tx, User }
 import server/members { Members }
 import ../share/fitting { granted }
 import ../share/ordering { RankChange }
+import ../share/month_terms { Terms }
 import ../share/trip { Timing, Trip, TripDetails }
 import ./account
 import ./awarding { award, juniors_change_nothing }
@@ -14,7 +15,7 @@ import ./closing
 import ./cover
 import ./fill { Proposal }
 import ./history { Place }
-import ./months { Terms }
+import ./months
 import ./overview
 import ./people
 import ./roles { Role }

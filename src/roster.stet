@@ -3,26 +3,15 @@
 import time { YearMonth }
 import server/backend { Staff }
 import ../share/base_time { BaseTime }
-import ../share/carryover { Carryover }
-import ../share/fitting { Booking, Turn }
 import ../share/limits { Limits }
+import ../share/line { Line }
 import ../share/trip { Trip, in_flying_order }
 import ./account
 import ./history { Place }
 import ./state { Month, State }
 
-// A pilot who `has_left` the seniority list since the award may not fly their trips after all.
-pub data Line {
-  key id: Text,
-  name: Text,
-  has_left: Bool,
-  trips: List<Trip>,
-  nearby: List<Booking>,
-  carryover: Carryover,
-}
-
-pub fn Line.new(db: State, id: YearMonth, month: Month, pilot: Str) -> Line {
-  claim result.id == pilot and result.is_drawn_from(db, id, month)
+fn line_of(db: State, id: YearMonth, month: Month, pilot: Str) -> Line {
+  claim result.id == pilot and is_drawn_from(result, db, id, month)
 
   Line {
     id: pilot,
@@ -35,40 +24,20 @@ pub fn Line.new(db: State, id: YearMonth, month: Month, pilot: Str) -> Line {
 }
 
 pub fn lines_of(db: State, id: YearMonth, month: Month, pilots: [Text]) -> List<Line> {
-  claim every line in result { pilots.has(line.id) and line.is_drawn_from(db, id, month) }
+  claim every line in result { pilots.has(line.id) and is_drawn_from(line, db, id, month) }
 
-  pilots.map(pilot => Line(db, id, month, pilot))
+  pilots.map(pilot => line_of(db, id, month, pilot))
 }
 
 // Cover can come from anyone who is flying now, even if they joined after the award. The most
 // senior comes first.
 pub fn available(db: State, id: YearMonth, month: Month) -> List<Line> {
   claim every line in result {
-    db.seniority.has(line.id) and line.is_drawn_from(db, id, month)
+    db.seniority.has(line.id) and is_drawn_from(line, db, id, month)
   }
 
   lines_of(db, id, month, db.seniority)
 }
-
-// It says truly whether the pilot has left, and has their real trips and flying in the months on
-// either side.
-pub spec fn Line.is_drawn_from(self, db: State, id: YearMonth, month: Month) -> Bool {
-  @has_left == (not db.seniority.has(@id))
-    and db.is_all_nearby(@nearby, id, @id)
-    and db.is_carryover(@carryover, id, month.base, @id)
-}
-
-// A trip is judged for this pilot as a wish of theirs would be, if no senior wanted it.
-pub fn Line.turn(self, limits: Limits) -> Turn {
-  Turn { limits, nearby: @nearby, carryover: @carryover }
-}
-
-pub fn Line.has_room(self, trip: Trip, limits: Limits) -> Bool {
-  @turn(limits).judge(trip, @trips) is :granted
-}
-
-// The pilot's flying in the calendar month.
-pub fn Line.minutes(self) -> Int { @carryover.month_total(@trips) }
 
 pub data Uncovered { trip: Trip, pilots_with_room: List<Text> }
 
@@ -148,4 +117,14 @@ export query changes(_: Staff, db: State, id: YearMonth) -> List<Entry> {
       :addition | :move | :cancellation => none
     },
   })
+}
+
+// ## What the claims mean
+
+// It says truly whether the pilot has left, and has their real trips and flying in the months on
+// either side.
+pub spec fn is_drawn_from(line: Line, db: State, id: YearMonth, month: Month) -> Bool {
+  line.has_left == (not db.seniority.has(line.id))
+    and db.is_all_nearby(line.nearby, id, line.id)
+    and db.is_carryover(line.carryover, id, month.base, line.id)
 }

@@ -7,6 +7,7 @@ import time { YearMonth }
 import zone
 import server/scenarios { Reply, TestClient, checkpoint, move_clock }
 import ../share/fitting { Verdict }
+import ../share/month_terms { Terms }
 import ../share/trip { Trip, TripDetails, hours_label }
 import ./account { signed_in }
 import ./base { Base }
@@ -15,7 +16,7 @@ import ./fill
 import ./fixtures { close_bidding, rank, terms }
 import ./history { Place }
 import ./main { play }
-import ./months { Terms }
+import ./months
 import ./people_fixtures { hire }
 import ./roster
 import ./schedules

@@ -19,6 +19,7 @@ import ../share/fitting {
 }
 import ../share/limits { Limits, RestHours }
 import ../share/ordering { has_no_repeats }
+import ../share/month_terms { Terms }
 import ../share/trip { Trip, in_flying_order, share_no_code, without_withdrawn, with_codes }
 import ./awarding { Bidder, award, is_answered }
 import ./base { Base }
@@ -64,6 +65,8 @@ pub data Month {
   trips: List<Trip> = [],
   stage: Stage = :draft,
 }
+
+pub fn Month.terms(self) -> Terms { Terms(@deadline, @limits) }
 
 pub fn Month.takes_bids(self, now: Moment) -> Bool { @stage is :open and now < @deadline.at }
 

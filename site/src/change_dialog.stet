@@ -3,11 +3,11 @@
 import calls
 import widgets/dialog
 import widgets/toasts
+import ../../share/line { Line }
 import ../../share/trip { Trip, hours_label }
 import ../../src/cover { Candidate }
 import ../../src/history { Place }
 import ../../src/months { Posting }
-import ../../src/roster { Line }
 import ./trip_forms { RetimeDialog }
 
 // `holder` is the trip's pilot, as the roster shows it. `invited` has the ids of those who haven't

@@ -3,10 +3,11 @@ import calls
 import router
 import widgets/dialog
 import ../../share/base_time { month_title }
+import ../../share/month_terms { Terms }
 import ../../src/bids { Turnout }
 import ../../src/closing
 import ../../src/months { Posting }
-import ./month_forms { TermsDialog, terms_of }
+import ./month_forms { TermsDialog }
 
 pub view TermsButton(month: Posting) {
   var is_editing = false
@@ -18,7 +19,7 @@ pub view TermsButton(month: Posting) {
 }
 
 pub view OpenButton(month: Posting) {
-  live decision = calls.deciding_on(terms_of(month))
+  live decision = calls.deciding_on(Terms(month.deadline, month.limits))
 
   <button
     class="primary"

@@ -7,7 +7,8 @@ import time { YearMonth }
 import widgets/combobox
 import widgets/dialog
 import ../../share/base_time { month_title }
-import ../../src/months { Posting, Terms }
+import ../../share/month_terms { Terms }
+import ../../src/months { Posting }
 import ../../src/overview { Summary }
 import ./layout { Field }
 
@@ -103,16 +104,8 @@ fn zone_option(name: Str) -> combobox.Option {
   combobox.Option { value: name, label: name.replace("_", " ") }
 }
 
-pub fn terms_of(month: Posting) -> Terms {
-  Terms {
-    deadline: month.deadline.local(),
-    min_rest_hours: month.limits.min_rest_hours,
-    max_flying_hours: month.limits.max_flying_hours,
-  }
-}
-
 pub view TermsDialog(month: Posting, on.close) {
-  var draft = Draft.of(terms_of(month))
+  var draft = Draft.of(Terms(month.deadline, month.limits))
 
   <dialog.Dialog aria-label="Terms" on.close={on.close()}>
     <form

@@ -1,8 +1,8 @@
 // Puts a verdict into words, for the pilot who made the wish.
-import time
-import ../../share/fitting { Decision, rest_between }
+import ../../share/fitting { Decision }
 import ../../share/limits { Limits }
-import ../../share/trip { Trip, hours_label }
+import ../../share/trip { Trip }
+import ../../share/wording { in_another_month, over_the_maximum, rest_left }
 
 // A wish that was granted has no reason.
 pub fn reason(decision: Decision, limits: Limits) -> Text? {
@@ -20,16 +20,14 @@ pub fn reason(decision: Decision, limits: Limits) -> Text? {
 }
 
 fn lack_of_rest(other: Trip, wish: Trip, hours: Int) -> Text {
-  rest = hours_label(rest_between(wish, other).seconds() / 60)
-  side = if other.report.at < wish.report.at { "after" } else { "before" }
-  "Leaves only {rest} of rest {side} {mention(other, wish)}. You need {hours}:00."
+  "Leaves only {rest_left(wish, other)} {mention(other, wish)}. You need {hours}:00."
 }
 
 fn excess(what: Str, minutes: Int, hours: Int) -> Text {
-  "Would bring your {what} to {hours_label(minutes)}, over the maximum of {hours}:00."
+  "Would bring your {what} to {over_the_maximum(minutes, hours)}."
 }
 
 fn mention(other: Trip, wish: Trip) -> Text {
-  if other.month() == wish.month() { return "{other.code}, which you ranked higher" }
-  "your {time.month_names[other.month().month - 1]} trip {other.code}"
+  if in_another_month(wish, other) is some(name) { return "your {name}" }
+  "{other.code}, which you ranked higher"
 }

@@ -1,3 +1,4 @@
+import time
 import ../../share/base_time { BaseTime }
 import ../../share/fitting { Verdict }
 

@@ -49,7 +49,7 @@ pub view Results(month: Posting, roster: Roster, changes: [Entry], invited: [Tex
         month={month.id}
         name={line.name}
         trips={line.trips}
-        minutes={line.carryover.month_total(line.trips)}
+        minutes={line.minutes()}
         nearby={line.nearby.map(it => it.trip)}
         on.pick={@picked_code = value}
       />

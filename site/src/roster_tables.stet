@@ -1,8 +1,9 @@
 // The tables under a planner's roster.
 import fields
 import extra/data_table
+import ../../share/line { Line }
 import ../../share/trip { Trip, hours_label }
-import ../../src/roster { Entry, Line, NamedPlace, Uncovered }
+import ../../src/roster { Entry, NamedPlace, Uncovered }
 import ./trip_table { TripName }
 
 // `pilots` names the trip's pilot, or those who have room for it.
