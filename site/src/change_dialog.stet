@@ -21,6 +21,8 @@ pub view ChangeDialog(month: Posting, trip: Trip, holder: Line?, invited: [Text]
     else => []
   }
 
+  live options = @others.map(pilot => PilotOption(pilot, invited.has(pilot.id)))
+
   live whose = if holder is some(line) {
     "{line.name} has this trip."
   } else {
@@ -63,11 +65,7 @@ pub view ChangeDialog(month: Posting, trip: Trip, holder: Line?, invited: [Text]
         <button type="button" on.click={@is_retiming = true}>"Retime"</button>
       </div>
       match @choices {
-        some(:open(_)) => <PilotChoice
-          pilots={@others}
-          invited={invited}
-          chosen_id={edit @chosen_id}
-        />
+        some(:open(_)) => <PilotChoice options={@options} chosen_id={edit @chosen_id}/>
         some(:locked(why)) => <p class="alert">{why}</p>
         none => <p class="muted">"Finding who has room…"</p>
       }
@@ -105,32 +103,29 @@ fn confirm_canceling(trip: Trip) -> Bool {
   )
 }
 
+data PilotOption { key id: Text, label: Text, has_room: Bool }
+
+fn PilotOption.new(pilot: Candidate, is_only_invited: Bool) -> PilotOption {
+  mark = if is_only_invited { " (only invited)" } else { "" }
+  label = "{pilot.name}{mark}, with {hours_label(pilot.minutes)}"
+  PilotOption { id: pilot.id, label, has_room: pilot.obstacle is none }
+}
+
 // A pilot with no room can be picked too, to see why.
-view PilotChoice(pilots: [Candidate], invited: [Text], edit chosen_id: Text) {
+view PilotChoice(options: [PilotOption], edit chosen_id: Text) {
   <label>
     "Give it to"
     <select value={edit @chosen_id}>
       <option value="">"Choose a pilot"</option>
-      <PilotGroup
-        label="Has room"
-        pilots={pilots.filter(pilot => pilot.obstacle is none)}
-        invited={invited}
-      />
-      <PilotGroup
-        label="Has no room"
-        pilots={pilots.filter(pilot => pilot.obstacle is not none)}
-        invited={invited}
-      />
+      <PilotGroup label="Has room" options={options.filter(option => option.has_room)}/>
+      <PilotGroup label="Has no room" options={options.filter(option => not option.has_room)}/>
     </select>
   </label>
 }
 
-view PilotGroup(label: Str, pilots: [Candidate], invited: [Text]) {
-  if pilots.is_empty() { return }
+view PilotGroup(label: Str, options: [PilotOption]) {
+  if options.is_empty() { return }
   <optgroup label={label}>
-    for pilot in pilots {
-      mark = if invited.has(pilot.id) { " (only invited)" } else { "" }
-      <option value={pilot.id}>"{pilot.name}{mark}, with {hours_label(pilot.minutes)}"</option>
-    }
+    for option in options { <option value={option.id}>{option.label}</option> }
   </optgroup>
 }

@@ -2,6 +2,7 @@
 import calls
 import editing { Draft }
 import time { YearMonth }
+import zone { LocalTime }
 import widgets/dialog
 import widgets/toasts
 import ../../share/trip { Trip, TripDetails }
@@ -69,14 +70,8 @@ pub view RetimeDialog(month: YearMonth, trip: Trip, place: Place, whose: Str, on
       <h2>"Retime trip {trip.code}"</h2>
       <p class="muted">{trip.figures()}<br/>{whose}</p>
       <div class="pair">
-        <Field label="Report, base time" type="datetime-local" value={edit @draft.report} required/>
-        <Field
-          label="Release, base time"
-          type="datetime-local"
-          value={edit @draft.release}
-          required
-        />
-        <Field label="Flying time" value={edit @draft.flying} placeholder="14:30" required/>
+        <TimeFields report={edit @draft.report} release={edit @draft.release}/>
+        <FlyingField flying={edit @draft.flying}/>
       </div>
       <footer>
         <button type="button" on.click={on.close()}>"Close"</button>
@@ -89,13 +84,21 @@ pub view RetimeDialog(month: YearMonth, trip: Trip, place: Place, whose: Str, on
 view TripFields(edit details: Draft<TripDetails>, on.cancel) {
   <div class="pair">
     <Field label="Trip number" value={edit @details.code} placeholder="D101" required/>
-    <Field label="Flying time" value={edit @details.flying} placeholder="14:30" required/>
-    <Field label="Report, base time" type="datetime-local" value={edit @details.report} required/>
-    <Field label="Release, base time" type="datetime-local" value={edit @details.release} required/>
+    <FlyingField flying={edit @details.flying}/>
+    <TimeFields report={edit @details.report} release={edit @details.release}/>
   </div>
   <Field label="Stops away from base" value={edit @details.stops} placeholder="ORD BOS" required/>
   <footer>
     <button type="button" on.click={on.cancel()}>"Cancel"</button>
     <button class="primary">"Save trip"</button>
   </footer>
+}
+
+view TimeFields(edit report: Draft<LocalTime>, edit release: Draft<LocalTime>) {
+  <Field label="Report, base time" type="datetime-local" value={edit @report} required/>
+  <Field label="Release, base time" type="datetime-local" value={edit @release} required/>
+}
+
+view FlyingField(edit flying: Draft<Text>) {
+  <Field label="Flying time" value={edit @flying} placeholder="14:30" required/>
 }
