@@ -4,8 +4,6 @@ import ./access
 import ./roles { Role }
 import ./state { database, State }
 
-pub type UserName = state.UserName
-
 pub fn name_of(db: State, user_id: Str) -> Text { db.names.get(user_id) else "" }
 
 pub data Me { name: Text, is_planner: Bool, is_admin: Bool }

@@ -1,4 +1,4 @@
-// The server's routes.
+// The files whose exports the page can call, and the jobs that send mail and close bidding.
 import server/backend
 import server/http
 import server/jobs
@@ -20,14 +20,12 @@ import ./state { database }
 import ./trip_import
 import ./trips
 
-// To keep one user from filling the server, add `calls_per_tenant` (`stet doc OVERLOAD`).
 pub fn config() -> http.Config {
   http.Config {
-    logged_params: ["id"],  // The log shows each mutation's id, so it mustn't be a secret.
+    logged_params: ["id"],  // The log says which month or person a mutation was about.
   }
 }
 
-// A file's add_routes serves its queries and mutations.
 pub fn add(edit router: backend.Router) {
   account.add_routes(edit router)
   bids.add_routes(edit router)
@@ -44,7 +42,6 @@ pub fn add(edit router: backend.Router) {
   trip_import.add_routes(edit router)
   trips.add_routes(edit router)
   backend.add_sign_out(edit router, database)
-  router.background(() => account_mail.send_codes(database))
   router.background(() => account_mail.send_links(database))
   router.background(() => announcements.send_until_stopped())
   router.background(
@@ -52,7 +49,6 @@ pub fn add(edit router: backend.Router) {
   )
 }
 
-// Says who sent each request.
 pub fn identify(request: backend.Credentials) -> backend.Identity {
   backend.identify(request, database.members())
 }

@@ -1,7 +1,6 @@
-// The page. Each screen is a view with an address. To add one, write it in a file of its own and
-// import that file here.
+// The page's screens. A pilot bids and reads their schedule in pilot_screen.stet, and a planner
+// runs a month in planning_screen.stet.
 import calls { CallError }
-import site
 import ./layout { Layout }
 import ./account_screen
 import ./months_screen
@@ -11,9 +10,6 @@ import ./planning_screen
 import ./reset_screens
 import ./seniority_screen
 import ./sign_in { Welcome }
-
-// The page's settings, which an ordinary app leaves as they are.
-const config = site.Config {}
 
 // This takes a screen's place if there's no such address, or if a query that the screen awaits is
 // refused.
