@@ -1,8 +1,10 @@
 // Proposes pilots for a month's uncovered trips, and saves a proposal that a planner accepts.
 import calls { Seen }
 import fields
+import served
 import time { YearMonth }
-import server/backend { Now, Request, Staff, Tx }
+import server/backend { Now, Staff, Tx }
+import server/http
 import server/members { Members }
 import ../share/base_time { BaseTime }
 import ../share/limits { Limits }
@@ -30,28 +32,30 @@ pub data Proposal {
   skipped: List<Text>,
 }
 
-// `left_out` has the ids of pilots who are to get nothing. A query that takes the saved data can't
-// read the accounts, so this takes the request.
-export query propose(
-  staff: Staff,
-  request: Request,
-  now: Now,
-  id: YearMonth,
-  left_out: List<Text>,
-) -> Proposal {
-  accounts = database.members()
-  database.read(request, db => proposal_for(staff, now, db, accounts, id, left_out))
+// Only their account says that someone is still invited, and a query that takes the saved data
+// can't fetch the accounts itself. So the server gives them to it, as it does the time, and the
+// query stays a plain function that privacy.stet can call.
+pub type Accounts { members: Frozen<Members> }
+pub Accounts is served.Given
+
+pub Accounts is http.Input {
+  source = :request
+
+  fn read(_request: http.Request, _name: Str) -> Accounts {
+    Accounts { members: database.members() }
+  }
 }
 
-pub fn proposal_for(
+// `left_out` has the ids of pilots who are to get nothing.
+export query propose(
   staff: Staff,
   now: Now,
   db: State,
-  accounts: Members,
+  accounts: Accounts,
   id: YearMonth,
-  left_out: [Text],
+  left_out: List<Text>,
 ) -> Proposal {
-  Proposal(db, accounts, id, access.month_to_cover(db, staff, id), left_out, now)
+  Proposal(db, accounts.members, id, access.month_to_cover(db, staff, id), left_out, now)
 }
 
 export mutation accept(

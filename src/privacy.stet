@@ -3,7 +3,6 @@
 import calls { Edit, Seen }
 import time { YearMonth }
 import server/backend { Now, Staff, Tx, User }
-import server/members { Members }
 import ../share/fitting { granted }
 import ../share/ordering { RankChange }
 import ../share/month_terms { Terms }
@@ -13,7 +12,7 @@ import ./awarding { award, juniors_change_nothing }
 import ./bids { Turnout }
 import ./closing
 import ./cover
-import ./fill { Proposal }
+import ./fill { Accounts, Proposal }
 import ./history { Place }
 import ./months
 import ./overview
@@ -113,7 +112,7 @@ pub fn planners_queries_hide_bids(
   b: State,
   staff: Staff,
   now: Now,
-  accounts: Members,
+  accounts: Accounts,
   query: PlannersQuery,
   id: YearMonth,
 ) -> Holds fails nothing {
@@ -126,7 +125,7 @@ pub fn planners_queries_hide_bids(
     :changes => replies_alike(a, b, db => roster.changes(staff, db, id))
     :choices(code) => replies_alike(a, b, db => cover.choices(staff, now, db, id, code))
     :proposal(left_out) =>
-      replies_alike(a, b, db => fill.proposal_for(staff, now, db, accounts, id, left_out))
+      replies_alike(a, b, db => fill.propose(staff, now, db, accounts, id, left_out))
   }
 }
 
