@@ -138,14 +138,14 @@ fn take_steps(
   steps: [Step],
   id: YearMonth,
   month: Month,
-  earlier: [Change],
+  take changes: List<Change>,
   lines: [Line],
   now: BaseTime,
   planner: Str,
 ) -> List<Change> {
-  claim if succeeds { adds_steps(earlier, result, steps) }
+  claim if succeeds { adds_steps(old changes, result, steps) }
   claim if succeeds {
-    every i in earlier.size..result.size {
+    every i in (old changes).size..result.size {
       result[i].is_signed(planner, now.at)
         and result[i].is_in_time(now.at)
         and is_checked(month, lines, result[..i], result[i])
@@ -154,12 +154,11 @@ fn take_steps(
 
   claim if succeeds {
     every change in result {
-      change.trip.belongs_in(id) or month.knows(change.trip, earlier)
+      change.trip.belongs_in(id) or month.knows(change.trip, old changes)
     }
   }
 
   // Each step is judged beside those before it, so a fill's trips also fit one another.
-  var changes = earlier.list()
   for step in steps {
     change = step.to_change(id, month, changes, now, planner)
     check_pilot(month, lines, changes, change)
