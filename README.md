@@ -76,7 +76,7 @@ A proof covers every input, where a test covers only those that it tries. Each g
 - A saved schedule says which trips its pilot got, and not how they ranked them.
 - The compiler checks that bids and reasons are opened only for their own pilot, by the closing, and by the store's checks.
 
-These proofs cover the calls that src/privacy.stet lists, and not one that's added later. They don't cover invitations, the list of people, signing in, mail or how long a reply takes. For the first three, tests play a scene twice with different bids, and compare what the others are sent by every route. Mail is only compared with its expected wording.
+These proofs cover the calls that src/privacy.stet lists, and not one that's added later. For a proposal the proof has two parts: the function that works it out gives no bid away, and the query sends just that function's answer or refusal for the saved data, unless the store's read fails. The proofs don't cover invitations, the list of people, signing in, mail or how long a reply takes. For the first three, tests play a scene twice with different bids, and compare what the others are sent by every route. Mail is only compared with its expected wording.
 
 Closing is meant to give something away. A schedule shows the planner which wishes were granted, and a refusal may tell a junior that some senior got a trip. Whoever runs the server can read its files.
 

@@ -1,11 +1,11 @@
 // Proposes pilots for a month's uncovered trips, and saves a proposal that a planner accepts.
 import calls { Seen }
+import error
 import fields
-import served
 import time { YearMonth }
-import server/backend { Now, Staff, Tx }
-import server/http
+import server/backend { Now, Request, Staff, Tx }
 import server/members { Members }
+import server/saved_state { Database }
 import ../share/base_time { BaseTime }
 import ../share/limits { Limits }
 import ../share/line { Line }
@@ -32,30 +32,52 @@ pub data Proposal {
   skipped: List<Text>,
 }
 
-// Only their account says that someone is still invited, and a query that takes the saved data
-// can't fetch the accounts itself. So the server gives them to it, as it does the time, and the
-// query stays a plain function that privacy.stet can call.
-pub type Accounts { members: Frozen<Members> }
-pub Accounts is served.Given
-
-pub Accounts is http.Input {
-  source = :request
-
-  fn read(_request: http.Request, _name: Str) -> Accounts {
-    Accounts { members: database.members() }
-  }
-}
-
-// `left_out` has the ids of pilots who are to get nothing.
+// `left_out` has the ids of pilots who are to get nothing. A query that takes the saved data can't
+// read the accounts, so this takes the request.
 export query propose(
   staff: Staff,
+  request: Request,
   now: Now,
-  db: State,
-  accounts: Accounts,
   id: YearMonth,
   left_out: List<Text>,
 ) -> Proposal {
-  Proposal(db, accounts.members, id, access.month_to_cover(db, staff, id), left_out, now)
+  // privacy.stet can't run a query that reads the store itself, so it proves that `proposal_for`
+  // gives no bid away, and these claims carry that over. This calls it just once, on its own
+  // arguments and on what the store has.
+  claim proposal_for.calls.size <= 1
+  claim before proposal_for(asker, at, given, known, month, barred) {
+    identical(asker, staff)
+      and at == now
+      and month == id
+      and barred == left_out
+      and (any Database<State>.state(_) returned saved { identical(given, saved.value) })
+      and any Database<State>.members(_) returned saved { identical(known, saved.value) }
+  }
+
+  // It sends that call's answer or its refusal, unless the store's read fails.
+  claim if succeeds {
+    any proposal_for returned made { result == made }
+  }
+
+  claim if fails calls.CallError(sent) {
+    any proposal_for failed calls.CallError(refusal) { sent == refusal }
+  }
+
+  claim if fails error.Error(_) { Database.read failed _ }
+
+  accounts = database.members()
+  database.read(request, db => proposal_for(staff, now, db, accounts, id, left_out))
+}
+
+pub fn proposal_for(
+  staff: Staff,
+  now: Now,
+  db: State,
+  accounts: Members,
+  id: YearMonth,
+  left_out: [Text],
+) -> Proposal {
+  Proposal(db, accounts, id, access.month_to_cover(db, staff, id), left_out, now)
 }
 
 export mutation accept(

@@ -3,6 +3,7 @@
 import calls { Edit, Seen }
 import time { YearMonth }
 import server/backend { Now, Staff, Tx, User }
+import server/members { Members }
 import ../share/fitting { granted }
 import ../share/ordering { RankChange }
 import ../share/month_terms { Terms }
@@ -12,7 +13,7 @@ import ./awarding { award, juniors_change_nothing }
 import ./bids { Turnout }
 import ./closing
 import ./cover
-import ./fill { Accounts, Proposal }
+import ./fill { Proposal }
 import ./history { Place }
 import ./months
 import ./overview
@@ -112,7 +113,7 @@ pub fn planners_queries_hide_bids(
   b: State,
   staff: Staff,
   now: Now,
-  accounts: Accounts,
+  accounts: Members,
   query: PlannersQuery,
   id: YearMonth,
 ) -> Holds fails nothing {
@@ -124,8 +125,9 @@ pub fn planners_queries_hide_bids(
     :roster => replies_alike(a, b, db => roster.get(staff, db, id))
     :changes => replies_alike(a, b, db => roster.changes(staff, db, id))
     :choices(code) => replies_alike(a, b, db => cover.choices(staff, now, db, id, code))
+    // `fill.propose` claims that it sends just what this returns.
     :proposal(left_out) =>
-      replies_alike(a, b, db => fill.propose(staff, now, db, accounts, id, left_out))
+      replies_alike(a, b, db => fill.proposal_for(staff, now, db, accounts, id, left_out))
   }
 }
 
